@@ -1,0 +1,21 @@
+// What the scenario's faults really do to a worker. The dispatcher never sees this.
+import ./scenario { Scenario, Speed, Time }
+
+pub data Condition { speed: Speed, is_down: Bool = false, is_cut: Bool = false, lag: Int = 0 }
+
+// Returns each worker's worst condition from `start` up to, but not including, `end`.
+pub fn conditions(scenario: Scenario, start: Time, end: Time) -> List<Condition> {
+  var worst = scenario.plan.workers.map(machine => Condition { speed: machine.speed })
+  for fault in scenario.faults {
+    if fault.start >= end or (fault.end is some(until) and until <= start) { continue }
+    edit condition = worst[fault.worker]
+    match fault.kind {
+      :crash => condition.is_down = true
+      :cut => condition.is_cut = true
+      :slow(speed) => condition.speed = min(condition.speed, speed)
+      :lag(lag) => condition.lag = max(condition.lag, lag)
+    }
+  }
+
+  worst
+}
