@@ -21,6 +21,12 @@ pub data Span { low: Int, high: Int }
 
 pub fn Span.exactly(value: Int) -> Span { Span { low: value, high: value } }
 
+pub fn Span.middle(self) -> Int { (@low + @high) / 2 }
+
+pub fn Span.plus(self, other: Span) -> Span {
+  Span { low: @low + other.low, high: @high + other.high }
+}
+
 pub data Channel {
   name: Text,
   priority: Int,     // 1 is the most important.

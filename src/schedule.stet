@@ -1,0 +1,134 @@
+// Decides which waiting piece gets which slot.
+import ./messages { PieceId }
+import ./pace { Pace }
+import ./scenario { Span, WorkerId }
+
+// What a slot is doing, from the cheapest to interrupt.
+pub type Use = free | late | optional | basic
+
+pub table Need | use: Use {
+  basic        | :basic
+  optional     | :optional
+}
+
+pub data Slot {
+  worker: WorkerId,
+  index: Int,
+  pace: Pace,
+  use: Use,
+  busy_for: Int = 0,  // The work that an interruption would waste.
+}
+
+pub data Request {
+  piece: PieceId,
+  need: Need,
+  cost: Span,
+  time_left: Int,
+  holders: List<WorkerId> = [],  // The workers that already have this piece.
+}
+
+table may_take(need: Need, use: Use) -> Bool {
+  _      | :free              => true
+  :basic | :late or :optional => true
+  _      | _                  => false
+}
+
+// A basic piece is worth any chance of being in time. Others have to be likely to make it.
+pub fn Slot.suits(self, request: Request) -> Bool {
+  claim if request.need == :basic { result == has_a_chance(request, self) }
+
+  turnaround = @pace.turnaround(request.cost)
+  estimate = if request.need == :basic { turnaround.low } else { turnaround.middle() }
+  estimate <= request.time_left and not request.holders.has(@worker)
+}
+
+spec fn has_a_chance(request: Request, slot: Slot) -> Bool {
+  time_to_encode = request.time_left - slot.pace.order_delay.low - slot.pace.report_delay.low
+  request.cost.low * 100 <= time_to_encode * slot.pace.speed
+    and not request.holders.has(slot.worker)
+}
+
+// What a slot does once it has been given to this request, if to any.
+spec fn use_after(slot: Slot, grant: Request?) -> Use {
+  if grant is some(request) { request.need.use } else { slot.use }
+}
+
+// The piece has a slot, or else every slot that could finish it in time does basic work.
+spec fn is_treated_fairly(request: Request, slots: [Slot], grants: [Request?]) -> Bool {
+  grants.size == slots.size
+    and (grants.has(request) or every at, slot in slots {
+      if has_a_chance(request, slot) { use_after(slot, grants[at]) == :basic }
+    })
+}
+
+// Serves the requests in the order given, and returns the request that each slot is to start.
+pub fn assign(slots: [Slot], requests: [Request]) -> List<Request?> {
+  claim result.size == slots.size
+
+  // No basic piece is left waiting for a slot that's idle, or that does anything less important.
+  claim every request in requests {
+    if request.need == :basic { is_treated_fairly(request, slots, result) }
+  }
+
+  // Nothing interrupts a basic piece that's on time, and optional work interrupts nothing at all.
+  claim every at, slot in slots {
+    if result[at] is some(request) {
+      slot.use != :basic and (request.need != :optional or slot.use == :free)
+    }
+  }
+
+  var grants: List<Request?> = List.filled(slots.size, none)
+  for position, request in requests {
+    invariant grants.size == slots.size
+    invariant every served in requests[..position] {
+      if served.need == :basic { is_treated_fairly(served, slots, grants) }
+    }
+
+    invariant every at, slot in slots {
+      if grants[at] is some(granted) { may_take(granted.need, slot.use) }
+    }
+
+    chosen = best_slot(slots, grants, request) else continue
+    grants[chosen] = request
+  }
+
+  grants
+}
+
+fn best_slot(slots: [Slot], grants: [Request?], request: Request) -> Int? {
+  require grants.size == slots.size
+  claim if result is some(at) {
+    0 <= at < slots.size and may_take(request.need, use_after(slots[at], grants[at]))
+  }
+
+  claim if result is none and request.need == :basic { is_treated_fairly(request, slots, grants) }
+
+  var best: Int? = none
+  for at, slot in slots {
+    invariant if best is some(found) {
+      0 <= found < at and may_take(request.need, use_after(slots[found], grants[found]))
+    }
+
+    invariant if best is none and request.need == :basic {
+      every seen in 0..at {
+        if has_a_chance(request, slots[seen]) { use_after(slots[seen], grants[seen]) == :basic }
+      }
+    }
+
+    use = if grants[at] is some(granted) { granted.need.use } else { slot.use }
+    if not may_take(request.need, use) or not slot.suits(request) { continue }
+    if best is some(rival) and slots[rival].drawbacks(request) <= slot.drawbacks(request) {
+      continue
+    }
+
+    best = at
+  }
+
+  best
+}
+
+// What counts against giving this slot to the request, with the weightiest first.
+fn Slot.drawbacks(self, request: Request) -> (Bool, Int, Int, Int) {
+  longest = @pace.turnaround(request.cost).high
+  (longest > request.time_left, Int(@use), @busy_for, longest)
+}
