@@ -1,0 +1,52 @@
+// What the dispatcher believes about one worker, going only by the reports that reach it.
+import ./messages { Report, report_interval }
+import ./pace { Pace, turn_interval }
+import ./scenario { Span, Speed, Time }
+
+// How long news may be overdue, on top of the network's usual delay.
+const patience = 4 * report_interval
+
+pub type Health =
+  | well
+  | slowed(Speed)
+  | lagging  // Its reports arrive, but they're too old to show that it's working now.
+  | silent
+
+// A worker is taken to be well when the broadcast begins.
+pub type Contact {
+  usual_speed: Speed,
+  delay: Span,
+  speed: Speed,
+  newest_sent_at: Time = -1,
+  heard_at: Time = 0,
+}
+
+pub fn Contact.new(usual_speed: Speed, delay: Span) -> Contact {
+  Contact { usual_speed, delay, speed: usual_speed }
+}
+
+// Returns whether this is the newest report so far.
+pub fn Contact.hear(edit self, report: Report, now: Time) -> Bool {
+  // A delayed or repeated report changes nothing.
+  claim result == (report.sent_at > old @newest_sent_at)
+  claim if result { @newest_sent_at == report.sent_at } else { identical(self, old self) }
+
+  if report.sent_at <= @newest_sent_at { return false }
+  @newest_sent_at = report.sent_at
+  @heard_at = now
+  @speed = report.speed
+  true
+}
+
+pub fn Contact.health(self, now: Time) -> Health {
+  if now - @heard_at > patience + @delay.high { return :silent }
+  if @lag() > patience { return :lagging }
+  if @speed < @usual_speed { :slowed(@speed) } else { :well }
+}
+
+pub fn Contact.pace(self) -> Pace { Pace(@speed, @delay, @lag()) }
+
+// How much longer the newest report took than the network accounts for.
+fn Contact.lag(self) -> Int {
+  max(@heard_at - @newest_sent_at - @delay.high - turn_interval, 0)
+}
