@@ -1,0 +1,195 @@
+// The rules that the dispatcher follows. It knows the plan, and learns the rest from reports.
+import ./contact { Contact }
+import ./messages { Order, PieceId, Report, Ticket }
+import ./reasons { Step }
+import ./scenario { Plan, Span, Time, WorkerId }
+import ./schedule { Need, Request, Slot, Use }
+import ./sequence { Sequence }
+
+pub type Change = step(Step) | delivered(WorkerId) | published
+pub data Event { at: Time, piece: PieceId, change: Change }
+
+// An order that a worker is believed to be working on. A late job keeps its slot until a basic
+// piece needs it, since a worker that's silent or slow may still deliver.
+data Job { order: Order, ordered_at: Time, finishes_at: Span, is_late: Bool = false }
+
+pub type Dispatcher {
+  plan: Plan,
+  pub readonly sequences: List<Sequence>,  // One for each quality.
+  contacts: List<Contact>,                 // One for each worker.
+  jobs: List<Job> = [],
+  last_ticket: Ticket = 0,
+  events: List<Event> = [],
+}
+
+pub fn Dispatcher.new(plan: Plan) -> Dispatcher {
+  sequences = plan.qualities.map(quality => {
+    Sequence(quality.piece_length, plan.channels[quality.channel].deadline, plan.length)
+  })
+
+  contacts = plan.workers.map(machine => Contact(machine.speed, plan.delay))
+  Dispatcher { plan, sequences, contacts }
+}
+
+pub fn Dispatcher.is_finished(self) -> Bool { @sequences.all(sequence => sequence.is_complete()) }
+
+pub fn Dispatcher.take_events(edit self) -> List<Event> { replace(edit @events, []) }
+
+pub fn Dispatcher.receive(edit self, report: Report, now: Time) {
+  // A finished piece is good even if the report that carries it has been overtaken.
+  for piece in report.finished {
+    if @sequences[piece.quality].deliver(piece.number, report.worker, now) {
+      @jobs.retain(job => job.order.piece != piece)
+      @events.push(Event { at: now, piece, change: :delivered(report.worker) })
+    }
+  }
+
+  if @contacts[report.worker].hear(report, now) { @update_jobs(report, now) }
+}
+
+// Makes every decision that's due, and returns the orders to send.
+pub fn Dispatcher.take_turn(edit self, now: Time) -> List<Order> {
+  for edit sequence in @sequences { sequence.record(now) }
+  @publish(now)
+  @find_late_jobs(now)
+  @fill_slots(now)
+}
+
+fn Dispatcher.update_jobs(edit self, report: Report, now: Time) {
+  order_delay = @contacts[report.worker].pace().order_delay
+  for at in reverse 0..@jobs.size {
+    Job { order, ordered_at, .. } = @jobs[at]
+    if order.worker != report.worker { continue }
+    if report.running.first_where(progress => progress.ticket == order.ticket) is some(progress) {
+      @jobs[at].finishes_at = Span.exactly(progress.finishes_at)
+    } else if report.sent_at > ordered_at + order_delay.high {
+      // An earlier report could have crossed the order on its way, and would prove nothing.
+      _ = @jobs.remove(at)
+      @note(order.piece, :lost(order.worker), now)
+    }
+  }
+}
+
+fn Dispatcher.publish(edit self, now: Time) {
+  @jobs.retain(job => now <= job.order.deadline)
+  for quality, edit sequence in @sequences {
+    first = sequence.published_count
+    sequence.publish(now)
+    for number in first..sequence.published_count {
+      @events.push(Event { at: now, piece: PieceId { quality, number }, change: :published })
+    }
+  }
+}
+
+fn Dispatcher.find_late_jobs(edit self, now: Time) {
+  for at in 0..@jobs.size {
+    reason = @why_late(@jobs[at], now)
+    if reason is some(step) and not @jobs[at].is_late { @note(@jobs[at].order.piece, step, now) }
+    @jobs[at].is_late = reason is not none
+  }
+}
+
+fn Dispatcher.why_late(self, job: Job, now: Time) -> Step? {
+  worker = job.order.worker
+  if @contacts[worker].health(now) == :silent { return :went_silent(worker) }
+  if @expected_back(job).low > job.order.deadline { :ran_late(worker) } else { none }
+}
+
+fn Dispatcher.expected_back(self, job: Job) -> Span {
+  job.finishes_at.plus(@contacts[job.order.worker].pace().report_delay)
+}
+
+fn Dispatcher.fill_slots(edit self, now: Time) -> List<Order> {
+  requests = @requests(now)
+  if requests.is_empty() { return [] }
+  slots = @slots(now)
+
+  var orders = List<Order>()
+  for at, grant in schedule.assign(slots, requests) {
+    if grant is some(request) { orders.push(@start(request, slots[at], now)) }
+  }
+
+  for request in requests {
+    if orders.any(order => order.piece == request.piece) { continue }
+    reason: Step = if slots.any(slot => slot.suits(request)) { :no_slot } else { :no_time }
+    @note(request.piece, reason, now)
+  }
+
+  orders
+}
+
+// Returns the pieces that want a slot, in the order to serve them.
+fn Dispatcher.requests(self, now: Time) -> List<Request> {
+  var requests = List<Request>()
+  for id, sequence in @sequences {
+    quality = @plan.qualities[id]
+    for number in sequence.published_count..sequence.pieces.size {
+      if not sequence.awaits(number, now) { continue }
+      piece = PieceId { quality: id, number }
+      jobs = @jobs.filter(job => job.order.piece == piece)
+      if jobs.any(job => not job.is_late) { continue }
+      need: Need = if quality.is_basic { :basic } else { :optional }
+      requests.push(Request {
+        piece,
+        need,
+        cost: quality.cost,
+        time_left: sequence.deadline(number) - now,
+        holders: jobs.map(job => job.order.worker),
+      })
+    }
+  }
+
+  requests.sorted_by(request => @place_in_line(request))
+}
+
+fn Dispatcher.place_in_line(self, request: Request) -> (Int, Int, Int) {
+  channel = @plan.channels[@plan.qualities[request.piece.quality].channel]
+  (Int(request.need), request.time_left, channel.priority)
+}
+
+// Returns the slots of every worker that isn't silent.
+fn Dispatcher.slots(self, now: Time) -> List<Slot> {
+  var slots = List<Slot>()
+  for worker, contact in @contacts {
+    if contact.health(now) == :silent { continue }
+    pace = contact.pace()
+    var own =
+      List.filled_by(@plan.workers[worker].slots, index => Slot { worker, index, pace, use: :free })
+    for job in @jobs {
+      if job.order.worker != worker { continue }
+      own[job.order.slot].use = @use(job)
+      own[job.order.slot].busy_for = now - job.ordered_at
+    }
+
+    slots.append(own)
+  }
+
+  slots
+}
+
+fn Dispatcher.use(self, job: Job) -> Use {
+  if job.is_late { return :late }
+  if @plan.qualities[job.order.piece.quality].is_basic { :basic } else { :optional }
+}
+
+fn Dispatcher.start(edit self, request: Request, slot: Slot, now: Time) -> Order {
+  Slot { worker, index, .. } = slot
+  if @jobs.find_where(job => job.order.worker == worker and job.order.slot == index) is some(at) {
+    displaced = @jobs.remove(at)
+    @note(displaced.order.piece, :displaced(worker), now)
+  }
+
+  @last_ticket += 1
+  Request { piece, cost, time_left, .. } = request
+  order = Order { worker, slot: index, ticket: @last_ticket, piece, deadline: now + time_left }
+  finishes_at = Span.exactly(now).plus(slot.pace.time_to_finish(cost))
+  @jobs.push(Job { order, ordered_at: now, finishes_at })
+  @note(piece, :sent(worker), now)
+  order
+}
+
+fn Dispatcher.note(edit self, piece: PieceId, step: Step, now: Time) {
+  if @sequences[piece.quality].note(piece.number, step) {
+    @events.push(Event { at: now, piece, change: :step(step) })
+  }
+}

@@ -1,0 +1,101 @@
+// These tests play the workers by hand, to give the dispatcher exact reports at exact times.
+import ./messages { Progress }
+import ./parse { parse }
+
+// The first piece is recorded by 2s, and is due at 6s.
+const one_channel = "channel news deadline 4s\nquality 360p cost 500ms\n"
+const first_piece = PieceId { quality: 0, number: 0 }
+
+fn dispatcher_for(lines: Str) -> Dispatcher {
+  Dispatcher(parse("broadcast length 2s\n{lines}").plan)
+}
+
+fn idle(worker: WorkerId, sent_at: Time) -> Report {
+  Report { worker, sent_at, speed: 100, running: [], finished: [] }
+}
+
+fn busy(order: Order, sent_at: Time, finishes_at: Time) -> Report {
+  Report {
+    ..idle(order.worker, sent_at),
+    running: [Progress { ticket: order.ticket, finishes_at }],
+  }
+}
+
+// Hears these reports with no delay, and takes a turn.
+fn Dispatcher.turn_after(edit self, reports: [Report]) -> List<Order> {
+  for report in reports { @receive(report, report.sent_at) }
+  @take_turn(reports[0].sent_at)
+}
+
+fn Dispatcher.story(self, quality: Int = 0) -> List<Step> {
+  :missing(steps) = @sequences[quality].pieces[0] else panic("the piece isn't missing")
+  steps
+}
+
+test "the earliest deadline goes first, and priority breaks a tie" {
+  (deadline, winner) = each(("4s", 1), ("5s", 0))
+  var dispatcher = dispatcher_for("""
+    channel kids priority 2 deadline 4s
+    quality 360p cost 500ms
+    channel news priority 1 deadline {deadline}
+    quality 360p cost 500ms
+    worker a
+    """)
+  expect dispatcher.turn_after([idle(0, 2000)]).map(order => order.piece.quality) == [winner]
+}
+
+test "a piece is reassigned when its worker goes silent, and the first copy back counts" {
+  var dispatcher = dispatcher_for("{one_channel}worker a\nworker b")
+  _ = dispatcher.turn_after([idle(0, 2000), idle(1, 2000)])
+  _ = dispatcher.turn_after([idle(1, 3100)])
+  expect dispatcher.story() == [:sent(0), :went_silent(0), :sent(1)]
+
+  both = [0, 1].map(worker => Report { ..idle(worker, 3700), finished: [first_piece] })
+  expect dispatcher.turn_after(both).is_empty()
+  expect dispatcher.sequences[0].published() == [:ready(0, 3700)]
+}
+
+test "a piece is reassigned when its worker says that it will be late" {
+  var dispatcher = dispatcher_for("{one_channel}worker a\nworker b")
+  order = dispatcher.turn_after([idle(0, 2000), idle(1, 2000)])[0]
+  _ = dispatcher.turn_after([busy(order, 2250, 7000), idle(1, 2250)])
+  expect dispatcher.story() == [:sent(0), :ran_late(0), :sent(1)]
+}
+
+test "an order is lost only if a report that left well after it doesn't mention it" {
+  var dispatcher = dispatcher_for("{one_channel}worker a")
+  _ = dispatcher.turn_after([idle(0, 2000)])
+  dispatcher.receive(idle(0, 2020), 2400)
+  expect dispatcher.take_turn(2400).is_empty()
+  _ = dispatcher.turn_after([idle(0, 2450)])
+  expect dispatcher.story() == [:sent(0), :lost(0), :sent(0)]
+}
+
+test "an overtaken report can deliver a piece, but can't change what's known of a job" {
+  var dispatcher = dispatcher_for("{one_channel}worker a")
+  order = dispatcher.turn_after([idle(0, 2000)])[0]
+  dispatcher.receive(busy(order, 2400, 2500), 2400)
+  dispatcher.receive(busy(order, 2200, 9000), 2450)
+  _ = dispatcher.take_turn(2450)
+  expect dispatcher.story() == [:sent(0)]
+
+  dispatcher.receive(idle(0, 2600), 2600)  // The worker has restarted.
+  dispatcher.receive(Report { ..idle(0, 2500), finished: [first_piece] }, 2700)
+  expect dispatcher.sequences[0].pieces == [:ready(0, 2700)]
+}
+
+test "a piece that comes back after its deadline stays a gap" {
+  var dispatcher = dispatcher_for("{one_channel}worker a")
+  _ = dispatcher.turn_after([idle(0, 2000)])
+  _ = dispatcher.take_turn(6050)
+  _ = dispatcher.turn_after([Report { ..idle(0, 6100), finished: [first_piece] }])
+  expect dispatcher.sequences[0].published() == [:missing([:sent(0)])]
+}
+
+test "a basic piece throws an optional one out of its slot" {
+  var dispatcher = dispatcher_for("{one_channel}quality 720p cost 2s\nworker a\nworker b")
+  optional = dispatcher.turn_after([idle(0, 2000), idle(1, 2000)])[1]
+  _ = dispatcher.turn_after([busy(optional, 3100, 4000)])
+  expect dispatcher.story(0) == [:sent(0), :went_silent(0), :sent(1)]
+  expect dispatcher.story(1) == [:sent(1), :displaced(1)]
+}
