@@ -4,9 +4,9 @@ import ./messages { Order, PieceId, Report, Ticket }
 import ./reasons { Step }
 import ./scenario { Plan, Span, Time, WorkerId }
 import ./schedule { Need, Request, Slot, Use }
-import ./sequence { Sequence }
+import ./sequence { Sequence, Status }
 
-pub type Change = step(Step) | delivered(WorkerId) | published
+pub type Change = step(Step) | delivered(WorkerId) | published(Status)
 pub data Event { at: Time, piece: PieceId, change: Change }
 
 // An order that a worker is believed to be working on. A late job keeps its slot until a basic
@@ -76,7 +76,8 @@ fn Dispatcher.publish(edit self, now: Time) {
     first = sequence.published_count
     sequence.publish(now)
     for number in first..sequence.published_count {
-      @events.push(Event { at: now, piece: PieceId { quality, number }, change: :published })
+      piece = PieceId { quality, number }
+      @events.push(Event { at: now, piece, change: :published(sequence.pieces[number]) })
     }
   }
 }

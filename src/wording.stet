@@ -1,0 +1,57 @@
+// Puts times, pieces and the dispatcher's reasons into words.
+import ./dispatcher { Event }
+import ./reasons { Step }
+import ./scenario { Plan, QualityId, Time }
+import ./sequence { Status }
+
+// As in 1:05.200.
+fn exact_clock(time: Time) -> Text {
+  "{time / 60_000}:{(time / 1000 % 60).zero_pad(2)}.{(time % 1000).zero_pad(3)}"
+}
+
+// As in 1:05, or 1:05.200.
+pub fn clock(time: Time) -> Text { exact_clock(time).trim_suffix(".000") }
+
+pub fn duration(millis: Int) -> Text { "{Duration.from_ms(millis)}" }
+
+pub fn quality_name(plan: Plan, id: QualityId) -> Text {
+  quality = plan.qualities[id]
+  "{plan.channels[quality.channel].name} {quality.name}"
+}
+
+// Says what was published for a piece, and why if it isn't the piece itself.
+pub fn explain(plan: Plan, status: Status) -> Text {
+  match status {
+    :ready(_, _) => "published"
+    :missing(steps) => "GAP: {explain_gap(plan, steps)}"
+  }
+}
+
+fn explain_gap(plan: Plan, steps: [Step]) -> Text {
+  last = steps.last() else return "its deadline passed before it could be sent"
+  story = steps.map(step => describe_step(plan, step)).join("; ")
+  if last is :sent(_) { "{story}; not back by its deadline" } else { story }
+}
+
+fn describe_step(plan: Plan, step: Step) -> Text {
+  workers = plan.workers
+  match step {
+    :sent(id) => "sent to {workers[id].name}"
+    :went_silent(id) => "{workers[id].name} went silent"
+    :ran_late(id) => "{workers[id].name} ran late"
+    :lost(id) => "{workers[id].name} lost it or never got it"
+    :displaced(id) => "gave up its slot on {workers[id].name} to a basic piece"
+    :no_slot => "waited for a slot"
+    :no_time => "no available worker could finish it in time"
+  }
+}
+
+pub fn describe_event(plan: Plan, event: Event) -> Text {
+  change = match event.change {
+    :step(step) => describe_step(plan, step)
+    :delivered(id) => "back from {plan.workers[id].name}"
+    :published(status) => explain(plan, status)
+  }
+
+  "{exact_clock(event.at)}  {quality_name(plan, event.piece.quality)} #{event.piece.number}  {change}"
+}
