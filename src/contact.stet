@@ -19,6 +19,7 @@ pub type Contact {
   speed: Speed,
   newest_sent_at: Time = -1,
   heard_at: Time = 0,
+  unwell_at: Time? = none,
 }
 
 pub fn Contact.new(usual_speed: Speed, delay: Span) -> Contact {
@@ -42,6 +43,14 @@ pub fn Contact.health(self, now: Time) -> Health {
   if now - @heard_at > patience + @delay.high { return :silent }
   if @lag() > patience { return :lagging }
   if @speed < @usual_speed { :slowed(@speed) } else { :well }
+}
+
+pub fn Contact.remember_health(edit self, now: Time) {
+  if @health(now) != :well { @unwell_at = now }
+}
+
+pub fn Contact.was_unwell_since(self, since: Time) -> Bool {
+  @unwell_at is some(at) and at >= since
 }
 
 pub fn Contact.pace(self) -> Pace { Pace(@speed, @delay, @lag()) }

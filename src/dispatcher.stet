@@ -1,8 +1,9 @@
 // The rules that the dispatcher follows. It knows the plan, and learns the rest from reports.
 import ./contact { Contact }
 import ./messages { Order, PieceId, Report, Ticket }
+import ./pace { turn_interval }
 import ./reasons { Step }
-import ./scenario { Plan, Span, Time, WorkerId }
+import ./scenario { Plan, Quality, Span, Time, WorkerId }
 import ./schedule { Need, Request, Slot, Use }
 import ./sequence { Sequence, Status }
 
@@ -49,6 +50,7 @@ pub fn Dispatcher.receive(edit self, report: Report, now: Time) {
 
 // Makes every decision that's due, and returns the orders to send.
 pub fn Dispatcher.take_turn(edit self, now: Time) -> List<Order> {
+  for edit contact in @contacts { contact.remember_health(now) }
   for edit sequence in @sequences { sequence.record(now) }
   @publish(now)
   @find_late_jobs(now)
@@ -111,7 +113,7 @@ fn Dispatcher.fill_slots(edit self, now: Time) -> List<Order> {
   }
 
   for request in requests {
-    if orders.any(order => order.piece == request.piece) { continue }
+    if request.need == :spare or orders.any(order => order.piece == request.piece) { continue }
     reason: Step = if slots.any(slot => slot.suits(request)) { :no_slot } else { :no_time }
     @note(request.piece, reason, now)
   }
@@ -128,8 +130,7 @@ fn Dispatcher.requests(self, now: Time) -> List<Request> {
       if not sequence.awaits(number, now) { continue }
       piece = PieceId { quality: id, number }
       jobs = @jobs.filter(job => job.order.piece == piece)
-      if jobs.any(job => not job.is_late) { continue }
-      need: Need = if quality.is_basic { :basic } else { :optional }
+      need = @need(quality, jobs, now) else continue
       requests.push(Request {
         piece,
         need,
@@ -143,6 +144,28 @@ fn Dispatcher.requests(self, now: Time) -> List<Request> {
   requests.sorted_by(request => @place_in_line(request))
 }
 
+// Returns why a missing piece that has these jobs wants another slot, if it does.
+fn Dispatcher.need(self, quality: Quality, jobs: [Job], now: Time) -> Need? {
+  match jobs.filter(job => not job.is_late) {
+    [] => if quality.is_basic { :basic } else { :optional }
+    [only] if quality.is_basic and @is_risky(only, now) => :spare
+    else => none
+  }
+}
+
+fn Dispatcher.is_risky(self, job: Job, now: Time) -> Bool {
+  Order { worker, piece, deadline, .. } = job.order
+  second_try = @contacts[worker].pace().turnaround(@plan.qualities[piece.quality].cost)
+  has_second_chance = @expected_back(job).high + turn_interval + second_try.high <= deadline
+  not has_second_chance or @is_overdue(job, now) or @is_shaky(worker, now)
+}
+
+fn Dispatcher.is_overdue(self, job: Job, now: Time) -> Bool { now > @expected_back(job).high }
+
+fn Dispatcher.is_shaky(self, worker: WorkerId, now: Time) -> Bool {
+  @contacts[worker].was_unwell_since(now - @plan.steady)
+}
+
 fn Dispatcher.place_in_line(self, request: Request) -> (Int, Int, Int) {
   channel = @plan.channels[@plan.qualities[request.piece.quality].channel]
   (Int(request.need), request.time_left, channel.priority)
@@ -153,12 +176,18 @@ fn Dispatcher.slots(self, now: Time) -> List<Slot> {
   var slots = List<Slot>()
   for worker, contact in @contacts {
     if contact.health(now) == :silent { continue }
-    pace = contact.pace()
-    var own =
-      List.filled_by(@plan.workers[worker].slots, index => Slot { worker, index, pace, use: :free })
+    free = Slot {
+      worker,
+      index: 0,
+      pace: contact.pace(),
+      use: :free,
+      is_shaky: @is_shaky(worker, now),
+    }
+
+    var own = List.filled_by(@plan.workers[worker].slots, index => Slot { ..free, index })
     for job in @jobs {
       if job.order.worker != worker { continue }
-      own[job.order.slot].use = @use(job)
+      own[job.order.slot].use = @use(job, now)
       own[job.order.slot].busy_for = now - job.ordered_at
     }
 
@@ -168,9 +197,15 @@ fn Dispatcher.slots(self, now: Time) -> List<Slot> {
   slots
 }
 
-fn Dispatcher.use(self, job: Job) -> Use {
+fn Dispatcher.use(self, job: Job, now: Time) -> Use {
   if job.is_late { return :late }
-  if @plan.qualities[job.order.piece.quality].is_basic { :basic } else { :optional }
+  piece = job.order.piece
+  if not @plan.qualities[piece.quality].is_basic { return :optional }
+
+  // Of a basic piece's copies, exactly one is protected: the oldest, unless it's overdue.
+  copies = @jobs.filter(other => other.order.piece == piece and not other.is_late)
+  protected = copies.min_by(other => (@is_overdue(other, now), other.order.ticket))
+  if protected?.order == job.order { :basic } else { :spare }
 }
 
 fn Dispatcher.start(edit self, request: Request, slot: Slot, now: Time) -> Order {
@@ -185,7 +220,7 @@ fn Dispatcher.start(edit self, request: Request, slot: Slot, now: Time) -> Order
   order = Order { worker, slot: index, ticket: @last_ticket, piece, deadline: now + time_left }
   finishes_at = Span.exactly(now).plus(slot.pace.time_to_finish(cost))
   @jobs.push(Job { order, ordered_at: now, finishes_at })
-  @note(piece, :sent(worker), now)
+  @note(piece, if request.need == :spare { :duplicated(worker) } else { :sent(worker) }, now)
   order
 }
 

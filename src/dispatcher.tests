@@ -92,6 +92,60 @@ test "a piece that comes back after its deadline stays a gap" {
   expect dispatcher.sequences[0].published() == [:missing([:sent(0)])]
 }
 
+test "a basic piece is duplicated as soon as it's overdue" {
+  var dispatcher = dispatcher_for("{one_channel}worker a slots 2\nworker b")
+  _ = dispatcher.turn_after([idle(0, 2000), idle(1, 2000)])
+  expect dispatcher.take_turn(2650).is_empty()
+  _ = dispatcher.take_turn(2700)
+  expect dispatcher.story() == [:sent(0), :duplicated(1)]
+}
+
+test "with no time for a second try, a basic piece gets one spare and an optional one gets none" {
+  var dispatcher = dispatcher_for("""
+    channel news deadline 4s
+    quality 360p cost 2s
+    quality 720p cost 3s
+    worker a slots 2
+    worker b slots 2
+    worker c slots 2
+    """)
+  for now in [2000, 2050] {
+    _ = dispatcher.turn_after([0, 1, 2].map(worker => idle(worker, now)))
+  }
+
+  expect dispatcher.take_turn(2100).is_empty()
+  expect dispatcher.story(0) == [:sent(0), :duplicated(1)]
+  expect dispatcher.story(1) == [:sent(0)]
+}
+
+test "a worker that was lately silent is avoided, and isn't trusted alone with a basic piece" {
+  is_b_steady = each(true, false)
+  var dispatcher = dispatcher_for("{one_channel}worker a\nworker b")
+  if is_b_steady { dispatcher.receive(idle(1, 1500), 1500) }
+  _ = dispatcher.take_turn(1500)
+  for now in [2000, 2050] { _ = dispatcher.turn_after([idle(0, now), idle(1, now)]) }
+  story: List<Step> = if is_b_steady { [:sent(1)] } else { [:sent(0), :duplicated(1)] }
+  expect dispatcher.story() == story
+}
+
+test "waiting basic pieces take a spare's slot, but not the last copy's" {
+  var dispatcher = dispatcher_for("""
+    channel news deadline 4s
+    quality 360p cost 2s
+    channel sport deadline 4s piece 2.1s
+    quality 360p cost 2s
+    channel kids deadline 4s piece 2.1s
+    quality 360p cost 2s
+    worker a
+    worker b
+    """)
+  for now in [2000, 2050] { _ = dispatcher.turn_after([idle(0, now), idle(1, now)]) }
+  _ = dispatcher.take_turn(2100)
+  expect dispatcher.story(0) == [:sent(0), :duplicated(1), :displaced(1)]
+  expect dispatcher.story(1) == [:sent(1)]
+  expect dispatcher.story(2) == [:no_slot]
+}
+
 test "a basic piece throws an optional one out of its slot" {
   var dispatcher = dispatcher_for("{one_channel}quality 720p cost 2s\nworker a\nworker b")
   optional = dispatcher.turn_after([idle(0, 2000), idle(1, 2000)])[1]

@@ -4,6 +4,7 @@ import ./scenario { WorkerId }
 // Something that happened to a piece before it came back.
 pub type Step =
   | sent(WorkerId)
+  | duplicated(WorkerId)
   | went_silent(WorkerId)
   | ran_late(WorkerId)
   | lost(WorkerId)       // The order never arrived, or the worker restarted.

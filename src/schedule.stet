@@ -3,11 +3,13 @@ import ./messages { PieceId }
 import ./pace { Pace }
 import ./scenario { Span, WorkerId }
 
-// What a slot is doing, from the cheapest to interrupt.
-pub type Use = free | late | optional | basic
+// What a slot is doing, from the cheapest to interrupt. A spare is a second copy of a basic piece.
+pub type Use = free | late | optional | spare | basic
 
+// Why a piece wants a slot, from the most pressing.
 pub table Need | use: Use {
   basic        | :basic
+  spare        | :spare
   optional     | :optional
 }
 
@@ -16,6 +18,7 @@ pub data Slot {
   index: Int,
   pace: Pace,
   use: Use,
+  is_shaky: Bool = false,
   busy_for: Int = 0,  // The work that an interruption would waste.
 }
 
@@ -28,9 +31,10 @@ pub data Request {
 }
 
 table may_take(need: Need, use: Use) -> Bool {
-  _      | :free              => true
-  :basic | :late or :optional => true
-  _      | _                  => false
+  _                | :free              => true
+  :basic or :spare | :late or :optional => true
+  :basic           | :spare             => true
+  _                | _                  => false
 }
 
 // A basic piece is worth any chance of being in time. Others have to be likely to make it.
@@ -128,7 +132,7 @@ fn best_slot(slots: [Slot], grants: [Request?], request: Request) -> Int? {
 }
 
 // What counts against giving this slot to the request, with the weightiest first.
-fn Slot.drawbacks(self, request: Request) -> (Bool, Int, Int, Int) {
+fn Slot.drawbacks(self, request: Request) -> (Bool, Int, Bool, Int, Int) {
   longest = @pace.turnaround(request.cost).high
-  (longest > request.time_left, Int(@use), @busy_for, longest)
+  (longest > request.time_left, Int(@use), @is_shaky, @busy_for, longest)
 }

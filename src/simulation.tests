@@ -44,3 +44,9 @@ test "lost and repeated messages are made up for" {
 test "the broadcast ends even if no message ever arrives" {
   expect outcome("{news}worker a\nnetwork loss 100%") == ["XXXXXXXXXX"]
 }
+
+test "duplicates hide a crash even when the deadline is too near to notice it" {
+  tight = news.replace("deadline 3s", "deadline 900ms")
+  expect outcome("{tight}worker a\nworker b\ncrash a from {3900 + 100 * each(0..8)}ms")
+    == ["##########"]
+}

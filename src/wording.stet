@@ -30,13 +30,14 @@ pub fn explain(plan: Plan, status: Status) -> Text {
 fn explain_gap(plan: Plan, steps: [Step]) -> Text {
   last = steps.last() else return "its deadline passed before it could be sent"
   story = steps.map(step => describe_step(plan, step)).join("; ")
-  if last is :sent(_) { "{story}; not back by its deadline" } else { story }
+  if last is :sent(_) | :duplicated(_) { "{story}; not back by its deadline" } else { story }
 }
 
 fn describe_step(plan: Plan, step: Step) -> Text {
   workers = plan.workers
   match step {
     :sent(id) => "sent to {workers[id].name}"
+    :duplicated(id) => "duplicated on {workers[id].name}"
     :went_silent(id) => "{workers[id].name} went silent"
     :ran_late(id) => "{workers[id].name} ran late"
     :lost(id) => "{workers[id].name} lost it or never got it"
