@@ -24,10 +24,7 @@ pub type Dispatcher {
 }
 
 pub fn Dispatcher.new(plan: Plan) -> Dispatcher {
-  sequences = plan.qualities.map(quality => {
-    Sequence(quality.piece_length, plan.channels[quality.channel].deadline, plan.length)
-  })
-
+  sequences = List.filled_by(plan.qualities.size, id => Sequence(plan, id))
   contacts = plan.workers.map(machine => Contact(machine.speed, plan.delay))
   Dispatcher { plan, sequences, contacts }
 }

@@ -1,5 +1,6 @@
 // What the dispatcher records, so that every gap and reduction can be explained.
-import ./scenario { WorkerId }
+import ./contact { Health }
+import ./scenario { QualityId, WorkerId }
 
 // Something that happened to a piece before it came back.
 pub type Step =
@@ -11,3 +12,17 @@ pub type Step =
   | displaced(WorkerId)  // Its slot was taken for a basic piece.
   | no_slot              // Every slot that could have finished it in time was busy.
   | no_time              // No slot could have finished it in time.
+
+// Load and capacity are counted in thousandths of a slot that runs at 100%.
+pub type Load = Int
+
+pub data Trouble { worker: WorkerId, health: Health }
+
+// Why the workers can't carry a quality.
+pub type Shortage =
+  | capacity(needed: Load, available: Load, troubles: List<Trouble>)
+  | too_slow                // No worker is likely to finish one of its pieces in time.
+  | crowded_out(QualityId)  // That quality missed a piece for want of a slot.
+
+// Why a piece was left out. A suspension passes through these stages in order.
+pub type Pause = short(Shortage) | settling | awaiting_boundary

@@ -1,16 +1,22 @@
 // The pieces of one quality of one channel, and how many of them have been published.
-import ./reasons { Step }
-import ./scenario { Length, Time, WorkerId }
+import ./reasons { Pause, Shortage, Step }
+import ./scenario { Length, Millis, Plan, QualityId, Time, WorkerId }
 
 pub type Status =
   | ready(worker: WorkerId, at: Time)
   | missing(List<Step>)  // Once it's published, a missing piece is a gap.
+  | suspended(Pause)
+
+data Suspension { shortage: Shortage, last_seen_at: Time }
 
 // Piece n is recorded from n piece lengths into the broadcast.
 pub type Sequence {
   piece_length: Length,
   allowance: Length,  // The time from the end of a piece to its deadline.
   broadcast_length: Length,
+  steady: Millis,
+  channel_piece_lengths: List<Length>,  // Those of all the channel's qualities.
+  suspension: Suspension? = none,
   pub readonly pieces: List<Status> = [],
   pub readonly published_count: Size = 0,
 }
@@ -33,8 +39,52 @@ pub type Sequence {
     if status is :ready(_, at) { at <= (number + 1) * @piece_length + @allowance }
   }
 
-pub fn Sequence.new(piece_length: Length, allowance: Length, broadcast_length: Length) -> Sequence {
-  Sequence { piece_length, allowance, broadcast_length }
+  // A suspended quality returns only where every quality of its channel starts a piece.
+  claim every number in 1..@pieces.size {
+    if @pieces[number - 1] is :suspended(_) and @pieces[number] is not :suspended(_) {
+      every length in @channel_piece_lengths { (number * @piece_length) % length == 0 }
+    }
+  }
+
+  claim if @pieces.last() is some(:suspended(_)) { @suspension is not none }
+  claim every method except [suspend] { waits_until_steady(old self, self) }
+
+// A suspension stays, and leaves out every new piece, until capacity has been steady.
+spec fn waits_until_steady(before: Sequence, after: Sequence) -> Bool {
+  suspension = before.suspension else return true
+  steady_at = suspension.last_seen_at + before.steady
+  (after.suspension == suspension or after.pieces.size * before.piece_length >= steady_at)
+    and every number in before.pieces.size..after.pieces.size {
+      after.pieces[number] is :suspended(_) or number * before.piece_length >= steady_at
+    }
+}
+
+spec fn Sequence.may_offer(self, number: Int) -> Bool {
+  suspension = @suspension else return true
+  start = number * @piece_length
+  start >= suspension.last_seen_at + @steady
+    and every length in @channel_piece_lengths { start % length == 0 }
+}
+
+pub fn Sequence.new(plan: Plan, id: QualityId) -> Sequence {
+  require 0 <= id < plan.qualities.size
+  claim result.piece_length == plan.qualities[id].piece_length and result.steady == plan.steady
+  claim result.allowance == plan.channels[plan.qualities[id].channel].deadline
+  claim every other in plan.qualities {
+    if other.channel == plan.qualities[id].channel {
+      result.channel_piece_lengths.has(other.piece_length)
+    }
+  }
+
+  quality = plan.qualities[id]
+  siblings = plan.qualities.filter(other => other.channel == quality.channel)
+  Sequence {
+    piece_length: quality.piece_length,
+    allowance: plan.channels[quality.channel].deadline,
+    broadcast_length: plan.length,
+    steady: plan.steady,
+    channel_piece_lengths: siblings.map(sibling => sibling.piece_length),
+  }
 }
 
 pub fn Sequence.start(self, number: Int) -> Time { number * @piece_length }
@@ -56,14 +106,48 @@ pub fn Sequence.awaits(self, number: Int, now: Time) -> Bool {
     and now <= @deadline(number)
 }
 
+pub fn Sequence.is_suspended(self) -> Bool { @suspension is not none }
+
+// Leaves out the pieces that are recorded from now on. Call it again for as long as the shortage
+// lasts, since the time that capacity has been steady counts from the last call.
+pub fn Sequence.suspend(edit self, shortage: Shortage, now: Time) {
+  claim @suspension?.last_seen_at == now
+
+  @suspension = Suspension { shortage, last_seen_at: now }
+}
+
 // Adds each piece whose recording has ended.
 pub fn Sequence.record(edit self, now: Time) {
   claim @pieces.size * @piece_length >= @broadcast_length
     or (@pieces.size + 1) * @piece_length > now
 
-  while @start(@pieces.size) < @broadcast_length and @start(@pieces.size + 1) <= now {
-    @pieces.push(:missing([]))
+  // No piece is left out without a suspension, or at a boundary where the quality may return.
+  claim every number in (old @pieces).size..@pieces.size {
+    if (old self).may_offer(number) { @pieces[number] is :missing(_) }
   }
+
+  while @start(@pieces.size) < @broadcast_length and @start(@pieces.size + 1) <= now {
+    invariant waits_until_steady(old self, self)
+    invariant @suspension is none or @suspension == old @suspension
+    invariant every number in (old @pieces).size..@pieces.size {
+      if (old self).may_offer(number) { @pieces[number] is :missing(_) }
+    }
+
+    if @pause_at(@start(@pieces.size)) is some(pause) {
+      @pieces.push(:suspended(pause))
+    } else {
+      @suspension = none
+      @pieces.push(:missing([]))
+    }
+  }
+}
+
+// Returns why the piece that starts at this time is left out, if it is.
+fn Sequence.pause_at(self, start: Time) -> Pause? {
+  Suspension { shortage, last_seen_at } = try @suspension
+  if start < last_seen_at { return :short(shortage) }
+  if start < last_seen_at + @steady { return :settling }
+  if @channel_piece_lengths.all(length => start % length == 0) { none } else { :awaiting_boundary }
 }
 
 // Returns false for a piece that's late, or that another worker has already delivered.

@@ -1,5 +1,17 @@
+import ./parse { parse }
+
+const channels = """
+  channel news deadline 3s
+  quality 360p cost 1s
+  quality 720p cost 1s
+  quality 1080p cost 1s piece 3s
+  channel kids deadline 3s piece 7s
+  quality 360p cost 1s
+  worker oslo
+  """
+
 // Pieces end at 2s, 4s and 6s, and are due at 5s, 7s and 9s.
-fn three_pieces() -> Sequence { Sequence(2000, 3000, 5500) }
+fn three_pieces() -> Sequence { Sequence(parse("broadcast length 5.5s\n{channels}").plan, 0) }
 
 test "a piece that comes back early waits for those before it" {
   var sequence = three_pieces()
@@ -47,4 +59,30 @@ test "the last piece covers the end of the broadcast" {
   expect not sequence.is_complete()
   sequence.publish(9001)
   expect sequence.is_complete() and sequence.published().size == 3
+}
+
+// News in 720p has pieces of 2s, and shares a boundary with the rest of its channel every 6s.
+fn after_shortages(times: [Time]) -> List<Status> {
+  var sequence = Sequence(parse("broadcast length 14s steady 3s\n{channels}").plan, 1)
+  for now in 0..=14_000 by 500 {
+    if times.has(now) { sequence.suspend(:too_slow, now) }
+    sequence.record(now)
+  }
+
+  sequence.pieces
+}
+
+const offered = Status.missing([])
+const short = Status.suspended(:short(:too_slow))
+const settling = Status.suspended(:settling)
+const waiting = Status.suspended(:awaiting_boundary)
+
+test "a quality returns at the first shared boundary by which capacity has been steady" {
+  expect after_shortages([3000]) == [offered, short, settling, offered, offered, offered, offered]
+  expect after_shortages([3500]) == [offered, short, settling, settling, waiting, waiting, offered]
+}
+
+test "a second shortage starts the wait again" {
+  expect after_shortages([500, 4500])
+    == [short, settling, short, settling, waiting, waiting, offered]
 }

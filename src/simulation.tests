@@ -6,6 +6,7 @@ fn outcome(text: Str) -> List<Text> {
     marks = sequence.published().map(status => match status {
       :ready(_, _) => "#"
       :missing(_) => "X"
+      :suspended(_) => "."
     })
 
     marks.join("")

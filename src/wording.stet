@@ -1,6 +1,7 @@
 // Puts times, pieces and the dispatcher's reasons into words.
+import ./contact { Health }
 import ./dispatcher { Event }
-import ./reasons { Step }
+import ./reasons { Load, Pause, Shortage, Step, Trouble }
 import ./scenario { Plan, QualityId, Time }
 import ./sequence { Status }
 
@@ -24,6 +25,7 @@ pub fn explain(plan: Plan, status: Status) -> Text {
   match status {
     :ready(_, _) => "published"
     :missing(steps) => "GAP: {explain_gap(plan, steps)}"
+    :suspended(pause) => "suspended: {explain_pause(plan, pause)}"
   }
 }
 
@@ -31,6 +33,41 @@ fn explain_gap(plan: Plan, steps: [Step]) -> Text {
   last = steps.last() else return "its deadline passed before it could be sent"
   story = steps.map(step => describe_step(plan, step)).join("; ")
   if last is :sent(_) | :duplicated(_) { "{story}; not back by its deadline" } else { story }
+}
+
+fn explain_pause(plan: Plan, pause: Pause) -> Text {
+  match pause {
+    :short(shortage) => explain_shortage(plan, shortage)
+    :settling => "waiting for capacity to stay steady for {duration(plan.steady)}"
+    :awaiting_boundary => "waiting for a boundary that all of the channel's qualities share"
+  }
+}
+
+fn explain_shortage(plan: Plan, shortage: Shortage) -> Text {
+  match shortage {
+    :capacity(needed, available, troubles) => {
+      causes = troubles.map(trouble => describe_trouble(plan, trouble)).join(", ")
+      blame = if troubles.is_empty() { "even with every worker well" } else { "with {causes}" }
+      "needs a capacity of {slots(needed)}, but it's {slots(available)} {blame}"
+    }
+    :too_slow => "no available worker is fast enough for its deadline"
+    :crowded_out(id) => "{quality_name(plan, id)} missed a piece for want of a slot"
+  }
+}
+
+fn slots(load: Load) -> Text { "{F64(load) / 1000.0}" }
+
+fn describe_trouble(plan: Plan, trouble: Trouble) -> Text {
+  "{plan.workers[trouble.worker].name} {describe_health(trouble.health)}"
+}
+
+fn describe_health(health: Health) -> Text {
+  match health {
+    :well => "well"
+    :slowed(speed) => "slowed to {speed}%"
+    :lagging => "reporting late"
+    :silent => "silent"
+  }
 }
 
 fn describe_step(plan: Plan, step: Step) -> Text {
