@@ -1,8 +1,9 @@
 // The rules that the dispatcher follows. It knows the plan, and learns the rest from reports.
 import ./contact { Contact }
+import ./governor { Governor }
 import ./messages { Order, PieceId, Report, Ticket }
 import ./pace { turn_interval }
-import ./reasons { Step }
+import ./reasons { Shortage, Step }
 import ./scenario { Plan, Quality, Span, Time, WorkerId }
 import ./schedule { Need, Request, Slot, Use }
 import ./sequence { Sequence, Status }
@@ -18,6 +19,7 @@ pub type Dispatcher {
   plan: Plan,
   pub readonly sequences: List<Sequence>,  // One for each quality.
   contacts: List<Contact>,                 // One for each worker.
+  governor: Governor,
   jobs: List<Job> = [],
   last_ticket: Ticket = 0,
   events: List<Event> = [],
@@ -26,7 +28,7 @@ pub type Dispatcher {
 pub fn Dispatcher.new(plan: Plan) -> Dispatcher {
   sequences = List.filled_by(plan.qualities.size, id => Sequence(plan, id))
   contacts = plan.workers.map(machine => Contact(machine.speed, plan.delay))
-  Dispatcher { plan, sequences, contacts }
+  Dispatcher { plan, sequences, contacts, governor: Governor(plan) }
 }
 
 pub fn Dispatcher.is_finished(self) -> Bool { @sequences.all(sequence => sequence.is_complete()) }
@@ -48,10 +50,18 @@ pub fn Dispatcher.receive(edit self, report: Report, now: Time) {
 // Makes every decision that's due, and returns the orders to send.
 pub fn Dispatcher.take_turn(edit self, now: Time) -> List<Order> {
   for edit contact in @contacts { contact.remember_health(now) }
-  for edit sequence in @sequences { sequence.record(now) }
+  shortages = @governor.review(@plan, @contacts, @sequences, now)
+  for id, edit sequence in @sequences {
+    if shortages[id] is some(shortage) and not @plan.qualities[id].is_basic {
+      sequence.suspend(shortage, now)
+    }
+
+    sequence.record(now)
+  }
+
   @publish(now)
   @find_late_jobs(now)
-  @fill_slots(now)
+  @fill_slots(shortages, now)
 }
 
 fn Dispatcher.update_jobs(edit self, report: Report, now: Time) {
@@ -75,8 +85,16 @@ fn Dispatcher.publish(edit self, now: Time) {
     first = sequence.published_count
     sequence.publish(now)
     for number in first..sequence.published_count {
-      piece = PieceId { quality, number }
-      @events.push(Event { at: now, piece, change: :published(sequence.pieces[number]) })
+      status = sequence.pieces[number]
+      @events.push(Event {
+        at: now,
+        piece: PieceId { quality, number },
+        change: :published(status),
+      })
+
+      // Suspending more wouldn't help a basic quality, which can take any optional piece's slot.
+      is_optional_on_air = not @plan.qualities[quality].is_basic and not sequence.is_suspended()
+      if status is :missing(steps) and is_optional_on_air { @governor.note_gap(quality, steps) }
     }
   }
 }
@@ -99,10 +117,11 @@ fn Dispatcher.expected_back(self, job: Job) -> Span {
   job.finishes_at.plus(@contacts[job.order.worker].pace().report_delay)
 }
 
-fn Dispatcher.fill_slots(edit self, now: Time) -> List<Order> {
-  requests = @requests(now)
+fn Dispatcher.fill_slots(edit self, shortages: [Shortage?], now: Time) -> List<Order> {
+  var requests = @requests(now)
   if requests.is_empty() { return [] }
   slots = @slots(now)
+  requests.sort_by(request => @place_in_line(request, shortages, slots))
 
   var orders = List<Order>()
   for at, grant in schedule.assign(slots, requests) {
@@ -118,7 +137,6 @@ fn Dispatcher.fill_slots(edit self, now: Time) -> List<Order> {
   orders
 }
 
-// Returns the pieces that want a slot, in the order to serve them.
 fn Dispatcher.requests(self, now: Time) -> List<Request> {
   var requests = List<Request>()
   for id, sequence in @sequences {
@@ -138,7 +156,7 @@ fn Dispatcher.requests(self, now: Time) -> List<Request> {
     }
   }
 
-  requests.sorted_by(request => @place_in_line(request))
+  requests
 }
 
 // Returns why a missing piece that has these jobs wants another slot, if it does.
@@ -163,9 +181,27 @@ fn Dispatcher.is_shaky(self, worker: WorkerId, now: Time) -> Bool {
   @contacts[worker].was_unwell_since(now - @plan.steady)
 }
 
-fn Dispatcher.place_in_line(self, request: Request) -> (Int, Int, Int) {
-  channel = @plan.channels[@plan.qualities[request.piece.quality].channel]
-  (Int(request.need), request.time_left, channel.priority)
+// Pieces go by deadline, with two exceptions for when they can't all make it. Qualities that
+// capacity doesn't reach go last, by priority. And long shots give way, or each would delay the
+// next piece into being one too.
+fn Dispatcher.place_in_line(
+  self,
+  request: Request,
+  shortages: [Shortage?],
+  slots: [Slot],
+) -> (Int, Int, Bool, Int, Int) {
+  Request { piece, need, cost, time_left, .. } = request
+  priority = @priority(piece)
+  tier = if shortages[piece.quality] is none { 0 } else { priority }
+  is_long_shot = slots.all(slot => slot.pace.turnaround(cost).middle() > time_left)
+
+  // Optional pieces differ so much in cost that the deadline for starting is the one that matters.
+  urgency = if need == :optional { time_left - cost.middle() } else { time_left }
+  (Int(need), tier, is_long_shot, urgency, priority)
+}
+
+fn Dispatcher.priority(self, piece: PieceId) -> Int {
+  @plan.channels[@plan.qualities[piece.quality].channel].priority
 }
 
 // Returns the slots of every worker that isn't silent.
@@ -184,8 +220,10 @@ fn Dispatcher.slots(self, now: Time) -> List<Slot> {
     var own = List.filled_by(@plan.workers[worker].slots, index => Slot { ..free, index })
     for job in @jobs {
       if job.order.worker != worker { continue }
-      own[job.order.slot].use = @use(job, now)
-      own[job.order.slot].busy_for = now - job.ordered_at
+      edit slot = own[job.order.slot]
+      slot.use = @use(job, now)
+      slot.priority = @priority(job.order.piece)
+      slot.busy_for = now - job.ordered_at
     }
 
     slots.append(own)

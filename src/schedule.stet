@@ -19,6 +19,7 @@ pub data Slot {
   pace: Pace,
   use: Use,
   is_shaky: Bool = false,
+  priority: Int = 0,  // That of the channel whose piece it holds.
   busy_for: Int = 0,  // The work that an interruption would waste.
 }
 
@@ -132,7 +133,7 @@ fn best_slot(slots: [Slot], grants: [Request?], request: Request) -> Int? {
 }
 
 // What counts against giving this slot to the request, with the weightiest first.
-fn Slot.drawbacks(self, request: Request) -> (Bool, Int, Bool, Int, Int) {
+fn Slot.drawbacks(self, request: Request) -> (Bool, Int, Bool, Int, Int, Int) {
   longest = @pace.turnaround(request.cost).high
-  (longest > request.time_left, Int(@use), @is_shaky, @busy_for, longest)
+  (longest > request.time_left, Int(@use), @is_shaky, -@priority, @busy_for, longest)
 }

@@ -51,3 +51,48 @@ test "duplicates hide a crash even when the deadline is too near to notice it" {
   expect outcome("{tight}worker a\nworker b\ncrash a from {3900 + 100 * each(0..8)}ms")
     == ["##########"]
 }
+
+const two_channels = """
+  broadcast length 40s steady 4s
+  channel kids priority 2 deadline 4s
+  quality 360p cost 400ms
+  quality 720p cost 1s
+  channel news priority 1 deadline 4s
+  quality 360p cost 400ms
+  quality 720p cost 1s
+  quality 1080p cost 3s piece 6s
+  worker a slots 2
+  worker b
+
+  """
+
+test "the least important channel gives up its quality first, and gets it back" {
+  fault = each("crash b", "cut b", "slow b speed 20%", "lag b by 3s")
+  sequences = outcome("{two_channels}{fault} from 10.5s until 19.5s")
+  expect sequences[1] == "#####.......########"
+  expect [0, 2, 3].all(quality => sequences[quality] == "#".repeat(20))
+}
+
+test "a channel's qualities return together, at a boundary that they share" {
+  expect outcome("{two_channels}crash a from 9.5s until 20.5s")[2..]
+    == ["####################", "#####..........#####", "#....##"]
+}
+
+test "a worker that keeps failing doesn't make the picture flicker" {
+  faults = [9, 13, 17, 21].map(start => "crash b from {start}s until {start + 2}s").join("\n")
+  expect outcome("{two_channels}{faults}")[1] == "####..........######"
+}
+
+test "a quality that can never run doesn't keep out a less important one" {
+  endless = each("quality 4k cost 5s piece 8s", "quality 4k cost 2s piece 500ms")
+  kids = "channel kids priority 2 deadline 4s\nquality 360p cost 400ms\nquality 720p cost 1.4s"
+  sequences = outcome("{news}{endless}\n{kids}\nworker a slots 2")
+  expect sequences[1].trim_chars(".") == "" and sequences[3] == "##########"
+}
+
+test "when even the basic qualities don't fit, priority counts for more than deadline" {
+  relaxed = news.replace("deadline 3s", "deadline 4s")
+  kids = "channel kids priority 2 deadline 2s\nquality 360p cost 450ms piece 500ms"
+  sequences = outcome("{relaxed}{kids}\nworker a\n{each("", "lag a by 1.2s from 0s")}")
+  expect sequences[0] == "##########" and sequences[1].contains("X")
+}

@@ -48,14 +48,15 @@ fn explain_shortage(plan: Plan, shortage: Shortage) -> Text {
     :capacity(needed, available, troubles) => {
       causes = troubles.map(trouble => describe_trouble(plan, trouble)).join(", ")
       blame = if troubles.is_empty() { "even with every worker well" } else { "with {causes}" }
-      "needs a capacity of {slots(needed)}, but it's {slots(available)} {blame}"
+      "needs {slots(needed)} slots in all, but there are {slots(available)} {blame}"
     }
     :too_slow => "no available worker is fast enough for its deadline"
     :crowded_out(id) => "{quality_name(plan, id)} missed a piece for want of a slot"
   }
 }
 
-fn slots(load: Load) -> Text { "{F64(load) / 1000.0}" }
+// Rounding up keeps a need that's just out of reach from looking equal to the capacity.
+fn slots(load: Load) -> Text { (F64(load.ceil_div(10)) / 100.0).to_fixed(2) }
 
 fn describe_trouble(plan: Plan, trouble: Trouble) -> Text {
   "{plan.workers[trouble.worker].name} {describe_health(trouble.health)}"

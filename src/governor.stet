@@ -1,0 +1,106 @@
+// The part of the dispatcher that decides which qualities the workers can't carry at present.
+import ./contact { Contact }
+import ./pace { Pace }
+import ./reasons { Load, Shortage, Step, Trouble }
+import ./scenario { Plan, QualityId, Time }
+import ./sequence { Sequence }
+
+// Pieces come in bursts, so capacity has to be this percentage of the average load.
+const headroom = 110
+
+pub type Governor {
+  ranking: List<QualityId>,  // The last is the first to be given up.
+  needs: List<Load>,  // For each quality, the capacity that it takes along with those before it.
+  crowded_out: QualityId? = none,
+}
+
+// What the workers can be counted on for.
+data Fleet { capacity: Load = 0, paces: List<Pace> = [], troubles: List<Trouble> = [] }
+
+pub fn Governor.new(plan: Plan) -> Governor {
+  ranking = List.filled_by(plan.qualities.size, id => id).sorted_by(id => rank(plan, id))
+  at_best = Fleet(plan, plan.workers.map(machine => Contact(machine.speed, plan.delay)), 0)
+  var needs = List.filled(plan.qualities.size, 0), reserved = 0
+  for id in ranking {
+    needs[id] = reserved + load(plan, id)
+
+    // A quality that will never run mustn't keep cheaper ones out.
+    will_fit = plan.qualities[id].is_basic or needs[id] <= at_best.capacity
+    if will_fit and at_best.is_fast_enough(plan, id) { reserved = needs[id] }
+  }
+
+  Governor { ranking, needs }
+}
+
+// Among equal priorities the costliest goes first. A quality's cost includes those below it in its
+// channel, so that a channel always loses its highest first.
+fn rank(plan: Plan, id: QualityId) -> (Bool, Int, Load) {
+  quality = plan.qualities[id]
+  var ladder_load = 0
+  for lower in 0..=id {
+    if plan.qualities[lower].channel == quality.channel { ladder_load += load(plan, lower) }
+  }
+
+  (not quality.is_basic, plan.channels[quality.channel].priority, ladder_load)
+}
+
+// A piece holds its slot for the whole round trip, and not just while it's encoded.
+fn load(plan: Plan, id: QualityId) -> Load {
+  quality = plan.qualities[id]
+  held_for = Pace(100, plan.delay, 0).turnaround(quality.cost).middle()
+  (held_for * 1000 * headroom).ceil_div(quality.piece_length * 100)
+}
+
+// Loads are only averages, so a quality may seem to fit and still miss a piece for want of a slot.
+pub fn Governor.note_gap(edit self, quality: QualityId, steps: [Step]) {
+  lacked_slot = steps.any(step => step is :no_slot | :displaced(_))
+  met_fault = steps.any(step => step is :went_silent(_) | :ran_late(_) | :lost(_))
+  if lacked_slot and not met_fault { @crowded_out = quality }
+}
+
+// Returns what each quality is short of now, if anything.
+pub fn Governor.review(
+  edit self,
+  plan: Plan,
+  contacts: [Contact],
+  sequences: [Sequence],
+  now: Time,
+) -> List<Shortage?> {
+  fleet = Fleet(plan, contacts, now)
+  var shortages = List.filled_by(@needs.size, id => fleet.shortage(plan, id, @needs[id]))
+  victim = @crowded_out.take() else return shortages
+
+  // This gives up one more quality. Those that are already suspended start their wait again.
+  for id in reverse @ranking {
+    if shortages[id] is none { shortages[id] = :crowded_out(victim) }
+    if not sequences[id].is_suspended() { break }
+  }
+
+  shortages
+}
+
+fn Fleet.new(plan: Plan, contacts: [Contact], now: Time) -> Fleet {
+  var fleet = Fleet {}
+  for worker, contact in contacts {
+    health = contact.health(now)
+    if health != :well { fleet.troubles.push(Trouble { worker, health }) }
+    if health is :silent | :lagging { continue }
+    pace = contact.pace()
+    fleet.capacity += plan.workers[worker].slots * 1000 * pace.speed / 100
+    fleet.paces.push(pace)
+  }
+
+  fleet
+}
+
+fn Fleet.shortage(self, plan: Plan, id: QualityId, needed: Load) -> Shortage? {
+  if needed > @capacity { return :capacity(needed, @capacity, @troubles) }
+  if @is_fast_enough(plan, id) { none } else { :too_slow }
+}
+
+fn Fleet.is_fast_enough(self, plan: Plan, id: QualityId) -> Bool {
+  quality = plan.qualities[id]
+  @paces.any(
+    pace => pace.turnaround(quality.cost).middle() <= plan.channels[quality.channel].deadline
+  )
+}
