@@ -68,7 +68,9 @@ fn Dispatcher.update_jobs(edit self, report: Report, now: Time) {
   order_delay = @contacts[report.worker].pace().order_delay
   for at in reverse 0..@jobs.size {
     Job { order, ordered_at, .. } = @jobs[at]
-    if order.worker != report.worker { continue }
+
+    // Past its deadline, a piece that isn't running may be finished and not lost.
+    if order.worker != report.worker or now > order.deadline { continue }
     if report.running.first_where(progress => progress.ticket == order.ticket) is some(progress) {
       @jobs[at].finishes_at = Span.exactly(progress.finishes_at)
     } else if report.sent_at > ordered_at + order_delay.high {

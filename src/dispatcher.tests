@@ -71,6 +71,13 @@ test "an order is lost only if a report that left well after it doesn't mention 
   expect dispatcher.story() == [:sent(0), :lost(0), :sent(0)]
 }
 
+test "a piece that just misses its deadline isn't said to be lost" {
+  var dispatcher = dispatcher_for("{one_channel}worker a")
+  _ = dispatcher.turn_after([idle(0, 2000)])
+  dispatcher.receive(each(idle(0, 6010), Report { ..idle(0, 6000), finished: [first_piece] }), 6030)
+  expect dispatcher.story() == [:sent(0)]
+}
+
 test "an overtaken report can deliver a piece, but can't change what's known of a job" {
   var dispatcher = dispatcher_for("{one_channel}worker a")
   order = dispatcher.turn_after([idle(0, 2000)])[0]

@@ -1,0 +1,184 @@
+// Checks the rules in NOTES.md on whole random broadcasts, from the events alone.
+import random
+import ./dispatcher { Event }
+import ./messages { PieceId }
+import ./parse { parse }
+import ./scenario { Plan, Scenario, Span, Time, WorkerId }
+import ./sequence { Status }
+import ./simulation
+
+const turn = 50
+
+fn random_scenario(seed: Int) -> Scenario {
+  var rng = random.new(seed)
+  var text = "broadcast length 30s steady {rng.below(4)}s seed {seed}\n"
+  loss = [0, 0, 5, 40][rng.below(4)]
+  text.add("network delay {rng.below(20)}ms..{rng.between(20, 400)}ms loss {loss}% repeat 20%\n")
+  for channel in 0..rng.between(1, 3) {
+    text.add(
+      "channel c{channel} priority {rng.between(1, 2)} deadline {rng.between(500, 6000)}ms\n"
+    )
+    for level in 1..=rng.between(1, 3) {
+      low = rng.below(900 * level)
+      piece = [1000, 1920, 2000, 2000, 3000][rng.below(5)]
+      text.add("quality q{level} cost {low}ms..{low + rng.below(600)}ms piece {piece}ms\n")
+    }
+  }
+
+  for worker in 0..rng.between(1, 4) {
+    text.add("worker w{worker} slots {rng.between(1, 3)} speed {rng.between(60, 200)}%\n")
+    for _ in 0..rng.below(3) {
+      kinds = [
+        "crash w{worker}",
+        "cut w{worker}",
+        "slow w{worker} speed 25%",
+        "lag w{worker} by 1.5s",
+      ]
+      start = rng.below(25_000)
+      text.add("{kinds[rng.below(4)]} from {start}ms until {start + rng.between(1, 6000)}ms\n")
+    }
+  }
+
+  parse(text)
+}
+
+fn events_of(scenario: Scenario) -> List<Event> {
+  var events = List<Event>()
+  _ = simulation.run(scenario, event => events.push(event))
+  events
+}
+
+fn recorded_at(plan: Plan, piece: PieceId) -> Time {
+  (piece.number + 1) * plan.qualities[piece.quality].piece_length
+}
+
+fn due_at(plan: Plan, piece: PieceId) -> Time {
+  recorded_at(plan, piece) + plan.channels[plan.qualities[piece.quality].channel].deadline
+}
+
+fn is_faultless(scenario: Scenario, worker: WorkerId) -> Bool {
+  scenario.loss == 0 and scenario.faults.all(fault => fault.worker != worker)
+}
+
+test "every piece is published once, in order and on time, and never changes" (seed: Int) {
+  scenario = random_scenario(seed)
+  plan = scenario.plan
+  var seen = List.filled(plan.qualities.size, List<Status>()), delivered = Set<PieceId>()
+  sequences = simulation.run(scenario, event => {
+    Event { at, piece, change } = event
+    if change is :delivered(_) { delivered.add(piece) }
+    if change is :published(status) {
+      expect piece.number == seen[piece.quality].size
+      expect recorded_at(plan, piece) <= at <= due_at(plan, piece) + turn
+      expect (status is :ready(_, _)) == delivered.has(piece)
+      seen[piece.quality].push(status)
+    }
+  })
+
+  for id, quality in plan.qualities {
+    expect sequences[id].published() == seen[id]
+    expect seen[id].size == plan.length.ceil_div(quality.piece_length)
+  }
+}
+
+test "only optional qualities are suspended, for a reason, and until a shared boundary" (
+  seed: Int,
+) {
+  scenario = random_scenario(seed)
+  qualities = scenario.plan.qualities
+  for id, sequence in simulation.run(scenario, _ => {}) {
+    siblings = qualities.filter(other => other.channel == qualities[id].channel)
+    var was_suspended = false
+    for number, status in sequence.published() {
+      if status is :suspended(pause) {
+        expect not qualities[id].is_basic
+        expect was_suspended or pause is :short(_)
+      } else if was_suspended {
+        expect siblings.all(other => number * qualities[id].piece_length % other.piece_length == 0)
+      }
+
+      was_suspended = status is :suspended(_)
+    }
+  }
+}
+
+test "every gap has a story, and none blames a worker that had no fault" (seed: Int) {
+  scenario = random_scenario(seed)
+  for event in events_of(scenario) {
+    if event.change is :published(:missing(steps)) { expect not steps.is_empty() }
+    if event.change is :step(:went_silent(worker)) | :step(:lost(worker)) {
+      expect not is_faultless(scenario, worker)
+    }
+  }
+}
+
+// The workers that have each piece that's still wanted, as far as the events tell.
+type Holdings { holders: Map<PieceId, List<WorkerId>> = Map() }
+
+fn Holdings.apply(edit self, event: Event) {
+  :step(step) = event.change else {
+    _ = @holders.swap_remove(event.piece)
+    return
+  }
+
+  edit holders = @holders.get_or_insert(event.piece, [])
+  match step {
+    :sent(worker) | :duplicated(worker) => holders.push(worker)
+    :lost(worker) | :displaced(worker) => holders.retain(holder => holder != worker)
+    :went_silent(_) | :ran_late(_) | :no_slot | :no_time => {}
+  }
+}
+
+// Whether a basic piece that nobody has could be back in time from this worker.
+fn Holdings.is_needed(self, plan: Plan, worker: WorkerId, now: Time) -> Bool {
+  @holders.any((piece, holders) => {
+    quality = plan.qualities[piece.quality]
+    encoding = (quality.cost.low * 100).ceil_div(plan.workers[worker].speed)
+    quality.is_basic
+      and holders.is_empty()
+      and now + 2 * plan.delay.low + encoding <= due_at(plan, piece)
+  })
+}
+
+test "a worker that a waiting basic piece could use is full of basic pieces" (seed: Int) {
+  scenario = random_scenario(seed)
+  plan = scenario.plan
+  var events = Deque.of(events_of(scenario)), holdings = Holdings {}, now = 0
+  while not events.is_empty() {
+    now += turn
+    while events.first() is some(event) and event.at <= now {
+      holdings.apply(event)
+      events.pop_front()
+    }
+
+    for worker, machine in plan.workers {
+      held = holdings.holders.filter((_, holders) => holders.has(worker)).keys()
+      expect held.size <= machine.slots
+
+      // The events don't say what the dispatcher has heard of a faulty worker's pace.
+      if is_faultless(scenario, worker) and holdings.is_needed(plan, worker, now) {
+        expect held.count(piece => plan.qualities[piece.quality].is_basic) == machine.slots
+      }
+    }
+  }
+}
+
+fn basic_gaps(scenario: Scenario) -> List<(Int, Int)> {
+  events_of(scenario).filter_map(event => {
+    quality = scenario.plan.qualities[event.piece.quality]
+    is_gap = quality.is_basic and event.change is :published(:missing(_))
+    if is_gap { (quality.channel, event.piece.number) } else { none }
+  })
+}
+
+// Luck is taken out of these runs, so that the optional qualities are the only difference.
+test "offering optional qualities never costs a basic piece" (seed: Int) {
+  var plan = random_scenario(seed).plan
+  plan.delay = Span.exactly(plan.delay.high)
+  for edit quality in plan.qualities { quality.cost = Span.exactly(quality.cost.high) }
+  for edit machine in plan.workers { machine.speed = 100 }
+
+  full = Scenario { plan, seed, loss: 0, repeat: 0, faults: [] }
+  plan.qualities.retain(quality => quality.is_basic)
+  expect basic_gaps(full) == basic_gaps(Scenario { ..full, plan })
+}
