@@ -2,16 +2,24 @@
 import ./contact { Contact }
 import ./pace { Pace }
 import ./reasons { Load, Shortage, Step, Trouble }
-import ./scenario { Plan, QualityId, Time }
+import ./scenario { Millis, Plan, QualityId, Time }
 import ./sequence { Sequence }
 
 // Pieces come in bursts, so capacity has to be this percentage of the average load.
 const headroom = 110
 
+// A quality that's given up for crowding again within this many steady periods has relapsed. It's
+// also the most that a relapse can add to the wait.
+const probation = 8
+
+// A quality is kept out for a while after it was given up to make room for `victim`.
+data Ban { victim: QualityId, length: Int, ends_at: Time }
+
 pub type Governor {
   ranking: List<QualityId>,  // The last is the first to be given up.
   needs: List<Load>,  // For each quality, the capacity that it takes along with those before it.
   crowded_out: QualityId? = none,
+  latest_bans: Map<QualityId, Ban> = Map(),
 }
 
 // What the workers can be counted on for.
@@ -68,15 +76,34 @@ pub fn Governor.review(
 ) -> List<Shortage?> {
   fleet = Fleet(plan, contacts, now)
   var shortages = List.filled_by(@needs.size, id => fleet.shortage(plan, id, @needs[id]))
+  for id, ban in @latest_bans {
+    if now <= ban.ends_at and shortages[id] is none { shortages[id] = :crowded_out(ban.victim) }
+  }
+
   victim = @crowded_out.take() else return shortages
 
   // This gives up one more quality. Those that are already suspended start their wait again.
   for id in reverse @ranking {
     if shortages[id] is none { shortages[id] = :crowded_out(victim) }
-    if not sequences[id].is_suspended() { break }
+    if not sequences[id].is_suspended() {
+      @ban(id, victim, plan.steady, now)
+      break
+    }
   }
 
   shortages
+}
+
+// Each failed return costs viewers a gap, so the wait doubles with each relapse.
+fn Governor.ban(edit self, id: QualityId, victim: QualityId, steady: Millis, now: Time) {
+  longest = probation * steady
+  length = if @latest_bans.get(id) is some(last) and now <= last.ends_at + longest {
+    min(2 * last.length + steady, longest)
+  } else {
+    0
+  }
+
+  @latest_bans[id] = Ban { victim, length, ends_at: now + length }
 }
 
 fn Fleet.new(plan: Plan, contacts: [Contact], now: Time) -> Fleet {

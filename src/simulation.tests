@@ -96,3 +96,11 @@ test "when even the basic qualities don't fit, priority counts for more than dea
   sequences = outcome("{relaxed}{kids}\nworker a\n{each("", "lag a by 1.2s from 0s")}")
   expect sequences[0] == "##########" and sequences[1].contains("X")
 }
+
+// It fits on average, but the two basic pieces take both slots before it can finish.
+test "a quality that's crowded out whenever it returns is tried less and less often" {
+  kids = "channel kids deadline 4s\nquality 360p cost 400ms\nquality 720p cost 2.3s"
+  marks = outcome("{news.replace("20s", "6m")}{kids}\nworker a slots 2")[2]
+  pauses = marks.replace("X", " ").words().map(pause => 2 * pause.size)
+  expect pauses == [12, 22, 42, 82, 92, 74]  // The end of the broadcast cuts the last one short.
+}
