@@ -2,6 +2,7 @@
 import cli
 import io
 import system
+import ./chart { chart }
 import ./listing { listing }
 import ./parse { Invalid, parse }
 import ./scenario { Scenario }
@@ -39,7 +40,7 @@ fn main() -> u8 {
     })
 
     if options.trace { print("\n") }
-    print(listing(plan, sequences))
+    print("{chart(scenario, sequences)}\n{listing(plan, sequences)}")
   }) catch e {
     return io.report(3, "livecast: the output is incomplete: {e}")
   }

@@ -16,6 +16,13 @@ fn with_tool(scene: fn()) {
 test "prints the published sequence, and explains each gap" with scenarios {
   with_tool(() => {
     expected = """
+                 0:00      0:10
+      news 360p  ████XXXX████████████
+                 (█ published, · suspended, X gap)
+
+      oslo       ─────XXXXXX─────────
+                 (─ well, X crashed, / cut off, s slow, ~ lagging)
+
       news (priority 1)
         360p (basic): 8 of 10 published
           #0-1  0:00-0:04  published
@@ -26,6 +33,16 @@ test "prints the published sequence, and explains each gap" with scenarios {
       """
     expect run_command("outage") == CommandResult { stdout: expected }
     expect run_command("-", input: outage) == CommandResult { stdout: expected }
+  })
+}
+
+const crash: [u8] = embed "../scenarios/crash.txt"
+const crash_output: [u8] = embed "../test/crash.out"
+
+test "explains each stage of a suspension, as README.md shows" with scenarios {
+  with_tool(() => {
+    write_file("crash", crash)
+    expect run_command("crash") == CommandResult { stdout: crash_output.utf8_lossy() }
   })
 }
 

@@ -1,0 +1,60 @@
+// Draws the whole broadcast on one time axis: what was published, above the faults that caused it.
+import unicode
+import ./faults { Condition }
+import ./scenario { Scenario, Speed, Time }
+import ./sequence { Sequence, Status }
+import ./wording
+
+const max_columns = 60
+const columns_per_label = 10
+
+pub fn chart(scenario: Scenario, sequences: [Sequence]) -> Text {
+  plan = scenario.plan
+  width = plan.length.ceil_div(max_columns * 1000) * 1000
+  starts = List.filled_by(plan.length.ceil_div(width), column => column * width)
+
+  var rows: List<List<Text>> = [["", axis(starts)]]
+  for id, quality in plan.qualities {
+    marks = starts.map(start => {
+      end = min(start + width, plan.length)
+      pieces =
+        sequences[id].published()[start / quality.piece_length..end.ceil_div(quality.piece_length)]
+      pieces_mark(pieces)
+    })
+
+    rows.push([wording.quality_name(plan, id), marks.join("")])
+  }
+
+  rows.push(["", "(█ published, · suspended, X gap)"])
+  rows.push([])
+
+  conditions = starts.map(start => faults.conditions(scenario, start, start + width))
+  for id, machine in plan.workers {
+    rows.push([
+      machine.name,
+      conditions.map(column => worker_mark(column[id], machine.speed)).join(""),
+    ])
+  }
+
+  rows.push(["", "(─ well, X crashed, / cut off, s slow, ~ lagging)"])
+  unicode.format_table(rows, [])
+}
+
+fn axis(starts: [Time]) -> Text {
+  labels = starts.chunks(columns_per_label)
+    .map(chunk => wording.clock(chunk[0]).pad_end(columns_per_label))
+  labels.join("").trim_end()
+}
+
+// A column shows the worst that happened in it.
+fn pieces_mark(pieces: [Status]) -> Text {
+  if pieces.any(status => status is :missing(_)) { return "X" }
+  if pieces.any(status => status is :suspended(_)) { "·" } else { "█" }
+}
+
+fn worker_mark(condition: Condition, usual_speed: Speed) -> Text {
+  if condition.is_down { return "X" }
+  if condition.is_cut { return "/" }
+  if condition.speed < usual_speed { return "s" }
+  if condition.lag > 0 { "~" } else { "─" }
+}
