@@ -32,7 +32,7 @@ pub fn explain(plan: Plan, status: Status) -> Text {
 fn explain_gap(plan: Plan, steps: [Step]) -> Text {
   last = steps.last() else return "its deadline passed before it could be sent"
   story = steps.map(step => describe_step(plan, step)).join("; ")
-  if last is :sent(_) | :duplicated(_) { "{story}; not back by its deadline" } else { story }
+  if last == :no_time { story } else { "{story}; its deadline passed" }
 }
 
 fn explain_pause(plan: Plan, pause: Pause) -> Text {
