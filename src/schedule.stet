@@ -55,7 +55,12 @@ spec fn has_a_chance(request: Request, slot: Slot) -> Bool {
 
 // What a slot does once it has been given to this request, if to any.
 spec fn use_after(slot: Slot, grant: Request?) -> Use {
-  if grant is some(request) { request.need.use } else { slot.use }
+  request = grant else return slot.use
+  match request.need {
+    :basic => :basic
+    :spare => :spare
+    :optional => :optional
+  }
 }
 
 // The piece has a slot, or else every slot that could finish it in time does basic work.

@@ -104,3 +104,16 @@ test "a quality that's crowded out whenever it returns is tried less and less of
   pauses = marks.replace("X", " ").words().map(pause => 2 * pause.size)
   expect pauses == [12, 22, 42, 82, 92, 74]  // The end of the broadcast cuts the last one short.
 }
+
+test "among equal priorities, the costliest quality is given up first" {
+  sport = "channel sport deadline 3s\nquality 360p cost 100ms\nquality 720p cost 500ms"
+  sequences = outcome("{news}quality 720p cost 1.2s\n{sport}\nworker a\nworker b\ncrash b from 0s")
+  expect sequences == ["##########", "..........", "##########", "##########"]
+}
+
+test "a tenth too much work loses not much more than a tenth of the pieces" {
+  marks = outcome(
+    "broadcast length 1000s\nchannel news deadline 6s\nquality 360p cost 1.7s..2.7s\nworker a"
+  )[0]
+  expect marks.count("X") <= marks.size / 6
+}
