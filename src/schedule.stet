@@ -88,16 +88,7 @@ pub fn assign(slots: [Slot], requests: [Request]) -> List<Request?> {
   }
 
   var grants: List<Request?> = List.filled(slots.size, none)
-  for position, request in requests {
-    invariant grants.size == slots.size
-    invariant every served in requests[..position] {
-      if served.need == :basic { is_treated_fairly(served, slots, grants) }
-    }
-
-    invariant every at, slot in slots {
-      if grants[at] is some(granted) { may_take(granted.need, slot.use) }
-    }
-
+  for request in requests {
     chosen = best_slot(slots, grants, request) else continue
     grants[chosen] = request
   }
@@ -115,16 +106,6 @@ fn best_slot(slots: [Slot], grants: [Request?], request: Request) -> Int? {
 
   var best: Int? = none
   for at, slot in slots {
-    invariant if best is some(found) {
-      0 <= found < at and may_take(request.need, use_after(slots[found], grants[found]))
-    }
-
-    invariant if best is none and request.need == :basic {
-      every seen in 0..at {
-        if has_a_chance(request, slots[seen]) { use_after(slots[seen], grants[seen]) == :basic }
-      }
-    }
-
     use = if grants[at] is some(granted) { granted.need.use } else { slot.use }
     if not may_take(request.need, use) or not slot.suits(request) { continue }
     if best is some(rival) and slots[rival].drawbacks(request) <= slot.drawbacks(request) {

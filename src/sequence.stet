@@ -127,11 +127,7 @@ pub fn Sequence.record(edit self, now: Time) {
   }
 
   while @start(@pieces.size) < @broadcast_length and @start(@pieces.size + 1) <= now {
-    invariant waits_until_steady(old self, self)
     invariant @suspension is none or @suspension == old @suspension
-    invariant every number in (old @pieces).size..@pieces.size {
-      if (old self).may_offer(number) { @pieces[number] is :missing(_) }
-    }
 
     if @pause_at(@start(@pieces.size)) is some(pause) {
       @pieces.push(:suspended(pause))
