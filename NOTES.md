@@ -13,3 +13,28 @@
 4. A suspended quality returns only after capacity has been steady, and only at a boundary shared by all of its channel's qualities.
 5. A delayed or repeated message never undoes a newer one.
 6. Every gap and every reduction is explained.
+
+## Other rules that a user would notice
+**Time**
+- All nodes share a clock that moves 10ms at a time. The dispatcher decides every 50ms, so a gap is published up to 50ms after its deadline.
+- A quality's last piece has its full length, even if that runs past the end of the broadcast.
+- A piece's cost is drawn once from its range, and is the same on every worker. The dispatcher knows only the range.
+
+**Workers**
+- A worker reports every 250ms, and whenever it finishes a piece.
+- It's silent once no new report has come for 1s plus the network's longest delay, and then it gets no work.
+- If its reports are over 1s later than the network explains, it doesn't count as capacity. It still gets pieces that it can return in time.
+
+**Slots**
+- Basic pieces go first, then duplicates, and then optional pieces. Within each, the earliest deadline goes first, and priority breaks a tie. For an optional piece, that's its deadline less its average cost.
+- Pieces of a quality that capacity doesn't reach go after the others of their kind, by priority. A piece that's unlikely to make it gives way to one that's likely to.
+- A basic piece is sent if it has any chance. A duplicate or an optional piece is sent only if it would be in time on average.
+- A piece is reassigned if its worker is silent, reports that it will be late, or turns out not to have it. The first copy back counts.
+- A basic piece gets one duplicate on another worker if it's overdue, if there would be no time for a second try, or if its worker was unwell within the last `steady`.
+- A duplicate may take an optional piece's slot, and a waiting basic piece may take a duplicate's. The only copy of a basic piece that's on time is never interrupted, even for a more important channel.
+
+**Suspensions**
+- A quality needs capacity for itself and all that rank above it, counting the messages' round trip, plus 10%. It's also suspended while no worker is fast enough for its deadline. A basic quality is never suspended.
+- The least important channel gives up qualities first, and among equals the costliest, from the top of its channel. A quality that wouldn't fit even with every worker well stays suspended, and doesn't keep others out.
+- Pieces that were recorded before a suspension are still tried.
+- If an optional piece is missed only for want of a slot, the lowest-ranked quality on air is suspended too, and those below it start their wait again. If that quality is given up again within 8 times `steady`, its wait doubles, up to 9 times `steady`.
