@@ -28,6 +28,7 @@
 **Slots**
 - Basic pieces go first, then duplicates, and then optional pieces. Within each, the earliest deadline goes first, and priority breaks a tie. For an optional piece, that's its deadline less its average cost.
 - Pieces of a quality that capacity doesn't reach go after the others of their kind, by priority. A piece that's unlikely to make it gives way to one that's likely to.
+- A basic piece prefers a worker that's sure to be in time, and then one that hasn't been unwell within the last `steady`. Of those it takes the slowest that leaves time for a second try, or else the fastest. Only among such equals does it look at what it would interrupt: nothing, then a late piece, an optional one or a duplicate, from the least important channel, with the least work done.
 - A basic piece is sent if it has any chance. A duplicate or an optional piece is sent only if it would be in time on average.
 - A piece is reassigned if its worker is silent, reports that it will be late, or turns out not to have it. The first copy back counts.
 - A basic piece gets one duplicate on another worker if it's overdue, if there would be no time for a second try, or if its worker was unwell within the last `steady`.

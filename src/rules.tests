@@ -176,7 +176,9 @@ test "offering optional qualities never costs a basic piece" (seed: Int) {
   var plan = random_scenario(seed).plan
   plan.delay = Span.exactly(plan.delay.high)
   for edit quality in plan.qualities { quality.cost = Span.exactly(quality.cost.high) }
-  for edit machine in plan.workers { machine.speed = 100 }
+  if each(true, false) {
+    for edit machine in plan.workers { machine.speed = 100 }
+  }
 
   full = Scenario { plan, seed, loss: 0, repeat: 0, faults: [] }
   plan.qualities.retain(quality => quality.is_basic)

@@ -1,6 +1,6 @@
 // Decides which waiting piece gets which slot.
 import ./messages { PieceId }
-import ./pace { Pace }
+import ./pace { Pace, turn_interval }
 import ./scenario { Span, WorkerId }
 
 // What a slot is doing, from the cheapest to interrupt. A spare is a second copy of a basic piece.
@@ -119,7 +119,19 @@ fn best_slot(slots: [Slot], grants: [Request?], request: Request) -> Int? {
 }
 
 // What counts against giving this slot to the request, with the weightiest first.
-fn Slot.drawbacks(self, request: Request) -> (Bool, Int, Bool, Int, Int, Int) {
+fn Slot.drawbacks(self, request: Request) -> (Bool, Misfit, Int, Bool, Int, Int, Int) {
   longest = @pace.turnaround(request.cost).high
-  (longest > request.time_left, Int(@use), @is_shaky, -@priority, @busy_for, longest)
+  is_gamble = longest > request.time_left
+  (is_gamble, @misfit(request, longest), Int(@use), @is_shaky, -@priority, @busy_for, longest)
+}
+
+type Misfit = (Bool, Bool, Int)
+
+// A basic piece picks its kind of worker before it looks at what it would interrupt, or optional
+// work could steer it to a slot that a later basic piece needs. If it has time for a second try,
+// it leaves the faster workers to pieces that don't.
+fn Slot.misfit(self, request: Request, longest: Int) -> Misfit {
+  if request.need != :basic { return (false, false, 0) }
+  is_tight = 2 * longest + turn_interval > request.time_left
+  (@is_shaky, is_tight, if is_tight { -@pace.speed } else { @pace.speed })
 }

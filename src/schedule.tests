@@ -50,3 +50,42 @@ test "a piece doesn't go to a worker that already has it" {
   held = Request { ..request(:basic), holders: [0] }
   expect choice([slot(0, :free, speed: 200), slot(1, :free)], held) == 1
 }
+
+test "a basic piece takes the slowest worker that leaves time for a second try, or else the fastest" {
+  // The round trips take up to 1300ms, 900ms and 700ms.
+  slots = [slot(0, :free), slot(1, :free, speed: 150), slot(2, :free, speed: 200)]
+  (time_left, chosen) = each((2650, 0), (2649, 1), (1850, 1), (1849, 2), (1000, 2))
+  expect choice(slots, request(:basic, time_left: time_left)) == chosen
+}
+
+test "a basic piece would sooner interrupt optional work than go to a worker that was unwell" {
+  slots = [Slot { ..slot(0, :free), is_shaky: true }, slot(1, :optional, speed: 200)]
+  expect choice(slots, request(:basic)) == 1
+}
+
+table Tempo | speed: Speed {
+  slow      | 60
+  usual     | 100
+  fast      | 150
+}
+
+type TimeLeft = Int where 0 <= it <= 40  // In tenths of a second.
+
+test "optional work and duplicates don't change which kind of worker a basic piece gets" (
+  fleet: List<(Tempo, Bool, Use)>,
+  waiting: List<TimeLeft>,
+) {
+  slots = List.filled_by(fleet.size, worker => {
+    (tempo, is_shaky, use) = fleet[worker]
+    Slot { ..slot(worker, use, speed: tempo.speed), is_shaky }
+  })
+
+  cleared = slots.map(busy => Slot { ..busy, use: if busy.use == :basic { :basic } else { :free } })
+  requests = List.filled_by(waiting.size, number => request(:basic, number, 100 * waiting[number]))
+  expect kinds_granted(slots, requests) == kinds_granted(cleared, requests)
+}
+
+fn kinds_granted(slots: [Slot], requests: [Request]) -> List<(Speed, Bool)?> {
+  grants = assign(slots, requests)
+  requests.map(asked => grants.find(asked).map(at => (slots[at].pace.speed, slots[at].is_shaky)))
+}

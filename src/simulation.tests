@@ -117,3 +117,24 @@ test "a tenth too much work loses not much more than a tenth of the pieces" {
   )[0]
   expect marks.count("X") <= marks.size / 6
 }
+
+// Only x and z are fast enough for c. Optional work on z used to steer a's piece there as well.
+test "basic pieces that have time to spare leave the fast workers to one that has none" {
+  sequences = outcome("""
+    broadcast length 1m steady 2s
+    network delay 400ms
+    channel a deadline 4.5s
+    quality low cost 300ms
+    channel b priority 3 deadline 2.5s piece 1920ms
+    quality low cost 570ms
+    channel c priority 2 deadline 1.2s
+    quality low cost 540ms
+    channel d priority 3 deadline 3.9s piece 1s
+    quality low cost 150ms
+    {each("quality high cost 230ms", "")}
+    worker x slots 2 speed 150%
+    worker y slots 3
+    worker z speed 150%
+    """)
+  expect sequences.all(marks => marks.trim_chars("#") == "")
+}
