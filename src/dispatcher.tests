@@ -160,3 +160,34 @@ test "a basic piece throws an optional one out of its slot" {
   expect dispatcher.story(0) == [:sent(0), :went_silent(0), :sent(1)]
   expect dispatcher.story(1) == [:sent(1), :displaced(1)]
 }
+
+test "of two copies, the one that's overdue gives up its slot, even though it's the older" {
+  var dispatcher = dispatcher_for("""
+    {one_channel}channel sport deadline 4s piece 2.8s
+    quality 360p cost 500ms
+    worker a
+    worker b
+    """)
+  _ = dispatcher.turn_after([idle(0, 2000), idle(1, 2000)])
+  for now in [2700, 2800] { _ = dispatcher.take_turn(now) }
+  expect dispatcher.story(0) == [:sent(0), :duplicated(1), :displaced(0)]
+  expect dispatcher.story(1) == [:sent(0)]
+}
+
+test "a basic piece throws out the less important channel's piece, or else the newer one" {
+  (kids_priority, loser) = each((3, 1), (2, 3), (1, 3))
+  var dispatcher = dispatcher_for("""
+    channel kids priority {kids_priority} deadline 9s piece 9s
+    quality 360p cost 100ms
+    quality 720p cost 1s piece 2s
+    channel news priority 2 deadline 9s piece 9s
+    quality 360p cost 100ms
+    quality 720p cost 1s piece 2.1s
+    channel sport deadline 4s piece 2.2s
+    quality 360p cost 100ms
+    worker a slots 2
+    """)
+  _ = dispatcher.turn_after([idle(0, 2000)])
+  for now in [2100, 2200] { _ = dispatcher.take_turn(now) }
+  expect [1, 3].filter(quality => dispatcher.story(quality).has(:displaced(0))) == [loser]
+}

@@ -36,6 +36,28 @@ test "a basic piece wastes as little work as it can" {
   expect choice(busy, request(:basic)) == 1
 }
 
+test "the least important channel's work is thrown out first, however far along it is" {
+  news = Slot { ..slot(0, :optional, busy_for: 100), priority: 1 }
+  kids = Slot { ..slot(1, :optional, busy_for: 900), priority: 2 }
+  need = each(Need.basic, :spare)
+  expect choice([news, kids], request(need)) == 1
+  expect choice([kids, news], request(need)) == 0
+}
+
+test "each kind of piece takes only the slots that do something less pressing" {
+  (need, allowed): (Need, List<Use>) = each(
+    (:basic, [:free, :late, :optional, :spare]),
+    (:spare, [:free, :late, :optional]),
+    (:optional, [:free]),
+  )
+  expect Use.all.filter(use => choice([slot(0, use)], request(need)) == 0) == allowed
+}
+
+test "an optional piece takes the fastest free slot of a worker that has been well" {
+  shaky = Slot { ..slot(2, :free, speed: 300), is_shaky: true }
+  expect choice([slot(0, :free), slot(1, :free, speed: 200), shaky], request(:optional)) == 1
+}
+
 test "a basic piece interrupts optional work before it gambles on a slow slot" {
   expect choice([slot(0, :free, speed: 30), slot(1, :optional)], request(:basic)) == 1
 }

@@ -1,7 +1,16 @@
 import ./parse { parse }
 
 fn explained(status: Status) -> Text {
-  text = "broadcast length 1m\nchannel news deadline 4s\nquality 4k cost 1s\nworker a\nworker b"
+  text = """
+    broadcast length 1m steady 2.5s
+    channel news deadline 4s
+    quality 4k cost 1s
+    channel kids deadline 4s
+    quality 360p cost 1s
+    quality 720p cost 1s
+    worker a
+    worker b
+    """
   explain(parse(text).plan, status)
 }
 
@@ -21,4 +30,35 @@ test "a suspension says what was short" {
     == "suspended: no available worker is fast enough for its deadline"
   expect explained(:suspended(:short(:crowded_out(0))))
     == "suspended: news 4k missed a piece for want of a slot"
+}
+
+test "a shortage names each worker that's unwell, and what's wrong with it" {
+  (health, words) =
+    each((Health.silent, "silent"), (:lagging, "reporting late"), (:slowed(40), "slowed to 40%"))
+  troubles = [Trouble { worker: 0, health: :slowed(5) }, Trouble { worker: 1, health }]
+  expect explained(:suspended(:short(:capacity(1500, 50, troubles))))
+    == "suspended: needs 1.50 slots in all, but there are 0.05 with a slowed to 5%, b {words}"
+}
+
+test "the other reasons for a suspension have their own words" {
+  (pause, words) = each(
+    (Pause.short(:crowded_out(2)), "kids 720p missed a piece for want of a slot"),
+    (:settling, "waiting for capacity to stay steady for 2.5s"),
+    (:awaiting_boundary, "waiting for a boundary that all of the channel's qualities share"),
+  )
+  expect explained(:suspended(pause)) == "suspended: {words}"
+}
+
+test "each step has its own words, and names its own worker" {
+  (step, words) = each(
+    (Step.sent(1), "sent to b"),
+    (:duplicated(1), "duplicated on b"),
+    (:went_silent(1), "b went silent"),
+    (:ran_late(1), "b ran late"),
+    (:lost(1), "b lost it or never got it"),
+    (:displaced(1), "gave up its slot on b to a basic piece"),
+    (:no_slot, "waited for a slot"),
+  )
+  expect explained(:missing([step, :no_time]))
+    == "GAP: {words}; no available worker could finish it in time"
 }

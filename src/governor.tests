@@ -1,0 +1,47 @@
+import ./parse { parse }
+
+// The optional qualities are given up from the last to the first. On average they all fit.
+const channels = """
+  broadcast length 1m steady 4s
+  channel news priority 1 deadline 4s
+  quality 360p cost 100ms
+  quality 720p cost 200ms
+  quality 1080p cost 300ms
+  channel kids priority 2 deadline 4s
+  quality 360p cost 100ms
+  quality 720p cost 200ms
+  worker a
+  """
+
+const news_720p = 1
+const news_1080p = 2
+const kids_720p = 4
+
+// The shortages after `victim` has missed a piece, while those qualities are suspended.
+fn after_gap(victim: QualityId, steps: [Step], suspended: [QualityId] = []) -> List<Shortage?> {
+  plan = parse(channels).plan
+  var sequences = List.filled_by(plan.qualities.size, id => Sequence(plan, id))
+  for id in suspended { sequences[id].suspend(:too_slow, 0) }
+
+  var governor = Governor(plan)
+  governor.note_gap(victim, steps)
+  governor.review(plan, [Contact(100, plan.delay)], sequences, 500)
+}
+
+test "a piece that's missed for want of a slot costs the lowest quality, and is named as why" {
+  victim = each(news_720p, news_1080p, kids_720p)
+  steps: List<Step> = each([:no_slot, :no_time], [:sent(0), :displaced(0), :no_time])
+  expect after_gap(victim, steps) == [none, none, none, none, :crowded_out(victim)]
+}
+
+test "a piece that also met a fault, or never lacked a slot, costs no quality" {
+  fault = each(Step.went_silent(0), :ran_late(0), :lost(0))
+  steps: List<Step> =
+    each([:no_slot, :sent(0), fault], [:sent(0), fault, :displaced(0)], [:no_time])
+  expect after_gap(news_720p, steps).all(shortage => shortage is none)
+}
+
+test "qualities that are already suspended start their wait again when another is given up" {
+  crowded = Shortage.crowded_out(news_720p)
+  expect after_gap(news_720p, [:no_slot], [kids_720p]) == [none, none, crowded, none, crowded]
+}
