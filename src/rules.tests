@@ -1,59 +1,15 @@
 // Checks the rules in NOTES.md on whole random broadcasts, from the events alone.
-import random
+import ./broadcasts { due_at, random_scenario, recorded_at, turn_length }
 import ./dispatcher { Event }
 import ./messages { PieceId }
-import ./parse { parse }
 import ./scenario { Plan, Scenario, Span, Time, WorkerId }
 import ./sequence { Status }
 import ./simulation
-
-const turn = 50
-
-fn random_scenario(seed: Int) -> Scenario {
-  var rng = random.new(seed)
-  var text = "broadcast length 30s steady {rng.below(4)}s seed {seed}\n"
-  loss = [0, 0, 5, 40][rng.below(4)]
-  text.add("network delay {rng.below(20)}ms..{rng.between(20, 400)}ms loss {loss}% repeat 20%\n")
-  for channel in 0..rng.between(1, 3) {
-    text.add(
-      "channel c{channel} priority {rng.between(1, 2)} deadline {rng.between(500, 6000)}ms\n"
-    )
-    for level in 1..=rng.between(1, 3) {
-      low = rng.below(900 * level)
-      piece = [1000, 1920, 2000, 2000, 3000][rng.below(5)]
-      text.add("quality q{level} cost {low}ms..{low + rng.below(600)}ms piece {piece}ms\n")
-    }
-  }
-
-  for worker in 0..rng.between(1, 4) {
-    text.add("worker w{worker} slots {rng.between(1, 3)} speed {rng.between(60, 200)}%\n")
-    for _ in 0..rng.below(3) {
-      kinds = [
-        "crash w{worker}",
-        "cut w{worker}",
-        "slow w{worker} speed 25%",
-        "lag w{worker} by 1.5s",
-      ]
-      start = rng.below(25_000)
-      text.add("{kinds[rng.below(4)]} from {start}ms until {start + rng.between(1, 6000)}ms\n")
-    }
-  }
-
-  parse(text)
-}
 
 fn events_of(scenario: Scenario) -> List<Event> {
   var events = List<Event>()
   _ = simulation.run(scenario, event => events.push(event))
   events
-}
-
-fn recorded_at(plan: Plan, piece: PieceId) -> Time {
-  (piece.number + 1) * plan.qualities[piece.quality].piece_length
-}
-
-fn due_at(plan: Plan, piece: PieceId) -> Time {
-  recorded_at(plan, piece) + plan.channels[plan.qualities[piece.quality].channel].deadline
 }
 
 fn is_faultless(scenario: Scenario, worker: WorkerId) -> Bool {
@@ -69,7 +25,7 @@ test "every piece is published once, in order and on time, and never changes" (s
     if change is :delivered(_) { delivered.add(piece) }
     if change is :published(status) {
       expect piece.number == seen[piece.quality].size
-      expect recorded_at(plan, piece) <= at <= due_at(plan, piece) + turn
+      expect recorded_at(plan, piece) <= at <= due_at(plan, piece) + turn_length
       expect (status is :ready(_, _)) == delivered.has(piece)
       seen[piece.quality].push(status)
     }
@@ -145,7 +101,7 @@ test "a worker that a waiting basic piece could use is full of basic pieces" (se
   plan = scenario.plan
   var events = Deque.of(events_of(scenario)), holdings = Holdings {}, now = 0
   while not events.is_empty() {
-    now += turn
+    now += turn_length
     while events.first() is some(event) and event.at <= now {
       holdings.apply(event)
       events.pop_front()

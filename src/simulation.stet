@@ -2,7 +2,7 @@
 import random
 import ./dispatcher { Dispatcher, Event }
 import ./faults { Condition }
-import ./messages { PieceId }
+import ./messages { Order, PieceId, Report }
 import ./network { Network }
 import ./pace { turn_interval }
 import ./scenario { Scenario, Time }
@@ -20,13 +20,20 @@ type Simulation {
   now: Time = 0,
 }
 
+// What reached the dispatcher in one tick of the clock, and what came of it.
+pub data Tick { now: Time, reports: List<Report>, orders: List<Order>, events: List<Event> }
+
 // Runs until every piece has been published, and returns each quality's sequence.
 pub fn run<E>(scenario: Scenario, observe: fn(Event) fails E) -> List<Sequence> {
-  var simulation = Simulation(scenario)
-  while not simulation.dispatcher.is_finished() {
-    for event in simulation.advance() { observe(event) }
-  }
+  run_ticks(scenario, latest => {
+    for event in latest.events { observe(event) }
+  })
+}
 
+// The same, for an observer that also wants the dispatcher's messages.
+pub fn run_ticks<E>(scenario: Scenario, observe: fn(Tick) fails E) -> List<Sequence> {
+  var simulation = Simulation(scenario)
+  while not simulation.dispatcher.is_finished() { observe(simulation.advance()) }
   simulation.dispatcher.sequences
 }
 
@@ -40,16 +47,14 @@ fn Simulation.new(scenario: Scenario) -> Simulation {
   }
 }
 
-fn Simulation.advance(edit self) -> List<Event> {
+fn Simulation.advance(edit self) -> Tick {
   conditions = faults.conditions(@scenario, @now, @now + tick)
   @now += tick
   @run_workers(conditions)
-  @deliver_messages(conditions)
-  if @now % turn_interval == 0 {
-    for order in @dispatcher.take_turn(@now) { @network.send(:order(order), @now) }
-  }
-
-  @dispatcher.take_events()
+  reports = @deliver_messages(conditions)
+  orders = if @now % turn_interval == 0 { @dispatcher.take_turn(@now) } else { List<Order>() }
+  for order in orders { @network.send(:order(order), @now) }
+  Tick { now: @now, reports, orders, events: @dispatcher.take_events() }
 }
 
 fn Simulation.run_workers(edit self, conditions: [Condition]) {
@@ -64,10 +69,15 @@ fn Simulation.run_workers(edit self, conditions: [Condition]) {
   }
 }
 
-fn Simulation.deliver_messages(edit self, conditions: [Condition]) {
+// Returns the reports that reached the dispatcher.
+fn Simulation.deliver_messages(edit self, conditions: [Condition]) -> List<Report> {
+  var reports = List<Report>()
   while @network.receive(@now) is some(message) {
-    match message {
-      :report(report) => @dispatcher.receive(report, @now)
+    match take message {
+      :report(report) => {
+        @dispatcher.receive(report, @now)
+        reports.push(report)
+      }
       :order(order) => {
         Condition { is_down, is_cut, .. } = conditions[order.worker]
         if not is_down and not is_cut {
@@ -76,6 +86,8 @@ fn Simulation.deliver_messages(edit self, conditions: [Condition]) {
       }
     }
   }
+
+  reports
 }
 
 // The cost depends on the footage, so it's the same whoever encodes the piece.
