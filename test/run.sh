@@ -19,3 +19,14 @@ code=0
 "$PROGRAM" missing 2> err || code=$?
 test "$code" = 2
 grep -F 'no such file or folder' err
+
+code=0
+"$PROGRAM" outage --speed 2 2> err || code=$?
+test "$code" = 2
+
+if [ -w /dev/full ]; then
+  code=0
+  "$PROGRAM" outage > /dev/full 2> err || code=$?
+  test "$code" = 3
+  grep -F 'the output is incomplete' err
+fi
