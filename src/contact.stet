@@ -39,7 +39,29 @@ pub fn Contact.hear(edit self, report: Report, now: Time) -> Bool {
   true
 }
 
+pub spec fn Contact.is_silent(self, now: Time) -> Bool { now > @heard_at + 1000 + @delay.high }
+
+spec fn Contact.extra_delay(self) -> Int { max(@heard_at - @newest_sent_at - @delay.high - 50, 0) }
+
+pub spec fn Contact.quickest_report(self) -> Int { @delay.low + @extra_delay() }
+
+// Whether a piece that's sent now could be back within `time_left`, with the best of luck.
+pub spec fn Contact.has_a_chance(self, cost: Span, time_left: Int) -> Bool {
+  cost.low * 100 <= (time_left - @delay.low - @quickest_report()) * @speed
+}
+
+pub spec fn Contact.goes_at(self, pace: Pace) -> Bool {
+  pace.speed == @speed
+    and pace.order_delay.low == @delay.low
+    and pace.report_delay.low == @quickest_report()
+    and pace.report_delay.high == @slowest_report()
+}
+
+pub spec fn Contact.slowest_report(self) -> Int { @delay.high + 50 + @extra_delay() }
+
 pub fn Contact.health(self, now: Time) -> Health {
+  claim (result == :silent) == @is_silent(now)
+
   if now - @heard_at > patience + @delay.high { return :silent }
   if @lag() > patience { return :lagging }
   if @speed < @usual_speed { :slowed(@speed) } else { :well }
@@ -53,7 +75,11 @@ pub fn Contact.was_unwell_since(self, since: Time) -> Bool {
   @unwell_at is some(at) and at >= since
 }
 
-pub fn Contact.pace(self) -> Pace { Pace(@speed, @delay, @lag()) }
+pub fn Contact.pace(self) -> Pace {
+  claim @goes_at(result)
+
+  Pace(@speed, @delay, @lag())
+}
 
 // How much longer the newest report took than the network accounts for.
 fn Contact.lag(self) -> Int {

@@ -1,4 +1,6 @@
 // The rules that the dispatcher follows. It knows the plan, and learns the rest from reports.
+part dispatcher_terms
+
 import ./contact { Contact }
 import ./governor { Governor }
 import ./messages { Order, PieceId, Report, Ticket }
@@ -24,6 +26,13 @@ pub type Dispatcher {
   last_ticket: Ticket = 0,
   events: List<Event> = [],
 }
+  claim @sequences.size == @plan.qualities.size and @contacts.size == @plan.workers.size
+  claim every job in @jobs {
+    is_known(job.order, @plan) and job.order.ticket <= @last_ticket
+  }
+
+  // No slot is given two jobs at once, and no ticket is used twice.
+  claim are_apart(@jobs)
 
 pub fn Dispatcher.new(plan: Plan) -> Dispatcher {
   sequences = List.filled_by(plan.qualities.size, id => Sequence(plan, id))
@@ -49,6 +58,38 @@ pub fn Dispatcher.receive(edit self, report: Report, now: Time) {
 
 // Makes every decision that's due, and returns the orders to send.
 pub fn Dispatcher.take_turn(edit self, now: Time) -> List<Order> {
+  // A basic piece is left waiting only if every slot that it could use does basic work.
+  claim @leaves_no_slot_to_spare(old @jobs, now)
+
+  // Optional work interrupts nothing that's still wanted.
+  claim every order in result {
+    every job in old @jobs {
+      if is_in(job.order, order.worker, order.slot) and now <= job.order.deadline {
+        is_basic(order.piece, @plan)
+      }
+    }
+  }
+
+  // A basic piece never loses its last copy that's on time.
+  claim every job in old @jobs {
+    if is_basic(job.order.piece, @plan)
+        and now <= job.order.deadline
+        and not is_hopeless(job, @contacts, now) {
+      is_under_way(job.order.piece, @jobs)
+    }
+  }
+
+  // The jobs in those claims are the orders that were really given, and are late just if hopeless.
+  claim every order in result {
+    any job in @jobs { job.order == order }
+  }
+
+  claim every job in @jobs {
+    result.has(job.order) or any earlier in old @jobs {
+      job == Job { ..earlier, is_late: is_hopeless(earlier, @contacts, now) }
+    }
+  }
+
   for edit contact in @contacts { contact.remember_health(now) }
   shortages = @governor.review(@plan, @contacts, @sequences, now)
   for id, edit sequence in @sequences {
@@ -82,6 +123,8 @@ fn Dispatcher.update_jobs(edit self, report: Report, now: Time) {
 }
 
 fn Dispatcher.publish(edit self, now: Time) {
+  claim @jobs == (old @jobs).filter(job => now <= job.order.deadline)
+
   @jobs.retain(job => now <= job.order.deadline)
   for quality, edit sequence in @sequences {
     first = sequence.published_count
@@ -102,6 +145,11 @@ fn Dispatcher.publish(edit self, now: Time) {
 }
 
 fn Dispatcher.find_late_jobs(edit self, now: Time) {
+  claim @jobs.size == (old @jobs).size
+  claim every at, job in old @jobs {
+    @jobs[at] == Job { ..job, is_late: is_hopeless(job, @contacts, now) }
+  }
+
   for at in 0..@jobs.size {
     reason = @why_late(@jobs[at], now)
     if reason is some(step) and not @jobs[at].is_late { @note(@jobs[at].order.piece, step, now) }
@@ -110,6 +158,9 @@ fn Dispatcher.find_late_jobs(edit self, now: Time) {
 }
 
 fn Dispatcher.why_late(self, job: Job, now: Time) -> Step? {
+  proved require is_known(job.order, @plan)
+  claim (result is not none) == is_hopeless(job, @contacts, now)
+
   worker = job.order.worker
   if @contacts[worker].health(now) == :silent { return :went_silent(worker) }
   if @expected_back(job).low > job.order.deadline { :ran_late(worker) } else { none }
@@ -120,26 +171,78 @@ fn Dispatcher.expected_back(self, job: Job) -> Span {
 }
 
 fn Dispatcher.fill_slots(edit self, shortages: [Shortage?], now: Time) -> List<Order> {
+  claim are_retold(@sequences, old @sequences)
+  claim are_accounted_for(@jobs, old @jobs, result)
+  claim @leaves_no_slot_to_spare(old @jobs, now)
+  claim every order in result {
+    is_basic(order.piece, @plan) or not is_taken(order.worker, order.slot, old @jobs)
+  }
+
+  claim keeps_basic_pieces(@jobs, old @jobs, @plan)
+
   var requests = @requests(now)
   if requests.is_empty() { return [] }
   slots = @slots(now)
   requests.sort_by(request => @place_in_line(request, shortages, slots))
+  grants = schedule.assign(slots, requests)
+  orders = @start_all(slots, grants, now)
+  @note_waits(requests, slots, orders, now)
+  proof keeps_best_copies(old self, slots, grants, @jobs, now)
+  proof serves_basic_pieces(old self, slots, requests, grants, self, now)
+  orders
+}
+
+fn Dispatcher.start_all(edit self, slots: [Slot], grants: [Request?], now: Time) -> List<Order> {
+  proved require grants.size == slots.size and are_distinct(slots)
+  proved require every slot in slots { 0 <= slot.worker < @contacts.size }
+  proved require every grant in grants {
+    if grant is some(request) { 0 <= request.piece.quality < @sequences.size }
+  }
+
+  claim are_retold(@sequences, old @sequences)
+  claim are_accounted_for(@jobs, old @jobs, result)
+  claim are_carried_out(grants, slots, @jobs, old @jobs)
+  claim every order in result {
+    any at, slot in slots {
+      is_in(order, slot.worker, slot.index) and grants[at]?.piece == order.piece
+    }
+  }
 
   var orders = List<Order>()
-  for at, grant in schedule.assign(slots, requests) {
+  for at, grant in grants {
+    invariant are_accounted_for(@jobs, old @jobs, orders)
+    invariant every order in orders {
+      any done in 0..at {
+        is_in(order, slots[done].worker, slots[done].index) and grants[done]?.piece == order.piece
+      }
+    }
+
     if grant is some(request) { orders.push(@start(request, slots[at], now)) }
   }
+
+  orders
+}
+
+fn Dispatcher.note_waits(
+  edit self,
+  requests: [Request],
+  slots: [Slot],
+  orders: [Order],
+  now: Time,
+) {
+  claim are_retold(@sequences, old @sequences)
 
   for request in requests {
     if request.need == :spare or orders.any(order => order.piece == request.piece) { continue }
     reason: Step = if slots.any(slot => slot.suits(request)) { :no_slot } else { :no_time }
     @note(request.piece, reason, now)
   }
-
-  orders
 }
 
 fn Dispatcher.requests(self, now: Time) -> List<Request> {
+  claim every request in result { @is_faithful(request, now) }
+  claim @are_complete(result, now)
+
   var requests = List<Request>()
   for id, sequence in @sequences {
     quality = @plan.qualities[id]
@@ -163,6 +266,9 @@ fn Dispatcher.requests(self, now: Time) -> List<Request> {
 
 // Returns why a missing piece that has these jobs wants another slot, if it does.
 fn Dispatcher.need(self, quality: Quality, jobs: [Job], now: Time) -> Need? {
+  claim (result == :basic) == (quality.is_basic and every job in jobs { job.is_late })
+  claim if result is some(need) { (need == :optional) == not quality.is_basic }
+
   match jobs.filter(job => not job.is_late) {
     [] => if quality.is_basic { :basic } else { :optional }
     [only] if quality.is_basic and @is_risky(only, now) => :spare
@@ -208,33 +314,60 @@ fn Dispatcher.priority(self, piece: PieceId) -> Int {
 
 // Returns the slots of every worker that isn't silent.
 fn Dispatcher.slots(self, now: Time) -> List<Slot> {
+  claim are_distinct(result)
+  claim every slot in result { @is_true_to_jobs(slot, now) }
+  claim every worker in 0..@plan.workers.size { @is_listed(worker, result, now) }
+
   var slots = List<Slot>()
   for worker, contact in @contacts {
-    if contact.health(now) == :silent { continue }
-    free = Slot {
-      worker,
-      index: 0,
-      pace: contact.pace(),
-      use: :free,
-      is_shaky: @is_shaky(worker, now),
-    }
+    invariant are_distinct(slots)
+    invariant every slot in slots { slot.worker < worker and @is_true_to_jobs(slot, now) }
+    invariant every earlier in 0..worker { @is_listed(earlier, slots, now) }
 
-    var own = List.filled_by(@plan.workers[worker].slots, index => Slot { ..free, index })
-    for job in @jobs {
-      if job.order.worker != worker { continue }
-      edit slot = own[job.order.slot]
-      slot.use = @use(job, now)
-      slot.priority = @priority(job.order.piece)
-      slot.busy_for = now - job.ordered_at
-    }
-
-    slots.append(own)
+    if contact.health(now) != :silent { slots.append(@slots_of(worker, now)) }
   }
 
   slots
 }
 
+fn Dispatcher.slots_of(self, worker: WorkerId, now: Time) -> List<Slot> {
+  require 0 <= worker < @plan.workers.size
+  claim result.size == @plan.workers[worker].slots
+  claim every index, slot in result {
+    slot.worker == worker and slot.index == index and @is_true_to_jobs(slot, now)
+  }
+
+  pace = @contacts[worker].pace()
+  free = Slot { worker, index: 0, pace, use: :free, is_shaky: @is_shaky(worker, now) }
+  var own = List.filled_by(@plan.workers[worker].slots, index => Slot { ..free, index })
+  for at, job in @jobs {
+    invariant every index, slot in own {
+      slot.worker == worker and slot.index == index and slot.pace == pace
+    }
+
+    invariant every index, slot in own { slot.use == :free or is_taken(worker, index, @jobs) }
+    invariant every earlier in 0..at {
+      if @jobs[earlier].order.worker == worker {
+        own.get(@jobs[earlier].order.slot) is some(slot)
+          and slot.use != :free
+          and (slot.use == :basic) == @is_protected(@jobs[earlier], now)
+      }
+    }
+
+    if job.order.worker != worker { continue }
+    edit slot = own[job.order.slot]
+    slot.use = @use(job, now)
+    slot.priority = @priority(job.order.piece)
+    slot.busy_for = now - job.ordered_at
+  }
+
+  own
+}
+
 fn Dispatcher.use(self, job: Job, now: Time) -> Use {
+  proved require @jobs.has(job)
+  claim result != :free and (result == :basic) == @is_protected(job, now)
+
   if job.is_late { return :late }
   piece = job.order.piece
   if not @plan.qualities[piece.quality].is_basic { return :optional }
@@ -246,6 +379,16 @@ fn Dispatcher.use(self, job: Job, now: Time) -> Use {
 }
 
 fn Dispatcher.start(edit self, request: Request, slot: Slot, now: Time) -> Order {
+  proved require 0 <= slot.worker < @contacts.size and 0 <= request.piece.quality < @sequences.size
+  claim are_retold(@sequences, old @sequences)
+  claim is_in(result, slot.worker, slot.index) and result.piece == request.piece
+  claim any job in @jobs { job.order == result and not job.is_late }
+  claim every job in @jobs {
+    (old @jobs).has(job) or (job.order == result and not job.is_late)
+  }
+
+  claim every job in old @jobs { @jobs.has(job) or is_in(job.order, slot.worker, slot.index) }
+
   Slot { worker, index, .. } = slot
   if @jobs.find_where(job => job.order.worker == worker and job.order.slot == index) is some(at) {
     displaced = @jobs.remove(at)
@@ -262,6 +405,8 @@ fn Dispatcher.start(edit self, request: Request, slot: Slot, now: Time) -> Order
 }
 
 fn Dispatcher.note(edit self, piece: PieceId, step: Step, now: Time) {
+  claim are_retold(@sequences, old @sequences)
+
   if @sequences[piece.quality].note(piece.number, step) {
     @events.push(Event { at: now, piece, change: :step(step) })
   }

@@ -47,14 +47,14 @@ pub fn Slot.suits(self, request: Request) -> Bool {
   estimate <= request.time_left and not request.holders.has(@worker)
 }
 
-spec fn has_a_chance(request: Request, slot: Slot) -> Bool {
+pub spec fn has_a_chance(request: Request, slot: Slot) -> Bool {
   time_to_encode = request.time_left - slot.pace.order_delay.low - slot.pace.report_delay.low
   request.cost.low * 100 <= time_to_encode * slot.pace.speed
     and not request.holders.has(slot.worker)
 }
 
 // What a slot does once it has been given to this request, if to any.
-spec fn use_after(slot: Slot, grant: Request?) -> Use {
+pub spec fn use_after(slot: Slot, grant: Request?) -> Use {
   request = grant else return slot.use
   match request.need {
     :basic => :basic
@@ -64,7 +64,7 @@ spec fn use_after(slot: Slot, grant: Request?) -> Use {
 }
 
 // The piece has a slot, or else every slot that could finish it in time does basic work.
-spec fn is_treated_fairly(request: Request, slots: [Slot], grants: [Request?]) -> Bool {
+pub spec fn is_treated_fairly(request: Request, slots: [Slot], grants: [Request?]) -> Bool {
   grants.size == slots.size
     and (grants.has(request) or every at, slot in slots {
       if has_a_chance(request, slot) { use_after(slot, grants[at]) == :basic }
@@ -74,6 +74,9 @@ spec fn is_treated_fairly(request: Request, slots: [Slot], grants: [Request?]) -
 // Serves the requests in the order given, and returns the request that each slot is to start.
 pub fn assign(slots: [Slot], requests: [Request]) -> List<Request?> {
   claim result.size == slots.size
+  claim every grant in result {
+    if grant is some(request) { requests.has(request) }
+  }
 
   // No basic piece is left waiting for a slot that's idle, or that does anything less important.
   claim every request in requests {

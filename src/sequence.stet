@@ -99,8 +99,19 @@ pub fn Sequence.published(self) -> [Status] { @pieces[..@published_count] }
 
 pub fn Sequence.is_complete(self) -> Bool { @start(@published_count) >= @broadcast_length }
 
+pub spec fn Sequence.due_at(self, number: Int) -> Int { (number + 1) * @piece_length + @allowance }
+
+// The piece has been recorded, isn't back, and isn't past its deadline.
+pub spec fn Sequence.wants(self, number: Int, now: Time) -> Bool {
+  @published_count <= number < @pieces.size
+    and @pieces[number] is :missing(_)
+    and now <= @due_at(number)
+}
+
 // Whether this piece would be accepted if it came back now.
 pub fn Sequence.awaits(self, number: Int, now: Time) -> Bool {
+  claim result == @wants(number, now)
+
   @published_count <= number < @pieces.size
     and @pieces[number] is :missing(_)
     and now <= @deadline(number)
@@ -159,9 +170,26 @@ pub fn Sequence.deliver(edit self, number: Int, worker: WorkerId, now: Time) -> 
   true
 }
 
+// Nothing differs but the stories of missing pieces.
+pub spec fn Sequence.is_retold(self, before: Sequence) -> Bool {
+  @piece_length == before.piece_length
+    and @allowance == before.allowance
+    and @steady == before.steady
+    and @suspension == before.suspension
+    and @published_count == before.published_count
+    and @pieces.size == before.pieces.size
+    and every number, status in @pieces {
+      status == before.pieces[number]
+        or (number >= @published_count
+          and status is :missing(_)
+          and before.pieces[number] is :missing(_))
+    }
+}
+
 // Adds a step to the story of a piece that's still missing, and returns whether the step is news.
 pub fn Sequence.note(edit self, number: Int, step: Step) -> Bool {
   require @published_count <= number < @pieces.size
+  claim @is_retold(old self)
 
   :missing(steps) = edit @pieces[number] else panic("only a missing piece has a story")
   if steps.last() == step { return false }
