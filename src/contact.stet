@@ -59,8 +59,15 @@ pub spec fn Contact.goes_at(self, pace: Pace) -> Bool {
 
 pub spec fn Contact.slowest_report(self) -> Int { @delay.high + 50 + @extra_delay() }
 
+// The speed that the worker can be counted on for, which is 0 if it's silent or lagging.
+pub spec fn Contact.trusted_speed(self, now: Time) -> Int {
+  if @is_silent(now) or @extra_delay() > 1000 { 0 } else { @speed }
+}
+
 pub fn Contact.health(self, now: Time) -> Health {
   claim (result == :silent) == @is_silent(now)
+  claim (result == :lagging) == (not @is_silent(now) and @extra_delay() > 1000)
+  claim if result is :slowed(speed) { speed == @speed and speed < @usual_speed }
 
   if now - @heard_at > patience + @delay.high { return :silent }
   if @lag() > patience { return :lagging }

@@ -31,6 +31,19 @@ pub type Dispatcher {
     is_known(job.order, @plan) and job.order.ticket <= @last_ticket
   }
 
+  claim @governor.needs.size == @plan.qualities.size
+  claim every id, sequence in @sequences { sequence.follows(@plan, id) }
+
+  // A basic quality is never suspended.
+  claim every id, sequence in @sequences {
+    if @plan.qualities[id].is_basic { sequence.was_never_suspended() }
+  }
+
+  // What has been published stays, in the same order.
+  claim every method {
+    every id, sequence in @sequences { sequence.continues((old @sequences)[id]) }
+  }
+
   // No slot is given two jobs at once, and no ticket is used twice.
   claim are_apart(@jobs)
 
@@ -45,6 +58,8 @@ pub fn Dispatcher.is_finished(self) -> Bool { @sequences.all(sequence => sequenc
 pub fn Dispatcher.take_events(edit self) -> List<Event> { replace(edit @events, []) }
 
 pub fn Dispatcher.receive(edit self, report: Report, now: Time) {
+  claim keep_holding_back(@sequences, old @sequences, now + @plan.steady)
+
   // A finished piece is good even if the report that carries it has been overtaken.
   for piece in report.finished {
     if @sequences[piece.quality].deliver(piece.number, report.worker, now) {
@@ -58,6 +73,20 @@ pub fn Dispatcher.receive(edit self, report: Report, now: Time) {
 
 // Makes every decision that's due, and returns the orders to send.
 pub fn Dispatcher.take_turn(edit self, now: Time) -> List<Order> {
+  // A shortage holds an optional quality back for `steady`, and no later turn cuts that short.
+  claim every id, sequence in @sequences {
+    if not @plan.qualities[id].is_basic and @governor.is_short(id, @plan, @contacts, now) {
+      sequence.has_held_back((old @sequences)[id], now + @plan.steady)
+    }
+  }
+
+  claim keep_holding_back(@sequences, old @sequences, now + @plan.steady)
+
+  // Each piece that has been recorded is there, and each whose deadline has passed is published.
+  claim every sequence in @sequences {
+    sequence.is_recorded_by(now) and sequence.is_published_by(now)
+  }
+
   // A basic piece is left waiting only if every slot that it could use does basic work.
   claim @leaves_no_slot_to_spare(old @jobs, now)
 
@@ -92,6 +121,23 @@ pub fn Dispatcher.take_turn(edit self, now: Time) -> List<Order> {
 
   for edit contact in @contacts { contact.remember_health(now) }
   shortages = @governor.review(@plan, @contacts, @sequences, now)
+  @record(shortages, now)
+  @publish(now)
+  @find_late_jobs(now)
+  @fill_slots(shortages, now)
+}
+
+fn Dispatcher.record(edit self, shortages: [Shortage?], now: Time) {
+  require shortages.size == @sequences.size
+  claim every id, sequence in @sequences {
+    if not @plan.qualities[id].is_basic and shortages[id] is not none {
+      sequence.has_held_back((old @sequences)[id], now + @plan.steady)
+    }
+  }
+
+  claim keep_holding_back(@sequences, old @sequences, now + @plan.steady)
+  claim every sequence in @sequences { sequence.is_recorded_by(now) }
+
   for id, edit sequence in @sequences {
     if shortages[id] is some(shortage) and not @plan.qualities[id].is_basic {
       sequence.suspend(shortage, now)
@@ -99,13 +145,11 @@ pub fn Dispatcher.take_turn(edit self, now: Time) -> List<Order> {
 
     sequence.record(now)
   }
-
-  @publish(now)
-  @find_late_jobs(now)
-  @fill_slots(shortages, now)
 }
 
 fn Dispatcher.update_jobs(edit self, report: Report, now: Time) {
+  claim are_retold(@sequences, old @sequences)
+
   order_delay = @contacts[report.worker].pace().order_delay
   for at in reverse 0..@jobs.size {
     Job { order, ordered_at, .. } = @jobs[at]
@@ -124,6 +168,10 @@ fn Dispatcher.update_jobs(edit self, report: Report, now: Time) {
 
 fn Dispatcher.publish(edit self, now: Time) {
   claim @jobs == (old @jobs).filter(job => now <= job.order.deadline)
+  claim @governor.needs == (old @governor).needs
+  claim every id, sequence in @sequences {
+    sequence.is_published_from((old @sequences)[id]) and sequence.is_published_by(now)
+  }
 
   @jobs.retain(job => now <= job.order.deadline)
   for quality, edit sequence in @sequences {
@@ -145,6 +193,7 @@ fn Dispatcher.publish(edit self, now: Time) {
 }
 
 fn Dispatcher.find_late_jobs(edit self, now: Time) {
+  claim are_retold(@sequences, old @sequences)
   claim @jobs.size == (old @jobs).size
   claim every at, job in old @jobs {
     @jobs[at] == Job { ..job, is_late: is_hopeless(job, @contacts, now) }

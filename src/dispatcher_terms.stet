@@ -284,3 +284,14 @@ proof fn serves_basic_pieces(
     }
   }
 }
+
+// Each quality that was held back until some time, up to `latest`, still is.
+spec fn keep_holding_back(after: [Sequence], before: [Sequence], latest: Int) -> Bool {
+  after.size == before.size and every id, sequence in after {
+    every until: Int {
+      if until <= latest and before[id].is_held_until(until) {
+        sequence.has_held_back(before[id], until)
+      }
+    }
+  }
+}

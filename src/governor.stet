@@ -17,7 +17,8 @@ data Ban { victim: QualityId, length: Int, ends_at: Time }
 
 pub type Governor {
   ranking: List<QualityId>,  // The last is the first to be given up.
-  needs: List<Load>,  // For each quality, the capacity that it takes along with those before it.
+  // For each quality, the capacity that it takes along with those before it.
+  pub readonly needs: List<Load>,
   crowded_out: QualityId? = none,
   latest_bans: Map<QualityId, Ban> = Map(),
 }
@@ -26,6 +27,8 @@ pub type Governor {
 data Fleet { capacity: Load = 0, paces: List<Pace> = [], troubles: List<Trouble> = [] }
 
 pub fn Governor.new(plan: Plan) -> Governor {
+  claim result.needs.size == plan.qualities.size
+
   ranking = List.filled_by(plan.qualities.size, id => id).sorted_by(id => rank(plan, id))
   at_best = Fleet(plan, plan.workers.map(machine => Contact(machine.speed, plan.delay)), 0)
   var needs = List.filled(plan.qualities.size, 0), reserved = 0
@@ -66,6 +69,25 @@ pub fn Governor.note_gap(edit self, quality: QualityId, steps: [Step]) {
   if lacked_slot and not met_fault { @crowded_out = quality }
 }
 
+// In thousandths of a slot that runs at 100%.
+spec fn capacity(plan: Plan, contacts: [Contact], now: Time) -> Int {
+  if contacts.is_empty() { return 0 }
+  last = contacts.size - 1
+  slots = plan.workers.get(last)?.slots else 0
+  capacity(plan, contacts[..last], now) + 10 * slots * contacts[last].trusted_speed(now)
+}
+
+// The workers that can be counted on have less capacity than the quality needs.
+pub spec fn Governor.is_short(
+  self,
+  id: QualityId,
+  plan: Plan,
+  contacts: [Contact],
+  now: Time,
+) -> Bool {
+  @needs.get(id) is some(needed) and needed > capacity(plan, contacts, now)
+}
+
 // Returns what each quality is short of now, if anything.
 pub fn Governor.review(
   edit self,
@@ -74,6 +96,17 @@ pub fn Governor.review(
   sequences: [Sequence],
   now: Time,
 ) -> List<Shortage?> {
+  claim result.size == @needs.size
+
+  // A quality is said to lack capacity just when it does, and with the true figures.
+  claim every id, shortage in result {
+    if shortage is some(:capacity(needed, available, _)) {
+      needed == @needs[id] and available == capacity(plan, contacts, now) and needed > available
+    } else {
+      not @is_short(id, plan, contacts, now)
+    }
+  }
+
   fleet = Fleet(plan, contacts, now)
   var shortages = List.filled_by(@needs.size, id => fleet.shortage(plan, id, @needs[id]))
   for id, ban in @latest_bans {
@@ -107,8 +140,12 @@ fn Governor.ban(edit self, id: QualityId, victim: QualityId, steady: Millis, now
 }
 
 fn Fleet.new(plan: Plan, contacts: [Contact], now: Time) -> Fleet {
+  claim result.capacity == capacity(plan, contacts, now)
+
   var fleet = Fleet {}
   for worker, contact in contacts {
+    invariant fleet.capacity == capacity(plan, contacts[..worker], now)
+
     health = contact.health(now)
     if health != :well { fleet.troubles.push(Trouble { worker, health }) }
     if health is :silent | :lagging { continue }

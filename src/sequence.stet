@@ -66,15 +66,44 @@ spec fn Sequence.may_offer(self, number: Int) -> Bool {
     and every length in @channel_piece_lengths { start % length == 0 }
 }
 
+// The rules above use the plan's own figures for this quality.
+pub spec fn Sequence.follows(self, plan: Plan, id: QualityId) -> Bool {
+  quality = plan.qualities.get(id) else return false
+  @piece_length == quality.piece_length
+    and @broadcast_length == plan.length
+    and @steady == plan.steady
+    and plan.channels.get(quality.channel)?.deadline == @allowance
+    and every other in plan.qualities {
+      if other.channel == quality.channel { @channel_piece_lengths.has(other.piece_length) }
+    }
+}
+
+pub spec fn Sequence.was_never_suspended(self) -> Bool {
+  @suspension is none and every status in @pieces { status is not :suspended(_) }
+}
+
+// No piece that's still to be recorded will be offered if it starts before that time.
+pub spec fn Sequence.is_held_until(self, until: Int) -> Bool {
+  @pieces.size * @piece_length >= until
+    or (@suspension is some(suspension) and suspension.last_seen_at + @steady >= until)
+}
+
+// Each piece since `before` that starts before that time was left out, and the rest will be.
+pub spec fn Sequence.has_held_back(self, before: Sequence, until: Int) -> Bool {
+  @is_held_until(until) and every number in before.pieces.size..@pieces.size {
+    @pieces[number] is :suspended(_) or number * @piece_length >= until
+  }
+}
+
+pub spec fn Sequence.continues(self, before: Sequence) -> Bool {
+  @published_count >= before.published_count and every number in 0..before.published_count {
+    @pieces.get(number) == before.pieces.get(number)
+  }
+}
+
 pub fn Sequence.new(plan: Plan, id: QualityId) -> Sequence {
   require 0 <= id < plan.qualities.size
-  claim result.piece_length == plan.qualities[id].piece_length and result.steady == plan.steady
-  claim result.allowance == plan.channels[plan.qualities[id].channel].deadline
-  claim every other in plan.qualities {
-    if other.channel == plan.qualities[id].channel {
-      result.channel_piece_lengths.has(other.piece_length)
-    }
-  }
+  claim result.follows(plan, id) and result.was_never_suspended()
 
   quality = plan.qualities[id]
   siblings = plan.qualities.filter(other => other.channel == quality.channel)
@@ -127,10 +156,19 @@ pub fn Sequence.suspend(edit self, shortage: Shortage, now: Time) {
   @suspension = Suspension { shortage, last_seen_at: now }
 }
 
+pub spec fn Sequence.is_recorded_by(self, now: Time) -> Bool {
+  @pieces.size * @piece_length >= @broadcast_length or (@pieces.size + 1) * @piece_length > now
+}
+
 // Adds each piece whose recording has ended.
 pub fn Sequence.record(edit self, now: Time) {
-  claim @pieces.size * @piece_length >= @broadcast_length
-    or (@pieces.size + 1) * @piece_length > now
+  claim @is_recorded_by(now)
+
+  claim every until: Int {
+    if (old self).is_held_until(until) { @has_held_back(old self, until) }
+  }
+
+  claim if (old self).was_never_suspended() { @was_never_suspended() }
 
   // No piece is left out without a suspension, or at a boundary where the quality may return.
   claim every number in (old @pieces).size..@pieces.size {
@@ -170,11 +208,17 @@ pub fn Sequence.deliver(edit self, number: Int, worker: WorkerId, now: Time) -> 
   true
 }
 
-// Nothing differs but the stories of missing pieces.
-pub spec fn Sequence.is_retold(self, before: Sequence) -> Bool {
+spec fn Sequence.has_settings_of(self, before: Sequence) -> Bool {
   @piece_length == before.piece_length
     and @allowance == before.allowance
+    and @broadcast_length == before.broadcast_length
     and @steady == before.steady
+    and @channel_piece_lengths == before.channel_piece_lengths
+}
+
+// Nothing differs but the stories of missing pieces.
+pub spec fn Sequence.is_retold(self, before: Sequence) -> Bool {
+  @has_settings_of(before)
     and @suspension == before.suspension
     and @published_count == before.published_count
     and @pieces.size == before.pieces.size
@@ -197,12 +241,19 @@ pub fn Sequence.note(edit self, number: Int, step: Step) -> Bool {
   true
 }
 
+pub spec fn Sequence.is_published_by(self, now: Time) -> Bool {
+  every number in @published_count..@pieces.size { now <= @due_at(number) }
+}
+
+// Nothing differs but how much has been published.
+pub spec fn Sequence.is_published_from(self, before: Sequence) -> Bool {
+  @pieces == before.pieces and @suspension == before.suspension and @has_settings_of(before)
+}
+
 // Publishes up to the first piece that's missing and still has time to come back.
 pub fn Sequence.publish(edit self, now: Time) {
   // Nothing is held back past its deadline.
-  claim every number in @published_count..@pieces.size {
-    now <= (number + 1) * @piece_length + @allowance
-  }
+  claim @is_published_by(now)
 
   // Nothing is called a gap before its deadline.
   claim every number in old @published_count..@published_count {
