@@ -26,11 +26,14 @@ pub fn Contact.new(usual_speed: Speed, delay: Span) -> Contact {
   Contact { usual_speed, delay, speed: usual_speed }
 }
 
+pub spec fn Contact.is_news(self, report: Report) -> Bool { report.sent_at > @newest_sent_at }
+
 // Returns whether this is the newest report so far.
 pub fn Contact.hear(edit self, report: Report, now: Time) -> Bool {
   // A delayed or repeated report changes nothing.
   claim result == (report.sent_at > old @newest_sent_at)
   claim if result { @newest_sent_at == report.sent_at } else { identical(self, old self) }
+  claim if result { @heard_at == now and @speed == report.speed }
 
   if report.sent_at <= @newest_sent_at { return false }
   @newest_sent_at = report.sent_at

@@ -60,8 +60,27 @@ pub fn Dispatcher.take_events(edit self) -> List<Event> { replace(edit @events, 
 pub fn Dispatcher.receive(edit self, report: Report, now: Time) {
   claim keep_holding_back(@sequences, old @sequences, now + @plan.steady)
 
+  // Each piece that comes back in time is accepted.
+  claim every piece in report.finished {
+    if is_wanted(piece, old @sequences, now) { is_ready(piece, @sequences) }
+  }
+
+  // An overtaken or repeated report changes no belief and no job, but for ending those it finishes.
+  claim if (old @contacts).get(report.worker) is some(contact) and not contact.is_news(report) {
+    @contacts == old @contacts
+      and every job in @jobs { (old @jobs).has(job) }
+      and every job in old @jobs { @jobs.has(job) or report.finished.has(job.order.piece) }
+  }
+
   // A finished piece is good even if the report that carries it has been overtaken.
-  for piece in report.finished {
+  for at, piece in report.finished {
+    invariant every other: PieceId {
+      if is_wanted(other, old @sequences, now) {
+        is_ready(other, @sequences)
+          or (is_wanted(other, @sequences, now) and not report.finished[..at].has(other))
+      }
+    }
+
     if @sequences[piece.quality].deliver(piece.number, report.worker, now) {
       @jobs.retain(job => job.order.piece != piece)
       @events.push(Event { at: now, piece, change: :delivered(report.worker) })

@@ -44,10 +44,18 @@ spec fn is_held_by(piece: PieceId, worker: WorkerId, jobs: [Job]) -> Bool {
   any job in jobs { job.order.piece == piece and job.order.worker == worker }
 }
 
+spec fn is_wanted(piece: PieceId, sequences: [Sequence], now: Time) -> Bool {
+  sequences.get(piece.quality) is some(sequence) and sequence.wants(piece.number, now)
+}
+
+spec fn is_ready(piece: PieceId, sequences: [Sequence]) -> Bool {
+  sequence = sequences.get(piece.quality) else return false
+  sequence.pieces.get(piece.number) is some(:ready(_, _))
+}
+
 // A basic piece that's still wanted, and that nobody is on time with.
 spec fn Dispatcher.is_waiting(self, piece: PieceId, now: Time) -> Bool {
-  sequence = @sequences.get(piece.quality) else return false
-  is_basic(piece, @plan) and sequence.wants(piece.number, now) and not is_under_way(piece, @jobs)
+  is_basic(piece, @plan) and is_wanted(piece, @sequences, now) and not is_under_way(piece, @jobs)
 }
 
 spec fn is_past_due(job: Job, contacts: [Contact], now: Time) -> Bool {
