@@ -278,7 +278,6 @@ fn Dispatcher.start_all(edit self, slots: [Slot], grants: [Request?], now: Time)
 
   var orders = List<Order>()
   for at, grant in grants {
-    invariant are_accounted_for(@jobs, old @jobs, orders)
     invariant every order in orders {
       any done in 0..at {
         is_in(order, slots[done].worker, slots[done].index) and grants[done]?.piece == order.piece
@@ -388,9 +387,7 @@ fn Dispatcher.slots(self, now: Time) -> List<Slot> {
 
   var slots = List<Slot>()
   for worker, contact in @contacts {
-    invariant are_distinct(slots)
     invariant every slot in slots { slot.worker < worker and @is_true_to_jobs(slot, now) }
-    invariant every earlier in 0..worker { @is_listed(earlier, slots, now) }
 
     if contact.health(now) != :silent { slots.append(@slots_of(worker, now)) }
   }
@@ -409,10 +406,6 @@ fn Dispatcher.slots_of(self, worker: WorkerId, now: Time) -> List<Slot> {
   free = Slot { worker, index: 0, pace, use: :free, is_shaky: @is_shaky(worker, now) }
   var own = List.filled_by(@plan.workers[worker].slots, index => Slot { ..free, index })
   for at, job in @jobs {
-    invariant every index, slot in own {
-      slot.worker == worker and slot.index == index and slot.pace == pace
-    }
-
     invariant every index, slot in own { slot.use == :free or is_taken(worker, index, @jobs) }
     invariant every earlier in 0..at {
       if @jobs[earlier].order.worker == worker {

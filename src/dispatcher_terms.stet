@@ -226,6 +226,7 @@ proof fn keeps_best_copies(
   require every at, slot in slots { grants[at] is none or slot.use != :basic }
   claim keeps_basic_pieces(after, before.jobs, before.plan)
 
+  // A protected copy's slot is never granted, and each piece that's under way has such a copy.
   prove every job in before.jobs {
     if before.is_protected(job, now) { after.has(job) }
   }
@@ -271,6 +272,7 @@ proof fn serves_basic_pieces(
     }
   }
 
+  // A piece that's waiting now was waiting before, so it asked for a slot and got none.
   prove every piece: PieceId {
     if after.is_waiting(piece, now) { before.is_waiting(piece, now) }
   }

@@ -144,8 +144,6 @@ fn Fleet.new(plan: Plan, contacts: [Contact], now: Time) -> Fleet {
 
   var fleet = Fleet {}
   for worker, contact in contacts {
-    invariant fleet.capacity == capacity(plan, contacts[..worker], now)
-
     health = contact.health(now)
     if health != :well { fleet.troubles.push(Trouble { worker, health }) }
     if health is :silent | :lagging { continue }
