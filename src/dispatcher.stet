@@ -1,5 +1,5 @@
 // The rules that the dispatcher follows. It knows the plan, and learns the rest from reports.
-part dispatcher_terms
+part dispatcher_terms, dispatcher_proof
 
 import ./contact { Contact }
 import ./governor { Governor }

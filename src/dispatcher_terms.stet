@@ -1,4 +1,4 @@
-// The terms that the dispatcher's claims use. None of this runs.
+// The terms in which the dispatcher's rules are claimed. None of this runs.
 part of dispatcher
 
 spec fn is_known(order: Order, plan: Plan) -> Bool {
@@ -18,16 +18,17 @@ spec fn are_apart(jobs: [Job]) -> Bool {
   }
 }
 
-spec fn are_distinct(slots: [Slot]) -> Bool {
-  every later in 0..slots.size {
-    every earlier in 0..later {
-      slots[earlier].worker != slots[later].worker or slots[earlier].index != slots[later].index
-    }
-  }
-}
-
 spec fn is_basic(piece: PieceId, plan: Plan) -> Bool {
   plan.qualities.get(piece.quality) is some(quality) and quality.is_basic
+}
+
+spec fn is_wanted(piece: PieceId, sequences: [Sequence], now: Time) -> Bool {
+  sequences.get(piece.quality) is some(sequence) and sequence.wants(piece.number, now)
+}
+
+spec fn is_ready(piece: PieceId, sequences: [Sequence]) -> Bool {
+  sequence = sequences.get(piece.quality) else return false
+  sequence.pieces.get(piece.number) is some(:ready(_, _))
 }
 
 // Its worker is silent, or by the latest news can't have it back by its deadline.
@@ -44,99 +45,9 @@ spec fn is_held_by(piece: PieceId, worker: WorkerId, jobs: [Job]) -> Bool {
   any job in jobs { job.order.piece == piece and job.order.worker == worker }
 }
 
-spec fn is_wanted(piece: PieceId, sequences: [Sequence], now: Time) -> Bool {
-  sequences.get(piece.quality) is some(sequence) and sequence.wants(piece.number, now)
-}
-
-spec fn is_ready(piece: PieceId, sequences: [Sequence]) -> Bool {
-  sequence = sequences.get(piece.quality) else return false
-  sequence.pieces.get(piece.number) is some(:ready(_, _))
-}
-
 // A basic piece that's still wanted, and that nobody is on time with.
 spec fn Dispatcher.is_waiting(self, piece: PieceId, now: Time) -> Bool {
   is_basic(piece, @plan) and is_wanted(piece, @sequences, now) and not is_under_way(piece, @jobs)
-}
-
-spec fn is_past_due(job: Job, contacts: [Contact], now: Time) -> Bool {
-  contact = contacts.get(job.order.worker) else return true
-  now > job.finishes_at.high + contact.slowest_report()
-}
-
-spec fn is_better(job: Job, other: Job, contacts: [Contact], now: Time) -> Bool {
-  if is_past_due(job, contacts, now) == is_past_due(other, contacts, now) {
-    job.order.ticket < other.order.ticket
-  } else {
-    is_past_due(other, contacts, now)
-  }
-}
-
-// The best of a basic piece's copies that are on time.
-spec fn Dispatcher.is_protected(self, job: Job, now: Time) -> Bool {
-  is_basic(job.order.piece, @plan) and not job.is_late and every other in @jobs {
-    if other.order.piece == job.order.piece and not other.is_late {
-      not is_better(other, job, @contacts, now)
-    }
-  }
-}
-
-// The request says nothing false of its piece.
-spec fn Dispatcher.is_faithful(self, request: Request, now: Time) -> Bool {
-  piece = request.piece
-  sequence = @sequences.get(piece.quality) else return false
-  quality = @plan.qualities.get(piece.quality) else return false
-  (request.need == :optional) == not quality.is_basic
-    and request.cost == quality.cost
-    and now + request.time_left == sequence.due_at(piece.number)
-    and every worker in request.holders { is_held_by(piece, worker, @jobs) }
-}
-
-// The slot says nothing false of its worker, or of the job that's in it.
-spec fn Dispatcher.is_true_to_jobs(self, slot: Slot, now: Time) -> Bool {
-  contact = @contacts.get(slot.worker) else return false
-  contact.goes_at(slot.pace)
-    and every job in @jobs {
-      if is_in(job.order, slot.worker, slot.index) {
-        slot.use != :free and (slot.use == :basic) == @is_protected(job, now)
-      }
-    }
-    and (slot.use == :free or any job in @jobs { is_in(job.order, slot.worker, slot.index) })
-}
-
-spec fn are_retold(after: [Sequence], before: [Sequence]) -> Bool {
-  after.size == before.size and every id, sequence in after { sequence.is_retold(before[id]) }
-}
-
-// The jobs are those that were kept, and one that's on time for each new order.
-spec fn are_accounted_for(after: [Job], before: [Job], orders: [Order]) -> Bool {
-  every job in after {
-    before.has(job) or (orders.has(job.order) and not job.is_late)
-  }
-    and every order in orders {
-      any job in after { job.order == order }
-    }
-}
-
-spec fn is_taken(worker: WorkerId, index: Int, jobs: [Job]) -> Bool {
-  any job in jobs { is_in(job.order, worker, index) }
-}
-
-spec fn is_running(piece: PieceId, slot: Slot, jobs: [Job]) -> Bool {
-  any job in jobs {
-    is_in(job.order, slot.worker, slot.index) and job.order.piece == piece and not job.is_late
-  }
-}
-
-spec fn is_granted(order: Order, slots: [Slot], grants: [Request?]) -> Bool {
-  any at, slot in slots {
-    is_in(order, slot.worker, slot.index) and grants.get(at) is some(some(_))
-  }
-}
-
-spec fn Dispatcher.does_basic_work(self, worker: WorkerId, index: Int) -> Bool {
-  any job in @jobs {
-    is_in(job.order, worker, index) and is_basic(job.order.piece, @plan) and not job.is_late
-  }
 }
 
 // The worker isn't silent, and might have the piece back by its deadline.
@@ -148,6 +59,12 @@ spec fn Dispatcher.could_use(self, piece: PieceId, worker: WorkerId, now: Time) 
     and contact.has_a_chance(quality.cost, sequence.due_at(piece.number) - now)
 }
 
+spec fn Dispatcher.does_basic_work(self, worker: WorkerId, index: Int) -> Bool {
+  any job in @jobs {
+    is_in(job.order, worker, index) and is_basic(job.order.piece, @plan) and not job.is_late
+  }
+}
+
 // Wherever a waiting basic piece could go, every slot holds a basic piece that's on time. The
 // workers that had the waiting piece among `earlier` don't count.
 spec fn Dispatcher.leaves_no_slot_to_spare(self, earlier: [Job], now: Time) -> Bool {
@@ -157,139 +74,6 @@ spec fn Dispatcher.leaves_no_slot_to_spare(self, earlier: [Job], now: Time) -> B
           and @could_use(piece, worker, now)
           and not is_held_by(piece, worker, earlier) {
         every index in 0..machine.slots { @does_basic_work(worker, index) }
-      }
-    }
-  }
-}
-
-// Each of the worker's slots is there, unless the worker is silent.
-spec fn Dispatcher.is_listed(self, worker: WorkerId, slots: [Slot], now: Time) -> Bool {
-  contact = @contacts.get(worker) else return false
-  machine = @plan.workers.get(worker) else return false
-  contact.is_silent(now) or every index in 0..machine.slots {
-    any slot in slots { slot.worker == worker and slot.index == index }
-  }
-}
-
-// Each waiting basic piece has a request.
-spec fn Dispatcher.are_complete(self, requests: [Request], now: Time) -> Bool {
-  every id, sequence in @sequences {
-    every number in 0..sequence.pieces.size {
-      if @is_waiting(PieceId { quality: id, number }, now) {
-        any request in requests {
-          request.piece == PieceId { quality: id, number } and request.need == :basic
-        }
-      }
-    }
-  }
-}
-
-// Each granted slot has its new job, and the other slots have kept theirs.
-spec fn are_carried_out(grants: [Request?], slots: [Slot], after: [Job], before: [Job]) -> Bool {
-  grants.size == slots.size
-    and every at, grant in grants {
-      if grant is some(request) { is_running(request.piece, slots[at], after) }
-    }
-    and every job in before { after.has(job) or is_granted(job.order, slots, grants) }
-}
-
-// A basic piece that had a copy on time still has one.
-spec fn keeps_basic_pieces(after: [Job], before: [Job], plan: Plan) -> Bool {
-  every job in before {
-    if is_basic(job.order.piece, plan) and not job.is_late { is_under_way(job.order.piece, after) }
-  }
-}
-
-proof fn has_best_copy(dispatcher: Dispatcher, job: Job, now: Time) {
-  require dispatcher.jobs.has(job)
-    and is_basic(job.order.piece, dispatcher.plan)
-    and not job.is_late
-  claim any best in dispatcher.jobs {
-    best.order.piece == job.order.piece and dispatcher.is_protected(best, now)
-  }
-
-  copies =
-    dispatcher.jobs.filter(other => other.order.piece == job.order.piece and not other.is_late)
-  best = copies.min_by(other => (is_past_due(other, dispatcher.contacts, now), other.order.ticket))
-  prove best is some(found) and dispatcher.jobs.has(found) and dispatcher.is_protected(found, now)
-}
-
-proof fn keeps_best_copies(
-  before: Dispatcher,
-  slots: [Slot],
-  grants: [Request?],
-  after: [Job],
-  now: Time,
-) {
-  require are_carried_out(grants, slots, after, before.jobs)
-  require every slot in slots { before.is_true_to_jobs(slot, now) }
-  require every at, slot in slots { grants[at] is none or slot.use != :basic }
-  claim keeps_basic_pieces(after, before.jobs, before.plan)
-
-  // A protected copy's slot is never granted, and each piece that's under way has such a copy.
-  prove every job in before.jobs {
-    if before.is_protected(job, now) { after.has(job) }
-  }
-
-  prove every job in before.jobs {
-    if is_basic(job.order.piece, before.plan) and not job.is_late {
-      is_under_way(job.order.piece, after)
-    }
-  } by {
-    has_best_copy(before, job, now)
-  }
-}
-
-proof fn serves_basic_pieces(
-  before: Dispatcher,
-  slots: [Slot],
-  requests: [Request],
-  grants: [Request?],
-  after: Dispatcher,
-  now: Time,
-) {
-  require after.plan == before.plan and after.contacts == before.contacts
-  require are_retold(after.sequences, before.sequences) and are_distinct(slots)
-  require are_carried_out(grants, slots, after.jobs, before.jobs)
-  require keeps_basic_pieces(after.jobs, before.jobs, before.plan)
-  require before.are_complete(requests, now)
-  require every request in requests { before.is_faithful(request, now) }
-  require every slot in slots { before.is_true_to_jobs(slot, now) }
-  require every worker in 0..before.plan.workers.size { before.is_listed(worker, slots, now) }
-  require every grant in grants {
-    if grant is some(request) { requests.has(request) }
-  }
-
-  require every request in requests {
-    if request.need == :basic { schedule.is_treated_fairly(request, slots, grants) }
-  }
-
-  claim after.leaves_no_slot_to_spare(before.jobs, now)
-
-  prove every at, slot in slots {
-    if schedule.use_after(slot, grants[at]) == :basic {
-      after.does_basic_work(slot.worker, slot.index)
-    }
-  }
-
-  // A piece that's waiting now was waiting before, so it asked for a slot and got none.
-  prove every piece: PieceId {
-    if after.is_waiting(piece, now) { before.is_waiting(piece, now) }
-  }
-
-  prove every piece: PieceId {
-    if after.is_waiting(piece, now) {
-      any request in requests {
-        request.piece == piece and request.need == :basic and not grants.has(request)
-      }
-    }
-  }
-
-  prove every request in requests {
-    every slot in slots {
-      if after.could_use(request.piece, slot.worker, now)
-          and not is_held_by(request.piece, slot.worker, before.jobs) {
-        schedule.has_a_chance(request, slot)
       }
     }
   }
