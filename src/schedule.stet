@@ -107,22 +107,25 @@ fn best_slot(slots: [Slot], grants: [Request?], request: Request) -> Int? {
 
   claim if result is none and request.need == :basic { is_treated_fairly(request, slots, grants) }
 
-  var best: Int? = none
+  var best: Int? = none, least: Drawbacks? = none
   for at, slot in slots {
+    invariant (best is none) == (least is none)
+
     use = if grants[at] is some(granted) { granted.need.use } else { slot.use }
     if not may_take(request.need, use) or not slot.suits(request) { continue }
-    if best is some(rival) and slots[rival].drawbacks(request) <= slot.drawbacks(request) {
-      continue
-    }
-
+    drawbacks = slot.drawbacks(request)
+    if least is some(rival) and rival <= drawbacks { continue }
     best = at
+    least = drawbacks
   }
 
   best
 }
 
+type Drawbacks = (Bool, Misfit, Int, Bool, Int, Int, Int)
+
 // What counts against giving this slot to the request, with the weightiest first.
-fn Slot.drawbacks(self, request: Request) -> (Bool, Misfit, Int, Bool, Int, Int, Int) {
+fn Slot.drawbacks(self, request: Request) -> Drawbacks {
   longest = @pace.turnaround(request.cost).high
   is_gamble = longest > request.time_left
   (is_gamble, @misfit(request, longest), Int(@use), @is_shaky, -@priority, @busy_for, longest)
