@@ -191,3 +191,22 @@ test "a basic piece throws out the less important channel's piece, or else the n
   for now in [2100, 2200] { _ = dispatcher.take_turn(now) }
   expect [1, 3].filter(quality => dispatcher.story(quality).has(:displaced(0))) == [loser]
 }
+
+test "a basic piece is duplicated just when a second try at its slowest wouldn't fit" {
+  // Each try takes up to 1160ms, and the dispatcher needs a turn between them.
+  (deadline, copies) = each((2370, 1), (2369, 2))
+  var dispatcher =
+    dispatcher_for("channel news deadline {deadline}ms\nquality 360p cost 1s\nworker a\nworker b")
+  _ = dispatcher.turn_after([idle(0, 2000), idle(1, 2000)])
+  _ = dispatcher.take_turn(2050)
+  expect dispatcher.story().size == copies
+}
+
+test "a worker is trusted alone again once it has been well for `steady`" {
+  (steady, copies) = each((549, 1), (550, 2))
+  text = "broadcast length 2s steady {steady}ms\n{one_channel}worker a\nworker b"
+  var dispatcher = Dispatcher(parse(text).plan)
+  _ = dispatcher.take_turn(1500)  // Both are silent.
+  for now in [2000, 2050] { _ = dispatcher.turn_after([idle(0, now), idle(1, now)]) }
+  expect dispatcher.story().size == copies
+}

@@ -1,6 +1,7 @@
+import ./messages { PieceId }
 import ./parse { parse }
 
-fn explained(status: Status) -> Text {
+fn sample_plan() -> Plan {
   text = """
     broadcast length 1m steady 2.5s
     channel news deadline 4s
@@ -11,8 +12,10 @@ fn explained(status: Status) -> Text {
     worker a
     worker b
     """
-  explain(parse(text).plan, status)
+  parse(text).plan
 }
+
+fn explained(status: Status) -> Text { explain(sample_plan(), status) }
 
 expect clock(65_000) == "1:05"
 expect clock(3_600_020) == "60:00.020"
@@ -61,4 +64,9 @@ test "each step has its own words, and names its own worker" {
   )
   expect explained(:missing([step, :no_time]))
     == "GAP: {words}; no available worker could finish it in time"
+}
+
+test "a line of the trace names the time, the piece and the worker" {
+  event = Event { at: 65_020, piece: PieceId { quality: 2, number: 7 }, change: :delivered(1) }
+  expect describe_event(sample_plan(), event) == "1:05.020  kids 720p #7  back from b"
 }
