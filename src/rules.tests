@@ -2,6 +2,7 @@
 import ./broadcasts { due_at, random_scenario, recorded_at, turn_length }
 import ./dispatcher { Event }
 import ./messages { PieceId }
+import ./parse { parse }
 import ./scenario { Plan, Scenario, Span, Time, WorkerId }
 import ./sequence { Status }
 import ./simulation
@@ -127,7 +128,8 @@ fn basic_gaps(scenario: Scenario) -> List<(Int, Int)> {
   })
 }
 
-// Luck is taken out of these runs, so that the optional qualities are the only difference.
+// Luck is taken out of these runs, so that the optional qualities are the only difference. A very
+// long search may find a run like the one in the next test.
 test "offering optional qualities never costs a basic piece" (seed: Int) {
   var plan = random_scenario(seed).plan
   plan.delay = Span.exactly(plan.delay.high)
@@ -139,4 +141,35 @@ test "offering optional qualities never costs a basic piece" (seed: Int) {
   full = Scenario { plan, seed, loss: 0, repeat: 0, faults: [] }
   plan.qualities.retain(quality => quality.is_basic)
   expect basic_gaps(full) == basic_gaps(Scenario { ..full, plan })
+}
+
+// This is the exception that NOTES.md asks about. The optional pieces decide whether `kids` goes to
+// a or b, and so which duplicate ends up on c. Only one there can save the piece of `sport`.
+test "optional work can still move a duplicate that would have saved a basic piece" {
+  var scenario = parse("""
+    broadcast length 4s steady 2s
+    network delay 230ms
+    channel film priority 3 deadline 4563ms
+    quality low cost 342ms
+    quality high cost 100ms
+    channel music priority 3 deadline 1396ms piece 3s
+    quality low cost 325ms
+    quality high cost 327ms
+    channel kids priority 2 deadline 1398ms piece 1s
+    quality low cost 315ms
+    channel sport priority 2 deadline 1385ms piece 1s
+    quality low cost 922ms
+    channel news priority 2 deadline 1143ms piece 1920ms
+    quality low cost 773ms
+    quality high cost 611ms
+    channel talk priority 3 deadline 1310ms
+    quality low cost 282ms
+    quality high cost 1426ms
+    worker a slots 3
+    worker b slots 2
+    worker c speed 150%
+    """)
+  gaps = basic_gaps(scenario)
+  scenario.plan.qualities.retain(quality => quality.is_basic)
+  expect gaps.sorted() == (basic_gaps(scenario) + [(3, 3)]).sorted()
 }
