@@ -4,6 +4,7 @@
 - **What is a boundary shared by all of a channel's qualities?** Here each quality may have its own piece length, and a shared boundary is a time at which all of them start a piece. With pieces of 2s, 2s and 6s, that's every 6s. If the lengths are equal, every boundary is shared.
 - **Is there one sequence for a channel, or one for each quality?** Here a channel publishes one for each quality, as HLS does. A missed piece is a gap in its own quality, and doesn't hold back the others.
 - **May an optional piece keep a slot that a basic piece comes to need later?** Here it may not. It's thrown out, and starts again if there's time.
+- **Must optional qualities have no effect at all on basic ones?** Here they never take a slot that a basic piece needs, and don't change which kind of worker it gets. But they do decide between equal workers, where a duplicate goes, and when a worker next reports. On rare occasions that costs or saves a basic piece. To narrow that further, basic pieces would have to throw out optional work while an equal slot stood free.
 - **Can the dispatcher fail?** The spec names only worker failures, so it can't.
 
 ## Rules that must always hold

@@ -75,22 +75,37 @@ Times are whole milliseconds up to 365 days, speeds go up to 100000%, and a work
 
 ## What's proved
 
-For every order of calls on a quality's sequence (src/sequence.stet):
+The dispatcher's rules are proved for every turn that it takes and every report that it gets (src/dispatcher.stet, with the terms in src/dispatcher_terms.stet). They're about what it has heard and ordered, since it can't see the workers themselves.
+
+**Publishing**
 - What has been published never changes or shrinks.
-- Publishing holds back no piece whose deadline has passed, and calls none a gap before that. A piece that has been accepted never becomes a gap, and a late one is never accepted.
-- A suspended quality returns only at a boundary that all of its channel's qualities share, and only `steady` after the last shortage that the sequence was told of. It does return at the first such boundary.
+- A turn holds back no piece whose deadline has passed, and a sequence calls none a gap before that.
+- A piece that's reported finished in time is accepted, and a sequence never turns an accepted piece into a gap. It accepts none that's late.
 
-For every set of slots and waiting pieces (src/schedule.stet):
-- A basic piece is left waiting only if every slot that could finish it in time is doing basic work. Workers that already have the piece don't count.
-- Optional work gets only free slots, and nothing takes a slot that's marked as doing basic work.
+**Slots**
+- After a turn, a basic piece is left waiting only if every slot that could finish it in time holds a basic piece that's on time. Silent workers don't count, and nor do those that had the piece when the turn began.
+- An optional piece is never sent to a slot that holds a piece whose deadline is still ahead.
+- A turn never throws out a basic piece's last copy that's on time.
+- Every order is recorded as a job, every new job has an order, and no slot has two jobs.
 
-For the messages (src/worker.stet, src/contact.stet):
+**Suspensions**
+- A basic quality is never suspended.
+- If a turn finds less capacity than an optional quality needs, every later piece of it that starts within `steady` is left out, provided that the clock doesn't go back. Capacity is the slots of the workers that are neither silent nor lagging, at the speed that they last reported.
+- A suspended quality returns only at a boundary that all of its channel's qualities share. A sequence does return at the first one that comes `steady` after the last shortage that it was told of.
+
+**Messages**
 - A worker ignores an order that's no newer than the last one it remembers for that slot.
-- An overtaken or repeated report doesn't change what the dispatcher believes of a worker's health or speed.
+- An overtaken or repeated report changes nothing that the dispatcher believes of a worker, and no job but those whose pieces it delivers.
 
 ## What's only tested
 
-The dispatcher that feeds those parts is only tested: its estimates, which pieces it counts as waiting, late or risky, what it takes each slot to be doing, and when capacity is short. So are the scenario reader, the simulation and the printed output. src/rules.tests checks whole random broadcasts with faults, and that in a calm run the optional qualities never cost a basic piece. Overflow and indexes are checked at run time.
+The proofs stop at these, which are tested on examples and on random broadcasts with every kind of fault and with lost messages:
+- **How a new report updates the jobs,** which is when a piece will finish and whether it was lost. A witness (src/witness.tests) overhears the messages and keeps its own account of the slots, and the slot rule is checked against that on every worker.
+- **How much a quality needs, and its suspension for being too slow or crowded out.** Each piece is compared with a slow model. The wait for steady capacity is also checked against the real crashes, cuts and slowdowns, once they've lasted long enough to be known.
+- **The reasons.** Each step of a story is checked against the messages, and each suspension's reason against the model. Their words are tested on examples, and the listing and the chart are read back.
+- **That optional qualities seldom cost a basic piece.** Calm runs, with equal and unequal speeds, are compared with the same runs without them. That isn't a guarantee: in one search of 120,000 runs, two missed more basic pieces and two missed fewer. NOTES.md says why.
+
+The order in which pieces are served, which slot each prefers, when one is duplicated, the workers' encoding and reports, the scenario reader and the simulation are tested mostly on examples. Overflow and indexes are checked at run time, and the claims about a call assume that it returns.
 
 ## The code
 
@@ -99,5 +114,6 @@ The dispatcher that feeds those parts is only tested: its estimates, which piece
 | The input | scenario, parse, fields |
 | A worker's rules | worker, messages |
 | The dispatcher's rules | dispatcher, with contact and pace (what it believes), schedule (slots), governor (capacity), sequence (publishing) and reasons |
+| Its claims' terms, and their proof | dispatcher_terms, dispatcher_proof |
 | The simulated world | simulation, network, faults |
 | The command | main, chart, listing, wording |
