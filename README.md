@@ -80,13 +80,13 @@ The dispatcher's rules are proved for every turn that it takes and every report 
 **Publishing**
 - What has been published never changes or shrinks.
 - A turn holds back no piece whose deadline has passed, and a sequence calls none a gap before that.
-- A piece that's reported finished in time is accepted, and a sequence never turns an accepted piece into a gap. It accepts none that's late.
+- A finished piece whose report arrives in time is accepted, and a sequence never turns an accepted piece into a gap. It accepts none that's late.
 
 **Slots**
 - After a turn, a basic piece is left waiting only if every slot that could finish it in time holds a basic piece that's on time. Silent workers don't count, and nor do those that had the piece when the turn began.
 - An optional piece is never sent to a slot that holds a piece whose deadline is still ahead.
 - A turn never throws out a basic piece's last copy that's on time.
-- Every order is recorded as a job, every new job has an order, and no slot has two jobs.
+- A turn records each of its orders as a job, and adds no other job. No slot has two jobs.
 
 **Suspensions**
 - A basic quality is never suspended.
@@ -100,7 +100,7 @@ The dispatcher's rules are proved for every turn that it takes and every report 
 ## What's only tested
 
 The proofs stop at these, which are tested on examples and on random broadcasts with every kind of fault and with lost messages:
-- **How a new report updates the jobs,** which is when a piece will finish and whether it was lost. A witness (src/witness.tests) overhears the messages and keeps its own account of the slots, and the slot rule is checked against that on every worker.
+- **What the dispatcher takes from a new report,** which is the worker's speed and lag, when a piece will finish and whether it was lost. A witness (src/witness.tests) overhears the messages and keeps its own account of the slots, and the slot rule is checked against that on every worker.
 - **How much a quality needs, and its suspension for being too slow or crowded out.** Each piece is compared with a slow model. The wait for steady capacity is also checked against the real crashes, cuts and slowdowns, once they've lasted long enough to be known.
 - **The reasons.** Each step of a story is checked against the messages, and each suspension's reason against the model. Their words are tested on examples, and the listing and the chart are read back.
 - **That optional qualities seldom cost a basic piece.** Calm runs, with equal and unequal speeds, are compared with the same runs without them. That isn't a guarantee: in one search of 120,000 runs, two missed more basic pieces and two missed fewer. NOTES.md says why.
