@@ -163,3 +163,10 @@ test "pieces cost anything in their range, and nothing outside it" {
   trips = events.filter(event => event.change is :delivered(_)).map(event => event.at % 2000)
   expect trips.all(trip => 520 <= trip <= 550) and trips.has(530) and trips.has(550)
 }
+
+// A second try would fit on `fast`, but not on `usual`, which is all that the crash leaves.
+test "a basic piece is duplicated if only its own worker would have time for a second try" {
+  heavy = news.replace("cost 500ms", "cost 2.4s")
+  expect outcome("{heavy}worker fast speed 200%\nworker usual slots 4\ncrash fast from 4.5s")
+    == ["##########"]
+}
