@@ -3,6 +3,7 @@ import random
 import ./messages { PieceId }
 import ./parse { parse }
 import ./scenario { Plan, Scenario, Time }
+import ./simulation
 
 // The time between the dispatcher's turns.
 pub const turn_length = 50
@@ -38,6 +39,19 @@ pub fn random_scenario(seed: Int) -> Scenario {
   }
 
   parse(text)
+}
+
+// Each quality's published sequence, with a character for each piece.
+pub fn outcome(text: Str) -> List<Text> {
+  simulation.run(parse(text), _ => {}).map(sequence => {
+    marks = sequence.published().map(status => match status {
+      :ready(_, _) => "#"
+      :missing(_) => "X"
+      :suspended(_) => "."
+    })
+
+    marks.join("")
+  })
 }
 
 pub fn recorded_at(plan: Plan, piece: PieceId) -> Time {

@@ -1,17 +1,5 @@
+import ./broadcasts { outcome }
 import ./parse { parse }
-
-// Each quality's published sequence, with a character for each piece.
-fn outcome(text: Str) -> List<Text> {
-  run(parse(text), _ => {}).map(sequence => {
-    marks = sequence.published().map(status => match status {
-      :ready(_, _) => "#"
-      :missing(_) => "X"
-      :suspended(_) => "."
-    })
-
-    marks.join("")
-  })
-}
 
 const news = "broadcast length 20s\nchannel news deadline 3s\nquality 360p cost 500ms\n"
 
