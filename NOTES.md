@@ -32,7 +32,7 @@
 - A basic piece prefers a worker that's sure to be in time, and then one that hasn't been unwell within the last `steady`. Of those it takes the slowest that leaves time for a second try, or else the fastest. Only among such equals does it look at what it would interrupt: nothing, then a late piece, an optional one or a duplicate, from the least important channel, with the least work done.
 - A basic piece is sent if it has any chance. A duplicate or an optional piece is sent only if it would be in time on average.
 - A piece is reassigned if its worker is silent, reports that it will be late, or turns out not to have it. The first copy back counts.
-- A basic piece gets one duplicate on another worker if it's overdue, if there would be no time for a second try, or if its worker was unwell within the last `steady`.
+- A basic piece gets one duplicate on another worker if it's overdue, if no other worker, busy or not, would have time for a second try, or if its worker was unwell within the last `steady`.
 - A duplicate may take an optional piece's slot, and a waiting basic piece may take a duplicate's. The only copy of a basic piece that's on time is never interrupted, even for a more important channel.
 
 **Suspensions**

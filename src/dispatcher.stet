@@ -344,10 +344,19 @@ fn Dispatcher.need(self, quality: Quality, jobs: [Job], now: Time) -> Need? {
 }
 
 fn Dispatcher.is_risky(self, job: Job, now: Time) -> Bool {
-  Order { worker, piece, deadline, .. } = job.order
-  second_try = @contacts[worker].pace().turnaround(@plan.qualities[piece.quality].cost)
-  has_second_chance = @expected_back(job).high + turn_interval + second_try.high <= deadline
-  not has_second_chance or @is_overdue(job, now) or @is_shaky(worker, now)
+  @is_overdue(job, now) or @is_shaky(job.order.worker, now) or not @has_second_chance(job, now)
+}
+
+// If the job's worker fails, it's another that has to make the second try.
+fn Dispatcher.has_second_chance(self, job: Job, now: Time) -> Bool {
+  cost = @plan.qualities[job.order.piece.quality].cost
+  time_left = job.order.deadline - @expected_back(job).high - turn_interval
+  for worker, contact in @contacts {
+    if worker == job.order.worker or contact.health(now) == :silent { continue }
+    if contact.pace().turnaround(cost).high <= time_left { return true }
+  }
+
+  false
 }
 
 fn Dispatcher.is_overdue(self, job: Job, now: Time) -> Bool { now > @expected_back(job).high }
