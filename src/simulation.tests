@@ -158,3 +158,18 @@ test "a basic piece is duplicated if only its own worker would have time for a s
   expect outcome("{heavy}worker fast speed 200%\nworker usual slots 4\ncrash fast from 4.5s")
     == ["##########"]
 }
+
+// Worker a can carry one channel. The slots of b add up to more, but each is too slow.
+test "slots that are too slow to finish anything don't hide an overload" {
+  sequences = outcome("""
+    broadcast length 30s
+    channel news priority 1 deadline 4s
+    quality 360p cost 1.5s
+    channel shop priority 3 deadline 3s
+    quality 360p cost 1.5s
+    worker a
+    worker b slots 8
+    slow b speed 20% from 0s
+    """)
+  expect sequences[0] == "#".repeat(15)
+}
