@@ -33,3 +33,23 @@ test "if each worker could do it all alone, no fault of one costs a basic piece"
   start = rng.below(15_000)
   expect is_flawless(outcome("{text}{fault} from {start}ms until {start + rng.between(1, 6000)}ms"))
 }
+
+// A piece holds the one useful slot for at most 1.7s, so c0 can always wait for one other piece.
+test "the most important channel loses nothing to the others, whatever they're short of" (
+  seed: Int,
+) {
+  var rng = random.new(seed)
+  speed = [100, 100, 400][rng.below(3)]
+  (delay, lag) = ([10, 200][rng.below(2)], [1, 700][rng.below(2)])
+  cost = rng.between(200, 1600 - 2 * delay - lag) * speed / 100
+  var text = "broadcast length 30s\nnetwork delay {delay}ms\n"
+  for channel in 0..rng.between(2, 4) {
+    deadline = if channel == 0 { 4000 } else { rng.between(2000, 3900) }
+    text.add("channel c{channel} priority {channel + 1} deadline {deadline}ms\n")
+    text.add("quality low cost {cost}ms\n")
+  }
+
+  text.add("worker useful speed {speed}%\nlag useful by {lag}ms from 0s\n")
+  useless = each("", "worker useless slots 100 speed {max(cost / 50, 1)}%")
+  expect is_flawless(outcome(text + useless)[..1])
+}
