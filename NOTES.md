@@ -28,7 +28,7 @@
 
 **Slots**
 - Basic pieces go first, then duplicates, and then optional pieces. Within each, the earliest deadline goes first, and priority breaks a tie. For an optional piece, that's its deadline less its average cost.
-- Pieces of a quality that capacity doesn't reach go after the others of their kind, by priority. A piece that's unlikely to make it gives way to one that's likely to.
+- Pieces of a quality that capacity doesn't reach go after the others of their kind, by priority. If a basic quality has no room on the workers that are fast enough for it, so do all the basic ones that are no more important. A piece that's unlikely to make it gives way to one that's likely to.
 - A basic piece prefers a worker that's sure to be in time, and then one that hasn't been unwell within the last `steady`. Of those it takes the slowest that leaves time for a second try, or else the fastest. Only among such equals does it look at what it would interrupt: nothing, then a late piece, an optional one or a duplicate, from the least important channel, with the least work done.
 - A basic piece is sent if it has any chance. A duplicate or an optional piece is sent only if it would be in time on average.
 - A piece is reassigned if its worker is silent, reports that it will be late, or turns out not to have it. The first copy back counts.
@@ -36,7 +36,7 @@
 - A duplicate may take an optional piece's slot, and a waiting basic piece may take a duplicate's. The only copy of a basic piece that's on time is never interrupted, even for a more important channel.
 
 **Suspensions**
-- A quality needs capacity for itself and all that rank above it, counting the messages' round trip, plus 10%. It's also suspended while no worker is fast enough for its deadline. A basic quality is never suspended.
+- A quality needs capacity for itself and all that rank above it, counting the messages' round trip, plus 10%. That has to hold of all the slots together, and also of the workers that are fast enough for its deadline, each at its own speed and lag. A basic quality is never suspended.
 - The least important channel gives up qualities first, and among equals the costliest, from the top of its channel. A quality that wouldn't fit even with every worker well stays suspended, and doesn't keep others out.
 - Pieces that were recorded before a suspension are still tried.
 - If an optional piece is missed only for want of a slot, the lowest-ranked quality on air is suspended too, and those below it start their wait again. If that quality is given up again within 8 times `steady`, its wait doubles, up to 9 times `steady`.

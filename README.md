@@ -101,9 +101,10 @@ The dispatcher's rules are proved for every turn that it takes and every report 
 
 The proofs stop at these, which are tested on examples and on random broadcasts with every kind of fault and with lost messages:
 - **What the dispatcher takes from a new report,** which is the worker's speed and lag, when a piece will finish and whether it was lost. A witness (src/witness.tests) overhears the messages and keeps its own account of the slots, and the slot rule is checked against that on every worker.
-- **How much a quality needs, and its suspension for being too slow or crowded out.** Each piece is compared with a slow model. The wait for steady capacity is also checked against the real crashes, cuts and slowdowns, once they've lasted long enough to be known.
+- **How much a quality needs, and its suspension when the workers are too slow or have no room, or when it's crowded out.** Each piece is compared with a slow model. The wait for steady capacity is also checked against the real crashes, cuts and slowdowns, once they've lasted long enough to be known.
 - **The reasons.** Each step of a story is checked against the messages, and each suspension's reason against the model. Their words are tested on examples, and the listing and the chart are read back.
 - **That a fault costs no basic piece while there's room elsewhere.** This is tried with one faulty worker, where each worker could do everything alone.
+- **That an overload spares the most important channel.** This is tried with one useful slot, and pieces of one cost.
 - **That optional qualities seldom cost a basic piece.** Calm runs, with equal and unequal speeds, are compared with the same runs without them. That isn't a guarantee: in one search of 120,000 runs, two missed more basic pieces and two missed fewer. NOTES.md says why.
 
 The order in which pieces are served, which slot each prefers, when one is duplicated, the workers' encoding and reports, the scenario reader and the simulation are tested mostly on examples. Overflow and indexes are checked at run time, and the claims about a call assume that it returns.

@@ -19,28 +19,37 @@ pub type Governor {
   ranking: List<QualityId>,  // The last is the first to be given up.
   // For each quality, the capacity that it takes along with those before it.
   pub readonly needs: List<Load>,
+  planned: Set<QualityId>,  // Those that can run when every worker is well.
   crowded_out: QualityId? = none,
   latest_bans: Map<QualityId, Ban> = Map(),
 }
 
-// What the workers can be counted on for.
-data Fleet { capacity: Load = 0, paces: List<Pace> = [], troubles: List<Trouble> = [] }
+// A worker that can be counted on, and the thousandths of its own slots that aren't booked yet.
+data Host { pace: Pace, room: Int }
+
+// What the workers can be counted on for. The hosts go from the slowest to the fastest.
+data Fleet { capacity: Load = 0, hosts: List<Host> = [], troubles: List<Trouble> = [] }
 
 pub fn Governor.new(plan: Plan) -> Governor {
   claim result.needs.size == plan.qualities.size
 
   ranking = List.filled_by(plan.qualities.size, id => id).sorted_by(id => rank(plan, id))
-  at_best = Fleet(plan, plan.workers.map(machine => Contact(machine.speed, plan.delay)), 0)
-  var needs = List.filled(plan.qualities.size, 0), reserved = 0
+  var at_best = Fleet(plan, plan.workers.map(machine => Contact(machine.speed, plan.delay)), 0)
+  var needs = List.filled(plan.qualities.size, 0), reserved = 0, planned = Set<QualityId>()
   for id in ranking {
     needs[id] = reserved + load(plan, id)
 
     // A quality that will never run mustn't keep cheaper ones out.
-    will_fit = plan.qualities[id].is_basic or needs[id] <= at_best.capacity
-    if will_fit and at_best.is_fast_enough(plan, id) { reserved = needs[id] }
+    var booked = at_best
+    fits = booked.book(plan, id) and needs[id] <= at_best.capacity
+    if fits or (plan.qualities[id].is_basic and at_best.is_fast_enough(plan, id)) {
+      reserved = needs[id]
+      at_best = booked
+      planned.add(id)
+    }
   }
 
-  Governor { ranking, needs }
+  Governor { ranking, needs, planned }
 }
 
 // Among equal priorities the costliest goes first. A quality's cost includes those below it in its
@@ -52,13 +61,17 @@ fn rank(plan: Plan, id: QualityId) -> (Bool, Int, Load) {
     if plan.qualities[lower].channel == quality.channel { ladder_load += load(plan, lower) }
   }
 
-  (not quality.is_basic, plan.channels[quality.channel].priority, ladder_load)
+  (not quality.is_basic, priority(plan, id), ladder_load)
 }
 
+fn priority(plan: Plan, id: QualityId) -> Int { plan.channels[plan.qualities[id].channel].priority }
+
+fn load(plan: Plan, id: QualityId) -> Load { load_at(Pace(100, plan.delay, 0), plan, id) }
+
 // A piece holds its slot for the whole round trip, and not just while it's encoded.
-fn load(plan: Plan, id: QualityId) -> Load {
+fn load_at(pace: Pace, plan: Plan, id: QualityId) -> Int {
   quality = plan.qualities[id]
-  held_for = Pace(100, plan.delay, 0).turnaround(quality.cost).middle()
+  held_for = pace.turnaround(quality.cost).middle()
   (held_for * 1000 * headroom).ceil_div(quality.piece_length * 100)
 }
 
@@ -107,8 +120,12 @@ pub fn Governor.review(
     }
   }
 
-  fleet = Fleet(plan, contacts, now)
+  var fleet = Fleet(plan, contacts, now)
   var shortages = List.filled_by(@needs.size, id => fleet.shortage(plan, id, @needs[id]))
+  for id in @left_without_room(plan, edit fleet) {
+    if shortages[id] is none { shortages[id] = :no_room(fleet.troubles) }
+  }
+
   for id, ban in @latest_bans {
     if now <= ban.ends_at and shortages[id] is none { shortages[id] = :crowded_out(ban.victim) }
   }
@@ -125,6 +142,21 @@ pub fn Governor.review(
   }
 
   shortages
+}
+
+// Books the qualities in order. A basic one that doesn't get in goes to the back of the line, so it
+// takes along those that are no more important, or they'd take the few slots that it can use.
+fn Governor.left_without_room(self, plan: Plan, edit fleet: Fleet) -> List<QualityId> {
+  var left_out = List<QualityId>()
+  for id in @ranking {
+    has_room = @planned.has(id) and fleet.book(plan, id)
+    if not has_room and fleet.is_fast_enough(plan, id) { left_out.push(id) }
+  }
+
+  first = left_out.first_where(id => plan.qualities[id].is_basic) else return left_out
+  left_out + @ranking.filter(
+    id => plan.qualities[id].is_basic and priority(plan, id) >= priority(plan, first)
+  )
 }
 
 // Each failed return costs viewers a gap, so the wait doubles with each relapse.
@@ -149,9 +181,10 @@ fn Fleet.new(plan: Plan, contacts: [Contact], now: Time) -> Fleet {
     if health is :silent | :lagging { continue }
     pace = contact.pace()
     fleet.capacity += plan.workers[worker].slots * 1000 * pace.speed / 100
-    fleet.paces.push(pace)
+    fleet.hosts.push(Host { pace, room: plan.workers[worker].slots * 1000 })
   }
 
+  fleet.hosts.sort_by(host => host.pace.speed)
   fleet
 }
 
@@ -160,9 +193,33 @@ fn Fleet.shortage(self, plan: Plan, id: QualityId, needed: Load) -> Shortage? {
   if @is_fast_enough(plan, id) { none } else { :too_slow }
 }
 
+// Takes what room there is for the quality, and returns whether that was enough. The total capacity
+// can't tell, since a slot may be too slow for it, and no speed shortens the messages' round trip.
+// The slowest hosts go first, as they suit the fewest qualities.
+fn Fleet.book(edit self, plan: Plan, id: QualityId) -> Bool {
+  whole = load(plan, id)
+  var left = whole
+  for edit host in @hosts {
+    if host.room == 0 or not host.is_fast_enough(plan, id) { continue }
+    whole_here = load_at(host.pace, plan, id)
+    wanted = whole_here.mul_div(left, whole, :ceiling) else panic("it's a part of the whole")
+    if wanted <= host.room {
+      host.room -= wanted
+      return true
+    }
+
+    left -= whole.mul_div(host.room, whole_here, :floor) else panic("it's a part of the whole")
+    host.room = 0
+  }
+
+  false
+}
+
 fn Fleet.is_fast_enough(self, plan: Plan, id: QualityId) -> Bool {
+  @hosts.any(host => host.is_fast_enough(plan, id))
+}
+
+fn Host.is_fast_enough(self, plan: Plan, id: QualityId) -> Bool {
   quality = plan.qualities[id]
-  @paces.any(
-    pace => pace.turnaround(quality.cost).middle() <= plan.channels[quality.channel].deadline
-  )
+  @pace.turnaround(quality.cost).middle() <= plan.channels[quality.channel].deadline
 }

@@ -45,3 +45,40 @@ test "qualities that are already suspended start their wait again when another i
   crowded = Shortage.crowded_out(news_720p)
   expect after_gap(news_720p, [:no_slot], [kids_720p]) == [none, none, crowded, none, crowded]
 }
+
+// Only a is fast enough for the costly qualities, and it has room for just one of them.
+fn shortages_with_one_fast_slot(lines: Str) -> List<Shortage?> {
+  plan = parse("broadcast length 1m\n{lines}\nworker a\nworker b slots 20 speed 25%").plan
+  var governor = Governor(plan)
+  sequences = List.filled_by(plan.qualities.size, id => Sequence(plan, id))
+  governor.review(
+    plan,
+    plan.workers.map(machine => Contact(machine.speed, plan.delay)),
+    sequences,
+    0,
+  )
+}
+
+test "a quality that finds the fast workers full doesn't keep out one that can use the slow" {
+  shortages = shortages_with_one_fast_slot("""
+    channel news deadline 4s
+    quality 360p cost 1.2s
+    quality 720p cost 1.2s
+    channel kids priority 2 deadline 4s
+    quality 360p cost 100ms
+    quality 720p cost 200ms
+    """)
+  expect shortages == [none, :no_room([]), none, none]
+}
+
+test "a basic quality that has no room isn't overtaken by one that's no more important" {
+  (priority, of_kids): (Int, Shortage?) = each((1, none), (2, :no_room([])), (3, :no_room([])))
+  shortages = shortages_with_one_fast_slot("""
+    channel news priority 2 deadline 4s
+    quality 360p cost 1.9s
+    channel kids priority {priority} deadline 4s
+    quality 360p cost 100ms
+    quality 720p cost 200ms
+    """)
+  expect shortages == [:no_room([]), of_kids, none]
+}

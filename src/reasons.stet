@@ -22,6 +22,7 @@ pub data Trouble { worker: WorkerId, health: Health }
 pub type Shortage =
   | capacity(needed: Load, available: Load, troubles: List<Trouble>)
   | too_slow                // No worker is likely to finish one of its pieces in time.
+  | no_room(List<Trouble>)  // Those that are have too few slots left for it.
   | crowded_out(QualityId)  // That quality missed a piece for want of a slot.
 
 // Why a piece was left out. A suspension passes through these stages in order.

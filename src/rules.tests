@@ -162,7 +162,7 @@ test "optional work can still move a duplicate that would have saved a basic pie
     channel news priority 2 deadline 1143ms piece 1920ms
     quality low cost 773ms
     quality high cost 611ms
-    channel talk priority 3 deadline 1310ms
+    channel talk priority 2 deadline 1310ms
     quality low cost 282ms
     quality high cost 1426ms
     worker a slots 3

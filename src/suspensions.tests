@@ -6,11 +6,39 @@ import ./sequence { Sequence }
 import ./simulation
 import ./witness { Belief, Turn, watch }
 
-// In thousandths of a slot, with the round trip and a tenth to spare.
-fn load(plan: Plan, id: QualityId) -> Int {
+// In thousandths of one of that worker's slots, with the round trip and a tenth to spare.
+fn load(
+  plan: Plan,
+  id: QualityId,
+  worker: Belief = Belief { health: :well, speed: 100, lag: 0 },
+) -> Int {
   quality = plan.qualities[id]
-  trip = Belief { health: :well, speed: 100, lag: 0 }.round_trip(plan, quality.cost)
+  trip = worker.round_trip(plan, quality.cost)
   ((trip.low + trip.high) / 2 * 1100).ceil_div(quality.piece_length)
+}
+
+fn is_in_reach(plan: Plan, id: QualityId, worker: Belief) -> Bool {
+  quality = plan.qualities[id]
+  trip = worker.round_trip(plan, quality.cost)
+  worker.health is not :silent | :lagging
+    and (trip.low + trip.high) / 2 <= plan.channels[quality.channel].deadline
+}
+
+// Fills one worker after another with the qualities, and returns whether all of the last got in.
+fn has_room_for_last(plan: Plan, ids: [QualityId], workers: [Belief]) -> Bool {
+  var unplaced = ids.map(id => load(plan, id))
+  for worker in List.filled_by(workers.size, at => at).sorted_by(at => workers[at].speed) {
+    var room = 1000 * plan.workers[worker].slots
+    for at, id in ids {
+      if not is_in_reach(plan, id, workers[worker]) { continue }
+      (usual, here) = (load(plan, id), load(plan, id, workers[worker]))
+      placed = min(unplaced[at], room * usual / here)
+      room = if placed < unplaced[at] { 0 } else { room - (placed * here).ceil_div(usual) }
+      unplaced[at] -= placed
+    }
+  }
+
+  unplaced.last() == 0
 }
 
 fn ranked(plan: Plan) -> List<QualityId> {
@@ -23,20 +51,22 @@ fn ranked(plan: Plan) -> List<QualityId> {
   })
 }
 
-// What's short for a quality that needs this much, if the workers are like that.
-fn shortage(plan: Plan, id: QualityId, needed: Int, workers: [Belief]) -> Shortage? {
-  quality = plan.qualities[id]
-  var capacity = 0, troubles = List<Trouble>(), is_in_reach = false
+// What's short for the model's quality, if the workers are like that.
+fn Model.shortage(self, plan: Plan, workers: [Belief]) -> Shortage? {
+  var capacity = 0, troubles = List<Trouble>()
   for worker, belief in workers {
     if belief.health != :well { troubles.push(Trouble { worker, health: belief.health }) }
     if belief.health is :silent | :lagging { continue }
     capacity += 10 * plan.workers[worker].slots * belief.speed
-    trip = belief.round_trip(plan, quality.cost)
-    if (trip.low + trip.high) / 2 <= plan.channels[quality.channel].deadline { is_in_reach = true }
   }
 
-  if capacity < needed { return :capacity(needed, capacity, troubles) }
-  if is_in_reach { none } else { :too_slow }
+  if capacity < @needed { return :capacity(@needed, capacity, troubles) }
+  if not workers.any(belief => is_in_reach(plan, @id, belief)) { return :too_slow }
+  if @can_run and has_room_for_last(plan, @above + [@id], workers) {
+    none
+  } else {
+    :no_room(troubles)
+  }
 }
 
 data Ban { victim: QualityId, at: Time, length: Int }
@@ -44,7 +74,9 @@ data Ban { victim: QualityId, at: Time, length: Int }
 // One quality of a slow model of the suspensions.
 data Model {
   id: QualityId,
+  above: List<QualityId>,  // Those of higher rank that can run.
   needed: Int,
+  can_run: Bool = true,
   ban: Ban? = none,
   latest: (Time, Shortage)? = none,  // The latest shortage, while it's suspended.
   pauses: List<Pause?> = [],         // For each piece so far.
@@ -52,12 +84,17 @@ data Model {
 
 fn models_by_rank(plan: Plan) -> List<Model> {
   well = plan.workers.map(machine => Belief { health: :well, speed: machine.speed, lag: 0 })
-  var above = 0, models = List<Model>()
+  var above = List<QualityId>(), models = List<Model>()
   for id in ranked(plan) {
-    needed = above + load(plan, id)
-    models.push(Model { id, needed })
-    counted = if plan.qualities[id].is_basic { 0 } else { needed }
-    if shortage(plan, id, counted, well) is none { above = needed }
+    var model = Model { id, above, needed: (above + [id]).sum(other => load(plan, other)) }
+    model.can_run = if plan.qualities[id].is_basic {
+      well.any(belief => is_in_reach(plan, id, belief))
+    } else {
+      model.shortage(plan, well) is none
+    }
+
+    if model.can_run { above.push(id) }
+    models.push(model)
   }
 
   models.filter(model => not plan.qualities[model.id].is_basic)
@@ -108,7 +145,7 @@ fn modeled(plan: Plan, turns: [Turn]) -> List<Model> {
   for turn in turns {
     lowest_on_air = models.find_last_where(model => model.latest is none) else 0
     for rank, edit model in models {
-      var why = shortage(plan, model.id, model.needed, turn.workers)
+      var why = model.shortage(plan, turn.workers)
       if why is none and model.ban is some(ban) and turn.now <= ban.at + ban.length {
         why = :crowded_out(ban.victim)
       }
@@ -179,7 +216,7 @@ test "a shortage blames a worker only for a fault that it really had" (seed: Int
   scenario = Scenario { ..random_scenario(seed), loss: 0 }
   for sequence in simulation.run(scenario, _ => {}) {
     for number, status in sequence.published() {
-      :suspended(:short(:capacity(_, _, troubles))) = status else continue
+      :suspended(:short(:capacity(_, _, troubles) | :no_room(troubles))) = status else continue
       for Trouble { worker, health } in troubles {
         expect scenario.faults.any(fault => {
           fits = match health {

@@ -46,17 +46,29 @@ fn explain_pause(plan: Plan, pause: Pause) -> Text {
 fn explain_shortage(plan: Plan, shortage: Shortage) -> Text {
   match shortage {
     :capacity(needed, available, troubles) => {
-      causes = troubles.map(trouble => describe_trouble(plan, trouble)).join(", ")
-      blame = if troubles.is_empty() { "even with every worker well" } else { "with {causes}" }
+      blame = if troubles.is_empty() {
+        "even with every worker well"
+      } else {
+        causes(plan, troubles)
+      }
+
       "needs {slots(needed)} slots in all, but there are {slots(available)} {blame}"
     }
     :too_slow => "no available worker is fast enough for its deadline"
+    :no_room(troubles) => {
+      blame = if troubles.is_empty() { "" } else { ", {causes(plan, troubles)}" }
+      "the workers that are fast enough for it have no room{blame}"
+    }
     :crowded_out(id) => "{quality_name(plan, id)} missed a piece for want of a slot"
   }
 }
 
 // Rounding up keeps a need that's just out of reach from looking equal to the capacity.
 fn slots(load: Load) -> Text { (F64(load.ceil_div(10)) / 100.0).to_fixed(2) }
+
+fn causes(plan: Plan, troubles: [Trouble]) -> Text {
+  "with {troubles.map(trouble => describe_trouble(plan, trouble)).join(", ")}"
+}
 
 fn describe_trouble(plan: Plan, trouble: Trouble) -> Text {
   "{plan.workers[trouble.worker].name} {describe_health(trouble.health)}"

@@ -46,6 +46,11 @@ test "a shortage names each worker that's unwell, and what's wrong with it" {
 test "the other reasons for a suspension have their own words" {
   (pause, words) = each(
     (Pause.short(:crowded_out(2)), "kids 720p missed a piece for want of a slot"),
+    (:short(:no_room([])), "the workers that are fast enough for it have no room"),
+    (
+      :short(:no_room([Trouble { worker: 1, health: :silent }])),
+      "the workers that are fast enough for it have no room, with b silent",
+    ),
     (:settling, "waiting for capacity to stay steady for 2.5s"),
     (:awaiting_boundary, "waiting for a boundary that all of the channel's qualities share"),
   )
