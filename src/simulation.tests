@@ -173,3 +173,20 @@ test "slots that are too slow to finish anything don't hide an overload" {
     """)
   expect sequences[0] == "#".repeat(15)
 }
+
+// The pieces of sport have no time for a second try, so they want the fastest worker and one more.
+test "an optional quality isn't crowded out while most of the slots stand idle" {
+  others =
+    each("worker big slots 50", List.filled_by(20, number => "worker small{number}").join("\n"))
+  sequences = outcome("""
+    broadcast length 30s steady 4s
+    channel sport deadline 2s
+    quality 360p cost 1s
+    channel film deadline 5s piece 3s
+    quality 360p cost 500ms
+    quality 1080p cost 4s
+    worker fast speed 110%
+    {others}
+    """)
+  expect sequences[2] == "##########"
+}
