@@ -252,7 +252,7 @@ fn Dispatcher.fill_slots(edit self, shortages: [Shortage?], now: Time) -> List<O
   if requests.is_empty() { return [] }
   slots = @slots(now)
   requests.sort_by(request => @place_in_line(request, shortages, slots))
-  grants = schedule.assign(slots, requests)
+  grants = schedule.assign(slots, requests, reserve: @plan.channels.size)
   orders = @start_all(slots, grants, now)
   @note_waits(requests, slots, orders, now)
   proof keeps_best_copies(old self, slots, grants, @jobs, now)
@@ -412,7 +412,8 @@ fn Dispatcher.slots_of(self, worker: WorkerId, now: Time) -> List<Slot> {
   }
 
   pace = @contacts[worker].pace()
-  free = Slot { worker, index: 0, pace, use: :free, is_shaky: @is_shaky(worker, now) }
+  room = @plan.workers[worker].slots - @jobs.count(job => job.order.worker == worker)
+  free = Slot { worker, index: 0, pace, use: :free, is_shaky: @is_shaky(worker, now), room }
   var own = List.filled_by(@plan.workers[worker].slots, index => Slot { ..free, index })
   for at, job in @jobs {
     invariant every index, slot in own { slot.use == :free or is_taken(worker, index, @jobs) }

@@ -55,14 +55,22 @@ test "the most important channel loses nothing to the others, whatever they're s
 }
 
 // The plenty is in one large worker or in many small ones, beside a few workers of any speed.
-test "with no fault and plenty of slots, every piece of every quality is published" (seed: Int) {
+fn with_plenty(seed: Int, workers: Int, slots: Int) -> Text {
   var rng = random.new(seed)
   var text = opening + feasible_channels(edit rng, qualities: 2)
   for worker in 0..rng.between(1, 3) {
     text.add("worker few{worker} slots {rng.between(1, 2)} speed {rng.between(80, 200)}%\n")
   }
 
-  (workers, slots) = each((1, 80), (80, 1))
   for worker in 0..workers { text.add("worker plenty{worker} slots {slots}\n") }
-  expect is_flawless(outcome(text))
+  text
 }
+
+test "with no fault and plenty of slots, every piece of every quality is published" (seed: Int) {
+  (workers, slots) = each((1, 80), (80, 1))
+  expect is_flawless(outcome(with_plenty(seed, workers, slots)))
+}
+
+// Here a duplicate that was thrown out would need a fast slot again, and throw out an optional
+// piece.
+expect is_flawless(outcome(with_plenty(798, 80, 1)))

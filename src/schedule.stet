@@ -19,6 +19,7 @@ pub data Slot {
   pace: Pace,
   use: Use,
   is_shaky: Bool = false,
+  room: Int = 0,      // How many of its worker's slots are free.
   priority: Int = 0,  // That of the channel whose piece it holds.
   busy_for: Int = 0,  // The work that an interruption would waste.
 }
@@ -72,7 +73,8 @@ pub spec fn is_treated_fairly(request: Request, slots: [Slot], grants: [Request?
 }
 
 // Serves the requests in the order given, and returns the request that each slot is to start.
-pub fn assign(slots: [Slot], requests: [Request]) -> List<Request?> {
+// `reserve` is how many basic pieces could ask for a slot at once.
+pub fn assign(slots: [Slot], requests: [Request], reserve: Size) -> List<Request?> {
   claim result.size == slots.size
   claim every grant in result {
     if grant is some(request) { requests.has(request) }
@@ -92,7 +94,11 @@ pub fn assign(slots: [Slot], requests: [Request]) -> List<Request?> {
 
   var grants: List<Request?> = List.filled(slots.size, none)
   for request in requests {
-    chosen = best_slot(slots, grants, request) else continue
+    var chosen = best_slot(slots, grants, request) else continue
+    if request.need == :basic and slots[chosen].use is :optional | :spare {
+      chosen = surplus_slot(slots, grants, request, reserve) else chosen
+    }
+
     grants[chosen] = request
   }
 
@@ -122,13 +128,47 @@ fn best_slot(slots: [Slot], grants: [Request?], request: Request) -> Int? {
   best
 }
 
-type Drawbacks = (Bool, Misfit, Int, Bool, Int, Int, Int)
+// A free slot that's sure to be in time, and that no later basic piece will miss, since it leaves
+// `reserve` others that are at least as fast.
+fn surplus_slot(slots: [Slot], grants: [Request?], request: Request, reserve: Size) -> Int? {
+  require grants.size == slots.size
+  claim if result is some(at) {
+    0 <= at < slots.size and use_after(slots[at], grants[at]) == :free
+  }
+
+  var idle = List<Int>()
+  for at, slot in slots {
+    is_safe = slot.suits(request) and not slot.is_gamble(request) and not slot.is_shaky
+    if slot.use == :free and grants[at] is none and is_safe { idle.push(at) }
+  }
+
+  idle.sort_by(at => slots[at].pace.speed)
+  idle.truncate(max(idle.size - reserve, 0))
+  idle.min_by(at => slots[at].drawbacks(request))
+}
+
+fn Slot.is_gamble(self, request: Request) -> Bool {
+  @pace.turnaround(request.cost).high > request.time_left
+}
+
+type Drawbacks = (Bool, Misfit, Int, Bool, Int, Int, Int, Int)
 
 // What counts against giving this slot to the request, with the weightiest first.
 fn Slot.drawbacks(self, request: Request) -> Drawbacks {
   longest = @pace.turnaround(request.cost).high
-  is_gamble = longest > request.time_left
-  (is_gamble, @misfit(request, longest), Int(@use), @is_shaky, -@priority, @busy_for, longest)
+
+  // Work that can be thrown out is safest on the worker with the most room.
+  room = if request.need == :basic { 0 } else { @room }
+  (
+    @is_gamble(request),
+    @misfit(request, longest),
+    Int(@use),
+    @is_shaky,
+    -@priority,
+    @busy_for,
+    -room,
+    longest,
+  )
 }
 
 type Misfit = (Bool, Bool, Int)

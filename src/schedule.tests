@@ -13,20 +13,25 @@ fn request(need: Need, number: Int = 0, time_left: Int = 3000) -> Request {
   }
 }
 
+// Every free slot is in reserve, so there's no surplus.
+fn grants_for(slots: [Slot], requests: [Request]) -> List<Request?> {
+  assign(slots, requests, reserve: slots.size)
+}
+
 // The position of the slot that a lone request gets.
 fn choice(slots: [Slot], lone: Request) -> Int? {
-  assign(slots, [lone]).find_where(grant => grant is not none)
+  grants_for(slots, [lone]).find_where(grant => grant is not none)
 }
 
 test "requests are served in order, and each gets one slot" {
   (first, second) = (request(:basic, 1), request(:basic, 2))
-  expect assign([slot(0, :free)], [first, second]) == [first]
-  expect assign([slot(0, :free), slot(1, :free), slot(2, :free)], [first, second])
+  expect grants_for([slot(0, :free)], [first, second]) == [first]
+  expect grants_for([slot(0, :free), slot(1, :free), slot(2, :free)], [first, second])
     == [first, second, none]
 }
 
 test "a basic piece gets the last slot even if an optional one asks first" {
-  expect assign([slot(0, :free)], [request(:optional), request(:basic)]) == [request(:basic)]
+  expect grants_for([slot(0, :free)], [request(:optional), request(:basic)]) == [request(:basic)]
 }
 
 test "a basic piece wastes as little work as it can" {
@@ -85,6 +90,29 @@ test "a basic piece would sooner interrupt optional work than go to a worker tha
   expect choice(slots, request(:basic)) == 1
 }
 
+test "a duplicate or an optional piece goes to the worker with most room, if it's sure to be in time" {
+  (speed, chosen) = each((100, 1), (40, 0))
+  slots = [
+    Slot { ..slot(0, :free, speed: 200), room: 1 },
+    Slot { ..slot(1, :free, speed), room: 2 },
+  ]
+  expect choice(slots, request(each(Need.spare, :optional))) == chosen
+}
+
+test "a basic piece spares other work only if it leaves the fastest free slots in reserve" {
+  slots = [
+    slot(0, each(Use.optional, :spare), speed: 130),
+    slot(1, :free, speed: 120),
+    slot(2, :free),
+    slot(3, :free, speed: 110),
+    slot(4, :free, speed: 80),
+    Slot { ..slot(5, :free), is_shaky: true },
+  ]
+  (reserve, chosen): (Size, Int) = each((1, 3), (2, 2), (3, 0))
+  tight = request(:basic, time_left: 1400)
+  expect assign(slots, [tight], reserve).find(tight) == chosen
+}
+
 table Tempo | speed: Speed {
   slow      | 60
   usual     | 100
@@ -93,7 +121,7 @@ table Tempo | speed: Speed {
 
 type TimeLeft = Int where 0 <= it <= 40  // In tenths of a second.
 
-test "optional work and duplicates don't change which kind of worker a basic piece gets" (
+test "with no surplus, other work doesn't change which kind of worker a basic piece gets" (
   fleet: List<(Tempo, Bool, Use)>,
   waiting: List<TimeLeft>,
 ) {
@@ -108,6 +136,6 @@ test "optional work and duplicates don't change which kind of worker a basic pie
 }
 
 fn kinds_granted(slots: [Slot], requests: [Request]) -> List<(Speed, Bool)?> {
-  grants = assign(slots, requests)
+  grants = grants_for(slots, requests)
   requests.map(asked => grants.find(asked).map(at => (slots[at].pace.speed, slots[at].is_shaky)))
 }
