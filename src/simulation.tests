@@ -190,3 +190,16 @@ test "an optional quality isn't crowded out while most of the slots stand idle" 
     """)
   expect sequences[2] == "##########"
 }
+
+// The round trip takes 1990ms on average, but most pieces first wait up to 40ms for a turn.
+test "a quality that's too slow once it has waited for a turn is suspended, and leaves no gaps" {
+  (deadline, marks) = each((2000, ".........."), (2029, ".........."), (2030, "##########"))
+  sequences = outcome("""
+    broadcast length 19.2s
+    channel news deadline {deadline}ms piece 1920ms
+    quality 360p cost 200ms
+    quality 720p cost 1.9s
+    worker a slots 4
+    """)
+  expect sequences[1] == marks
+}
