@@ -74,3 +74,18 @@ test "with no fault and plenty of slots, every piece of every quality is publish
 // Here a duplicate that was thrown out would need a fast slot again, and throw out an optional
 // piece.
 expect is_flawless(outcome(with_plenty(798, 80, 1)))
+
+test "when everything is known in advance, an optional quality is whole or suspended" (seed: Int) {
+  var rng = random.new(seed)
+  (delay, cost, speed) = (rng.below(200), rng.between(300, 3000), rng.between(50, 200))
+  deadline = 2 * delay + cost * 100 / speed + rng.below(150)
+  marks = outcome("""
+    broadcast length 20s
+    network delay {delay}ms
+    channel c deadline {deadline}ms
+    quality low cost 10ms
+    quality high cost {cost}ms piece {rng.between(1000, 3000)}ms
+    worker w slots 40 speed {speed}%
+    """)[1]
+  expect marks.trim_chars("#") == "" or marks.trim_chars(".") == ""
+}
