@@ -38,7 +38,7 @@
 - A duplicate may take an optional piece's slot, and a waiting basic piece may take a duplicate's. The only copy of a basic piece that's on time is never interrupted, even for a more important channel.
 
 **Suspensions**
-- A quality needs capacity for itself and all that rank above it, counting the messages' round trip, plus 10%. That has to hold of all the slots together, and also of the workers that are fast enough for its deadline, each at its own speed and lag. A basic quality is never suspended.
+- A quality needs capacity for itself and all that rank above it, counting the messages' round trip, plus 10%. That has to hold of all the slots together, and also of the workers that are fast enough for its deadline, each at its own speed and lag. For an optional quality, being fast enough allows for the wait until the dispatcher's next turn. A basic quality is never suspended.
 - The least important channel gives up qualities first, and among equals the costliest, from the top of its channel. A quality that wouldn't fit even with every worker well stays suspended, and doesn't keep others out.
 - Pieces that were recorded before a suspension are still tried.
 - If an optional piece is missed only for want of a slot, the lowest-ranked quality on air is suspended too, and those below it start their wait again. If that quality is given up again within 8 times `steady`, its wait doubles, up to 9 times `steady`.

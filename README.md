@@ -104,7 +104,7 @@ The proofs stop at these, which are tested on examples and on random broadcasts 
 - **How much a quality needs, and its suspension when the workers are too slow or have no room, or when it's crowded out.** Each piece is compared with a slow model. The wait for steady capacity is also checked against the real crashes, cuts and slowdowns, once they've lasted long enough to be known.
 - **The reasons.** Each step of a story is checked against the messages, and each suspension's reason against the model. Their words are tested on examples, and the listing and the chart are read back.
 - **That a fault costs no basic piece while there's room elsewhere.** This is tried with one faulty worker, where each worker could do everything alone.
-- **That everything is published when there's no fault and plenty of room.**
+- **That everything is published when there's no fault and plenty of room.** If costs and delays are exact too, a quality with a close deadline is either whole or suspended.
 - **That an overload spares the most important channel.** This is tried with one useful slot, and pieces of one cost.
 - **That optional qualities seldom cost a basic piece.** Calm runs, with equal and unequal speeds, are compared with the same runs without them. That isn't a guarantee: in one search of 120,000 runs, two missed more basic pieces and two missed fewer. NOTES.md says why.
 

@@ -1,6 +1,6 @@
 // The part of the dispatcher that decides which qualities the workers can't carry at present.
 import ./contact { Contact }
-import ./pace { Pace }
+import ./pace { Pace, turn_interval }
 import ./reasons { Load, Shortage, Step, Trouble }
 import ./scenario { Millis, Plan, QualityId, Time }
 import ./sequence { Sequence }
@@ -219,7 +219,10 @@ fn Fleet.is_fast_enough(self, plan: Plan, id: QualityId) -> Bool {
   @hosts.any(host => host.is_fast_enough(plan, id))
 }
 
+// An optional piece that ends between turns isn't sent unless it's still likely to be in time at
+// the next one. A basic piece is sent on any chance.
 fn Host.is_fast_enough(self, plan: Plan, id: QualityId) -> Bool {
   quality = plan.qualities[id]
-  @pace.turnaround(quality.cost).middle() <= plan.channels[quality.channel].deadline
+  wait = if quality.is_basic { 0 } else { turn_interval - quality.piece_length.gcd(turn_interval) }
+  wait + @pace.turnaround(quality.cost).middle() <= plan.channels[quality.channel].deadline
 }

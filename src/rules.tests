@@ -161,7 +161,7 @@ test "optional work can still move a duplicate that would have saved a basic pie
     quality low cost 922ms
     channel news priority 2 deadline 1143ms piece 1920ms
     quality low cost 773ms
-    quality high cost 611ms
+    quality high cost 590ms
     channel talk priority 2 deadline 1310ms
     quality low cost 282ms
     quality high cost 1426ms
@@ -171,5 +171,5 @@ test "optional work can still move a duplicate that would have saved a basic pie
     """)
   gaps = basic_gaps(scenario)
   scenario.plan.qualities.retain(quality => quality.is_basic)
-  expect gaps.sorted() == (basic_gaps(scenario) + [(3, 3)]).sorted()
+  expect gaps.sorted() == (basic_gaps(scenario) + [(3, 1), (3, 3)]).sorted()
 }

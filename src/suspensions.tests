@@ -20,8 +20,11 @@ fn load(
 fn is_in_reach(plan: Plan, id: QualityId, worker: Belief) -> Bool {
   quality = plan.qualities[id]
   trip = worker.round_trip(plan, quality.cost)
+  waits =
+    List.filled_by(turn_length, number => (-number * quality.piece_length).floor_mod(turn_length))
+  wait = if quality.is_basic { 0 } else { waits.max() else panic("a turn has a length") }
   worker.health is not :silent | :lagging
-    and (trip.low + trip.high) / 2 <= plan.channels[quality.channel].deadline
+    and wait + (trip.low + trip.high) / 2 <= plan.channels[quality.channel].deadline
 }
 
 // Fills one worker after another with the qualities, and returns whether all of the last got in.
