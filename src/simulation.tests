@@ -203,3 +203,21 @@ test "a quality that's too slow once it has waited for a turn is suspended, and 
     """)
   expect sequences[1] == marks
 }
+
+// There's room for the 720p of news, which takes a seventh of the work of the other.
+test "a costly basic quality doesn't count against its channel's cheap optional one" {
+  sequences = outcome("""
+    broadcast length 20s
+    channel news deadline 5s
+    quality 360p cost 1.5s
+    quality 720p cost 200ms
+    channel sport deadline 5s
+    quality 360p cost 100ms
+    quality 720p cost 1.4s
+    worker a
+    worker b speed 50%
+    worker c
+    crash c from 0s
+    """)
+  expect sequences == ["##########", "##########", "##########", ".........."]
+}
