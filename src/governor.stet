@@ -52,16 +52,18 @@ pub fn Governor.new(plan: Plan) -> Governor {
   Governor { ranking, needs, planned }
 }
 
-// Among equal priorities the costliest goes first. A quality's cost includes those below it in its
-// channel, so that a channel always loses its highest first.
+// Among equal priorities the costliest goes first. A channel always loses its highest first, so an
+// optional quality counts as no cheaper than the optional ones below it.
 fn rank(plan: Plan, id: QualityId) -> (Bool, Int, Load) {
   quality = plan.qualities[id]
-  var ladder_load = 0
-  for lower in 0..=id {
-    if plan.qualities[lower].channel == quality.channel { ladder_load += load(plan, lower) }
+  var cost = load(plan, id)
+  for lower, other in plan.qualities[..id] {
+    if other.channel == quality.channel and not other.is_basic {
+      cost = max(cost, load(plan, lower))
+    }
   }
 
-  (not quality.is_basic, priority(plan, id), ladder_load)
+  (not quality.is_basic, priority(plan, id), cost)
 }
 
 fn priority(plan: Plan, id: QualityId) -> Int { plan.channels[plan.qualities[id].channel].priority }

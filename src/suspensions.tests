@@ -49,7 +49,11 @@ fn ranked(plan: Plan) -> List<QualityId> {
   ids.sorted_by(id => {
     quality = plan.qualities[id]
     ladder = ids.filter(other => other <= id and plan.qualities[other].channel == quality.channel)
-    cost = ladder.sum(other => load(plan, other))
+    cost = ladder
+        .filter(other => plan.qualities[other].is_basic == quality.is_basic)
+        .map(other => load(plan, other))
+        .max()
+      else panic("the ladder has this quality")
     (not quality.is_basic, plan.channels[quality.channel].priority, cost)
   })
 }
