@@ -344,19 +344,22 @@ fn Dispatcher.need(self, quality: Quality, jobs: [Job], now: Time) -> Need? {
 }
 
 fn Dispatcher.is_risky(self, job: Job, now: Time) -> Bool {
-  @is_overdue(job, now) or @is_shaky(job.order.worker, now) or not @has_second_chance(job, now)
+  @is_overdue(job, now) or @is_shaky(job.order.worker, now) or @is_too_late_for_others(job, now)
 }
 
-// If the job's worker fails, it's another that has to make the second try.
-fn Dispatcher.has_second_chance(self, job: Job, now: Time) -> Bool {
+// If the job's worker fails, it's another that has to make the second try. With no other, there's
+// nowhere for a duplicate to go.
+fn Dispatcher.is_too_late_for_others(self, job: Job, now: Time) -> Bool {
   cost = @plan.qualities[job.order.piece.quality].cost
   time_left = job.order.deadline - @expected_back(job).high - turn_interval
+  var has_others = false
   for worker, contact in @contacts {
     if worker == job.order.worker or contact.health(now) == :silent { continue }
-    if contact.pace().turnaround(cost).high <= time_left { return true }
+    if contact.pace().turnaround(cost).high <= time_left { return false }
+    has_others = true
   }
 
-  false
+  has_others
 }
 
 fn Dispatcher.is_overdue(self, job: Job, now: Time) -> Bool { now > @expected_back(job).high }
