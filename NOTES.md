@@ -1,10 +1,14 @@
 # Notes
 
 ## Open questions about the spec
-- **What is a boundary shared by all of a channel's qualities?** Here each quality may have its own piece length, and a shared boundary is a time at which all of them start a piece. With pieces of 2s, 2s and 6s, that's every 6s. If the lengths are equal, every boundary is shared.
+- **What is a boundary shared by all of a channel's qualities?** Here each quality may have its own piece length, and a shared boundary is a time at which all of them start a piece. With pieces of 2s, 2s and 6s, that's every 6s. If the lengths are equal, every boundary is shared. With 2s and 2002ms it's every 33 minutes, so a short fault can cost a quality that long, and such a scenario isn't refused.
 - **Is there one sequence for a channel, or one for each quality?** Here a channel publishes one for each quality, as HLS does. A missed piece is a gap in its own quality, and doesn't hold back the others.
 - **May an optional piece keep a slot that a basic piece comes to need later?** Here it may not. It's thrown out, and starts again if there's time.
 - **Must optional qualities have no effect at all on basic ones?** Here they never take a slot that a basic piece needs, and change which kind of worker it gets only while there's a free slot to spare for every channel. But they do decide between equal workers, where a duplicate goes, and when a worker next reports. On rare occasions that costs or saves a basic piece. To narrow that further, basic pieces would have to throw out optional work while an equal slot stood free.
+- **May an urgent basic piece interrupt a less important channel's?** Here it may not. On one slot, a channel whose pieces take 5s leaves gaps in a more important one with a deadline of 2s, though there's capacity for both on average.
+- **Should a duplicate outrank an optional quality?** Here it does, and duplicates aren't counted as load. If every basic piece needs one, a quality that seems to fit can be tried again and again, and publish nothing but gaps.
+- **How cautious should duplicating be?** Here a piece has none if some other worker is fast enough for a second try. If that worker turns out to be busy, the piece can be lost while slower ones stand idle. More duplicates would cost optional pieces.
+- **Should slow workers on a slow network count for more?** In the total capacity, a worker's speed also scales the time that messages take. So two slots at 25% with a delay of 200ms can be refused a quality that they could carry.
 - **Can the dispatcher fail?** The spec names only worker failures, so it can't.
 
 ## Rules that must always hold
@@ -28,9 +32,9 @@
 
 **Slots**
 - Basic pieces go first, then duplicates, and then optional pieces. Within each, the earliest deadline goes first, and priority breaks a tie. For an optional piece, that's its deadline less its average cost.
-- Pieces of a quality that capacity doesn't reach go after the others of their kind, by priority. If a basic quality has no room on the workers that are fast enough for it, so do all the basic ones that are no more important. A piece that's unlikely to make it gives way to one that's likely to.
+- Pieces of a quality that capacity doesn't reach go after the others of their kind, by priority. If a basic quality has no room on the workers that are fast enough for it, every basic one that's no more important goes there too. A piece that's unlikely to make it gives way to one that's likely to.
 - A basic piece prefers a worker that's sure to be in time, and then one that hasn't been unwell within the last `steady`. Of those it takes the slowest that leaves time for a second try, or else the fastest. Only among such equals does it look at what it would interrupt: nothing, then a late piece, an optional one or a duplicate, from the least important channel, with the least work done.
-- But it leaves an optional piece or a duplicate alone if it can take a free slot that's sure to be in time, on a worker that has been well, and still leave one such slot for each channel that's at least as fast.
+- But it leaves an optional piece or a duplicate alone if it can take a free slot that's sure to be in time, on a worker that has been well, and still leave as many such slots as there are channels, none of them slower.
 - A duplicate or an optional piece prefers a free slot that's sure to be in time, on a worker that has been well, and then the worker with the most free slots.
 - A basic piece is sent if it has any chance. A duplicate or an optional piece is sent only if it would be in time on average.
 - A piece is reassigned if its worker is silent, reports that it will be late, or turns out not to have it. The first copy back counts.

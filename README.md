@@ -53,7 +53,7 @@ It prints:
         #6    0:36-0:42  suspended: waiting for capacity to stay steady for 6s
         #7-9  0:42-1:00  published
 
-The chart shows the real faults. The explanations give what the dispatcher knew, so a crash is only "silent" there. "Slots in all" counts that quality and all that rank above it, in slots that run at 100%.
+The chart shows the real faults. The explanations give what the dispatcher knew, so a crash is only "silent" there, and a fault just before a deadline isn't named at all. "Slots in all" counts that quality and all that rank above it, in slots that run at 100%.
 
 ## Scenarios
 
@@ -71,11 +71,11 @@ Each line has a keyword, for most a name, and then named values in any order. Va
 | `slow WORKER speed 30% from 20s [until …]` | It runs at that speed. |
 | `lag WORKER by 2s from 20s [until …]` | Its reports take that much longer. |
 
-Times are whole milliseconds up to 365 days, speeds go up to 100000%, and a worker has up to 10000 slots. An hour of 30 channels in four qualities takes about a second to simulate.
+Times are whole milliseconds up to 365 days, speeds go up to 100000%, and a worker has up to 10000 slots. An hour of 30 channels in four qualities takes under two seconds to simulate.
 
 ## What's proved
 
-The dispatcher's rules are proved for every turn that it takes and every report that it gets (src/dispatcher.stet, with the terms in src/dispatcher_terms.stet). They're about what it has heard and ordered, since it can't see the workers themselves.
+The dispatcher's rules are proved for every turn that it takes and every report that it gets (src/dispatcher.stet, with the terms in src/dispatcher_terms.stet). They're about what it has heard and ordered, since it can't see the workers themselves. None of them says that an optional piece is ever sent, that a duplicate is, or that priorities are followed. Those are only tested.
 
 **Publishing**
 - What has been published never changes or shrinks.
@@ -83,14 +83,14 @@ The dispatcher's rules are proved for every turn that it takes and every report 
 - A finished piece whose report arrives in time is accepted, and a sequence never turns an accepted piece into a gap. It accepts none that's late.
 
 **Slots**
-- After a turn, a basic piece is left waiting only if every slot that could finish it in time holds a basic piece that's on time. Silent workers don't count, and nor do those that had the piece when the turn began.
+- After a turn, a basic piece is left waiting only if every slot that could finish it in time holds a basic piece that's on time. That none of those is a mere duplicate is only tested. Silent workers don't count, and nor do those that had the piece when the turn began.
 - An optional piece is never sent to a slot that holds a piece whose deadline is still ahead.
 - A turn never throws out a basic piece's last copy that's on time.
 - A turn records each of its orders as a job, and adds no other job. No slot has two jobs.
 
 **Suspensions**
 - A basic quality is never suspended.
-- If a turn finds less capacity than an optional quality needs, every later piece of it that starts within `steady` is left out, provided that the clock doesn't go back. Capacity is the slots of the workers that are neither silent nor lagging, at the speed that they last reported.
+- If a turn finds less capacity in all than an optional quality needs, every later piece of it that starts within `steady` is left out, provided that the clock doesn't go back. Capacity is the slots of the workers that are neither silent nor lagging, at the speed that they last reported.
 - A suspended quality returns only at a boundary that all of its channel's qualities share. A sequence does return at the first one that comes `steady` after the last shortage that it was told of.
 
 **Messages**
@@ -103,10 +103,10 @@ The proofs stop at these, which are tested on examples and on random broadcasts 
 - **What the dispatcher takes from a new report,** which is the worker's speed and lag, when a piece will finish and whether it was lost. A witness (src/witness.tests) overhears the messages and keeps its own account of the slots, and the slot rule is checked against that on every worker.
 - **How much a quality needs, and its suspension when the workers are too slow or have no room, or when it's crowded out.** Each piece is compared with a slow model. The wait for steady capacity is also checked against the real crashes, cuts and slowdowns, once they've lasted long enough to be known.
 - **The reasons.** Each step of a story is checked against the messages, and each suspension's reason against the model. Their words are tested on examples, and the listing and the chart are read back.
-- **That a fault costs no basic piece while there's room elsewhere.** This is tried with one faulty worker, where each worker could do everything alone.
+- **That one worker's fault costs no basic piece, if each worker could do everything alone.** With smaller workers it can, even while slots stand idle. NOTES.md says why.
 - **That everything is published when there's no fault and plenty of room.** If costs and delays are exact too, a quality with a close deadline is either whole or suspended.
 - **That an overload spares the most important channel.** This is tried with one useful slot, and pieces of one cost.
-- **That optional qualities seldom cost a basic piece.** Calm runs, with equal and unequal speeds, are compared with the same runs without them. That isn't a guarantee: in one search of 120,000 runs, two missed more basic pieces and two missed fewer. NOTES.md says why.
+- **That optional qualities seldom cost a basic piece.** Calm runs, with equal and unequal speeds, are compared with the same runs without them. That isn't a guarantee: in one search of 40,000 runs, two missed more basic pieces and 27 missed fewer. NOTES.md says why.
 
 The order in which pieces are served, which slot each prefers, when one is duplicated, the workers' encoding and reports, the scenario reader and the simulation are tested mostly on examples. Overflow and indexes are checked at run time, and the claims about a call assume that it returns.
 

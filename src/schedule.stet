@@ -128,8 +128,8 @@ fn best_slot(slots: [Slot], grants: [Request?], request: Request) -> Int? {
   best
 }
 
-// A free slot that's sure to be in time, and that no later basic piece will miss, since it leaves
-// `reserve` others that are at least as fast.
+// A free slot that's sure to be in time, and that leaves `reserve` others that are at least as
+// fast for later basic pieces.
 fn surplus_slot(slots: [Slot], grants: [Request?], request: Request, reserve: Size) -> Int? {
   require grants.size == slots.size
   claim if result is some(at) {
