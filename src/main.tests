@@ -46,6 +46,31 @@ test "explains each stage of a suspension, as README.md shows" with scenarios {
   })
 }
 
+const case_files = embed "../test/cases/"
+
+fn case_file(name: Str) -> Text {
+  (_, contents) = case_files.first_where(file => file.0 == name) else panic("there's no such case")
+  contents.utf8_lossy()
+}
+
+// The scenario NAME.txt has to print NAME.out.
+fn check_case(name: Str) {
+  expect run_command("-", input: case_file("{name}.txt"))
+    == CommandResult { stdout: case_file("{name}.out") }
+}
+
+test "a quality is set aside after three empty tries, and the others are let in" with scenarios {
+  with_tool(() => check_case(each("only_gaps", "others_get_in")))
+}
+
+test "a try with an unwell worker or a published piece starts the count again" with scenarios {
+  with_tool(() => check_case(each("unwell_in_a_try", "published_in_a_try")))
+}
+
+test "a lack of capacity is still the reason given for a quality that's set aside" with scenarios {
+  with_tool(() => check_case("crash_when_set_aside"))
+}
+
 test "a trace shows each step as it happens" with scenarios {
   with_tool(() => {
     expect run_command("- --trace", input: "{outage}\nnetwork delay 20ms").stdout.starts_with("""

@@ -1,0 +1,7 @@
+broadcast length 5m
+network delay 20ms
+channel nyheter deadline 3s
+quality low cost 1.6s
+quality high cost 1.5s
+worker a
+worker b

@@ -1,0 +1,8 @@
+broadcast length 4m
+network delay 20ms
+channel nyheter deadline 3s
+quality low cost 1.6s
+quality high cost 1.5s
+worker a
+worker b
+slow b speed 95% from 18.3s until 19.3s
