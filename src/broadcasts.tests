@@ -41,6 +41,30 @@ pub fn random_scenario(seed: Int) -> Scenario {
   parse(text)
 }
 
+// A broadcast whose optional qualities often seem to fit, and are then crowded out by basic pieces
+// and their duplicates. It has at most one fault, and time for several returns.
+pub fn crowded_scenario(seed: Int) -> Scenario {
+  var rng = random.new(seed)
+  var text = "broadcast length 50s steady {[0, 300, 1000, 2000][rng.below(4)]}ms seed {seed}\n"
+  text.add("network delay 20ms..{rng.between(20, 40)}ms\n")
+  channels = rng.between(1, 3)
+  for channel in 0..channels {
+    deadline = [1500, 1900, 1950, 3000, 3000, 5000][rng.below(6)]
+    text.add("channel c{channel} priority {rng.between(1, 2)} deadline {deadline}ms\n")
+    basic = if channel == 0 and deadline < 5000 { deadline / 2 } else { rng.between(100, 400) }
+    text.add("quality q0 cost {basic}ms\n")
+    for level in 1..=rng.between(1, 2) {
+      cost = deadline * rng.between(45, 85) / 100
+      text.add("quality q{level} cost {cost}ms piece {[2000, 2000, 3000, 4000][rng.below(4)]}ms\n")
+    }
+  }
+
+  text.add("worker a slots {rng.between(1, channels)}\nworker b\n")
+  fault = ["crash b", "cut b", "slow b speed 95%", "lag b by 1500ms"][rng.below(4)]
+  start = rng.below(70_000)
+  parse("{text}{fault} from {start}ms until {start + rng.between(300, 3000)}ms")
+}
+
 // Each quality's published sequence, with a character for each piece.
 pub fn outcome(text: Str) -> List<Text> {
   simulation.run(parse(text), _ => {}).map(sequence => {
