@@ -6,7 +6,7 @@
 - **May an optional piece keep a slot that a basic piece comes to need later?** Here it may not. It's thrown out, and starts again if there's time.
 - **Must optional qualities have no effect at all on basic ones?** Here they never take a slot that a basic piece needs, and change which kind of worker it gets only while there's a free slot to spare for every channel. But they do decide between equal workers, where a duplicate goes, and when a worker next reports. On rare occasions that costs or saves a basic piece. To narrow that further, basic pieces would have to throw out optional work while an equal slot stood free.
 - **May an urgent basic piece interrupt a less important channel's?** Here it may not. On one slot, a channel whose pieces take 5s leaves gaps in a more important one with a deadline of 2s, though there's capacity for both on average.
-- **Should a duplicate outrank an optional quality?** Here it does, and duplicates aren't counted as load. If every basic piece needs one, a quality that seems to fit can be tried again and again, and publish nothing but gaps.
+- **Should a duplicate outrank an optional quality?** Here it does, and duplicates aren't counted as load.
 - **How cautious should duplicating be?** Here a piece has none if some other worker is fast enough for a second try. If that worker turns out to be busy, the piece can be lost while slower ones stand idle. More duplicates would cost optional pieces.
 - **Should slow workers on a slow network count for more?** In the total capacity, a worker's speed also scales the time that messages take. So two slots at 25% with a delay of 200ms can be refused a quality that they could carry.
 - **Can the dispatcher fail?** The spec names only worker failures, so it can't.
@@ -18,6 +18,9 @@
 4. A suspended quality returns only after capacity has been steady, and only at a boundary shared by all of its channel's qualities.
 5. A delayed or repeated message never undoes a newer one.
 6. Every gap and every reduction is explained.
+7. A quality is set aside after three empty tries in a row, and never otherwise. A basic quality never is.
+8. A quality that's set aside never returns, and takes no room from another.
+9. A quality that gets in because another was set aside still waits for steady capacity and a shared boundary.
 
 ## Other rules that a user would notice
 **Time**
@@ -46,3 +49,10 @@
 - The least important channel gives up qualities first, and among equals the costliest, from the top of its channel. A quality that wouldn't fit even with every worker well stays suspended, and doesn't keep others out.
 - Pieces that were recorded before a suspension are still tried.
 - If an optional piece is missed only for want of a slot, the lowest-ranked quality on air is suspended too, and those below it start their wait again. If that quality is given up again within 8 times `steady`, its wait doubles, up to 9 times `steady`.
+
+**Setting a quality aside**
+- A *try* is an optional quality's stretch on air, from the start or a return until it's next suspended. It starts where its first piece does, so a quality that's suspended before its first piece hasn't had one.
+- A try is *empty* if every piece of it was missed only for want of a slot, and the dispatcher took every worker to be well at each turn from the try's start until its last gap was published. Any other try sets the count back to zero.
+- Once the third empty try in a row has ended and been published, the quality is *set aside* for the rest of the broadcast. Each piece that's recorded after that reads `suspended: it published nothing in three tries, with every worker well`. While all the slots together fall short of it, or no worker is fast enough, that reason is given instead.
+- With a short `steady`, it may have returned before that last gap was published. It's still set aside. The pieces that were recorded meanwhile are tried, but their gaps suspend no other quality.
+- It then counts as no load for any other quality, like one that wouldn't fit with every worker well. Those that now fit return by the usual rules, and any wait that had begun runs its course. One that gets in may keep out a quality that ranks below it.

@@ -19,7 +19,7 @@ pub type Contact {
   speed: Speed,
   newest_sent_at: Time = -1,
   heard_at: Time = 0,
-  unwell_at: Time? = none,
+  pub readonly unwell_at: Time? = none,
 }
 
 pub fn Contact.new(usual_speed: Speed, delay: Span) -> Contact {

@@ -34,7 +34,7 @@ pub type Dispatcher {
   claim @governor.needs.size == @plan.qualities.size
   claim every id, sequence in @sequences { sequence.follows(@plan, id) }
 
-  // A basic quality is never suspended.
+  // A basic quality is never suspended or set aside.
   claim every id, sequence in @sequences {
     if @plan.qualities[id].is_basic { sequence.was_never_suspended() }
   }
@@ -193,9 +193,10 @@ fn Dispatcher.publish(edit self, now: Time) {
   }
 
   @jobs.retain(job => now <= job.order.deadline)
+  unwell_at = @contacts.filter_map(contact => contact.unwell_at).max()
   for quality, edit sequence in @sequences {
     first = sequence.published_count
-    sequence.publish(now)
+    sequence.publish(now, unwell_at)
     for number in first..sequence.published_count {
       status = sequence.pieces[number]
       @events.push(Event {
@@ -205,7 +206,9 @@ fn Dispatcher.publish(edit self, now: Time) {
       })
 
       // Suspending more wouldn't help a basic quality, which can take any optional piece's slot.
-      is_optional_on_air = not @plan.qualities[quality].is_basic and not sequence.is_suspended()
+      is_optional_on_air = not @plan.qualities[quality].is_basic
+        and not sequence.is_suspended()
+        and not sequence.is_set_aside()
       if status is :missing(steps) and is_optional_on_air { @governor.note_gap(quality, steps) }
     }
   }

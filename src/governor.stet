@@ -1,7 +1,7 @@
 // The part of the dispatcher that decides which qualities the workers can't carry at present.
 import ./contact { Contact }
 import ./pace { Pace, turn_interval }
-import ./reasons { Load, Shortage, Step, Trouble }
+import ./reasons { Load, Shortage, Step, Trouble, only_lacked_a_slot }
 import ./scenario { Millis, Plan, QualityId, Time }
 import ./sequence { Sequence }
 
@@ -19,7 +19,7 @@ pub type Governor {
   ranking: List<QualityId>,  // The last is the first to be given up.
   // For each quality, the capacity that it takes along with those before it.
   pub readonly needs: List<Load>,
-  planned: Set<QualityId>,  // Those that can run when every worker is well.
+  planned: Set<QualityId>,  // Those that can run when every worker is well, and aren't set aside.
   crowded_out: QualityId? = none,
   latest_bans: Map<QualityId, Ban> = Map(),
 }
@@ -34,12 +34,22 @@ pub fn Governor.new(plan: Plan) -> Governor {
   claim result.needs.size == plan.qualities.size
 
   ranking = List.filled_by(plan.qualities.size, id => id).sorted_by(id => rank(plan, id))
+  var governor = Governor { ranking, needs: [], planned: Set() }
+  governor.share_out(plan, set_aside: [])
+  governor
+}
+
+// Works out what each quality needs, and which can run when every worker is well.
+fn Governor.share_out(edit self, plan: Plan, set_aside: [QualityId]) {
+  claim @needs.size == plan.qualities.size
+
   var at_best = Fleet(plan, plan.workers.map(machine => Contact(machine.speed, plan.delay)), 0)
   var needs = List.filled(plan.qualities.size, 0), reserved = 0, planned = Set<QualityId>()
-  for id in ranking {
+  for id in @ranking {
     needs[id] = reserved + load(plan, id)
 
     // A quality that will never run mustn't keep cheaper ones out.
+    if set_aside.has(id) { continue }
     var booked = at_best
     fits = booked.book(plan, id) and needs[id] <= at_best.capacity
     if fits or (plan.qualities[id].is_basic and at_best.is_fast_enough(plan, id)) {
@@ -49,7 +59,8 @@ pub fn Governor.new(plan: Plan) -> Governor {
     }
   }
 
-  Governor { ranking, needs, planned }
+  @needs = needs
+  @planned = planned
 }
 
 // Among equal priorities the costliest goes first. A channel always loses its highest first, so an
@@ -79,9 +90,7 @@ fn load_at(pace: Pace, plan: Plan, id: QualityId) -> Int {
 
 // Loads are only averages, so a quality may seem to fit and still miss a piece for want of a slot.
 pub fn Governor.note_gap(edit self, quality: QualityId, steps: [Step]) {
-  lacked_slot = steps.any(step => step is :no_slot | :displaced(_))
-  met_fault = steps.any(step => step is :went_silent(_) | :ran_late(_) | :lost(_))
-  if lacked_slot and not met_fault { @crowded_out = quality }
+  if only_lacked_a_slot(steps) { @crowded_out = quality }
 }
 
 // In thousandths of a slot that runs at 100%.
@@ -121,6 +130,10 @@ pub fn Governor.review(
       not @is_short(id, plan, contacts, now)
     }
   }
+
+  // A quality that's set aside drops out of the plan, so it has no room from then on.
+  set_aside = @ranking.filter(id => sequences[id].is_set_aside())
+  if set_aside.any(id => @planned.has(id)) { @share_out(plan, set_aside) }
 
   var fleet = Fleet(plan, contacts, now)
   var shortages = List.filled_by(@needs.size, id => fleet.shortage(plan, id, @needs[id]))

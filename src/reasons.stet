@@ -13,6 +13,13 @@ pub type Step =
   | no_slot              // Every slot that could have finished it in time was busy.
   | no_time              // No slot could have finished it in time.
 
+// Whether a piece with this story was missed only for want of a slot.
+pub fn only_lacked_a_slot(steps: [Step]) -> Bool {
+  lacked_slot = steps.any(step => step is :no_slot | :displaced(_))
+  met_fault = steps.any(step => step is :went_silent(_) | :ran_late(_) | :lost(_))
+  lacked_slot and not met_fault
+}
+
 // Load and capacity are counted in thousandths of a slot that runs at 100%.
 pub type Load = Int
 
@@ -25,5 +32,6 @@ pub type Shortage =
   | no_room(List<Trouble>)  // Those that are have too few slots left for it.
   | crowded_out(QualityId)  // That quality missed a piece for want of a slot.
 
-// Why a piece was left out. A suspension passes through these stages in order.
-pub type Pause = short(Shortage) | settling | awaiting_boundary
+// Why a piece was left out. A suspension passes through the first three stages in order, unless its
+// quality is set aside for good.
+pub type Pause = short(Shortage) | settling | awaiting_boundary | set_aside

@@ -49,7 +49,7 @@ test "only optional qualities are suspended, for a reason, and until a shared bo
     for number, status in sequence.published() {
       if status is :suspended(pause) {
         expect not qualities[id].is_basic
-        expect was_suspended or pause is :short(_)
+        expect was_suspended or pause is :short(_) | :set_aside
       } else if was_suspended {
         expect siblings.all(other => number * qualities[id].piece_length % other.piece_length == 0)
       }

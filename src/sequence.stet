@@ -1,6 +1,7 @@
 // The pieces of one quality of one channel, and how many of them have been published.
-import ./reasons { Pause, Shortage, Step }
+import ./reasons { Pause, Shortage, Step, only_lacked_a_slot }
 import ./scenario { Length, Millis, Plan, QualityId, Time, WorkerId }
+import ./tries { Outcome, Tries }
 
 pub type Status =
   | ready(worker: WorkerId, at: Time)
@@ -17,6 +18,7 @@ pub type Sequence {
   steady: Millis,
   channel_piece_lengths: List<Length>,  // Those of all the channel's qualities.
   suspension: Suspension? = none,
+  tries: Tries = Tries(),
   pub readonly pieces: List<Status> = [],
   pub readonly published_count: Size = 0,
 }
@@ -46,7 +48,7 @@ pub type Sequence {
     }
   }
 
-  claim if @pieces.last() is some(:suspended(_)) { @suspension is not none }
+  claim if @pieces.last() is some(:suspended(_)) { @suspension is not none or @is_set_aside() }
   claim every method except [suspend] { waits_until_steady(old self, self) }
 
 // A suspension stays, and leaves out every new piece, until capacity has been steady.
@@ -60,6 +62,7 @@ spec fn waits_until_steady(before: Sequence, after: Sequence) -> Bool {
 }
 
 spec fn Sequence.may_offer(self, number: Int) -> Bool {
+  if @is_set_aside() { return false }
   suspension = @suspension else return true
   start = number * @piece_length
   start >= suspension.last_seen_at + @steady
@@ -79,7 +82,9 @@ pub spec fn Sequence.follows(self, plan: Plan, id: QualityId) -> Bool {
 }
 
 pub spec fn Sequence.was_never_suspended(self) -> Bool {
-  @suspension is none and every status in @pieces { status is not :suspended(_) }
+  @suspension is none
+    and not @is_set_aside()
+    and every status in @pieces { status is not :suspended(_) }
 }
 
 // No piece that's still to be recorded will be offered if it starts before that time.
@@ -148,12 +153,15 @@ pub fn Sequence.awaits(self, number: Int, now: Time) -> Bool {
 
 pub fn Sequence.is_suspended(self) -> Bool { @suspension is not none }
 
+pub fn Sequence.is_set_aside(self) -> Bool { @tries.are_used_up() }
+
 // Leaves out the pieces that are recorded from now on. Call it again for as long as the shortage
 // lasts, since the time that capacity has been steady counts from the last call.
 pub fn Sequence.suspend(edit self, shortage: Shortage, now: Time) {
   claim @suspension?.last_seen_at == now
 
   @suspension = Suspension { shortage, last_seen_at: now }
+  if @is_between_tries() { @tries.end() }
 }
 
 pub spec fn Sequence.is_recorded_by(self, now: Time) -> Bool {
@@ -189,6 +197,11 @@ pub fn Sequence.record(edit self, now: Time) {
 
 // Returns why the piece that starts at this time is left out, if it is.
 fn Sequence.pause_at(self, start: Time) -> Pause? {
+  if @is_set_aside() {
+    shortage = @suspension?.shortage else return :set_aside
+    return if shortage is :capacity(_, _, _) | :too_slow { :short(shortage) } else { :set_aside }
+  }
+
   Suspension { shortage, last_seen_at } = try @suspension
   if start < last_seen_at { return :short(shortage) }
   if start < last_seen_at + @steady { return :settling }
@@ -250,8 +263,9 @@ pub spec fn Sequence.is_published_from(self, before: Sequence) -> Bool {
   @pieces == before.pieces and @suspension == before.suspension and @has_settings_of(before)
 }
 
-// Publishes up to the first piece that's missing and still has time to come back.
-pub fn Sequence.publish(edit self, now: Time) {
+// Publishes up to the first piece that's missing and still has time to come back. `unwell_at` is
+// the latest time at which any worker was taken to be unwell.
+pub fn Sequence.publish(edit self, now: Time, unwell_at: Time? = none) {
   // Nothing is held back past its deadline.
   claim @is_published_by(now)
 
@@ -260,7 +274,23 @@ pub fn Sequence.publish(edit self, now: Time) {
     if @pieces[number] is :missing(_) { now > (number + 1) * @piece_length + @allowance }
   }
 
+  // A try ends only in a suspension, so a basic quality is never set aside.
+  claim if (old self).was_never_suspended() { @was_never_suspended() }
+
   while @published_count < @pieces.size and not @awaits(@published_count, now) {
+    status = @pieces[@published_count]
+    if status is not :suspended(_) {
+      is_crowded_out = status is :missing(steps) and only_lacked_a_slot(steps)
+      @tries.add(Outcome { start: @start(@published_count), is_crowded_out, unwell_at })
+    }
+
     @published_count += 1
+    if @is_between_tries() { @tries.end() }
   }
+}
+
+// Whether the next piece to be published is left out, or will be once it's recorded.
+fn Sequence.is_between_tries(self) -> Bool {
+  next = @pieces.get(@published_count) else return @is_suspended()
+  next is :suspended(_)
 }

@@ -1,7 +1,7 @@
 // Reads the tries back from what was published, and checks which qualities were set aside.
 import ./broadcasts { crowded_scenario, recorded_at }
 import ./dispatcher { Event }
-import ./scenario { Plan, Scenario, Time }
+import ./scenario { Plan, QualityId, Scenario }
 import ./witness { Turn, watch }
 import ./wording
 
@@ -25,13 +25,20 @@ fn is_empty_try(plan: Plan, stretch: [Event], turns: [Turn]) -> Bool {
   })
 }
 
-// When the third empty try in a row had been published, if there was one.
-fn third_empty_try(plan: Plan, published: [Event], turns: [Turn]) -> Time? {
+fn publishings(id: QualityId, turns: [Turn]) -> List<Event> {
+  turns.flat_map(turn => {
+    turn.events.filter(event => event.piece.quality == id and event.change is :published(_))
+  })
+}
+
+// The publishing of the last gap of the third empty try in a row, if there was one.
+pub fn final_gap(plan: Plan, id: QualityId, turns: [Turn]) -> Event? {
+  published = publishings(id, turns)
   var verdicts = List<Bool>()
   for stretch in published.chunks_by(is_left_out) {
     if is_left_out(stretch[0]) { continue }
     verdicts.push(is_empty_try(plan, stretch, turns))
-    if verdicts.last_items(3) == [true, true, true] { return stretch.last()?.at }
+    if verdicts.last_items(3) == [true, true, true] { return stretch.last() }
   }
 
   none
@@ -41,15 +48,13 @@ fn third_empty_try(plan: Plan, published: [Event], turns: [Turn]) -> Time? {
 fn check_tries(scenario: Scenario) -> Int {
   plan = scenario.plan
   turns = watch(scenario).turns
-  events = turns.flat_map(turn => turn.events).filter(event => event.change is :published(_))
   var count = 0
   for id in 0..plan.qualities.size {
-    published = events.filter(event => event.piece.quality == id)
-    set_aside_at = third_empty_try(plan, published, turns)
-    for Event { piece, change, .. } in published {
+    last_gap = final_gap(plan, id, turns)
+    for Event { piece, change, .. } in publishings(id, turns) {
       :published(status) = change else panic("the others were filtered out")
       says_so = wording.explain(plan, status) == words
-      if set_aside_at is some(at) and recorded_at(plan, piece) > at {
+      if last_gap is some(gap) and recorded_at(plan, piece) > gap.at {
         expect says_so or status is :suspended(:short(:capacity(_, _, _) | :too_slow))
         count += 1
       } else {

@@ -85,12 +85,15 @@ test "when even the basic qualities don't fit, priority counts for more than dea
   expect sequences[0] == "##########" and sequences[1].contains("X")
 }
 
-// It fits on average, but the two basic pieces take both slots before it can finish.
+// It fits on average, but the two basic pieces take both slots before it can finish. With its
+// worker a little unwell no try is empty, and otherwise the third is its last.
 test "a quality that's crowded out whenever it returns is tried less and less often" {
   kids = "channel kids deadline 4s\nquality 360p cost 400ms\nquality 720p cost 2.3s"
-  marks = outcome("{news.replace("20s", "6m")}{kids}\nworker a slots 2")[2]
+  (fault, expected): (Str, List<Int>) =
+    each(("slow a speed 99% from 0s", [12, 22, 42, 82, 92, 74]), ("", [12, 22, 308]))
+  marks = outcome("{news.replace("20s", "6m")}{kids}\nworker a slots 2\n{fault}")[2]
   pauses = marks.replace("X", " ").words().map(pause => 2 * pause.size)
-  expect pauses == [12, 22, 42, 82, 92, 74]  // The end of the broadcast cuts the last one short.
+  expect pauses == expected  // The end of the broadcast cuts the last one short.
 }
 
 test "among equal priorities, the costliest quality is given up first" {

@@ -1,8 +1,10 @@
 // Checks on random broadcasts that qualities are left out just when, and why, NOTES.md says.
-import ./broadcasts { random_scenario, turn_length }
+import ./broadcasts { crowded_scenario, random_scenario, turn_length }
+import ./dispatcher { Event }
 import ./reasons { Pause, Shortage, Trouble }
 import ./scenario { Plan, QualityId, Scenario, Time, WorkerId }
 import ./sequence { Sequence }
+import ./set_aside { final_gap }
 import ./simulation
 import ./witness { Belief, Turn, watch }
 
@@ -87,9 +89,10 @@ data Model {
   ban: Ban? = none,
   latest: (Time, Shortage)? = none,  // The latest shortage, while it's suspended.
   pauses: List<Pause?> = [],         // For each piece so far.
+  final_gap: Event? = none,
 }
 
-fn models_by_rank(plan: Plan) -> List<Model> {
+fn models_by_rank(plan: Plan, set_aside: [QualityId] = []) -> List<Model> {
   well = plan.workers.map(machine => Belief { health: :well, speed: machine.speed, lag: 0 })
   var above = List<QualityId>(), models = List<Model>()
   for id in ranked(plan) {
@@ -97,7 +100,7 @@ fn models_by_rank(plan: Plan) -> List<Model> {
     model.can_run = if plan.qualities[id].is_basic {
       well.any(belief => is_in_reach(plan, id, belief))
     } else {
-      model.shortage(plan, well) is none
+      model.shortage(plan, well) is none and not set_aside.has(id)
     }
 
     if model.can_run { above.push(id) }
@@ -116,6 +119,12 @@ fn Model.give_up(edit self, victim: QualityId, steady: Int, now: Time) {
   @ban = Ban { victim, at: now, length }
 }
 
+// Whether its third empty try is over, and had been published before that time.
+fn Model.is_set_aside(self, before: Time) -> Bool {
+  gap = @final_gap else return false
+  gap.at < before and (@latest is not none or @pauses.size > gap.piece.number + 1)
+}
+
 fn Model.record(edit self, plan: Plan, now: Time) {
   Model { id, .. } = self
   piece_length = plan.qualities[id].piece_length
@@ -125,6 +134,7 @@ fn Model.record(edit self, plan: Plan, now: Time) {
   siblings = plan.qualities.filter(other => other.channel == plan.qualities[id].channel)
   pause: Pause? = match @latest {
     none => none
+    some((_, :no_room(_) | :crowded_out(_))) if @is_set_aside(now) => :set_aside
     some((at, why)) if at > start => :short(why)
     some((at, _)) if at + plan.steady > start => :settling
     some(_) if siblings.any(other => start % other.piece_length != 0) => :awaiting_boundary
@@ -139,7 +149,9 @@ fn Model.record(edit self, plan: Plan, now: Time) {
 fn crowded_out(turn: Turn, models: [Model]) -> QualityId? {
   gap = turn.events.last_where(event => {
     :published(:missing(steps)) = event.change else return false
-    models.any(model => model.id == event.piece.quality and model.latest is none)
+    model = models.first_where(other => other.id == event.piece.quality) else return false
+    model.latest is none
+      and not model.is_set_aside(turn.now + 1)
       and steps.any(step => step is :no_slot | :displaced(_))
       and steps.all(step => step is :no_slot | :displaced(_) | :sent(_) | :no_time)
   })
@@ -149,7 +161,17 @@ fn crowded_out(turn: Turn, models: [Model]) -> QualityId? {
 
 fn modeled(plan: Plan, turns: [Turn]) -> List<Model> {
   var models = models_by_rank(plan), victim: QualityId? = none
+  for edit model in models { model.final_gap = final_gap(plan, model.id, turns) }
+  var set_aside = List<QualityId>()
   for turn in turns {
+    ids = models.filter(model => model.is_set_aside(turn.now)).map(model => model.id)
+    if ids != set_aside {
+      set_aside = ids
+      for rank, Model { above, needed, can_run, .. } in models_by_rank(plan, set_aside) {
+        models[rank] = Model { ..models[rank], above, needed, can_run }
+      }
+    }
+
     lowest_on_air = models.find_last_where(model => model.latest is none) else 0
     for rank, edit model in models {
       var why = model.shortage(plan, turn.workers)
@@ -179,7 +201,7 @@ fn pauses(sequence: Sequence) -> List<Pause?> {
 test "each piece is left out just when a slow model leaves it out, and for the same reason" (
   seed: Int,
 ) {
-  scenario = random_scenario(seed)
+  scenario = each(random_scenario(seed), crowded_scenario(seed))
   testimony = watch(scenario)
   for model in modeled(scenario.plan, testimony.turns) {
     expect pauses(testimony.sequences[model.id]) == model.pauses

@@ -40,6 +40,7 @@ fn explain_pause(plan: Plan, pause: Pause) -> Text {
     :short(shortage) => explain_shortage(plan, shortage)
     :settling => "waiting for capacity to stay steady for {duration(plan.steady)}"
     :awaiting_boundary => "waiting for a boundary that all of the channel's qualities share"
+    :set_aside => "it published nothing in three tries, with every worker well"
   }
 }
 
