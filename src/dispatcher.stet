@@ -44,6 +44,11 @@ pub type Dispatcher {
     every id, sequence in @sequences { sequence.continues((old @sequences)[id]) }
   }
 
+  // A quality that's set aside never returns.
+  claim every method {
+    every id, sequence in @sequences { sequence.stays_aside((old @sequences)[id]) }
+  }
+
   // No slot is given two jobs at once, and no ticket is used twice.
   claim are_apart(@jobs)
 

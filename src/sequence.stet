@@ -50,6 +50,14 @@ pub type Sequence {
 
   claim if @pieces.last() is some(:suspended(_)) { @suspension is not none or @is_set_aside() }
   claim every method except [suspend] { waits_until_steady(old self, self) }
+  claim every method { @stays_aside(old self) }
+
+// A quality that was set aside still is, and has left out each piece since.
+pub spec fn Sequence.stays_aside(self, before: Sequence) -> Bool {
+  if not before.is_set_aside() { return true }
+  @is_set_aside()
+    and every number in before.pieces.size..@pieces.size { @pieces[number] is :suspended(_) }
+}
 
 // A suspension stays, and leaves out every new piece, until capacity has been steady.
 spec fn waits_until_steady(before: Sequence, after: Sequence) -> Bool {
@@ -233,6 +241,7 @@ spec fn Sequence.has_settings_of(self, before: Sequence) -> Bool {
 pub spec fn Sequence.is_retold(self, before: Sequence) -> Bool {
   @has_settings_of(before)
     and @suspension == before.suspension
+    and @is_set_aside() == before.is_set_aside()
     and @published_count == before.published_count
     and @pieces.size == before.pieces.size
     and every number, status in @pieces {
@@ -258,9 +267,12 @@ pub spec fn Sequence.is_published_by(self, now: Time) -> Bool {
   every number in @published_count..@pieces.size { now <= @due_at(number) }
 }
 
-// Nothing differs but how much has been published.
+// Nothing differs but how much has been published, which may set the quality aside.
 pub spec fn Sequence.is_published_from(self, before: Sequence) -> Bool {
-  @pieces == before.pieces and @suspension == before.suspension and @has_settings_of(before)
+  @pieces == before.pieces
+    and @suspension == before.suspension
+    and @has_settings_of(before)
+    and @stays_aside(before)
 }
 
 // Publishes up to the first piece that's missing and still has time to come back. `unwell_at` is

@@ -10,11 +10,34 @@ pub data Outcome {
   unwell_at: Time?,      // The latest time at which any worker was taken to be unwell.
 }
 
-data Try { start: Time, is_empty: Bool }
+data Try { start: Time, is_empty: Bool = true, pieces: ProofOnly<List<Outcome>> = proof_only([]) }
 
 pub type Tries {
   current: Try? = none,  // The try that's being published.
   empty_in_a_row: Int = 0,
+  past: ProofOnly<List<List<Outcome>>> = proof_only([]),  // The pieces of each try that has ended.
+}
+  // The tries are used up after three empty ones in a row, and never otherwise.
+  claim @are_used_up() == any end in 0..=@past.size { ends_in_empty_tries(@past, end, 3) }
+
+  claim @are_used_up() or every count in 0..3 {
+    (@empty_in_a_row >= count) == ends_in_empty_tries(@past, @past.size, count)
+  }
+
+  claim if @current is some(latest) {
+    latest.pieces.first()?.start == latest.start and latest.is_empty == is_empty_try(latest.pieces)
+  }
+
+spec fn is_empty_try(pieces: [Outcome]) -> Bool {
+  first = pieces.first() else return false
+  every piece in pieces {
+    piece.is_crowded_out and if piece.unwell_at is some(at) { at < first.start } else { true }
+  }
+}
+
+// The `count` tries just before position `end` are all empty.
+spec fn ends_in_empty_tries(tries: [List<Outcome>], end: Int, count: Int) -> Bool {
+  count <= end <= tries.size and every at in end - count..end { is_empty_try(tries[at]) }
 }
 
 pub fn Tries.new() -> Tries { Tries {} }
@@ -23,11 +46,12 @@ pub fn Tries.are_used_up(self) -> Bool { @empty_in_a_row >= max_empty_in_a_row }
 
 // Adds a piece to the current try, or begins one with it.
 pub fn Tries.add(edit self, piece: Outcome) {
-  so_far = @current else Try { start: piece.start, is_empty: true }
+  so_far = @current else Try { start: piece.start }
   had_trouble = piece.unwell_at is some(at) and at >= so_far.start
   @current = Try {
     ..so_far,
     is_empty: so_far.is_empty and piece.is_crowded_out and not had_trouble,
+    pieces: proof_only(so_far.pieces + [piece]),
   }
 }
 
@@ -36,6 +60,9 @@ pub fn Tries.end(edit self) {
   ended = @current.take() else return
 
   // A quality can return before its last gap is published, but that try can't save it.
-  if @are_used_up() { return }
-  @empty_in_a_row = if ended.is_empty { @empty_in_a_row + 1 } else { 0 }
+  if not @are_used_up() {
+    @empty_in_a_row = if ended.is_empty { @empty_in_a_row + 1 } else { 0 }
+  }
+
+  @past = proof_only(@past + [ended.pieces])
 }
