@@ -86,3 +86,51 @@ test "a second shortage starts the wait again" {
   expect after_shortages([500, 4500])
     == [short, settling, short, settling, waiting, waiting, offered]
 }
+
+// A sequence whose pieces #0, #2 and #4 were tries of their own, and all waited for a slot. The
+// last starts at 8s, is recorded at 10s and is due at 11s. It hasn't been published or suspended.
+fn in_third_try() -> Sequence {
+  text = "broadcast length 1m steady 0s\n{channels}".replace("deadline 3s", "deadline 1s")
+  var sequence = Sequence(parse(text.replace(" piece 3s", "")).plan, 1)
+  for number in [0, 2, 4] {
+    recorded_at = sequence.start(number + 1)
+    sequence.record(recorded_at)
+    _ = sequence.note(number, :no_slot)
+    sequence.publish(recorded_at)
+    if number < 4 { sequence.suspend(:crowded_out(1), recorded_at + 1100) }
+  }
+
+  sequence
+}
+
+test "a try's workers have to be well from the start of its first piece" {
+  (unwell_at, is_set_aside) = each((7950, true), (8000, false), (11_050, false))
+  var sequence = in_third_try()
+  sequence.publish(11_050, unwell_at)
+  sequence.suspend(:crowded_out(1), 11_100)
+  expect sequence.is_set_aside() == is_set_aside
+}
+
+test "a try lasts until the suspension, but a fault after its last gap doesn't excuse it" {
+  var sequence = in_third_try()
+  sequence.publish(11_050)
+  sequence.publish(11_500, unwell_at: 11_500)
+  expect not sequence.is_set_aside()
+  sequence.suspend(:crowded_out(1), 12_000)
+  sequence.record(12_000)
+  expect sequence.pieces[5] == :suspended(:set_aside)
+}
+
+test "only a lack of capacity or speed is given as the reason in place of being set aside" {
+  (shortage, is_given) = each(
+    (Shortage.capacity(2000, 1000, []), true),
+    (Shortage.too_slow, true),
+    (Shortage.no_room([]), false),
+    (Shortage.crowded_out(2), false),
+  )
+  var sequence = in_third_try()
+  sequence.publish(11_050)
+  sequence.suspend(shortage, 12_000)
+  sequence.record(12_000)
+  expect sequence.pieces[5] == :suspended(if is_given { :short(shortage) } else { :set_aside })
+}

@@ -1,5 +1,5 @@
 // Reads the tries back from what was published, and checks which qualities were set aside.
-import ./broadcasts { crowded_scenario, recorded_at }
+import ./broadcasts { crowded_scenario, outcome, recorded_at }
 import ./dispatcher { Event }
 import ./scenario { Plan, QualityId, Scenario }
 import ./witness { Turn, watch }
@@ -75,4 +75,40 @@ test "a quality is set aside for good after three empty tries in a row, and neve
 test "crowded broadcasts often do set a quality aside" {
   counts = List.filled_by(30, seed => check_tries(crowded_scenario(seed)))
   expect counts.count(count => count > 0) >= 10
+}
+
+// The third try's last gap is published at 33.05s, and by then 720p has returned with piece #15.
+test "a quality that has already returned is set aside too, and its gaps cost no other quality" {
+  sequences = outcome("""
+    broadcast length 40s steady 300ms
+    network delay 20ms
+    channel news deadline 5s
+    quality 360p cost 100ms
+    quality 720p cost 2100ms
+    quality 1080p cost 600ms
+    channel kids deadline 8s
+    quality 360p cost 100ms
+    worker a
+    worker b
+    """)
+  expect sequences[1] == "XXXX.XXXX.XXXX.X...."
+  expect sequences[2].ends_with(".#####")
+}
+
+// The 720p of news is set aside at 49.05s, so capacity has been steady for the other by 59.05s.
+test "a quality that gets the room waits for steady capacity and a shared boundary" {
+  (piece, returns_at) = each(("2s", 60), ("8s", 64))
+  marks = outcome("""
+    broadcast length 70s
+    network delay 20ms
+    channel news deadline 3s
+    quality 360p cost 1.6s
+    quality 720p cost 1.5s
+    channel kids priority 2 deadline 3s
+    quality 360p cost 10ms piece {piece}
+    quality 720p cost 250ms
+    worker a
+    worker b
+    """)[3]
+  expect marks == ".".repeat(returns_at / 2).pad_end(35, '#')
 }
