@@ -162,6 +162,22 @@ test "a basic piece is duplicated if only its own worker would have time for a s
     == ["##########"]
 }
 
+// Only `fast` would have time for a second try of piece #4, and it has never been heard from.
+test "a silent worker isn't counted on for a second try" {
+  sequences = outcome("""
+    broadcast length 20s steady 2s
+    network delay 20ms
+    channel nyheter deadline 3s
+    quality low cost 1.6s
+    worker a
+    worker b
+    worker fast speed 400%
+    crash fast from 0s
+    crash a from 11.5s until 15s
+    """)
+  expect sequences == ["##########"]
+}
+
 // Worker a can carry one channel. The slots of b add up to more, but each is too slow.
 test "slots that are too slow to finish anything don't hide an overload" {
   sequences = outcome("""
