@@ -53,9 +53,15 @@ pub spec fn Contact.has_a_chance(self, cost: Span, time_left: Int) -> Bool {
   cost.low * 100 <= (time_left - @delay.low - @quickest_report()) * @speed
 }
 
+// The same, with the worst of luck.
+pub spec fn Contact.is_sure(self, cost: Span, time_left: Int) -> Bool {
+  cost.high * 100 <= (time_left - @delay.high - 50 - @slowest_report()) * @speed
+}
+
 pub spec fn Contact.goes_at(self, pace: Pace) -> Bool {
   pace.speed == @speed
     and pace.order_delay.low == @delay.low
+    and pace.order_delay.high == @delay.high + 50
     and pace.report_delay.low == @quickest_report()
     and pace.report_delay.high == @slowest_report()
 }

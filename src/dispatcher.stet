@@ -344,6 +344,11 @@ fn Dispatcher.need(self, quality: Quality, jobs: [Job], now: Time) -> Need? {
   claim (result == :basic) == (quality.is_basic and every job in jobs { job.is_late })
   claim if result is some(need) { (need == :optional) == not quality.is_basic }
 
+  // A basic piece's only copy on time asks for a duplicate if nobody could make a second try.
+  claim if quality.is_basic and jobs.filter(job => not job.is_late) is [only] {
+    if @has_no_second_try(only, now) { result == :spare }
+  }
+
   match jobs.filter(job => not job.is_late) {
     [] => if quality.is_basic { :basic } else { :optional }
     [only] if quality.is_basic and @is_risky(only, now) => :spare
@@ -358,12 +363,16 @@ fn Dispatcher.is_risky(self, job: Job, now: Time) -> Bool {
 // If the job's worker fails, it's another that has to make the second try. With no other, there's
 // nowhere for a duplicate to go.
 fn Dispatcher.is_too_late_for_others(self, job: Job, now: Time) -> Bool {
+  claim result == @has_no_second_try(job, now)
+
   cost = @plan.qualities[job.order.piece.quality].cost
   time_left = job.order.deadline - @expected_back(job).high - turn_interval
   var has_others = false
   for worker, contact in @contacts {
     if worker == job.order.worker or contact.health(now) == :silent { continue }
-    if contact.pace().turnaround(cost).high <= time_left { return false }
+    has_time = contact.pace().turnaround(cost).high <= time_left
+    prove has_time == contact.is_sure(cost, time_left)
+    if has_time { return false }
     has_others = true
   }
 

@@ -59,6 +59,20 @@ spec fn Dispatcher.could_use(self, piece: PieceId, worker: WorkerId, now: Time) 
     and contact.has_a_chance(quality.cost, sequence.due_at(piece.number) - now)
 }
 
+// There are other workers that aren't silent, but none of them would be sure to be in time if it
+// got the piece a turn after this job should have been back.
+spec fn Dispatcher.has_no_second_try(self, job: Job, now: Time) -> Bool {
+  own = @contacts.get(job.order.worker) else return false
+  quality = @plan.qualities.get(job.order.piece.quality) else return false
+  time_left = job.order.deadline - job.finishes_at.high - own.slowest_report() - 50
+  any worker, contact in @contacts { worker != job.order.worker and not contact.is_silent(now) }
+    and every worker, contact in @contacts {
+      worker == job.order.worker
+        or contact.is_silent(now)
+        or not contact.is_sure(quality.cost, time_left)
+    }
+}
+
 spec fn Dispatcher.does_basic_work(self, worker: WorkerId, index: Int) -> Bool {
   any job in @jobs {
     is_in(job.order, worker, index) and is_basic(job.order.piece, @plan) and not job.is_late
