@@ -77,6 +77,23 @@ test "crowded broadcasts often do set a quality aside" {
   expect counts.count(count => count > 0) >= 10
 }
 
+// Each try has two gaps. The first is published by 7.05s, and the second starts at 16s.
+test "a fault between tries excuses none, but another worker's during one still does" {
+  (later_fault, tries) = each(("", 3), ("slow b speed 95% from 16.3s until 17.3s", 5))
+  marks = outcome("""
+    broadcast length 4m
+    network delay 20ms
+    channel news deadline 3s
+    quality 360p cost 1.6s
+    quality 720p cost 1.5s
+    worker a
+    worker b
+    slow a speed 95% from 8.3s until 9.3s
+    {later_fault}
+    """)[1]
+  expect marks.count("XX") == tries
+}
+
 // The third try's last gap is published at 33.05s, and by then 720p has returned with piece #15.
 test "a quality that has already returned is set aside too, and its gaps cost no other quality" {
   sequences = outcome("""
