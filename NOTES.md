@@ -1,15 +1,7 @@
 # Notes
 
 ## Open questions about the spec
-- **What is a boundary shared by all of a channel's qualities?** Here each quality may have its own piece length, and a shared boundary is a time at which all of them start a piece. With pieces of 2s, 2s and 6s, that's every 6s. If the lengths are equal, every boundary is shared. With 2s and 2002ms it's every 33 minutes, so a short fault can cost a quality that long, and such a scenario isn't refused.
-- **Is there one sequence for a channel, or one for each quality?** Here a channel publishes one for each quality, as HLS does. A missed piece is a gap in its own quality, and doesn't hold back the others.
-- **May an optional piece keep a slot that a basic piece comes to need later?** Here it may not. It's thrown out, and starts again if there's time.
-- **Must optional qualities have no effect at all on basic ones?** Here they never take a slot that a basic piece needs, and change which kind of worker it gets only while there's a free slot to spare for every channel. But they do decide between equal workers, where a duplicate goes, and when a worker next reports. On rare occasions that costs or saves a basic piece. To narrow that further, basic pieces would have to throw out optional work while an equal slot stood free.
-- **May an urgent basic piece interrupt a less important channel's?** Here it may not. On one slot, a channel whose pieces take 5s leaves gaps in a more important one with a deadline of 2s, though there's capacity for both on average.
-- **Should a duplicate outrank an optional quality?** Here it does, and duplicates aren't counted as load.
-- **How cautious should duplicating be?** Here a piece has none if some other worker is fast enough for a second try. If that worker turns out to be busy, the piece can be lost while slower ones stand idle. More duplicates would cost optional pieces.
-- **Should slow workers on a slow network count for more?** In the total capacity, a worker's speed also scales the time that messages take. So two slots at 25% with a delay of 200ms can be refused a quality that they could carry.
-- **Can the dispatcher fail?** The spec names only worker failures, so it can't.
+None.
 
 ## Rules that must always hold
 1. What has been published never changes. A sequence only grows, in order, and skips no piece.
@@ -23,12 +15,17 @@
 9. A quality that gets in because another was set aside still waits for steady capacity and a shared boundary.
 
 ## Other rules that a user would notice
+**Sequences**
+- Each quality has its own sequence. A missed piece is a gap in its own quality, and doesn't hold back the others.
+- A shared boundary is a time at which all of the channel's qualities start a piece, however rare that is. With pieces of 2s, 2s and 6s, that's every 6s.
+
 **Time**
 - All nodes share a clock that moves 10ms at a time. The dispatcher decides every 50ms, so a gap is published up to 50ms after its deadline.
 - A quality's last piece has its full length, even if that runs past the end of the broadcast.
 - A piece's cost is drawn once from its range, and is the same on every worker. The dispatcher knows only the range.
 
 **Workers**
+- Only workers and the network fail. The dispatcher can't.
 - A worker reports every 250ms, and whenever it finishes a piece.
 - It's silent once no new report has come for 1s plus the network's longest delay, and then it gets no work.
 - If its reports are over 1s later than the network explains, it doesn't count as capacity. It still gets pieces that it can return in time.
@@ -38,14 +35,18 @@
 - Pieces of a quality that capacity doesn't reach go after the others of their kind, by priority. If a basic quality has no room on the workers that are fast enough for it, every basic one that's no more important goes there too. A piece that's unlikely to make it gives way to one that's likely to.
 - A basic piece prefers a worker that's sure to be in time, and then one that hasn't been unwell within the last `steady`. Of those it takes the slowest that leaves time for a second try, or else the fastest. Only among such equals does it look at what it would interrupt: nothing, then a late piece, an optional one or a duplicate, from the least important channel, with the least work done.
 - But it leaves an optional piece or a duplicate alone if it can take a free slot that's sure to be in time, on a worker that has been well, and still leave as many such slots as there are channels, none of them slower.
+- Optional work decides between equal workers, where a duplicate goes, and when a worker next reports. So it may, rarely, cost or save a basic piece by way of which worker that gets.
 - A duplicate or an optional piece prefers a free slot that's sure to be in time, on a worker that has been well, and then the worker with the most free slots.
 - A basic piece is sent if it has any chance. A duplicate or an optional piece is sent only if it would be in time on average.
 - A piece is reassigned if its worker is silent, reports that it will be late, or turns out not to have it. The first copy back counts.
-- A basic piece gets one duplicate on another worker if it's overdue, if no other worker, busy or not, would have time for a second try, or if its worker was unwell within the last `steady`.
+- A basic piece gets one duplicate on another worker if it's overdue, if no other worker, busy or not, would have time for a second try, or if its worker was unwell within the last `steady`. A silent worker doesn't count as one that would have time. If the one that would turns out to be busy, the piece can be lost while slower ones stand idle.
+- A waiting basic piece throws out optional work at once. That work starts again if there's time.
 - A duplicate may take an optional piece's slot, and a waiting basic piece may take a duplicate's. The only copy of a basic piece that's on time is never interrupted, even for a more important channel.
 
 **Suspensions**
 - A quality needs capacity for itself and all that rank above it, counting the messages' round trip, plus 10%. That has to hold of all the slots together, and also of the workers that are fast enough for its deadline, each at its own speed and lag. For an optional quality, being fast enough allows for the wait until the dispatcher's next turn. A basic quality is never suspended.
+- Duplicates aren't counted as load.
+- The total capacity is cautious: a worker's speed also scales the time that its messages take.
 - The least important channel gives up qualities first, and among equals the costliest, from the top of its channel. A quality that wouldn't fit even with every worker well stays suspended, and doesn't keep others out.
 - Pieces that were recorded before a suspension are still tried.
 - If an optional piece is missed only for want of a slot, the lowest-ranked quality on air is suspended too, and those below it start their wait again. If that quality is given up again within 8 times `steady`, its wait doubles, up to 9 times `steady`.

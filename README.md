@@ -1,6 +1,6 @@
 # livecast
 
-Simulates a broadcaster's live encoding, with no real video. A dispatcher hands short pieces of each channel to workers, over a network that delays, reorders, repeats and loses messages. It assigns by deadline, reassigns late pieces, duplicates risky basic ones, and suspends costly qualities until capacity is steady again. The output is each channel's published sequence, with the reason for every gap and reduction.
+Simulates a broadcaster's live encoding, with no real video. A dispatcher hands short pieces of each channel to workers, over a network that delays, reorders, repeats and loses messages. It assigns by deadline, reassigns late pieces, duplicates risky basic ones, and suspends costly qualities until capacity is steady again. A quality that only publishes gaps for want of a slot, in three tries in a row with every worker well, is set aside for good, and others get its room. The output is each channel's published sequence, with the reason for every gap and reduction.
 
 ## Running it
 
@@ -73,6 +73,12 @@ Each line has a keyword, for most a name, and then named values in any order. Va
 
 Times are whole milliseconds up to 365 days, speeds go up to 100000%, and a worker has up to 10000 slots. An hour of 30 channels in four qualities takes under two seconds to simulate.
 
+## Limits
+
+- If a channel's piece lengths rarely meet, a short fault can suspend a quality for a long time, since pieces of 2s and 2002ms share a boundary only every 33 minutes.
+- A long basic piece that's on time isn't interrupted, so one that takes 5s on the only slot can leave gaps in a more important channel with a deadline of 2s.
+- Slow workers on a slow network count for less than they can do, so two slots at 25% with a delay of 200ms can be refused a quality that they could carry.
+
 ## What's proved
 
 The dispatcher's rules are proved for every turn that it takes and every report that it gets (src/dispatcher.stet, with the terms in src/dispatcher_terms.stet). They're about what it has heard and ordered, since it can't see the workers themselves. None of them says that an optional piece is ever sent, that a duplicate is, or that priorities are followed. Those are only tested.
@@ -87,11 +93,14 @@ The dispatcher's rules are proved for every turn that it takes and every report 
 - An optional piece is never sent to a slot that holds a piece whose deadline is still ahead.
 - A turn never throws out a basic piece's last copy that's on time.
 - A turn records each of its orders as a job, and adds no other job. No slot has two jobs.
+- A basic piece with one copy on time is found to need a duplicate if there are other workers that aren't silent, and none of those would be sure to finish a second try. That it then gets one is only tested.
 
 **Suspensions**
-- A basic quality is never suspended.
+- A basic quality is never suspended or set aside.
 - If a turn finds less capacity in all than an optional quality needs, every later piece of it that starts within `steady` is left out, provided that the clock doesn't go back. Capacity is the slots of the workers that are neither silent nor lagging, at the speed that they last reported.
-- A suspended quality returns only at a boundary that all of its channel's qualities share. A sequence does return at the first one that comes `steady` after the last shortage that it was told of.
+- A suspended quality returns only at a boundary that all of its channel's qualities share. A sequence does return at the first one that comes `steady` after the last shortage that it was told of, unless it's set aside.
+- A quality is set aside just when three of its tries in a row were empty. That goes by what the count (src/tries.stet) is told: where each try ends, which pieces only lacked a slot, and when a worker was last unwell. Those are only tested.
+- A quality that's set aside stays so, and every later piece of it is left out.
 
 **Messages**
 - A worker ignores an order that's no newer than the last one it remembers for that slot.
@@ -102,6 +111,7 @@ The dispatcher's rules are proved for every turn that it takes and every report 
 The proofs stop at these, which are tested on examples and on random broadcasts with every kind of fault and with lost messages:
 - **What the dispatcher takes from a new report,** which is the worker's speed and lag, when a piece will finish and whether it was lost. A witness (src/witness.tests) overhears the messages and keeps its own account of the slots, and the slot rule is checked against that on every worker.
 - **How much a quality needs, and its suspension when the workers are too slow or have no room, or when it's crowded out.** Each piece is compared with a slow model. The wait for steady capacity is also checked against the real crashes, cuts and slowdowns, once they've lasted long enough to be known.
+- **What makes up a try, and that a quality that's set aside is no load for the others.** On crowded broadcasts, the tries are read back from what was published, and each piece is compared with the slow model.
 - **The reasons.** Each step of a story is checked against the messages, and each suspension's reason against the model. Their words are tested on examples, and the listing and the chart are read back.
 - **That one worker's fault costs no basic piece, if each worker could do everything alone.** With smaller workers it can, even while slots stand idle. NOTES.md says why.
 - **That everything is published when there's no fault and plenty of room.** If costs and delays are exact too, a quality with a close deadline is either whole or suspended.
@@ -116,7 +126,7 @@ The order in which pieces are served, which slot each prefers, when one is dupli
 |-|-|
 | The input | scenario, parse, fields |
 | A worker's rules | worker, messages |
-| The dispatcher's rules | dispatcher, with contact and pace (what it believes), schedule (slots), governor (capacity), sequence (publishing) and reasons |
+| The dispatcher's rules | dispatcher, with contact and pace (what it believes), schedule (slots), governor (capacity), sequence (publishing), tries (setting aside) and reasons |
 | Its claims' terms, and their proof | dispatcher_terms, dispatcher_proof |
 | The simulated world | simulation, network, faults |
 | The command | main, chart, listing, wording |

@@ -143,7 +143,7 @@ test "offering optional qualities never costs a basic piece" (seed: Int) {
   expect basic_gaps(full) == basic_gaps(Scenario { ..full, plan })
 }
 
-// This is the exception that NOTES.md asks about. The optional pieces decide whether `kids` goes to
+// This is the exception that NOTES.md allows for. The optional pieces decide whether `kids` goes to
 // a or b, and so which duplicate ends up on c. Only one there can save the piece of `sport`.
 test "optional work can still move a duplicate that would have saved a basic piece" {
   var scenario = parse("""
