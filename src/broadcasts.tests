@@ -2,7 +2,7 @@
 import random
 import ./messages { PieceId }
 import ./parse { parse }
-import ./scenario { Plan, Scenario, Time }
+import ./scenario { Millis, Period, Plan, QualityId, Scenario, Time }
 import ./simulation
 
 // The time between the dispatcher's turns.
@@ -65,6 +65,29 @@ pub fn crowded_scenario(seed: Int) -> Scenario {
   parse("{text}{fault} from {start}ms until {start + rng.between(300, 3000)}ms")
 }
 
+// One of the above, in which most channels come and go.
+pub fn scheduled_scenario(seed: Int) -> Scenario {
+  with_schedule(if seed % 3 == 0 { crowded_scenario(seed) } else { random_scenario(seed) })
+}
+
+fn with_schedule(take scenario: Scenario) -> Scenario {
+  var rng = random.stream(scenario.seed, 1)
+  length = scenario.plan.length
+  for edit channel in scenario.plan.channels {
+    if rng.below(3) > 0 { channel.on_air = random_period(edit rng, length / 2, length) }
+  }
+
+  scenario
+}
+
+// Many are in whole seconds, so that they tie with pieces, deadlines and each other.
+pub fn random_period(edit rng: random.Rng, latest_start: Int, longest: Int) -> Period {
+  step = [1, 1000][rng.below(2)]
+  start: Millis = rng.between(0, latest_start / step) * step
+  end: Millis = start + rng.between(1, longest).round_up(step)
+  Period { start, end: if rng.below(8) == 0 { none } else { end } }
+}
+
 // Each quality's published sequence, with a character for each piece.
 pub fn outcome(text: Str) -> List<Text> {
   simulation.run(parse(text), _ => {}).map(sequence => {
@@ -78,8 +101,26 @@ pub fn outcome(text: Str) -> List<Text> {
   })
 }
 
+pub fn starts_at(plan: Plan, id: QualityId, number: Int) -> Time {
+  quality = plan.qualities[id]
+  plan.channels[quality.channel].on_air.start + number * quality.piece_length
+}
+
+pub fn piece_count(plan: Plan, id: QualityId) -> Int {
+  Period { start, end } = plan.channels[plan.qualities[id].channel].on_air
+  until = if end is some(given) and given < plan.length { given } else { plan.length }
+  (until - start).ceil_div(plan.qualities[id].piece_length)
+}
+
+pub fn is_shared_boundary(plan: Plan, id: QualityId, number: Int) -> Bool {
+  on_air_for = starts_at(plan, id, number) - starts_at(plan, id, 0)
+  plan.qualities.all(other => {
+    other.channel != plan.qualities[id].channel or on_air_for % other.piece_length == 0
+  })
+}
+
 pub fn recorded_at(plan: Plan, piece: PieceId) -> Time {
-  (piece.number + 1) * plan.qualities[piece.quality].piece_length
+  starts_at(plan, piece.quality, piece.number + 1)
 }
 
 pub fn due_at(plan: Plan, piece: PieceId) -> Time {

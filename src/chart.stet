@@ -13,19 +13,17 @@ pub fn chart(scenario: Scenario, sequences: [Sequence]) -> Text {
   width = plan.length.ceil_div(max_columns * 1000) * 1000
   starts = List.filled_by(plan.length.ceil_div(width), column => column * width)
 
-  var rows: List<List<Text>> = [["", axis(starts)]]
-  for id, quality in plan.qualities {
+  var rows: List<List<Text>> = [["", axis(starts)]], off_air = ""
+  for id, sequence in sequences {
     marks = starts.map(start => {
-      end = min(start + width, plan.length)
-      pieces =
-        sequences[id].published()[start / quality.piece_length..end.ceil_div(quality.piece_length)]
-      pieces_mark(pieces)
+      pieces_mark(sequence.published_during(start, min(start + width, plan.length)))
     })
 
+    if marks.has("_") { off_air = ", _ off air" }
     rows.push([wording.quality_name(plan, id), marks.join("")])
   }
 
-  rows.push(["", "(█ published, · suspended, X gap)"])
+  rows.push(["", "(█ published, · suspended, X gap{off_air})"])
   rows.push([])
 
   conditions = starts.map(start => faults.conditions(scenario, start, start + width))
@@ -48,6 +46,7 @@ fn axis(starts: [Time]) -> Text {
 
 // A column shows the worst that happened in it.
 fn pieces_mark(pieces: [Status]) -> Text {
+  if pieces.is_empty() { return "_" }
   if pieces.any(status => status is :missing(_)) { return "X" }
   if pieces.any(status => status is :suspended(_)) { "·" } else { "█" }
 }

@@ -1,20 +1,21 @@
-import ./broadcasts { random_scenario }
+import ./broadcasts { random_scenario, scheduled_scenario }
 import ./parse { parse }
 import ./simulation
 
 fn marks_in(line: Str) -> List<Char> { (line.words().last() else "").char_list() }
 
 test "a column hides no gap or suspension, and shows none that wasn't there" (seed: Int) {
-  var scenario = random_scenario(seed)
+  var scenario = each(random_scenario(seed), scheduled_scenario(seed))
   (length, width) = each((30_000, 1000), (61_000, 2000))
   scenario.plan.length = length
   sequences = simulation.run(scenario, _ => {})
   text = chart(scenario, sequences)
   for id, sequence in sequences {
-    var expected = List.filled(length.ceil_div(width), '█')
+    var expected = List.filled(length.ceil_div(width), '_')
     for number, status in sequence.published() {
       end = min(sequence.start(number + 1), length)
       for column in sequence.start(number) / width..=(end - 1) / width {
+        if expected[column] == '_' { expected[column] = '█' }
         if status is :missing(_) { expected[column] = 'X' }
         if status is :suspended(_) and expected[column] != 'X' { expected[column] = '·' }
       }
@@ -22,6 +23,9 @@ test "a column hides no gap or suspension, and shows none that wasn't there" (se
 
     expect marks_in(text.lines()[id + 1]) == expected
   }
+
+  has_mark = text.lines()[1..sequences.size + 1].any(line => line.contains("_"))
+  expect text.contains(if has_mark { "X gap, _ off air)" } else { "X gap)" })
 }
 
 test "each fault has its own mark on its own worker's row, and the worst one shows" {

@@ -1,6 +1,6 @@
 // Reads the named values on a line of a scenario, such as `slots 2 speed 150%`.
 import time
-import ./scenario { Length, Millis, Percent, SlotCount, Span, Speed }
+import ./scenario { Length, Millis, Percent, Period, SlotCount, Span, Speed }
 
 pub data Mistake { message: Text }
 
@@ -36,8 +36,6 @@ fn Fields.value<T: Plain>(
   text = @unread.swap_remove(name) else return fallback else fail mistake("`{name}` is missing")
   parse(text) else fail mistake("`{name}` must be {expected}, not `{text}`")
 }
-
-pub fn Fields.has(self, name: Str) -> Bool { @unread.has(name) }
 
 pub fn Fields.integer(edit self, name: Str, fallback: Int) -> Int {
   @value<Int>(name, fallback, "a whole number", text => text.to_int())
@@ -77,6 +75,14 @@ pub fn Fields.length(edit self, name: Str, fallback: Length? = none) -> Length {
 
 pub fn Fields.span(edit self, name: Str, fallback: Span? = none) -> Span {
   @value<Span>(name, fallback, "a time or a rising range, such as 1s or 800ms..1.2s", parse_span)
+}
+
+// Reads `from` and `until`.
+pub fn Fields.period(edit self, fallback_start: Millis? = none) -> Period {
+  start = @millis("from", fallback_start)
+  end: Millis? = if @unread.has("until") { @millis("until") } else { none }
+  if end is some(until) and until <= start { fail mistake("`until` must be later than `from`") }
+  Period { start, end }
 }
 
 fn parse_percent(text: Str) -> Int? { (try text.strip_suffix("%")).to_int() }

@@ -238,6 +238,13 @@ fn Fleet.is_fast_enough(self, plan: Plan, id: QualityId) -> Bool {
 // the next one. A basic piece is sent on any chance.
 fn Host.is_fast_enough(self, plan: Plan, id: QualityId) -> Bool {
   quality = plan.qualities[id]
-  wait = if quality.is_basic { 0 } else { turn_interval - quality.piece_length.gcd(turn_interval) }
+  wait = if quality.is_basic { 0 } else { longest_wait_for_turn(plan, id) }
   wait + @pace.turnaround(quality.cost).middle() <= plan.channels[quality.channel].deadline
+}
+
+// Within a turn, the quality's pieces end at every `step` from where its channel starts.
+fn longest_wait_for_turn(plan: Plan, id: QualityId) -> Int {
+  quality = plan.qualities[id]
+  step = quality.piece_length.gcd(turn_interval)
+  turn_interval - step + (-plan.channels[quality.channel].on_air.start).floor_mod(step)
 }

@@ -1,4 +1,4 @@
-import ./broadcasts { random_scenario }
+import ./broadcasts { random_scenario, scheduled_scenario, starts_at }
 import ./simulation
 
 // Reads a listing back, as the words for each piece of each quality.
@@ -9,10 +9,11 @@ fn read_back(plan: Plan, text: Str) -> List<List<Text>> {
       [numbers, times, ..] = line.words().list() else panic("a row has three cells")
       (first, last) = numbers.trim_prefix("#").cut('-')
       until = ((last else first).to_int() else panic("a row begins with numbers")) + 1
-      length = plan.qualities[qualities.size - 1].piece_length
-      edit pieces = qualities[qualities.size - 1]
+      id = qualities.size - 1
+      edit pieces = qualities[id]
       expect first.to_int() == pieces.size and pieces.size < until
-      expect times == "{clock(pieces.size * length)}-{clock(until * length)}"
+      expect times
+        == "{clock(starts_at(plan, id, pieces.size))}-{clock(starts_at(plan, id, until))}"
       pieces.grow_to(until, (line.cut_text(times).1 else "").trim())
     } else if line.starts_with("  ") {
       qualities.push([])
@@ -23,7 +24,7 @@ fn read_back(plan: Plan, text: Str) -> List<List<Text>> {
 }
 
 test "every piece is listed once, in order, with its own explanation" (seed: Int) {
-  scenario = random_scenario(seed)
+  scenario = each(random_scenario(seed), scheduled_scenario(seed))
   plan = scenario.plan
   sequences = simulation.run(scenario, _ => {})
   expect read_back(plan, listing(plan, sequences))

@@ -100,3 +100,14 @@ test "a scenario that can't be used is refused" with scenarios {
     expect run_command("latin") == refusal("the scenario isn't UTF-8")
   })
 }
+
+test "a channel that would never be on air is refused by name" with scenarios {
+  with_tool(() => {
+    (length, sport) = ("broadcast length 1m\n", "channel sport deadline 4s")
+    rest = "quality 360p cost 400ms\nworker oslo\n"
+    expect run_command("-", input: "{length}{sport} from 20s until 20s\n{rest}")
+      == refusal("line 2: channel sport: `until` must be later than `from`")
+    expect run_command("-", input: "{sport} from {each("1m", "2m until 3m")}\n{rest}{length}")
+      == refusal("channel sport must start before the broadcast ends")
+  })
+}

@@ -1,7 +1,8 @@
 // Reads a scenario from its text. README.md describes the format.
 import ./fields { Fields, mistake }
 import ./scenario {
-  Channel, Fault, FaultKind, Length, Machine, Millis, Percent, Plan, Quality, Scenario, Span,
+  Channel, Fault, FaultKind, Length, Machine, Millis, Percent, Period, Plan, Quality, Scenario,
+  Span,
 }
 
 const default_delay = Span { low: 10, high: 30 }
@@ -91,6 +92,7 @@ fn Draft.add_channel(edit self, name: Str, edit fields: Fields) {
     name,
     priority: fields.positive("priority", 1),
     deadline: fields.length("deadline"),
+    on_air: fields.period(0) catch e { fail mistake("channel {name}: {e.message}") },
   })
 }
 
@@ -125,9 +127,7 @@ fn Draft.add_fault(edit self, name: Str, kind: FaultKind, edit fields: Fields) {
     fail mistake("`speed` must be below {name}'s own {@workers[worker].speed}%")
   }
 
-  start = fields.millis("from")
-  end: Int? = if fields.has("until") { fields.millis("until") } else { none }
-  if end is some(until) and until <= start { fail mistake("`until` must be later than `from`") }
+  Period { start, end } = fields.period()
   @faults.push(Fault { worker, kind, start, end })
 }
 
@@ -139,6 +139,10 @@ fn Draft.finish(self) -> Scenario {
   for id, channel in @channels {
     if not @qualities.any(quality => quality.channel == id) {
       fail mistake("channel {channel.name} has no quality")
+    }
+
+    if channel.on_air.start >= length {
+      fail mistake("channel {channel.name} must start before the broadcast ends")
     }
   }
 

@@ -10,7 +10,7 @@ const full = """
   broadcast length 1m30s steady 5s seed 7
   network delay 20ms..80ms loss 2% repeat 3%
 
-  channel news priority 2 piece 1.92s deadline 4s
+  channel news priority 2 piece 1.92s deadline 4s from 5s until 2m
     quality 360p cost 400ms  # the basic one
     quality 1080p cost 2s..3s piece 3.84s
   worker tromsø slots 3 speed 150%
@@ -26,7 +26,14 @@ test "reads every kind of line" {
       length: 90_000,
       steady: 5000,
       delay: Span { low: 20, high: 80 },
-      channels: [Channel { name: "news", priority: 2, deadline: 4000 }],
+      channels: [
+        Channel {
+          name: "news",
+          priority: 2,
+          deadline: 4000,
+          on_air: Period { start: 5000, end: 120_000 },
+        },
+      ],
       qualities: [
         Quality {
           name: "360p",
@@ -61,7 +68,7 @@ test "what's left out has the default that README.md gives" {
   spelled_out = """
     broadcast length 1m steady 10s seed 1
     network delay 10ms..30ms loss 0% repeat 0%
-    channel news deadline 4s priority 1 piece 2s
+    channel news deadline 4s priority 1 piece 2s from 0s
     quality 360p cost 400ms..400ms piece 2s
     worker oslo slots 1 speed 100%
     """
@@ -94,6 +101,8 @@ test "a mistake is reported with its line" {
     ("channel b deadline 1s priority 0", "`priority` must be a whole number from 1 up, not `0`"),
     ("channel b deadline 1s piece 0s", "`piece` must be a time from 1ms to 365d, not `0s`"),
     ("channel b deadline 366d", "`deadline` must be a time from 1ms to 365d, not `366d`"),
+    ("channel b deadline 1s from 20s until 20s", "channel b: `until` must be later than `from`"),
+    ("channel b deadline 1s until 0s", "channel b: `until` must be later than `from`"),
     ("quality 360p cost 1s", "this channel already has 360p"),
     (
       "quality b cost 2s..1s",

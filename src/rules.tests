@@ -1,5 +1,8 @@
 // Checks the rules in NOTES.md on whole random broadcasts, from the events alone.
-import ./broadcasts { due_at, random_scenario, recorded_at, turn_length }
+import ./broadcasts {
+  due_at, is_shared_boundary, piece_count, random_scenario, recorded_at, scheduled_scenario,
+  turn_length,
+}
 import ./dispatcher { Event }
 import ./messages { PieceId }
 import ./parse { parse }
@@ -18,7 +21,7 @@ fn is_faultless(scenario: Scenario, worker: WorkerId) -> Bool {
 }
 
 test "every piece is published once, in order and on time, and never changes" (seed: Int) {
-  scenario = random_scenario(seed)
+  scenario = each(random_scenario(seed), scheduled_scenario(seed))
   plan = scenario.plan
   var seen = List.filled(plan.qualities.size, List<Status>()), delivered = Set<PieceId>()
   sequences = simulation.run(scenario, event => {
@@ -32,26 +35,28 @@ test "every piece is published once, in order and on time, and never changes" (s
     }
   })
 
-  for id, quality in plan.qualities {
+  for id in 0..plan.qualities.size {
     expect sequences[id].published() == seen[id]
-    expect seen[id].size == plan.length.ceil_div(quality.piece_length)
+    expect seen[id].size == piece_count(plan, id)
   }
 }
 
 test "only optional qualities are suspended, for a reason, and until a shared boundary" (
   seed: Int,
 ) {
-  scenario = random_scenario(seed)
+  scenario = each(random_scenario(seed), scheduled_scenario(seed))
   qualities = scenario.plan.qualities
   for id, sequence in simulation.run(scenario, _ => {}) {
-    siblings = qualities.filter(other => other.channel == qualities[id].channel)
     var was_suspended = false
     for number, status in sequence.published() {
       if status is :suspended(pause) {
         expect not qualities[id].is_basic
-        expect was_suspended or pause is :short(_) | :set_aside
+
+        // A shortage may be over by the time that a later channel starts.
+        starts_later = number == 0 and sequence.start(0) > 0
+        expect was_suspended or starts_later or pause is :short(_) | :set_aside
       } else if was_suspended {
-        expect siblings.all(other => number * qualities[id].piece_length % other.piece_length == 0)
+        expect is_shared_boundary(scenario.plan, id, number)
       }
 
       was_suspended = status is :suspended(_)

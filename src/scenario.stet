@@ -27,10 +27,14 @@ pub fn Span.plus(self, other: Span) -> Span {
   Span { low: @low + other.low, high: @high + other.high }
 }
 
+// From `start` up to, but not including, `end`. With no end, it goes on for ever.
+pub data Period { start: Millis = 0, end: Millis? = none }
+
 pub data Channel {
   name: Text,
   priority: Int,     // 1 is the most important.
   deadline: Length,  // How long after its recording ends a piece has to be back.
+  on_air: Period = Period {},
 }
 
 pub data Quality {
@@ -51,6 +55,11 @@ pub data Plan {
   channels: List<Channel>,
   qualities: List<Quality>,  // Each channel's are together, from the basic one upward.
   workers: List<Machine>,
+}
+
+// Each of the channel's pieces starts before this time.
+pub fn Plan.end_of(self, channel: Channel) -> Millis {
+  min(channel.on_air.end else @length, @length)
 }
 
 pub type FaultKind =

@@ -10,11 +10,12 @@ pub type Status =
 
 data Suspension { shortage: Shortage, last_seen_at: Time }
 
-// Piece n is recorded from n piece lengths into the broadcast.
+// Piece n is recorded from n piece lengths after the channel goes on air.
 pub type Sequence {
   piece_length: Length,
   allowance: Length,  // The time from the end of a piece to its deadline.
-  broadcast_length: Length,
+  channel_start: Millis,
+  channel_end: Millis,
   steady: Millis,
   channel_piece_lengths: List<Length>,  // Those of all the channel's qualities.
   suspension: Suspension? = none,
@@ -38,7 +39,7 @@ pub type Sequence {
 
   // Nothing that came back late counts as ready.
   claim every number, status in @pieces {
-    if status is :ready(_, at) { at <= (number + 1) * @piece_length + @allowance }
+    if status is :ready(_, at) { at <= @due_at(number) }
   }
 
   // A suspended quality returns only where every quality of its channel starts a piece.
@@ -63,27 +64,28 @@ pub spec fn Sequence.stays_aside(self, before: Sequence) -> Bool {
 spec fn waits_until_steady(before: Sequence, after: Sequence) -> Bool {
   suspension = before.suspension else return true
   steady_at = suspension.last_seen_at + before.steady
-  (after.suspension == suspension or after.pieces.size * before.piece_length >= steady_at)
+  (after.suspension == suspension or before.starts_at(after.pieces.size) >= steady_at)
     and every number in before.pieces.size..after.pieces.size {
-      after.pieces[number] is :suspended(_) or number * before.piece_length >= steady_at
+      after.pieces[number] is :suspended(_) or before.starts_at(number) >= steady_at
     }
 }
 
 spec fn Sequence.may_offer(self, number: Int) -> Bool {
   if @is_set_aside() { return false }
   suspension = @suspension else return true
-  start = number * @piece_length
-  start >= suspension.last_seen_at + @steady
-    and every length in @channel_piece_lengths { start % length == 0 }
+  @starts_at(number) >= suspension.last_seen_at + @steady
+    and every length in @channel_piece_lengths { (number * @piece_length) % length == 0 }
 }
 
 // The rules above use the plan's own figures for this quality.
 pub spec fn Sequence.follows(self, plan: Plan, id: QualityId) -> Bool {
   quality = plan.qualities.get(id) else return false
+  channel = plan.channels.get(quality.channel) else return false
   @piece_length == quality.piece_length
-    and @broadcast_length == plan.length
+    and @channel_start == channel.on_air.start
+    and @channel_end == min(channel.on_air.end else plan.length, plan.length)
     and @steady == plan.steady
-    and plan.channels.get(quality.channel)?.deadline == @allowance
+    and @allowance == channel.deadline
     and every other in plan.qualities {
       if other.channel == quality.channel { @channel_piece_lengths.has(other.piece_length) }
     }
@@ -97,14 +99,14 @@ pub spec fn Sequence.was_never_suspended(self) -> Bool {
 
 // No piece that's still to be recorded will be offered if it starts before that time.
 pub spec fn Sequence.is_held_until(self, until: Int) -> Bool {
-  @pieces.size * @piece_length >= until
+  @starts_at(@pieces.size) >= until
     or (@suspension is some(suspension) and suspension.last_seen_at + @steady >= until)
 }
 
 // Each piece since `before` that starts before that time was left out, and the rest will be.
 pub spec fn Sequence.has_held_back(self, before: Sequence, until: Int) -> Bool {
   @is_held_until(until) and every number in before.pieces.size..@pieces.size {
-    @pieces[number] is :suspended(_) or number * @piece_length >= until
+    @pieces[number] is :suspended(_) or @starts_at(number) >= until
   }
 }
 
@@ -119,29 +121,40 @@ pub fn Sequence.new(plan: Plan, id: QualityId) -> Sequence {
   claim result.follows(plan, id) and result.was_never_suspended()
 
   quality = plan.qualities[id]
+  channel = plan.channels[quality.channel]
   siblings = plan.qualities.filter(other => other.channel == quality.channel)
   Sequence {
     piece_length: quality.piece_length,
-    allowance: plan.channels[quality.channel].deadline,
-    broadcast_length: plan.length,
+    allowance: channel.deadline,
+    channel_start: channel.on_air.start,
+    channel_end: plan.end_of(channel),
     steady: plan.steady,
     channel_piece_lengths: siblings.map(sibling => sibling.piece_length),
   }
 }
 
-pub fn Sequence.start(self, number: Int) -> Time { number * @piece_length }
+pub fn Sequence.start(self, number: Int) -> Time { @channel_start + number * @piece_length }
 
 pub fn Sequence.deadline(self, number: Int) -> Time {
-  claim result == (number + 1) * @piece_length + @allowance
+  claim result == @due_at(number)
 
   @start(number + 1) + @allowance
 }
 
 pub fn Sequence.published(self) -> [Status] { @pieces[..@published_count] }
 
-pub fn Sequence.is_complete(self) -> Bool { @start(@published_count) >= @broadcast_length }
+// The published pieces that overlap the time from `start` up to, but not including, `end`.
+pub fn Sequence.published_during(self, start: Time, end: Time) -> [Status] {
+  first = max((start - @channel_start).floor_div(@piece_length), 0)
+  until = min((end - @channel_start).ceil_div(@piece_length), @published_count)
+  if first < until { @pieces[first..until] } else { [] }
+}
 
-pub spec fn Sequence.due_at(self, number: Int) -> Int { (number + 1) * @piece_length + @allowance }
+pub fn Sequence.is_complete(self) -> Bool { @start(@published_count) >= @channel_end }
+
+spec fn Sequence.starts_at(self, number: Int) -> Int { @channel_start + number * @piece_length }
+
+pub spec fn Sequence.due_at(self, number: Int) -> Int { @starts_at(number + 1) + @allowance }
 
 // The piece has been recorded, isn't back, and isn't past its deadline.
 pub spec fn Sequence.wants(self, number: Int, now: Time) -> Bool {
@@ -173,7 +186,7 @@ pub fn Sequence.suspend(edit self, shortage: Shortage, now: Time) {
 }
 
 pub spec fn Sequence.is_recorded_by(self, now: Time) -> Bool {
-  @pieces.size * @piece_length >= @broadcast_length or (@pieces.size + 1) * @piece_length > now
+  @starts_at(@pieces.size) >= @channel_end or @starts_at(@pieces.size + 1) > now
 }
 
 // Adds each piece whose recording has ended.
@@ -191,7 +204,7 @@ pub fn Sequence.record(edit self, now: Time) {
     if (old self).may_offer(number) { @pieces[number] is :missing(_) }
   }
 
-  while @start(@pieces.size) < @broadcast_length and @start(@pieces.size + 1) <= now {
+  while @start(@pieces.size) < @channel_end and @start(@pieces.size + 1) <= now {
     invariant @suspension is none or @suspension == old @suspension
 
     if @pause_at(@start(@pieces.size)) is some(pause) {
@@ -213,7 +226,8 @@ fn Sequence.pause_at(self, start: Time) -> Pause? {
   Suspension { shortage, last_seen_at } = try @suspension
   if start < last_seen_at { return :short(shortage) }
   if start < last_seen_at + @steady { return :settling }
-  if @channel_piece_lengths.all(length => start % length == 0) { none } else { :awaiting_boundary }
+  is_shared = @channel_piece_lengths.all(length => (start - @channel_start) % length == 0)
+  if is_shared { none } else { :awaiting_boundary }
 }
 
 // Returns false for a piece that's late, or that another worker has already delivered.
@@ -221,7 +235,7 @@ pub fn Sequence.deliver(edit self, number: Int, worker: WorkerId, now: Time) -> 
   claim result
     == (old @published_count <= number < (old @pieces).size
       and (old @pieces)[number] is :missing(_)
-      and now <= (number + 1) * @piece_length + @allowance)
+      and now <= @due_at(number))
   claim if result { @pieces[number] == :ready(worker, now) }
 
   if not @awaits(number, now) { return false }
@@ -232,7 +246,8 @@ pub fn Sequence.deliver(edit self, number: Int, worker: WorkerId, now: Time) -> 
 spec fn Sequence.has_settings_of(self, before: Sequence) -> Bool {
   @piece_length == before.piece_length
     and @allowance == before.allowance
-    and @broadcast_length == before.broadcast_length
+    and @channel_start == before.channel_start
+    and @channel_end == before.channel_end
     and @steady == before.steady
     and @channel_piece_lengths == before.channel_piece_lengths
 }
@@ -283,7 +298,7 @@ pub fn Sequence.publish(edit self, now: Time, unwell_at: Time? = none) {
 
   // Nothing is called a gap before its deadline.
   claim every number in old @published_count..@published_count {
-    if @pieces[number] is :missing(_) { now > (number + 1) * @piece_length + @allowance }
+    if @pieces[number] is :missing(_) { now > @due_at(number) }
   }
 
   // A try ends only in a suspension, so a basic quality is never set aside.

@@ -240,3 +240,27 @@ test "a costly basic quality doesn't count against its channel's cheap optional 
     """)
   expect sequences == ["##########", "##########", "##########", ".........."]
 }
+
+test "a quality's last piece is the last to start before its channel or the broadcast ends" {
+  (times, count) = each(
+    ("from 3s until 7s", 2),
+    ("from 3s until 7001ms", 3),
+    ("from 15s until 1h", 3),
+    ("from 19999ms", 1),
+  )
+  expect outcome("{news.replace("deadline 3s", "deadline 3s {times}")}worker a")
+    == ["#".repeat(count)]
+}
+
+// Every piece ends 10ms after a turn, and its round trip takes 1990ms on average.
+test "the wait for a turn goes by where the channel starts" {
+  (deadline, marks) = each((2029, "....."), (2030, "#####"))
+  sequences = outcome("""
+    broadcast length 11s
+    channel news deadline {deadline}ms from 1010ms
+    quality 360p cost 200ms
+    quality 720p cost 1.9s
+    worker a slots 4
+    """)
+  expect sequences[1] == marks
+}
