@@ -260,7 +260,7 @@ fn Dispatcher.fill_slots(edit self, shortages: [Shortage?], now: Time) -> List<O
   if requests.is_empty() { return [] }
   slots = @slots(now)
   requests.sort_by(request => @place_in_line(request, shortages, slots))
-  grants = schedule.assign(slots, requests, reserve: @plan.channels.size)
+  grants = schedule.assign(slots, requests, reserve: @governor.timetable.channel_count(now))
   orders = @start_all(slots, grants, now)
   @note_waits(requests, slots, orders, now)
   proof keeps_best_copies(old self, slots, grants, @jobs, now)

@@ -4,6 +4,7 @@ import ./pace { Pace, turn_interval }
 import ./reasons { Load, Shortage, Step, Trouble, only_lacked_a_slot }
 import ./scenario { Millis, Plan, QualityId, Time }
 import ./sequence { Sequence }
+import ./timetable { Timetable }
 
 // Pieces come in bursts, so capacity has to be this percentage of the average load.
 const headroom = 110
@@ -16,11 +17,13 @@ const probation = 8
 data Ban { victim: QualityId, length: Int, ends_at: Time }
 
 pub type Governor {
-  ranking: List<QualityId>,  // The last is the first to be given up.
+  pub readonly timetable: Timetable,
+  ranking: List<QualityId>,       // The last is the first to be given up.
+  counted: List<QualityId> = [],  // Those whose channels count, in the same order.
   // For each quality, the capacity that it takes along with those before it.
   pub readonly needs: List<Load>,
-  planned: Set<QualityId>,  // Those that can run when every worker is well, and aren't set aside.
-  crowded_out: QualityId? = none,
+  planned: Set<QualityId> = Set(),  // Those that fit with every worker well, and aren't set aside.
+  crowded_out: List<QualityId> = [],  // Those that have lacked a slot since the last review.
   latest_bans: Map<QualityId, Ban> = Map(),
 }
 
@@ -34,9 +37,21 @@ pub fn Governor.new(plan: Plan) -> Governor {
   claim result.needs.size == plan.qualities.size
 
   ranking = List.filled_by(plan.qualities.size, id => id).sorted_by(id => rank(plan, id))
-  var governor = Governor { ranking, needs: [], planned: Set() }
-  governor.share_out(plan, set_aside: [])
-  governor
+  Governor { timetable: Timetable(plan), ranking, needs: List.filled(plan.qualities.size, 0) }
+}
+
+// A quality that's set aside, or whose channel doesn't count, takes no room from another.
+fn Governor.update_shares(edit self, plan: Plan, sequences: [Sequence], now: Time) {
+  counted = @ranking.filter(id => @counts(plan, id, now))
+  set_aside = counted.filter(id => sequences[id].is_set_aside())
+  if counted != @counted or set_aside.any(id => @planned.has(id)) {
+    @counted = counted
+    @share_out(plan, set_aside)
+  }
+}
+
+fn Governor.counts(self, plan: Plan, id: QualityId, now: Time) -> Bool {
+  @timetable.counts(plan.qualities[id].channel, now)
 }
 
 // Works out what each quality needs, and which can run when every worker is well.
@@ -45,7 +60,7 @@ fn Governor.share_out(edit self, plan: Plan, set_aside: [QualityId]) {
 
   var at_best = Fleet(plan, plan.workers.map(machine => Contact(machine.speed, plan.delay)), 0)
   var needs = List.filled(plan.qualities.size, 0), reserved = 0, planned = Set<QualityId>()
-  for id in @ranking {
+  for id in @counted {
     needs[id] = reserved + load(plan, id)
 
     // A quality that will never run mustn't keep cheaper ones out.
@@ -90,7 +105,7 @@ fn load_at(pace: Pace, plan: Plan, id: QualityId) -> Int {
 
 // Loads are only averages, so a quality may seem to fit and still miss a piece for want of a slot.
 pub fn Governor.note_gap(edit self, quality: QualityId, steps: [Step]) {
-  if only_lacked_a_slot(steps) { @crowded_out = quality }
+  if only_lacked_a_slot(steps) { @crowded_out.push(quality) }
 }
 
 // In thousandths of a slot that runs at 100%.
@@ -131,24 +146,24 @@ pub fn Governor.review(
     }
   }
 
-  // A quality that's set aside drops out of the plan, so it has no room from then on.
-  set_aside = @ranking.filter(id => sequences[id].is_set_aside())
-  if set_aside.any(id => @planned.has(id)) { @share_out(plan, set_aside) }
-
+  @update_shares(plan, sequences, now)
   var fleet = Fleet(plan, contacts, now)
-  var shortages = List.filled_by(@needs.size, id => fleet.shortage(plan, id, @needs[id]))
+  var shortages: List<Shortage?> = List.filled(@needs.size, none)
+  for id in @counted { shortages[id] = fleet.shortage(plan, id, @needs[id]) }
   for id in @left_without_room(plan, edit fleet) {
     if shortages[id] is none { shortages[id] = :no_room(fleet.troubles) }
   }
 
   for id, ban in @latest_bans {
-    if now <= ban.ends_at and shortages[id] is none { shortages[id] = :crowded_out(ban.victim) }
+    is_in_force = now <= ban.ends_at and @counts(plan, id, now) and @counts(plan, ban.victim, now)
+    if is_in_force and shortages[id] is none { shortages[id] = :crowded_out(ban.victim) }
   }
 
-  victim = @crowded_out.take() else return shortages
+  victims = replace(edit @crowded_out, [])
+  victim = victims.last_where(id => @counts(plan, id, now)) else return shortages
 
   // This gives up one more quality. Those that are already suspended start their wait again.
-  for id in reverse @ranking {
+  for id in reverse @counted {
     if shortages[id] is none { shortages[id] = :crowded_out(victim) }
     if not sequences[id].is_suspended() {
       @ban(id, victim, plan.steady, now)
@@ -163,13 +178,13 @@ pub fn Governor.review(
 // takes along those that are no more important, or they'd take the few slots that it can use.
 fn Governor.left_without_room(self, plan: Plan, edit fleet: Fleet) -> List<QualityId> {
   var left_out = List<QualityId>()
-  for id in @ranking {
+  for id in @counted {
     has_room = @planned.has(id) and fleet.book(plan, id)
     if not has_room and fleet.is_fast_enough(plan, id) { left_out.push(id) }
   }
 
   first = left_out.first_where(id => plan.qualities[id].is_basic) else return left_out
-  left_out + @ranking.filter(
+  left_out + @counted.filter(
     id => plan.qualities[id].is_basic and priority(plan, id) >= priority(plan, first)
   )
 }

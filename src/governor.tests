@@ -1,4 +1,5 @@
 import ./broadcasts { random_scenario }
+import ./messages { Report }
 import ./parse { parse }
 
 // The optional qualities are given up from the last to the first. On average they all fit.
@@ -45,6 +46,36 @@ test "a piece that also met a fault, or never lacked a slot, costs no quality" {
 test "qualities that are already suspended start their wait again when another is given up" {
   crowded = Shortage.crowded_out(news_720p)
   expect after_gap(news_720p, [:no_slot], [kids_720p]) == [none, none, crowded, none, crowded]
+}
+
+// Whether each review at these times finds the 1080p of news crowded out. Just before the first
+// two, `victim` has missed a piece. If that's the 720p of kids, it's already suspended.
+fn is_crowded_out(kids_times: Str, victim: QualityId, times: [Time]) -> List<Bool> {
+  plan = parse(channels.replace("priority 2", "priority 2 {kids_times}")).plan
+  var sequences = List.filled_by(plan.qualities.size, id => Sequence(plan, id))
+  if victim == kids_720p { sequences[kids_720p].suspend(:too_slow, 0) }
+
+  var governor = Governor(plan), contact = Contact(100, plan.delay), found = List<Bool>()
+  for now in times {
+    _ = contact.hear(Report { worker: 0, sent_at: now, speed: 100, running: [], finished: [] }, now)
+    if found.size < 2 { governor.note_gap(victim, [:no_slot]) }
+    found.push(governor.review(plan, [contact], sequences, now)[news_1080p] == :crowded_out(victim))
+  }
+
+  found
+}
+
+test "the quality that's given up for crowding is the lowest whose channel counts" {
+  (times, counts) =
+    each(("from 14s", true), ("from 14001ms", false), ("until 6s", true), ("until 4s", false))
+  expect is_crowded_out(times, news_720p, [10_000]) == [not counts]
+}
+
+// The last deadline of kids is at 10s, and a second gap would keep the 1080p out for 4s.
+test "the gaps of a channel that has stopped counting keep no other quality out" {
+  expect is_crowded_out("until 6s", kids_720p, [10_050]) == [false]
+  expect is_crowded_out("until 6s", kids_720p, [8000, 9000, 10_000, 10_050])
+    == [true, true, true, false]
 }
 
 // Only a is fast enough for the costly qualities, and it has room for just one of them.

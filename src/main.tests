@@ -71,6 +71,10 @@ test "a lack of capacity is still the reason given for a quality that's set asid
   with_tool(() => check_case("crash_when_set_aside"))
 }
 
+test "a channel is load only from its notice until its last deadline" with scenarios {
+  with_tool(() => check_case(each("regional_news", "channels_take_turns")))
+}
+
 test "a trace shows each step as it happens" with scenarios {
   with_tool(() => {
     expect run_command("- --trace", input: "{outage}\nnetwork delay 20ms").stdout.starts_with("""

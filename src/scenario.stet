@@ -57,6 +57,11 @@ pub data Plan {
   workers: List<Machine>,
 }
 
+// How long in advance the dispatcher acts on the schedule.
+pub fn Plan.notice(self) -> Length {
+  @channels.map(channel => channel.deadline).max() else panic("a plan has a channel")
+}
+
 // Each of the channel's pieces starts before this time.
 pub fn Plan.end_of(self, channel: Channel) -> Millis {
   min(channel.on_air.end else @length, @length)

@@ -1,6 +1,6 @@
 // Overhears the dispatcher's messages, and works out from NOTES.md what it should know at each
 // turn. It shares no logic with the dispatcher, and doesn't rely on its events.
-import ./broadcasts { due_at, turn_length }
+import ./broadcasts { due_at, piece_count, starts_at, turn_length }
 import ./contact { Health }
 import ./dispatcher { Event }
 import ./messages { Order, PieceId, Report }
@@ -149,7 +149,8 @@ fn Witness.basic_pieces_wanted(self, now: Time) -> List<PieceId> {
   var pieces = List<PieceId>()
   for id, quality in @plan.qualities {
     if not quality.is_basic { continue }
-    recorded = min(now / quality.piece_length, @plan.length.ceil_div(quality.piece_length))
+    on_air_for = max(now - starts_at(@plan, id, 0), 0)
+    recorded = min(on_air_for / quality.piece_length, piece_count(@plan, id))
     for number in reverse 0..recorded {
       piece = PieceId { quality: id, number }
       if now > due_at(@plan, piece) { break }

@@ -1,0 +1,48 @@
+// When each channel counts as load.
+import ./scenario { ChannelId, Plan, Quality, Time }
+
+// A channel that lasts as long as the broadcast never stops counting, and has no `last_deadline`.
+data Stint { start: Time, last_deadline: Time? }
+
+pub type Timetable { stints: List<Stint> }  // One for each channel.
+
+pub fn Timetable.new(plan: Plan) -> Timetable {
+  notice = plan.notice()
+  stints = List.filled_by(plan.channels.size, id => {
+    channel = plan.channels[id]
+    Stint {
+      start: channel.on_air.start - notice,
+      last_deadline: if plan.end_of(channel) < plan.length {
+        last_deadline(plan, id)
+      } else {
+        none
+      },
+    }
+  })
+
+  Timetable { stints }
+}
+
+fn last_deadline(plan: Plan, id: ChannelId) -> Time {
+  own = plan.qualities.filter(quality => quality.channel == id)
+  end = own.map(quality => recording_end(plan, quality)).max() else panic("it has a basic quality")
+  end + plan.channels[id].deadline
+}
+
+fn recording_end(plan: Plan, quality: Quality) -> Time {
+  channel = plan.channels[quality.channel]
+  start = channel.on_air.start
+  start + (plan.end_of(channel) - start).ceil_div(quality.piece_length) * quality.piece_length
+}
+
+pub fn Timetable.counts(self, channel: ChannelId, now: Time) -> Bool {
+  @stints.get(channel) is some(stint) and stint.covers(now)
+}
+
+pub fn Timetable.channel_count(self, now: Time) -> Size {
+  @stints.count(stint => stint.covers(now))
+}
+
+fn Stint.covers(self, now: Time) -> Bool { @start <= now and not @is_over(now) }
+
+fn Stint.is_over(self, now: Time) -> Bool { @last_deadline is some(deadline) and now > deadline }
