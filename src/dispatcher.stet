@@ -22,6 +22,7 @@ pub type Dispatcher {
   pub readonly sequences: List<Sequence>,  // One for each quality.
   contacts: List<Contact>,                 // One for each worker.
   governor: Governor,
+  tries_reset_at: Time? = none,
   jobs: List<Job> = [],
   last_ticket: Ticket = 0,
   events: List<Event> = [],
@@ -44,8 +45,8 @@ pub type Dispatcher {
     every id, sequence in @sequences { sequence.continues((old @sequences)[id]) }
   }
 
-  // A quality that's set aside never returns.
-  claim every method {
+  // A quality that's set aside stays so, until a turn finds that a channel has stopped counting.
+  claim every method except [take_turn, reset_tries] {
     every id, sequence in @sequences { sequence.stays_aside((old @sequences)[id]) }
   }
 
@@ -106,6 +107,11 @@ pub fn Dispatcher.take_turn(edit self, now: Time) -> List<Order> {
 
   claim keep_holding_back(@sequences, old @sequences, now + @plan.steady)
 
+  // A quality that's set aside stays so, unless another channel has stopped counting.
+  claim if not (old self).has_new_stop(now) {
+    every id, sequence in @sequences { sequence.stays_aside((old @sequences)[id]) }
+  }
+
   // Each piece that has been recorded is there, and each whose deadline has passed is published.
   claim every sequence in @sequences {
     sequence.is_recorded_by(now) and sequence.is_published_by(now)
@@ -144,11 +150,23 @@ pub fn Dispatcher.take_turn(edit self, now: Time) -> List<Order> {
   }
 
   for edit contact in @contacts { contact.remember_health(now) }
+  @reset_tries(now)
   shortages = @governor.review(@plan, @contacts, @sequences, now)
   @record(shortages, now)
   @publish(now)
   @find_late_jobs(now)
   @fill_slots(shortages, now)
+}
+
+// A channel that stops counting leaves room, so the empty tries before that no longer tell.
+fn Dispatcher.reset_tries(edit self, now: Time) {
+  at = @governor.timetable.latest_stop(now) else return
+  if @tries_reset_at == at { return }
+  @tries_reset_at = at
+  for id, edit sequence in @sequences {
+    if sequence.is_set_aside() { @governor.end_ban(id, at) }
+    sequence.reset_tries(at)
+  }
 }
 
 fn Dispatcher.record(edit self, shortages: [Shortage?], now: Time) {

@@ -103,3 +103,8 @@ spec fn keep_holding_back(after: [Sequence], before: [Sequence], latest: Int) ->
     }
   }
 }
+
+// A channel has stopped counting, and the tries haven't been reset for it.
+spec fn Dispatcher.has_new_stop(self, now: Time) -> Bool {
+  @governor.timetable.latest_stop(now) is some(at) and @tries_reset_at != at
+}

@@ -20,6 +20,7 @@ pub type Governor {
   pub readonly timetable: Timetable,
   ranking: List<QualityId>,       // The last is the first to be given up.
   counted: List<QualityId> = [],  // Those whose channels count, in the same order.
+  set_aside: List<QualityId> = [],
   // For each quality, the capacity that it takes along with those before it.
   pub readonly needs: List<Load>,
   planned: Set<QualityId> = Set(),  // Those that fit with every worker well, and aren't set aside.
@@ -44,9 +45,10 @@ pub fn Governor.new(plan: Plan) -> Governor {
 fn Governor.update_shares(edit self, plan: Plan, sequences: [Sequence], now: Time) {
   counted = @ranking.filter(id => @counts(plan, id, now))
   set_aside = counted.filter(id => sequences[id].is_set_aside())
-  if counted != @counted or set_aside.any(id => @planned.has(id)) {
+  if counted != @counted or set_aside != @set_aside {
     @counted = counted
-    @share_out(plan, set_aside)
+    @set_aside = set_aside
+    @share_out(plan)
   }
 }
 
@@ -55,7 +57,7 @@ fn Governor.counts(self, plan: Plan, id: QualityId, now: Time) -> Bool {
 }
 
 // Works out what each quality needs, and which can run when every worker is well.
-fn Governor.share_out(edit self, plan: Plan, set_aside: [QualityId]) {
+fn Governor.share_out(edit self, plan: Plan) {
   claim @needs.size == plan.qualities.size
 
   var at_best = Fleet(plan, plan.workers.map(machine => Contact(machine.speed, plan.delay)), 0)
@@ -64,7 +66,7 @@ fn Governor.share_out(edit self, plan: Plan, set_aside: [QualityId]) {
     needs[id] = reserved + load(plan, id)
 
     // A quality that will never run mustn't keep cheaper ones out.
-    if set_aside.has(id) { continue }
+    if @set_aside.has(id) { continue }
     var booked = at_best
     fits = booked.book(plan, id) and needs[id] <= at_best.capacity
     if fits or (plan.qualities[id].is_basic and at_best.is_fast_enough(plan, id)) {
@@ -199,6 +201,11 @@ fn Governor.ban(edit self, id: QualityId, victim: QualityId, steady: Millis, now
   }
 
   @latest_bans[id] = Ban { victim, length, ends_at: now + length }
+}
+
+// A quality that's no longer set aside waits just `steady`, whatever its relapses had added.
+pub fn Governor.end_ban(edit self, id: QualityId, at: Time) {
+  if edit @latest_bans.get(id) is some(ban) { ban.ends_at = min(ban.ends_at, at) }
 }
 
 fn Fleet.new(plan: Plan, contacts: [Contact], now: Time) -> Fleet {

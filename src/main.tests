@@ -75,6 +75,10 @@ test "a channel is load only from its notice until its last deadline" with scena
   with_tool(() => check_case(each("regional_news", "channels_take_turns")))
 }
 
+test "a quality that was set aside returns when a channel stops counting" with scenarios {
+  with_tool(() => check_case("back_from_aside"))
+}
+
 test "a trace shows each step as it happens" with scenarios {
   with_tool(() => {
     expect run_command("- --trace", input: "{outage}\nnetwork delay 20ms").stdout.starts_with("""

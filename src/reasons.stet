@@ -33,5 +33,5 @@ pub type Shortage =
   | crowded_out(QualityId)  // That quality missed a piece for want of a slot.
 
 // Why a piece was left out. A suspension passes through the first three stages in order, unless its
-// quality is set aside for good.
+// quality is set aside.
 pub type Pause = short(Shortage) | settling | awaiting_boundary | set_aside

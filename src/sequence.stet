@@ -20,6 +20,7 @@ pub type Sequence {
   channel_piece_lengths: List<Length>,  // Those of all the channel's qualities.
   suspension: Suspension? = none,
   tries: Tries = Tries(),
+  was_aside_until: Time = 0,
   pub readonly pieces: List<Status> = [],
   pub readonly published_count: Size = 0,
 }
@@ -50,8 +51,8 @@ pub type Sequence {
   }
 
   claim if @pieces.last() is some(:suspended(_)) { @suspension is not none or @is_set_aside() }
-  claim every method except [suspend] { waits_until_steady(old self, self) }
-  claim every method { @stays_aside(old self) }
+  claim every method except [suspend, reset_tries] { waits_until_steady(old self, self) }
+  claim every method except [reset_tries] { @stays_aside(old self) }
 
 // A quality that was set aside still is, and has left out each piece since.
 pub spec fn Sequence.stays_aside(self, before: Sequence) -> Bool {
@@ -185,6 +186,27 @@ pub fn Sequence.suspend(edit self, shortage: Shortage, now: Time) {
   if @is_between_tries() { @tries.end() }
 }
 
+// Sets the count of empty tries back to zero, since a channel stopped counting at that time.
+pub fn Sequence.reset_tries(edit self, at: Time) {
+  claim not @is_set_aside()
+
+  // A quality that was set aside waits `steady` from then, and no wait is cut short.
+  claim if (old self).is_set_aside() {
+    @suspension?.last_seen_at == max((old @suspension)?.last_seen_at else at, at)
+  } else {
+    @suspension == old @suspension
+  }
+
+  if @is_set_aside() {
+    // One that was set aside just after it returned may not have been suspended again yet.
+    latest = @suspension else Suspension { shortage: :no_room([]), last_seen_at: at }
+    @suspend(latest.shortage, max(latest.last_seen_at, at))
+    @was_aside_until = at
+  }
+
+  @tries.reset()
+}
+
 pub spec fn Sequence.is_recorded_by(self, now: Time) -> Bool {
   @starts_at(@pieces.size) >= @channel_end or @starts_at(@pieces.size + 1) > now
 }
@@ -218,16 +240,21 @@ pub fn Sequence.record(edit self, now: Time) {
 
 // Returns why the piece that starts at this time is left out, if it is.
 fn Sequence.pause_at(self, start: Time) -> Pause? {
-  if @is_set_aside() {
-    shortage = @suspension?.shortage else return :set_aside
-    return if shortage is :capacity(_, _, _) | :too_slow { :short(shortage) } else { :set_aside }
-  }
+  if @is_set_aside() { return @pause_while_aside() }
 
   Suspension { shortage, last_seen_at } = try @suspension
-  if start < last_seen_at { return :short(shortage) }
+  if start < last_seen_at {
+    return if start < @was_aside_until { @pause_while_aside() } else { :short(shortage) }
+  }
+
   if start < last_seen_at + @steady { return :settling }
   is_shared = @channel_piece_lengths.all(length => (start - @channel_start) % length == 0)
   if is_shared { none } else { :awaiting_boundary }
+}
+
+fn Sequence.pause_while_aside(self) -> Pause {
+  shortage = @suspension?.shortage else return :set_aside
+  if shortage is :capacity(_, _, _) | :too_slow { :short(shortage) } else { :set_aside }
 }
 
 // Returns false for a piece that's late, or that another worker has already delivered.

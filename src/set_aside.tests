@@ -129,3 +129,36 @@ test "a quality that gets the room waits for steady capacity and a shared bounda
     """)[3]
   expect marks == ".".repeat(returns_at / 2).pad_end(35, '#')
 }
+
+// With sport on air, the tries of `high` are #0, #3 and #7, and the third ends at 35.1s.
+fn beside_sport(sport_times: Str, others: Str = "") -> Text {
+  outcome("""
+    broadcast length 80s steady 4s
+    network delay 20ms
+    channel news deadline 3s
+    quality low cost 800ms
+    quality high cost 2.3s piece 4s
+    channel sport deadline 3s {sport_times}
+    quality low cost 800ms
+    worker a
+    worker b
+    {others}
+    """)[1]
+}
+
+// Sport stops counting at 39s. The doubled wait would have lasted until 51.1s.
+test "a quality that was set aside waits just `steady`, even if its wait had doubled" {
+  expect beside_sport("until 36s") == "X..X...X...#########"
+}
+
+// The only piece of `brief` is due 3s after its start, and is in nobody's way.
+test "any channel that stops counting resets the count, and the wait is from its last deadline" {
+  (start, marks) = each(
+    ("20s", "X..X...X.....X......"),
+    ("53s", "X..X...X.......X...."),
+    ("53001ms", "X..X...X........X..."),
+  )
+  until = if start == "20s" { "21s" } else { "54s" }
+  brief = "channel brief deadline 1.5s from {start} until {until} piece 1.5s\nquality low cost 1ms"
+  expect beside_sport("", brief) == marks
+}

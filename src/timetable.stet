@@ -43,6 +43,11 @@ pub fn Timetable.channel_count(self, now: Time) -> Size {
   @stints.count(stint => stint.covers(now))
 }
 
+// When a channel last stopped counting, if one has.
+pub fn Timetable.latest_stop(self, now: Time) -> Time? {
+  @stints.filter(stint => stint.is_over(now)).filter_map(stint => stint.last_deadline).max()
+}
+
 fn Stint.covers(self, now: Time) -> Bool { @start <= now and not @is_over(now) }
 
 fn Stint.is_over(self, now: Time) -> Bool { @last_deadline is some(deadline) and now > deadline }

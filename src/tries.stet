@@ -15,7 +15,8 @@ data Try { start: Time, is_empty: Bool = true, pieces: ProofOnly<List<Outcome>> 
 pub type Tries {
   current: Try? = none,  // The try that's being published.
   empty_in_a_row: Int = 0,
-  past: ProofOnly<List<List<Outcome>>> = proof_only([]),  // The pieces of each try that has ended.
+  // The pieces of each try that has ended since the count was last reset.
+  past: ProofOnly<List<List<Outcome>>> = proof_only([]),
 }
   // The tries are used up after three empty ones in a row, and never otherwise.
   claim @are_used_up() == any end in 0..=@past.size { ends_in_empty_tries(@past, end, 3) }
@@ -65,4 +66,10 @@ pub fn Tries.end(edit self) {
   }
 
   @past = proof_only(@past + [ended.pieces])
+}
+
+// Sets the count back to zero. A try that's under way goes on.
+pub fn Tries.reset(edit self) {
+  @empty_in_a_row = 0
+  @past = proof_only([])
 }
