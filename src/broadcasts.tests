@@ -2,7 +2,7 @@
 import random
 import ./messages { PieceId }
 import ./parse { parse }
-import ./scenario { Millis, Period, Plan, QualityId, Scenario, Time }
+import ./scenario { Channel, Millis, Period, Plan, Quality, QualityId, Scenario, Span, Time }
 import ./simulation
 
 // The time between the dispatcher's turns.
@@ -65,7 +65,27 @@ pub fn crowded_scenario(seed: Int) -> Scenario {
   parse("{text}{fault} from {start}ms until {start + rng.between(300, 3000)}ms")
 }
 
-// One of the above, in which most channels come and go.
+// A crowded broadcast with one more channel, which ends when some qualities may have been set
+// aside.
+pub fn crowded_then_relieved(seed: Int) -> Scenario {
+  var scenario = crowded_scenario(seed), rng = random.stream(seed, 1)
+  edit plan = scenario.plan
+  for level in 0..rng.between(1, 2) {
+    plan.qualities.push(Quality {
+      name: "q{level}",
+      channel: plan.channels.size,
+      is_basic: level == 0,
+      piece_length: 2000,
+      cost: Span.exactly(rng.between(10, 100) + 1000 * level),
+    })
+  }
+
+  end: Millis = rng.between(10_000, 42_000)
+  plan.channels.push(Channel { name: "early", priority: 2, deadline: 1500, on_air: Period { end } })
+  scenario
+}
+
+// A random or a crowded broadcast, in which most channels come and go.
 pub fn scheduled_scenario(seed: Int) -> Scenario {
   with_schedule(if seed % 3 == 0 { crowded_scenario(seed) } else { random_scenario(seed) })
 }

@@ -1,5 +1,5 @@
 // Reads the tries back from what was published, and checks which qualities were set aside.
-import ./broadcasts { crowded_scenario, outcome, recorded_at }
+import ./broadcasts { crowded_scenario, outcome, recorded_at, starts_at }
 import ./dispatcher { Event }
 import ./scenario { Plan, QualityId, Scenario }
 import ./witness { Turn, watch }
@@ -12,7 +12,7 @@ fn is_left_out(event: Event) -> Bool { event.change is :published(:suspended(_))
 // `stretch` has the publishing of each piece of one try.
 fn is_empty_try(plan: Plan, stretch: [Event], turns: [Turn]) -> Bool {
   first = stretch[0].piece
-  start = first.number * plan.qualities[first.quality].piece_length
+  start = starts_at(plan, first.quality, first.number)
   end = stretch[stretch.size - 1].at
   had_trouble = turns.any(turn => {
     start <= turn.now <= end and turn.workers.any(belief => belief.health != :well)
@@ -31,14 +31,29 @@ fn publishings(id: QualityId, turns: [Turn]) -> List<Event> {
   })
 }
 
-// The publishing of the last gap of the third empty try in a row, if there was one.
-pub fn final_gap(plan: Plan, id: QualityId, turns: [Turn]) -> Event? {
+// `last` is the publishing of its last piece.
+pub data Try { last: Event, is_empty: Bool }
+
+pub fn tries_of(plan: Plan, id: QualityId, turns: [Turn]) -> List<Try> {
   published = publishings(id, turns)
-  var verdicts = List<Bool>()
+  var tries = List<Try>()
   for stretch in published.chunks_by(is_left_out) {
     if is_left_out(stretch[0]) { continue }
-    verdicts.push(is_empty_try(plan, stretch, turns))
-    if verdicts.last_items(3) == [true, true, true] { return stretch.last() }
+    tries.push(Try {
+      last: stretch[stretch.size - 1],
+      is_empty: is_empty_try(plan, stretch, turns),
+    })
+  }
+
+  tries
+}
+
+// The publishing of the last gap of the third empty try in a row, if there was one.
+fn final_gap(plan: Plan, id: QualityId, turns: [Turn]) -> Event? {
+  var verdicts = List<Bool>()
+  for Try { last, is_empty } in tries_of(plan, id, turns) {
+    verdicts.push(is_empty)
+    if verdicts.last_items(3) == [true, true, true] { return last }
   }
 
   none

@@ -1,12 +1,15 @@
 // Checks on random broadcasts that qualities are left out just when, and why, NOTES.md says.
-import ./broadcasts { crowded_scenario, random_scenario, turn_length }
-import ./dispatcher { Event }
+import ./broadcasts {
+  crowded_scenario, crowded_then_relieved, due_at, is_shared_boundary, piece_count, random_scenario,
+  scheduled_scenario, starts_at, turn_length,
+}
+import ./messages { PieceId }
 import ./reasons { Pause, Shortage, Trouble }
-import ./scenario { Plan, QualityId, Scenario, Time, WorkerId }
+import ./scenario { ChannelId, Plan, QualityId, Scenario, Time, WorkerId }
 import ./sequence { Sequence }
-import ./set_aside { final_gap }
+import ./set_aside { Try, tries_of }
 import ./simulation
-import ./witness { Belief, Turn, watch }
+import ./witness { Belief, Testimony, Turn, watch }
 
 // In thousandths of one of that worker's slots, with the round trip and a tenth to spare.
 fn load(
@@ -23,7 +26,7 @@ fn is_in_reach(plan: Plan, id: QualityId, worker: Belief) -> Bool {
   quality = plan.qualities[id]
   trip = worker.round_trip(plan, quality.cost)
   waits =
-    List.filled_by(turn_length, number => (-number * quality.piece_length).floor_mod(turn_length))
+    List.filled_by(turn_length, number => (-starts_at(plan, id, number)).floor_mod(turn_length))
   wait = if quality.is_basic { 0 } else { waits.max() else panic("a turn has a length") }
   worker.health is not :silent | :lagging
     and wait + (trip.low + trip.high) / 2 <= plan.channels[quality.channel].deadline
@@ -46,6 +49,28 @@ fn has_room_for_last(plan: Plan, ids: [QualityId], workers: [Belief]) -> Bool {
   unplaced.last() == 0
 }
 
+// The last deadline of a channel that ends before the broadcast does.
+fn stops_at(plan: Plan, channel: ChannelId) -> Time? {
+  if (try plan.channels[channel].on_air.end) >= plan.length { return none }
+  own = List
+    .filled_by(plan.qualities.size, id => id)
+    .filter(id => plan.qualities[id].channel == channel)
+  own.map(id => due_at(plan, PieceId { quality: id, number: piece_count(plan, id) - 1 })).max()
+}
+
+fn counting(plan: Plan, now: Time) -> List<ChannelId> {
+  List.filled_by(plan.channels.size, id => id).filter(id => {
+    is_near = plan.channels.any(other => now + other.deadline >= plan.channels[id].on_air.start)
+    is_near and now <= (stops_at(plan, id) else now)
+  })
+}
+
+// When a channel stopped counting, if this turn is the first since.
+fn new_stop(plan: Plan, now: Time) -> Time? {
+  stops = List.filled_by(plan.channels.size, id => id).filter_map(id => stops_at(plan, id))
+  stops.filter(at => now - turn_length <= at < now).max()
+}
+
 fn ranked(plan: Plan) -> List<QualityId> {
   ids = List.filled_by(plan.qualities.size, id => id)
   ids.sorted_by(id => {
@@ -62,6 +87,7 @@ fn ranked(plan: Plan) -> List<QualityId> {
 
 // What's short for the model's quality, if the workers are like that.
 fn Model.shortage(self, plan: Plan, workers: [Belief]) -> Shortage? {
+  if not @counts { return none }
   var capacity = 0, troubles = List<Trouble>()
   for worker, belief in workers {
     if belief.health != :well { troubles.push(Trouble { worker, health: belief.health }) }
@@ -78,32 +104,37 @@ fn Model.shortage(self, plan: Plan, workers: [Belief]) -> Shortage? {
   }
 }
 
-data Ban { victim: QualityId, at: Time, length: Int }
+data Ban { victim: QualityId, until: Time, length: Int }
 
 // One quality of a slow model of the suspensions.
 data Model {
   id: QualityId,
+  counts: Bool,
   above: List<QualityId>,  // Those of higher rank that can run.
   needed: Int,
   can_run: Bool = true,
   ban: Ban? = none,
   latest: (Time, Shortage)? = none,  // The latest shortage, while it's suspended.
   pauses: List<Pause?> = [],         // For each piece so far.
-  final_gap: Event? = none,
+  tries: List<Try> = [],             // Those that are still to be counted.
+  empty_tries: Int = 0,
+  released_at: Time = 0,
+  past_needs: List<(Time, Int)> = [],  // For each turn at which it counted.
 }
 
-fn models_by_rank(plan: Plan, set_aside: [QualityId] = []) -> List<Model> {
+fn models_by_rank(plan: Plan, channels: [ChannelId], set_aside: [QualityId] = []) -> List<Model> {
   well = plan.workers.map(machine => Belief { health: :well, speed: machine.speed, lag: 0 })
   var above = List<QualityId>(), models = List<Model>()
   for id in ranked(plan) {
-    var model = Model { id, above, needed: (above + [id]).sum(other => load(plan, other)) }
+    counts = channels.has(plan.qualities[id].channel)
+    var model = Model { id, counts, above, needed: (above + [id]).sum(other => load(plan, other)) }
     model.can_run = if plan.qualities[id].is_basic {
       well.any(belief => is_in_reach(plan, id, belief))
     } else {
       model.shortage(plan, well) is none and not set_aside.has(id)
     }
 
-    if model.can_run { above.push(id) }
+    if counts and model.can_run { above.push(id) }
     models.push(model)
   }
 
@@ -112,32 +143,50 @@ fn models_by_rank(plan: Plan, set_aside: [QualityId] = []) -> List<Model> {
 
 fn Model.give_up(edit self, victim: QualityId, steady: Int, now: Time) {
   var length = 0
-  if @ban is some(ban) and now - (ban.at + ban.length) <= 8 * steady {
+  if @ban is some(ban) and now - ban.until <= 8 * steady {
     length = min(2 * (ban.length + steady), 9 * steady) - steady
   }
 
-  @ban = Ban { victim, at: now, length }
+  @ban = Ban { victim, until: now + length, length }
 }
 
-// Whether its third empty try is over, and had been published before that time.
-fn Model.is_set_aside(self, before: Time) -> Bool {
-  gap = @final_gap else return false
-  gap.at < before and (@latest is not none or @pauses.size > gap.piece.number + 1)
+fn Model.is_set_aside(self) -> Bool { @empty_tries == 3 }
+
+// Counts each try that's over, and had been published before that time.
+fn Model.count_tries(edit self, before: Time) {
+  while @tries.first() is some(Try { last, is_empty }) and last.at < before {
+    if @latest is none and @pauses.size == last.piece.number + 1 { return }
+    if not @is_set_aside() {
+      @empty_tries = if is_empty { @empty_tries + 1 } else { 0 }
+    }
+
+    _ = @tries.remove(0)
+  }
+}
+
+fn Model.see_channel_stop(edit self, at: Time) {
+  if @is_set_aside() {
+    @released_at = at
+    if edit @ban is some(ban) and ban.until > at { ban.until = at }
+    @latest = (at, @latest.map(((_, why)) => why) else :no_room([]))
+  }
+
+  @empty_tries = 0
 }
 
 fn Model.record(edit self, plan: Plan, now: Time) {
   Model { id, .. } = self
-  piece_length = plan.qualities[id].piece_length
-  start = @pauses.size * piece_length
-  if start >= plan.length or start + piece_length > now { return }
+  number = @pauses.size
+  if number == piece_count(plan, id) or starts_at(plan, id, number + 1) > now { return }
 
-  siblings = plan.qualities.filter(other => other.channel == plan.qualities[id].channel)
+  start = starts_at(plan, id, number)
+  is_aside = @is_set_aside() or start < @released_at
   pause: Pause? = match @latest {
     none => none
-    some((_, :no_room(_) | :crowded_out(_))) if @is_set_aside(now) => :set_aside
+    some((_, :no_room(_) | :crowded_out(_))) if is_aside => :set_aside
     some((at, why)) if at > start => :short(why)
     some((at, _)) if at + plan.steady > start => :settling
-    some(_) if siblings.any(other => start % other.piece_length != 0) => :awaiting_boundary
+    some(_) if not is_shared_boundary(plan, id, number) => :awaiting_boundary
     some(_) => none
   }
 
@@ -146,12 +195,13 @@ fn Model.record(edit self, plan: Plan, now: Time) {
 }
 
 // The last quality on air that missed a piece in this turn only for want of a slot.
-fn crowded_out(turn: Turn, models: [Model]) -> QualityId? {
+fn crowded_out(plan: Plan, turn: Turn, models: [Model]) -> QualityId? {
   gap = turn.events.last_where(event => {
     :published(:missing(steps)) = event.change else return false
     model = models.first_where(other => other.id == event.piece.quality) else return false
     model.latest is none
-      and not model.is_set_aside(turn.now + 1)
+      and not model.is_set_aside()
+      and counting(plan, turn.now + turn_length).has(plan.qualities[model.id].channel)
       and steps.any(step => step is :no_slot | :displaced(_))
       and steps.all(step => step is :no_slot | :displaced(_) | :sent(_) | :no_time)
   })
@@ -160,23 +210,32 @@ fn crowded_out(turn: Turn, models: [Model]) -> QualityId? {
 }
 
 fn modeled(plan: Plan, turns: [Turn]) -> List<Model> {
-  var models = models_by_rank(plan), victim: QualityId? = none
-  for edit model in models { model.final_gap = final_gap(plan, model.id, turns) }
-  var set_aside = List<QualityId>()
+  var models = models_by_rank(plan, []), victim: QualityId? = none
+  for edit model in models { model.tries = tries_of(plan, model.id, turns) }
+  var basis = (List<ChannelId>(), List<QualityId>())
   for turn in turns {
-    ids = models.filter(model => model.is_set_aside(turn.now)).map(model => model.id)
-    if ids != set_aside {
-      set_aside = ids
-      for rank, Model { above, needed, can_run, .. } in models_by_rank(plan, set_aside) {
-        models[rank] = Model { ..models[rank], above, needed, can_run }
+    if new_stop(plan, turn.now) is some(at) {
+      for edit model in models { model.see_channel_stop(at) }
+    }
+
+    channels = counting(plan, turn.now)
+    set_aside = models.filter(model => model.is_set_aside()).map(model => model.id)
+    if basis != (channels, set_aside) {
+      basis = (channels, set_aside)
+      for rank, Model { counts, above, needed, can_run, .. } in models_by_rank(
+        plan, channels, set_aside,
+      ) {
+        models[rank] = Model { ..models[rank], counts, above, needed, can_run }
       }
     }
 
-    lowest_on_air = models.find_last_where(model => model.latest is none) else 0
+    lowest_on_air = models.find_last_where(model => model.counts and model.latest is none) else 0
     for rank, edit model in models {
+      if not model.counts { continue }
+      model.past_needs.push((turn.now, model.needed))
       var why = model.shortage(plan, turn.workers)
-      if why is none and model.ban is some(ban) and turn.now <= ban.at + ban.length {
-        why = :crowded_out(ban.victim)
+      if why is none and model.ban is some(ban) and turn.now <= ban.until {
+        if channels.has(plan.qualities[ban.victim].channel) { why = :crowded_out(ban.victim) }
       }
 
       if victim is some(id) and rank >= lowest_on_air {
@@ -185,10 +244,12 @@ fn modeled(plan: Plan, turns: [Turn]) -> List<Model> {
       }
 
       if why is some(reason) { model.latest = (turn.now, reason) }
+      model.count_tries(turn.now)
       model.record(plan, turn.now)
+      model.count_tries(turn.now + 1)
     }
 
-    victim = crowded_out(turn, models)
+    victim = crowded_out(plan, turn, models)
   }
 
   models
@@ -198,14 +259,32 @@ fn pauses(sequence: Sequence) -> List<Pause?> {
   sequence.published().map(status => if status is :suspended(pause) { pause } else { none })
 }
 
+// Returns the reasons for each optional quality's pieces.
+fn check_against_model(scenario: Scenario) -> List<List<Pause?>> {
+  testimony = watch(scenario)
+  modeled(scenario.plan, testimony.turns).map(model => {
+    expect pauses(testimony.sequences[model.id]) == model.pauses
+    model.pauses
+  })
+}
+
 test "each piece is left out just when a slow model leaves it out, and for the same reason" (
   seed: Int,
 ) {
-  scenario = each(random_scenario(seed), crowded_scenario(seed))
-  testimony = watch(scenario)
-  for model in modeled(scenario.plan, testimony.turns) {
-    expect pauses(testimony.sequences[model.id]) == model.pauses
-  }
+  _ = check_against_model(each(random_scenario(seed), crowded_scenario(seed)))
+}
+
+test "the slow model agrees whatever the schedule" (seed: Int) {
+  _ = check_against_model(each(scheduled_scenario(seed), crowded_then_relieved(seed)))
+}
+
+test "qualities that were set aside often do get another try" {
+  qualities = List.filled_by(20, seed => check_against_model(crowded_then_relieved(seed))).join([])
+  returned = qualities.count(reasons => {
+    reasons.find(:set_aside) is some(number) and reasons[number..].has(none)
+  })
+
+  expect returned >= 5
 }
 
 // The most that a worker can still be taken to do at this time, going by its real faults. A report
@@ -224,16 +303,16 @@ fn most_capacity(scenario: Scenario, worker: WorkerId, now: Time) -> Int {
 }
 
 test "no quality is offered during a real shortage, or within `steady` after one" (seed: Int) {
-  scenario = random_scenario(seed)
+  scenario = each(random_scenario(seed), scheduled_scenario(seed))
   plan = scenario.plan
-  sequences = simulation.run(scenario, _ => {})
-  for model in models_by_rank(plan) {
-    length = plan.qualities[model.id].piece_length
-    for now in turn_length..=plan.length by turn_length {
+  Testimony { turns, sequences } = watch(scenario)
+  for Model { id, past_needs, .. } in modeled(plan, turns) {
+    for (now, needed) in past_needs {
       capacities = List.filled_by(plan.workers.size, worker => most_capacity(scenario, worker, now))
-      if capacities.sum() >= model.needed { continue }
-      for number, status in sequences[model.id].published() {
-        if now <= (number + 1) * length and number * length < now + plan.steady {
+      if capacities.sum() >= needed { continue }
+      for number, status in sequences[id].published() {
+        if now <= starts_at(plan, id, number + 1)
+            and starts_at(plan, id, number) < now + plan.steady {
           expect status is :suspended(_)
         }
       }
