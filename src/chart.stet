@@ -34,7 +34,9 @@ pub fn chart(scenario: Scenario, sequences: [Sequence]) -> Text {
     ])
   }
 
-  rows.push(["", "(─ well, X crashed, / cut off, s slow, ~ lagging)"])
+  has_maintenance = conditions.any(column => column.any(worker => worker.is_under_maintenance))
+  maintenance = if has_maintenance { ", m maintenance" } else { "" }
+  rows.push(["", "(─ well, X crashed, / cut off, s slow, ~ lagging{maintenance})"])
   unicode.format_table(rows, [])
 }
 
@@ -52,6 +54,7 @@ fn pieces_mark(pieces: [Status]) -> Text {
 }
 
 fn worker_mark(condition: Condition, usual_speed: Speed) -> Text {
+  if condition.is_under_maintenance { return "m" }
   if condition.is_down { return "X" }
   if condition.is_cut { return "/" }
   if condition.speed < usual_speed { return "s" }

@@ -43,3 +43,20 @@ test "each fault has its own mark on its own worker's row, and the worst one sho
   text = chart(scenario, simulation.run(scenario, _ => {}))
   expect text.contains("\na          ──────────\nb          ─~s/XX/s~─\n")
 }
+
+test "maintenance shows over any fault, and is in the legend only if it shows" {
+  (times, marks, legend) = each(
+    ("from 3999ms until 5s", "──XmmXX───", "lagging, m maintenance)"),
+    ("from 10s", "──XXXXX───", "lagging)"),
+  )
+  scenario = parse("""
+    broadcast length 10s
+    channel news deadline 4s
+    quality 360p cost 500ms
+    worker m
+    crash m from 2s until 7s
+    maintenance m {times}
+    """)
+  text = chart(scenario, simulation.run(scenario, _ => {}))
+  expect text.contains(" {marks}\n") and text.contains(legend)
+}

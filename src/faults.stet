@@ -1,11 +1,21 @@
-// What the scenario's faults really do to a worker. The dispatcher never sees this.
+// What the scenario's faults and maintenance really do to a worker. The dispatcher never sees this.
 import ./scenario { Scenario, Speed, Time }
 
-pub data Condition { speed: Speed, is_down: Bool = false, is_cut: Bool = false, lag: Int = 0 }
+pub data Condition {
+  speed: Speed,
+  is_down: Bool = false,
+  is_under_maintenance: Bool = false,
+  is_cut: Bool = false,
+  lag: Int = 0,
+}
 
 // Returns each worker's worst condition from `start` up to, but not including, `end`.
 pub fn conditions(scenario: Scenario, start: Time, end: Time) -> List<Condition> {
-  var worst = scenario.plan.workers.map(machine => Condition { speed: machine.speed })
+  var worst = scenario.plan.workers.map(machine => {
+    is_stopped = machine.maintenance.any(period => period.overlaps(start, end))
+    Condition { speed: machine.speed, is_down: is_stopped, is_under_maintenance: is_stopped }
+  })
+
   for fault in scenario.faults {
     if fault.start >= end or (fault.end is some(until) and until <= start) { continue }
     edit condition = worst[fault.worker]

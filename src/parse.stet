@@ -2,7 +2,7 @@
 import ./fields { Fields, mistake }
 import ./scenario {
   Channel, Fault, FaultKind, Length, Machine, Millis, Percent, Period, Plan, Quality, Scenario,
-  Span,
+  Span, WorkerId,
 }
 
 const default_delay = Span { low: 10, high: 30 }
@@ -25,7 +25,17 @@ type Draft {
   faults: List<Fault> = [],
 }
 
-type Keyword = broadcast | network | channel | quality | worker | crash | cut | slow | lag
+type Keyword =
+  | broadcast
+  | network
+  | channel
+  | quality
+  | worker
+  | crash
+  | cut
+  | slow
+  | lag
+  | maintenance
 
 pub fn parse(text: Str) -> Scenario {
   var draft = Draft {}
@@ -62,6 +72,7 @@ fn Draft.add_line(edit self, words: [Str]) {
     :cut => @add_fault(name, :cut, edit fields)
     :slow => @add_fault(name, :slow(fields.speed("speed")), edit fields)
     :lag => @add_fault(name, :lag(fields.length("by")), edit fields)
+    :maintenance => @add_maintenance(name, edit fields)
   }
 
   fields.finish()
@@ -119,10 +130,18 @@ fn Draft.add_worker(edit self, name: Str, edit fields: Fields) {
   })
 }
 
-fn Draft.add_fault(edit self, name: Str, kind: FaultKind, edit fields: Fields) {
-  worker = @workers.find_where(machine => machine.name == name)
+fn Draft.find_worker(self, name: Str) -> WorkerId {
+  @workers.find_where(machine => machine.name == name)
     else fail mistake("there's no worker {name} above this line")
+}
 
+fn Draft.add_maintenance(edit self, name: Str, edit fields: Fields) {
+  worker = @find_worker(name)
+  @workers[worker].maintenance.push(fields.period())
+}
+
+fn Draft.add_fault(edit self, name: Str, kind: FaultKind, edit fields: Fields) {
+  worker = @find_worker(name)
   if kind is :slow(speed) and speed >= @workers[worker].speed {
     fail mistake("`speed` must be below {name}'s own {@workers[worker].speed}%")
   }

@@ -18,6 +18,8 @@ const full = """
   cut tromsø from 0s until 1s
   slow tromsø speed 30% from 40s until 50s
   lag tromsø by 2s from 1m
+  maintenance tromsø from 70s
+  maintenance tromsø until 30s from 25s
   """
 
 test "reads every kind of line" {
@@ -50,7 +52,14 @@ test "reads every kind of line" {
           cost: Span { low: 2000, high: 3000 },
         },
       ],
-      workers: [Machine { name: "tromsø", slots: 3, speed: 150 }],
+      workers: [
+        Machine {
+          name: "tromsø",
+          slots: 3,
+          speed: 150,
+          maintenance: [Period { start: 70_000 }, Period { start: 25_000, end: 30_000 }],
+        },
+      ],
     },
     seed: 7,
     loss: 2,
@@ -84,7 +93,7 @@ test "a mistake is reported with its line" {
   (line, message) = each(
     (
       "stop",
-      "`stop` isn't one of broadcast, network, channel, quality, worker, crash, cut, slow, lag",
+      "`stop` isn't one of broadcast, network, channel, quality, worker, crash, cut, slow, lag, maintenance",
     ),
     ("worker", "`worker` needs a name"),
     ("worker a\u{1b}b", "a name must be printable"),
@@ -111,6 +120,9 @@ test "a mistake is reported with its line" {
     ("crash b from 1s", "there's no worker b above this line"),
     ("crash oslo from -1s", "`from` must be a time from 0s to 365d, not `-1s`"),
     ("crash oslo from 1s until 1s", "`until` must be later than `from`"),
+    ("maintenance b from 1s", "there's no worker b above this line"),
+    ("maintenance oslo until 1s", "`from` is missing"),
+    ("maintenance oslo from 1s until 1s", "`until` must be later than `from`"),
     ("slow oslo speed 100% from 1s", "`speed` must be below oslo's own 100%"),
   )
   expect complaint("{smallest}\n{line}") == "line 5: {message}"

@@ -30,6 +30,10 @@ pub fn Span.plus(self, other: Span) -> Span {
 // From `start` up to, but not including, `end`. With no end, it goes on for ever.
 pub data Period { start: Millis = 0, end: Millis? = none }
 
+pub fn Period.overlaps(self, start: Time, end: Time) -> Bool {
+  @start < end and not (@end is some(until) and until <= start)
+}
+
 pub data Channel {
   name: Text,
   priority: Int,     // 1 is the most important.
@@ -45,7 +49,12 @@ pub data Quality {
   cost: Span,  // How long one piece takes in one slot at a speed of 100%.
 }
 
-pub data Machine { name: Text, slots: SlotCount, speed: Speed }
+pub data Machine {
+  name: Text,
+  slots: SlotCount,
+  speed: Speed,
+  maintenance: List<Period> = [],  // In any order. They may overlap.
+}
 
 // All that the dispatcher knows in advance.
 pub data Plan {

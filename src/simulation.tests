@@ -148,6 +148,12 @@ test "an order doesn't reach a worker that's cut off or down" {
   expect steps[..3] == [:step(:sent(0)), :step(:lost(0)), :step(:sent(0))]
 }
 
+test "maintenance stops a worker as a crash does" {
+  ticks = ticks_of("{news}worker a\n{each("maintenance", "crash")} a from 505ms until 1205ms")
+  times = ticks.flat_map(latest => latest.reports.map(report => report.sent_at))
+  expect times[..4] == [10, 260, 1220, 1470]
+}
+
 test "pieces cost anything in their range, and nothing outside it" {
   text = "{news.replace("20s", "2m").replace("500ms", "500ms..530ms")}network delay 10ms\nworker a"
   events = ticks_of(text).flat_map(latest => latest.events)
