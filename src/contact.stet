@@ -1,7 +1,7 @@
-// What the dispatcher believes about one worker, going only by the reports that reach it.
+// What the dispatcher believes about one worker, going by its schedule and the reports that come.
 import ./messages { Report, report_interval }
 import ./pace { Pace, turn_interval }
-import ./scenario { Span, Speed, Time }
+import ./scenario { Millis, Period, Span, Speed, Time }
 
 // How long news may be overdue, on top of the network's usual delay.
 const patience = 4 * report_interval
@@ -11,19 +11,28 @@ pub type Health =
   | slowed(Speed)
   | lagging  // Its reports arrive, but they're too old to show that it's working now.
   | silent
+  | under_maintenance
 
 // A worker is taken to be well when the broadcast begins.
 pub type Contact {
   usual_speed: Speed,
   delay: Span,
+  maintenance: List<Period>,
+  notice: Millis,
   speed: Speed,
   newest_sent_at: Time = -1,
   heard_at: Time = 0,
-  pub readonly unwell_at: Time? = none,
+  unwell_at: Time? = none,
+  pub readonly troubled_at: Time? = none,  // Maintenance and its notice count here too.
 }
 
-pub fn Contact.new(usual_speed: Speed, delay: Span) -> Contact {
-  Contact { usual_speed, delay, speed: usual_speed }
+pub fn Contact.new(
+  usual_speed: Speed,
+  delay: Span,
+  maintenance: [Period] = [],
+  notice: Millis = 0,
+) -> Contact {
+  Contact { usual_speed, delay, maintenance, notice, speed: usual_speed }
 }
 
 pub spec fn Contact.is_news(self, report: Report) -> Bool { report.sent_at > @newest_sent_at }
@@ -42,7 +51,24 @@ pub fn Contact.hear(edit self, report: Report, now: Time) -> Bool {
   true
 }
 
-pub spec fn Contact.is_silent(self, now: Time) -> Bool { now > @heard_at + 1000 + @delay.high }
+pub spec fn Contact.is_silent(self, now: Time) -> Bool {
+  now > @heard_at + 1000 + @delay.high and every period in @maintenance {
+    if period.start <= now { period.end is some(end) and now > end + 1000 + @delay.high }
+  }
+}
+
+// Maintenance has started, and no report from after its end has come.
+spec fn Contact.is_stopped(self, now: Time) -> Bool {
+  any period in @maintenance {
+    period.start <= now and not (period.end is some(end) and @newest_sent_at > end)
+  }
+}
+
+pub spec fn Contact.is_absent(self, now: Time) -> Bool { @is_silent(now) or @is_stopped(now) }
+
+spec fn Contact.is_on_notice(self, now: Time) -> Bool {
+  any period in @maintenance { period.start - @notice <= now < period.start }
+}
 
 spec fn Contact.extra_delay(self) -> Int { max(@heard_at - @newest_sent_at - @delay.high - 50, 0) }
 
@@ -68,23 +94,43 @@ pub spec fn Contact.goes_at(self, pace: Pace) -> Bool {
 
 pub spec fn Contact.slowest_report(self) -> Int { @delay.high + 50 + @extra_delay() }
 
-// The speed that the worker can be counted on for, which is 0 if it's silent or lagging.
+// The speed that the worker can be counted on for.
 pub spec fn Contact.trusted_speed(self, now: Time) -> Int {
-  if @is_silent(now) or @extra_delay() > 1000 { 0 } else { @speed }
+  if @is_absent(now) or @is_on_notice(now) or @extra_delay() > 1000 { 0 } else { @speed }
 }
 
 pub fn Contact.health(self, now: Time) -> Health {
   claim (result == :silent) == @is_silent(now)
-  claim (result == :lagging) == (not @is_silent(now) and @extra_delay() > 1000)
+  claim (result == :under_maintenance) == (@is_stopped(now) and not @is_silent(now))
+  claim (result == :lagging) == (not @is_absent(now) and @extra_delay() > 1000)
   claim if result is :slowed(speed) { speed == @speed and speed < @usual_speed }
 
-  if now - @heard_at > patience + @delay.high { return :silent }
+  news_due_since = now - patience - @delay.high
+  if @heard_at < news_due_since and not @was_stopped_since(news_due_since, now) { return :silent }
+  if @was_stopped_since(@newest_sent_at, now) { return :under_maintenance }
   if @lag() > patience { return :lagging }
   if @speed < @usual_speed { :slowed(@speed) } else { :well }
 }
 
+fn Contact.was_stopped_since(self, since: Time, now: Time) -> Bool {
+  @maintenance.any(period => period.overlaps(since - 1, now + 1))
+}
+
+// The worker's health as far as capacity goes, for which maintenance begins with its notice.
+pub fn Contact.outlook(self, now: Time) -> Health {
+  is_on_notice = @maintenance.any(period => now < period.start <= now + @notice)
+  if is_on_notice { :under_maintenance } else { @health(now) }
+}
+
+pub fn Contact.takes_work(self, now: Time) -> Bool {
+  claim result == not @is_absent(now)
+
+  @health(now) is not :silent | :under_maintenance
+}
+
 pub fn Contact.remember_health(edit self, now: Time) {
-  if @health(now) != :well { @unwell_at = now }
+  if @health(now) is not :well | :under_maintenance { @unwell_at = now }
+  if @outlook(now) != :well { @troubled_at = now }
 }
 
 pub fn Contact.was_unwell_since(self, since: Time) -> Bool {

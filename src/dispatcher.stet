@@ -55,7 +55,9 @@ pub type Dispatcher {
 
 pub fn Dispatcher.new(plan: Plan) -> Dispatcher {
   sequences = List.filled_by(plan.qualities.size, id => Sequence(plan, id))
-  contacts = plan.workers.map(machine => Contact(machine.speed, plan.delay))
+  notice = plan.notice()
+  contacts =
+    plan.workers.map(machine => Contact(machine.speed, plan.delay, machine.maintenance, notice))
   Dispatcher { plan, sequences, contacts, governor: Governor(plan) }
 }
 
@@ -216,10 +218,10 @@ fn Dispatcher.publish(edit self, now: Time) {
   }
 
   @jobs.retain(job => now <= job.order.deadline)
-  unwell_at = @contacts.filter_map(contact => contact.unwell_at).max()
+  troubled_at = @contacts.filter_map(contact => contact.troubled_at).max()
   for quality, edit sequence in @sequences {
     first = sequence.published_count
-    sequence.publish(now, unwell_at)
+    sequence.publish(now, troubled_at)
     for number in first..sequence.published_count {
       status = sequence.pieces[number]
       @events.push(Event {
@@ -387,7 +389,7 @@ fn Dispatcher.is_too_late_for_others(self, job: Job, now: Time) -> Bool {
   time_left = job.order.deadline - @expected_back(job).high - turn_interval
   var has_others = false
   for worker, contact in @contacts {
-    if worker == job.order.worker or contact.health(now) == :silent { continue }
+    if worker == job.order.worker or not contact.takes_work(now) { continue }
     has_time = contact.pace().turnaround(cost).high <= time_left
     prove has_time == contact.is_sure(cost, time_left)
     if has_time { return false }
@@ -426,7 +428,7 @@ fn Dispatcher.priority(self, piece: PieceId) -> Int {
   @plan.channels[@plan.qualities[piece.quality].channel].priority
 }
 
-// Returns the slots of every worker that isn't silent.
+// Returns the slots of every worker that isn't silent or stopped.
 fn Dispatcher.slots(self, now: Time) -> List<Slot> {
   claim are_distinct(result)
   claim every slot in result { @is_true_to_jobs(slot, now) }
@@ -436,7 +438,7 @@ fn Dispatcher.slots(self, now: Time) -> List<Slot> {
   for worker, contact in @contacts {
     invariant every slot in slots { slot.worker < worker and @is_true_to_jobs(slot, now) }
 
-    if contact.health(now) != :silent { slots.append(@slots_of(worker, now)) }
+    if contact.takes_work(now) { slots.append(@slots_of(worker, now)) }
   }
 
   slots

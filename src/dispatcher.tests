@@ -210,3 +210,11 @@ test "a worker is trusted alone again once it has been well for `steady`" {
   for now in [2000, 2050] { _ = dispatcher.turn_after([idle(0, now), idle(1, now)]) }
   expect dispatcher.story().size == copies
 }
+
+test "a worker that's back from maintenance is neither avoided nor duplicated" {
+  var dispatcher =
+    dispatcher_for("{one_channel}worker a\nworker b\nmaintenance a from 0s until 1.9s")
+  _ = dispatcher.turn_after([idle(1, 1500)])
+  for now in [2000, 2050] { _ = dispatcher.turn_after([idle(0, now), idle(1, now)]) }
+  expect dispatcher.story() == [:sent(0)]
+}

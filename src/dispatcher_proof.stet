@@ -84,11 +84,11 @@ spec fn is_granted(order: Order, slots: [Slot], grants: [Request?]) -> Bool {
   }
 }
 
-// Each of the worker's slots is there, unless the worker is silent.
+// Each of the worker's slots is there, unless the worker is silent or stopped.
 spec fn Dispatcher.is_listed(self, worker: WorkerId, slots: [Slot], now: Time) -> Bool {
   contact = @contacts.get(worker) else return false
   machine = @plan.workers.get(worker) else return false
-  contact.is_silent(now) or every index in 0..machine.slots {
+  contact.is_absent(now) or every index in 0..machine.slots {
     any slot in slots { slot.worker == worker and slot.index == index }
   }
 }

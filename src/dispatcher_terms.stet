@@ -50,25 +50,25 @@ spec fn Dispatcher.is_waiting(self, piece: PieceId, now: Time) -> Bool {
   is_basic(piece, @plan) and is_wanted(piece, @sequences, now) and not is_under_way(piece, @jobs)
 }
 
-// The worker isn't silent, and might have the piece back by its deadline.
+// The worker isn't silent or stopped, and might have the piece back by its deadline.
 spec fn Dispatcher.could_use(self, piece: PieceId, worker: WorkerId, now: Time) -> Bool {
   contact = @contacts.get(worker) else return false
   sequence = @sequences.get(piece.quality) else return false
   quality = @plan.qualities.get(piece.quality) else return false
-  not contact.is_silent(now)
+  not contact.is_absent(now)
     and contact.has_a_chance(quality.cost, sequence.due_at(piece.number) - now)
 }
 
-// There are other workers that aren't silent, but none of them would be sure to be in time if it
+// There are other workers that take work, but none of them would be sure to be in time if it
 // got the piece a turn after this job should have been back.
 spec fn Dispatcher.has_no_second_try(self, job: Job, now: Time) -> Bool {
   own = @contacts.get(job.order.worker) else return false
   quality = @plan.qualities.get(job.order.piece.quality) else return false
   time_left = job.order.deadline - job.finishes_at.high - own.slowest_report() - 50
-  any worker, contact in @contacts { worker != job.order.worker and not contact.is_silent(now) }
+  any worker, contact in @contacts { worker != job.order.worker and not contact.is_absent(now) }
     and every worker, contact in @contacts {
       worker == job.order.worker
-        or contact.is_silent(now)
+        or contact.is_absent(now)
         or not contact.is_sure(quality.cost, time_left)
     }
 }

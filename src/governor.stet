@@ -213,9 +213,9 @@ fn Fleet.new(plan: Plan, contacts: [Contact], now: Time) -> Fleet {
 
   var fleet = Fleet {}
   for worker, contact in contacts {
-    health = contact.health(now)
+    health = contact.outlook(now)
     if health != :well { fleet.troubles.push(Trouble { worker, health }) }
-    if health is :silent | :lagging { continue }
+    if health is :silent | :lagging | :under_maintenance { continue }
     pace = contact.pace()
     fleet.capacity += plan.workers[worker].slots * 1000 * pace.speed / 100
     fleet.hosts.push(Host { pace, room: plan.workers[worker].slots * 1000 })

@@ -79,6 +79,11 @@ test "a quality that was set aside returns when a channel stops counting" with s
   with_tool(() => check_case("back_from_aside"))
 }
 
+test "a worker is no capacity from the notice of maintenance until it's heard again"
+    with scenarios {
+  with_tool(() => check_case(each("maintenance", "not_back_from_maintenance")))
+}
+
 test "a trace shows each step as it happens" with scenarios {
   with_tool(() => {
     expect run_command("- --trace", input: "{outage}\nnetwork delay 20ms").stdout.starts_with("""

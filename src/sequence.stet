@@ -317,9 +317,10 @@ pub spec fn Sequence.is_published_from(self, before: Sequence) -> Bool {
     and @stays_aside(before)
 }
 
-// Publishes up to the first piece that's missing and still has time to come back. `unwell_at` is
-// the latest time at which any worker was taken to be unwell.
-pub fn Sequence.publish(edit self, now: Time, unwell_at: Time? = none) {
+// Publishes up to the first piece that's missing and still has time to come back. `troubled_at` is
+// the latest time at which any worker was taken to be unwell, or was under maintenance or its
+// notice.
+pub fn Sequence.publish(edit self, now: Time, troubled_at: Time? = none) {
   // Nothing is held back past its deadline.
   claim @is_published_by(now)
 
@@ -335,7 +336,7 @@ pub fn Sequence.publish(edit self, now: Time, unwell_at: Time? = none) {
     status = @pieces[@published_count]
     if status is not :suspended(_) {
       is_crowded_out = status is :missing(steps) and only_lacked_a_slot(steps)
-      @tries.add(Outcome { start: @start(@published_count), is_crowded_out, unwell_at })
+      @tries.add(Outcome { start: @start(@published_count), is_crowded_out, troubled_at })
     }
 
     @published_count += 1

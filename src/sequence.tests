@@ -104,9 +104,9 @@ fn in_third_try() -> Sequence {
 }
 
 test "a try's workers have to be well from the start of its first piece" {
-  (unwell_at, is_set_aside) = each((7950, true), (8000, false), (11_050, false))
+  (troubled_at, is_set_aside) = each((7950, true), (8000, false), (11_050, false))
   var sequence = in_third_try()
-  sequence.publish(11_050, unwell_at)
+  sequence.publish(11_050, troubled_at)
   sequence.suspend(:crowded_out(1), 11_100)
   expect sequence.is_set_aside() == is_set_aside
 }
@@ -114,7 +114,7 @@ test "a try's workers have to be well from the start of its first piece" {
 test "a try lasts until the suspension, but a fault after its last gap doesn't excuse it" {
   var sequence = in_third_try()
   sequence.publish(11_050)
-  sequence.publish(11_500, unwell_at: 11_500)
+  sequence.publish(11_500, troubled_at: 11_500)
   expect not sequence.is_set_aside()
   sequence.suspend(:crowded_out(1), 12_000)
   sequence.record(12_000)

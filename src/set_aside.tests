@@ -177,3 +177,10 @@ test "any channel that stops counting resets the count, and the wait is from its
   brief = "channel brief deadline 1.5s from {start} until {until} piece 1.5s\nquality low cost 1ms"
   expect beside_sport("", brief) == marks
 }
+
+// The first try's gap is published at 7.05s. Worker c is too slow to be of any use.
+test "a try isn't empty if it meets maintenance or its notice" {
+  (times, tries) =
+    each(("from 1s until 2s", 4), ("from 10.05s until 11s", 4), ("from 10.06s until 11s", 3))
+  expect beside_sport("", "worker c speed 1%\nmaintenance c {times}").count("X") == tries
+}

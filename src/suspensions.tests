@@ -328,7 +328,7 @@ test "a shortage blames a worker only for a fault that it really had" (seed: Int
       for Trouble { worker, health } in troubles {
         expect scenario.faults.any(fault => {
           fits = match health {
-            :well => false
+            :well | :under_maintenance => false
             :slowed(speed) => fault.kind == :slow(speed)
             :lagging => fault.kind is :lag(_)
             :silent => fault.kind is :crash | :cut | :lag(_)

@@ -7,7 +7,7 @@ const max_empty_in_a_row = 3
 pub data Outcome {
   start: Time,
   is_crowded_out: Bool,  // It was missed only for want of a slot.
-  unwell_at: Time?,      // The latest time at which any worker was taken to be unwell.
+  troubled_at: Time?,    // When any worker was last unwell, or in or near maintenance.
 }
 
 data Try { start: Time, is_empty: Bool = true, pieces: ProofOnly<List<Outcome>> = proof_only([]) }
@@ -32,7 +32,7 @@ pub type Tries {
 spec fn is_empty_try(pieces: [Outcome]) -> Bool {
   first = pieces.first() else return false
   every piece in pieces {
-    piece.is_crowded_out and if piece.unwell_at is some(at) { at < first.start } else { true }
+    piece.is_crowded_out and if piece.troubled_at is some(at) { at < first.start } else { true }
   }
 }
 
@@ -48,7 +48,7 @@ pub fn Tries.are_used_up(self) -> Bool { @empty_in_a_row >= max_empty_in_a_row }
 // Adds a piece to the current try, or begins one with it.
 pub fn Tries.add(edit self, piece: Outcome) {
   so_far = @current else Try { start: piece.start }
-  had_trouble = piece.unwell_at is some(at) and at >= so_far.start
+  had_trouble = piece.troubled_at is some(at) and at >= so_far.start
   @current = Try {
     ..so_far,
     is_empty: so_far.is_empty and piece.is_crowded_out and not had_trouble,

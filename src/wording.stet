@@ -81,6 +81,7 @@ fn describe_health(health: Health) -> Text {
     :slowed(speed) => "slowed to {speed}%"
     :lagging => "reporting late"
     :silent => "silent"
+    :under_maintenance => "under maintenance"
   }
 }
 
