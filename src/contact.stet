@@ -94,6 +94,18 @@ pub spec fn Contact.goes_at(self, pace: Pace) -> Bool {
 
 pub spec fn Contact.slowest_report(self) -> Int { @delay.high + 50 + @extra_delay() }
 
+// Maintenance starts after the one time, and before the other.
+pub spec fn Contact.stops_between(self, after: Int, before: Int) -> Bool {
+  any period in @maintenance { after < period.start < before }
+}
+
+// No maintenance could destroy a piece that's sent now, while it's still wanted.
+pub spec fn Contact.is_safe_for(self, cost: Span, now: Time, deadline: Int) -> Bool {
+  every period in @maintenance {
+    if now < period.start < deadline { @is_sure(cost, period.start - now) }
+  }
+}
+
 // The speed that the worker can be counted on for.
 pub spec fn Contact.trusted_speed(self, now: Time) -> Int {
   if @is_absent(now) or @is_on_notice(now) or @extra_delay() > 1000 { 0 } else { @speed }
@@ -126,6 +138,16 @@ pub fn Contact.takes_work(self, now: Time) -> Bool {
   claim result == not @is_absent(now)
 
   @health(now) is not :silent | :under_maintenance
+}
+
+// When maintenance first starts after that time, if it does.
+pub fn Contact.next_stop(self, after: Time) -> Time? {
+  var first: Time? = none
+  for period in @maintenance {
+    if period.start > after { first = min(first else period.start, period.start) }
+  }
+
+  first
 }
 
 pub fn Contact.remember_health(edit self, now: Time) {

@@ -156,6 +156,7 @@ pub fn Dispatcher.take_turn(edit self, now: Time) -> List<Order> {
   shortages = @governor.review(@plan, @contacts, @sequences, now)
   @record(shortages, now)
   @publish(now)
+  @drop_stopped_jobs(now)
   @find_late_jobs(now)
   @fill_slots(shortages, now)
 }
@@ -202,7 +203,7 @@ fn Dispatcher.update_jobs(edit self, report: Report, now: Time) {
     if order.worker != report.worker or now > order.deadline { continue }
     if report.running.first_where(progress => progress.ticket == order.ticket) is some(progress) {
       @jobs[at].finishes_at = Span.exactly(progress.finishes_at)
-    } else if report.sent_at > ordered_at + order_delay.high {
+    } else if report.sent_at > ordered_at + order_delay.high and not @was_stopped(@jobs[at], now) {
       // An earlier report could have crossed the order on its way, and would prove nothing.
       _ = @jobs.remove(at)
       @note(order.piece, :lost(order.worker), now)
@@ -237,6 +238,22 @@ fn Dispatcher.publish(edit self, now: Time) {
       if status is :missing(steps) and is_optional_on_air { @governor.note_gap(quality, steps) }
     }
   }
+}
+
+fn Dispatcher.drop_stopped_jobs(edit self, now: Time) {
+  claim are_retold(@sequences, old @sequences)
+
+  for job in @jobs.filter(job => @was_stopped(job, now)) {
+    @jobs.retain(other => other != job)
+    @note(job.order.piece, :stopped(job.order.worker), now)
+  }
+}
+
+// Whether maintenance has started since the order, and before its deadline. A brief one may already
+// be over.
+fn Dispatcher.was_stopped(self, job: Job, now: Time) -> Bool {
+  start = @contacts[job.order.worker].next_stop(job.ordered_at) else return false
+  start <= now and start < job.order.deadline
 }
 
 fn Dispatcher.find_late_jobs(edit self, now: Time) {
@@ -386,10 +403,12 @@ fn Dispatcher.is_too_late_for_others(self, job: Job, now: Time) -> Bool {
   claim result == @has_no_second_try(job, now)
 
   cost = @plan.qualities[job.order.piece.quality].cost
-  time_left = job.order.deadline - @expected_back(job).high - turn_interval
+  deadline = job.order.deadline
+  retry_at = @expected_back(job).high + turn_interval
   var has_others = false
   for worker, contact in @contacts {
     if worker == job.order.worker or not contact.takes_work(now) { continue }
+    time_left = min(contact.next_stop(now) else deadline, deadline) - retry_at
     has_time = contact.pace().turnaround(cost).high <= time_left
     prove has_time == contact.is_sure(cost, time_left)
     if has_time { return false }
@@ -417,7 +436,9 @@ fn Dispatcher.place_in_line(
   Request { piece, need, cost, time_left, .. } = request
   priority = @priority(piece)
   tier = if shortages[piece.quality] is none { 0 } else { priority }
-  is_long_shot = slots.all(slot => slot.pace.turnaround(cost).middle() > time_left)
+  is_long_shot = slots.all(slot => {
+    slot.pace.turnaround(cost).middle() > time_left or slot.may_stop_during(request)
+  })
 
   // Optional pieces differ so much in cost that the deadline for starting is the one that matters.
   urgency = if need == :optional { time_left - cost.middle() } else { time_left }
@@ -453,7 +474,17 @@ fn Dispatcher.slots_of(self, worker: WorkerId, now: Time) -> List<Slot> {
 
   pace = @contacts[worker].pace()
   room = @plan.workers[worker].slots - @jobs.count(job => job.order.worker == worker)
-  free = Slot { worker, index: 0, pace, use: :free, is_shaky: @is_shaky(worker, now), room }
+  stops_in = @contacts[worker].next_stop(now).map(start => start - now)
+  free = Slot {
+    worker,
+    index: 0,
+    pace,
+    use: :free,
+    is_shaky: @is_shaky(worker, now),
+    stops_in,
+    room,
+  }
+
   var own = List.filled_by(@plan.workers[worker].slots, index => Slot { ..free, index })
   for at, job in @jobs {
     invariant every index, slot in own { slot.use == :free or is_taken(worker, index, @jobs) }

@@ -218,3 +218,41 @@ test "a worker that's back from maintenance is neither avoided nor duplicated" {
   for now in [2000, 2050] { _ = dispatcher.turn_after([idle(0, now), idle(1, now)]) }
   expect dispatcher.story() == [:sent(0)]
 }
+
+// In the second case, a is back and has reported before the dispatcher's next turn.
+test "a piece that's still held when maintenance starts is reassigned, and isn't called lost" {
+  (times, next) = each(("from 2700ms", 1), ("from 2660ms until 2670ms", 0))
+  var dispatcher = dispatcher_for("{one_channel}worker a\nworker b\nmaintenance a {times}")
+  for now in [2000, 2700] { _ = dispatcher.turn_after([idle(0, now), idle(1, now)]) }
+  expect dispatcher.story() == [:sent(0), :stopped(0), :sent(next)]
+}
+
+test "maintenance isn't blamed for a piece that's due just as it starts" {
+  (start, is_blamed) = each((5999, true), (6000, false))
+  var dispatcher = dispatcher_for("{one_channel}worker a\nmaintenance a from {start}ms")
+  _ = dispatcher.turn_after([idle(0, 2000)])
+  _ = dispatcher.take_turn(6000)
+  expect dispatcher.story().has(:stopped(0)) == is_blamed
+}
+
+// Each try takes up to 660ms, and the dispatcher needs a turn between them.
+test "a worker isn't counted on for a second try that its maintenance would rule out" {
+  (start, copies) = each((3370, 1), (3369, 2))
+  var dispatcher = dispatcher_for("{one_channel}worker a\nworker b\nmaintenance b from {start}ms")
+  _ = dispatcher.turn_after([idle(0, 2000), idle(1, 2000)])
+  _ = dispatcher.take_turn(2050)
+  expect dispatcher.story().size == copies
+}
+
+// Only `fast` would be likely to finish the piece of sport.
+test "a piece that maintenance leaves a long shot gives way to one that's likely to make it" {
+  var dispatcher = dispatcher_for("""
+    {one_channel}channel sport deadline 3s
+    quality 360p cost 2.9s..3.5s
+    worker a
+    worker fast speed 200%
+    maintenance fast from 2.1s
+    """)
+  orders = dispatcher.turn_after([idle(0, 2000), idle(1, 2000)])
+  expect orders.map(order => order.piece) == [first_piece]
+}

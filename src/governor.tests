@@ -37,7 +37,7 @@ test "a piece that's missed for want of a slot costs the lowest quality, and is 
 }
 
 test "a piece that also met a fault, or never lacked a slot, costs no quality" {
-  fault = each(Step.went_silent(0), :ran_late(0), :lost(0))
+  fault = each(Step.went_silent(0), :ran_late(0), :lost(0), :stopped(0))
   steps: List<Step> =
     each([:no_slot, :sent(0), fault], [:sent(0), fault, :displaced(0)], [:no_time])
   expect after_gap(news_720p, steps).all(shortage => shortage is none)

@@ -9,6 +9,7 @@ pub type Step =
   | went_silent(WorkerId)
   | ran_late(WorkerId)
   | lost(WorkerId)       // The order never arrived, or the worker restarted.
+  | stopped(WorkerId)    // The worker's maintenance started.
   | displaced(WorkerId)  // Its slot was taken for a basic piece.
   | no_slot              // Every slot that could have finished it in time was busy.
   | no_time              // No slot could have finished it in time.
@@ -16,7 +17,7 @@ pub type Step =
 // Whether a piece with this story was missed only for want of a slot.
 pub fn only_lacked_a_slot(steps: [Step]) -> Bool {
   lacked_slot = steps.any(step => step is :no_slot | :displaced(_))
-  met_fault = steps.any(step => step is :went_silent(_) | :ran_late(_) | :lost(_))
+  met_fault = steps.any(step => step is :went_silent(_) | :ran_late(_) | :lost(_) | :stopped(_))
   lacked_slot and not met_fault
 }
 

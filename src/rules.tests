@@ -86,7 +86,8 @@ fn Holdings.apply(edit self, event: Event) {
   edit holders = @holders.get_or_insert(event.piece, [])
   match step {
     :sent(worker) | :duplicated(worker) => holders.push(worker)
-    :lost(worker) | :displaced(worker) => holders.retain(holder => holder != worker)
+    :lost(worker) | :stopped(worker) | :displaced(worker) =>
+      holders.retain(holder => holder != worker)
     :went_silent(_) | :ran_late(_) | :no_slot | :no_time => {}
   }
 }

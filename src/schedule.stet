@@ -19,9 +19,10 @@ pub data Slot {
   pace: Pace,
   use: Use,
   is_shaky: Bool = false,
-  room: Int = 0,      // How many of its worker's slots are free.
-  priority: Int = 0,  // That of the channel whose piece it holds.
-  busy_for: Int = 0,  // The work that an interruption would waste.
+  stops_in: Int? = none,  // The time until its worker's next maintenance.
+  room: Int = 0,          // How many of its worker's slots are free.
+  priority: Int = 0,      // That of the channel whose piece it holds.
+  busy_for: Int = 0,      // The work that an interruption would waste.
 }
 
 pub data Request {
@@ -45,7 +46,15 @@ pub fn Slot.suits(self, request: Request) -> Bool {
 
   turnaround = @pace.turnaround(request.cost)
   estimate = if request.need == :basic { turnaround.low } else { turnaround.middle() }
-  estimate <= request.time_left and not request.holders.has(@worker)
+  estimate <= request.time_left
+    and not request.holders.has(@worker)
+    and not @may_stop_during(request)
+}
+
+// Whether maintenance could destroy the piece while it's still wanted.
+pub fn Slot.may_stop_during(self, request: Request) -> Bool {
+  stops_in = @stops_in else return false
+  stops_in < request.time_left and stops_in < @pace.turnaround(request.cost).high
 }
 
 pub spec fn has_a_chance(request: Request, slot: Slot) -> Bool {

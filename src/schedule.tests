@@ -139,3 +139,11 @@ fn kinds_granted(slots: [Slot], requests: [Request]) -> List<(Speed, Bool)?> {
   grants = grants_for(slots, requests)
   requests.map(asked => grants.find(asked).map(at => (slots[at].pace.speed, slots[at].is_shaky)))
 }
+
+// The round trip takes from 800ms to 1300ms.
+test "a piece that's due after maintenance starts is sent only if it's sure to be back by then" {
+  (stops_in, time_left, is_sent) =
+    each((1300, 3000, true), (1299, 3000, false), (1200, 1200, true), (1200, 1201, false))
+  asked = request(each(Need.all), time_left: time_left)
+  expect (choice([Slot { ..slot(0, :free), stops_in }], asked) == 0) == is_sent
+}

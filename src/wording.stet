@@ -93,6 +93,7 @@ fn describe_step(plan: Plan, step: Step) -> Text {
     :went_silent(id) => "{workers[id].name} went silent"
     :ran_late(id) => "{workers[id].name} ran late"
     :lost(id) => "{workers[id].name} lost it or never got it"
+    :stopped(id) => "{workers[id].name} stopped for maintenance"
     :displaced(id) => "gave up its slot on {workers[id].name} to a basic piece"
     :no_slot => "waited for a slot"
     :no_time => "no available worker could finish it in time"

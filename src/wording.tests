@@ -65,6 +65,7 @@ test "each step has its own words, and names its own worker" {
     (:went_silent(1), "b went silent"),
     (:ran_late(1), "b ran late"),
     (:lost(1), "b lost it or never got it"),
+    (:stopped(1), "b stopped for maintenance"),
     (:displaced(1), "gave up its slot on b to a basic piece"),
     (:no_slot, "waited for a slot"),
   )
