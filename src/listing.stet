@@ -1,6 +1,7 @@
 // Lists each channel's published sequences, with the reason for every piece that isn't there.
 import unicode
-import ./scenario { Plan }
+import ./messages { PieceId }
+import ./scenario { Plan, QualityId }
 import ./sequence { Sequence }
 import ./wording { clock }
 
@@ -20,17 +21,17 @@ pub fn listing(plan: Plan, sequences: [Sequence]) -> Text {
     ready = pieces.count(status => status is :ready(_, _))
     role = if quality.is_basic { "basic" } else { "optional" }
     text.add("  {quality.name} ({role}): {ready} of {pieces.size} published\n")
-    rows = runs(plan, sequences[id]).map(run => run.cells(sequences[id]))
+    rows = runs(plan, id, sequences[id]).map(run => run.cells(sequences[id]))
     for line in unicode.format_table(rows, []).lines() { text.add("    {line}\n") }
   }
 
   text
 }
 
-fn runs(plan: Plan, sequence: Sequence) -> List<Run> {
+fn runs(plan: Plan, quality: QualityId, sequence: Sequence) -> List<Run> {
   var found = List<Run>()
   for number, status in sequence.published() {
-    explanation = wording.explain(plan, status)
+    explanation = wording.explain(plan, PieceId { quality, number }, status)
     if edit found.last() is some(run) and run.explanation == explanation {
       run.last = number
     } else {

@@ -27,8 +27,14 @@ test "every piece is listed once, in order, with its own explanation" (seed: Int
   scenario = each(random_scenario(seed), scheduled_scenario(seed))
   plan = scenario.plan
   sequences = simulation.run(scenario, _ => {})
-  expect read_back(plan, listing(plan, sequences))
-    == sequences.map(sequence => sequence.published().map(status => wording.explain(plan, status)))
+  expected = List.filled_by(sequences.size, quality => {
+    pieces = sequences[quality].published()
+    List.filled_by(pieces.size, number => {
+      wording.explain(plan, PieceId { quality, number }, pieces[number])
+    })
+  })
+
+  expect read_back(plan, listing(plan, sequences)) == expected
 }
 
 test "each quality is listed under its own channel, with its count" (seed: Int) {

@@ -84,6 +84,10 @@ test "a worker is no capacity from the notice of maintenance until it's heard ag
   with_tool(() => check_case(each("maintenance", "not_back_from_maintenance")))
 }
 
+test "a gap says whose maintenance it met" with scenarios {
+  with_tool(() => check_case("gaps_in_maintenance"))
+}
+
 test "a trace shows each step as it happens" with scenarios {
   with_tool(() => {
     expect run_command("- --trace", input: "{outage}\nnetwork delay 20ms").stdout.starts_with("""

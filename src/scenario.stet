@@ -56,6 +56,10 @@ pub data Machine {
   maintenance: List<Period> = [],  // In any order. They may overlap.
 }
 
+pub fn Machine.is_stopped_during(self, start: Time, end: Time) -> Bool {
+  @maintenance.any(period => period.overlaps(start, end))
+}
+
 // All that the dispatcher knows in advance.
 pub data Plan {
   length: Length,
@@ -74,6 +78,10 @@ pub fn Plan.notice(self) -> Length {
 // Each of the channel's pieces starts before this time.
 pub fn Plan.end_of(self, channel: Channel) -> Millis {
   min(channel.on_air.end else @length, @length)
+}
+
+pub fn Plan.recording_end(self, quality: Quality, number: Int) -> Time {
+  @channels[quality.channel].on_air.start + (number + 1) * quality.piece_length
 }
 
 pub type FaultKind =

@@ -68,7 +68,7 @@ fn check_tries(scenario: Scenario) -> Int {
     last_gap = final_gap(plan, id, turns)
     for Event { piece, change, .. } in publishings(id, turns) {
       :published(status) = change else panic("the others were filtered out")
-      says_so = wording.explain(plan, status) == words
+      says_so = wording.explain(plan, piece, status) == words
       if last_gap is some(gap) and recorded_at(plan, piece) > gap.at {
         expect says_so or status is :suspended(:short(:capacity(_, _, _) | :too_slow))
         count += 1

@@ -25,14 +25,14 @@ pub fn Timetable.new(plan: Plan) -> Timetable {
 
 fn last_deadline(plan: Plan, id: ChannelId) -> Time {
   own = plan.qualities.filter(quality => quality.channel == id)
-  end = own.map(quality => recording_end(plan, quality)).max() else panic("it has a basic quality")
+  end = own.map(quality => last_end(plan, quality)).max() else panic("it has a basic quality")
   end + plan.channels[id].deadline
 }
 
-fn recording_end(plan: Plan, quality: Quality) -> Time {
+fn last_end(plan: Plan, quality: Quality) -> Time {
   channel = plan.channels[quality.channel]
-  start = channel.on_air.start
-  start + (plan.end_of(channel) - start).ceil_div(quality.piece_length) * quality.piece_length
+  count = (plan.end_of(channel) - channel.on_air.start).ceil_div(quality.piece_length)
+  plan.recording_end(quality, count - 1)
 }
 
 pub fn Timetable.counts(self, channel: ChannelId, now: Time) -> Bool {

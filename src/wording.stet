@@ -1,6 +1,7 @@
 // Puts times, pieces and the dispatcher's reasons into words.
 import ./contact { Health }
 import ./dispatcher { Event }
+import ./messages { PieceId }
 import ./reasons { Load, Pause, Shortage, Step, Trouble }
 import ./scenario { Plan, QualityId, Time }
 import ./sequence { Status }
@@ -21,10 +22,10 @@ pub fn quality_name(plan: Plan, id: QualityId) -> Text {
 }
 
 // Says what was published for a piece, and why if it isn't the piece itself.
-pub fn explain(plan: Plan, status: Status) -> Text {
+pub fn explain(plan: Plan, piece: PieceId, status: Status) -> Text {
   match status {
     :ready(_, _) => "published"
-    :missing(steps) => "GAP: {explain_gap(plan, steps)}"
+    :missing(steps) => "GAP: {explain_gap(plan, steps)}{maintenance_note(plan, piece)}"
     :suspended(pause) => "suspended: {explain_pause(plan, pause)}"
   }
 }
@@ -33,6 +34,17 @@ fn explain_gap(plan: Plan, steps: [Step]) -> Text {
   last = steps.last() else return "its deadline passed before it could be sent"
   story = steps.map(step => describe_step(plan, step)).join("; ")
   if last == :no_time { story } else { "{story}; its deadline passed" }
+}
+
+// Names the workers that were stopped at some time when the piece could have been encoded.
+fn maintenance_note(plan: Plan, piece: PieceId) -> Text {
+  quality = plan.qualities[piece.quality]
+  start = plan.recording_end(quality, piece.number)
+  end = start + plan.channels[quality.channel].deadline
+  notes = plan.workers
+    .filter(machine => machine.is_stopped_during(start, end))
+    .map(machine => "{machine.name} {describe_health(:under_maintenance)}")
+  if notes.is_empty() { "" } else { " ({notes.join(", ")})" }
 }
 
 fn explain_pause(plan: Plan, pause: Pause) -> Text {
@@ -104,7 +116,7 @@ pub fn describe_event(plan: Plan, event: Event) -> Text {
   change = match event.change {
     :step(step) => describe_step(plan, step)
     :delivered(id) => "back from {plan.workers[id].name}"
-    :published(status) => explain(plan, status)
+    :published(status) => explain(plan, event.piece, status)
   }
 
   "{exact_clock(event.at)}  {quality_name(plan, event.piece.quality)} #{event.piece.number}  {change}"

@@ -1,7 +1,6 @@
-import ./messages { PieceId }
 import ./parse { parse }
 
-fn sample_plan() -> Plan {
+fn sample_plan(more: Str = "") -> Plan {
   text = """
     broadcast length 1m steady 2.5s
     channel news deadline 4s
@@ -11,11 +10,14 @@ fn sample_plan() -> Plan {
     quality 720p cost 1s
     worker a
     worker b
+    {more}
     """
   parse(text).plan
 }
 
-fn explained(status: Status) -> Text { explain(sample_plan(), status) }
+fn explained(status: Status) -> Text {
+  explain(sample_plan(), PieceId { quality: 0, number: 0 }, status)
+}
 
 expect clock(65_000) == "1:05"
 expect clock(3_600_020) == "60:00.020"
@@ -76,4 +78,21 @@ test "each step has its own words, and names its own worker" {
 test "a line of the trace names the time, the piece and the worker" {
   event = Event { at: 65_020, piece: PieceId { quality: 2, number: 7 }, change: :delivered(1) }
   expect describe_event(sample_plan(), event) == "1:05.020  kids 720p #7  back from b"
+}
+
+// The piece's recording ends at 6s, and it's due at 10s.
+test "a gap names each worker whose maintenance overlaps its time, once and in order" {
+  (lines, note) = each(
+    ("maintenance a from 1s until 6s\nmaintenance b from 10s", ""),
+    ("maintenance a from 1s until 6001ms", " (a under maintenance)"),
+    ("maintenance b from 9999ms", " (b under maintenance)"),
+    (
+      "maintenance b from 1s\nmaintenance a from 7s until 8s\nmaintenance a from 9s",
+      " (a under maintenance, b under maintenance)",
+    ),
+  )
+  (plan, piece) = (sample_plan(lines), PieceId { quality: 2, number: 2 })
+  expect describe_event(plan, Event { at: 10_050, piece, change: :published(:missing([:sent(0)])) })
+    == "0:10.050  kids 720p #2  GAP: sent to a; its deadline passed{note}"
+  expect explain(plan, piece, :ready(0, 7000)) == "published"
 }
