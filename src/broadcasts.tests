@@ -85,7 +85,8 @@ pub fn crowded_then_relieved(seed: Int) -> Scenario {
   scenario
 }
 
-// A random or a crowded broadcast, in which most channels come and go.
+// A random or a crowded broadcast, in which most channels come and go, and many workers have
+// maintenance.
 pub fn scheduled_scenario(seed: Int) -> Scenario {
   with_schedule(if seed % 3 == 0 { crowded_scenario(seed) } else { random_scenario(seed) })
 }
@@ -97,11 +98,18 @@ fn with_schedule(take scenario: Scenario) -> Scenario {
     if rng.below(3) > 0 { channel.on_air = random_period(edit rng, length / 2, length) }
   }
 
+  for edit machine in scenario.plan.workers {
+    for _ in 0..[0, 0, 1, 3][rng.below(4)] {
+      longest = [30, 2000, 8000][rng.below(3)]
+      machine.maintenance.push(random_period(edit rng, length, longest))
+    }
+  }
+
   scenario
 }
 
 // Many are in whole seconds, so that they tie with pieces, deadlines and each other.
-pub fn random_period(edit rng: random.Rng, latest_start: Int, longest: Int) -> Period {
+fn random_period(edit rng: random.Rng, latest_start: Int, longest: Int) -> Period {
   step = [1, 1000][rng.below(2)]
   start: Millis = rng.between(0, latest_start / step) * step
   end: Millis = start + rng.between(1, longest).round_up(step)

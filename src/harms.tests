@@ -29,7 +29,13 @@ test "if each worker could do it all alone, no fault of one costs a basic piece"
     text.add("worker w{worker} slots 40 speed {[100, 100, 170, 300][rng.below(4)]}%\n")
   }
 
-  fault = each("crash w0", "cut w0", "slow w0 speed 20%", "lag w0 by {rng.between(1, 4000)}ms")
+  fault = each(
+    "crash w0",
+    "maintenance w0",
+    "cut w0",
+    "slow w0 speed 20%",
+    "lag w0 by {rng.between(1, 4000)}ms",
+  )
   start = rng.below(15_000)
   expect is_flawless(outcome("{text}{fault} from {start}ms until {start + rng.between(1, 6000)}ms"))
 }

@@ -65,7 +65,7 @@ test "only optional qualities are suspended, for a reason, and until a shared bo
 }
 
 test "every gap has a story, and none blames a worker that had no fault" (seed: Int) {
-  scenario = random_scenario(seed)
+  scenario = each(random_scenario(seed), scheduled_scenario(seed))
   for event in events_of(scenario) {
     if event.change is :published(:missing(steps)) { expect not steps.is_empty() }
     if event.change is :step(:went_silent(worker)) | :step(:lost(worker)) {
@@ -178,4 +178,30 @@ test "optional work can still move a duplicate that would have saved a basic pie
   gaps = basic_gaps(scenario)
   scenario.plan.qualities.retain(quality => quality.is_basic)
   expect gaps.sorted() == (basic_gaps(scenario) + [(3, 1), (3, 3)]).sorted()
+}
+
+test "no piece is sent to a worker that's stopped for maintenance" (seed: Int) {
+  scenario = scheduled_scenario(seed)
+  for Event { at, change, .. } in events_of(scenario) {
+    :step(:sent(worker) | :duplicated(worker)) = change else continue
+    for period in scenario.plan.workers[worker].maintenance {
+      expect at < period.start or (period.end is some(end) and at > end)
+    }
+  }
+}
+
+test "with no fault and no lost message, maintenance destroys no work that's still wanted" (
+  seed: Int,
+) {
+  scenario = Scenario { ..scheduled_scenario(seed), loss: 0, faults: [] }
+  events = events_of(scenario)
+  expect not events.any(event => event.change is :step(:stopped(_) | :lost(_) | :went_silent(_)))
+  for worker, machine in scenario.plan.workers {
+    for period in machine.maintenance {
+      var holdings = Holdings {}
+      for event in events.filter(event => event.at <= period.start) { holdings.apply(event) }
+      held = holdings.holders.filter((_, holders) => holders.has(worker)).keys()
+      expect held.all(piece => due_at(scenario.plan, piece) <= period.start)
+    }
+  }
 }

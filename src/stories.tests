@@ -1,5 +1,5 @@
 // Checks on random broadcasts that what's said of each piece is true, and that nothing is left out.
-import ./broadcasts { random_scenario }
+import ./broadcasts { random_scenario, scheduled_scenario }
 import ./messages { PieceId }
 import ./reasons { Step }
 import ./scenario { Plan, Scenario }
@@ -8,6 +8,7 @@ import ./witness { Held, Turn, copies_on_time, is_same_slot, watch }
 // What the messages show to have happened to pieces in this turn, or since the last one.
 fn deeds(turn: Turn) -> List<(PieceId, Step)> {
   var found = turn.lost.map(held => (held.order.piece, Step.lost(held.order.worker)))
+  found += turn.stopped.map(held => (held.order.piece, Step.stopped(held.order.worker)))
   for order in turn.orders {
     is_second = copies_on_time(turn.before, order.piece) > 0
     found.push(
@@ -40,13 +41,19 @@ fn setbacks(plan: Plan, turn: Turn) -> List<(PieceId, Step)> {
 }
 
 test "each step is borne out by the messages, and each order and loss is told" (seed: Int) {
-  scenario = random_scenario(seed)
+  scenario = each(random_scenario(seed), scheduled_scenario(seed))
   for turn in watch(scenario).turns {
     told = turn.events.filter_map(event => {
       if event.change is :step(step) { (event.piece, step) } else { none }
     })
 
-    if told.is_empty() and turn.orders.is_empty() and turn.lost.is_empty() { continue }
+    if told.is_empty()
+        and turn.orders.is_empty()
+        and turn.lost.is_empty()
+        and turn.stopped.is_empty() {
+      continue
+    }
+
     (done, possible) = (deeds(turn), setbacks(scenario.plan, turn))
     expect told.filter(step => not done.has(step) and not possible.has(step)) == []
     expect done.filter(step => not told.has(step)) == []
@@ -55,7 +62,7 @@ test "each step is borne out by the messages, and each order and loss is told" (
 
 test "a story has every step in order, and doesn't pass over a late worker or a wait" (seed: Int) {
   var stories = Map<PieceId, List<Step>>()
-  for turn in watch(random_scenario(seed)).turns {
+  for turn in watch(each(random_scenario(seed), scheduled_scenario(seed))).turns {
     for event in turn.events {
       edit story = stories.get_or_insert(event.piece, [])
       if event.change is :step(step) { story.push(step) }
@@ -74,7 +81,7 @@ test "a story has every step in order, and doesn't pass over a late worker or a 
 }
 
 test "a piece is lost only to a crash, a cut or the network" (seed: Int) {
-  scenario = Scenario { ..random_scenario(seed), loss: 0 }
+  scenario = Scenario { ..each(random_scenario(seed), scheduled_scenario(seed)), loss: 0 }
   for turn in watch(scenario).turns {
     for Held { order, sent_at, .. } in turn.lost {
       expect scenario.faults.any(fault => {

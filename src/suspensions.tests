@@ -28,7 +28,7 @@ fn is_in_reach(plan: Plan, id: QualityId, worker: Belief) -> Bool {
   waits =
     List.filled_by(turn_length, number => (-starts_at(plan, id, number)).floor_mod(turn_length))
   wait = if quality.is_basic { 0 } else { waits.max() else panic("a turn has a length") }
-  worker.health is not :silent | :lagging
+  worker.is_capacity()
     and wait + (trip.low + trip.high) / 2 <= plan.channels[quality.channel].deadline
 }
 
@@ -90,8 +90,9 @@ fn Model.shortage(self, plan: Plan, workers: [Belief]) -> Shortage? {
   if not @counts { return none }
   var capacity = 0, troubles = List<Trouble>()
   for worker, belief in workers {
-    if belief.health != :well { troubles.push(Trouble { worker, health: belief.health }) }
-    if belief.health is :silent | :lagging { continue }
+    health = belief.standing()
+    if health != :well { troubles.push(Trouble { worker, health }) }
+    if not belief.is_capacity() { continue }
     capacity += 10 * plan.workers[worker].slots * belief.speed
   }
 
@@ -291,6 +292,7 @@ test "qualities that were set aside often do get another try" {
 // stops counting once it's about two seconds and two delays old.
 fn most_capacity(scenario: Scenario, worker: WorkerId, now: Time) -> Int {
   machine = scenario.plan.workers[worker]
+  if machine.maintenance.any(period => period.start <= now <= (period.end else now)) { return 0 }
   since = now - 2 * (1000 + scenario.plan.delay.high + turn_length)
   var speed: Int = machine.speed
   for fault in scenario.faults {
@@ -320,12 +322,17 @@ test "no quality is offered during a real shortage, or within `steady` after one
   }
 }
 
-test "a shortage blames a worker only for a fault that it really had" (seed: Int) {
-  scenario = Scenario { ..random_scenario(seed), loss: 0 }
+test "a shortage blames a worker only for a fault or maintenance that it really had" (seed: Int) {
+  scenario = Scenario { ..each(random_scenario(seed), scheduled_scenario(seed)), loss: 0 }
   for sequence in simulation.run(scenario, _ => {}) {
     for number, status in sequence.published() {
       :suspended(:short(:capacity(_, _, troubles) | :no_room(troubles))) = status else continue
       for Trouble { worker, health } in troubles {
+        if health == :under_maintenance {
+          expect not scenario.plan.workers[worker].maintenance.is_empty()
+          continue
+        }
+
         expect scenario.faults.any(fault => {
           fits = match health {
             :well | :under_maintenance => false

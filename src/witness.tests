@@ -8,8 +8,15 @@ import ./scenario { Plan, Scenario, Span, Time, WorkerId }
 import ./sequence { Sequence }
 import ./simulation { Tick }
 
-// What a worker's newest report says of it.
-pub data Belief { health: Health, speed: Int, lag: Int }
+// What a worker's schedule and its newest report say of it.
+pub data Belief { health: Health, speed: Int, lag: Int, is_on_notice: Bool = false }
+
+// What a suspension would say of it.
+pub fn Belief.standing(self) -> Health {
+  if @is_on_notice { :under_maintenance } else { @health }
+}
+
+pub fn Belief.is_capacity(self) -> Bool { @standing() is :well | :slowed(_) }
 
 // An order that, for all that has been heard, still holds its slot.
 pub data Held { order: Order, sent_at: Time, earliest_finish: Time, is_late: Bool = false }
@@ -22,6 +29,7 @@ pub data Turn {
   orders: List<Order>,
   after: List<Held>,
   lost: List<Held>,     // The orders that reports since the last turn showed to be missing.
+  stopped: List<Held>,  // Those that maintenance has caught since the last turn.
   events: List<Event>,  // Those since the last turn.
 }
 
@@ -50,10 +58,14 @@ pub fn Belief.round_trip(self, plan: Plan, cost: Span) -> Span {
 
 // Whether the piece could be sent to this worker, which didn't have it when the turn began. A basic
 // piece needs any chance of being in time, and an optional one has to be in time on average.
+// If it's due after maintenance starts, it has to be sure to be back by then.
 pub fn Turn.could_send(self, plan: Plan, piece: PieceId, worker: WorkerId) -> Bool {
   quality = plan.qualities[piece.quality]
   Span { low, high } = @workers[worker].round_trip(plan, quality.cost)
-  @workers[worker].health != :silent
+  @workers[worker].health is not :silent | :under_maintenance
+    and plan.workers[worker].maintenance.all(period => {
+      period.start <= @now or due_at(plan, piece) <= period.start or @now + high <= period.start
+    })
     and not @before.any(held => held.order.piece == piece and held.order.worker == worker)
     and @now + (if quality.is_basic { low } else { (low + high) / 2 }) <= due_at(plan, piece)
 }
@@ -87,7 +99,8 @@ fn Witness.hear(edit self, report: Report, now: Time) {
     if held.order.worker == report.worker and @is_wanted(held.order.piece, now) {
       if report.running.first_where(task => task.ticket == held.order.ticket) is some(task) {
         held.earliest_finish = task.finishes_at
-      } else if report.sent_at > held.sent_at + @plan.delay.high + turn_length {
+      } else if report.sent_at > held.sent_at + @plan.delay.high + turn_length
+          and not @is_caught(held, now) {
         @lost.push(held)
         continue
       }
@@ -101,10 +114,18 @@ fn Witness.is_wanted(self, piece: PieceId, now: Time) -> Bool {
   now <= due_at(@plan, piece) and not @back.has(piece)
 }
 
+fn Witness.is_caught(self, held: Held, now: Time) -> Bool {
+  @plan.workers[held.order.worker].maintenance.any(period => {
+    held.sent_at <= period.start <= now and period.start < held.order.deadline
+  })
+}
+
 fn Witness.see_turn(edit self, tick: Tick) -> Turn {
   now = tick.now
   workers = List.filled_by(@news.size, worker => @belief(worker, now))
-  before = @held.filter(held => @is_wanted(held.order.piece, now)).map(held => {
+  live = @held.filter(held => @is_wanted(held.order.piece, now))
+  stopped = live.filter(held => @is_caught(held, now))
+  before = live.filter(held => not @is_caught(held, now)).map(held => {
     Belief { health, lag, .. } = workers[held.order.worker]
     earliest_back = held.earliest_finish + @plan.delay.low + lag
     Held { ..held, is_late: health == :silent or earliest_back > held.order.deadline }
@@ -125,6 +146,7 @@ fn Witness.see_turn(edit self, tick: Tick) -> Turn {
     orders: tick.orders,
     after: @held,
     lost: replace(edit @lost, []),
+    stopped,
     events: replace(edit @events, []),
   }
 }
@@ -132,8 +154,13 @@ fn Witness.see_turn(edit self, tick: Tick) -> Turn {
 fn Witness.belief(self, worker: WorkerId, now: Time) -> Belief {
   News { sent_at, heard_at, speed } = @news[worker]
   lag = max(heard_at - sent_at - @plan.delay.high - turn_length, 0)
-  health: Health = if now > heard_at + 1000 + @plan.delay.high {
+  periods = @plan.workers[worker].maintenance
+  stopped_until =
+    periods.filter(period => period.start <= now).map(period => Int(period.end else now)).max()
+  health: Health = if now > max(heard_at, stopped_until else 0) + 1000 + @plan.delay.high {
     :silent
+  } else if stopped_until is some(end) and sent_at <= end {
+    :under_maintenance
   } else if lag > 1000 {
     :lagging
   } else if speed < @plan.workers[worker].speed {
@@ -142,7 +169,11 @@ fn Witness.belief(self, worker: WorkerId, now: Time) -> Belief {
     :well
   }
 
-  Belief { health, speed, lag }
+  is_on_notice = periods.any(period => {
+    @plan.channels.any(channel => period.start - channel.deadline <= now < period.start)
+  })
+
+  Belief { health, speed, lag, is_on_notice }
 }
 
 fn Witness.basic_pieces_wanted(self, now: Time) -> List<PieceId> {
