@@ -1,7 +1,7 @@
 // What the dispatcher believes about one worker, going by its schedule and the reports that come.
 import ./messages { Report, report_interval }
 import ./pace { Pace, turn_interval }
-import ./scenario { Millis, Period, Span, Speed, Time }
+import ./scenario { Machine, Millis, Period, Span, Speed, Time }
 
 // How long news may be overdue, on top of the network's usual delay.
 const patience = 4 * report_interval
@@ -34,6 +34,8 @@ pub fn Contact.new(
 ) -> Contact {
   Contact { usual_speed, delay, maintenance, notice, speed: usual_speed }
 }
+
+pub spec fn Contact.follows(self, machine: Machine) -> Bool { @maintenance == machine.maintenance }
 
 pub spec fn Contact.is_news(self, report: Report) -> Bool { report.sent_at > @newest_sent_at }
 
@@ -99,10 +101,18 @@ pub spec fn Contact.stops_between(self, after: Int, before: Int) -> Bool {
   any period in @maintenance { after < period.start < before }
 }
 
-// No maintenance could destroy a piece that's sent now, while it's still wanted.
-pub spec fn Contact.is_safe_for(self, cost: Span, now: Time, deadline: Int) -> Bool {
+pub spec fn Contact.is_next_stop(self, after: Int, stop: Int?) -> Bool {
+  start = stop else return every period in @maintenance { period.start <= after }
+  start > after
+    and not @stops_between(after, start)
+    and any period in @maintenance { period.start == start }
+}
+
+// No maintenance that's still ahead could destroy a piece that's sent at that time, before it's
+// due.
+pub spec fn Contact.is_safe_for(self, cost: Span, now: Time, sent_at: Int, deadline: Int) -> Bool {
   every period in @maintenance {
-    if now < period.start < deadline { @is_sure(cost, period.start - now) }
+    if now < period.start < deadline { @is_sure(cost, period.start - sent_at) }
   }
 }
 
@@ -142,6 +152,8 @@ pub fn Contact.takes_work(self, now: Time) -> Bool {
 
 // When maintenance first starts after that time, if it does.
 pub fn Contact.next_stop(self, after: Time) -> Time? {
+  claim @is_next_stop(after, result)
+
   var first: Time? = none
   for period in @maintenance {
     if period.start > after { first = min(first else period.start, period.start) }

@@ -22,7 +22,7 @@ pub type Dispatcher {
   pub readonly sequences: List<Sequence>,  // One for each quality.
   contacts: List<Contact>,                 // One for each worker.
   governor: Governor,
-  tries_reset_at: Time? = none,
+  latest_stop: Time? = none,  // When a channel last stopped counting, as of the last turn.
   jobs: List<Job> = [],
   last_ticket: Ticket = 0,
   events: List<Event> = [],
@@ -34,6 +34,7 @@ pub type Dispatcher {
 
   claim @governor.needs.size == @plan.qualities.size
   claim every id, sequence in @sequences { sequence.follows(@plan, id) }
+  claim every id, contact in @contacts { contact.follows(@plan.workers[id]) }
 
   // A basic quality is never suspended or set aside.
   claim every id, sequence in @sequences {
@@ -110,9 +111,21 @@ pub fn Dispatcher.take_turn(edit self, now: Time) -> List<Order> {
   claim keep_holding_back(@sequences, old @sequences, now + @plan.steady)
 
   // A quality that's set aside stays so, unless another channel has stopped counting.
-  claim if not (old self).has_new_stop(now) {
+  claim @latest_stop == (old @governor).timetable.latest_stop(now)
+  claim if @latest_stop == old @latest_stop or @latest_stop is none {
     every id, sequence in @sequences { sequence.stays_aside((old @sequences)[id]) }
   }
+
+  // If one has, that quality still waits `steady` from then.
+  claim if @latest_stop != old @latest_stop and @latest_stop is some(at) {
+    hold_back_released(@sequences, old @sequences, at + @plan.steady)
+  }
+
+  // No piece is sent to a worker that's stopped, or that may stop before the piece is back and due.
+  claim every order in result { is_safe(order, @plan, @contacts, now) }
+
+  // No piece is left with a worker that has stopped since it got it.
+  claim every job in @jobs { not is_caught(job, @contacts, now) }
 
   // Each piece that has been recorded is there, and each whose deadline has passed is published.
   claim every sequence in @sequences {
@@ -126,7 +139,7 @@ pub fn Dispatcher.take_turn(edit self, now: Time) -> List<Order> {
   claim every order in result {
     every job in old @jobs {
       if is_in(job.order, order.worker, order.slot) and now <= job.order.deadline {
-        is_basic(order.piece, @plan)
+        is_basic(order.piece, @plan) or is_caught(job, @contacts, now)
       }
     }
   }
@@ -135,7 +148,8 @@ pub fn Dispatcher.take_turn(edit self, now: Time) -> List<Order> {
   claim every job in old @jobs {
     if is_basic(job.order.piece, @plan)
         and now <= job.order.deadline
-        and not is_hopeless(job, @contacts, now) {
+        and not is_hopeless(job, @contacts, now)
+        and not is_caught(job, @contacts, now) {
       is_under_way(job.order.piece, @jobs)
     }
   }
@@ -152,20 +166,35 @@ pub fn Dispatcher.take_turn(edit self, now: Time) -> List<Order> {
   }
 
   for edit contact in @contacts { contact.remember_health(now) }
-  @reset_tries(now)
+  stop = @governor.timetable.latest_stop(now)
+  if stop is some(at) and stop != @latest_stop { @reset_tries(at) }
+  @latest_stop = stop
   shortages = @governor.review(@plan, @contacts, @sequences, now)
   @record(shortages, now)
+  prove if stop is some(at) and stop != old @latest_stop {
+    hold_back_released(@sequences, old @sequences, at + @plan.steady)
+  }
+
   @publish(now)
   @drop_stopped_jobs(now)
   @find_late_jobs(now)
+  prove every job in @jobs {
+    any earlier in old @jobs { earlier.order == job.order }
+  }
+
+  prove every job in old @jobs {
+    if now <= job.order.deadline and not is_caught(job, @contacts, now) {
+      @jobs.has(Job { ..job, is_late: is_hopeless(job, @contacts, now) })
+    }
+  }
+
   @fill_slots(shortages, now)
 }
 
 // A channel that stops counting leaves room, so the empty tries before that no longer tell.
-fn Dispatcher.reset_tries(edit self, now: Time) {
-  at = @governor.timetable.latest_stop(now) else return
-  if @tries_reset_at == at { return }
-  @tries_reset_at = at
+fn Dispatcher.reset_tries(edit self, at: Time) {
+  claim every id, sequence in @sequences { sequence.is_reset_from((old @sequences)[id], at) }
+
   for id, edit sequence in @sequences {
     if sequence.is_set_aside() { @governor.end_ban(id, at) }
     sequence.reset_tries(at)
@@ -203,7 +232,8 @@ fn Dispatcher.update_jobs(edit self, report: Report, now: Time) {
     if order.worker != report.worker or now > order.deadline { continue }
     if report.running.first_where(progress => progress.ticket == order.ticket) is some(progress) {
       @jobs[at].finishes_at = Span.exactly(progress.finishes_at)
-    } else if report.sent_at > ordered_at + order_delay.high and not @was_stopped(@jobs[at], now) {
+    } else if report.sent_at > ordered_at + order_delay.high
+        and not @jobs[at].was_stopped(@contacts, now) {
       // An earlier report could have crossed the order on its way, and would prove nothing.
       _ = @jobs.remove(at)
       @note(order.piece, :lost(order.worker), now)
@@ -242,18 +272,20 @@ fn Dispatcher.publish(edit self, now: Time) {
 
 fn Dispatcher.drop_stopped_jobs(edit self, now: Time) {
   claim are_retold(@sequences, old @sequences)
+  claim @jobs == (old @jobs).filter(job => not is_caught(job, @contacts, now))
 
-  for job in @jobs.filter(job => @was_stopped(job, now)) {
-    @jobs.retain(other => other != job)
-    @note(job.order.piece, :stopped(job.order.worker), now)
-  }
+  stopped = @jobs.filter(job => job.was_stopped(@contacts, now))
+  @jobs.retain(job => not job.was_stopped(@contacts, now))
+  for job in stopped { @note(job.order.piece, :stopped(job.order.worker), now) }
 }
 
 // Whether maintenance has started since the order, and before its deadline. A brief one may already
 // be over.
-fn Dispatcher.was_stopped(self, job: Job, now: Time) -> Bool {
-  start = @contacts[job.order.worker].next_stop(job.ordered_at) else return false
-  start <= now and start < job.order.deadline
+fn Job.was_stopped(self, contacts: [Contact], now: Time) -> Bool {
+  claim result == is_caught(self, contacts, now)
+
+  start = contacts[@order.worker].next_stop(@ordered_at) else return false
+  start <= now and start < @order.deadline
 }
 
 fn Dispatcher.find_late_jobs(edit self, now: Time) {
@@ -285,13 +317,14 @@ fn Dispatcher.expected_back(self, job: Job) -> Span {
 
 fn Dispatcher.fill_slots(edit self, shortages: [Shortage?], now: Time) -> List<Order> {
   claim are_retold(@sequences, old @sequences)
-  claim are_accounted_for(@jobs, old @jobs, result)
+  claim are_accounted_for(@jobs, old @jobs, result, now)
   claim @leaves_no_slot_to_spare(old @jobs, now)
   claim every order in result {
     is_basic(order.piece, @plan) or not is_taken(order.worker, order.slot, old @jobs)
   }
 
   claim keeps_basic_pieces(@jobs, old @jobs, @plan)
+  claim every order in result { is_safe(order, @plan, @contacts, now) }
 
   var requests = @requests(now)
   if requests.is_empty() { return [] }
@@ -313,20 +346,16 @@ fn Dispatcher.start_all(edit self, slots: [Slot], grants: [Request?], now: Time)
   }
 
   claim are_retold(@sequences, old @sequences)
-  claim are_accounted_for(@jobs, old @jobs, result)
+  claim are_accounted_for(@jobs, old @jobs, result, now)
   claim are_carried_out(grants, slots, @jobs, old @jobs)
   claim every order in result {
-    any at, slot in slots {
-      is_in(order, slot.worker, slot.index) and grants[at]?.piece == order.piece
-    }
+    any at, slot in slots { is_order_for(order, slot, grants[at], now) }
   }
 
   var orders = List<Order>()
   for at, grant in grants {
     invariant every order in orders {
-      any done in 0..at {
-        is_in(order, slots[done].worker, slots[done].index) and grants[done]?.piece == order.piece
-      }
+      any done in 0..at { is_order_for(order, slots[done], grants[done], now) }
     }
 
     if grant is some(request) { orders.push(@start(request, slots[at], now)) }
@@ -467,6 +496,7 @@ fn Dispatcher.slots(self, now: Time) -> List<Slot> {
 
 fn Dispatcher.slots_of(self, worker: WorkerId, now: Time) -> List<Slot> {
   require 0 <= worker < @plan.workers.size
+  proved require not @contacts[worker].is_absent(now)
   claim result.size == @plan.workers[worker].slots
   claim every index, slot in result {
     slot.worker == worker and slot.index == index and @is_true_to_jobs(slot, now)
@@ -523,10 +553,10 @@ fn Dispatcher.use(self, job: Job, now: Time) -> Use {
 fn Dispatcher.start(edit self, request: Request, slot: Slot, now: Time) -> Order {
   proved require 0 <= slot.worker < @contacts.size and 0 <= request.piece.quality < @sequences.size
   claim are_retold(@sequences, old @sequences)
-  claim is_in(result, slot.worker, slot.index) and result.piece == request.piece
+  claim is_order_for(result, slot, request, now)
   claim any job in @jobs { job.order == result and not job.is_late }
   claim every job in @jobs {
-    (old @jobs).has(job) or (job.order == result and not job.is_late)
+    (old @jobs).has(job) or (job.order == result and job.ordered_at == now and not job.is_late)
   }
 
   claim every job in old @jobs { @jobs.has(job) or is_in(job.order, slot.worker, slot.index) }

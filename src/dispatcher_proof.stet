@@ -46,6 +46,8 @@ spec fn Dispatcher.is_faithful(self, request: Request, now: Time) -> Bool {
 spec fn Dispatcher.is_true_to_jobs(self, slot: Slot, now: Time) -> Bool {
   contact = @contacts.get(slot.worker) else return false
   contact.goes_at(slot.pace)
+    and not contact.is_absent(now)
+    and contact.is_next_stop(now, slot.stops_in.map(wait => now + wait))
     and every job in @jobs {
       if is_in(job.order, slot.worker, slot.index) {
         slot.use != :free and (slot.use == :basic) == @is_protected(job, now)
@@ -59,9 +61,9 @@ spec fn are_retold(after: [Sequence], before: [Sequence]) -> Bool {
 }
 
 // The jobs are those that were kept, and one that's on time for each new order.
-spec fn are_accounted_for(after: [Job], before: [Job], orders: [Order]) -> Bool {
+spec fn are_accounted_for(after: [Job], before: [Job], orders: [Order], now: Time) -> Bool {
   every job in after {
-    before.has(job) or (orders.has(job.order) and not job.is_late)
+    before.has(job) or (orders.has(job.order) and job.ordered_at == now and not job.is_late)
   }
     and every order in orders {
       any job in after { job.order == order }
@@ -76,6 +78,13 @@ spec fn is_running(piece: PieceId, slot: Slot, jobs: [Job]) -> Bool {
   any job in jobs {
     is_in(job.order, slot.worker, slot.index) and job.order.piece == piece and not job.is_late
   }
+}
+
+spec fn is_order_for(order: Order, slot: Slot, grant: Request?, now: Time) -> Bool {
+  request = grant else return false
+  is_in(order, slot.worker, slot.index)
+    and order.piece == request.piece
+    and order.deadline == now + request.time_left
 }
 
 spec fn is_granted(order: Order, slots: [Slot], grants: [Request?]) -> Bool {

@@ -37,6 +37,19 @@ spec fn is_hopeless(job: Job, contacts: [Contact], now: Time) -> Bool {
   contact.is_silent(now) or job.finishes_at.low + contact.quickest_report() > job.order.deadline
 }
 
+// Its worker's maintenance has started since it was ordered, and before its deadline.
+spec fn is_caught(job: Job, contacts: [Contact], now: Time) -> Bool {
+  contact = contacts.get(job.order.worker) else return false
+  contact.stops_between(job.ordered_at, min(now + 1, job.order.deadline))
+}
+
+// Its worker isn't silent or stopped, and maintenance won't find it unfinished and still wanted.
+spec fn is_safe(order: Order, plan: Plan, contacts: [Contact], now: Time) -> Bool {
+  contact = contacts.get(order.worker) else return false
+  quality = plan.qualities.get(order.piece.quality) else return false
+  not contact.is_absent(now) and contact.is_safe_for(quality.cost, now, now, order.deadline)
+}
+
 spec fn is_under_way(piece: PieceId, jobs: [Job]) -> Bool {
   any job in jobs { job.order.piece == piece and not job.is_late }
 }
@@ -50,26 +63,29 @@ spec fn Dispatcher.is_waiting(self, piece: PieceId, now: Time) -> Bool {
   is_basic(piece, @plan) and is_wanted(piece, @sequences, now) and not is_under_way(piece, @jobs)
 }
 
-// The worker isn't silent or stopped, and might have the piece back by its deadline.
+// The worker isn't silent or stopped, and might have the piece back by its deadline. If its
+// maintenance comes first, it's sure to have it back by then.
 spec fn Dispatcher.could_use(self, piece: PieceId, worker: WorkerId, now: Time) -> Bool {
   contact = @contacts.get(worker) else return false
   sequence = @sequences.get(piece.quality) else return false
   quality = @plan.qualities.get(piece.quality) else return false
   not contact.is_absent(now)
     and contact.has_a_chance(quality.cost, sequence.due_at(piece.number) - now)
+    and contact.is_safe_for(quality.cost, now, now, sequence.due_at(piece.number))
 }
 
 // There are other workers that take work, but none of them would be sure to be in time if it
-// got the piece a turn after this job should have been back.
+// got the piece a turn after this job should have been back, or could be sent it then.
 spec fn Dispatcher.has_no_second_try(self, job: Job, now: Time) -> Bool {
   own = @contacts.get(job.order.worker) else return false
   quality = @plan.qualities.get(job.order.piece.quality) else return false
-  time_left = job.order.deadline - job.finishes_at.high - own.slowest_report() - 50
+  retry_at = job.finishes_at.high + own.slowest_report() + 50
   any worker, contact in @contacts { worker != job.order.worker and not contact.is_absent(now) }
     and every worker, contact in @contacts {
       worker == job.order.worker
         or contact.is_absent(now)
-        or not contact.is_sure(quality.cost, time_left)
+        or not contact.is_sure(quality.cost, job.order.deadline - retry_at)
+        or not contact.is_safe_for(quality.cost, now, retry_at, job.order.deadline)
     }
 }
 
@@ -104,7 +120,11 @@ spec fn keep_holding_back(after: [Sequence], before: [Sequence], latest: Int) ->
   }
 }
 
-// A channel has stopped counting, and the tries haven't been reset for it.
-spec fn Dispatcher.has_new_stop(self, now: Time) -> Bool {
-  @governor.timetable.latest_stop(now) is some(at) and @tries_reset_at != at
+// Each quality that was set aside is held back until any time up to `latest`.
+spec fn hold_back_released(after: [Sequence], before: [Sequence], latest: Int) -> Bool {
+  after.size == before.size and every id, sequence in after {
+    every until: Int {
+      if until <= latest and before[id].is_set_aside() { sequence.has_held_back(before[id], until) }
+    }
+  }
 }

@@ -43,6 +43,8 @@ pub fn Governor.new(plan: Plan) -> Governor {
 
 // A quality that's set aside, or whose channel doesn't count, takes no room from another.
 fn Governor.update_shares(edit self, plan: Plan, sequences: [Sequence], now: Time) {
+  claim every id in @counted { @is_counted(plan, id, now) }
+
   counted = @ranking.filter(id => @counts(plan, id, now))
   set_aside = counted.filter(id => sequences[id].is_set_aside())
   if counted != @counted or set_aside != @set_aside {
@@ -118,7 +120,12 @@ spec fn capacity(plan: Plan, contacts: [Contact], now: Time) -> Int {
   capacity(plan, contacts[..last], now) + 10 * slots * contacts[last].trusted_speed(now)
 }
 
-// The workers that can be counted on have less capacity than the quality needs.
+pub spec fn Governor.is_counted(self, plan: Plan, id: QualityId, now: Time) -> Bool {
+  plan.qualities.get(id) is some(quality) and @timetable.counts(quality.channel, now)
+}
+
+// The quality's channel counts, and the workers that can be counted on have less capacity than it
+// needs.
 pub spec fn Governor.is_short(
   self,
   id: QualityId,
@@ -126,7 +133,9 @@ pub spec fn Governor.is_short(
   contacts: [Contact],
   now: Time,
 ) -> Bool {
-  @needs.get(id) is some(needed) and needed > capacity(plan, contacts, now)
+  @is_counted(plan, id, now)
+    and @needs.get(id) is some(needed)
+    and needed > capacity(plan, contacts, now)
 }
 
 // Returns what each quality is short of now, if anything.
@@ -148,10 +157,18 @@ pub fn Governor.review(
     }
   }
 
+  // A channel that doesn't count is short of nothing, and its gaps suspend no other quality.
+  claim every id, shortage in result {
+    (shortage is none or @is_counted(plan, id, now))
+      and if shortage is some(:crowded_out(victim)) { @is_counted(plan, victim, now) }
+  }
+
   @update_shares(plan, sequences, now)
   var fleet = Fleet(plan, contacts, now)
-  var shortages: List<Shortage?> = List.filled(@needs.size, none)
-  for id in @counted { shortages[id] = fleet.shortage(plan, id, @needs[id]) }
+  var shortages = List.filled_by(@needs.size, id => {
+    if @counts(plan, id, now) { fleet.shortage(plan, id, @needs[id]) } else { none }
+  })
+
   for id in @left_without_room(plan, edit fleet) {
     if shortages[id] is none { shortages[id] = :no_room(fleet.troubles) }
   }
@@ -179,6 +196,8 @@ pub fn Governor.review(
 // Books the qualities in order. A basic one that doesn't get in goes to the back of the line, so it
 // takes along those that are no more important, or they'd take the few slots that it can use.
 fn Governor.left_without_room(self, plan: Plan, edit fleet: Fleet) -> List<QualityId> {
+  claim every id in result { @counted.has(id) }
+
   var left_out = List<QualityId>()
   for id in @counted {
     has_room = @planned.has(id) and fleet.book(plan, id)

@@ -43,6 +43,7 @@ table may_take(need: Need, use: Use) -> Bool {
 // A basic piece is worth any chance of being in time. Others have to be likely to make it.
 pub fn Slot.suits(self, request: Request) -> Bool {
   claim if request.need == :basic { result == has_a_chance(request, self) }
+  claim if result { is_clear_of_maintenance(request, self) }
 
   turnaround = @pace.turnaround(request.cost)
   estimate = if request.need == :basic { turnaround.low } else { turnaround.middle() }
@@ -61,6 +62,14 @@ pub spec fn has_a_chance(request: Request, slot: Slot) -> Bool {
   time_to_encode = request.time_left - slot.pace.order_delay.low - slot.pace.report_delay.low
   request.cost.low * 100 <= time_to_encode * slot.pace.speed
     and not request.holders.has(slot.worker)
+    and is_clear_of_maintenance(request, slot)
+}
+
+// The piece is due by the time that the worker stops, or is sure to be back by then.
+pub spec fn is_clear_of_maintenance(request: Request, slot: Slot) -> Bool {
+  stops_in = slot.stops_in else return true
+  time_to_encode = stops_in - slot.pace.order_delay.high - slot.pace.report_delay.high
+  request.time_left <= stops_in or request.cost.high * 100 <= time_to_encode * slot.pace.speed
 }
 
 // What a slot does once it has been given to this request, if to any.
@@ -101,6 +110,10 @@ pub fn assign(slots: [Slot], requests: [Request], reserve: Size) -> List<Request
     }
   }
 
+  claim every at, slot in slots {
+    if result[at] is some(request) { is_clear_of_maintenance(request, slot) }
+  }
+
   var grants: List<Request?> = List.filled(slots.size, none)
   for request in requests {
     var chosen = best_slot(slots, grants, request) else continue
@@ -117,7 +130,9 @@ pub fn assign(slots: [Slot], requests: [Request], reserve: Size) -> List<Request
 fn best_slot(slots: [Slot], grants: [Request?], request: Request) -> Int? {
   require grants.size == slots.size
   claim if result is some(at) {
-    0 <= at < slots.size and may_take(request.need, use_after(slots[at], grants[at]))
+    0 <= at < slots.size
+      and may_take(request.need, use_after(slots[at], grants[at]))
+      and is_clear_of_maintenance(request, slots[at])
   }
 
   claim if result is none and request.need == :basic { is_treated_fairly(request, slots, grants) }
@@ -142,7 +157,9 @@ fn best_slot(slots: [Slot], grants: [Request?], request: Request) -> Int? {
 fn surplus_slot(slots: [Slot], grants: [Request?], request: Request, reserve: Size) -> Int? {
   require grants.size == slots.size
   claim if result is some(at) {
-    0 <= at < slots.size and use_after(slots[at], grants[at]) == :free
+    0 <= at < slots.size
+      and use_after(slots[at], grants[at]) == :free
+      and is_clear_of_maintenance(request, slots[at])
   }
 
   var idle = List<Int>()

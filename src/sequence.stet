@@ -186,16 +186,21 @@ pub fn Sequence.suspend(edit self, shortage: Shortage, now: Time) {
   if @is_between_tries() { @tries.end() }
 }
 
+// It isn't set aside. If it was, it waits `steady` from that time, and no wait is cut short.
+pub spec fn Sequence.is_reset_from(self, before: Sequence, at: Time) -> Bool {
+  not @is_set_aside()
+    and @pieces == before.pieces
+    and @has_settings_of(before)
+    and if before.is_set_aside() {
+      @suspension?.last_seen_at == max(before.suspension?.last_seen_at else at, at)
+    } else {
+      @suspension == before.suspension
+    }
+}
+
 // Sets the count of empty tries back to zero, since a channel stopped counting at that time.
 pub fn Sequence.reset_tries(edit self, at: Time) {
-  claim not @is_set_aside()
-
-  // A quality that was set aside waits `steady` from then, and no wait is cut short.
-  claim if (old self).is_set_aside() {
-    @suspension?.last_seen_at == max((old @suspension)?.last_seen_at else at, at)
-  } else {
-    @suspension == old @suspension
-  }
+  claim @is_reset_from(old self, at)
 
   if @is_set_aside() {
     // One that was set aside just after it returned may not have been suspended again yet.

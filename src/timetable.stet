@@ -45,6 +45,8 @@ pub fn Timetable.channel_count(self, now: Time) -> Size {
 
 // When a channel last stopped counting, if one has.
 pub fn Timetable.latest_stop(self, now: Time) -> Time? {
+  claim if result is some(at) { at < now }
+
   @stints.filter(stint => stint.is_over(now)).filter_map(stint => stint.last_deadline).max()
 }
 
