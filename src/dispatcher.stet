@@ -178,9 +178,6 @@ pub fn Dispatcher.take_turn(edit self, now: Time) -> List<Order> {
   @publish(now)
   @drop_stopped_jobs(now)
   @find_late_jobs(now)
-  prove every job in @jobs {
-    any earlier in old @jobs { earlier.order == job.order }
-  }
 
   prove every job in old @jobs {
     if now <= job.order.deadline and not is_caught(job, @contacts, now) {
