@@ -2,7 +2,7 @@
 import ./contact { Contact }
 import ./pace { Pace, turn_interval }
 import ./reasons { Load, Shortage, Step, Trouble, only_lacked_a_slot }
-import ./scenario { Millis, Plan, QualityId, Time }
+import ./scenario { Millis, Plan, Quality, QualityId, Time }
 import ./sequence { Sequence }
 import ./timetable { Timetable }
 
@@ -18,6 +18,7 @@ data Ban { victim: QualityId, length: Int, ends_at: Time }
 
 pub type Governor {
   pub readonly timetable: Timetable,
+  time_limits: List<Int>,         // One for each quality.
   ranking: List<QualityId>,       // The last is the first to be given up.
   counted: List<QualityId> = [],  // Those whose channels count, in the same order.
   set_aside: List<QualityId> = [],
@@ -32,13 +33,23 @@ pub type Governor {
 data Host { pace: Pace, room: Int }
 
 // What the workers can be counted on for. The hosts go from the slowest to the fastest.
-data Fleet { capacity: Load = 0, hosts: List<Host> = [], troubles: List<Trouble> = [] }
+data Fleet {
+  time_limits: List<Int>,
+  capacity: Load = 0,
+  hosts: List<Host> = [],
+  troubles: List<Trouble> = [],
+}
 
 pub fn Governor.new(plan: Plan) -> Governor {
   claim result.needs.size == plan.qualities.size
 
   ranking = List.filled_by(plan.qualities.size, id => id).sorted_by(id => rank(plan, id))
-  Governor { timetable: Timetable(plan), ranking, needs: List.filled(plan.qualities.size, 0) }
+  Governor {
+    timetable: Timetable(plan),
+    time_limits: plan.qualities.map(quality => time_limit(plan, quality)),
+    ranking,
+    needs: List.filled(plan.qualities.size, 0),
+  }
 }
 
 // A quality that's set aside, or whose channel doesn't count, takes no room from another.
@@ -62,7 +73,8 @@ fn Governor.counts(self, plan: Plan, id: QualityId, now: Time) -> Bool {
 fn Governor.share_out(edit self, plan: Plan) {
   claim @needs.size == plan.qualities.size
 
-  var at_best = Fleet(plan, plan.workers.map(machine => Contact(machine.speed, plan.delay)), 0)
+  all_well = plan.workers.map(machine => Contact(machine.speed, plan.delay, maintenance: []))
+  var at_best = Fleet(plan, @time_limits, all_well, 0)
   var needs = List.filled(plan.qualities.size, 0), reserved = 0, planned = Set<QualityId>()
   for id in @counted {
     needs[id] = reserved + load(plan, id)
@@ -164,7 +176,7 @@ pub fn Governor.review(
   }
 
   @update_shares(plan, sequences, now)
-  var fleet = Fleet(plan, contacts, now)
+  var fleet = Fleet(plan, @time_limits, contacts, now)
   var shortages = List.filled_by(@needs.size, id => {
     if @counts(plan, id, now) { fleet.shortage(plan, id, @needs[id]) } else { none }
   })
@@ -227,10 +239,10 @@ pub fn Governor.end_ban(edit self, id: QualityId, at: Time) {
   if edit @latest_bans.get(id) is some(ban) { ban.ends_at = min(ban.ends_at, at) }
 }
 
-fn Fleet.new(plan: Plan, contacts: [Contact], now: Time) -> Fleet {
+fn Fleet.new(plan: Plan, time_limits: [Int], contacts: [Contact], now: Time) -> Fleet {
   claim result.capacity == capacity(plan, contacts, now)
 
-  var fleet = Fleet {}
+  var fleet = Fleet { time_limits }
   for worker, contact in contacts {
     health = contact.outlook(now)
     if health != :well { fleet.troubles.push(Trouble { worker, health }) }
@@ -256,7 +268,7 @@ fn Fleet.book(edit self, plan: Plan, id: QualityId) -> Bool {
   whole = load(plan, id)
   var left = whole
   for edit host in @hosts {
-    if host.room == 0 or not host.is_fast_enough(plan, id) { continue }
+    if host.room == 0 or not host.is_fast_enough(plan.qualities[id], @time_limits[id]) { continue }
     whole_here = load_at(host.pace, plan, id)
     wanted = whole_here.mul_div(left, whole, :ceiling) else panic("it's a part of the whole")
     if wanted <= host.room {
@@ -272,20 +284,21 @@ fn Fleet.book(edit self, plan: Plan, id: QualityId) -> Bool {
 }
 
 fn Fleet.is_fast_enough(self, plan: Plan, id: QualityId) -> Bool {
-  @hosts.any(host => host.is_fast_enough(plan, id))
+  @hosts.any(host => host.is_fast_enough(plan.qualities[id], @time_limits[id]))
 }
 
-// An optional piece that ends between turns isn't sent unless it's still likely to be in time at
-// the next one. A basic piece is sent on any chance.
-fn Host.is_fast_enough(self, plan: Plan, id: QualityId) -> Bool {
-  quality = plan.qualities[id]
-  wait = if quality.is_basic { 0 } else { longest_wait_for_turn(plan, id) }
-  wait + @pace.turnaround(quality.cost).middle() <= plan.channels[quality.channel].deadline
+fn Host.is_fast_enough(self, quality: Quality, limit: Int) -> Bool {
+  @pace.turnaround(quality.cost).middle() <= limit
 }
 
-// Within a turn, the quality's pieces end at every `step` from where its channel starts.
-fn longest_wait_for_turn(plan: Plan, id: QualityId) -> Int {
-  quality = plan.qualities[id]
+// How long a round trip may take. An optional piece that ends between turns isn't sent unless it's
+// still likely to be in time at the next one. A basic piece is sent on any chance.
+fn time_limit(plan: Plan, quality: Quality) -> Int {
+  channel = plan.channels[quality.channel]
+  if quality.is_basic { return channel.deadline }
+
+  // Within a turn, the pieces end at every `step` from where the channel starts.
   step = quality.piece_length.gcd(turn_interval)
-  turn_interval - step + (-plan.channels[quality.channel].on_air.start).floor_mod(step)
+  longest_wait = turn_interval - step + (-channel.on_air.start).floor_mod(step)
+  channel.deadline - longest_wait
 }
