@@ -1,7 +1,7 @@
 # Notes
 
 ## Open questions about the spec
-None.
+- Should a doubled wait outlast a channel that stops counting? The ticket doesn't mention such waits. Today one ends there if its quality was set aside, or was given up for that channel's gaps. Any other runs its course.
 
 ## Rules that must always hold
 1. What has been published never changes. A sequence only grows, in order, and skips no piece.

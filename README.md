@@ -1,6 +1,6 @@
 # livecast
 
-Simulates a broadcaster's live encoding, with no real video. A dispatcher hands short pieces of each channel to workers, over a network that delays, reorders, repeats and loses messages. It assigns by deadline, reassigns late pieces, duplicates risky basic ones, and suspends costly qualities until capacity is steady again. A quality that only publishes gaps for want of a slot, in three tries in a row with every worker well, is set aside for good, and others get its room. The output is each channel's published sequence, with the reason for every gap and reduction.
+Simulates a broadcaster's live encoding, with no real video. A dispatcher hands short pieces of each channel to workers, over a network that delays, reorders, repeats and loses messages. It assigns by deadline, reassigns late pieces, duplicates risky basic ones, and suspends costly qualities until capacity is steady again. A quality that only publishes gaps for want of a slot, in three tries in a row with every worker well, is set aside until a channel ends, and others get its room. The dispatcher knows in advance when channels are on air and when workers have maintenance. The output is each channel's published sequence, with the reason for every gap and reduction.
 
 ## Running it
 
@@ -63,15 +63,73 @@ Each line has a keyword, for most a name, and then named values in any order. Va
 |-|-|
 | `broadcast length 2m [steady 10s] [seed 1]` | Capacity has to suffice for `steady` before a quality returns. |
 | `network [delay 10ms..30ms] [loss 0%] [repeat 0%]` | What happens to each message. The line is optional. |
-| `channel NAME deadline 4s [priority 1] [piece 2s]` | A piece is due `deadline` after its recording ends. Priority 1 is the most important. |
+| `channel NAME deadline 4s [priority 1] [piece 2s] [from 0s] [until …]` | A piece is due `deadline` after its recording ends. Priority 1 is the most important. An `until` that's missing or past the broadcast's end means that end. |
 | `quality NAME cost 1s [piece …]` | Belongs to the channel above, whose piece length is its default. The first is the basic quality, and the rest are optional, from low to high. `cost` is the time for one piece at 100%, and may be a range such as `800ms..1.2s`. |
 | `worker NAME [slots 1] [speed 100%]` | Each slot encodes one piece at a time. |
 | `crash WORKER from 20s [until …]` | It stops, and restarts with no memory. A fault with no `until` never ends. |
 | `cut WORKER from 20s [until …]` | It keeps working, but no message reaches it or leaves it. |
 | `slow WORKER speed 30% from 20s [until …]` | It runs at that speed. |
 | `lag WORKER by 2s from 20s [until …]` | Its reports take that much longer. |
+| `maintenance WORKER from 20s [until …]` | It stops as in a crash, but the dispatcher knows in advance. Periods that overlap or touch act as one. |
 
-Times are whole milliseconds up to 365 days, speeds go up to 100000%, and a worker has up to 10000 slots. An hour of 30 channels in four qualities takes under two seconds to simulate.
+An `until` must be later than its `from`, and a channel must start before the broadcast ends. Times are whole milliseconds up to 365 days, speeds go up to 100000%, and a worker has up to 10000 slots. An hour of 30 channels in four qualities takes two or three seconds to simulate, and a day of 96 programmes with hourly maintenance under half a minute.
+
+## The schedule
+
+The dispatcher acts on the schedule one *notice* ahead, which is the longest `deadline` of any channel.
+
+**A channel's** piece #0 starts at its `from`, and its shared boundaries count from there. Each quality's last piece is the last to start before `until`, at full length. Printed times are still the broadcast's. The channel *counts* as load from the notice before `from`. If it ends before the broadcast does, it stops counting once its last deadline has passed. Every count of empty tries then goes back to zero, and a quality that was set aside may return after `steady`.
+
+**A worker** is no capacity from the notice before its maintenance. It still gets work until the start, but a piece that's due later only if it's sure to be back by then. If a fault or a lost message leaves one there anyway, it's reassigned. The worker is back once a report from after the end arrives, and is then trusted at once. If none comes, it becomes silent. A gap's explanation ends with `(oslo under maintenance)` if the period overlaps the time from its recording's end to its deadline.
+
+This is scenarios/schedule.txt:
+
+    # Regional news is on for ten seconds, and later the larger worker has maintenance.
+    broadcast length 1m steady 4s
+
+    channel nyheter priority 2 deadline 4s
+      quality 360p cost 500ms
+      quality 720p cost 2.4s
+
+    channel distrikt deadline 3s from 9s until 19s
+      quality 360p cost 500ms
+      quality 720p cost 2s
+
+    worker oslo slots 2
+    worker bergen
+
+    maintenance oslo from 41s until 47s
+
+It prints:
+
+                   0:00      0:10      0:20      0:30      0:40      0:50
+    nyheter 360p   ████████████████████████████████████████████████████████████
+    nyheter 720p   ████······················██████████················████████
+    distrikt 360p  _________██████████_________________________________________
+    distrikt 720p  _________██████████_________________________________________
+                   (█ published, · suspended, X gap, _ off air)
+
+    oslo           ─────────────────────────────────────────mmmmmm─────────────
+    bergen         ────────────────────────────────────────────────────────────
+                   (─ well, X crashed, / cut off, s slow, ~ lagging, m maintenance)
+
+    nyheter (priority 2)
+      360p (basic): 30 of 30 published
+        #0-29  0:00-1:00  published
+      720p (optional): 11 of 30 published
+        #0-1    0:00-0:04  published
+        #2-10   0:04-0:22  suspended: needs 3.17 slots in all, but there are 3.00 even with every worker well
+        #11-12  0:22-0:26  suspended: waiting for capacity to stay steady for 4s
+        #13-17  0:26-0:36  published
+        #18-23  0:36-0:48  suspended: needs 1.70 slots in all, but there are 1.00 with oslo under maintenance
+        #24-25  0:48-0:52  suspended: waiting for capacity to stay steady for 4s
+        #26-29  0:52-1:00  published
+
+    distrikt (priority 1)
+      360p (basic): 5 of 5 published
+        #0-4  0:09-0:19  published
+      720p (optional): 5 of 5 published
+        #0-4  0:09-0:19  published
 
 ## Limits
 
@@ -89,18 +147,24 @@ The dispatcher's rules are proved for every turn that it takes and every report 
 - A finished piece whose report arrives in time is accepted, and a sequence never turns an accepted piece into a gap. It accepts none that's late.
 
 **Slots**
-- After a turn, a basic piece is left waiting only if every slot that could finish it in time holds a basic piece that's on time. That none of those is a mere duplicate is only tested. Silent workers don't count, and nor do those that had the piece when the turn began.
-- An optional piece is never sent to a slot that holds a piece whose deadline is still ahead.
-- A turn never throws out a basic piece's last copy that's on time.
+- After a turn, a basic piece is left waiting only if every slot that could finish it in time holds a basic piece that's on time. That none of those is a mere duplicate is only tested. Workers that are silent or stopped don't count, and nor do those whose maintenance rules the piece out, or that had it when the turn began.
+- An optional piece is never sent to a slot that holds a piece whose deadline is still ahead, unless maintenance has stopped that one.
+- A turn never throws out a basic piece's last copy that's on time, unless maintenance has stopped it.
 - A turn records each of its orders as a job, and adds no other job. No slot has two jobs.
-- A basic piece with one copy on time is found to need a duplicate if there are other workers that aren't silent, and none of those would be sure to finish a second try. That it then gets one is only tested.
+- A basic piece with one copy on time is found to need a duplicate if there are other workers that aren't silent or stopped, and none of those would be sure to finish a second try by the deadline and before its own maintenance. That it then gets one is only tested.
+
+**Maintenance**
+- No piece is sent to a worker from the start of its maintenance until a report from after the end has arrived.
+- A piece that's due after the start is sent only if it's sure to be back by then, going by the worker's last reported speed and lag.
+- After a turn, no piece is still taken to be with a worker whose maintenance started between its order and its deadline.
 
 **Suspensions**
 - A basic quality is never suspended or set aside.
-- If a turn finds less capacity in all than an optional quality needs, every later piece of it that starts within `steady` is left out, provided that the clock doesn't go back. Capacity is the slots of the workers that are neither silent nor lagging, at the speed that they last reported.
-- A suspended quality returns only at a boundary that all of its channel's qualities share. A sequence does return at the first one that comes `steady` after the last shortage that it was told of, unless it's set aside.
-- A quality is set aside just when three of its tries in a row were empty. That goes by what the count (src/tries.stet) is told: where each try ends, which pieces only lacked a slot, and when a worker was last unwell. Those are only tested.
-- A quality that's set aside stays so, and every later piece of it is left out.
+- If a turn finds less capacity in all than an optional quality needs while its channel counts, every later piece of it that starts within `steady` is left out, provided that the clock doesn't go back. Capacity is the slots of the workers that aren't silent, lagging, or under maintenance or its notice, at the speed that they last reported.
+- A suspended quality returns only at a boundary that all of its channel's qualities share, counted from the channel's start. A sequence does return at the first one that comes `steady` after the last shortage that it was told of, unless it's set aside.
+- A quality is set aside just when three of its tries in a row were empty since the count was last reset. That goes by what the count (src/tries.stet) is told: where each try ends, which pieces only lacked a slot, and when a worker was last unwell, or under maintenance or its notice. Those are only tested.
+- A quality that's set aside stays so, and its pieces are left out, until a channel stops counting. Those that start within `steady` of that are left out too.
+- A quality is found short of nothing while its channel doesn't count, and none is found crowded out for such a channel's gap. When a channel counts, and how long the notice is, are only tested.
 
 **Messages**
 - A worker ignores an order that's no newer than the last one it remembers for that slot.
@@ -108,12 +172,14 @@ The dispatcher's rules are proved for every turn that it takes and every report 
 
 ## What's only tested
 
-The proofs stop at these, which are tested on examples and on random broadcasts with every kind of fault and with lost messages:
+The proofs stop at these, which are tested on examples and on random broadcasts with every kind of fault, with lost messages and with schedules:
 - **What the dispatcher takes from a new report,** which is the worker's speed and lag, when a piece will finish and whether it was lost. A witness (src/witness.tests) overhears the messages and keeps its own account of the slots, and the slot rule is checked against that on every worker.
 - **How much a quality needs, and its suspension when the workers are too slow or have no room, or when it's crowded out.** Each piece is compared with a slow model. The wait for steady capacity is also checked against the real crashes, cuts and slowdowns, once they've lasted long enough to be known.
 - **What makes up a try, and that a quality that's set aside is no load for the others.** On crowded broadcasts, the tries are read back from what was published, and each piece is compared with the slow model.
+- **That a channel takes no room before its notice, or once it has stopped counting.** Each piece is compared with the slow model, and adding a channel has to leave all that happens before its notice as it was.
+- **That with no fault and no lost message, maintenance destroys no work that's still wanted.** This is checked against the real periods.
 - **The reasons.** Each step of a story is checked against the messages, and each suspension's reason against the model. Their words are tested on examples, and the listing and the chart are read back.
-- **That one worker's fault costs no basic piece, if each worker could do everything alone.** With smaller workers it can, even while slots stand idle. NOTES.md says why.
+- **That one worker's fault or maintenance costs no basic piece, if each worker could do everything alone.** With smaller workers it can, even while slots stand idle. NOTES.md says why.
 - **That everything is published when there's no fault and plenty of room.** If costs and delays are exact too, a quality with a close deadline is either whole or suspended.
 - **That an overload spares the most important channel.** This is tried with one useful slot, and pieces of one cost.
 - **That optional qualities seldom cost a basic piece.** Calm runs, with equal and unequal speeds, are compared with the same runs without them. That isn't a guarantee: in one search of 40,000 runs, two missed more basic pieces and 27 missed fewer. NOTES.md says why.
@@ -126,7 +192,7 @@ The order in which pieces are served, which slot each prefers, when one is dupli
 |-|-|
 | The input | scenario, parse, fields |
 | A worker's rules | worker, messages |
-| The dispatcher's rules | dispatcher, with contact and pace (what it believes), schedule (slots), governor (capacity), sequence (publishing), tries (setting aside) and reasons |
+| The dispatcher's rules | dispatcher, with contact and pace (what it believes), schedule (slots), governor (capacity), timetable (when channels count), sequence (publishing), tries (setting aside) and reasons |
 | Its claims' terms, and their proof | dispatcher_terms, dispatcher_proof |
 | The simulated world | simulation, network, faults |
 | The command | main, chart, listing, wording |

@@ -110,7 +110,7 @@ pub fn Dispatcher.take_turn(edit self, now: Time) -> List<Order> {
 
   claim keep_holding_back(@sequences, old @sequences, now + @plan.steady)
 
-  // A quality that's set aside stays so, unless another channel has stopped counting.
+  // A quality that's set aside stays so, unless a channel has stopped counting since the last turn.
   claim @latest_stop == (old @governor).timetable.latest_stop(now)
   claim if @latest_stop == old @latest_stop or @latest_stop is none {
     every id, sequence in @sequences { sequence.stays_aside((old @sequences)[id]) }
@@ -121,7 +121,7 @@ pub fn Dispatcher.take_turn(edit self, now: Time) -> List<Order> {
     hold_back_released(@sequences, old @sequences, at + @plan.steady)
   }
 
-  // No piece is sent to a worker that's stopped, or that may stop before the piece is back and due.
+  // No piece is sent to a worker that's stopped, or that may stop while the piece is still wanted.
   claim every order in result { is_safe(order, @plan, @contacts, now) }
 
   // No piece is left with a worker that has stopped since it got it.
@@ -135,7 +135,7 @@ pub fn Dispatcher.take_turn(edit self, now: Time) -> List<Order> {
   // A basic piece is left waiting only if every slot that it could use does basic work.
   claim @leaves_no_slot_to_spare(old @jobs, now)
 
-  // Optional work interrupts nothing that's still wanted.
+  // Optional work interrupts nothing that's still wanted. What maintenance caught is already gone.
   claim every order in result {
     every job in old @jobs {
       if is_in(job.order, order.worker, order.slot) and now <= job.order.deadline {
@@ -144,7 +144,7 @@ pub fn Dispatcher.take_turn(edit self, now: Time) -> List<Order> {
     }
   }
 
-  // A basic piece never loses its last copy that's on time.
+  // A basic piece never loses its last copy that's on time, except to maintenance.
   claim every job in old @jobs {
     if is_basic(job.order.piece, @plan)
         and now <= job.order.deadline

@@ -46,6 +46,16 @@ test "explains each stage of a suspension, as README.md shows" with scenarios {
   })
 }
 
+const schedule: [u8] = embed "../scenarios/schedule.txt"
+const schedule_output: [u8] = embed "../test/schedule.out"
+
+test "follows a schedule, as README.md shows" with scenarios {
+  with_tool(() => {
+    write_file("schedule", schedule)
+    expect run_command("schedule") == CommandResult { stdout: schedule_output.utf8_lossy() }
+  })
+}
+
 const case_files = embed "../test/cases/"
 
 fn case_file(name: Str) -> Text {
