@@ -1,13 +1,14 @@
 # Notes
 
 ## Open questions about the spec
-- Should a doubled wait outlast a channel that stops counting? The ticket doesn't mention such waits. Today one ends there if its quality was set aside, or was given up for that channel's gaps. Any other runs its course.
+- May a paused quality return between shared boundaries? The ticket has it back with its first piece that starts at or after `until`, but SPEC.md and rule 4 let a suspended quality return only at a shared boundary. Today the rule wins: if that piece isn't at one, the quality waits for the next.
+- Should a shortage during a pause delay the return? The ticket only says that a pause brings no wait of its own. Today it does, by rule 4, and so does a quality of higher rank being given up for crowding.
 
 ## Rules that must always hold
 1. What has been published never changes. A sequence only grows, in order, and skips no piece.
 2. Viewers never wait for a late piece. It's published as a gap once its deadline has passed, and a piece that came back in time is never a gap.
 3. An optional quality never takes or keeps a slot that a waiting basic piece needs.
-4. Whatever the schedule, a suspended quality returns only after capacity has been steady, and only at a boundary shared by all of its channel's qualities.
+4. Whatever the schedule, a suspended or paused quality returns only after capacity has been steady, and only at a boundary shared by all of its channel's qualities.
 5. A delayed or repeated message never undoes a newer one.
 6. Every gap and every reduction is explained.
 7. A quality is set aside after three empty tries in a row, and never otherwise. A basic quality never is.
@@ -15,6 +16,8 @@
 9. A quality that gets in because another was set aside still waits for steady capacity and a shared boundary.
 10. No piece is sent to a worker that's stopped for maintenance. With no fault and no lost message, maintenance never destroys work that's still wanted.
 11. A channel takes no room from another before its notice, or once it has stopped counting.
+12. A paused piece is never sent to a worker, and is never called a gap.
+13. A quality counts as no load for another while it's paused.
 
 ## Other rules that a user would notice
 **Sequences**
@@ -54,7 +57,7 @@
 - If an optional piece is missed only for want of a slot, the lowest-ranked quality on air is suspended too, and those below it start their wait again. If that quality is given up again within 8 times `steady`, its wait doubles, up to 9 times `steady`.
 
 **Setting a quality aside**
-- A *try* is an optional quality's stretch on air, from the start or a return until it's next suspended. It starts where its first piece does, so a quality that's suspended before its first piece hasn't had one.
+- A *try* is an optional quality's stretch on air, from the start or a return until it's next suspended, or a pause leaves out a piece. It starts where its first piece does, so a quality that's suspended before its first piece hasn't had one.
 - A try is *empty* if every piece of it was missed only for want of a slot, and the dispatcher took every worker to be well, and clear of maintenance and its notice, at each turn from the try's start until its last gap was published. Any other try sets the count back to zero.
 - Once the third empty try in a row has ended and been published, the quality is *set aside* until a channel stops counting. Each piece that's recorded after that reads `suspended: it published nothing in three tries, with every worker well`. While all the slots together fall short of it, or no worker is fast enough, that reason is given instead.
 - With a short `steady`, it may have returned before that last gap was published. It's still set aside. The pieces that were recorded meanwhile are tried, but their gaps suspend no other quality.
@@ -68,6 +71,7 @@
 - Once a channel has stopped counting, its gaps suspend no other quality. One that was given up for them waits only `steady` from then, even if its wait had doubled.
 - When a channel stops counting, every count of empty tries goes back to zero. A try that's under way counts as the first.
 - A quality that was set aside then waits `steady` from that channel's last deadline, even if its wait had doubled, and returns by the usual rules. Its pieces that started before that deadline are explained as if it were still set aside.
+- Any other doubled wait runs its course when a channel stops counting.
 
 **Maintenance**
 - It stops a worker as a crash does. Periods that overlap or touch act as one.
@@ -77,3 +81,11 @@
 - It stays under maintenance, with no work, until a report that it sent after the end arrives. Silence is counted from the end, so one that doesn't come back becomes silent.
 - Maintenance isn't being unwell, so the worker is neither avoided nor duplicated afterwards. A fault during the notice still counts, and so does silence after the end.
 - A gap's explanation ends with ` (oslo under maintenance)` if the period overlaps the time from its recording's end to its deadline, and doesn't merely touch it. Several go in the workers' order.
+
+**Pauses**
+- A piece is *paused* if it starts at or after a pause's `from`, and before its `until`. It reads `suspended: paused by the operator`, whatever other reason there may be. Pauses of one quality that overlap or touch act as one.
+- From `from` to `until`, with no notice, the quality is no load for any other, isn't the one that's given up for crowding, and its gaps suspend no other quality. Doubled waits run their course, its own and those for its earlier gaps.
+- A pause changes neither the qualities' ranks nor the channel's shared boundaries.
+- A paused quality is still short of whatever it would lack on air, and waits `steady` after that as usual. The pause itself brings no such wait.
+- Once a piece has been left out, the quality is suspended like any other until it returns, at a shared boundary. So it starts a wait if one of higher rank is given up for crowding. A pause in which no piece starts brings no wait for a boundary.
+- A pause doesn't reset the count of empty tries, or bring back a quality that's set aside.
