@@ -35,4 +35,4 @@ pub type Shortage =
 
 // Why a piece was left out. A suspension passes through the first three stages in order, unless its
 // quality is set aside.
-pub type Pause = short(Shortage) | settling | awaiting_boundary | set_aside
+pub type Omission = short(Shortage) | settling | awaiting_boundary | set_aside

@@ -49,12 +49,12 @@ test "only optional qualities are suspended, for a reason, and until a shared bo
   for id, sequence in simulation.run(scenario, _ => {}) {
     var was_suspended = false
     for number, status in sequence.published() {
-      if status is :suspended(pause) {
+      if status is :suspended(omission) {
         expect not qualities[id].is_basic
 
         // A shortage may be over by the time that a later channel starts.
         starts_later = number == 0 and sequence.start(0) > 0
-        expect was_suspended or starts_later or pause is :short(_) | :set_aside
+        expect was_suspended or starts_later or omission is :short(_) | :set_aside
       } else if was_suspended {
         expect is_shared_boundary(scenario.plan, id, number)
       }

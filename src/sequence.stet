@@ -1,12 +1,12 @@
 // The pieces of one quality of one channel, and how many of them have been published.
-import ./reasons { Pause, Shortage, Step, only_lacked_a_slot }
+import ./reasons { Omission, Shortage, Step, only_lacked_a_slot }
 import ./scenario { Length, Millis, Plan, QualityId, Time, WorkerId }
 import ./tries { Outcome, Tries }
 
 pub type Status =
   | ready(worker: WorkerId, at: Time)
   | missing(List<Step>)  // Once it's published, a missing piece is a gap.
-  | suspended(Pause)
+  | suspended(Omission)
 
 data Suspension { shortage: Shortage, last_seen_at: Time }
 
@@ -234,8 +234,8 @@ pub fn Sequence.record(edit self, now: Time) {
   while @start(@pieces.size) < @channel_end and @start(@pieces.size + 1) <= now {
     invariant @suspension is none or @suspension == old @suspension
 
-    if @pause_at(@start(@pieces.size)) is some(pause) {
-      @pieces.push(:suspended(pause))
+    if @omission_at(@start(@pieces.size)) is some(omission) {
+      @pieces.push(:suspended(omission))
     } else {
       @suspension = none
       @pieces.push(:missing([]))
@@ -244,12 +244,12 @@ pub fn Sequence.record(edit self, now: Time) {
 }
 
 // Returns why the piece that starts at this time is left out, if it is.
-fn Sequence.pause_at(self, start: Time) -> Pause? {
-  if @is_set_aside() { return @pause_while_aside() }
+fn Sequence.omission_at(self, start: Time) -> Omission? {
+  if @is_set_aside() { return @omission_while_aside() }
 
   Suspension { shortage, last_seen_at } = try @suspension
   if start < last_seen_at {
-    return if start < @was_aside_until { @pause_while_aside() } else { :short(shortage) }
+    return if start < @was_aside_until { @omission_while_aside() } else { :short(shortage) }
   }
 
   if start < last_seen_at + @steady { return :settling }
@@ -257,7 +257,7 @@ fn Sequence.pause_at(self, start: Time) -> Pause? {
   if is_shared { none } else { :awaiting_boundary }
 }
 
-fn Sequence.pause_while_aside(self) -> Pause {
+fn Sequence.omission_while_aside(self) -> Omission {
   shortage = @suspension?.shortage else return :set_aside
   if shortage is :capacity(_, _, _) | :too_slow { :short(shortage) } else { :set_aside }
 }

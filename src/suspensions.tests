@@ -4,7 +4,7 @@ import ./broadcasts {
   scheduled_scenario, starts_at, turn_length,
 }
 import ./messages { PieceId }
-import ./reasons { Pause, Shortage, Trouble }
+import ./reasons { Omission, Shortage, Trouble }
 import ./scenario { ChannelId, Plan, QualityId, Scenario, Time, WorkerId }
 import ./sequence { Sequence }
 import ./set_aside { Try, tries_of }
@@ -116,7 +116,7 @@ data Model {
   can_run: Bool = true,
   ban: Ban? = none,
   latest: (Time, Shortage)? = none,  // The latest shortage, while it's suspended.
-  pauses: List<Pause?> = [],         // For each piece so far.
+  omissions: List<Omission?> = [],   // For each piece so far.
   tries: List<Try> = [],             // Those that are still to be counted.
   empty_tries: Int = 0,
   released_at: Time = 0,
@@ -156,7 +156,7 @@ fn Model.is_set_aside(self) -> Bool { @empty_tries == 3 }
 // Counts each try that's over, and had been published before that time.
 fn Model.count_tries(edit self, before: Time) {
   while @tries.first() is some(Try { last, is_empty }) and last.at < before {
-    if @latest is none and @pauses.size == last.piece.number + 1 { return }
+    if @latest is none and @omissions.size == last.piece.number + 1 { return }
     if not @is_set_aside() {
       @empty_tries = if is_empty { @empty_tries + 1 } else { 0 }
     }
@@ -177,12 +177,12 @@ fn Model.see_channel_stop(edit self, at: Time) {
 
 fn Model.record(edit self, plan: Plan, now: Time) {
   Model { id, .. } = self
-  number = @pauses.size
+  number = @omissions.size
   if number == piece_count(plan, id) or starts_at(plan, id, number + 1) > now { return }
 
   start = starts_at(plan, id, number)
   is_aside = @is_set_aside() or start < @released_at
-  pause: Pause? = match @latest {
+  omission: Omission? = match @latest {
     none => none
     some((_, :no_room(_) | :crowded_out(_))) if is_aside => :set_aside
     some((at, why)) if at > start => :short(why)
@@ -191,8 +191,8 @@ fn Model.record(edit self, plan: Plan, now: Time) {
     some(_) => none
   }
 
-  if pause is none { @latest = none }
-  @pauses.push(pause)
+  if omission is none { @latest = none }
+  @omissions.push(omission)
 }
 
 // The last quality on air that missed a piece in this turn only for want of a slot.
@@ -256,16 +256,16 @@ fn modeled(plan: Plan, turns: [Turn]) -> List<Model> {
   models
 }
 
-fn pauses(sequence: Sequence) -> List<Pause?> {
-  sequence.published().map(status => if status is :suspended(pause) { pause } else { none })
+fn omissions(sequence: Sequence) -> List<Omission?> {
+  sequence.published().map(status => if status is :suspended(omission) { omission } else { none })
 }
 
 // Returns the reasons for each optional quality's pieces.
-fn check_against_model(scenario: Scenario) -> List<List<Pause?>> {
+fn check_against_model(scenario: Scenario) -> List<List<Omission?>> {
   testimony = watch(scenario)
   modeled(scenario.plan, testimony.turns).map(model => {
-    expect pauses(testimony.sequences[model.id]) == model.pauses
-    model.pauses
+    expect omissions(testimony.sequences[model.id]) == model.omissions
+    model.omissions
   })
 }
 

@@ -2,7 +2,7 @@
 import ./contact { Health }
 import ./dispatcher { Event }
 import ./messages { PieceId }
-import ./reasons { Load, Pause, Shortage, Step, Trouble }
+import ./reasons { Load, Omission, Shortage, Step, Trouble }
 import ./scenario { Plan, QualityId, Time }
 import ./sequence { Status }
 
@@ -26,7 +26,7 @@ pub fn explain(plan: Plan, piece: PieceId, status: Status) -> Text {
   match status {
     :ready(_, _) => "published"
     :missing(steps) => "GAP: {explain_gap(plan, steps)}{maintenance_note(plan, piece)}"
-    :suspended(pause) => "suspended: {explain_pause(plan, pause)}"
+    :suspended(omission) => "suspended: {explain_omission(plan, omission)}"
   }
 }
 
@@ -47,8 +47,8 @@ fn maintenance_note(plan: Plan, piece: PieceId) -> Text {
   if notes.is_empty() { "" } else { " ({notes.join(", ")})" }
 }
 
-fn explain_pause(plan: Plan, pause: Pause) -> Text {
-  match pause {
+fn explain_omission(plan: Plan, omission: Omission) -> Text {
+  match omission {
     :short(shortage) => explain_shortage(plan, shortage)
     :settling => "waiting for capacity to stay steady for {duration(plan.steady)}"
     :awaiting_boundary => "waiting for a boundary that all of the channel's qualities share"

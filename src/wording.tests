@@ -46,8 +46,8 @@ test "a shortage names each worker that's unwell, and what's wrong with it" {
 }
 
 test "the other reasons for a suspension have their own words" {
-  (pause, words) = each(
-    (Pause.short(:crowded_out(2)), "kids 720p missed a piece for want of a slot"),
+  (omission, words) = each(
+    (Omission.short(:crowded_out(2)), "kids 720p missed a piece for want of a slot"),
     (:short(:no_room([])), "the workers that are fast enough for it have no room"),
     (
       :short(:no_room([Trouble { worker: 1, health: :silent }])),
@@ -57,7 +57,7 @@ test "the other reasons for a suspension have their own words" {
     (:awaiting_boundary, "waiting for a boundary that all of the channel's qualities share"),
     (:set_aside, "it published nothing in three tries, with every worker well"),
   )
-  expect explained(:suspended(pause)) == "suspended: {words}"
+  expect explained(:suspended(omission)) == "suspended: {words}"
 }
 
 test "each step has its own words, and names its own worker" {
