@@ -33,8 +33,13 @@ fn Fields.value<T: Plain>(
   expected: Str,
   parse: fn(Str) -> T?,
 ) -> T {
-  text = @unread.swap_remove(name) else return fallback else fail mistake("`{name}` is missing")
+  if fallback is some(usual) and not @unread.has(name) { return usual }
+  text = @word(name)
   parse(text) else fail mistake("`{name}` must be {expected}, not `{text}`")
+}
+
+pub fn Fields.word(edit self, name: Str) -> Text {
+  @unread.swap_remove(name) else fail mistake("`{name}` is missing")
 }
 
 pub fn Fields.integer(edit self, name: Str, fallback: Int) -> Int {

@@ -98,6 +98,18 @@ test "a gap says whose maintenance it met" with scenarios {
   with_tool(() => check_case("gaps_in_maintenance"))
 }
 
+test "a pause leaves out the pieces that start in it, and no other quality's" with scenarios {
+  with_tool(() => check_case(each("pause", "pauses_overlap")))
+}
+
+test "a trace says of a paused piece only that it's paused" with scenarios {
+  with_tool(() => {
+    lines = run_command("- --trace", input: case_file("pause.txt")).stdout.lines()
+    expect lines.filter(line => line.contains("720p #5 "))
+      == ["0:12.000  nyheter 720p #5  suspended: paused by the operator"]
+  })
+}
+
 test "a trace shows each step as it happens" with scenarios {
   with_tool(() => {
     expect run_command("- --trace", input: "{outage}\nnetwork delay 20ms").stdout.starts_with("""
@@ -136,5 +148,31 @@ test "a channel that would never be on air is refused by name" with scenarios {
       == refusal("line 2: channel sport: `until` must be later than `from`")
     expect run_command("-", input: "{sport} from {each("1m", "2m until 3m")}\n{rest}{length}")
       == refusal("channel sport must start before the broadcast ends")
+  })
+}
+
+test "a pause that can't be carried out is refused" with scenarios {
+  with_tool(() => {
+    (pause, message) = each(
+      ("nyheter quality 360p from 10s until 20s", "nyheter 360p is basic, so it can't be paused"),
+      (
+        "nyheter quality 1080p from 10s until 20s",
+        "channel nyheter has no quality 1080p above this line",
+      ),
+      ("kultur quality 720p from 10s", "there's no channel kultur above this line"),
+      ("nyheter quality 720p from 20s until 20s", "`until` must be later than `from`"),
+    )
+    input = """
+      broadcast length 1m
+      channel nyheter deadline 4s
+      quality 360p cost 400ms
+      quality 720p cost 1s
+      channel sport deadline 4s
+      quality 360p cost 400ms
+      quality 1080p cost 1.5s
+      worker oslo slots 4
+      pause {pause}
+      """
+    expect run_command("-", input: input) == refusal("line 9: {message}")
   })
 }

@@ -36,6 +36,7 @@ type Keyword =
   | slow
   | lag
   | maintenance
+  | pause
 
 pub fn parse(text: Str) -> Scenario {
   var draft = Draft {}
@@ -73,6 +74,7 @@ fn Draft.add_line(edit self, words: [Str]) {
     :slow => @add_fault(name, :slow(fields.speed("speed")), edit fields)
     :lag => @add_fault(name, :lag(fields.length("by")), edit fields)
     :maintenance => @add_maintenance(name, edit fields)
+    :pause => @add_pause(name, edit fields)
   }
 
   fields.finish()
@@ -119,6 +121,20 @@ fn Draft.add_quality(edit self, name: Str, edit fields: Fields) {
     piece_length: fields.length("piece", @piece_length),
     cost: fields.span("cost"),
   })
+}
+
+fn Draft.add_pause(edit self, channel_name: Str, edit fields: Fields) {
+  channel = @channels.find_where(other => other.name == channel_name)
+    else fail mistake("there's no channel {channel_name} above this line")
+  name = fields.word("quality")
+  id = @qualities.find_where(other => other.channel == channel and other.name == name)
+    else fail mistake("channel {channel_name} has no quality {name} above this line")
+  edit quality = @qualities[id]
+  if quality.is_basic {
+    fail mistake("{channel_name} {name} is basic, so it can't be paused")
+  }
+
+  quality.pauses.push(fields.period())
 }
 
 fn Draft.add_worker(edit self, name: Str, edit fields: Fields) {

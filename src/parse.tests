@@ -20,6 +20,8 @@ const full = """
   lag tromsø by 2s from 1m
   maintenance tromsø from 70s
   maintenance tromsø until 30s from 25s
+  pause news quality 1080p from 50s
+  pause news until 20s from 10s quality 1080p
   """
 
 test "reads every kind of line" {
@@ -50,6 +52,7 @@ test "reads every kind of line" {
           is_basic: false,
           piece_length: 3840,
           cost: Span { low: 2000, high: 3000 },
+          pauses: [Period { start: 50_000 }, Period { start: 10_000, end: 20_000 }],
         },
       ],
       workers: [
@@ -93,7 +96,7 @@ test "a mistake is reported with its line" {
   (line, message) = each(
     (
       "stop",
-      "`stop` isn't one of broadcast, network, channel, quality, worker, crash, cut, slow, lag, maintenance",
+      "`stop` isn't one of broadcast, network, channel, quality, worker, crash, cut, slow, lag, maintenance, pause",
     ),
     ("worker", "`worker` needs a name"),
     ("worker a\u{1b}b", "a name must be printable"),
@@ -126,6 +129,30 @@ test "a mistake is reported with its line" {
     ("slow oslo speed 100% from 1s", "`speed` must be below oslo's own 100%"),
   )
   expect complaint("{smallest}\n{line}") == "line 5: {message}"
+}
+
+test "a pause needs an optional quality of that channel, above its line" {
+  (line, message) = each(
+    ("pause kids quality 720p from 1s", "there's no channel kids above this line"),
+    ("pause news quality 720p from 1s", "channel news has no quality 720p above this line"),
+    ("pause sport quality 1080p from 1s", "channel sport has no quality 1080p above this line"),
+    ("pause sport quality 360p from 1s", "sport 360p is basic, so it can't be paused"),
+    ("pause sport quality 720p from 2s until 2s", "`until` must be later than `from`"),
+    ("pause sport quality 720p until 2s", "`from` is missing"),
+    ("pause sport from 1s", "`quality` is missing"),
+  )
+  text = """
+    {smallest}
+    channel sport deadline 4s
+    quality 360p cost 400ms
+    quality 720p cost 1s
+    {line}
+    quality 1080p cost 2s
+    channel kids deadline 4s
+    quality 360p cost 400ms
+    quality 720p cost 1s
+    """
+  expect complaint(text) == "line 8: {message}"
 }
 
 test "a scenario has to be complete" {

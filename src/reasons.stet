@@ -34,5 +34,5 @@ pub type Shortage =
   | crowded_out(QualityId)  // That quality missed a piece for want of a slot.
 
 // Why a piece was left out. A suspension passes through the first three stages in order, unless its
-// quality is set aside.
-pub type Omission = short(Shortage) | settling | awaiting_boundary | set_aside
+// quality is set aside or the operator has paused it.
+pub type Omission = short(Shortage) | settling | awaiting_boundary | set_aside | paused

@@ -34,6 +34,10 @@ pub fn Period.overlaps(self, start: Time, end: Time) -> Bool {
   @start < end and not (@end is some(until) and until <= start)
 }
 
+pub fn Period.covers(self, time: Time) -> Bool {
+  @start <= time and not (@end is some(until) and until <= time)
+}
+
 pub data Channel {
   name: Text,
   priority: Int,     // 1 is the most important.
@@ -46,8 +50,9 @@ pub data Quality {
   channel: ChannelId,
   is_basic: Bool,
   piece_length: Length,
-  cost: Span,  // How long one piece takes in one slot at a speed of 100%.
-}
+  cost: Span,                 // How long one piece takes in one slot at a speed of 100%.
+  pauses: List<Period> = [],  // In any order. They may overlap.
+} where not is_basic or pauses.is_empty()
 
 pub data Machine {
   name: Text,

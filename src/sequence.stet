@@ -1,6 +1,6 @@
 // The pieces of one quality of one channel, and how many of them have been published.
 import ./reasons { Omission, Shortage, Step, only_lacked_a_slot }
-import ./scenario { Length, Millis, Plan, QualityId, Time, WorkerId }
+import ./scenario { Length, Millis, Period, Plan, QualityId, Time, WorkerId }
 import ./tries { Outcome, Tries }
 
 pub type Status =
@@ -18,6 +18,7 @@ pub type Sequence {
   channel_end: Millis,
   steady: Millis,
   channel_piece_lengths: List<Length>,  // Those of all the channel's qualities.
+  pauses: List<Period>,
   suspension: Suspension? = none,
   tries: Tries = Tries(),
   was_aside_until: Time = 0,
@@ -131,6 +132,7 @@ pub fn Sequence.new(plan: Plan, id: QualityId) -> Sequence {
     channel_end: plan.end_of(channel),
     steady: plan.steady,
     channel_piece_lengths: siblings.map(sibling => sibling.piece_length),
+    pauses: quality.pauses,
   }
 }
 
@@ -173,7 +175,12 @@ pub fn Sequence.awaits(self, number: Int, now: Time) -> Bool {
     and now <= @deadline(number)
 }
 
-pub fn Sequence.is_suspended(self) -> Bool { @suspension is not none }
+// A pause suspends the quality from the first piece that it leaves out.
+pub fn Sequence.is_suspended(self) -> Bool {
+  @suspension is not none or @pieces.last() is some(:suspended(_))
+}
+
+fn Sequence.is_paused(self, time: Time) -> Bool { @pauses.any(pause => pause.covers(time)) }
 
 pub fn Sequence.is_set_aside(self) -> Bool { @tries.are_used_up() }
 
@@ -245,14 +252,18 @@ pub fn Sequence.record(edit self, now: Time) {
 
 // Returns why the piece that starts at this time is left out, if it is.
 fn Sequence.omission_at(self, start: Time) -> Omission? {
+  if @is_paused(start) { return :paused }
   if @is_set_aside() { return @omission_while_aside() }
+  if not @is_suspended() { return none }
 
-  Suspension { shortage, last_seen_at } = try @suspension
-  if start < last_seen_at {
-    return if start < @was_aside_until { @omission_while_aside() } else { :short(shortage) }
+  if @suspension is some(Suspension { shortage, last_seen_at }) {
+    if start < last_seen_at {
+      return if start < @was_aside_until { @omission_while_aside() } else { :short(shortage) }
+    }
+
+    if start < last_seen_at + @steady { return :settling }
   }
 
-  if start < last_seen_at + @steady { return :settling }
   is_shared = @channel_piece_lengths.all(length => (start - @channel_start) % length == 0)
   if is_shared { none } else { :awaiting_boundary }
 }

@@ -62,8 +62,9 @@ test "the last piece covers the end of the broadcast" {
 }
 
 // News in 720p has pieces of 2s, and shares a boundary with the rest of its channel every 6s.
-fn after_shortages(times: [Time]) -> List<Status> {
-  var sequence = Sequence(parse("broadcast length 14s steady 3s\n{channels}").plan, 1)
+fn after_shortages(times: [Time], pauses: [Str] = []) -> List<Status> {
+  lines = pauses.map(period => "pause news quality 720p {period}").join("\n")
+  var sequence = Sequence(parse("broadcast length 14s steady 3s\n{channels}\n{lines}").plan, 1)
   for now in 0..=14_000 by 500 {
     if times.has(now) { sequence.suspend(:too_slow, now) }
     sequence.record(now)
@@ -76,6 +77,7 @@ const offered = Status.missing([])
 const short = Status.suspended(:short(:too_slow))
 const settling = Status.suspended(:settling)
 const waiting = Status.suspended(:awaiting_boundary)
+const paused = Status.suspended(:paused)
 
 test "a quality returns at the first shared boundary by which capacity has been steady" {
   expect after_shortages([3000]) == [offered, short, settling, offered, offered, offered, offered]
@@ -85,6 +87,33 @@ test "a quality returns at the first shared boundary by which capacity has been 
 test "a second shortage starts the wait again" {
   expect after_shortages([500, 4500])
     == [short, settling, short, settling, waiting, waiting, offered]
+}
+
+test "pauses leave out the pieces that start in them, and bring no wait for steady capacity" {
+  pauses: List<Str> = each(
+    ["from 2s until 6s"],
+    ["from 1ms until 4001ms"],
+    ["from 4s until 6s", "from 2s until 4s"],
+    ["from 1s until 5s", "from 2s until 3s"],
+  )
+  expect after_shortages([], pauses)
+    == [offered, paused, paused, offered, offered, offered, offered]
+}
+
+test "a pause in which no piece starts leaves nothing out" {
+  expect after_shortages([], ["from 2001ms until 4s"]) == List.filled(7, offered)
+}
+
+test "a paused quality returns only at a shared boundary" {
+  expect after_shortages([], ["from 4s until 8s"])
+    == [offered, offered, paused, paused, waiting, waiting, offered]
+}
+
+test "a pause hides a shortage, but doesn't cut its wait short" {
+  expect after_shortages([3000], ["from 2s until 6s"])
+    == [offered, paused, paused, offered, offered, offered, offered]
+  expect after_shortages([3500], ["from 2s until 6s"])
+    == [offered, paused, paused, settling, waiting, waiting, offered]
 }
 
 // A sequence whose pieces #0, #2 and #4 were tries of their own, and all waited for a slot. The

@@ -53,6 +53,7 @@ fn explain_omission(plan: Plan, omission: Omission) -> Text {
     :settling => "waiting for capacity to stay steady for {duration(plan.steady)}"
     :awaiting_boundary => "waiting for a boundary that all of the channel's qualities share"
     :set_aside => "it published nothing in three tries, with every worker well"
+    :paused => "paused by the operator"
   }
 }
 

@@ -56,6 +56,7 @@ test "the other reasons for a suspension have their own words" {
     (:settling, "waiting for capacity to stay steady for 2.5s"),
     (:awaiting_boundary, "waiting for a boundary that all of the channel's qualities share"),
     (:set_aside, "it published nothing in three tries, with every worker well"),
+    (:paused, "paused by the operator"),
   )
   expect explained(:suspended(omission)) == "suspended: {words}"
 }
