@@ -22,6 +22,7 @@ pub type Governor {
   ranking: List<QualityId>,       // The last is the first to be given up.
   counted: List<QualityId> = [],  // Those whose channels count, in the same order.
   set_aside: List<QualityId> = [],
+  paused: List<QualityId> = [],
   // For each quality, the capacity that it takes along with those before it.
   pub readonly needs: List<Load>,
   planned: Set<QualityId> = Set(),  // Those that fit with every worker well, and aren't set aside.
@@ -52,15 +53,17 @@ pub fn Governor.new(plan: Plan) -> Governor {
   }
 }
 
-// A quality that's set aside, or whose channel doesn't count, takes no room from another.
+// A quality that's set aside or paused, or whose channel doesn't count, takes no room from another.
 fn Governor.update_shares(edit self, plan: Plan, sequences: [Sequence], now: Time) {
   claim every id in @counted { @is_counted(plan, id, now) }
 
   counted = @ranking.filter(id => @counts(plan, id, now))
   set_aside = counted.filter(id => sequences[id].is_set_aside())
-  if counted != @counted or set_aside != @set_aside {
+  paused = counted.filter(id => plan.qualities[id].is_paused(now))
+  if counted != @counted or set_aside != @set_aside or paused != @paused {
     @counted = counted
     @set_aside = set_aside
+    @paused = paused
     @share_out(plan)
   }
 }
@@ -84,9 +87,10 @@ fn Governor.share_out(edit self, plan: Plan) {
     var booked = at_best
     fits = booked.book(plan, id) and needs[id] <= at_best.capacity
     if fits or (plan.qualities[id].is_basic and at_best.is_fast_enough(plan, id)) {
+      planned.add(id)
+      if @paused.has(id) { continue }
       reserved = needs[id]
       at_best = booked
-      planned.add(id)
     }
   }
 
@@ -212,7 +216,9 @@ fn Governor.left_without_room(self, plan: Plan, edit fleet: Fleet) -> List<Quali
 
   var left_out = List<QualityId>()
   for id in @counted {
-    has_room = @planned.has(id) and fleet.book(plan, id)
+    // A paused quality takes no room, but can't return unless there has been some for it.
+    has_room = @planned.has(id)
+      and if @paused.has(id) { fleet.has_room(plan, id) } else { fleet.book(plan, id) }
     if not has_room and fleet.is_fast_enough(plan, id) { left_out.push(id) }
   }
 
@@ -281,6 +287,11 @@ fn Fleet.book(edit self, plan: Plan, id: QualityId) -> Bool {
   }
 
   false
+}
+
+fn Fleet.has_room(self, plan: Plan, id: QualityId) -> Bool {
+  var trial = copy self
+  trial.book(plan, id)
 }
 
 fn Fleet.is_fast_enough(self, plan: Plan, id: QualityId) -> Bool {

@@ -103,6 +103,33 @@ test "a quality that finds the fast workers full doesn't keep out one that can u
   expect shortages == [none, :no_room([]), none, none]
 }
 
+test "a paused quality books no room on the fast workers, but may be short of it" {
+  (paused, of_kids): (Str, Shortage?) = each(("news", none), ("kids", :no_room([])))
+  shortages = shortages_with_one_fast_slot("""
+    channel news deadline 4s
+    quality 360p cost 100ms
+    quality 720p cost 1.2s
+    channel kids priority 2 deadline 4s
+    quality 360p cost 100ms
+    quality 720p cost 1.2s
+    pause {paused} quality 720p from 0s
+    """)
+  expect shortages == [none, none, none, of_kids]
+}
+
+// Each basic quality is a load of 105, each 720p one of 160, and the 1080p one of 215.
+test "a quality is no load for another from the start of its pause until the end, with no notice" {
+  plan = parse("{channels}\npause news quality 720p from 10s until 20s").plan
+  sequences = List.filled_by(plan.qualities.size, id => Sequence(plan, id))
+  var governor = Governor(plan)
+  needs = [9999, 10_000, 19_999, 20_000].map(now => {
+    _ = governor.review(plan, [Contact(100, plan.delay)], sequences, now)
+    (governor.needs[news_720p], governor.needs[kids_720p])
+  })
+
+  expect needs == [(370, 745), (370, 585), (370, 585), (370, 745)]
+}
+
 test "a basic quality that has no room isn't overtaken by one that's no more important" {
   (priority, of_kids): (Int, Shortage?) = each((1, none), (2, :no_room([])), (3, :no_room([])))
   shortages = shortages_with_one_fast_slot("""

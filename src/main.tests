@@ -102,6 +102,10 @@ test "a pause leaves out the pieces that start in it, and no other quality's" wi
   with_tool(() => check_case(each("pause", "pauses_overlap")))
 }
 
+test "others get a paused quality's room, and wait for steady capacity as usual" with scenarios {
+  with_tool(() => check_case(each("pause_makes_room", "pause_in_maintenance")))
+}
+
 test "a trace says of a paused piece only that it's paused" with scenarios {
   with_tool(() => {
     lines = run_command("- --trace", input: case_file("pause.txt")).stdout.lines()

@@ -54,6 +54,8 @@ pub data Quality {
   pauses: List<Period> = [],  // In any order. They may overlap.
 } where not is_basic or pauses.is_empty()
 
+pub fn Quality.is_paused(self, time: Time) -> Bool { @pauses.any(pause => pause.covers(time)) }
+
 pub data Machine {
   name: Text,
   slots: SlotCount,
