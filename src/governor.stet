@@ -195,10 +195,12 @@ pub fn Governor.review(
   }
 
   victims = replace(edit @crowded_out, [])
-  victim = victims.last_where(id => @counts(plan, id, now)) else return shortages
+  victim =
+    victims.last_where(id => @counts(plan, id, now) and not @paused.has(id)) else return shortages
 
   // This gives up one more quality. Those that are already suspended start their wait again.
   for id in reverse @counted {
+    if @paused.has(id) and not sequences[id].is_suspended() { continue }
     if shortages[id] is none { shortages[id] = :crowded_out(victim) }
     if not sequences[id].is_suspended() {
       @ban(id, victim, plan.steady, now)

@@ -78,6 +78,29 @@ test "the gaps of a channel that has stopped counting keep no other quality out"
     == [true, true, true, false]
 }
 
+// The shortages at 2.5s, after a gap of `victim`, while the 720p of kids is paused.
+fn after_gap_in_pause(victim: QualityId, from: Str) -> List<Shortage?> {
+  plan = parse("{channels}\npause kids quality 720p from {from}").plan
+  var sequences = List.filled_by(plan.qualities.size, id => Sequence(plan, id))
+  sequences[kids_720p].record(2500)
+
+  var governor = Governor(plan), contact = Contact(100, plan.delay)
+  _ = contact.hear(Report { worker: 0, sent_at: 2500, speed: 100, running: [], finished: [] }, 2500)
+  governor.note_gap(victim, [:no_slot])
+  governor.review(plan, [contact], sequences, 2500)
+}
+
+test "a paused quality isn't given up for crowding, and waits only once it has lost a piece" {
+  crowded = Shortage.crowded_out(news_720p)
+  expect after_gap_in_pause(news_720p, "2501ms") == [none, none, none, none, crowded]
+  expect after_gap_in_pause(news_720p, "2500ms") == [none, none, crowded, none, none]
+  expect after_gap_in_pause(news_720p, "0s") == [none, none, crowded, none, crowded]
+}
+
+test "a paused quality's gap costs no quality" {
+  expect after_gap_in_pause(kids_720p, "1s").all(shortage => shortage is none)
+}
+
 // Only a is fast enough for the costly qualities, and it has room for just one of them.
 fn shortages_with_one_fast_slot(lines: Str) -> List<Shortage?> {
   plan = parse("broadcast length 1m\n{lines}\nworker a\nworker b slots 20 speed 25%").plan
