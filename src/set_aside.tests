@@ -184,3 +184,14 @@ test "a try isn't empty if it meets maintenance or its notice" {
     each(("from 1s until 2s", 4), ("from 10.05s until 11s", 4), ("from 10.06s until 11s", 3))
   expect beside_sport("", "worker c speed 1%\nmaintenance c {times}").count("X") == tries
 }
+
+// The first gap is published at 7.05s, before the next piece has been recorded.
+test "a pause ends a try if it leaves out a piece" {
+  (times, tries) = each(("from 4s until 8s", 3), ("from 5s until 8s", 4))
+  expect beside_sport("", "pause news quality high {times}").count("X") == tries
+}
+
+test "a pause neither resets the count nor brings back a quality that's set aside" {
+  times = each("from 20s until 24s", "from 40s until 60s")
+  expect beside_sport("", "pause news quality high {times}") == "X..X...X............"
+}
