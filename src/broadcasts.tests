@@ -108,6 +108,28 @@ fn with_schedule(take scenario: Scenario) -> Scenario {
   scenario
 }
 
+// Any of the broadcasts above, in which most optional qualities have pauses.
+pub fn paused_scenario(seed: Int) -> Scenario {
+  var scenario = match seed.floor_mod(4) {
+    0 => random_scenario(seed)
+    1 => crowded_scenario(seed)
+    2 => crowded_then_relieved(seed)
+    else => scheduled_scenario(seed)
+  }
+
+  var rng = random.stream(seed, 2)
+  length = scenario.plan.length
+  for edit quality in scenario.plan.qualities {
+    if quality.is_basic { continue }
+    for _ in 0..[0, 1, 1, 3][rng.below(4)] {
+      longest = [30, 3000, 15_000][rng.below(3)]
+      quality.pauses.push(random_period(edit rng, length, longest))
+    }
+  }
+
+  scenario
+}
+
 // Many are in whole seconds, so that they tie with pieces, deadlines and each other.
 fn random_period(edit rng: random.Rng, latest_start: Int, longest: Int) -> Period {
   step = [1, 1000][rng.below(2)]
@@ -132,6 +154,10 @@ pub fn outcome(text: Str) -> List<Text> {
 pub fn starts_at(plan: Plan, id: QualityId, number: Int) -> Time {
   quality = plan.qualities[id]
   plan.channels[quality.channel].on_air.start + number * quality.piece_length
+}
+
+pub fn is_paused_at(plan: Plan, id: QualityId, time: Time) -> Bool {
+  plan.qualities[id].pauses.any(pause => pause.start <= time < (pause.end else time + 1))
 }
 
 pub fn piece_count(plan: Plan, id: QualityId) -> Int {

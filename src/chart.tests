@@ -1,11 +1,11 @@
-import ./broadcasts { random_scenario, scheduled_scenario }
+import ./broadcasts { paused_scenario, random_scenario, scheduled_scenario }
 import ./parse { parse }
 import ./simulation
 
 fn marks_in(line: Str) -> List<Char> { (line.words().last() else "").char_list() }
 
 test "a column hides no gap or suspension, and shows none that wasn't there" (seed: Int) {
-  var scenario = each(random_scenario(seed), scheduled_scenario(seed))
+  var scenario = each(random_scenario(seed), scheduled_scenario(seed), paused_scenario(seed))
   (length, width) = each((30_000, 1000), (61_000, 2000))
   scenario.plan.length = length
   sequences = simulation.run(scenario, _ => {})

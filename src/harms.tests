@@ -81,6 +81,23 @@ test "with no fault and plenty of slots, every piece of every quality is publish
 // piece.
 expect is_flawless(outcome(with_plenty(798, 80, 1)))
 
+test "with plenty of slots, a pause costs only the pieces that start in it" (seed: Int) {
+  var rng = random.new(seed)
+  (from, length) = (rng.below(40) * 500, rng.between(1, 16) * 500)
+  sequences = outcome("""
+    {opening}
+    channel news deadline 4s
+    quality low cost 400ms
+    quality middle cost 1s
+    quality high cost 2s
+    worker a slots 10
+    pause news quality middle from {from}ms until {from + length}ms
+    """)
+  marks =
+    List.filled_by(10, number => if from <= 2000 * number < from + length { "." } else { "#" })
+  expect sequences == ["##########", marks.join(""), "##########"]
+}
+
 test "when everything is known in advance, an optional quality is whole or suspended" (seed: Int) {
   var rng = random.new(seed)
   (delay, cost, speed) = (rng.below(200), rng.between(300, 3000), rng.between(50, 200))

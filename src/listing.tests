@@ -1,4 +1,4 @@
-import ./broadcasts { random_scenario, scheduled_scenario, starts_at }
+import ./broadcasts { paused_scenario, random_scenario, scheduled_scenario, starts_at }
 import ./simulation
 
 // Reads a listing back, as the words for each piece of each quality.
@@ -24,7 +24,7 @@ fn read_back(plan: Plan, text: Str) -> List<List<Text>> {
 }
 
 test "every piece is listed once, in order, with its own explanation" (seed: Int) {
-  scenario = each(random_scenario(seed), scheduled_scenario(seed))
+  scenario = each(random_scenario(seed), scheduled_scenario(seed), paused_scenario(seed))
   plan = scenario.plan
   sequences = simulation.run(scenario, _ => {})
   expected = List.filled_by(sequences.size, quality => {

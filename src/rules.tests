@@ -1,12 +1,12 @@
 // Checks the rules in NOTES.md on whole random broadcasts, from the events alone.
 import ./broadcasts {
-  due_at, is_shared_boundary, piece_count, random_scenario, recorded_at, scheduled_scenario,
-  turn_length,
+  due_at, is_paused_at, is_shared_boundary, paused_scenario, piece_count, random_scenario,
+  recorded_at, scheduled_scenario, starts_at, turn_length,
 }
 import ./dispatcher { Event }
 import ./messages { PieceId }
 import ./parse { parse }
-import ./scenario { Plan, Scenario, Span, Time, WorkerId }
+import ./scenario { Period, Plan, Scenario, Span, Time, WorkerId }
 import ./sequence { Status }
 import ./simulation
 
@@ -21,7 +21,7 @@ fn is_faultless(scenario: Scenario, worker: WorkerId) -> Bool {
 }
 
 test "every piece is published once, in order and on time, and never changes" (seed: Int) {
-  scenario = each(random_scenario(seed), scheduled_scenario(seed))
+  scenario = each(random_scenario(seed), scheduled_scenario(seed), paused_scenario(seed))
   plan = scenario.plan
   var seen = List.filled(plan.qualities.size, List<Status>()), delivered = Set<PieceId>()
   sequences = simulation.run(scenario, event => {
@@ -44,7 +44,7 @@ test "every piece is published once, in order and on time, and never changes" (s
 test "only optional qualities are suspended, for a reason, and until a shared boundary" (
   seed: Int,
 ) {
-  scenario = each(random_scenario(seed), scheduled_scenario(seed))
+  scenario = each(random_scenario(seed), scheduled_scenario(seed), paused_scenario(seed))
   qualities = scenario.plan.qualities
   for id, sequence in simulation.run(scenario, _ => {}) {
     var was_suspended = false
@@ -54,7 +54,7 @@ test "only optional qualities are suspended, for a reason, and until a shared bo
 
         // A shortage may be over by the time that a later channel starts.
         starts_later = number == 0 and sequence.start(0) > 0
-        expect was_suspended or starts_later or omission is :short(_) | :set_aside
+        expect was_suspended or starts_later or omission is :short(_) | :set_aside | :paused
       } else if was_suspended {
         expect is_shared_boundary(scenario.plan, id, number)
       }
@@ -65,7 +65,7 @@ test "only optional qualities are suspended, for a reason, and until a shared bo
 }
 
 test "every gap has a story, and none blames a worker that had no fault" (seed: Int) {
-  scenario = each(random_scenario(seed), scheduled_scenario(seed))
+  scenario = each(random_scenario(seed), scheduled_scenario(seed), paused_scenario(seed))
   for event in events_of(scenario) {
     if event.change is :published(:missing(steps)) { expect not steps.is_empty() }
     if event.change is :step(:went_silent(worker)) | :step(:lost(worker)) {
@@ -204,4 +204,24 @@ test "with no fault and no lost message, maintenance destroys no work that's sti
       expect held.all(piece => due_at(scenario.plan, piece) <= period.start)
     }
   }
+}
+
+test "nothing happens to a paused piece but that it's called paused, and no other is" (seed: Int) {
+  scenario = paused_scenario(seed)
+  for Event { piece, change, .. } in events_of(scenario) {
+    start = starts_at(scenario.plan, piece.quality, piece.number)
+    expect (change == :published(:suspended(:paused)))
+      == is_paused_at(scenario.plan, piece.quality, start)
+  }
+}
+
+// It's the last quality, so that no other takes its rank from it.
+test "what a quality would cost makes no difference if it's paused throughout" (seed: Int) {
+  var scenario = paused_scenario(seed)
+  last = scenario.plan.qualities.size - 1
+  if scenario.plan.qualities[last].is_basic { return }
+  scenario.plan.qualities[last].pauses = [Period {}]
+  events = events_of(scenario)
+  scenario.plan.qualities[last].cost = Span.exactly(each(1, 100_000))
+  expect events_of(scenario) == events
 }

@@ -1,12 +1,12 @@
 // Checks the slot rule against the orders that were really sent, on every worker of random
 // broadcasts, whatever the faults and however many messages are lost.
-import ./broadcasts { due_at, is_basic, random_scenario, scheduled_scenario }
+import ./broadcasts { due_at, is_basic, paused_scenario, random_scenario, scheduled_scenario }
 import ./witness { copies_on_time, is_same_slot, watch }
 
 test "a basic piece waits only while each slot that it could use has another's only copy" (
   seed: Int,
 ) {
-  scenario = each(random_scenario(seed), scheduled_scenario(seed))
+  scenario = each(random_scenario(seed), scheduled_scenario(seed), paused_scenario(seed))
   plan = scenario.plan
   for turn in watch(scenario).turns {
     for piece in turn.wanted.filter(piece => copies_on_time(turn.after, piece) == 0) {
@@ -26,7 +26,7 @@ test "a basic piece waits only while each slot that it could use has another's o
 test "optional work interrupts nothing, and a basic piece never loses its last good copy" (
   seed: Int,
 ) {
-  scenario = each(random_scenario(seed), scheduled_scenario(seed))
+  scenario = each(random_scenario(seed), scheduled_scenario(seed), paused_scenario(seed))
   plan = scenario.plan
   for turn in watch(scenario).turns {
     for order in turn.orders {

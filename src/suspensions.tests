@@ -1,7 +1,7 @@
 // Checks on random broadcasts that qualities are left out just when, and why, NOTES.md says.
 import ./broadcasts {
-  crowded_scenario, crowded_then_relieved, due_at, is_shared_boundary, piece_count, random_scenario,
-  scheduled_scenario, starts_at, turn_length,
+  crowded_scenario, crowded_then_relieved, due_at, is_paused_at, is_shared_boundary,
+  paused_scenario, piece_count, random_scenario, scheduled_scenario, starts_at, turn_length,
 }
 import ./messages { PieceId }
 import ./reasons { Omission, Shortage, Trouble }
@@ -111,7 +111,8 @@ data Ban { victim: QualityId, until: Time, length: Int }
 data Model {
   id: QualityId,
   counts: Bool,
-  above: List<QualityId>,  // Those of higher rank that can run.
+  is_paused: Bool,
+  above: List<QualityId>,  // Those of higher rank that can run, and aren't paused.
   needed: Int,
   can_run: Bool = true,
   ban: Ban? = none,
@@ -123,19 +124,25 @@ data Model {
   past_needs: List<(Time, Int)> = [],  // For each turn at which it counted.
 }
 
-fn models_by_rank(plan: Plan, channels: [ChannelId], set_aside: [QualityId] = []) -> List<Model> {
+fn models_by_rank(
+  plan: Plan,
+  channels: [ChannelId],
+  set_aside: [QualityId] = [],
+  paused: [QualityId] = [],
+) -> List<Model> {
   well = plan.workers.map(machine => Belief { health: :well, speed: machine.speed, lag: 0 })
   var above = List<QualityId>(), models = List<Model>()
   for id in ranked(plan) {
     counts = channels.has(plan.qualities[id].channel)
-    var model = Model { id, counts, above, needed: (above + [id]).sum(other => load(plan, other)) }
+    needed = (above + [id]).sum(other => load(plan, other))
+    var model = Model { id, counts, is_paused: paused.has(id), above, needed }
     model.can_run = if plan.qualities[id].is_basic {
       well.any(belief => is_in_reach(plan, id, belief))
     } else {
       model.shortage(plan, well) is none and not set_aside.has(id)
     }
 
-    if counts and model.can_run { above.push(id) }
+    if counts and model.can_run and not model.is_paused { above.push(id) }
     models.push(model)
   }
 
@@ -152,6 +159,8 @@ fn Model.give_up(edit self, victim: QualityId, steady: Int, now: Time) {
 }
 
 fn Model.is_set_aside(self) -> Bool { @empty_tries == 3 }
+
+fn Model.is_on_air(self) -> Bool { @latest is none and @omissions.last() is not some(some(_)) }
 
 // Counts each try that's over, and had been published before that time.
 fn Model.count_tries(edit self, before: Time) {
@@ -183,12 +192,13 @@ fn Model.record(edit self, plan: Plan, now: Time) {
   start = starts_at(plan, id, number)
   is_aside = @is_set_aside() or start < @released_at
   omission: Omission? = match @latest {
-    none => none
+    _ if is_paused_at(plan, id, start) => :paused
+    none if @is_on_air() => none
     some((_, :no_room(_) | :crowded_out(_))) if is_aside => :set_aside
     some((at, why)) if at > start => :short(why)
     some((at, _)) if at + plan.steady > start => :settling
-    some(_) if not is_shared_boundary(plan, id, number) => :awaiting_boundary
-    some(_) => none
+    _ if not is_shared_boundary(plan, id, number) => :awaiting_boundary
+    _ => none
   }
 
   if omission is none { @latest = none }
@@ -200,7 +210,8 @@ fn crowded_out(plan: Plan, turn: Turn, models: [Model]) -> QualityId? {
   gap = turn.events.last_where(event => {
     :published(:missing(steps)) = event.change else return false
     model = models.first_where(other => other.id == event.piece.quality) else return false
-    model.latest is none
+    model.is_on_air()
+      and not is_paused_at(plan, model.id, turn.now + turn_length)
       and not model.is_set_aside()
       and counting(plan, turn.now + turn_length).has(plan.qualities[model.id].channel)
       and steps.any(step => step is :no_slot | :displaced(_))
@@ -213,7 +224,7 @@ fn crowded_out(plan: Plan, turn: Turn, models: [Model]) -> QualityId? {
 fn modeled(plan: Plan, turns: [Turn]) -> List<Model> {
   var models = models_by_rank(plan, []), victim: QualityId? = none
   for edit model in models { model.tries = tries_of(plan, model.id, turns) }
-  var basis = (List<ChannelId>(), List<QualityId>())
+  var basis = (List<ChannelId>(), List<QualityId>(), List<QualityId>())
   for turn in turns {
     if new_stop(plan, turn.now) is some(at) {
       for edit model in models { model.see_channel_stop(at) }
@@ -221,16 +232,18 @@ fn modeled(plan: Plan, turns: [Turn]) -> List<Model> {
 
     channels = counting(plan, turn.now)
     set_aside = models.filter(model => model.is_set_aside()).map(model => model.id)
-    if basis != (channels, set_aside) {
-      basis = (channels, set_aside)
-      for rank, Model { counts, above, needed, can_run, .. } in models_by_rank(
-        plan, channels, set_aside,
-      ) {
-        models[rank] = Model { ..models[rank], counts, above, needed, can_run }
+    paused = models.map(model => model.id).filter(id => is_paused_at(plan, id, turn.now))
+    if basis != (channels, set_aside, paused) {
+      basis = (channels, set_aside, paused)
+      shares = models_by_rank(plan, channels, set_aside, paused)
+      for rank, Model { counts, is_paused, above, needed, can_run, .. } in shares {
+        models[rank] = Model { ..models[rank], counts, is_paused, above, needed, can_run }
       }
     }
 
-    lowest_on_air = models.find_last_where(model => model.counts and model.latest is none) else 0
+    lowest_on_air = models.find_last_where(
+      model => model.counts and model.is_on_air() and not model.is_paused
+    ) else 0
     for rank, edit model in models {
       if not model.counts { continue }
       model.past_needs.push((turn.now, model.needed))
@@ -239,7 +252,8 @@ fn modeled(plan: Plan, turns: [Turn]) -> List<Model> {
         if channels.has(plan.qualities[ban.victim].channel) { why = :crowded_out(ban.victim) }
       }
 
-      if victim is some(id) and rank >= lowest_on_air {
+      if victim is some(id)
+          and (rank == lowest_on_air or (rank > lowest_on_air and not model.is_on_air())) {
         if why is none { why = :crowded_out(id) }
         if rank == lowest_on_air { model.give_up(id, plan.steady, turn.now) }
       }
@@ -279,6 +293,10 @@ test "the slow model agrees whatever the schedule" (seed: Int) {
   _ = check_against_model(each(scheduled_scenario(seed), crowded_then_relieved(seed)))
 }
 
+test "the slow model agrees whatever is paused" (seed: Int) {
+  _ = check_against_model(paused_scenario(seed))
+}
+
 test "qualities that were set aside often do get another try" {
   qualities = List.filled_by(20, seed => check_against_model(crowded_then_relieved(seed))).join([])
   returned = qualities.count(reasons => {
@@ -305,7 +323,7 @@ fn most_capacity(scenario: Scenario, worker: WorkerId, now: Time) -> Int {
 }
 
 test "no quality is offered during a real shortage, or within `steady` after one" (seed: Int) {
-  scenario = each(random_scenario(seed), scheduled_scenario(seed))
+  scenario = each(random_scenario(seed), scheduled_scenario(seed), paused_scenario(seed))
   plan = scenario.plan
   Testimony { turns, sequences } = watch(scenario)
   for Model { id, past_needs, .. } in modeled(plan, turns) {
