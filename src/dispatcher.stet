@@ -6,7 +6,7 @@ import ./governor { Governor }
 import ./messages { Order, PieceId, Report, Ticket }
 import ./pace { turn_interval }
 import ./reasons { Shortage, Step }
-import ./scenario { Plan, Quality, Span, Time, WorkerId }
+import ./scenario { Plan, Quality, Span, Time, WorkerId, is_in_any }
 import ./schedule { Need, Request, Slot, Use }
 import ./sequence { Sequence, Status }
 
@@ -123,6 +123,9 @@ pub fn Dispatcher.take_turn(edit self, now: Time) -> List<Order> {
 
   // No piece is sent to a worker that's stopped, or that may stop while the piece is still wanted.
   claim every order in result { is_safe(order, @plan, @contacts, now) }
+
+  // No piece that starts in a pause is sent to a worker.
+  claim every order in result { not is_paused(order.piece, @plan) }
 
   // No piece is left with a worker that has stopped since it got it.
   claim every job in @jobs { not is_caught(job, @contacts, now) }
@@ -322,6 +325,7 @@ fn Dispatcher.fill_slots(edit self, shortages: [Shortage?], now: Time) -> List<O
 
   claim keeps_basic_pieces(@jobs, old @jobs, @plan)
   claim every order in result { is_safe(order, @plan, @contacts, now) }
+  claim every order in result { not is_paused(order.piece, @plan) }
 
   var requests = @requests(now)
   if requests.is_empty() { return [] }

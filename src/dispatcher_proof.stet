@@ -37,6 +37,7 @@ spec fn Dispatcher.is_faithful(self, request: Request, now: Time) -> Bool {
   sequence = @sequences.get(piece.quality) else return false
   quality = @plan.qualities.get(piece.quality) else return false
   (request.need == :optional) == not quality.is_basic
+    and not is_paused(piece, @plan)
     and request.cost == quality.cost
     and now + request.time_left == sequence.due_at(piece.number)
     and every worker in request.holders { is_held_by(piece, worker, @jobs) }

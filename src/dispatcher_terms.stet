@@ -22,6 +22,12 @@ spec fn is_basic(piece: PieceId, plan: Plan) -> Bool {
   plan.qualities.get(piece.quality) is some(quality) and quality.is_basic
 }
 
+spec fn is_paused(piece: PieceId, plan: Plan) -> Bool {
+  quality = plan.qualities.get(piece.quality) else return false
+  channel = plan.channels.get(quality.channel) else return false
+  is_in_any(quality.pauses, channel.on_air.start + piece.number * quality.piece_length)
+}
+
 spec fn is_wanted(piece: PieceId, sequences: [Sequence], now: Time) -> Bool {
   sequences.get(piece.quality) is some(sequence) and sequence.wants(piece.number, now)
 }

@@ -38,6 +38,12 @@ pub fn Period.covers(self, time: Time) -> Bool {
   @start <= time and not (@end is some(until) and until <= time)
 }
 
+pub spec fn is_in_any(periods: [Period], time: Int) -> Bool {
+  any period in periods {
+    period.start <= time and if period.end is some(end) { time < end } else { true }
+  }
+}
+
 pub data Channel {
   name: Text,
   priority: Int,     // 1 is the most important.

@@ -1,6 +1,6 @@
 // The pieces of one quality of one channel, and how many of them have been published.
 import ./reasons { Omission, Shortage, Step, only_lacked_a_slot }
-import ./scenario { Length, Millis, Period, Plan, QualityId, Time, WorkerId }
+import ./scenario { Length, Millis, Period, Plan, QualityId, Time, WorkerId, is_in_any }
 import ./tries { Outcome, Tries }
 
 pub type Status =
@@ -51,7 +51,15 @@ pub type Sequence {
     }
   }
 
-  claim if @pieces.last() is some(:suspended(_)) { @suspension is not none or @is_set_aside() }
+  // Each piece that starts in a pause reads as paused, so it's never a gap. No other piece does.
+  claim every number, status in @pieces {
+    (status is :suspended(:paused)) == is_in_any(@pauses, @starts_at(number))
+  }
+
+  claim if @pieces.last() is some(:suspended(_)) {
+    @suspension is not none or @is_set_aside() or not @pauses.is_empty()
+  }
+
   claim every method except [suspend, reset_tries] { waits_until_steady(old self, self) }
   claim every method except [reset_tries] { @stays_aside(old self) }
 
@@ -72,11 +80,12 @@ spec fn waits_until_steady(before: Sequence, after: Sequence) -> Bool {
     }
 }
 
-spec fn Sequence.may_offer(self, number: Int) -> Bool {
-  if @is_set_aside() { return false }
-  suspension = @suspension else return true
-  @starts_at(number) >= suspension.last_seen_at + @steady
-    and every length in @channel_piece_lengths { (number * @piece_length) % length == 0 }
+// `previous` is the piece before that one.
+spec fn Sequence.may_offer(self, number: Int, previous: Status?) -> Bool {
+  if @is_set_aside() or is_in_any(@pauses, @starts_at(number)) { return false }
+  is_shared = every length in @channel_piece_lengths { (number * @piece_length) % length == 0 }
+  suspension = @suspension else return is_shared or previous is not some(:suspended(_))
+  is_shared and @starts_at(number) >= suspension.last_seen_at + @steady
 }
 
 // The rules above use the plan's own figures for this quality.
@@ -87,6 +96,7 @@ pub spec fn Sequence.follows(self, plan: Plan, id: QualityId) -> Bool {
     and @channel_start == channel.on_air.start
     and @channel_end == min(channel.on_air.end else plan.length, plan.length)
     and @steady == plan.steady
+    and @pauses == quality.pauses
     and @allowance == channel.deadline
     and every other in plan.qualities {
       if other.channel == quality.channel { @channel_piece_lengths.has(other.piece_length) }
@@ -231,11 +241,12 @@ pub fn Sequence.record(edit self, now: Time) {
     if (old self).is_held_until(until) { @has_held_back(old self, until) }
   }
 
-  claim if (old self).was_never_suspended() { @was_never_suspended() }
+  claim if (old self).was_never_suspended() and @pauses.is_empty() { @was_never_suspended() }
 
-  // No piece is left out without a suspension, or at a boundary where the quality may return.
+  // No piece is left out without a suspension or a pause, or at a boundary where the quality may
+  // return.
   claim every number in (old @pieces).size..@pieces.size {
-    if (old self).may_offer(number) { @pieces[number] is :missing(_) }
+    if (old self).may_offer(number, @pieces.get(number - 1)) { @pieces[number] is :missing(_) }
   }
 
   while @start(@pieces.size) < @channel_end and @start(@pieces.size + 1) <= now {
@@ -293,6 +304,7 @@ spec fn Sequence.has_settings_of(self, before: Sequence) -> Bool {
     and @channel_end == before.channel_end
     and @steady == before.steady
     and @channel_piece_lengths == before.channel_piece_lengths
+    and @pauses == before.pauses
 }
 
 // Nothing differs but the stories of missing pieces.
