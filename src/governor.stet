@@ -2,7 +2,7 @@
 import ./contact { Contact }
 import ./pace { Pace, turn_interval }
 import ./reasons { Load, Shortage, Step, Trouble, only_lacked_a_slot }
-import ./scenario { Millis, Plan, Quality, QualityId, Time }
+import ./scenario { Millis, Plan, Quality, QualityId, Time, is_in_any }
 import ./sequence { Sequence }
 import ./timetable { Timetable }
 
@@ -19,6 +19,7 @@ data Ban { victim: QualityId, length: Int, ends_at: Time }
 pub type Governor {
   pub readonly timetable: Timetable,
   time_limits: List<Int>,         // One for each quality.
+  loads: List<Load>,              // One for each quality.
   ranking: List<QualityId>,       // The last is the first to be given up.
   counted: List<QualityId> = [],  // Those whose channels count, in the same order.
   set_aside: List<QualityId> = [],
@@ -28,6 +29,29 @@ pub type Governor {
   planned: Set<QualityId> = Set(),  // Those that fit with every worker well, and aren't set aside.
   crowded_out: List<QualityId> = [],  // Those that have lacked a slot since the last review.
   latest_bans: Map<QualityId, Ban> = Map(),
+}
+  claim are_distinct(@ranking)
+
+  // A quality needs its own load, and that of those before it that are planned and aren't paused.
+  claim every at, id in @counted {
+    @needs.get(id) is some(needed)
+      and @loads.get(id) is some(own)
+      and needed == own + reserved_by(@counted[..at], @loads, @planned, @paused)
+  }
+
+spec fn are_distinct(ids: [QualityId]) -> Bool {
+  every later in 0..ids.size {
+    every earlier in 0..later { ids[earlier] != ids[later] }
+  }
+}
+
+spec fn reserved_by(
+  ids: [QualityId],
+  loads: [Load],
+  planned: Set<QualityId>,
+  paused: [QualityId],
+) -> Int {
+  ids.sum(id => if planned.has(id) and not paused.has(id) { loads.get(id) else 0 } else { 0 })
 }
 
 // A worker that can be counted on, and the thousandths of its own slots that aren't booked yet.
@@ -48,6 +72,7 @@ pub fn Governor.new(plan: Plan) -> Governor {
   Governor {
     timetable: Timetable(plan),
     time_limits: plan.qualities.map(quality => time_limit(plan, quality)),
+    loads: List.filled_by(plan.qualities.size, id => load(plan, id)),
     ranking,
     needs: List.filled(plan.qualities.size, 0),
   }
@@ -56,15 +81,20 @@ pub fn Governor.new(plan: Plan) -> Governor {
 // A quality that's set aside or paused, or whose channel doesn't count, takes no room from another.
 fn Governor.update_shares(edit self, plan: Plan, sequences: [Sequence], now: Time) {
   claim every id in @counted { @is_counted(plan, id, now) }
+  claim @knows_pauses(plan, now)
 
   counted = @ranking.filter(id => @counts(plan, id, now))
   set_aside = counted.filter(id => sequences[id].is_set_aside())
   paused = counted.filter(id => plan.qualities[id].is_paused(now))
   if counted != @counted or set_aside != @set_aside or paused != @paused {
-    @counted = counted
     @set_aside = set_aside
-    @paused = paused
-    @share_out(plan)
+    @share_out(plan, counted, paused)
+  }
+}
+
+spec fn Governor.knows_pauses(self, plan: Plan, now: Time) -> Bool {
+  every id in @counted {
+    plan.qualities.get(id) is some(quality) and @paused.has(id) == is_in_any(quality.pauses, now)
   }
 }
 
@@ -73,14 +103,23 @@ fn Governor.counts(self, plan: Plan, id: QualityId, now: Time) -> Bool {
 }
 
 // Works out what each quality needs, and which can run when every worker is well.
-fn Governor.share_out(edit self, plan: Plan) {
-  claim @needs.size == plan.qualities.size
+fn Governor.share_out(edit self, plan: Plan, counted: [QualityId], paused: [QualityId]) {
+  proved require are_distinct(counted)
+  claim @needs.size == plan.qualities.size and @counted == counted and @paused == paused
 
   all_well = plan.workers.map(machine => Contact(machine.speed, plan.delay, maintenance: []))
   var at_best = Fleet(plan, @time_limits, all_well, 0)
   var needs = List.filled(plan.qualities.size, 0), reserved = 0, planned = Set<QualityId>()
-  for id in @counted {
-    needs[id] = reserved + load(plan, id)
+  for at, id in counted {
+    invariant every other in planned { counted[..at].has(other) }
+    invariant reserved == reserved_by(counted[..at], @loads, planned, paused)
+    invariant every done in 0..at {
+      needs.get(counted[done]) is some(needed)
+        and @loads.get(counted[done]) is some(own)
+        and needed == own + reserved_by(counted[..done], @loads, planned, paused)
+    }
+
+    needs[id] = reserved + @loads[id]
 
     // A quality that will never run mustn't keep cheaper ones out.
     if @set_aside.has(id) { continue }
@@ -88,12 +127,14 @@ fn Governor.share_out(edit self, plan: Plan) {
     fits = booked.book(plan, id) and needs[id] <= at_best.capacity
     if fits or (plan.qualities[id].is_basic and at_best.is_fast_enough(plan, id)) {
       planned.add(id)
-      if @paused.has(id) { continue }
+      if paused.has(id) { continue }
       reserved = needs[id]
       at_best = booked
     }
   }
 
+  @counted = counted
+  @paused = paused
   @needs = needs
   @planned = planned
 }
@@ -178,6 +219,9 @@ pub fn Governor.review(
     (shortage is none or @is_counted(plan, id, now))
       and if shortage is some(:crowded_out(victim)) { @is_counted(plan, victim, now) }
   }
+
+  // The needs go by the pauses that are in force.
+  claim @knows_pauses(plan, now)
 
   @update_shares(plan, sequences, now)
   var fleet = Fleet(plan, @time_limits, contacts, now)

@@ -60,7 +60,11 @@ pub data Quality {
   pauses: List<Period> = [],  // In any order. They may overlap.
 } where not is_basic or pauses.is_empty()
 
-pub fn Quality.is_paused(self, time: Time) -> Bool { @pauses.any(pause => pause.covers(time)) }
+pub fn Quality.is_paused(self, time: Time) -> Bool {
+  claim result == is_in_any(@pauses, time)
+
+  @pauses.any(pause => pause.covers(time))
+}
 
 pub data Machine {
   name: Text,
