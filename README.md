@@ -1,6 +1,6 @@
 # livecast
 
-Simulates a broadcaster's live encoding, with no real video. A dispatcher hands short pieces of each channel to workers, over a network that delays, reorders, repeats and loses messages. It assigns by deadline, reassigns late pieces, duplicates risky basic ones, and suspends costly qualities until capacity is steady again. A quality that only publishes gaps for want of a slot, in three tries in a row with every worker well, is set aside until a channel ends, and others get its room. The dispatcher knows in advance when channels are on air and when workers have maintenance. The output is each channel's published sequence, with the reason for every gap and reduction.
+Simulates a broadcaster's live encoding, with no real video. A dispatcher hands short pieces of each channel to workers, over a network that delays, reorders, repeats and loses messages. It assigns by deadline, reassigns late pieces, duplicates risky basic ones, and suspends costly qualities until capacity is steady again. A quality that only publishes gaps for want of a slot, in three tries in a row with every worker well, is set aside until a channel ends, and others get its room. The dispatcher knows in advance when channels are on air and when workers have maintenance, and the operator can pause an optional quality. The output is each channel's published sequence, with the reason for every gap and reduction.
 
 ## Running it
 
@@ -71,6 +71,7 @@ Each line has a keyword, for most a name, and then named values in any order. Va
 | `slow WORKER speed 30% from 20s [until …]` | It runs at that speed. |
 | `lag WORKER by 2s from 20s [until …]` | Its reports take that much longer. |
 | `maintenance WORKER from 20s [until …]` | It stops as in a crash, but the dispatcher knows in advance. Periods that overlap or touch act as one. |
+| `pause CHANNEL quality NAME from 20s [until …]` | Leaves out an optional quality, which has to be above this line. A pause with no `until` never ends, and those of one quality that overlap or touch act as one. |
 
 An `until` must be later than its `from`, and a channel must start before the broadcast ends. Times are whole milliseconds up to 365 days, speeds go up to 100000%, and a worker has up to 10000 slots. An hour of 30 channels in four qualities takes two or three seconds to simulate, and a day of 96 programmes with hourly maintenance under half a minute.
 
@@ -131,9 +132,19 @@ It prints:
       720p (optional): 5 of 5 published
         #0-4  0:09-0:19  published
 
+## Pausing a quality
+
+    pause nyheter quality 720p from 10s until 20s
+
+Each piece that starts at or after `from`, and before `until`, reads `suspended: paused by the operator`, whatever other reason there may be, and the chart shows `·`. A piece that started earlier is still tried, so a pause in which no piece starts leaves nothing out. The channel's other qualities carry on, including higher ones.
+
+From `from` to `until`, with no notice, the quality is no load for any other, and isn't the one that's given up for crowding. Those that now fit return by the usual rules, and may be suspended again when the pause ends.
+
+A pause brings no wait for `steady` of its own, so the quality is back with its first piece that starts at or after `until`. But as after any suspension, that has to be at a boundary that all of the channel's qualities share, or it waits for the next. And if it would have been short of capacity during the pause, or a quality of higher rank was given up for crowding, it still waits `steady` from then.
+
 ## Limits
 
-- If a channel's piece lengths rarely meet, a short fault can suspend a quality for a long time, since pieces of 2s and 2002ms share a boundary only every 33 minutes.
+- If a channel's piece lengths rarely meet, a short fault or pause can suspend a quality for a long time, since pieces of 2s and 2002ms share a boundary only every 33 minutes.
 - A long basic piece that's on time isn't interrupted, so one that takes 5s on the only slot can leave gaps in a more important channel with a deadline of 2s.
 - Slow workers on a slow network count for less than they can do, so two slots at 25% with a delay of 200ms can be refused a quality that they could carry.
 
@@ -159,12 +170,17 @@ The dispatcher's rules are proved for every turn that it takes and every report 
 - After a turn, no piece is still taken to be with a worker whose maintenance started between its order and its deadline.
 
 **Suspensions**
-- A basic quality is never suspended or set aside.
+- A basic quality is never suspended, paused or set aside.
 - If a turn finds less capacity in all than an optional quality needs while its channel counts, every later piece of it that starts within `steady` is left out, provided that the clock doesn't go back. Capacity is the slots of the workers that aren't silent, lagging, or under maintenance or its notice, at the speed that they last reported.
-- A suspended quality returns only at a boundary that all of its channel's qualities share, counted from the channel's start. A sequence does return at the first one that comes `steady` after the last shortage that it was told of, unless it's set aside.
+- A suspended quality returns only at a boundary that all of its channel's qualities share, counted from the channel's start. A sequence does return at the first one that comes `steady` after the last shortage that it was told of, unless it's set aside or paused. That goes for the end of a pause too.
 - A quality is set aside just when three of its tries in a row were empty since the count was last reset. That goes by what the count (src/tries.stet) is told: where each try ends, which pieces only lacked a slot, and when a worker was last unwell, or under maintenance or its notice. Those are only tested.
 - A quality that's set aside stays so, and its pieces are left out, until a channel stops counting. Those that start within `steady` of that are left out too.
 - A quality is found short of nothing while its channel doesn't count, and none is found crowded out for such a channel's gap. When a channel counts, and how long the notice is, are only tested.
+
+**Pauses**
+- A piece is marked as paused just when it starts in a pause of its quality. It's then never sent to a worker, and is never a gap.
+- A piece that isn't paused is left out only for a shortage, for being set aside, or to wait for a shared boundary just after another that was left out.
+- The capacity that a quality is found to need includes nothing for another that's paused at that turn. That a paused one also takes no room on the workers that are fast enough, and has no part in crowding, is only tested.
 
 **Messages**
 - A worker ignores an order that's no newer than the last one it remembers for that slot.
@@ -172,11 +188,12 @@ The dispatcher's rules are proved for every turn that it takes and every report 
 
 ## What's only tested
 
-The proofs stop at these, which are tested on examples and on random broadcasts with every kind of fault, with lost messages and with schedules:
+The proofs stop at these, which are tested on examples and on random broadcasts with every kind of fault, with lost messages, with schedules and with pauses:
 - **What the dispatcher takes from a new report,** which is the worker's speed and lag, when a piece will finish and whether it was lost. A witness (src/witness.tests) overhears the messages and keeps its own account of the slots, and the slot rule is checked against that on every worker.
 - **How much a quality needs, and its suspension when the workers are too slow or have no room, or when it's crowded out.** Each piece is compared with a slow model. The wait for steady capacity is also checked against the real crashes, cuts and slowdowns, once they've lasted long enough to be known.
 - **What makes up a try, and that a quality that's set aside is no load for the others.** On crowded broadcasts, the tries are read back from what was published, and each piece is compared with the slow model.
 - **That a channel takes no room before its notice, or once it has stopped counting.** Each piece is compared with the slow model, and adding a channel has to leave all that happens before its notice as it was.
+- **That others get a paused quality's room, and that a pause causes no shortage of its own.** Each piece is compared with the slow model. Changing the cost of a quality that's paused throughout has to change nothing, and with plenty of slots only the paused pieces may be missing.
 - **That with no fault and no lost message, maintenance destroys no work that's still wanted.** This is checked against the real periods.
 - **The reasons.** Each step of a story is checked against the messages, and each suspension's reason against the model. Their words are tested on examples, and the listing and the chart are read back.
 - **That one worker's fault or maintenance costs no basic piece, if each worker could do everything alone.** With smaller workers it can, even while slots stand idle. NOTES.md says why.
