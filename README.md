@@ -150,19 +150,19 @@ A pause brings no wait for `steady` of its own, so the quality is back with its 
 
 ## What's proved
 
-The dispatcher's rules are proved for every turn that it takes and every report that it gets (src/dispatcher.stet, with the terms in src/dispatcher_terms.stet). They're about what it has heard and ordered, since it can't see the workers themselves. None of them says that an optional piece is ever sent, that a duplicate is, or that priorities are followed. Those are only tested.
+The dispatcher makes its decisions in a *turn* every 50ms. Its rules are proved for every turn that it takes and every report that it gets (src/dispatcher.stet, with the terms in src/dispatcher_terms.stet). They're about what it has heard and ordered, since it can't see the workers themselves. None of them says that an optional piece is ever sent, that a duplicate is, or that priorities are followed. Those are only tested.
 
 **Publishing**
 - What has been published never changes or shrinks.
-- A turn holds back no piece whose deadline has passed, and a sequence calls none a gap before that.
-- A finished piece whose report arrives in time is accepted, and a sequence never turns an accepted piece into a gap. It accepts none that's late.
+- A turn holds back no piece whose deadline has passed, and no piece is called a gap before its deadline.
+- A finished piece whose report arrives in time is accepted, and never becomes a gap. A late one is never accepted.
 
 **Slots**
 - After a turn, a basic piece is left waiting only if every slot that could finish it in time holds a basic piece that's on time. That none of those is a mere duplicate is only tested. Workers that are silent or stopped don't count, and nor do those whose maintenance rules the piece out, or that had it when the turn began.
 - An optional piece is never sent to a slot that holds a piece whose deadline is still ahead, unless maintenance has stopped that one.
 - A turn never throws out a basic piece's last copy that's on time, unless maintenance has stopped it.
-- A turn records each of its orders as a job, and adds no other job. No slot has two jobs.
-- A basic piece with one copy on time is found to need a duplicate if there are other workers that aren't silent or stopped, and none of those would be sure to finish a second try by the deadline and before its own maintenance. That it then gets one is only tested.
+- A turn adds each piece that it sends to its record of the slots, and adds nothing else. The record never has two pieces in one slot.
+- A basic piece with one copy on time asks for a duplicate if other workers are taking work, but none of them would be sure to finish a second try by the deadline and before its own maintenance. That it then gets one is only tested.
 
 **Maintenance**
 - No piece is sent to a worker from the start of its maintenance until a report from after the end has arrived.
@@ -170,21 +170,25 @@ The dispatcher's rules are proved for every turn that it takes and every report 
 - After a turn, no piece is still taken to be with a worker whose maintenance started between its order and its deadline.
 
 **Suspensions**
+
+How much a quality needs is only tested, and so is that it's suspended only for a real shortage.
 - A basic quality is never suspended, paused or set aside.
 - If a turn finds less capacity in all than an optional quality needs while its channel counts, every later piece of it that starts within `steady` is left out, provided that the clock doesn't go back. Capacity is the slots of the workers that aren't silent, lagging, or under maintenance or its notice, at the speed that they last reported.
-- A suspended quality returns only at a boundary that all of its channel's qualities share, counted from the channel's start. A sequence does return at the first one that comes `steady` after the last shortage that it was told of, unless it's set aside or paused. That goes for the end of a pause too.
-- A quality is set aside just when three of its tries in a row were empty since the count was last reset. That goes by what the count (src/tries.stet) is told: where each try ends, which pieces only lacked a slot, and when a worker was last unwell, or under maintenance or its notice. Those are only tested.
+- A suspended quality returns only at a boundary that all of its channel's qualities share, counted from the channel's start. It does return at the first one that comes `steady` after it was last suspended for a shortage, unless it's set aside or paused. That goes for the end of a pause too.
+- A quality is set aside just when three of its tries in a row were empty since the count was last reset. A *try* is one stretch on air. It's *empty* if each of its pieces was missed only for want of a slot, with every worker well and clear of maintenance and its notice. Only the counting is proved (src/tries.stet). Finding where a try ends, why a piece was missed and whether the workers were well is only tested.
 - A quality that's set aside stays so, and its pieces are left out, until a channel stops counting. Those that start within `steady` of that are left out too.
-- A quality is found short of nothing while its channel doesn't count, and none is found crowded out for such a channel's gap. When a channel counts, and how long the notice is, are only tested.
+- While a channel doesn't count, no shortage is found for its qualities, and its gaps aren't given as the reason to suspend another. When a channel counts, and how long the notice is, are only tested.
 
 **Pauses**
 - A piece is marked as paused just when it starts in a pause of its quality. It's then never sent to a worker, and is never a gap.
-- A piece that isn't paused is left out only for a shortage, for being set aside, or to wait for a shared boundary just after another that was left out.
+- A piece that isn't paused is left out only for a shortage and the wait for `steady` after it, for being set aside, or to wait for a shared boundary just after another that was left out.
 - The capacity that a quality is found to need includes nothing for another that's paused at that turn. That a paused one also takes no room on the workers that are fast enough, and has no part in crowding, is only tested.
+
+These don't say that a pause is harmless to other qualities. Today it can get one of lower rank suspended, and the paused quality's cost still bears on the order in which others are given up (REVIEWS.md).
 
 **Messages**
 - A worker ignores an order that's no newer than the last one it remembers for that slot.
-- An overtaken or repeated report changes nothing that the dispatcher believes of a worker, and no job but those whose pieces it delivers.
+- An overtaken or repeated report changes nothing that the dispatcher believes of a worker or of what's in its slots, except that the finished pieces in it still count.
 
 ## What's only tested
 
@@ -193,7 +197,7 @@ The proofs stop at these, which are tested on examples and on random broadcasts 
 - **How much a quality needs, and its suspension when the workers are too slow or have no room, or when it's crowded out.** Each piece is compared with a slow model. The wait for steady capacity is also checked against the real crashes, cuts and slowdowns, once they've lasted long enough to be known.
 - **What makes up a try, and that a quality that's set aside is no load for the others.** On crowded broadcasts, the tries are read back from what was published, and each piece is compared with the slow model.
 - **That a channel takes no room before its notice, or once it has stopped counting.** Each piece is compared with the slow model, and adding a channel has to leave all that happens before its notice as it was.
-- **That others get a paused quality's room, and that a pause causes no shortage of its own.** Each piece is compared with the slow model. Changing the cost of a quality that's paused throughout has to change nothing, and with plenty of slots only the paused pieces may be missing.
+- **That others get a paused quality's room, and that a pause causes no shortage of its own.** Each piece is compared with the slow model. If the scenario's last quality is paused throughout, changing its cost has to change nothing. With plenty of slots, only the paused pieces may be missing. With few, a pause can cause a shortage that these tests miss (REVIEWS.md).
 - **That with no fault and no lost message, maintenance destroys no work that's still wanted.** This is checked against the real periods.
 - **The reasons.** Each step of a story is checked against the messages, and each suspension's reason against the model. Their words are tested on examples, and the listing and the chart are read back.
 - **That one worker's fault or maintenance costs no basic piece, if each worker could do everything alone.** With smaller workers it can, even while slots stand idle. NOTES.md says why.
