@@ -101,7 +101,7 @@ fn with_schedule(take scenario: Scenario) -> Scenario {
   for edit machine in scenario.plan.workers {
     for _ in 0..[0, 0, 1, 3][rng.below(4)] {
       longest = [30, 2000, 8000][rng.below(3)]
-      machine.maintenance.push(random_period(edit rng, length, longest))
+      machine.maintenance.add(random_period(edit rng, length, longest))
     }
   }
 
@@ -123,7 +123,7 @@ pub fn paused_scenario(seed: Int) -> Scenario {
     if quality.is_basic { continue }
     for _ in 0..[0, 1, 1, 3][rng.below(4)] {
       longest = [30, 3000, 15_000][rng.below(3)]
-      quality.pauses.push(random_period(edit rng, length, longest))
+      quality.pauses.add(random_period(edit rng, length, longest))
     }
   }
 
@@ -157,7 +157,7 @@ pub fn starts_at(plan: Plan, id: QualityId, number: Int) -> Time {
 }
 
 pub fn is_paused_at(plan: Plan, id: QualityId, time: Time) -> Bool {
-  plan.qualities[id].pauses.any(pause => pause.start <= time < (pause.end else time + 1))
+  plan.qualities[id].pauses.list.any(pause => pause.start <= time < (pause.end else time + 1))
 }
 
 pub fn piece_count(plan: Plan, id: QualityId) -> Int {

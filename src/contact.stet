@@ -1,7 +1,8 @@
 // What the dispatcher believes about one worker, going by its schedule and the reports that come.
 import ./messages { Report, report_interval }
 import ./pace { Pace, turn_interval }
-import ./scenario { Machine, Millis, Period, Span, Speed, Time }
+import ./periods { Periods }
+import ./scenario { Machine, Millis, Span, Speed, Time }
 
 // How long news may be overdue, on top of the network's usual delay.
 const patience = 4 * report_interval
@@ -17,7 +18,7 @@ pub type Health =
 pub type Contact {
   usual_speed: Speed,
   delay: Span,
-  maintenance: List<Period>,
+  maintenance: Periods,
   notice: Millis,
   speed: Speed,
   newest_sent_at: Time = -1,
@@ -29,7 +30,7 @@ pub type Contact {
 pub fn Contact.new(
   usual_speed: Speed,
   delay: Span,
-  maintenance: [Period] = [],
+  maintenance: Periods = Periods(),
   notice: Millis = 0,
 ) -> Contact {
   Contact { usual_speed, delay, maintenance, notice, speed: usual_speed }
@@ -54,14 +55,14 @@ pub fn Contact.hear(edit self, report: Report, now: Time) -> Bool {
 }
 
 pub spec fn Contact.is_silent(self, now: Time) -> Bool {
-  now > @heard_at + 1000 + @delay.high and every period in @maintenance {
+  now > @heard_at + 1000 + @delay.high and every period in @maintenance.list {
     if period.start <= now { period.end is some(end) and now > end + 1000 + @delay.high }
   }
 }
 
 // Maintenance has started, and no report from after its end has come.
 spec fn Contact.is_stopped(self, now: Time) -> Bool {
-  any period in @maintenance {
+  any period in @maintenance.list {
     period.start <= now and not (period.end is some(end) and @newest_sent_at > end)
   }
 }
@@ -69,7 +70,7 @@ spec fn Contact.is_stopped(self, now: Time) -> Bool {
 pub spec fn Contact.is_absent(self, now: Time) -> Bool { @is_silent(now) or @is_stopped(now) }
 
 spec fn Contact.is_on_notice(self, now: Time) -> Bool {
-  any period in @maintenance { period.start - @notice <= now < period.start }
+  any period in @maintenance.list { period.start - @notice <= now < period.start }
 }
 
 spec fn Contact.extra_delay(self) -> Int { max(@heard_at - @newest_sent_at - @delay.high - 50, 0) }
@@ -98,20 +99,20 @@ pub spec fn Contact.slowest_report(self) -> Int { @delay.high + 50 + @extra_dela
 
 // Maintenance starts after the one time, and before the other.
 pub spec fn Contact.stops_between(self, after: Int, before: Int) -> Bool {
-  any period in @maintenance { after < period.start < before }
+  any period in @maintenance.list { after < period.start < before }
 }
 
 pub spec fn Contact.is_next_stop(self, after: Int, stop: Int?) -> Bool {
-  start = stop else return every period in @maintenance { period.start <= after }
+  start = stop else return every period in @maintenance.list { period.start <= after }
   start > after
     and not @stops_between(after, start)
-    and any period in @maintenance { period.start == start }
+    and any period in @maintenance.list { period.start == start }
 }
 
 // No maintenance that's still ahead could destroy a piece that's sent at that time, before it's
 // due.
 pub spec fn Contact.is_safe_for(self, cost: Span, now: Time, sent_at: Int, deadline: Int) -> Bool {
-  every period in @maintenance {
+  every period in @maintenance.list {
     if now < period.start < deadline { @is_sure(cost, period.start - sent_at) }
   }
 }
@@ -135,12 +136,12 @@ pub fn Contact.health(self, now: Time) -> Health {
 }
 
 fn Contact.was_stopped_since(self, since: Time, now: Time) -> Bool {
-  @maintenance.any(period => period.overlaps(since - 1, now + 1))
+  @maintenance.overlap(since - 1, now + 1)
 }
 
 // The worker's health as far as capacity goes, for which maintenance begins with its notice.
 pub fn Contact.outlook(self, now: Time) -> Health {
-  is_on_notice = @maintenance.any(period => now < period.start <= now + @notice)
+  is_on_notice = @next_stop(now) is some(start) and start <= now + @notice
   if is_on_notice { :under_maintenance } else { @health(now) }
 }
 
@@ -154,12 +155,7 @@ pub fn Contact.takes_work(self, now: Time) -> Bool {
 pub fn Contact.next_stop(self, after: Time) -> Time? {
   claim @is_next_stop(after, result)
 
-  var first: Time? = none
-  for period in @maintenance {
-    if period.start > after { first = min(first else period.start, period.start) }
-  }
-
-  first
+  @maintenance.next_start(after)
 }
 
 pub fn Contact.remember_health(edit self, now: Time) {

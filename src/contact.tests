@@ -1,3 +1,5 @@
+import ./scenario { Period }
+
 fn new_contact() -> Contact { Contact(100, Span { low: 10, high: 50 }) }
 
 fn report(sent_at: Time, speed: Speed = 100) -> Report {
@@ -41,7 +43,7 @@ fn maintained_contact() -> Contact {
   Contact(
     100,
     Span { low: 10, high: 50 },
-    periods.map(((start, end)) => Period { start, end }),
+    Periods(periods.map(((start, end)) => Period { start, end })),
     3000,
   )
 }

@@ -5,8 +5,9 @@ import ./contact { Contact }
 import ./governor { Governor }
 import ./messages { Order, PieceId, Report, Ticket }
 import ./pace { turn_interval }
+import ./periods { is_in_any }
 import ./reasons { Shortage, Step }
-import ./scenario { Plan, Quality, Span, Time, WorkerId, is_in_any }
+import ./scenario { Plan, Quality, Span, Time, WorkerId }
 import ./schedule { Need, Request, Slot, Use }
 import ./sequence { Sequence, Status }
 

@@ -12,7 +12,7 @@ pub data Condition {
 // Returns each worker's worst condition from `start` up to, but not including, `end`.
 pub fn conditions(scenario: Scenario, start: Time, end: Time) -> List<Condition> {
   var worst = scenario.plan.workers.map(machine => {
-    is_stopped = machine.is_stopped_during(start, end)
+    is_stopped = machine.maintenance.overlap(start, end)
     Condition { speed: machine.speed, is_down: is_stopped, is_under_maintenance: is_stopped }
   })
 

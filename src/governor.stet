@@ -1,8 +1,9 @@
 // The part of the dispatcher that decides which qualities the workers can't carry at present.
 import ./contact { Contact }
 import ./pace { Pace, turn_interval }
+import ./periods { is_in_any }
 import ./reasons { Load, Shortage, Step, Trouble, only_lacked_a_slot }
-import ./scenario { Millis, Plan, Quality, QualityId, Time, is_in_any }
+import ./scenario { Millis, Plan, Quality, QualityId, Time }
 import ./sequence { Sequence }
 import ./timetable { Timetable }
 
@@ -85,7 +86,7 @@ fn Governor.update_shares(edit self, plan: Plan, sequences: [Sequence], now: Tim
 
   counted = @ranking.filter(id => @counts(plan, id, now))
   set_aside = counted.filter(id => sequences[id].is_set_aside())
-  paused = counted.filter(id => plan.qualities[id].is_paused(now))
+  paused = counted.filter(id => plan.qualities[id].pauses.cover(now))
   if counted != @counted or set_aside != @set_aside or paused != @paused {
     @set_aside = set_aside
     @share_out(plan, counted, paused)
@@ -107,7 +108,7 @@ fn Governor.share_out(edit self, plan: Plan, counted: [QualityId], paused: [Qual
   proved require are_distinct(counted)
   claim @needs.size == plan.qualities.size and @counted == counted and @paused == paused
 
-  all_well = plan.workers.map(machine => Contact(machine.speed, plan.delay, maintenance: []))
+  all_well = plan.workers.map(machine => Contact(machine.speed, plan.delay))
   var at_best = Fleet(plan, @time_limits, all_well, 0)
   var needs = List.filled(plan.qualities.size, 0), reserved = 0, planned = Set<QualityId>()
   for at, id in counted {

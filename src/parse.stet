@@ -134,7 +134,7 @@ fn Draft.add_pause(edit self, channel_name: Str, edit fields: Fields) {
     fail mistake("{channel_name} {name} is basic, so it can't be paused")
   }
 
-  quality.pauses.push(fields.period())
+  quality.pauses.add(fields.period())
 }
 
 fn Draft.add_worker(edit self, name: Str, edit fields: Fields) {
@@ -153,7 +153,7 @@ fn Draft.find_worker(self, name: Str) -> WorkerId {
 
 fn Draft.add_maintenance(edit self, name: Str, edit fields: Fields) {
   worker = @find_worker(name)
-  @workers[worker].maintenance.push(fields.period())
+  @workers[worker].maintenance.add(fields.period())
 }
 
 fn Draft.add_fault(edit self, name: Str, kind: FaultKind, edit fields: Fields) {

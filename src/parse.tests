@@ -1,3 +1,5 @@
+import ./periods { Periods }
+
 const smallest = """
   broadcast length 1m
   channel news deadline 4s
@@ -52,7 +54,7 @@ test "reads every kind of line" {
           is_basic: false,
           piece_length: 3840,
           cost: Span { low: 2000, high: 3000 },
-          pauses: [Period { start: 50_000 }, Period { start: 10_000, end: 20_000 }],
+          pauses: Periods([Period { start: 50_000 }, Period { start: 10_000, end: 20_000 }]),
         },
       ],
       workers: [
@@ -60,7 +62,7 @@ test "reads every kind of line" {
           name: "tromsø",
           slots: 3,
           speed: 150,
-          maintenance: [Period { start: 70_000 }, Period { start: 25_000, end: 30_000 }],
+          maintenance: Periods([Period { start: 70_000 }, Period { start: 25_000, end: 30_000 }]),
         },
       ],
     },

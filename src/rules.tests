@@ -6,6 +6,7 @@ import ./broadcasts {
 import ./dispatcher { Event }
 import ./messages { PieceId }
 import ./parse { parse }
+import ./periods { Periods }
 import ./scenario { Period, Plan, Scenario, Span, Time, WorkerId }
 import ./sequence { Status }
 import ./simulation
@@ -184,7 +185,7 @@ test "no piece is sent to a worker that's stopped for maintenance" (seed: Int) {
   scenario = scheduled_scenario(seed)
   for Event { at, change, .. } in events_of(scenario) {
     :step(:sent(worker) | :duplicated(worker)) = change else continue
-    for period in scenario.plan.workers[worker].maintenance {
+    for period in scenario.plan.workers[worker].maintenance.list {
       expect at < period.start or (period.end is some(end) and at > end)
     }
   }
@@ -197,7 +198,7 @@ test "with no fault and no lost message, maintenance destroys no work that's sti
   events = events_of(scenario)
   expect not events.any(event => event.change is :step(:stopped(_) | :lost(_) | :went_silent(_)))
   for worker, machine in scenario.plan.workers {
-    for period in machine.maintenance {
+    for period in machine.maintenance.list {
       var holdings = Holdings {}
       for event in events.filter(event => event.at <= period.start) { holdings.apply(event) }
       held = holdings.holders.filter((_, holders) => holders.has(worker)).keys()
@@ -220,7 +221,7 @@ test "what a quality would cost makes no difference if it's paused throughout" (
   var scenario = paused_scenario(seed)
   last = scenario.plan.qualities.size - 1
   if scenario.plan.qualities[last].is_basic { return }
-  scenario.plan.qualities[last].pauses = [Period {}]
+  scenario.plan.qualities[last].pauses = Periods([Period {}])
   events = events_of(scenario)
   scenario.plan.qualities[last].cost = Span.exactly(each(1, 100_000))
   expect events_of(scenario) == events

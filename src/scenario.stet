@@ -1,4 +1,5 @@
 // What the user supplies: the channels, the workers, the network and what goes wrong.
+import ./periods { Periods }
 
 // These ranges are far beyond any broadcast. They keep the arithmetic from overflowing.
 pub type Millis = Int where 0 <= it <= 365 * 24 * 60 * 60 * 1000
@@ -34,16 +35,6 @@ pub fn Period.overlaps(self, start: Time, end: Time) -> Bool {
   @start < end and not (@end is some(until) and until <= start)
 }
 
-pub fn Period.covers(self, time: Time) -> Bool {
-  @start <= time and not (@end is some(until) and until <= time)
-}
-
-pub spec fn is_in_any(periods: [Period], time: Int) -> Bool {
-  any period in periods {
-    period.start <= time and if period.end is some(end) { time < end } else { true }
-  }
-}
-
 pub data Channel {
   name: Text,
   priority: Int,     // 1 is the most important.
@@ -56,26 +47,11 @@ pub data Quality {
   channel: ChannelId,
   is_basic: Bool,
   piece_length: Length,
-  cost: Span,                 // How long one piece takes in one slot at a speed of 100%.
-  pauses: List<Period> = [],  // In any order. They may overlap.
+  cost: Span,  // How long one piece takes in one slot at a speed of 100%.
+  pauses: Periods = Periods(),
 } where not is_basic or pauses.is_empty()
 
-pub fn Quality.is_paused(self, time: Time) -> Bool {
-  claim result == is_in_any(@pauses, time)
-
-  @pauses.any(pause => pause.covers(time))
-}
-
-pub data Machine {
-  name: Text,
-  slots: SlotCount,
-  speed: Speed,
-  maintenance: List<Period> = [],  // In any order. They may overlap.
-}
-
-pub fn Machine.is_stopped_during(self, start: Time, end: Time) -> Bool {
-  @maintenance.any(period => period.overlaps(start, end))
-}
+pub data Machine { name: Text, slots: SlotCount, speed: Speed, maintenance: Periods = Periods() }
 
 // All that the dispatcher knows in advance.
 pub data Plan {

@@ -1,6 +1,7 @@
 // The pieces of one quality of one channel, and how many of them have been published.
+import ./periods { Periods, is_in_any }
 import ./reasons { Omission, Shortage, Step, only_lacked_a_slot }
-import ./scenario { Length, Millis, Period, Plan, QualityId, Time, WorkerId, is_in_any }
+import ./scenario { Length, Millis, Plan, QualityId, Time, WorkerId }
 import ./tries { Outcome, Tries }
 
 pub type Status =
@@ -18,7 +19,7 @@ pub type Sequence {
   channel_end: Millis,
   steady: Millis,
   channel_piece_lengths: List<Length>,  // Those of all the channel's qualities.
-  pauses: List<Period>,
+  pauses: Periods,
   suspension: Suspension? = none,
   tries: Tries = Tries(),
   was_aside_until: Time = 0,
@@ -190,8 +191,6 @@ pub fn Sequence.is_suspended(self) -> Bool {
   @suspension is not none or @pieces.last() is some(:suspended(_))
 }
 
-fn Sequence.is_paused(self, time: Time) -> Bool { @pauses.any(pause => pause.covers(time)) }
-
 pub fn Sequence.is_set_aside(self) -> Bool { @tries.are_used_up() }
 
 // Leaves out the pieces that are recorded from now on. Call it again for as long as the shortage
@@ -263,7 +262,7 @@ pub fn Sequence.record(edit self, now: Time) {
 
 // Returns why the piece that starts at this time is left out, if it is.
 fn Sequence.omission_at(self, start: Time) -> Omission? {
-  if @is_paused(start) { return :paused }
+  if @pauses.cover(start) { return :paused }
   if @is_set_aside() { return @omission_while_aside() }
   if not @is_suspended() { return none }
 

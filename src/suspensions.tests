@@ -310,7 +310,10 @@ test "qualities that were set aside often do get another try" {
 // stops counting once it's about two seconds and two delays old.
 fn most_capacity(scenario: Scenario, worker: WorkerId, now: Time) -> Int {
   machine = scenario.plan.workers[worker]
-  if machine.maintenance.any(period => period.start <= now <= (period.end else now)) { return 0 }
+  if machine.maintenance.list.any(period => period.start <= now <= (period.end else now)) {
+    return 0
+  }
+
   since = now - 2 * (1000 + scenario.plan.delay.high + turn_length)
   var speed: Int = machine.speed
   for fault in scenario.faults {

@@ -63,7 +63,7 @@ pub fn Turn.could_send(self, plan: Plan, piece: PieceId, worker: WorkerId) -> Bo
   quality = plan.qualities[piece.quality]
   Span { low, high } = @workers[worker].round_trip(plan, quality.cost)
   @workers[worker].health is not :silent | :under_maintenance
-    and plan.workers[worker].maintenance.all(period => {
+    and plan.workers[worker].maintenance.list.all(period => {
       period.start <= @now or due_at(plan, piece) <= period.start or @now + high <= period.start
     })
     and not @before.any(held => held.order.piece == piece and held.order.worker == worker)
@@ -115,7 +115,7 @@ fn Witness.is_wanted(self, piece: PieceId, now: Time) -> Bool {
 }
 
 fn Witness.is_caught(self, held: Held, now: Time) -> Bool {
-  @plan.workers[held.order.worker].maintenance.any(period => {
+  @plan.workers[held.order.worker].maintenance.list.any(period => {
     held.sent_at <= period.start <= now and period.start < held.order.deadline
   })
 }
@@ -154,7 +154,7 @@ fn Witness.see_turn(edit self, tick: Tick) -> Turn {
 fn Witness.belief(self, worker: WorkerId, now: Time) -> Belief {
   News { sent_at, heard_at, speed } = @news[worker]
   lag = max(heard_at - sent_at - @plan.delay.high - turn_length, 0)
-  periods = @plan.workers[worker].maintenance
+  periods = @plan.workers[worker].maintenance.list
   stopped_until =
     periods.filter(period => period.start <= now).map(period => Int(period.end else now)).max()
   health: Health = if now > max(heard_at, stopped_until else 0) + 1000 + @plan.delay.high {

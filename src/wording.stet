@@ -42,7 +42,7 @@ fn maintenance_note(plan: Plan, piece: PieceId) -> Text {
   start = plan.recording_end(quality, piece.number)
   end = start + plan.channels[quality.channel].deadline
   notes = plan.workers
-    .filter(machine => machine.is_stopped_during(start, end))
+    .filter(machine => machine.maintenance.overlap(start, end))
     .map(machine => "{machine.name} {describe_health(:under_maintenance)}")
   if notes.is_empty() { "" } else { " ({notes.join(", ")})" }
 }
