@@ -26,7 +26,8 @@ pub fn chart(scenario: Scenario, sequences: [Sequence]) -> Text {
   rows.push(["", "(█ published, · suspended, X gap{off_air})"])
   rows.push([])
 
-  conditions = starts.map(start => faults.conditions(scenario, start, start + width))
+  conditions =
+    starts.map(start => faults.conditions(plan.workers, scenario.faults, start, start + width))
   for id, machine in plan.workers {
     rows.push([
       machine.name,

@@ -1,5 +1,5 @@
 // What the scenario's faults and maintenance really do to a worker. The dispatcher never sees this.
-import ./scenario { Scenario, Speed, Time }
+import ./scenario { Fault, Machine, Speed, Time }
 
 pub data Condition {
   speed: Speed,
@@ -9,15 +9,36 @@ pub data Condition {
   lag: Int = 0,
 }
 
+// Follows a clock that only goes forward, so that it needn't look at every fault each time.
+pub type Calendar {
+  coming: List<Fault>,  // The next to start is last.
+  pub readonly current: List<Fault> = [],
+}
+
+pub fn Calendar.new(faults: [Fault]) -> Calendar {
+  Calendar { coming: faults.sorted_by(fault => -fault.start) }
+}
+
+// Makes `current` the faults that have some of the time from `start` up to, but not including,
+// `end`.
+pub fn Calendar.advance(edit self, start: Time, end: Time) {
+  while @coming.last() is some(fault) and fault.start < end {
+    @current.push(fault)
+    _ = @coming.pop()
+  }
+
+  @current.retain(fault => not fault.is_over(start))
+}
+
 // Returns each worker's worst condition from `start` up to, but not including, `end`.
-pub fn conditions(scenario: Scenario, start: Time, end: Time) -> List<Condition> {
-  var worst = scenario.plan.workers.map(machine => {
+pub fn conditions(workers: [Machine], faults: [Fault], start: Time, end: Time) -> List<Condition> {
+  var worst = workers.map(machine => {
     is_stopped = machine.maintenance.overlap(start, end)
     Condition { speed: machine.speed, is_down: is_stopped, is_under_maintenance: is_stopped }
   })
 
-  for fault in scenario.faults {
-    if fault.start >= end or (fault.end is some(until) and until <= start) { continue }
+  for fault in faults {
+    if fault.start >= end or fault.is_over(start) { continue }
     edit condition = worst[fault.worker]
     match fault.kind {
       :crash => condition.is_down = true

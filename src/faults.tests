@@ -1,3 +1,4 @@
+import ./broadcasts { random_scenario }
 import ./parse { parse }
 
 test "the worst of overlapping faults counts, and even the briefest is noticed" {
@@ -13,9 +14,20 @@ test "the worst of overlapping faults counts, and even the briefest is noticed" 
     crash oslo from 4003ms until 4004ms
     cut oslo from 5s
     """)
-  expect conditions(scenario, 990, 1000) == [Condition { speed: 100 }]
-  expect conditions(scenario, 1000, 1010) == [Condition { speed: 20, lag: 2000 }]
-  expect conditions(scenario, 2000, 2010) == [Condition { speed: 50, lag: 1000 }]
-  expect conditions(scenario, 4000, 4010) == [Condition { speed: 100, is_down: true }]
-  expect conditions(scenario, 90_000, 90_010) == [Condition { speed: 100, is_cut: true }]
+  (workers, faults) = (scenario.plan.workers, scenario.faults)
+  expect conditions(workers, faults, 990, 1000) == [Condition { speed: 100 }]
+  expect conditions(workers, faults, 1000, 1010) == [Condition { speed: 20, lag: 2000 }]
+  expect conditions(workers, faults, 2000, 2010) == [Condition { speed: 50, lag: 1000 }]
+  expect conditions(workers, faults, 4000, 4010) == [Condition { speed: 100, is_down: true }]
+  expect conditions(workers, faults, 90_000, 90_010) == [Condition { speed: 100, is_cut: true }]
+}
+
+test "the calendar leaves out no fault that bears on a worker" (seed: Int) {
+  scenario = random_scenario(seed)
+  var calendar = Calendar(scenario.faults)
+  for start in 0..32_000 by 10 {
+    calendar.advance(start, start + 10)
+    expect conditions(scenario.plan.workers, calendar.current, start, start + 10)
+      == conditions(scenario.plan.workers, scenario.faults, start, start + 10)
+  }
 }

@@ -85,6 +85,8 @@ pub type FaultKind =
 
 pub data Fault { worker: WorkerId, kind: FaultKind, start: Time, end: Time? }
 
+pub fn Fault.is_over(self, time: Time) -> Bool { @end is some(until) and until <= time }
+
 pub data Scenario {
   plan: Plan,
   seed: Int,

@@ -1,7 +1,7 @@
 // Runs the dispatcher and the workers on a simulated clock, joined only by the simulated network.
 import random
 import ./dispatcher { Dispatcher, Event }
-import ./faults { Condition }
+import ./faults { Calendar, Condition }
 import ./messages { Order, PieceId, Report }
 import ./network { Network }
 import ./pace { turn_interval }
@@ -17,6 +17,7 @@ type Simulation {
   dispatcher: Dispatcher,
   workers: List<Worker>,
   network: Network,
+  calendar: Calendar,
   now: Time = 0,
 }
 
@@ -44,11 +45,13 @@ fn Simulation.new(scenario: Scenario) -> Simulation {
     dispatcher: Dispatcher(plan),
     workers: List.filled_by(plan.workers.size, id => Worker(id, plan.workers[id].slots)),
     network: Network(plan.delay, scenario.loss, scenario.repeat, scenario.seed),
+    calendar: Calendar(scenario.faults),
   }
 }
 
 fn Simulation.advance(edit self) -> Tick {
-  conditions = faults.conditions(@scenario, @now, @now + tick)
+  @calendar.advance(@now, @now + tick)
+  conditions = faults.conditions(@scenario.plan.workers, @calendar.current, @now, @now + tick)
   @now += tick
   @run_workers(conditions)
   reports = @deliver_messages(conditions)
