@@ -7,7 +7,7 @@ import ./messages { Order, PieceId, Report, Ticket }
 import ./pace { turn_interval }
 import ./periods { is_in_any }
 import ./reasons { Shortage, Step }
-import ./scenario { Plan, Quality, Span, Time, WorkerId }
+import ./scenario { Plan, Quality, QualityId, Span, Time, WorkerId }
 import ./schedule { Need, Request, Slot, Use }
 import ./sequence { Sequence, Status }
 
@@ -21,7 +21,9 @@ data Job { order: Order, ordered_at: Time, finishes_at: Span, is_late: Bool = fa
 pub type Dispatcher {
   plan: Plan,
   pub readonly sequences: List<Sequence>,  // One for each quality.
-  contacts: List<Contact>,                 // One for each worker.
+  active: List<QualityId> = [],  // In order. The others need no attention until `next_start`.
+  next_start: Time? = 0,  // When a channel next goes on air.
+  contacts: List<Contact>,  // One for each worker.
   governor: Governor,
   latest_stop: Time? = none,  // When a channel last stopped counting, as of the last turn.
   jobs: List<Job> = [],
@@ -33,7 +35,8 @@ pub type Dispatcher {
     is_known(job.order, @plan) and job.order.ticket <= @last_ticket
   }
 
-  claim @governor.needs.size == @plan.qualities.size
+  claim @governor.follows(@plan)
+  claim every id, sequence in @sequences { @active.has(id) or sequence.rests_until(@next_start) }
   claim every id, sequence in @sequences { sequence.follows(@plan, id) }
   claim every id, contact in @contacts { contact.follows(@plan.workers[id]) }
 
@@ -63,7 +66,9 @@ pub fn Dispatcher.new(plan: Plan) -> Dispatcher {
   Dispatcher { plan, sequences, contacts, governor: Governor(plan) }
 }
 
-pub fn Dispatcher.is_finished(self) -> Bool { @sequences.all(sequence => sequence.is_complete()) }
+pub fn Dispatcher.is_finished(self) -> Bool {
+  @next_start is none and @active.all(id => @sequences[id].is_complete())
+}
 
 pub fn Dispatcher.take_events(edit self) -> List<Event> { replace(edit @events, []) }
 
@@ -172,6 +177,7 @@ pub fn Dispatcher.take_turn(edit self, now: Time) -> List<Order> {
   for edit contact in @contacts { contact.remember_health(now) }
   stop = @governor.timetable.latest_stop(now)
   if stop is some(at) and stop != @latest_stop { @reset_tries(at) }
+  if stop != @latest_stop or not @knows_active(now) { @find_active(now) }
   @latest_stop = stop
   shortages = @governor.review(@plan, @contacts, @sequences, now)
   @record(shortages, now)
@@ -192,6 +198,22 @@ pub fn Dispatcher.take_turn(edit self, now: Time) -> List<Order> {
   @fill_slots(shortages, now)
 }
 
+fn Dispatcher.knows_active(self, now: Time) -> Bool {
+  not (@next_start is some(start) and start <= now)
+}
+
+// A turn looks only at the qualities that have begun and aren't complete, or it would take longer
+// for a longer schedule.
+fn Dispatcher.find_active(edit self, now: Time) {
+  claim @knows_active(now)
+
+  @active = List.filled_by(@sequences.size, id => id).filter(id => {
+    @sequences[id].begins_after(now) is none and not @sequences[id].is_complete()
+  })
+
+  @next_start = @sequences.filter_map(sequence => sequence.begins_after(now)).min()
+}
+
 // A channel that stops counting leaves room, so the empty tries before that no longer tell.
 fn Dispatcher.reset_tries(edit self, at: Time) {
   claim every id, sequence in @sequences { sequence.is_reset_from((old @sequences)[id], at) }
@@ -202,10 +224,10 @@ fn Dispatcher.reset_tries(edit self, at: Time) {
   }
 }
 
-fn Dispatcher.record(edit self, shortages: [Shortage?], now: Time) {
-  require shortages.size == @sequences.size
+fn Dispatcher.record(edit self, shortages: Map<QualityId, Shortage>, now: Time) {
+  proved require @knows_active(now)
   claim every id, sequence in @sequences {
-    if not @plan.qualities[id].is_basic and shortages[id] is not none {
+    if not @plan.qualities[id].is_basic and shortages.has(id) {
       sequence.has_held_back((old @sequences)[id], now + @plan.steady)
     }
   }
@@ -213,13 +235,11 @@ fn Dispatcher.record(edit self, shortages: [Shortage?], now: Time) {
   claim keep_holding_back(@sequences, old @sequences, now + @plan.steady)
   claim every sequence in @sequences { sequence.is_recorded_by(now) }
 
-  for id, edit sequence in @sequences {
-    if shortages[id] is some(shortage) and not @plan.qualities[id].is_basic {
-      sequence.suspend(shortage, now)
-    }
-
-    sequence.record(now)
+  for id, shortage in shortages {
+    if not @plan.qualities[id].is_basic { @sequences[id].suspend(shortage, now) }
   }
+
+  for id in @active { @sequences[id].record(now) }
 }
 
 fn Dispatcher.update_jobs(edit self, report: Report, now: Time) {
@@ -251,7 +271,8 @@ fn Dispatcher.publish(edit self, now: Time) {
 
   @jobs.retain(job => now <= job.order.deadline)
   troubled_at = @contacts.filter_map(contact => contact.troubled_at).max()
-  for quality, edit sequence in @sequences {
+  for quality in @active {
+    edit sequence = @sequences[quality]
     first = sequence.published_count
     sequence.publish(now, troubled_at)
     for number in first..sequence.published_count {
@@ -316,7 +337,7 @@ fn Dispatcher.expected_back(self, job: Job) -> Span {
   job.finishes_at.plus(@contacts[job.order.worker].pace().report_delay)
 }
 
-fn Dispatcher.fill_slots(edit self, shortages: [Shortage?], now: Time) -> List<Order> {
+fn Dispatcher.fill_slots(edit self, shortages: Map<QualityId, Shortage>, now: Time) -> List<Order> {
   claim are_retold(@sequences, old @sequences)
   claim are_accounted_for(@jobs, old @jobs, result, now)
   claim @leaves_no_slot_to_spare(old @jobs, now)
@@ -387,7 +408,8 @@ fn Dispatcher.requests(self, now: Time) -> List<Request> {
   claim @are_complete(result, now)
 
   var requests = List<Request>()
-  for id, sequence in @sequences {
+  for id in @active {
+    sequence = @sequences[id]
     quality = @plan.qualities[id]
     for number in sequence.published_count..sequence.pieces.size {
       if not sequence.awaits(number, now) { continue }
@@ -461,12 +483,12 @@ fn Dispatcher.is_shaky(self, worker: WorkerId, now: Time) -> Bool {
 fn Dispatcher.place_in_line(
   self,
   request: Request,
-  shortages: [Shortage?],
+  shortages: Map<QualityId, Shortage>,
   slots: [Slot],
 ) -> (Int, Int, Bool, Int, Int) {
   Request { piece, need, cost, time_left, .. } = request
   priority = @priority(piece)
-  tier = if shortages[piece.quality] is none { 0 } else { priority }
+  tier = if shortages.has(piece.quality) { priority } else { 0 }
   is_long_shot = slots.all(slot => {
     slot.pace.turnaround(cost).middle() > time_left or slot.may_stop_during(request)
   })

@@ -17,12 +17,20 @@ const probation = 8
 // A quality is kept out for a while after it was given up to make room for `victim`.
 data Ban { victim: QualityId, length: Int, ends_at: Time }
 
+// From `start` up to, but not including, `end`, no channel starts or stops counting.
+data Phase { start: Time, end: Time? }
+
+fn Phase.covers(self, time: Time) -> Bool {
+  @start <= time and not (@end is some(until) and until <= time)
+}
+
 pub type Governor {
   pub readonly timetable: Timetable,
-  time_limits: List<Int>,         // One for each quality.
-  loads: List<Load>,              // One for each quality.
-  ranking: List<QualityId>,       // The last is the first to be given up.
-  counted: List<QualityId> = [],  // Those whose channels count, in the same order.
+  time_limits: Frozen<List<Int>>,  // One for each quality.
+  loads: List<Load>,               // One for each quality.
+  ranking: List<QualityId>,        // The last is the first to be given up.
+  counted: List<QualityId> = [],   // Those whose channels count, in the same order.
+  phase: Phase? = none,            // For how long that stays so.
   set_aside: List<QualityId> = [],
   paused: List<QualityId> = [],
   // For each quality, the capacity that it takes along with those before it.
@@ -60,19 +68,32 @@ data Host { pace: Pace, room: Int }
 
 // What the workers can be counted on for. The hosts go from the slowest to the fastest.
 data Fleet {
-  time_limits: List<Int>,
+  time_limits: Frozen<List<Int>>,
   capacity: Load = 0,
   hosts: List<Host> = [],
   troubles: List<Trouble> = [],
 }
 
+// It ranks each of the plan's qualities, and knows which of them count throughout its phase.
+pub spec fn Governor.follows(self, plan: Plan) -> Bool {
+  @needs.size == plan.qualities.size
+    and every id in 0..plan.qualities.size { @ranking.has(id) }
+    and every time: Time {
+      if @phase is some(phase) and phase.covers(time) { @knows_channels(plan, time) }
+    }
+}
+
+spec fn Governor.knows_channels(self, plan: Plan, now: Time) -> Bool {
+  every id: QualityId { @counted.has(id) == @is_counted(plan, id, now) }
+}
+
 pub fn Governor.new(plan: Plan) -> Governor {
-  claim result.needs.size == plan.qualities.size
+  claim result.follows(plan)
 
   ranking = List.filled_by(plan.qualities.size, id => id).sorted_by(id => rank(plan, id))
   Governor {
     timetable: Timetable(plan),
-    time_limits: plan.qualities.map(quality => time_limit(plan, quality)),
+    time_limits: Frozen.of(plan.qualities.map(quality => time_limit(plan, quality))),
     loads: List.filled_by(plan.qualities.size, id => load(plan, id)),
     ranking,
     needs: List.filled(plan.qualities.size, 0),
@@ -81,10 +102,15 @@ pub fn Governor.new(plan: Plan) -> Governor {
 
 // A quality that's set aside or paused, or whose channel doesn't count, takes no room from another.
 fn Governor.update_shares(edit self, plan: Plan, sequences: [Sequence], now: Time) {
-  claim every id in @counted { @is_counted(plan, id, now) }
-  claim @knows_pauses(plan, now)
+  proved require @follows(plan)
+  claim @follows(plan) and @knows_channels(plan, now) and @knows_pauses(plan, now)
 
-  counted = @ranking.filter(id => @counts(plan, id, now))
+  var counted = @counted
+  if not (@phase is some(phase) and phase.covers(now)) {
+    counted = @ranking.filter(id => @counts(plan, id, now))
+    @phase = Phase { start: now, end: @timetable.next_change(now) }
+  }
+
   set_aside = counted.filter(id => sequences[id].is_set_aside())
   paused = counted.filter(id => plan.qualities[id].pauses.cover(now))
   if counted != @counted or set_aside != @set_aside or paused != @paused {
@@ -196,19 +222,20 @@ pub spec fn Governor.is_short(
     and needed > capacity(plan, contacts, now)
 }
 
-// Returns what each quality is short of now, if anything.
+// Returns the qualities that are short of something now, and of what.
 pub fn Governor.review(
   edit self,
   plan: Plan,
   contacts: [Contact],
   sequences: [Sequence],
   now: Time,
-) -> List<Shortage?> {
-  claim result.size == @needs.size
+) -> Map<QualityId, Shortage> {
+  proved require @follows(plan)
+  claim @follows(plan)
 
   // A quality is said to lack capacity just when it does, and with the true figures.
-  claim every id, shortage in result {
-    if shortage is some(:capacity(needed, available, _)) {
+  claim every id in 0..@needs.size {
+    if result.get(id) is some(:capacity(needed, available, _)) {
       needed == @needs[id] and available == capacity(plan, contacts, now) and needed > available
     } else {
       not @is_short(id, plan, contacts, now)
@@ -217,8 +244,8 @@ pub fn Governor.review(
 
   // A channel that doesn't count is short of nothing, and its gaps suspend no other quality.
   claim every id, shortage in result {
-    (shortage is none or @is_counted(plan, id, now))
-      and if shortage is some(:crowded_out(victim)) { @is_counted(plan, victim, now) }
+    @is_counted(plan, id, now)
+      and if shortage is :crowded_out(victim) { @is_counted(plan, victim, now) }
   }
 
   // The needs go by the pauses that are in force.
@@ -226,17 +253,19 @@ pub fn Governor.review(
 
   @update_shares(plan, sequences, now)
   var fleet = Fleet(plan, @time_limits, contacts, now)
-  var shortages = List.filled_by(@needs.size, id => {
-    if @counts(plan, id, now) { fleet.shortage(plan, id, @needs[id]) } else { none }
-  })
-
-  for id in @left_without_room(plan, edit fleet) {
-    if shortages[id] is none { shortages[id] = :no_room(fleet.troubles) }
+  var shortages = Map<QualityId, Shortage>()
+  for id in @counted {
+    if fleet.shortage(plan, id, @needs[id]) is some(shortage) { shortages[id] = shortage }
   }
 
-  for id, ban in @latest_bans {
-    is_in_force = now <= ban.ends_at and @counts(plan, id, now) and @counts(plan, ban.victim, now)
-    if is_in_force and shortages[id] is none { shortages[id] = :crowded_out(ban.victim) }
+  for id in @left_without_room(plan, edit fleet) {
+    if not shortages.has(id) { shortages[id] = :no_room(fleet.troubles) }
+  }
+
+  for id in @counted {
+    ban = @latest_bans.get(id) else continue
+    is_in_force = now <= ban.ends_at and @counts(plan, ban.victim, now)
+    if is_in_force and not shortages.has(id) { shortages[id] = :crowded_out(ban.victim) }
   }
 
   victims = replace(edit @crowded_out, [])
@@ -246,7 +275,7 @@ pub fn Governor.review(
   // This gives up one more quality. Those that are already suspended start their wait again.
   for id in reverse @counted {
     if @paused.has(id) and not sequences[id].is_suspended() { continue }
-    if shortages[id] is none { shortages[id] = :crowded_out(victim) }
+    if not shortages.has(id) { shortages[id] = :crowded_out(victim) }
     if not sequences[id].is_suspended() {
       @ban(id, victim, plan.steady, now)
       break
@@ -292,7 +321,7 @@ pub fn Governor.end_ban(edit self, id: QualityId, at: Time) {
   if edit @latest_bans.get(id) is some(ban) { ban.ends_at = min(ban.ends_at, at) }
 }
 
-fn Fleet.new(plan: Plan, time_limits: [Int], contacts: [Contact], now: Time) -> Fleet {
+fn Fleet.new(plan: Plan, time_limits: Frozen<List<Int>>, contacts: [Contact], now: Time) -> Fleet {
   claim result.capacity == capacity(plan, contacts, now)
 
   var fleet = Fleet { time_limits }

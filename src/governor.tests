@@ -19,6 +19,10 @@ const news_720p = 1
 const news_1080p = 2
 const kids_720p = 4
 
+fn listed(plan: Plan, shortages: Map<QualityId, Shortage>) -> List<Shortage?> {
+  List.filled_by(plan.qualities.size, id => shortages.get(id))
+}
+
 // The shortages after `victim` has missed a piece, while those qualities are suspended.
 fn after_gap(victim: QualityId, steps: [Step], suspended: [QualityId] = []) -> List<Shortage?> {
   plan = parse(channels).plan
@@ -27,7 +31,7 @@ fn after_gap(victim: QualityId, steps: [Step], suspended: [QualityId] = []) -> L
 
   var governor = Governor(plan)
   governor.note_gap(victim, steps)
-  governor.review(plan, [Contact(100, plan.delay)], sequences, 500)
+  listed(plan, governor.review(plan, [Contact(100, plan.delay)], sequences, 500))
 }
 
 test "a piece that's missed for want of a slot costs the lowest quality, and is named as why" {
@@ -59,7 +63,9 @@ fn is_crowded_out(kids_times: Str, victim: QualityId, times: [Time]) -> List<Boo
   for now in times {
     _ = contact.hear(Report { worker: 0, sent_at: now, speed: 100, running: [], finished: [] }, now)
     if found.size < 2 { governor.note_gap(victim, [:no_slot]) }
-    found.push(governor.review(plan, [contact], sequences, now)[news_1080p] == :crowded_out(victim))
+    found.push(
+      governor.review(plan, [contact], sequences, now).get(news_1080p) == :crowded_out(victim)
+    )
   }
 
   found
@@ -87,7 +93,7 @@ fn after_gap_in_pause(victim: QualityId, from: Str) -> List<Shortage?> {
   var governor = Governor(plan), contact = Contact(100, plan.delay)
   _ = contact.hear(Report { worker: 0, sent_at: 2500, speed: 100, running: [], finished: [] }, 2500)
   governor.note_gap(victim, [:no_slot])
-  governor.review(plan, [contact], sequences, 2500)
+  listed(plan, governor.review(plan, [contact], sequences, 2500))
 }
 
 test "a paused quality isn't given up for crowding, and waits only once it has lost a piece" {
@@ -106,12 +112,8 @@ fn shortages_with_one_fast_slot(lines: Str) -> List<Shortage?> {
   plan = parse("broadcast length 1m\n{lines}\nworker a\nworker b slots 20 speed 25%").plan
   var governor = Governor(plan)
   sequences = List.filled_by(plan.qualities.size, id => Sequence(plan, id))
-  governor.review(
-    plan,
-    plan.workers.map(machine => Contact(machine.speed, plan.delay)),
-    sequences,
-    0,
-  )
+  contacts = plan.workers.map(machine => Contact(machine.speed, plan.delay))
+  listed(plan, governor.review(plan, contacts, sequences, 0))
 }
 
 test "a quality that finds the fast workers full doesn't keep out one that can use the slow" {

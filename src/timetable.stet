@@ -4,7 +4,11 @@ import ./scenario { ChannelId, Plan, Quality, Time }
 // A channel that lasts as long as the broadcast never stops counting, and has no `last_deadline`.
 data Stint { start: Time, last_deadline: Time? }
 
-pub type Timetable { stints: List<Stint> }  // One for each channel.
+pub type Timetable {
+  stints: List<Stint>,  // One for each channel.
+  starts: List<Time>,   // In order.
+  stops: List<Time>,    // The last deadlines, in order.
+}
 
 pub fn Timetable.new(plan: Plan) -> Timetable {
   notice = plan.notice()
@@ -20,7 +24,11 @@ pub fn Timetable.new(plan: Plan) -> Timetable {
     }
   })
 
-  Timetable { stints }
+  Timetable {
+    stints,
+    starts: stints.map(stint => stint.start).sorted(),
+    stops: stints.filter_map(stint => stint.last_deadline).sorted(),
+  }
 }
 
 fn last_deadline(plan: Plan, id: ChannelId) -> Time {
@@ -40,14 +48,32 @@ pub fn Timetable.counts(self, channel: ChannelId, now: Time) -> Bool {
 }
 
 pub fn Timetable.channel_count(self, now: Time) -> Size {
-  @stints.count(stint => stint.covers(now))
+  @starts.partition_point(start => start <= now) - @stop_count(now)
 }
 
 // When a channel last stopped counting, if one has.
 pub fn Timetable.latest_stop(self, now: Time) -> Time? {
   claim if result is some(at) { at < now }
 
-  @stints.filter(stint => stint.is_over(now)).filter_map(stint => stint.last_deadline).max()
+  @stops.get(@stop_count(now) - 1)
+}
+
+fn Timetable.stop_count(self, now: Time) -> Int { @stops.partition_point(stop => stop < now) }
+
+// When a channel next starts or stops counting, if one does.
+pub fn Timetable.next_change(self, now: Time) -> Time? {
+  claim every time: Time, channel: ChannelId {
+    if now <= time and not (result is some(at) and at <= time) {
+      @counts(channel, time) == @counts(channel, now)
+    }
+  }
+
+  @stints.filter_map(stint => stint.next_change(now)).min()
+}
+
+fn Stint.next_change(self, now: Time) -> Time? {
+  if now < @start { return @start }
+  if @is_over(now) { none } else { (try @last_deadline) + 1 }
 }
 
 fn Stint.covers(self, now: Time) -> Bool { @start <= now and not @is_over(now) }
