@@ -28,15 +28,17 @@ pub fn chart(scenario: Scenario, sequences: [Sequence]) -> Text {
 
   conditions =
     starts.map(start => faults.conditions(plan.workers, scenario.faults, start, start + width))
+  var maintenance = ""
   for id, machine in plan.workers {
-    rows.push([
-      machine.name,
-      conditions.map(column => worker_mark(column[id], machine.speed)).join(""),
-    ])
+    marks = List.filled_by(starts.size, column => {
+      is_stopped = machine.maintenance.overlap(starts[column], starts[column] + width)
+      if is_stopped { "m" } else { worker_mark(conditions[column][id], machine.speed) }
+    })
+
+    if marks.has("m") { maintenance = ", m maintenance" }
+    rows.push([machine.name, marks.join("")])
   }
 
-  has_maintenance = conditions.any(column => column.any(worker => worker.is_under_maintenance))
-  maintenance = if has_maintenance { ", m maintenance" } else { "" }
   rows.push(["", "(─ well, X crashed, / cut off, s slow, ~ lagging{maintenance})"])
   unicode.format_table(rows, [])
 }
@@ -55,7 +57,6 @@ fn pieces_mark(pieces: [Status]) -> Text {
 }
 
 fn worker_mark(condition: Condition, usual_speed: Speed) -> Text {
-  if condition.is_under_maintenance { return "m" }
   if condition.is_down { return "X" }
   if condition.is_cut { return "/" }
   if condition.speed < usual_speed { return "s" }

@@ -36,7 +36,9 @@ pub fn Contact.new(
   Contact { usual_speed, delay, maintenance, notice, speed: usual_speed }
 }
 
-pub spec fn Contact.follows(self, machine: Machine) -> Bool { @maintenance == machine.maintenance }
+pub spec fn Contact.follows(self, machine: Machine) -> Bool {
+  @maintenance.list == machine.maintenance.list
+}
 
 pub spec fn Contact.is_news(self, report: Report) -> Bool { report.sent_at > @newest_sent_at }
 
@@ -159,6 +161,7 @@ pub fn Contact.next_stop(self, after: Time) -> Time? {
 }
 
 pub fn Contact.remember_health(edit self, now: Time) {
+  @maintenance.turn_to(now)
   if @health(now) is not :well | :under_maintenance { @unwell_at = now }
   if @outlook(now) != :well { @troubled_at = now }
 }

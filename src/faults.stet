@@ -1,13 +1,7 @@
 // What the scenario's faults and maintenance really do to a worker. The dispatcher never sees this.
-import ./scenario { Fault, Machine, Speed, Time }
+import ./scenario { Fault, Machine, Period, Scenario, Speed, Time }
 
-pub data Condition {
-  speed: Speed,
-  is_down: Bool = false,
-  is_under_maintenance: Bool = false,
-  is_cut: Bool = false,
-  lag: Int = 0,
-}
+pub data Condition { speed: Speed, is_down: Bool = false, is_cut: Bool = false, lag: Int = 0 }
 
 // Follows a clock that only goes forward, so that it needn't look at every fault each time.
 pub type Calendar {
@@ -15,7 +9,15 @@ pub type Calendar {
   pub readonly current: List<Fault> = [],
 }
 
-pub fn Calendar.new(faults: [Fault]) -> Calendar {
+// Maintenance stops a worker as a crash does.
+pub fn Calendar.new(scenario: Scenario) -> Calendar {
+  var faults = scenario.faults
+  for worker, machine in scenario.plan.workers {
+    for Period { start, end } in machine.maintenance.list {
+      faults.push(Fault { worker, kind: :crash, start, end: end.map(time => Int(time)) })
+    }
+  }
+
   Calendar { coming: faults.sorted_by(fault => -fault.start) }
 }
 
@@ -32,11 +34,7 @@ pub fn Calendar.advance(edit self, start: Time, end: Time) {
 
 // Returns each worker's worst condition from `start` up to, but not including, `end`.
 pub fn conditions(workers: [Machine], faults: [Fault], start: Time, end: Time) -> List<Condition> {
-  var worst = workers.map(machine => {
-    is_stopped = machine.maintenance.overlap(start, end)
-    Condition { speed: machine.speed, is_down: is_stopped, is_under_maintenance: is_stopped }
-  })
-
+  var worst = workers.map(machine => Condition { speed: machine.speed })
   for fault in faults {
     if fault.start >= end or fault.is_over(start) { continue }
     edit condition = worst[fault.worker]

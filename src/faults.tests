@@ -24,7 +24,7 @@ test "the worst of overlapping faults counts, and even the briefest is noticed" 
 
 test "the calendar leaves out no fault that bears on a worker" (seed: Int) {
   scenario = random_scenario(seed)
-  var calendar = Calendar(scenario.faults)
+  var calendar = Calendar(scenario)
   for start in 0..32_000 by 10 {
     calendar.advance(start, start + 10)
     expect conditions(scenario.plan.workers, calendar.current, start, start + 10)

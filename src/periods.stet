@@ -5,6 +5,7 @@ import ./scenario { Period, Time }
 pub type Periods {
   pub readonly list: List<Period> = [],
   last_to_end: List<Period> = [],  // Of those up to each position in the list.
+  bookmark: Int = 0,               // Where a search looks first.
 }
   claim every later in 0..@list.size {
     every earlier in 0..later { @list[earlier].start <= @list[later].start }
@@ -79,9 +80,16 @@ pub fn Periods.next_start(self, after: Time) -> Time? {
   Int(try @list.get(@count_started_by(after))?.start)
 }
 
+// Makes questions about times near this one quicker, and changes no answer.
+pub fn Periods.turn_to(edit self, time: Time) { @bookmark = @count_started_by(time) }
+
 fn Periods.count_started_by(self, time: Time) -> Int {
   claim 0 <= result <= @list.size
   claim every at, period in @list { (period.start <= time) == (at < result) }
 
+  is_bookmarked = 0 <= @bookmark <= @list.size
+    and (@bookmark == 0 or @list[@bookmark - 1].start <= time)
+    and (@bookmark == @list.size or time < @list[@bookmark].start)
+  if is_bookmarked { return @bookmark }
   @list.partition_point(period => period.start <= time)
 }

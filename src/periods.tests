@@ -3,9 +3,11 @@ type Instant = Int where 0 <= it <= 12
 test "periods in any order answer as a plain list of them would" (
   given: List<(Instant, Instant?)>,
   time: Instant,
+  bookmark: Instant,
 ) {
   list = given.map(((start, length)) => Period { start, end: length.map(more => start + more + 1) })
-  periods = Periods(list)
+  var periods = Periods(list)
+  periods.turn_to(bookmark)
   expect periods.cover(time)
     == list.any(period => period.start <= time < (period.end else time + 1))
   expect periods.overlap(time, time + 3) == list.any(period => period.overlaps(time, time + 3))

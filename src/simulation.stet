@@ -45,7 +45,7 @@ fn Simulation.new(scenario: Scenario) -> Simulation {
     dispatcher: Dispatcher(plan),
     workers: List.filled_by(plan.workers.size, id => Worker(id, plan.workers[id].slots)),
     network: Network(plan.delay, scenario.loss, scenario.repeat, scenario.seed),
-    calendar: Calendar(scenario.faults),
+    calendar: Calendar(scenario),
   }
 }
 
