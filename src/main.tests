@@ -106,6 +106,10 @@ test "others get a paused quality's room, and wait for steady capacity as usual"
   with_tool(() => check_case(each("pause_makes_room", "pause_in_maintenance")))
 }
 
+test "the more important channel goes first just when both can't be in time" with scenarios {
+  with_tool(() => check_case(each("only_one_in_time", "both_in_time")))
+}
+
 test "a trace says of a paused piece only that it's paused" with scenarios {
   with_tool(() => {
     lines = run_command("- --trace", input: case_file("pause.txt")).stdout.lines()
