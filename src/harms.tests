@@ -60,6 +60,49 @@ test "the most important channel loses nothing to the others, whatever they're s
   expect is_flawless(outcome(text + useless)[..1])
 }
 
+// Two to four pieces that are ready together, every 10s. Each could be in time if it went first.
+// The times are coarse, so that the messages never decide which of them fit one after another.
+data Rival { cost: Int, deadline: Int }
+
+fn rivals(edit rng: Rng) -> List<Rival> {
+  List.filled_by(rng.between(2, 4), _ => {
+    cost = 500 * rng.between(1, 4)
+    Rival { cost, deadline: cost + 500 * rng.below(6) + 400 }
+  })
+}
+
+// The first rival is the most important, and the channels are listed from any of them.
+fn basic_outcome(edit rng: Rng, all: [Rival]) -> List<Text> {
+  first = rng.below(all.size)
+  var text = "broadcast length 30s\nnetwork delay 20ms\nworker only\n"
+  for line in 0..all.size {
+    at = (first + line) % all.size
+    text.add("channel c{at} priority {at + 1} deadline {all[at].deadline}ms piece 10s\n")
+    text.add("quality low cost {all[at].cost}ms\n")
+  }
+
+  sequences = outcome(text)
+  List.filled_by(all.size, at => sequences[(at - first).floor_mod(all.size)])
+}
+
+// Whether the pieces would all be in time if the earliest deadline went first.
+fn all_fit(all: [Rival]) -> Bool {
+  all.all(rival => {
+    all.filter(other => other.deadline <= rival.deadline).sum(other => other.cost) <= rival.deadline
+  })
+}
+
+test "of basic pieces that are ready together, the most important are published if they can be" (
+  seed: Int,
+) {
+  var rng = random.new(seed)
+  all = rivals(edit rng)
+  sequences = basic_outcome(edit rng, all)
+  for count in 1..=all.size {
+    if all_fit(all[..count]) { expect is_flawless(sequences[..count]) }
+  }
+}
+
 // The plenty is in one large worker or in many small ones, beside a few workers of any speed.
 fn with_plenty(seed: Int, workers: Int, slots: Int) -> Text {
   var rng = random.new(seed)
