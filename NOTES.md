@@ -38,6 +38,7 @@
 **Slots**
 - Basic pieces go first, then duplicates, and then optional pieces. Within each, the earliest deadline goes first, and priority breaks a tie. For an optional piece, that's its deadline less its average cost.
 - Pieces of a quality that capacity doesn't reach go after the others of their kind, by priority. If a basic quality has no room on the workers that are fast enough for it, every basic one that's no more important goes there too. A piece that's unlikely to make it gives way to one that's likely to.
+- That order gives way to importance when pieces can't all be in time, as README.md says under "Who goes first".
 - A basic piece prefers a worker that's sure to be in time, and then one that hasn't been unwell within the last `steady`. Of those it takes the slowest that leaves time for a second try, or else the fastest. Only among such equals does it look at what it would interrupt: nothing, then a late piece, an optional one or a duplicate, from the least important channel, with the least work done.
 - But it leaves an optional piece or a duplicate alone if it can take a free slot that's sure to be in time, on a worker that has been well, and still leave as many such slots as there are channels that count, none of them slower.
 - Optional work decides between equal workers, where a duplicate goes, and when a worker next reports. So it may, rarely, cost or save a basic piece by way of which worker that gets.

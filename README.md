@@ -75,6 +75,10 @@ Each line has a keyword, for most a name, and then named values in any order. Va
 
 An `until` must be later than its `from`, and a channel must start before the broadcast ends. Times are whole milliseconds up to 365 days, speeds go up to 100000%, and a worker has up to 10000 slots. An hour of 30 channels in four qualities takes two or three seconds to simulate, and a day of 96 programmes with hourly maintenance under half a minute.
 
+## Who goes first
+
+Basic pieces go before optional ones, and usually the earliest deadline goes first. But before it hands out a slot, the dispatcher forecasts when each waiting piece would be back, going by average costs and the pieces that are waiting or running then. **If a piece would be late behind less important ones, though it could be in time by going first, the least important go to the back of the line,** and it forecasts again. A basic piece matters as much as its channel's priority.
+
 ## The schedule
 
 The dispatcher acts on the schedule one *notice* ahead, which is the longest `deadline` of any channel.

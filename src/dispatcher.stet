@@ -422,6 +422,7 @@ fn Dispatcher.requests(self, now: Time) -> List<Request> {
         cost: quality.cost,
         time_left: sequence.deadline(number) - now,
         holders: jobs.map(job => job.order.worker),
+        rank: if need == :basic { @priority(piece) } else { 0 },
       })
     }
   }
@@ -477,9 +478,9 @@ fn Dispatcher.is_shaky(self, worker: WorkerId, now: Time) -> Bool {
   @contacts[worker].was_unwell_since(now - @plan.steady)
 }
 
-// Pieces go by deadline, with two exceptions for when they can't all make it. Qualities that
-// capacity doesn't reach go last, by priority. And long shots give way, or each would delay the
-// next piece into being one too.
+// The usual order is by deadline, with two exceptions for when they can't all make it. Qualities
+// that capacity doesn't reach go last, by priority. And long shots give way, or each would delay
+// the next piece into being one too.
 fn Dispatcher.place_in_line(
   self,
   request: Request,
@@ -555,6 +556,7 @@ fn Dispatcher.slots_of(self, worker: WorkerId, now: Time) -> List<Slot> {
     slot.use = @use(job, now)
     slot.priority = @priority(job.order.piece)
     slot.busy_for = now - job.ordered_at
+    slot.free_in = max(min(@expected_back(job).middle(), job.order.deadline) - now, 0)
   }
 
   own

@@ -1,4 +1,6 @@
 // Decides which waiting piece gets which slot.
+part forecast
+
 import ./messages { PieceId }
 import ./pace { Pace, turn_interval }
 import ./scenario { Span, WorkerId }
@@ -23,6 +25,7 @@ pub data Slot {
   room: Int = 0,          // How many of its worker's slots are free.
   priority: Int = 0,      // That of the channel whose piece it holds.
   busy_for: Int = 0,      // The work that an interruption would waste.
+  free_in: Int = 0,       // How long its job should still take, on average.
 }
 
 pub data Request {
@@ -31,6 +34,7 @@ pub data Request {
   cost: Span,
   time_left: Int,
   holders: List<WorkerId> = [],  // The workers that already have this piece.
+  rank: Int = 0,                 // Among those of its kind, a lower number matters more.
 }
 
 table may_take(need: Need, use: Use) -> Bool {
@@ -90,29 +94,46 @@ pub spec fn is_treated_fairly(request: Request, slots: [Slot], grants: [Request?
     })
 }
 
-// Serves the requests in the order given, and returns the request that each slot is to start.
+pub spec fn follow_the_rules(grants: [Request?], slots: [Slot], requests: [Request]) -> Bool {
+  grants.size == slots.size
+    // No basic piece is left waiting for a slot that's idle, or that does anything less important.
+    and every request in requests {
+      if request.need == :basic { is_treated_fairly(request, slots, grants) }
+    }
+    // Nothing interrupts a basic piece that's on time, and optional work interrupts nothing at all.
+    and every at, slot in slots {
+      if grants[at] is some(request) {
+        requests.has(request)
+          and slot.use != :basic
+          and (request.need != :optional or slot.use == :free)
+          and is_clear_of_maintenance(request, slot)
+      }
+    }
+}
+
+// Returns the request that each slot is to start. They're served in the order given, except that
+// the least important go to the back of their kind while they'd make a more important one late.
 // `reserve` is how many basic pieces could ask for a slot at once.
 pub fn assign(slots: [Slot], requests: [Request], reserve: Size) -> List<Request?> {
-  claim result.size == slots.size
-  claim every grant in result {
-    if grant is some(request) { requests.has(request) }
+  claim follow_the_rules(result, slots, requests)
+
+  var line = copy requests, grants = serve_in_order(slots, line, reserve)
+
+  // This ends, since those at the back are in order of rank, and each round adds to them.
+  while next_to_give_way(slots, line, grants) is some(loser) {
+    line.sort_by(request => {
+      gives_way = request.need == loser.need and request.rank >= loser.rank
+      (Int(request.need), if gives_way { request.rank } else { 0 })
+    })
+
+    grants = serve_in_order(slots, line, reserve)
   }
 
-  // No basic piece is left waiting for a slot that's idle, or that does anything less important.
-  claim every request in requests {
-    if request.need == :basic { is_treated_fairly(request, slots, result) }
-  }
+  grants
+}
 
-  // Nothing interrupts a basic piece that's on time, and optional work interrupts nothing at all.
-  claim every at, slot in slots {
-    if result[at] is some(request) {
-      slot.use != :basic and (request.need != :optional or slot.use == :free)
-    }
-  }
-
-  claim every at, slot in slots {
-    if result[at] is some(request) { is_clear_of_maintenance(request, slot) }
-  }
+fn serve_in_order(slots: [Slot], requests: [Request], reserve: Size) -> List<Request?> {
+  claim follow_the_rules(result, slots, requests)
 
   var grants: List<Request?> = List.filled(slots.size, none)
   for request in requests {
