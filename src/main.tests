@@ -110,6 +110,10 @@ test "the more important channel goes first just when both can't be in time" wit
   with_tool(() => check_case(each("only_one_in_time", "both_in_time")))
 }
 
+test "a higher quality takes no piece from a lower one" with scenarios {
+  with_tool(() => check_case("lower_quality_first"))
+}
+
 test "a trace says of a paused piece only that it's paused" with scenarios {
   with_tool(() => {
     lines = run_command("- --trace", input: case_file("pause.txt")).stdout.lines()

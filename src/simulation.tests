@@ -270,3 +270,17 @@ test "the wait for a turn goes by where the channel starts" {
     """)
   expect sequences[1] == marks
 }
+
+// The basic piece goes to bergen, which leaves room for just one of the others, on oslo.
+test "a slower worker lets a higher quality be tried, but not at the cost of a lower one" {
+  sequences = outcome("""
+    broadcast length 1h
+    channel news deadline 4s piece 4s
+    quality 360p cost 700ms
+    quality 720p cost 1.5s
+    quality 1080p cost 2.5s
+    worker oslo
+    {each("", "worker bergen speed 50%")}
+    """)
+  expect sequences[1].count("#") == 900
+}
