@@ -103,6 +103,45 @@ test "of basic pieces that are ready together, the most important are published 
   }
 }
 
+// The marks of optional qualities with one piece each, of which the first is given up last. They're
+// in one channel with the longest of the deadlines, or else in channels of falling priority. No
+// basic piece is ready until they're all due.
+fn optional_outcome(all: [Rival], is_one_channel: Bool) -> List<Text> {
+  longest = all.map(rival => rival.deadline).max() else panic("there are rivals")
+  var text = "broadcast length 10s\nnetwork delay 20ms\nworker only\n", ids = List<Int>()
+  for at, rival in all {
+    if at == 0 or not is_one_channel {
+      deadline = if is_one_channel { longest } else { rival.deadline }
+      text.add("channel c{at} priority {at + 1} deadline {deadline}ms\n")
+      text.add("quality low cost 1ms piece 20s\n")
+    }
+
+    ids.push(text.count("quality"))
+    text.add("quality q{at} cost {rival.cost}ms piece 10s\n")
+  }
+
+  sequences = outcome(text)
+  ids.map(id => sequences[id])
+}
+
+test "of optional pieces that are ready together, the one that's given up last is published" (
+  seed: Int,
+) {
+  var rng = random.new(seed)
+  all = rivals(edit rng)
+  is_one_channel = each(false, true)
+  sequences = optional_outcome(all, is_one_channel)
+  expect sequences[0] == "#"
+
+  // Nor is one lost to a higher quality of its channel.
+  for count in 1..=all.size {
+    work = all[..count].sum(rival => rival.cost)
+    if is_one_channel and all.any(rival => work <= rival.deadline) {
+      expect is_flawless(sequences[..count])
+    }
+  }
+}
+
 // The plenty is in one large worker or in many small ones, beside a few workers of any speed.
 fn with_plenty(seed: Int, workers: Int, slots: Int) -> Text {
   var rng = random.new(seed)
