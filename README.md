@@ -77,7 +77,7 @@ An `until` must be later than its `from`, and a channel must start before the br
 
 ## Who goes first
 
-Basic pieces go before optional ones, and usually the earliest deadline goes first. But before it hands out a slot, the dispatcher forecasts when each waiting piece would be back, going by average costs and the pieces that are waiting or running then. **If a piece would be late behind less important ones, though it could be in time by going first, the least important go to the back of the line,** and it forecasts again. A basic piece matters as much as its channel's priority.
+Basic pieces go before optional ones, and usually the earliest deadline goes first. But before it hands out a slot, the dispatcher forecasts when each waiting piece would be back, going by average costs and the pieces that are waiting or running then. **If a piece would be late behind less important ones, though it could be in time by going first, the least important go to the back of the line,** and it forecasts again. A basic piece matters as much as its channel's priority. Of two optional pieces, the one whose quality would be given up last matters more, and the other's gaps have their usual effects.
 
 ## The schedule
 

@@ -422,7 +422,7 @@ fn Dispatcher.requests(self, now: Time) -> List<Request> {
         cost: quality.cost,
         time_left: sequence.deadline(number) - now,
         holders: jobs.map(job => job.order.worker),
-        rank: if need == :basic { @priority(piece) } else { 0 },
+        rank: @rank(piece, need),
       })
     }
   }
@@ -497,6 +497,15 @@ fn Dispatcher.place_in_line(
   // Optional pieces differ so much in cost that the deadline for starting is the one that matters.
   urgency = if need == :optional { time_left - cost.middle() } else { time_left }
   (Int(need), tier, is_long_shot, urgency, priority)
+}
+
+// How much a piece matters, for when those of its kind can't all be in time.
+fn Dispatcher.rank(self, piece: PieceId, need: Need) -> Int {
+  match need {
+    :basic => @priority(piece)
+    :spare => 0
+    :optional => @governor.places[piece.quality]
+  }
 }
 
 fn Dispatcher.priority(self, piece: PieceId) -> Int {

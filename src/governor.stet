@@ -29,6 +29,7 @@ pub type Governor {
   time_limits: Frozen<List<Int>>,  // One for each quality.
   loads: List<Load>,               // One for each quality.
   ranking: List<QualityId>,        // The last is the first to be given up.
+  pub readonly places: List<Int>,  // Where each quality is in the ranking.
   counted: List<QualityId> = [],   // Those whose channels count, in the same order.
   phase: Phase? = none,            // For how long that stays so.
   set_aside: List<QualityId> = [],
@@ -91,11 +92,15 @@ pub fn Governor.new(plan: Plan) -> Governor {
   claim result.follows(plan)
 
   ranking = List.filled_by(plan.qualities.size, id => id).sorted_by(id => rank(plan, id))
+  var places = List.filled(ranking.size, 0)
+  for place, id in ranking { places[id] = place }
+
   Governor {
     timetable: Timetable(plan),
     time_limits: Frozen.of(plan.qualities.map(quality => time_limit(plan, quality))),
     loads: List.filled_by(plan.qualities.size, id => load(plan, id)),
     ranking,
+    places,
     needs: List.filled(plan.qualities.size, 0),
   }
 }
