@@ -114,6 +114,10 @@ test "a higher quality takes no piece from a lower one" with scenarios {
   with_tool(() => check_case("lower_quality_first"))
 }
 
+test "a worker that reports late keeps no basic piece from one that's well" with scenarios {
+  with_tool(() => check_case("lagging_worker"))
+}
+
 test "a trace says of a paused piece only that it's paused" with scenarios {
   with_tool(() => {
     lines = run_command("- --trace", input: case_file("pause.txt")).stdout.lines()

@@ -284,3 +284,17 @@ test "a slower worker lets a higher quality be tried, but not at the cost of a l
     """)
   expect sequences[1].count("#") == 900
 }
+
+test "a lag that leaves some pieces a slim chance costs three at most" {
+  sequences = outcome("""
+    broadcast length 1m
+    channel news deadline 3s piece 1s
+    quality 360p cost 400ms
+    channel kids priority 2 deadline 3s
+    quality 360p cost 600ms..1.1s
+    worker oslo
+    worker bergen slots 2
+    lag bergen by {each("2s", "2.2s", "2.4s")} from 10s
+    """)
+  expect sequences.join("").count("X") <= 3
+}
