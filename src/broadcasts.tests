@@ -65,6 +65,24 @@ pub fn crowded_scenario(seed: Int) -> Scenario {
   parse("{text}{fault} from {start}ms until {start + rng.between(300, 3000)}ms")
 }
 
+// A broadcast in which one worker's reports lag by so much that some channel's pieces have just a
+// slim chance there. The other worker has one slot, which the channels have to share.
+pub fn lagging_scenario(seed: Int) -> Scenario {
+  var rng = random.new(seed)
+  var text = "broadcast length 30s seed {seed}\nnetwork delay 20ms..{rng.between(20, 100)}ms\n"
+  var lag = 0
+  for channel in 0..rng.between(2, 4) {
+    (deadline, most) = (rng.between(2, 4) * 1000, rng.between(3, 12) * 100)
+    least = most * [6, 10][rng.below(2)] / 10
+    text.add("channel c{channel} priority {rng.between(1, 3)} deadline {deadline}ms\n")
+    text.add("quality q cost {least}ms..{most}ms piece {rng.between(1, 3)}s\n")
+    if rng.below(channel + 1) == 0 { lag = deadline - rng.between(least, most + 150) }
+  }
+
+  text.add("worker well\nworker lagging slots {rng.between(1, 3)}\n")
+  parse("{text}lag lagging by {lag}ms from {rng.below(5000)}ms")
+}
+
 // A crowded broadcast with one more channel, which ends when some qualities may have been set
 // aside.
 pub fn crowded_then_relieved(seed: Int) -> Scenario {

@@ -40,6 +40,25 @@ test "if each worker could do it all alone, no fault of one costs a basic piece"
   expect is_flawless(outcome("{text}{fault} from {start}ms until {start + rng.between(1, 6000)}ms"))
 }
 
+// The lag leaves the pieces of kids a slim chance, or a little more or less. Pieces of news come
+// often enough to want the other worker's only slot meanwhile.
+test "a worker's lag costs no more than a crash could, if the other can do it all" (seed: Int) {
+  var rng = random.new(seed)
+  most = rng.between(600, 1100)
+  least = most - [0, 400][rng.below(2)]
+  sequences = outcome("""
+    broadcast length 1m seed {seed}
+    channel news priority {rng.between(1, 3)} deadline 3s piece 1s
+    quality low cost {rng.between(100, 300)}ms
+    channel kids priority 2 deadline 3s
+    quality low cost {least}ms..{most}ms
+    worker well
+    worker lagging slots {rng.between(1, 4)}
+    lag lagging by {3000 - rng.between(least - 50, most + 150)}ms from {rng.below(10_000)}ms
+    """)
+  expect sequences.join("").count("X") <= 3
+}
+
 // A piece holds the one useful slot for at most 1.7s, so c0 can always wait for one other piece.
 test "the most important channel loses nothing to the others, whatever they're short of" (
   seed: Int,

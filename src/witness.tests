@@ -19,7 +19,14 @@ pub fn Belief.standing(self) -> Health {
 pub fn Belief.is_capacity(self) -> Bool { @standing() is :well | :slowed(_) }
 
 // An order that, for all that has been heard, still holds its slot.
-pub data Held { order: Order, sent_at: Time, earliest_finish: Time, is_late: Bool = false }
+pub data Held {
+  order: Order,
+  sent_at: Time,
+  finish: Span,
+  is_late: Bool = false,
+  is_doubtful: Bool = false,  // It has a chance of being in time, but no more.
+  is_sure: Bool = false,      // It will be in time with the worst of luck, and isn't overdue.
+}
 
 pub data Turn {
   now: Time,
@@ -74,6 +81,15 @@ pub fn copies_on_time(orders: [Held], piece: PieceId) -> Int {
   orders.count(held => held.order.piece == piece and not held.is_late)
 }
 
+pub fn has_sure_copy(orders: [Held], piece: PieceId) -> Bool {
+  orders.any(held => held.order.piece == piece and held.is_sure)
+}
+
+pub fn is_in_doubt(orders: [Held], piece: PieceId) -> Bool {
+  orders.any(held => held.order.piece == piece and held.is_doubtful)
+    and not has_sure_copy(orders, piece)
+}
+
 pub fn is_same_slot(a: Order, b: Order) -> Bool { a.worker == b.worker and a.slot == b.slot }
 
 data News { sent_at: Time, heard_at: Time, speed: Int }
@@ -98,7 +114,7 @@ fn Witness.hear(edit self, report: Report, now: Time) {
     var held = known
     if held.order.worker == report.worker and @is_wanted(held.order.piece, now) {
       if report.running.first_where(task => task.ticket == held.order.ticket) is some(task) {
-        held.earliest_finish = task.finishes_at
+        held.finish = Span.exactly(task.finishes_at)
       } else if report.sent_at > held.sent_at + @plan.delay.high + turn_length
           and not @is_caught(held, now) {
         @lost.push(held)
@@ -125,17 +141,18 @@ fn Witness.see_turn(edit self, tick: Tick) -> Turn {
   workers = List.filled_by(@news.size, worker => @belief(worker, now))
   live = @held.filter(held => @is_wanted(held.order.piece, now))
   stopped = live.filter(held => @is_caught(held, now))
-  before = live.filter(held => not @is_caught(held, now)).map(held => {
-    Belief { health, lag, .. } = workers[held.order.worker]
-    earliest_back = held.earliest_finish + @plan.delay.low + lag
-    Held { ..held, is_late: health == :silent or earliest_back > held.order.deadline }
-  })
+  before = live.filter(held => not @is_caught(held, now)).map(held => @judged(held, workers, now))
 
   @held = before.filter(held => not tick.orders.any(order => is_same_slot(order, held.order)))
   for order in tick.orders {
     cost = @plan.qualities[order.piece.quality].cost
-    encoding = (cost.low * 100).ceil_div(workers[order.worker].speed)
-    @held.push(Held { order, sent_at: now, earliest_finish: now + @plan.delay.low + encoding })
+    speed = workers[order.worker].speed
+    finish = Span {
+      low: now + @plan.delay.low + (cost.low * 100).ceil_div(speed),
+      high: now + @plan.delay.high + turn_length + (cost.high * 100).ceil_div(speed),
+    }
+
+    @held.push(@judged(Held { order, sent_at: now, finish }, workers, now))
   }
 
   Turn {
@@ -148,6 +165,18 @@ fn Witness.see_turn(edit self, tick: Tick) -> Turn {
     lost: replace(edit @lost, []),
     stopped,
     events: replace(edit @events, []),
+  }
+}
+
+fn Witness.judged(self, held: Held, workers: [Belief], now: Time) -> Held {
+  Belief { health, lag, .. } = workers[held.order.worker]
+  is_late = health == :silent or held.finish.low + @plan.delay.low + lag > held.order.deadline
+  latest_back = held.finish.high + @plan.delay.high + turn_length + lag
+  Held {
+    ..held,
+    is_late,
+    is_doubtful: not is_late and latest_back > held.order.deadline,
+    is_sure: not is_late and now <= latest_back <= held.order.deadline,
   }
 }
 
