@@ -18,6 +18,8 @@
 11. A channel takes no room from another before its notice, or once it has stopped counting.
 12. A paused piece is never sent to a worker, and is never called a gap.
 13. A quality counts as no load for another while it's paused.
+14. When only one of two waiting pieces of the same kind can be in time on the only slot, the one that matters more gets it.
+15. A basic piece's doubtful copy never costs it a copy that's sure to be in time.
 
 ## Other rules that a user would notice
 **Sequences**
@@ -46,6 +48,7 @@
 - A basic piece is sent if it has any chance. A duplicate or an optional piece is sent only if it would be in time on average.
 - A piece is reassigned if its worker is silent, reports that it will be late, or turns out not to have it. The first copy back counts.
 - A basic piece gets one duplicate on another worker if it's overdue, if no other worker, busy or not, would have time for a second try, or if its worker was unwell within the last `steady`. A silent worker doesn't count as one that would have time. If the one that would turns out to be busy, the piece can be lost while slower ones stand idle.
+- A copy is *doubtful* if it has a chance, but would be late with bad luck. A basic piece that has one, and no copy that's sure and isn't overdue, waits in line as if it had none, but only for a slot that's sure to be in time. That reads `duplicated`, and may be its third copy. From the next turn, the sure copy is the one that's protected, and the others count as duplicates.
 - A waiting basic piece throws out optional work at once. That work starts again if there's time.
 - A duplicate may take an optional piece's slot, and a waiting basic piece may take a duplicate's. The only copy of a basic piece that's on time is never interrupted, even for a more important channel.
 

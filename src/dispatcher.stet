@@ -397,7 +397,10 @@ fn Dispatcher.note_waits(
   claim are_retold(@sequences, old @sequences)
 
   for request in requests {
-    if request.need == :spare or orders.any(order => order.piece == request.piece) { continue }
+    if request.need is :sure_copy | :spare or orders.any(order => order.piece == request.piece) {
+      continue
+    }
+
     reason: Step = if slots.any(slot => slot.suits(request)) { :no_slot } else { :no_time }
     @note(request.piece, reason, now)
   }
@@ -415,19 +418,36 @@ fn Dispatcher.requests(self, now: Time) -> List<Request> {
       if not sequence.awaits(number, now) { continue }
       piece = PieceId { quality: id, number }
       jobs = @jobs.filter(job => job.order.piece == piece)
-      need = @need(quality, jobs, now) else continue
-      requests.push(Request {
-        piece,
-        need,
-        cost: quality.cost,
-        time_left: sequence.deadline(number) - now,
-        holders: jobs.map(job => job.order.worker),
-        rank: @rank(piece, need),
-      })
+      time_left = sequence.deadline(number) - now
+      if @lacks_sure_copy(quality, jobs, now) {
+        requests.push(@request(piece, :sure_copy, jobs, time_left))
+      }
+
+      if @need(quality, jobs, now) is some(need) {
+        requests.push(@request(piece, need, jobs, time_left))
+      }
     }
   }
 
   requests
+}
+
+fn Dispatcher.request(self, piece: PieceId, need: Need, jobs: [Job], time_left: Int) -> Request {
+  Request {
+    piece,
+    need,
+    cost: @plan.qualities[piece.quality].cost,
+    time_left,
+    holders: jobs.map(job => job.order.worker),
+    rank: @rank(piece, need),
+  }
+}
+
+// A doubtful copy mustn't keep its piece from one that's sure to be in time.
+fn Dispatcher.lacks_sure_copy(self, quality: Quality, jobs: [Job], now: Time) -> Bool {
+  quality.is_basic
+    and jobs.any(job => not job.is_late and @is_doubtful(job))
+    and jobs.all(job => job.is_late or @is_doubtful(job) or @is_overdue(job, now))
 }
 
 // Returns why a missing piece that has these jobs wants another slot, if it does.
@@ -474,6 +494,9 @@ fn Dispatcher.is_too_late_for_others(self, job: Job, now: Time) -> Bool {
 
 fn Dispatcher.is_overdue(self, job: Job, now: Time) -> Bool { now > @expected_back(job).high }
 
+// Even if it has a chance, it would be late with bad luck.
+fn Dispatcher.is_doubtful(self, job: Job) -> Bool { @expected_back(job).high > job.order.deadline }
+
 fn Dispatcher.is_shaky(self, worker: WorkerId, now: Time) -> Bool {
   @contacts[worker].was_unwell_since(now - @plan.steady)
 }
@@ -496,13 +519,13 @@ fn Dispatcher.place_in_line(
 
   // Optional pieces differ so much in cost that the deadline for starting is the one that matters.
   urgency = if need == :optional { time_left - cost.middle() } else { time_left }
-  (Int(need), tier, is_long_shot, urgency, priority)
+  (need.kind(), tier, is_long_shot, urgency, priority)
 }
 
 // How much a piece matters, for when those of its kind can't all be in time.
 fn Dispatcher.rank(self, piece: PieceId, need: Need) -> Int {
   match need {
-    :basic => @priority(piece)
+    :basic | :sure_copy => @priority(piece)
     :spare => 0
     :optional => @governor.places[piece.quality]
   }
@@ -579,9 +602,11 @@ fn Dispatcher.use(self, job: Job, now: Time) -> Use {
   piece = job.order.piece
   if not @plan.qualities[piece.quality].is_basic { return :optional }
 
-  // Of a basic piece's copies, exactly one is protected: the oldest, unless it's overdue.
+  // Of a basic piece's copies, exactly one is protected: the oldest, unless it's overdue or
+  // doubtful.
   copies = @jobs.filter(other => other.order.piece == piece and not other.is_late)
-  protected = copies.min_by(other => (@is_overdue(other, now), other.order.ticket))
+  protected =
+    copies.min_by(other => (@is_overdue(other, now), @is_doubtful(other), other.order.ticket))
   if protected?.order == job.order { :basic } else { :spare }
 }
 
@@ -607,7 +632,8 @@ fn Dispatcher.start(edit self, request: Request, slot: Slot, now: Time) -> Order
   order = Order { worker, slot: index, ticket: @last_ticket, piece, deadline: now + time_left }
   finishes_at = Span.exactly(now).plus(slot.pace.time_to_finish(cost))
   @jobs.push(Job { order, ordered_at: now, finishes_at })
-  @note(piece, if request.need == :spare { :duplicated(worker) } else { :sent(worker) }, now)
+  is_second = request.need is :sure_copy | :spare
+  @note(piece, if is_second { :duplicated(worker) } else { :sent(worker) }, now)
   order
 }
 

@@ -256,3 +256,39 @@ test "a piece that maintenance leaves a long shot gives way to one that's likely
   orders = dispatcher.turn_after([idle(0, 2000), idle(1, 2000)])
   expect orders.map(order => order.piece) == [first_piece]
 }
+
+// Worker b reports 2s late, so a piece of kids has just a slim chance there. The first piece of
+// news holds a until 4.55s, and by then the second is waiting.
+fn with_doubtful_copy(news_deadline: Str) -> Dispatcher {
+  var dispatcher = Dispatcher(
+    parse("""
+      broadcast length 4.6s
+      network delay 20ms
+      channel news deadline {news_deadline} piece 300ms from 3.7s until 4.3s
+      quality 360p cost 1.9s
+      channel kids deadline 3s piece 2s from 2.1s until 4s
+      quality 360p cost 1s
+      worker a speed 400%
+      worker b
+      """).plan
+  )
+  dispatcher.receive(idle(1, 1980), 4000)
+  dispatcher.receive(Report { ..idle(0, 4000), speed: 400 }, 4000)
+  for now in [4000, 4100] { _ = dispatcher.take_turn(now) }
+  dispatcher.receive(Report { ..idle(0, 4550), speed: 400, finished: [first_piece] }, 4550)
+  dispatcher
+}
+
+// The piece of kids is due at 7.1s.
+test "a piece with a doubtful copy waits in line for a sure one, as if it had none" {
+  (news_deadline, winner) = each(("2.7s", 0), ("2.9s", 1))
+  var dispatcher = with_doubtful_copy(news_deadline)
+  expect dispatcher.story(1) == [:sent(1)]
+  expect dispatcher.take_turn(4550).map(order => order.piece.quality) == [winner]
+}
+
+test "a sure copy keeps its slot from a waiting basic piece, even though a doubtful one is older" {
+  var dispatcher = with_doubtful_copy("2.9s")
+  for now in [4550, 4600] { _ = dispatcher.take_turn(now) }
+  expect dispatcher.story(1) == [:sent(1), :duplicated(0)]
+}

@@ -21,11 +21,11 @@ fn next_to_give_way(slots: [Slot], line: [Request], grants: [Request?]) -> Reque
 // For each request, the position of the least important of its kind that's ahead of it, if that
 // matters less. The order within a kind can wait if none of them gets a slot in this turn.
 fn rivals_ahead(line: [Request], grants: [Request?]) -> List<Int?> {
-  served = Need.all.filter(need => grants.any(grant => grant?.need == need))
+  served = Use.all.filter(use => grants.any(grant => grant?.need.use == use))
   var rivals: List<Int?> = [], least = 0
   for at, request in line {
-    if request.need != line[least].need or request.rank >= line[least].rank { least = at }
-    rivals.push(if least < at and served.has(request.need) { least } else { none })
+    if request.need.use != line[least].need.use or request.rank >= line[least].rank { least = at }
+    rivals.push(if least < at and served.has(request.need.use) { least } else { none })
   }
 
   rivals

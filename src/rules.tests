@@ -136,7 +136,7 @@ fn basic_gaps(scenario: Scenario) -> List<(Int, Int)> {
 }
 
 // Luck is taken out of these runs, so that the optional qualities are the only difference. A very
-// long search may find a run like the one in the next test.
+// long search may find one of the rare exceptions that NOTES.md allows for.
 test "offering optional qualities never costs a basic piece" (seed: Int) {
   var plan = random_scenario(seed).plan
   plan.delay = Span.exactly(plan.delay.high)
@@ -150,9 +150,9 @@ test "offering optional qualities never costs a basic piece" (seed: Int) {
   expect basic_gaps(full) == basic_gaps(Scenario { ..full, plan })
 }
 
-// This is the exception that NOTES.md allows for. The optional pieces decide whether `kids` goes to
-// a or b, and so which duplicate ends up on c. Only one there can save the piece of `sport`.
-test "optional work can still move a duplicate that would have saved a basic piece" {
+// The optional pieces decide whether `kids` goes to a or b, and so which duplicate would end up on
+// c. Only a copy there can save piece #1 of `sport`.
+test "optional work that moves a duplicate doesn't keep a basic piece from a sure copy" {
   var scenario = parse("""
     broadcast length 4s steady 2s
     network delay 230ms
@@ -178,7 +178,7 @@ test "optional work can still move a duplicate that would have saved a basic pie
     """)
   gaps = basic_gaps(scenario)
   scenario.plan.qualities.retain(quality => quality.is_basic)
-  expect gaps.sorted() == (basic_gaps(scenario) + [(3, 1), (3, 3)]).sorted()
+  expect gaps == basic_gaps(scenario) and not gaps.has((3, 1))
 }
 
 test "no piece is sent to a worker that's stopped for maintenance" (seed: Int) {

@@ -8,12 +8,17 @@ import ./scenario { Span, WorkerId }
 // What a slot is doing, from the cheapest to interrupt. A spare is a second copy of a basic piece.
 pub type Use = free | late | optional | spare | basic
 
-// Why a piece wants a slot, from the most pressing.
+// Why a piece wants a slot, from the most pressing. A basic piece whose copies are all in doubt
+// waits as if it had none, but only for a slot that's sure to be in time.
 pub table Need | use: Use {
   basic        | :basic
+  sure_copy    | :basic
   spare        | :spare
   optional     | :optional
 }
+
+// Needs that make the same use of a slot are of one kind. The kinds are served in this order.
+pub fn Need.kind(self) -> Int { -Int(@use) }
 
 pub data Slot {
   worker: WorkerId,
@@ -38,19 +43,24 @@ pub data Request {
 }
 
 table may_take(need: Need, use: Use) -> Bool {
-  _                | :free              => true
-  :basic or :spare | :late or :optional => true
-  :basic           | :spare             => true
-  _                | _                  => false
+  _                              | :free              => true
+  :basic or :sure_copy or :spare | :late or :optional => true
+  :basic or :sure_copy           | :spare             => true
+  _                              | _                  => false
 }
 
-// A basic piece is worth any chance of being in time. Others have to be likely to make it.
+// A basic piece is worth any chance of being in time. Most others have to be likely to make it.
 pub fn Slot.suits(self, request: Request) -> Bool {
   claim if request.need == :basic { result == has_a_chance(request, self) }
   claim if result { is_clear_of_maintenance(request, self) }
 
   turnaround = @pace.turnaround(request.cost)
-  estimate = if request.need == :basic { turnaround.low } else { turnaround.middle() }
+  estimate = match request.need {
+    :basic => turnaround.low
+    :sure_copy => turnaround.high
+    :spare | :optional => turnaround.middle()
+  }
+
   estimate <= request.time_left
     and not request.holders.has(@worker)
     and not @may_stop_during(request)
@@ -80,7 +90,7 @@ pub spec fn is_clear_of_maintenance(request: Request, slot: Slot) -> Bool {
 pub spec fn use_after(slot: Slot, grant: Request?) -> Use {
   request = grant else return slot.use
   match request.need {
-    :basic => :basic
+    :basic | :sure_copy => :basic
     :spare => :spare
     :optional => :optional
   }
@@ -122,8 +132,8 @@ pub fn assign(slots: [Slot], requests: [Request], reserve: Size) -> List<Request
   // This ends, since those at the back are in order of rank, and each round adds to them.
   while next_to_give_way(slots, line, grants) is some(loser) {
     line.sort_by(request => {
-      gives_way = request.need == loser.need and request.rank >= loser.rank
-      (Int(request.need), if gives_way { request.rank } else { 0 })
+      gives_way = request.need.use == loser.need.use and request.rank >= loser.rank
+      (request.need.kind(), if gives_way { request.rank } else { 0 })
     })
 
     grants = serve_in_order(slots, line, reserve)
@@ -137,8 +147,10 @@ fn serve_in_order(slots: [Slot], requests: [Request], reserve: Size) -> List<Req
 
   var grants: List<Request?> = List.filled(slots.size, none)
   for request in requests {
+    // A piece may ask both for a sure copy and for a duplicate, but gets only one.
+    if request.need == :spare and grants.any(grant => grant?.piece == request.piece) { continue }
     var chosen = best_slot(slots, grants, request) else continue
-    if request.need == :basic and slots[chosen].use is :optional | :spare {
+    if request.need.use == :basic and slots[chosen].use is :optional | :spare {
       chosen = surplus_slot(slots, grants, request, reserve) else chosen
     }
 
@@ -205,7 +217,7 @@ fn Slot.drawbacks(self, request: Request) -> Drawbacks {
   longest = @pace.turnaround(request.cost).high
 
   // Work that can be thrown out is safest on the worker with the most room.
-  room = if request.need == :basic { 0 } else { @room }
+  room = if request.need.use == :basic { 0 } else { @room }
   (
     @is_gamble(request),
     @misfit(request, longest),
@@ -224,7 +236,7 @@ type Misfit = (Bool, Bool, Int)
 // work could steer it to a slot that a later basic piece needs. If it has time for a second try,
 // it leaves the faster workers to pieces that don't.
 fn Slot.misfit(self, request: Request, longest: Int) -> Misfit {
-  if request.need != :basic { return (false, false, 0) }
+  if request.need.use != :basic { return (false, false, 0) }
   is_tight = 2 * longest + turn_interval > request.time_left
   (@is_shaky, is_tight, if is_tight { -@pace.speed } else { @pace.speed })
 }

@@ -73,6 +73,23 @@ test "only a basic piece is sent on a slim chance, and none on no chance" {
   expect choice([slot(0, :free)], request(:optional, time_left: 800)) is none
 }
 
+test "a piece that's in doubt takes what a waiting one could, but only if it's sure to be in time" {
+  (time_left, allowed): (Int, List<Use>) =
+    each((1300, [:free, :late, :optional, :spare]), (1299, []))
+  expect Use.all.filter(
+    use => choice([slot(0, use)], request(:sure_copy, time_left: time_left)) == 0
+  ) == allowed
+}
+
+test "a piece that asks for both a sure copy and a duplicate gets the better that there is" {
+  (speed, granted) = each((100, Need.sure_copy), (35, :spare))
+  grants = grants_for(
+    [slot(0, :free, speed), slot(1, :free, speed)],
+    [request(:sure_copy), request(:spare)],
+  )
+  expect grants == [request(granted), none]
+}
+
 test "a piece doesn't go to a worker that already has it" {
   held = Request { ..request(:basic), holders: [0] }
   expect choice([slot(0, :free, speed: 200), slot(1, :free)], held) == 1
@@ -144,7 +161,7 @@ fn kinds_granted(slots: [Slot], requests: [Request]) -> List<(Speed, Bool)?> {
 test "a piece that's due after maintenance starts is sent only if it's sure to be back by then" {
   (stops_in, time_left, is_sent) =
     each((1300, 3000, true), (1299, 3000, false), (1200, 1200, true), (1200, 1201, false))
-  asked = request(each(Need.all), time_left: time_left)
+  asked = request(each(Need.basic, :spare, :optional), time_left: time_left)
   expect (choice([Slot { ..slot(0, :free), stops_in }], asked) == 0) == is_sent
 }
 

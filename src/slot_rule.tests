@@ -9,13 +9,18 @@ import ./witness { Held, Turn, copies_on_time, has_sure_copy, is_in_doubt, is_sa
 test "a basic piece waits only while each slot that it could use has another's only copy" (
   seed: Int,
 ) {
-  scenario = each(random_scenario(seed), scheduled_scenario(seed), paused_scenario(seed))
+  scenario = each(
+    random_scenario(seed),
+    scheduled_scenario(seed),
+    paused_scenario(seed),
+    lagging_scenario(seed),
+  )
   plan = scenario.plan
   for turn in watch(scenario).turns {
     for piece in turn.wanted.filter(piece => copies_on_time(turn.after, piece) == 0) {
       usable = turn.after.filter(held => turn.could_send(plan, piece, held.order.worker))
       expect usable.all(held => is_basic(plan, held.order.piece) and not held.is_late)
-      expect Set.of(usable.map(held => held.order.piece)).size == usable.size
+      expect has_no_duplicate(turn, usable)
 
       for worker, machine in plan.workers {
         if turn.could_send(plan, piece, worker) {
@@ -29,7 +34,12 @@ test "a basic piece waits only while each slot that it could use has another's o
 test "optional work interrupts nothing, and a basic piece never loses its last good copy" (
   seed: Int,
 ) {
-  scenario = each(random_scenario(seed), scheduled_scenario(seed), paused_scenario(seed))
+  scenario = each(
+    random_scenario(seed),
+    scheduled_scenario(seed),
+    paused_scenario(seed),
+    lagging_scenario(seed),
+  )
   plan = scenario.plan
   for turn in watch(scenario).turns {
     for order in turn.orders {
@@ -37,7 +47,9 @@ test "optional work interrupts nothing, and a basic piece never loses its last g
       expect order.deadline == due_at(plan, order.piece)
       expect turn.orders.count(other => is_same_slot(other, order)) == 1
       if is_basic(plan, order.piece) {
-        expect turn.wanted.has(order.piece) and copies_on_time(turn.before, order.piece) <= 1
+        expect turn.wanted.has(order.piece)
+        expect copies_on_time(turn.before, order.piece) <= 1 or is_rescued(turn, order.piece)
+        expect turn.orders.count(other => other.piece == order.piece) == 1
       } else {
         expect not turn.before.any(held => is_same_slot(held.order, order))
         expect copies_on_time(turn.after, order.piece) == 1
