@@ -118,6 +118,14 @@ test "a worker that reports late keeps no basic piece from one that's well" with
   with_tool(() => check_case("lagging_worker"))
 }
 
+test "a pause gets another quality suspended only if it brings one on air" with scenarios {
+  with_tool(() => check_case(each("pause_between_pieces", "pause_too_short", "pause_long_enough")))
+}
+
+test "a shortage during a pause still brings its wait" with scenarios {
+  with_tool(() => check_case("shortage_in_pause"))
+}
+
 test "a trace says of a paused piece only that it's paused" with scenarios {
   with_tool(() => {
     lines = run_command("- --trace", input: case_file("pause.txt")).stdout.lines()

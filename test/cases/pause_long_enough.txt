@@ -1,0 +1,11 @@
+broadcast length 1m
+network delay 20ms
+channel news deadline 4s
+quality 360p cost 400ms
+quality 720p cost 1.4s
+quality 1080p cost 1.5s
+channel kids priority 2 deadline 4s
+quality 360p cost 600ms
+quality 720p cost 800ms
+worker oslo slots 2
+pause news quality 720p from 11s until 41s
