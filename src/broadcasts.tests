@@ -148,6 +148,41 @@ pub fn paused_scenario(seed: Int) -> Scenario {
   scenario
 }
 
+// A broadcast with room for just some of its optional qualities, which get cheaper as they get less
+// important. Its deadlines are too far for crowding. A quality may be paused throughout, and a
+// channel may start late.
+pub fn tight_scenario(seed: Int) -> Scenario {
+  var rng = random.new(seed)
+  var text = "broadcast length 40s steady {[0, 2000, 4020, 10_000][rng.below(4)]}ms seed {seed}\n"
+  text.add("worker a slots 2\n")
+  for channel in 0..3 {
+    from = if rng.below(6) == 0 { rng.below(30_000) } else { 0 }
+    text.add("channel c{channel} priority {channel + 1} deadline 12s from {from}ms\n")
+    text.add("quality q0 cost 50ms\n")
+    for level in 1..=2 {
+      piece = [1000, 2000, 2000, 3000][rng.below(4)]
+      percent = (level * rng.between(45, 75)) >> channel
+      text.add("quality q{level} cost {piece * percent / 100}ms piece {piece}ms\n")
+    }
+  }
+
+  if rng.below(4) == 0 { text.add("pause c0 quality q1 from 0s") }
+  parse(text)
+}
+
+// Adds up to three pauses to a tight broadcast. They start together, or follow one another.
+pub fn with_brief_pauses(take scenario: Scenario) -> Scenario {
+  var rng = random.stream(scenario.seed, 2)
+  var start: Millis = rng.below(40) * 1000
+  for _ in 0..rng.between(1, 3) {
+    end: Millis = start + [rng.between(1, 3000), rng.between(1, 16) * 1000][rng.below(2)]
+    scenario.plan.qualities[[1, 1, 2, 4][rng.below(4)]].pauses.add(Period { start, end })
+    if rng.below(2) == 0 { start = end }
+  }
+
+  scenario
+}
+
 // Many are in whole seconds, so that they tie with pieces, deadlines and each other.
 fn random_period(edit rng: random.Rng, latest_start: Int, longest: Int) -> Period {
   step = [1, 1000][rng.below(2)]

@@ -1,6 +1,9 @@
 // Draws broadcasts in which it's plain what viewers should get, whatever the dispatcher's rules.
 import random { Rng }
-import ./broadcasts { outcome }
+import ./broadcasts { outcome, tight_scenario, with_brief_pauses }
+import ./scenario { Scenario }
+import ./sequence { Status }
+import ./simulation
 
 const opening = "broadcast length 20s steady 2s\nnetwork delay 10ms..60ms\n"
 
@@ -199,6 +202,35 @@ test "with plenty of slots, a pause costs only the pieces that start in it" (see
   expect sequences == ["##########", marks.join(""), "##########"]
 }
 
+fn statuses(scenario: Scenario) -> List<Status> {
+  simulation.run(scenario, _ => {}).flat_map(sequence => copy sequence.published())
+}
+
+// Whether the pauses cost a piece for a shortage, and whether they got one tried.
+fn effect_of_pauses(seed: Int) -> (Bool, Bool) {
+  scenario = tight_scenario(seed)
+  before = statuses(scenario)
+  var is_any_lost = false, is_any_gained = false
+  for at, status in statuses(with_brief_pauses(scenario)) {
+    if before[at] is :suspended(_) {
+      if status is not :suspended(_) { is_any_gained = true }
+    } else if status is :suspended(:short(_)) {
+      is_any_lost = true
+    }
+  }
+
+  (is_any_lost, is_any_gained)
+}
+
+test "pauses that bring no quality on air suspend no other" (seed: Int) {
+  (is_any_lost, is_any_gained) = effect_of_pauses(seed)
+  expect is_any_gained or not is_any_lost
+}
+
+test "pauses often do bring one quality on air at the cost of another" {
+  expect List.filled_by(60, effect_of_pauses).count(effect => effect == (true, true)) >= 5
+}
+
 test "when everything is known in advance, an optional quality is whole or suspended" (seed: Int) {
   var rng = random.new(seed)
   (delay, cost, speed) = (rng.below(200), rng.between(300, 3000), rng.between(50, 200))
@@ -213,3 +245,4 @@ test "when everything is known in advance, an optional quality is whole or suspe
     """)[1]
   expect marks.trim_chars("#") == "" or marks.trim_chars(".") == ""
 }
+
