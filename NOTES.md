@@ -1,8 +1,7 @@
 # Notes
 
 ## Open questions about the spec
-- May a paused quality return between shared boundaries? The ticket has it back with its first piece that starts at or after `until`, but SPEC.md and rule 4 let a suspended quality return only at a shared boundary. Today the rule wins: if that piece isn't at one, the quality waits for the next.
-- Should a shortage during a pause delay the return? The ticket only says that a pause brings no wait of its own. Today it does, by rule 4, and so does a quality of higher rank being given up for crowding.
+None.
 
 ## Rules that must always hold
 1. What has been published never changes. A sequence only grows, in order, and skips no piece.
@@ -20,6 +19,7 @@
 13. A quality counts as no load for another while it's paused.
 14. When only one of two waiting pieces of the same kind can be in time on the only slot, the one that matters more gets it.
 15. A basic piece's doubtful copy never costs it a copy that's sure to be in time.
+16. A pause that's too short to bring any quality on air suspends no other for lack of capacity.
 
 ## Other rules that a user would notice
 **Sequences**
@@ -89,6 +89,8 @@
 **Pauses**
 - A piece is *paused* if it starts at or after a pause's `from`, and before its `until`. It reads `suspended: paused by the operator`, whatever other reason there may be. Pauses of one quality that overlap or touch act as one.
 - From `from` to `until`, with no notice, the quality is no load for any other, isn't the one that's given up for crowding, and its gaps suspend no other quality. Doubled waits run their course, its own and those for its earlier gaps.
+- A quality that fits only because of pauses keeps no other out unless it could have a piece recorded and tried before they end, and before its own channel does. That goes by its waits so far and the pauses in force, and not by pauses, channels or maintenance that are still to come. If a shortage then puts its return off too far, it gives the room back at once.
+- Once it has had a piece tried, it keeps its room for as long as it fits.
 - A pause changes neither the qualities' ranks nor the channel's shared boundaries.
 - A paused quality is still short of whatever it would lack on air, and waits `steady` after that as usual. The pause itself brings no such wait.
 - Once a piece has been left out, the quality is suspended like any other until it returns, at a shared boundary. So it starts a wait if one of higher rank is given up for crowding. A pause in which no piece starts brings no wait for a boundary.

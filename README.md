@@ -144,6 +144,8 @@ Each piece that starts at or after `from`, and before `until`, reads `suspended:
 
 From `from` to `until`, with no notice, the quality is no load for any other, and isn't the one that's given up for crowding. Those that now fit return by the usual rules, and may be suspended again when the pause ends.
 
+A quality that fits only because of a pause keeps no other out if the pause ends too soon for it to return and have a piece tried. It's still explained as usual, so it may read as waiting for steady capacity. The dispatcher goes by the pauses in force, and assumes that nothing more goes wrong. So a fault or maintenance can still keep such a quality off the air after it has kept another out.
+
 A pause brings no wait for `steady` of its own, so the quality is back with its first piece that starts at or after `until`. But as after any suspension, that has to be at a boundary that all of the channel's qualities share, or it waits for the next. And if it would have been short of capacity during the pause, or a quality of higher rank was given up for crowding, it still waits `steady` from then.
 
 ## Limits

@@ -149,7 +149,7 @@ pub fn paused_scenario(seed: Int) -> Scenario {
 }
 
 // A broadcast with room for just some of its optional qualities, which get cheaper as they get less
-// important. Its deadlines are too far for crowding. A quality may be paused throughout, and a
+// important. Its deadlines are far, so crowding is rare. A quality may be paused throughout, and a
 // channel may start late.
 pub fn tight_scenario(seed: Int) -> Scenario {
   var rng = random.new(seed)

@@ -1,4 +1,6 @@
 // The part of the dispatcher that decides which qualities the workers can't carry at present.
+part guests
+
 import ./contact { Contact }
 import ./pace { Pace, turn_interval }
 import ./periods { is_in_any }
@@ -34,6 +36,8 @@ pub type Governor {
   phase: Phase? = none,            // For how long that stays so.
   set_aside: List<QualityId> = [],
   paused: List<QualityId> = [],
+  guests: Map<QualityId, Guest> = Map(),
+  idle: List<QualityId> = [],  // Those that take no room: the paused ones, and passing guests.
   // For each quality, the capacity that it takes along with those before it.
   pub readonly needs: List<Load>,
   planned: Set<QualityId> = Set(),  // Those that fit with every worker well, and aren't set aside.
@@ -42,11 +46,13 @@ pub type Governor {
 }
   claim are_distinct(@ranking)
 
-  // A quality needs its own load, and that of those before it that are planned and aren't paused.
+  claim every id in @paused { @idle.has(id) }
+
+  // A quality needs its own load, and that of those before it that are planned and aren't idle.
   claim every at, id in @counted {
     @needs.get(id) is some(needed)
       and @loads.get(id) is some(own)
-      and needed == own + reserved_by(@counted[..at], @loads, @planned, @paused)
+      and needed == own + reserved_by(@counted[..at], @loads, @planned, @idle)
   }
 
 spec fn are_distinct(ids: [QualityId]) -> Bool {
@@ -59,9 +65,9 @@ spec fn reserved_by(
   ids: [QualityId],
   loads: [Load],
   planned: Set<QualityId>,
-  paused: [QualityId],
+  idle: [QualityId],
 ) -> Int {
-  ids.sum(id => if planned.has(id) and not paused.has(id) { loads.get(id) else 0 } else { 0 })
+  ids.sum(id => if planned.has(id) and not idle.has(id) { loads.get(id) else 0 } else { 0 })
 }
 
 // A worker that can be counted on, and the thousandths of its own slots that aren't booked yet.
@@ -118,8 +124,15 @@ fn Governor.update_shares(edit self, plan: Plan, sequences: [Sequence], now: Tim
 
   set_aside = counted.filter(id => sequences[id].is_set_aside())
   paused = counted.filter(id => plan.qualities[id].pauses.cover(now))
-  if counted != @counted or set_aside != @set_aside or paused != @paused {
+  for id, edit guest in @guests { guest.notice_try(sequences[id]) }
+  if counted != @counted
+      or set_aside != @set_aside
+      or paused != @paused
+      or @guests.any(
+        (id, guest) => guest.is_passing != @is_passing(plan, id, guest, sequences[id], now)
+      ) {
     @set_aside = set_aside
+    @guests = @find_guests(plan, counted, paused, sequences, now)
     @share_out(plan, counted, paused)
   }
 }
@@ -139,36 +152,38 @@ fn Governor.share_out(edit self, plan: Plan, counted: [QualityId], paused: [Qual
   proved require are_distinct(counted)
   claim @needs.size == plan.qualities.size and @counted == counted and @paused == paused
 
-  all_well = plan.workers.map(machine => Contact(machine.speed, plan.delay))
-  var at_best = Fleet(plan, @time_limits, all_well, 0)
+  idle = paused + @guests.filter((_, guest) => guest.is_passing).keys()
+  var at_best = @fleet_at_best(plan)
   var needs = List.filled(plan.qualities.size, 0), reserved = 0, planned = Set<QualityId>()
   for at, id in counted {
     invariant every other in planned { counted[..at].has(other) }
-    invariant reserved == reserved_by(counted[..at], @loads, planned, paused)
+    invariant reserved == reserved_by(counted[..at], @loads, planned, idle)
     invariant every done in 0..at {
       needs.get(counted[done]) is some(needed)
         and @loads.get(counted[done]) is some(own)
-        and needed == own + reserved_by(counted[..done], @loads, planned, paused)
+        and needed == own + reserved_by(counted[..done], @loads, planned, idle)
     }
 
     needs[id] = reserved + @loads[id]
 
     // A quality that will never run mustn't keep cheaper ones out.
     if @set_aside.has(id) { continue }
-    var booked = at_best
-    fits = booked.book(plan, id) and needs[id] <= at_best.capacity
-    if fits or (plan.qualities[id].is_basic and at_best.is_fast_enough(plan, id)) {
-      planned.add(id)
-      if paused.has(id) { continue }
-      reserved = needs[id]
-      at_best = booked
-    }
+    booked = at_best.admit(plan, id, needs[id]) else continue
+    planned.add(id)
+    if idle.has(id) { continue }
+    reserved = needs[id]
+    at_best = booked
   }
 
   @counted = counted
   @paused = paused
+  @idle = idle
   @needs = needs
   @planned = planned
+}
+
+fn Governor.fleet_at_best(self, plan: Plan) -> Fleet {
+  Fleet(plan, @time_limits, plan.workers.map(machine => Contact(machine.speed, plan.delay)), 0)
 }
 
 // Among equal priorities the costliest goes first. A channel always loses its highest first, so an
@@ -268,9 +283,8 @@ pub fn Governor.review(
   }
 
   for id in @counted {
-    ban = @latest_bans.get(id) else continue
-    is_in_force = now <= ban.ends_at and @counts(plan, ban.victim, now)
-    if is_in_force and not shortages.has(id) { shortages[id] = :crowded_out(ban.victim) }
+    ban = @ban_in_force(plan, id, now) else continue
+    if not shortages.has(id) { shortages[id] = :crowded_out(ban.victim) }
   }
 
   victims = replace(edit @crowded_out, [])
@@ -297,9 +311,9 @@ fn Governor.left_without_room(self, plan: Plan, edit fleet: Fleet) -> List<Quali
 
   var left_out = List<QualityId>()
   for id in @counted {
-    // A paused quality takes no room, but can't return unless there has been some for it.
+    // An idle quality takes no room, but can't return unless there has been some for it.
     has_room = @planned.has(id)
-      and if @paused.has(id) { fleet.has_room(plan, id) } else { fleet.book(plan, id) }
+      and if @idle.has(id) { fleet.has_room(plan, id) } else { fleet.book(plan, id) }
     if not has_room and fleet.is_fast_enough(plan, id) { left_out.push(id) }
   }
 
@@ -307,6 +321,11 @@ fn Governor.left_without_room(self, plan: Plan, edit fleet: Fleet) -> List<Quali
   left_out + @counted.filter(
     id => plan.qualities[id].is_basic and priority(plan, id) >= priority(plan, first)
   )
+}
+
+fn Governor.ban_in_force(self, plan: Plan, id: QualityId, now: Time) -> Ban? {
+  ban = try @latest_bans.get(id)
+  if now <= ban.ends_at and @counts(plan, ban.victim, now) { ban } else { none }
 }
 
 // Each failed return costs viewers a gap, so the wait doubles with each relapse.
@@ -368,6 +387,13 @@ fn Fleet.book(edit self, plan: Plan, id: QualityId) -> Bool {
   }
 
   false
+}
+
+// Returns the fleet with the quality booked, if that can run on it.
+fn Fleet.admit(self, plan: Plan, id: QualityId, needed: Load) -> Fleet? {
+  var booked = self
+  fits = booked.book(plan, id) and needed <= @capacity
+  if fits or (plan.qualities[id].is_basic and @is_fast_enough(plan, id)) { booked } else { none }
 }
 
 fn Fleet.has_room(self, plan: Plan, id: QualityId) -> Bool {

@@ -206,7 +206,7 @@ fn statuses(scenario: Scenario) -> List<Status> {
   simulation.run(scenario, _ => {}).flat_map(sequence => copy sequence.published())
 }
 
-// Whether the pauses cost a piece for a shortage, and whether they got one tried.
+// Whether the pauses cost a piece for lack of capacity, and whether they got one tried.
 fn effect_of_pauses(seed: Int) -> (Bool, Bool) {
   scenario = tight_scenario(seed)
   before = statuses(scenario)
@@ -214,7 +214,7 @@ fn effect_of_pauses(seed: Int) -> (Bool, Bool) {
   for at, status in statuses(with_brief_pauses(scenario)) {
     if before[at] is :suspended(_) {
       if status is not :suspended(_) { is_any_gained = true }
-    } else if status is :suspended(:short(_)) {
+    } else if status is :suspended(:short(:capacity(_, _, _) | :no_room(_))) {
       is_any_lost = true
     }
   }
@@ -222,7 +222,7 @@ fn effect_of_pauses(seed: Int) -> (Bool, Bool) {
   (is_any_lost, is_any_gained)
 }
 
-test "pauses that bring no quality on air suspend no other" (seed: Int) {
+test "pauses that bring no quality on air suspend no other for lack of capacity" (seed: Int) {
   (is_any_lost, is_any_gained) = effect_of_pauses(seed)
   expect is_any_gained or not is_any_lost
 }
@@ -245,4 +245,3 @@ test "when everything is known in advance, an optional quality is whole or suspe
     """)[1]
   expect marks.trim_chars("#") == "" or marks.trim_chars(".") == ""
 }
-

@@ -67,6 +67,12 @@ pub fn Periods.cover(self, time: Time) -> Bool {
   @overlap(time, time + 1)
 }
 
+// Of those that cover the time, the one that ends last.
+pub fn Periods.covering(self, time: Time) -> Period? {
+  last = try @last_to_end.get(@count_started_by(time) - 1)
+  if last.overlaps(time, time + 1) { last } else { none }
+}
+
 // The first start after that time, if there is one.
 pub fn Periods.next_start(self, after: Time) -> Time? {
   claim every period in @list {

@@ -290,6 +290,32 @@ fn Sequence.omission_at(self, start: Time) -> Omission? {
   if is_shared { none } else { :awaiting_boundary }
 }
 
+// When the recording would end of the next piece that's tried, if there's no further shortage but
+// one that's last seen at `short_until`. It's none if no piece would be.
+pub fn Sequence.next_try(self, short_until: Time? = none) -> Time? {
+  var start = @start(@pieces.size)
+  if (short_until else @suspension?.last_seen_at) is some(at) {
+    start = try @shared_boundary_from(max(start, at + @steady))
+  } else if @is_suspended() {
+    start = try @shared_boundary_from(start)
+  }
+
+  while @pauses.covering(start) is some(pause) { start = try @shared_boundary_from(try pause.end) }
+
+  if start < @channel_end { start + @piece_length } else { none }
+}
+
+// It's none if the boundaries are further apart than any broadcast is long.
+fn Sequence.shared_boundary_from(self, time: Time) -> Time? {
+  if time == @channel_start { return time }
+  var step = 1
+  for length in @channel_piece_lengths {
+    step = try Length.of(try step.checked_mul(length / step.gcd(length)))
+  }
+
+  @channel_start + (time - @channel_start).round_up(step)
+}
+
 fn Sequence.omission_while_aside(self) -> Omission {
   shortage = @suspension?.shortage else return :set_aside
   if shortage is :capacity(_, _, _) | :too_slow { :short(shortage) } else { :set_aside }

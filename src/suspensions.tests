@@ -1,11 +1,12 @@
 // Checks on random broadcasts that qualities are left out just when, and why, NOTES.md says.
 import ./broadcasts {
   crowded_scenario, crowded_then_relieved, due_at, is_paused_at, is_shared_boundary,
-  paused_scenario, piece_count, random_scenario, scheduled_scenario, starts_at, turn_length,
+  paused_scenario, piece_count, random_scenario, scheduled_scenario, starts_at, tight_scenario,
+  turn_length, with_brief_pauses,
 }
 import ./messages { PieceId }
 import ./reasons { Omission, Shortage, Trouble }
-import ./scenario { ChannelId, Plan, QualityId, Scenario, Time, WorkerId }
+import ./scenario { ChannelId, Fault, Plan, QualityId, Scenario, Time, WorkerId }
 import ./sequence { Sequence }
 import ./set_aside { Try, tries_of }
 import ./simulation
@@ -107,14 +108,18 @@ fn Model.shortage(self, plan: Plan, workers: [Belief]) -> Shortage? {
 
 data Ban { victim: QualityId, until: Time, length: Int }
 
+// It fits only because of a pause, until that turn. If it's passing, it keeps no other out.
+data Stay { until: Time, was_tried: Bool = false, is_passing: Bool = false }
+
 // One quality of a slow model of the suspensions.
 data Model {
   id: QualityId,
   counts: Bool,
   is_paused: Bool,
-  above: List<QualityId>,  // Those of higher rank that can run, and aren't paused.
+  above: List<QualityId>,  // Those of higher rank that can run, and aren't paused or passing.
   needed: Int,
   can_run: Bool = true,
+  stay: Stay? = none,
   ban: Ban? = none,
   latest: (Time, Shortage)? = none,  // The latest shortage, while it's suspended.
   omissions: List<Omission?> = [],   // For each piece so far.
@@ -129,6 +134,7 @@ fn models_by_rank(
   channels: [ChannelId],
   set_aside: [QualityId] = [],
   paused: [QualityId] = [],
+  passing: [QualityId] = [],
 ) -> List<Model> {
   well = plan.workers.map(machine => Belief { health: :well, speed: machine.speed, lag: 0 })
   var above = List<QualityId>(), models = List<Model>()
@@ -142,7 +148,7 @@ fn models_by_rank(
       model.shortage(plan, well) is none and not set_aside.has(id)
     }
 
-    if counts and model.can_run and not model.is_paused { above.push(id) }
+    if counts and model.can_run and not model.is_paused and not passing.has(id) { above.push(id) }
     models.push(model)
   }
 
@@ -202,7 +208,81 @@ fn Model.record(edit self, plan: Plan, now: Time) {
   }
 
   if omission is none { @latest = none }
+  if omission is none and edit @stay is some(stay) { stay.was_tried = true }
   @omissions.push(omission)
+}
+
+// Long after any pause has ended, unless it never does.
+const end_of_time = 200_000
+
+// Plays the turns ahead with nothing short, to see whether a piece would be tried during its stay.
+fn Model.is_passing(self, plan: Plan, channels: [ChannelId], now: Time) -> Bool {
+  stay = @stay else return false
+  if stay.was_tried { return false }
+  var ahead = Model {
+    id: @id,
+    counts: true,
+    is_paused: false,
+    above: [],
+    needed: 0,
+    latest: @latest,
+    omissions: @omissions,
+    stay,
+  }
+
+  for turn in now..min(stay.until, plan.length + 5000) by turn_length {
+    if @ban is some(ban)
+        and turn <= ban.until
+        and channels.has(plan.qualities[ban.victim].channel) {
+      ahead.latest = (turn, :crowded_out(ban.victim))
+    }
+
+    ahead.record(plan, turn)
+    if ahead.stay?.was_tried == true { return false }
+  }
+
+  true
+}
+
+fn passing_at(models: [Model], turn: Time) -> List<QualityId> {
+  models
+    .filter(model => model.stay is some(stay) and stay.is_passing and turn < stay.until)
+    .map(model => model.id)
+}
+
+// Shares the workers out anew for the end of each pause in force, to see who'd no longer fit.
+fn find_stays(
+  plan: Plan,
+  edit models: List<Model>,
+  channels: [ChannelId],
+  set_aside: [QualityId],
+  paused: [QualityId],
+  now: Time,
+) {
+  ends = paused.map(id => {
+    var turn = now
+    while turn < end_of_time and is_paused_at(plan, id, turn) { turn += turn_length }
+    (turn, id)
+  })
+
+  turns = [now] + ends.map(end => end.0).sorted()
+  for rank in 0..models.size {
+    until = turns.first_where(turn => {
+      still_paused = ends.filter(end => end.0 > turn).map(end => end.1)
+      passing = passing_at(models[..rank], turn)
+      not models_by_rank(plan, channels, set_aside, still_paused, passing)[rank].can_run
+    })
+
+    edit model = models[rank]
+    if until is some(turn) and turn > now {
+      model.stay = Stay { until: turn, was_tried: model.stay?.was_tried else false }
+    } else {
+      model.stay = none
+    }
+
+    is_passing = model.is_passing(plan, channels, now)
+    if edit model.stay is some(stay) { stay.is_passing = is_passing }
+  }
 }
 
 // The last quality on air that missed a piece in this turn only for want of a slot.
@@ -233,9 +313,15 @@ fn modeled(plan: Plan, turns: [Turn]) -> List<Model> {
     channels = counting(plan, turn.now)
     set_aside = models.filter(model => model.is_set_aside()).map(model => model.id)
     paused = models.map(model => model.id).filter(id => is_paused_at(plan, id, turn.now))
-    if basis != (channels, set_aside, paused) {
+    has_run_out = models.any(
+      model => model.stay is some(stay)
+        and not stay.is_passing
+        and model.is_passing(plan, channels, turn.now)
+    )
+    if basis != (channels, set_aside, paused) or has_run_out {
       basis = (channels, set_aside, paused)
-      shares = models_by_rank(plan, channels, set_aside, paused)
+      find_stays(plan, edit models, channels, set_aside, paused, turn.now)
+      shares = models_by_rank(plan, channels, set_aside, paused, passing_at(models, turn.now))
       for rank, Model { counts, is_paused, above, needed, can_run, .. } in shares {
         models[rank] = Model { ..models[rank], counts, is_paused, above, needed, can_run }
       }
@@ -295,6 +381,18 @@ test "the slow model agrees whatever the schedule" (seed: Int) {
 
 test "the slow model agrees whatever is paused" (seed: Int) {
   _ = check_against_model(paused_scenario(seed))
+}
+
+// In the second case, the deadlines are near enough for crowding, and there's a fault.
+test "the slow model agrees on which qualities a pause lets keep others out" (seed: Int) {
+  var scenario = with_brief_pauses(tight_scenario(seed))
+  if each(false, true) {
+    for edit channel in scenario.plan.channels { channel.deadline = 3500 }
+    start = seed.floor_mod(40) * 1000
+    scenario.faults.push(Fault { worker: 0, kind: :slow(80), start, end: start + 2000 })
+  }
+
+  _ = check_against_model(scenario)
 }
 
 test "qualities that were set aside often do get another try" {
