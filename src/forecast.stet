@@ -4,6 +4,7 @@ part of schedule
 // Looks for a piece that would be late with the line in this order, though it could be in time if
 // it went first. Returns the least important of its kind that's ahead of it, if that matters less.
 fn next_to_give_way(slots: [Slot], line: [Request], grants: [Request?]) -> Request? {
+  if line.size < 2 or grants.all(grant => grant is none) { return none }
   rivals = rivals_ahead(line, grants)
   last = try rivals.find_last_where(rival => rival is not none)
   var forecast = Forecast(slots, grants)

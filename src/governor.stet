@@ -274,6 +274,7 @@ pub fn Governor.review(
   @update_shares(plan, sequences, now)
   var fleet = Fleet(plan, @time_limits, contacts, now)
   var shortages = Map<QualityId, Shortage>()
+  shortages.reserve(@counted.size)
   for id in @counted {
     if fleet.shortage(plan, id, @needs[id]) is some(shortage) { shortages[id] = shortage }
   }
