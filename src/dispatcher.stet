@@ -163,6 +163,16 @@ pub fn Dispatcher.take_turn(edit self, now: Time) -> List<Order> {
     }
   }
 
+  // Nor does it lose its last copy that's sure to be in time, whatever doubtful ones it has.
+  claim every job in old @jobs {
+    if is_basic(job.order.piece, @plan)
+        and is_sure(job, @contacts, now)
+        and not is_hopeless(job, @contacts, now)
+        and not is_caught(job, @contacts, now) {
+      has_sure_copy(job.order.piece, @jobs, @contacts, now)
+    }
+  }
+
   // The jobs in those claims are the orders that were really given, and are late just if hopeless.
   claim every order in result {
     any job in @jobs { job.order == order }
@@ -235,11 +245,37 @@ fn Dispatcher.record(edit self, shortages: Map<QualityId, Shortage>, now: Time) 
   claim keep_holding_back(@sequences, old @sequences, now + @plan.steady)
   claim every sequence in @sequences { sequence.is_recorded_by(now) }
 
-  for id, shortage in shortages {
-    if not @plan.qualities[id].is_basic { @sequences[id].suspend(shortage, now) }
+  @suspend(shortages, now)
+  spec suspended = @sequences
+  for at, id in @active {
+    invariant keep_holding_back(@sequences, suspended, now + @plan.steady)
+    invariant every done in @active[..at] {
+      @sequences.get(done) is some(sequence) and sequence.is_recorded_by(now)
+    }
+
+    @sequences[id].record(now)
+  }
+}
+
+fn Dispatcher.suspend(edit self, shortages: Map<QualityId, Shortage>, now: Time) {
+  claim every id, sequence in @sequences {
+    sequence.pieces == (old @sequences)[id].pieces
+      and if not @plan.qualities[id].is_basic and shortages.has(id) {
+        sequence.is_held_until(now + @plan.steady)
+      }
   }
 
-  for id in @active { @sequences[id].record(now) }
+  claim keep_holding_back(@sequences, old @sequences, now + @plan.steady)
+
+  for id, shortage in shortages {
+    invariant every done, sequence in @sequences {
+      if not @plan.qualities[done].is_basic and shortages.has(done) and not _rest.has(done) {
+        sequence.is_held_until(now + @plan.steady)
+      }
+    }
+
+    if not @plan.qualities[id].is_basic { @sequences[id].suspend(shortage, now) }
+  }
 }
 
 fn Dispatcher.update_jobs(edit self, report: Report, now: Time) {
@@ -346,6 +382,7 @@ fn Dispatcher.fill_slots(edit self, shortages: Map<QualityId, Shortage>, now: Ti
   }
 
   claim keeps_basic_pieces(@jobs, old @jobs, @plan)
+  claim keeps_sure_copies(@jobs, old @jobs, @plan, @contacts, now)
   claim every order in result { is_safe(order, @plan, @contacts, now) }
   claim every order in result { not is_paused(order.piece, @plan) }
 
@@ -411,10 +448,19 @@ fn Dispatcher.requests(self, now: Time) -> List<Request> {
   claim @are_complete(result, now)
 
   var requests = List<Request>()
-  for id in @active {
+  for at, id in @active {
+    invariant every request in requests { @is_faithful(request, now) }
+    invariant every done in @active[..at] { @are_complete_for(done, requests, now) }
+
     sequence = @sequences[id]
     quality = @plan.qualities[id]
     for number in sequence.published_count..sequence.pieces.size {
+      invariant every request in requests { @is_faithful(request, now) }
+      invariant every done in @active[..at] { @are_complete_for(done, requests, now) }
+      invariant every earlier in 0..number {
+        @is_asked_for(PieceId { quality: id, number: earlier }, requests, now)
+      }
+
       if not sequence.awaits(number, now) { continue }
       piece = PieceId { quality: id, number }
       jobs = @jobs.filter(job => job.order.piece == piece)

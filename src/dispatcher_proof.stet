@@ -14,11 +14,18 @@ spec fn is_past_due(job: Job, contacts: [Contact], now: Time) -> Bool {
   now > job.finishes_at.high + contact.slowest_report()
 }
 
+spec fn may_be_late(job: Job, contacts: [Contact]) -> Bool {
+  contact = contacts.get(job.order.worker) else return true
+  job.finishes_at.high + contact.slowest_report() > job.order.deadline
+}
+
 spec fn is_better(job: Job, other: Job, contacts: [Contact], now: Time) -> Bool {
-  if is_past_due(job, contacts, now) == is_past_due(other, contacts, now) {
-    job.order.ticket < other.order.ticket
-  } else {
+  if is_past_due(job, contacts, now) != is_past_due(other, contacts, now) {
     is_past_due(other, contacts, now)
+  } else if may_be_late(job, contacts) != may_be_late(other, contacts) {
+    may_be_late(other, contacts)
+  } else {
+    job.order.ticket < other.order.ticket
   }
 }
 
@@ -105,15 +112,19 @@ spec fn Dispatcher.is_listed(self, worker: WorkerId, slots: [Slot], now: Time) -
 
 // Each waiting basic piece has a request.
 spec fn Dispatcher.are_complete(self, requests: [Request], now: Time) -> Bool {
-  every id, sequence in @sequences {
-    every number in 0..sequence.pieces.size {
-      if @is_waiting(PieceId { quality: id, number }, now) {
-        any request in requests {
-          request.piece == PieceId { quality: id, number } and request.need == :basic
-        }
-      }
-    }
+  every id in 0..@sequences.size { @are_complete_for(id, requests, now) }
+}
+
+spec fn Dispatcher.are_complete_for(self, id: QualityId, requests: [Request], now: Time) -> Bool {
+  sequence = @sequences.get(id) else return true
+  every number in 0..sequence.pieces.size {
+    @is_asked_for(PieceId { quality: id, number }, requests, now)
   }
+}
+
+spec fn Dispatcher.is_asked_for(self, piece: PieceId, requests: [Request], now: Time) -> Bool {
+  not @is_waiting(piece, now)
+    or any request in requests { request.piece == piece and request.need == :basic }
 }
 
 // Each granted slot has its new job, and the other slots have kept theirs.
@@ -132,6 +143,21 @@ spec fn keeps_basic_pieces(after: [Job], before: [Job], plan: Plan) -> Bool {
   }
 }
 
+// And one that had a sure copy still has one.
+spec fn keeps_sure_copies(
+  after: [Job],
+  before: [Job],
+  plan: Plan,
+  contacts: [Contact],
+  now: Time,
+) -> Bool {
+  every job in before {
+    if is_basic(job.order.piece, plan) and not job.is_late and is_sure(job, contacts, now) {
+      has_sure_copy(job.order.piece, after, contacts, now)
+    }
+  }
+}
+
 proof fn has_best_copy(dispatcher: Dispatcher, job: Job, now: Time) {
   require dispatcher.jobs.has(job)
     and is_basic(job.order.piece, dispatcher.plan)
@@ -142,7 +168,13 @@ proof fn has_best_copy(dispatcher: Dispatcher, job: Job, now: Time) {
 
   copies =
     dispatcher.jobs.filter(other => other.order.piece == job.order.piece and not other.is_late)
-  best = copies.min_by(other => (is_past_due(other, dispatcher.contacts, now), other.order.ticket))
+  best = copies.min_by(
+    other => (
+      is_past_due(other, dispatcher.contacts, now),
+      may_be_late(other, dispatcher.contacts),
+      other.order.ticket,
+    )
+  )
   prove best is some(found) and dispatcher.jobs.has(found) and dispatcher.is_protected(found, now)
 }
 
@@ -157,6 +189,7 @@ proof fn keeps_best_copies(
   require every slot in slots { before.is_true_to_jobs(slot, now) }
   require every at, slot in slots { grants[at] is none or slot.use != :basic }
   claim keeps_basic_pieces(after, before.jobs, before.plan)
+  claim keeps_sure_copies(after, before.jobs, before.plan, before.contacts, now)
 
   // A protected copy's slot is never granted, and each piece that's under way has such a copy.
   prove every job in before.jobs {
@@ -166,6 +199,9 @@ proof fn keeps_best_copies(
   prove every job in before.jobs {
     if is_basic(job.order.piece, before.plan) and not job.is_late {
       is_under_way(job.order.piece, after)
+        and if is_sure(job, before.contacts, now) {
+          has_sure_copy(job.order.piece, after, before.contacts, now)
+        }
     }
   } by {
     has_best_copy(before, job, now)

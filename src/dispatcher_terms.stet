@@ -43,6 +43,19 @@ spec fn is_hopeless(job: Job, contacts: [Contact], now: Time) -> Bool {
   contact.is_silent(now) or job.finishes_at.low + contact.quickest_report() > job.order.deadline
 }
 
+// By the latest news it will be back by its deadline even with the worst of luck, and isn't
+// overdue.
+spec fn is_sure(job: Job, contacts: [Contact], now: Time) -> Bool {
+  contact = contacts.get(job.order.worker) else return false
+  now <= job.finishes_at.high + contact.slowest_report() <= job.order.deadline
+}
+
+spec fn has_sure_copy(piece: PieceId, jobs: [Job], contacts: [Contact], now: Time) -> Bool {
+  any job in jobs {
+    job.order.piece == piece and not job.is_late and is_sure(job, contacts, now)
+  }
+}
+
 // Its worker's maintenance has started since it was ordered, and before its deadline.
 spec fn is_caught(job: Job, contacts: [Contact], now: Time) -> Bool {
   contact = contacts.get(job.order.worker) else return false

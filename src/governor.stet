@@ -44,7 +44,7 @@ pub type Governor {
   crowded_out: List<QualityId> = [],  // Those that have lacked a slot since the last review.
   latest_bans: Map<QualityId, Ban> = Map(),
 }
-  claim are_distinct(@ranking)
+  claim are_distinct(@ranking) and are_distinct(@counted)
 
   claim every id in @paused { @idle.has(id) }
 
@@ -242,6 +242,28 @@ pub spec fn Governor.is_short(
     and needed > capacity(plan, contacts, now)
 }
 
+spec fn Governor.are_true(
+  self,
+  shortages: Map<QualityId, Shortage>,
+  plan: Plan,
+  contacts: [Contact],
+  now: Time,
+) -> Bool {
+  // A quality is said to lack capacity just when it does, and with the true figures.
+  every id in 0..@needs.size {
+    if shortages.get(id) is some(:capacity(needed, available, _)) {
+      needed == @needs[id] and available == capacity(plan, contacts, now) and needed > available
+    } else {
+      not @is_short(id, plan, contacts, now)
+    }
+  }
+    // A channel that doesn't count is short of nothing, and its gaps suspend no other quality.
+    and every id, shortage in shortages {
+      @is_counted(plan, id, now)
+        and if shortage is :crowded_out(victim) { @is_counted(plan, victim, now) }
+    }
+}
+
 // Returns the qualities that are short of something now, and of what.
 pub fn Governor.review(
   edit self,
@@ -253,37 +275,23 @@ pub fn Governor.review(
   proved require @follows(plan)
   claim @follows(plan)
 
-  // A quality is said to lack capacity just when it does, and with the true figures.
-  claim every id in 0..@needs.size {
-    if result.get(id) is some(:capacity(needed, available, _)) {
-      needed == @needs[id] and available == capacity(plan, contacts, now) and needed > available
-    } else {
-      not @is_short(id, plan, contacts, now)
-    }
-  }
-
-  // A channel that doesn't count is short of nothing, and its gaps suspend no other quality.
-  claim every id, shortage in result {
-    @is_counted(plan, id, now)
-      and if shortage is :crowded_out(victim) { @is_counted(plan, victim, now) }
-  }
+  claim @are_true(result, plan, contacts, now)
 
   // The needs go by the pauses that are in force.
   claim @knows_pauses(plan, now)
 
   @update_shares(plan, sequences, now)
   var fleet = Fleet(plan, @time_limits, contacts, now)
-  var shortages = Map<QualityId, Shortage>()
-  shortages.reserve(@counted.size)
-  for id in @counted {
-    if fleet.shortage(plan, id, @needs[id]) is some(shortage) { shortages[id] = shortage }
-  }
-
+  var shortages = @shortages_on(fleet, plan)
   for id in @left_without_room(plan, edit fleet) {
+    invariant @are_true(shortages, plan, contacts, now)
+
     if not shortages.has(id) { shortages[id] = :no_room(fleet.troubles) }
   }
 
   for id in @counted {
+    invariant @are_true(shortages, plan, contacts, now)
+
     ban = @ban_in_force(plan, id, now) else continue
     if not shortages.has(id) { shortages[id] = :crowded_out(ban.victim) }
   }
@@ -294,6 +302,8 @@ pub fn Governor.review(
 
   // This gives up one more quality. Those that are already suspended start their wait again.
   for id in reverse @counted {
+    invariant @are_true(shortages, plan, contacts, now)
+
     if @paused.has(id) and not sequences[id].is_suspended() { continue }
     if not shortages.has(id) { shortages[id] = :crowded_out(victim) }
     if not sequences[id].is_suspended() {
@@ -303,6 +313,33 @@ pub fn Governor.review(
   }
 
   shortages
+}
+
+// The qualities that the fleet is too small or too slow for.
+fn Governor.shortages_on(self, fleet: Fleet, plan: Plan) -> Map<QualityId, Shortage> {
+  claim every id, shortage in result { @counted.has(id) and @is_lack(shortage, id, fleet) }
+  claim every id in @counted { @needs[id] <= fleet.capacity or result.has(id) }
+
+  var shortages = Map<QualityId, Shortage>()
+  shortages.reserve(@counted.size)
+  for at, id in @counted {
+    invariant every other, shortage in shortages {
+      @counted.has(other) and @is_lack(shortage, other, fleet)
+    }
+
+    invariant every done in @counted[..at] { @needs[done] <= fleet.capacity or shortages.has(done) }
+
+    if fleet.shortage(plan, id, @needs[id]) is some(shortage) { shortages[id] = shortage }
+  }
+
+  shortages
+}
+
+spec fn Governor.is_lack(self, shortage: Shortage, id: QualityId, fleet: Fleet) -> Bool {
+  need = @needs.get(id) else return false
+  :capacity(needed, available, _) =
+    shortage else return shortage is :too_slow and need <= fleet.capacity
+  needed == need and available == fleet.capacity and needed > available
 }
 
 // Books the qualities in order. A basic one that doesn't get in goes to the back of the line, so it

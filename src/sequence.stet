@@ -164,7 +164,9 @@ pub fn Sequence.published_during(self, start: Time, end: Time) -> [Status] {
   if first < until { @pieces[first..until] } else { [] }
 }
 
-pub fn Sequence.is_complete(self) -> Bool { @start(@published_count) >= @channel_end }
+pub fn Sequence.is_complete(self) -> Bool {
+  @published_count == @pieces.size and @start(@published_count) >= @channel_end
+}
 
 // When its first piece starts, if that's still ahead.
 pub fn Sequence.begins_after(self, now: Time) -> Time? {
