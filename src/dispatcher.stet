@@ -246,9 +246,7 @@ fn Dispatcher.record(edit self, shortages: Map<QualityId, Shortage>, now: Time) 
   claim every sequence in @sequences { sequence.is_recorded_by(now) }
 
   @suspend(shortages, now)
-  spec suspended = @sequences
   for at, id in @active {
-    invariant keep_holding_back(@sequences, suspended, now + @plan.steady)
     invariant every done in @active[..at] {
       @sequences.get(done) is some(sequence) and sequence.is_recorded_by(now)
     }

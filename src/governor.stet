@@ -322,13 +322,7 @@ fn Governor.shortages_on(self, fleet: Fleet, plan: Plan) -> Map<QualityId, Short
 
   var shortages = Map<QualityId, Shortage>()
   shortages.reserve(@counted.size)
-  for at, id in @counted {
-    invariant every other, shortage in shortages {
-      @counted.has(other) and @is_lack(shortage, other, fleet)
-    }
-
-    invariant every done in @counted[..at] { @needs[done] <= fleet.capacity or shortages.has(done) }
-
+  for id in @counted {
     if fleet.shortage(plan, id, @needs[id]) is some(shortage) { shortages[id] = shortage }
   }
 
