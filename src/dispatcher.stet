@@ -390,6 +390,10 @@ fn Dispatcher.fill_slots(edit self, shortages: Map<QualityId, Shortage>, now: Ti
   requests.sort_by(request => @place_in_line(request, shortages, slots))
   grants = schedule.assign(slots, requests, reserve: @governor.timetable.channel_count(now))
   orders = @start_all(slots, grants, now)
+
+  // This step makes the proof quicker and steadier.
+  prove every order in orders { is_safe(order, @plan, @contacts, now) }
+
   @note_waits(requests, slots, orders, now)
   proof keeps_best_copies(old self, slots, grants, @jobs, now)
   proof serves_basic_pieces(old self, slots, requests, grants, self, now)

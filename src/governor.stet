@@ -46,7 +46,9 @@ pub type Governor {
 }
   claim are_distinct(@ranking) and are_distinct(@counted)
 
+  // Each paused quality is idle, and none is idle without a pause.
   claim every id in @paused { @idle.has(id) }
+  claim if @paused.is_empty() { @idle.is_empty() }
 
   // A quality needs its own load, and that of those before it that are planned and aren't idle.
   claim every at, id in @counted {
@@ -125,12 +127,11 @@ fn Governor.update_shares(edit self, plan: Plan, sequences: [Sequence], now: Tim
   set_aside = counted.filter(id => sequences[id].is_set_aside())
   paused = counted.filter(id => plan.qualities[id].pauses.cover(now))
   for id, edit guest in @guests { guest.notice_try(sequences[id]) }
-  if counted != @counted
-      or set_aside != @set_aside
-      or paused != @paused
-      or @guests.any(
-        (id, guest) => guest.is_passing != @is_passing(plan, id, guest, sequences[id], now)
-      ) {
+  is_stale = @guests.any((id, guest) => {
+    guest.is_passing != @is_passing(plan, id, guest, sequences[id], now)
+  })
+
+  if counted != @counted or set_aside != @set_aside or paused != @paused or is_stale {
     @set_aside = set_aside
     @guests = @find_guests(plan, counted, paused, sequences, now)
     @share_out(plan, counted, paused)
@@ -149,7 +150,7 @@ fn Governor.counts(self, plan: Plan, id: QualityId, now: Time) -> Bool {
 
 // Works out what each quality needs, and which can run when every worker is well.
 fn Governor.share_out(edit self, plan: Plan, counted: [QualityId], paused: [QualityId]) {
-  proved require are_distinct(counted)
+  proved require are_distinct(counted) and if paused.is_empty() { @guests.is_empty() }
   claim @needs.size == plan.qualities.size and @counted == counted and @paused == paused
 
   idle = paused + @guests.filter((_, guest) => guest.is_passing).keys()

@@ -42,6 +42,8 @@ fn Governor.find_guests(
   sequences: [Sequence],
   now: Time,
 ) -> Map<QualityId, Guest> {
+  claim if paused.is_empty() { result.is_empty() }
+
   var guests = Map<QualityId, Guest>()
   if paused.is_empty() { return guests }
   pause_ends = Map.of(paused, id => (id, first_turn_unpaused(plan.qualities[id], now)))
