@@ -1,13 +1,13 @@
 # Notes
 
 ## Open questions about the spec
-None.
+- Should a basic piece or a duplicate throw out a channel's higher quality before its lower one? Today it goes by the channel's priority, the work done and which workers it can use. So the order of the `worker` lines can still cost a lower quality most of its pieces (REVIEWS.md, second review, bug 3).
 
 ## Rules that must always hold
 1. What has been published never changes. A sequence only grows, in order, and skips no piece.
 2. Viewers never wait for a late piece. It's published as a gap once its deadline has passed, and a piece that came back in time is never a gap.
 3. An optional quality never takes or keeps a slot that a waiting basic piece needs.
-4. Whatever the schedule, a suspended or paused quality returns only after capacity has been steady, and only at a boundary shared by all of its channel's qualities.
+4. Whatever the schedule, a suspended or paused quality returns only after capacity has been steady, and only at a boundary shared by all of its channel's qualities. A shortage during a pause brings its wait too.
 5. A delayed or repeated message never undoes a newer one.
 6. Every gap and every reduction is explained.
 7. A quality is set aside after three empty tries in a row, and never otherwise. A basic quality never is.

@@ -73,11 +73,20 @@ Each line has a keyword, for most a name, and then named values in any order. Va
 | `maintenance WORKER from 20s [until …]` | It stops as in a crash, but the dispatcher knows in advance. Periods that overlap or touch act as one. |
 | `pause CHANNEL quality NAME from 20s [until …]` | Leaves out an optional quality, which has to be above this line. A pause with no `until` never ends, and those of one quality that overlap or touch act as one. |
 
-An `until` must be later than its `from`, and a channel must start before the broadcast ends. Times are whole milliseconds up to 365 days, speeds go up to 100000%, and a worker has up to 10000 slots. An hour of 30 channels in four qualities takes two or three seconds to simulate, and a day of 96 programmes with hourly maintenance under half a minute.
+An `until` must be later than its `from`, and a channel must start before the broadcast ends. Times are whole milliseconds up to 365 days, speeds go up to 100000%, and a worker has up to 10000 slots. An hour of 30 channels in four qualities takes two or three seconds to simulate. A day of 96 programmes with hourly maintenance takes about five, and a week about seven times that.
 
 ## Who goes first
 
 Basic pieces go before optional ones, and usually the earliest deadline goes first. But before it hands out a slot, the dispatcher forecasts when each waiting piece would be back, going by average costs and the pieces that are waiting or running then. **If a piece would be late behind less important ones, though it could be in time by going first, the least important go to the back of the line,** and it forecasts again. A basic piece matters as much as its channel's priority. Of two optional pieces, the one whose quality would be given up last matters more, and the other's gaps have their usual effects.
+
+The rule has these limits:
+- It only orders the line. A running piece is interrupted no more readily for it, and a duplicate can still throw out a lower quality's piece while a higher one's runs on.
+- It doesn't foresee pieces that are still being recorded, duplicates or faults. A less important piece that's ready a moment sooner gets the slot.
+- A piece that costs more than its average can make the next one late. One that would be late on average even by going first makes none give way, however important it is.
+- It allows 50ms a piece for noticing messages, so a piece may give way although both would just have fitted.
+- It tries no other orders, and doesn't ask who's to blame. So a cheap piece may give way, and be lost, although that wasn't needed or wasn't enough.
+
+A basic piece is sent on any chance, so its copy may be *doubtful*: late with bad luck, as on a worker that reports late. Such a piece keeps its place in the line for a slot that's sure to be in time. Once it has one, it's the doubtful copy that can be thrown out.
 
 ## The schedule
 
@@ -164,9 +173,9 @@ The dispatcher makes its decisions in a *turn* every 50ms. Its rules are proved 
 - A finished piece whose report arrives in time is accepted, and never becomes a gap. A late one is never accepted.
 
 **Slots**
-- After a turn, a basic piece is left waiting only if every slot that could finish it in time holds a basic piece that's on time. That none of those is a mere duplicate is only tested. Workers that are silent or stopped don't count, and nor do those whose maintenance rules the piece out, or that had it when the turn began.
+- After a turn, a basic piece is left waiting only if every slot that could finish it in time holds a basic piece that's on time. That none of those is a mere duplicate is only tested, and a doubtful copy counts as one only from the turn after its piece got a sure one. Workers that are silent or stopped don't count, and nor do those whose maintenance rules the piece out, or that had it when the turn began.
 - An optional piece is never sent to a slot that holds a piece whose deadline is still ahead, unless maintenance has stopped that one.
-- A turn never throws out a basic piece's last copy that's on time, unless maintenance has stopped it.
+- A turn never throws out a basic piece's last copy that's on time, unless maintenance has stopped it. Nor does it throw out the last that's sure to be in time, going by the latest reports, and isn't overdue. That a piece with only doubtful copies gets a sure one is only tested.
 - A turn adds each piece that it sends to its record of the slots, and adds nothing else. The record never has two pieces in one slot.
 - A basic piece with one copy on time asks for a duplicate if other workers are taking work, but none of them would be sure to finish a second try by the deadline and before its own maintenance. That it then gets one is only tested.
 
@@ -190,7 +199,7 @@ How much a quality needs is only tested, and so is that it's suspended only for 
 - A piece that isn't paused is left out only for a shortage and the wait for `steady` after it, for being set aside, or to wait for a shared boundary just after another that was left out.
 - The capacity that a quality is found to need includes nothing for another that's paused at that turn. That a paused one also takes no room on the workers that are fast enough, and has no part in crowding, is only tested.
 
-These don't say that a pause is harmless to other qualities. Today it can get one of lower rank suspended, and the paused quality's cost still bears on the order in which others are given up (REVIEWS.md).
+These don't say that a pause is harmless to other qualities. One that brings a quality on air can get another of lower rank suspended, and the paused quality's cost still bears on the order in which others are given up (REVIEWS.md). That a shorter pause suspends none is only tested.
 
 **Messages**
 - A worker ignores an order that's no newer than the last one it remembers for that slot.
@@ -203,13 +212,16 @@ The proofs stop at these, which are tested on examples and on random broadcasts 
 - **How much a quality needs, and its suspension when the workers are too slow or have no room, or when it's crowded out.** Each piece is compared with a slow model. The wait for steady capacity is also checked against the real crashes, cuts and slowdowns, once they've lasted long enough to be known.
 - **What makes up a try, and that a quality that's set aside is no load for the others.** On crowded broadcasts, the tries are read back from what was published, and each piece is compared with the slow model.
 - **That a channel takes no room before its notice, or once it has stopped counting.** Each piece is compared with the slow model, and adding a channel has to leave all that happens before its notice as it was.
-- **That others get a paused quality's room, and that a pause causes no shortage of its own.** Each piece is compared with the slow model. If the scenario's last quality is paused throughout, changing its cost has to change nothing. With plenty of slots, only the paused pieces may be missing. With few, a pause can cause a shortage that these tests miss (REVIEWS.md).
+- **That others get a paused quality's room, and that a pause causes no shortage of its own.** Each piece is compared with the slow model. If the scenario's last quality is paused throughout, changing its cost has to change nothing. With plenty of slots, only the paused pieces may be missing. With few, pauses that bring no quality on air may suspend none for lack of capacity.
 - **That with no fault and no lost message, maintenance destroys no work that's still wanted.** This is checked against the real periods.
 - **The reasons.** Each step of a story is checked against the messages, and each suspension's reason against the model. Their words are tested on examples, and the listing and the chart are read back.
-- **That one worker's fault or maintenance costs no basic piece, if each worker could do everything alone.** With smaller workers it can, even while slots stand idle. NOTES.md says why.
+- **That one worker's fault or maintenance costs no basic piece, if each worker could do everything alone.** With smaller workers it can, even while slots stand idle. NOTES.md says why. A lag beside a worker with a single slot is tried too, and may cost three pieces at most.
+- **That a doubtful copy never keeps a basic piece from a sure one.** The witness checks each turn, including under lags that leave pieces a slim chance.
 - **That everything is published when there's no fault and plenty of room.** If costs and delays are exact too, a quality with a close deadline is either whole or suspended.
 - **That an overload spares the most important channel.** This is tried with one useful slot, and pieces of one cost.
-- **That optional qualities seldom cost a basic piece.** Calm runs, with equal and unequal speeds, are compared with the same runs without them. That isn't a guarantee: in one search of 40,000 runs, two missed more basic pieces and 27 missed fewer. NOTES.md says why.
+- **That the piece that matters more gets the slot when not all can be in time.** Up to four basic or optional pieces are drawn that are ready together on one slot. Several slots are tried on examples.
+- **That the running time grows in step with the length.** Scripts compare a week with a day, and long with short runs for each kind of line that has times.
+- **That optional qualities seldom cost a basic piece.** Calm runs, with equal and unequal speeds, are compared with the same runs without them. That isn't a guarantee, though a search of 40,000 runs found no exception. NOTES.md says why.
 
 The order in which pieces are served, which slot each prefers, when one is duplicated, the workers' encoding and reports, the scenario reader and the simulation are tested mostly on examples. Overflow and indexes are checked at run time, and the claims about a call assume that it returns.
 
@@ -217,9 +229,9 @@ The order in which pieces are served, which slot each prefers, when one is dupli
 
 | Part | Files in src/ |
 |-|-|
-| The input | scenario, parse, fields |
+| The input | scenario, periods, parse, fields |
 | A worker's rules | worker, messages |
-| The dispatcher's rules | dispatcher, with contact and pace (what it believes), schedule (slots), governor (capacity), timetable (when channels count), sequence (publishing), tries (setting aside) and reasons |
+| The dispatcher's rules | dispatcher, with contact and pace (what it believes), schedule and forecast (slots), governor and guests (capacity), timetable (when channels count), sequence (publishing), tries (setting aside) and reasons |
 | Its claims' terms, and their proof | dispatcher_terms, dispatcher_proof |
 | The simulated world | simulation, network, faults |
 | The command | main, chart, listing, wording |

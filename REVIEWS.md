@@ -1,5 +1,7 @@
 # Reviews
 
+The five bugs below have been fixed, except for the last example of the second review's bug 3, where the `worker` lines are swapped. There a duplicate throws out a piece that's already running, which README.md lists as a limit. The points for the owner to decide still stand, except that the first review's 2 and 3 are now rules.
+
 ## 2027-01-08, at 1c461b2
 
 ### What I tried
