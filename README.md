@@ -79,13 +79,6 @@ An `until` must be later than its `from`, and a channel must start before the br
 
 Basic pieces go before optional ones, and usually the earliest deadline goes first. But before it hands out a slot, the dispatcher forecasts when each waiting piece would be back, going by average costs and the pieces that are waiting or running then. **If a piece would be late behind less important ones, though it could be in time by going first, the least important go to the back of the line,** and it forecasts again. A basic piece matters as much as its channel's priority. Of two optional pieces, the one whose quality would be given up last matters more, and the other's gaps have their usual effects.
 
-The rule has these limits:
-- It only orders the line. A running piece is interrupted no more readily for it, and a duplicate can still throw out a lower quality's piece while a higher one's runs on.
-- It doesn't foresee pieces that are still being recorded, duplicates or faults. A less important piece that's ready a moment sooner gets the slot.
-- A piece that costs more than its average can make the next one late. One that would be late on average even by going first makes none give way, however important it is.
-- It allows 50ms a piece for noticing messages, so a piece may give way although both would just have fitted.
-- It tries no other orders, and doesn't ask who's to blame. So a cheap piece may give way, and be lost, although that wasn't needed or wasn't enough.
-
 A basic piece is sent on any chance, so its copy may be *doubtful*: late with bad luck, as on a worker that reports late. Such a piece keeps its place in the line for a slot that's sure to be in time. Once it has one, it's the doubtful copy that can be thrown out.
 
 ## The schedule
@@ -159,9 +152,37 @@ A pause brings no wait for `steady` of its own, so the quality is back with its 
 
 ## Limits
 
-- If a channel's piece lengths rarely meet, a short fault or pause can suspend a quality for a long time, since pieces of 2s and 2002ms share a boundary only every 33 minutes.
-- A long basic piece that's on time isn't interrupted, so one that takes 5s on the only slot can leave gaps in a more important channel with a deadline of 2s.
-- Slow workers on a slow network count for less than they can do, so two slots at 25% with a delay of 200ms can be refused a quality that they could carry.
+**Scenarios and output**
+- A `#` starts a comment even inside a name. `worker enc#1 slots 4` is silently read as a worker `enc` with one slot.
+- Printed times have no hours, so two hours read `120:00`.
+- Adding a quality changes the costs that are drawn for the others, even with the same seed. Use exact costs to compare two such scenarios.
+- The chart ends with the broadcast, so it hides a later fault that costs the last pieces.
+- The reasons give only what the dispatcher knew, so a fault just before a deadline isn't named. Nor is a shortage that's over before a channel starts, though its first pieces may still wait for steady capacity.
+
+**Slots**
+- What's thrown out of a slot doesn't go by a channel's higher or lower quality. The order of the `worker` lines can therefore cost a lower quality most of its pieces.
+- Basic pieces throw out optional work even with seconds to spare. A costly quality can lose nearly everything while half of the slots' time goes unused.
+- A basic piece's only copy isn't interrupted while it's on time. One that takes 5s on the only slot can leave gaps in a more important channel with a deadline of 2s.
+- A basic piece gets no duplicate if another worker would have time for a second try. If that worker turns out to be busy, the piece can be lost while slower ones stand idle.
+- Optional work decides between equal workers, where a duplicate goes and when a worker next reports. So it may, rarely, cost or save a basic piece.
+- The forecast only orders the line, and doesn't foresee duplicates, faults or pieces that are still being recorded. A less important piece that's ready a moment sooner gets the slot.
+- The forecast goes by average costs, so a costlier piece can make the next one late. A piece that would be late on average even by going first makes none give way.
+- The forecast allows 50ms a piece for noticing messages, and tries no other orders. So a piece may give way, and be lost, although that wasn't needed or wasn't enough.
+
+**Suspensions**
+- A slowdown of 1% makes a worker unwell, so its basic pieces are duplicated. The duplicates can cost an optional quality most of its pieces.
+- A quality that's in time on average but often runs late is never suspended for it. Its gaps say that the worker ran late, though the worker is well.
+- Slow workers on a slow network count for less than they can do. Two slots at 25% with a delay of 200ms can be refused a quality that they could carry.
+- If a channel's piece lengths rarely meet, a short fault or pause suspends a quality for a long time. Pieces of 2s and 2002ms share a boundary only every 33 minutes.
+- A worker that's down for good, even a spare one, keeps any quality from being set aside.
+- Such a worker also still counts in what would fit with every worker well. A quality that fits only with it never runs, and can keep a cheaper one out.
+
+**Schedules and pauses**
+- One long deadline lengthens every notice, even after its channel has ended. Beside a deadline of 90s, a second of maintenance can suspend a quality for over 100s.
+- A basic piece that's due after maintenance starts isn't tried unless it's sure to be back by then, even if no other worker can take it.
+- A paused quality's cost still bears on the order in which others are given up, and its piece length still sets its channel's shared boundaries.
+- A shortage during a pause brings its usual wait, so the quality may return well after `until`.
+- A pause that makes room for one quality can get a lower one suspended. The dispatcher counts on no later pause, channel, maintenance or fault, so the first may then not get on air after all.
 
 ## What's proved
 
@@ -199,7 +220,7 @@ How much a quality needs is only tested, and so is that it's suspended only for 
 - A piece that isn't paused is left out only for a shortage and the wait for `steady` after it, for being set aside, or to wait for a shared boundary just after another that was left out.
 - The capacity that a quality is found to need includes nothing for another that's paused at that turn. That a paused one also takes no room on the workers that are fast enough, and has no part in crowding, is only tested.
 
-These don't say that a pause is harmless to other qualities. One that brings a quality on air can get another of lower rank suspended, and the paused quality's cost still bears on the order in which others are given up (REVIEWS.md). That a shorter pause suspends none is only tested.
+These don't say that a pause is harmless to other qualities. One that brings a quality on air can get another of lower rank suspended, and the paused quality's cost still bears on the order in which others are given up. That a shorter pause suspends none is only tested.
 
 **Messages**
 - A worker ignores an order that's no newer than the last one it remembers for that slot.
@@ -215,13 +236,13 @@ The proofs stop at these, which are tested on examples and on random broadcasts 
 - **That others get a paused quality's room, and that a pause causes no shortage of its own.** Each piece is compared with the slow model. If the scenario's last quality is paused throughout, changing its cost has to change nothing. With plenty of slots, only the paused pieces may be missing. With few, pauses that bring no quality on air may suspend none for lack of capacity.
 - **That with no fault and no lost message, maintenance destroys no work that's still wanted.** This is checked against the real periods.
 - **The reasons.** Each step of a story is checked against the messages, and each suspension's reason against the model. Their words are tested on examples, and the listing and the chart are read back.
-- **That one worker's fault or maintenance costs no basic piece, if each worker could do everything alone.** With smaller workers it can, even while slots stand idle. NOTES.md says why. A lag beside a worker with a single slot is tried too, and may cost three pieces at most.
+- **That one worker's fault or maintenance costs no basic piece, if each worker could do everything alone.** With smaller workers it can, even while slots stand idle. A lag beside a worker with a single slot is tried too, and may cost three pieces at most.
 - **That a doubtful copy never keeps a basic piece from a sure one.** The witness checks each turn, including under lags that leave pieces a slim chance.
 - **That everything is published when there's no fault and plenty of room.** If costs and delays are exact too, a quality with a close deadline is either whole or suspended.
 - **That an overload spares the most important channel.** This is tried with one useful slot, and pieces of one cost.
 - **That the piece that matters more gets the slot when not all can be in time.** Up to four basic or optional pieces are drawn that are ready together on one slot. Several slots are tried on examples.
 - **That the running time grows in step with the length.** Scripts compare a week with a day, and long with short runs for each kind of line that has times.
-- **That optional qualities seldom cost a basic piece.** Calm runs, with equal and unequal speeds, are compared with the same runs without them. That isn't a guarantee, though a search of 40,000 runs found no exception. NOTES.md says why.
+- **That optional qualities seldom cost a basic piece.** Calm runs, with equal and unequal speeds, are compared with the same runs without them. That isn't a guarantee, though a search of 40,000 runs found no exception.
 
 The order in which pieces are served, which slot each prefers, when one is duplicated, the workers' encoding and reports, the scenario reader and the simulation are tested mostly on examples. Overflow and indexes are checked at run time, and the claims about a call assume that it returns.
 
