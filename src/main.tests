@@ -64,9 +64,37 @@ fn case_file(name: Str) -> Text {
 }
 
 // The scenario NAME.txt has to print NAME.out.
-fn check_case(name: Str) {
-  expect run_command("-", input: case_file("{name}.txt"))
-    == CommandResult { stdout: case_file("{name}.out") }
+fn check_case(name: Str, options: Str = "") {
+  write_file("{name}.txt", case_file("{name}.txt"))
+  expect run_command("{name}.txt {options}") == CommandResult { stdout: case_file("{name}.out") }
+}
+
+test "the forecast doesn't count on a slot until its running piece is back" with scenarios {
+  with_tool(() => check_case("slot_still_busy"))
+}
+
+test "a slowdown, a lag and a cut are each named in the reasons" with scenarios {
+  with_tool(() => check_case("three_faults"))
+}
+
+test "a gap tells what became of each copy" with scenarios {
+  with_tool(() => check_case("both_copies_crash"))
+}
+
+test "a piece that's due before the next turn is a gap that was never sent" with scenarios {
+  with_tool(() => check_case("due_before_a_turn"))
+}
+
+test "workers that are too slow for a quality are no room for it" with scenarios {
+  with_tool(() => check_case("too_slow_workers", "--seed 7"))
+}
+
+test "a trace comes before the chart, and follows each copy" with scenarios {
+  with_tool(() => check_case("trace", "--trace"))
+}
+
+test "a paused quality waits for a shared boundary" with scenarios {
+  with_tool(() => check_case("pause_until_boundary"))
 }
 
 test "a quality is set aside after three empty tries, and the others are let in" with scenarios {
@@ -172,6 +200,19 @@ test "a channel that would never be on air is refused by name" with scenarios {
       == refusal("line 2: channel sport: `until` must be later than `from`")
     expect run_command("-", input: "{sport} from {each("1m", "2m until 3m")}\n{rest}{length}")
       == refusal("channel sport must start before the broadcast ends")
+  })
+}
+
+test "a slowdown that wouldn't slow its worker is refused" with scenarios {
+  with_tool(() => {
+    input = """
+      broadcast length 1m
+      channel news deadline 4s
+      quality 360p cost 400ms
+      worker oslo speed 50%
+      slow oslo speed 50% from 10s
+      """
+    expect run_command("-", input: input) == refusal("line 5: `speed` must be below oslo's own 50%")
   })
 }
 
