@@ -575,7 +575,7 @@ fn Dispatcher.rank(self, piece: PieceId, need: Need) -> Int {
   match need {
     :basic | :sure_copy => @priority(piece)
     :spare => 0
-    :optional => @governor.places[piece.quality]
+    :optional => @governor.ranks[piece.quality]
   }
 }
 

@@ -2,15 +2,14 @@
 part guests
 
 import ./contact { Contact }
-import ./pace { Pace, turn_interval }
+import ./demand { Demand, ranks }
+import ./fleet { Fleet, trusted_capacity }
+import ./pace { turn_interval }
 import ./periods { is_in_any }
-import ./reasons { Load, Shortage, Step, Trouble, only_lacked_a_slot }
+import ./reasons { Load, Shortage, Step, only_lacked_a_slot }
 import ./scenario { Millis, Plan, Quality, QualityId, Time }
 import ./sequence { Sequence }
 import ./timetable { Timetable }
-
-// Pieces come in bursts, so capacity has to be this percentage of the average load.
-const headroom = 110
 
 // A quality that's given up for crowding again within this many steady periods has relapsed. It's
 // also the most that a relapse can add to the wait.
@@ -28,12 +27,11 @@ fn Phase.covers(self, time: Time) -> Bool {
 
 pub type Governor {
   pub readonly timetable: Timetable,
-  time_limits: Frozen<List<Int>>,  // One for each quality.
-  loads: List<Load>,               // One for each quality.
-  ranking: List<QualityId>,        // The last is the first to be given up.
-  pub readonly places: List<Int>,  // Where each quality is in the ranking.
-  counted: List<QualityId> = [],   // Those whose channels count, in the same order.
-  phase: Phase? = none,            // For how long that stays so.
+  demands: List<Demand>,          // One for each quality.
+  pub readonly ranks: List<Int>,  // One for each quality.
+  ranking: List<QualityId>,       // The last is the first to be given up.
+  counted: List<QualityId> = [],  // Those whose channels count, in the same order.
+  phase: Phase? = none,           // For how long that stays so.
   set_aside: List<QualityId> = [],
   paused: List<QualityId> = [],
   guests: Map<QualityId, Guest> = Map(),
@@ -53,8 +51,8 @@ pub type Governor {
   // A quality needs its own load, and that of those before it that are planned and aren't idle.
   claim every at, id in @counted {
     @needs.get(id) is some(needed)
-      and @loads.get(id) is some(own)
-      and needed == own + reserved_by(@counted[..at], @loads, @planned, @idle)
+      and @demands.get(id)?.load is some(own)
+      and needed == own + reserved_by(@counted[..at], @demands, @planned, @idle)
   }
 
 spec fn are_distinct(ids: [QualityId]) -> Bool {
@@ -65,22 +63,11 @@ spec fn are_distinct(ids: [QualityId]) -> Bool {
 
 spec fn reserved_by(
   ids: [QualityId],
-  loads: [Load],
+  demands: [Demand],
   planned: Set<QualityId>,
   idle: [QualityId],
 ) -> Int {
-  ids.sum(id => if planned.has(id) and not idle.has(id) { loads.get(id) else 0 } else { 0 })
-}
-
-// A worker that can be counted on, and the thousandths of its own slots that aren't booked yet.
-data Host { pace: Pace, room: Int }
-
-// What the workers can be counted on for. The hosts go from the slowest to the fastest.
-data Fleet {
-  time_limits: Frozen<List<Int>>,
-  capacity: Load = 0,
-  hosts: List<Host> = [],
-  troubles: List<Trouble> = [],
+  ids.sum(id => if planned.has(id) and not idle.has(id) { demands.get(id)?.load else 0 } else { 0 })
 }
 
 // It ranks each of the plan's qualities, and knows which of them count throughout its phase.
@@ -99,16 +86,12 @@ spec fn Governor.knows_channels(self, plan: Plan, now: Time) -> Bool {
 pub fn Governor.new(plan: Plan) -> Governor {
   claim result.follows(plan)
 
-  ranking = List.filled_by(plan.qualities.size, id => id).sorted_by(id => rank(plan, id))
-  var places = List.filled(ranking.size, 0)
-  for place, id in ranking { places[id] = place }
-
+  by_id = ranks(plan)
   Governor {
     timetable: Timetable(plan),
-    time_limits: Frozen.of(plan.qualities.map(quality => time_limit(plan, quality))),
-    loads: List.filled_by(plan.qualities.size, id => load(plan, id)),
-    ranking,
-    places,
+    demands: List.filled_by(plan.qualities.size, id => Demand(plan, id)),
+    ranks: by_id,
+    ranking: List.filled_by(plan.qualities.size, id => id).sorted_by(id => by_id[id]),
     needs: List.filled(plan.qualities.size, 0),
   }
 }
@@ -154,22 +137,22 @@ fn Governor.share_out(edit self, plan: Plan, counted: [QualityId], paused: [Qual
   claim @needs.size == plan.qualities.size and @counted == counted and @paused == paused
 
   idle = paused + @guests.filter((_, guest) => guest.is_passing).keys()
-  var at_best = @fleet_at_best(plan)
+  var at_best = Fleet.at_best(plan)
   var needs = List.filled(plan.qualities.size, 0), reserved = 0, planned = Set<QualityId>()
   for at, id in counted {
     invariant every other in planned { counted[..at].has(other) }
-    invariant reserved == reserved_by(counted[..at], @loads, planned, idle)
+    invariant reserved == reserved_by(counted[..at], @demands, planned, idle)
     invariant every done in 0..at {
       needs.get(counted[done]) is some(needed)
-        and @loads.get(counted[done]) is some(own)
-        and needed == own + reserved_by(counted[..done], @loads, planned, idle)
+        and @demands.get(counted[done])?.load is some(own)
+        and needed == own + reserved_by(counted[..done], @demands, planned, idle)
     }
 
-    needs[id] = reserved + @loads[id]
+    needs[id] = reserved + @demands[id].load
 
     // A quality that will never run mustn't keep cheaper ones out.
     if @set_aside.has(id) { continue }
-    booked = at_best.admit(plan, id, needs[id]) else continue
+    booked = at_best.admit(@demands[id], needs[id]) else continue
     planned.add(id)
     if idle.has(id) { continue }
     reserved = needs[id]
@@ -183,46 +166,9 @@ fn Governor.share_out(edit self, plan: Plan, counted: [QualityId], paused: [Qual
   @planned = planned
 }
 
-fn Governor.fleet_at_best(self, plan: Plan) -> Fleet {
-  Fleet(plan, @time_limits, plan.workers.map(machine => Contact(machine.speed, plan.delay)), 0)
-}
-
-// Among equal priorities the costliest goes first. A channel always loses its highest first, so an
-// optional quality counts as no cheaper than the optional ones below it.
-fn rank(plan: Plan, id: QualityId) -> (Bool, Int, Load) {
-  quality = plan.qualities[id]
-  var cost = load(plan, id)
-  for lower, other in plan.qualities[..id] {
-    if other.channel == quality.channel and not other.is_basic {
-      cost = max(cost, load(plan, lower))
-    }
-  }
-
-  (not quality.is_basic, priority(plan, id), cost)
-}
-
-fn priority(plan: Plan, id: QualityId) -> Int { plan.channels[plan.qualities[id].channel].priority }
-
-fn load(plan: Plan, id: QualityId) -> Load { load_at(Pace(100, plan.delay, 0), plan, id) }
-
-// A piece holds its slot for the whole round trip, and not just while it's encoded.
-fn load_at(pace: Pace, plan: Plan, id: QualityId) -> Int {
-  quality = plan.qualities[id]
-  held_for = pace.turnaround(quality.cost).middle()
-  (held_for * 1000 * headroom).ceil_div(quality.piece_length * 100)
-}
-
 // Loads are only averages, so a quality may seem to fit and still miss a piece for want of a slot.
 pub fn Governor.note_gap(edit self, quality: QualityId, steps: [Step]) {
   if only_lacked_a_slot(steps) { @crowded_out.push(quality) }
-}
-
-// In thousandths of a slot that runs at 100%.
-spec fn capacity(plan: Plan, contacts: [Contact], now: Time) -> Int {
-  if contacts.is_empty() { return 0 }
-  last = contacts.size - 1
-  slots = plan.workers.get(last)?.slots else 0
-  capacity(plan, contacts[..last], now) + 10 * slots * contacts[last].trusted_speed(now)
 }
 
 pub spec fn Governor.is_counted(self, plan: Plan, id: QualityId, now: Time) -> Bool {
@@ -240,7 +186,7 @@ pub spec fn Governor.is_short(
 ) -> Bool {
   @is_counted(plan, id, now)
     and @needs.get(id) is some(needed)
-    and needed > capacity(plan, contacts, now)
+    and needed > trusted_capacity(plan, contacts, now)
 }
 
 spec fn Governor.are_true(
@@ -253,7 +199,9 @@ spec fn Governor.are_true(
   // A quality is said to lack capacity just when it does, and with the true figures.
   every id in 0..@needs.size {
     if shortages.get(id) is some(:capacity(needed, available, _)) {
-      needed == @needs[id] and available == capacity(plan, contacts, now) and needed > available
+      needed == @needs[id]
+        and available == trusted_capacity(plan, contacts, now)
+        and needed > available
     } else {
       not @is_short(id, plan, contacts, now)
     }
@@ -282,8 +230,8 @@ pub fn Governor.review(
   claim @knows_pauses(plan, now)
 
   @update_shares(plan, sequences, now)
-  var fleet = Fleet(plan, @time_limits, contacts, now)
-  var shortages = @shortages_on(fleet, plan)
+  var fleet = Fleet(plan, contacts, now)
+  var shortages = @shortages_on(fleet)
   for id in @left_without_room(plan, edit fleet) {
     invariant @are_true(shortages, plan, contacts, now)
 
@@ -317,14 +265,14 @@ pub fn Governor.review(
 }
 
 // The qualities that the fleet is too small or too slow for.
-fn Governor.shortages_on(self, fleet: Fleet, plan: Plan) -> Map<QualityId, Shortage> {
+fn Governor.shortages_on(self, fleet: Fleet) -> Map<QualityId, Shortage> {
   claim every id, shortage in result { @counted.has(id) and @is_lack(shortage, id, fleet) }
   claim every id in @counted { @needs[id] <= fleet.capacity or result.has(id) }
 
   var shortages = Map<QualityId, Shortage>()
   shortages.reserve(@counted.size)
   for id in @counted {
-    if fleet.shortage(plan, id, @needs[id]) is some(shortage) { shortages[id] = shortage }
+    if fleet.shortage(@demands[id], @needs[id]) is some(shortage) { shortages[id] = shortage }
   }
 
   shortages
@@ -346,13 +294,13 @@ fn Governor.left_without_room(self, plan: Plan, edit fleet: Fleet) -> List<Quali
   for id in @counted {
     // An idle quality takes no room, but can't return unless there has been some for it.
     has_room = @planned.has(id)
-      and if @idle.has(id) { fleet.has_room(plan, id) } else { fleet.book(plan, id) }
-    if not has_room and fleet.is_fast_enough(plan, id) { left_out.push(id) }
+      and if @idle.has(id) { fleet.has_room(@demands[id]) } else { fleet.book(@demands[id]) }
+    if not has_room and fleet.is_fast_enough(@demands[id]) { left_out.push(id) }
   }
 
   first = left_out.first_where(id => plan.qualities[id].is_basic) else return left_out
   left_out + @counted.filter(
-    id => plan.qualities[id].is_basic and priority(plan, id) >= priority(plan, first)
+    id => plan.qualities[id].is_basic and @demands[id].priority >= @demands[first].priority
   )
 }
 
@@ -376,80 +324,4 @@ fn Governor.ban(edit self, id: QualityId, victim: QualityId, steady: Millis, now
 // A quality that's no longer set aside waits just `steady`, whatever its relapses had added.
 pub fn Governor.end_ban(edit self, id: QualityId, at: Time) {
   if edit @latest_bans.get(id) is some(ban) { ban.ends_at = min(ban.ends_at, at) }
-}
-
-fn Fleet.new(plan: Plan, time_limits: Frozen<List<Int>>, contacts: [Contact], now: Time) -> Fleet {
-  claim result.capacity == capacity(plan, contacts, now)
-
-  var fleet = Fleet { time_limits }
-  for worker, contact in contacts {
-    health = contact.outlook(now)
-    if health != :well { fleet.troubles.push(Trouble { worker, health }) }
-    if health is :silent | :lagging | :under_maintenance { continue }
-    pace = contact.pace()
-    fleet.capacity += plan.workers[worker].slots * 1000 * pace.speed / 100
-    fleet.hosts.push(Host { pace, room: plan.workers[worker].slots * 1000 })
-  }
-
-  fleet.hosts.sort_by(host => host.pace.speed)
-  fleet
-}
-
-fn Fleet.shortage(self, plan: Plan, id: QualityId, needed: Load) -> Shortage? {
-  if needed > @capacity { return :capacity(needed, @capacity, @troubles) }
-  if @is_fast_enough(plan, id) { none } else { :too_slow }
-}
-
-// Takes what room there is for the quality, and returns whether that was enough. The total capacity
-// can't tell, since a slot may be too slow for it, and no speed shortens the messages' round trip.
-// The slowest hosts go first, as they suit the fewest qualities.
-fn Fleet.book(edit self, plan: Plan, id: QualityId) -> Bool {
-  whole = load(plan, id)
-  var left = whole
-  for edit host in @hosts {
-    if host.room == 0 or not host.is_fast_enough(plan.qualities[id], @time_limits[id]) { continue }
-    whole_here = load_at(host.pace, plan, id)
-    wanted = whole_here.mul_div(left, whole, :ceiling) else panic("it's a part of the whole")
-    if wanted <= host.room {
-      host.room -= wanted
-      return true
-    }
-
-    left -= whole.mul_div(host.room, whole_here, :floor) else panic("it's a part of the whole")
-    host.room = 0
-  }
-
-  false
-}
-
-// Returns the fleet with the quality booked, if that can run on it.
-fn Fleet.admit(self, plan: Plan, id: QualityId, needed: Load) -> Fleet? {
-  var booked = self
-  fits = booked.book(plan, id) and needed <= @capacity
-  if fits or (plan.qualities[id].is_basic and @is_fast_enough(plan, id)) { booked } else { none }
-}
-
-fn Fleet.has_room(self, plan: Plan, id: QualityId) -> Bool {
-  var trial = copy self
-  trial.book(plan, id)
-}
-
-fn Fleet.is_fast_enough(self, plan: Plan, id: QualityId) -> Bool {
-  @hosts.any(host => host.is_fast_enough(plan.qualities[id], @time_limits[id]))
-}
-
-fn Host.is_fast_enough(self, quality: Quality, limit: Int) -> Bool {
-  @pace.turnaround(quality.cost).middle() <= limit
-}
-
-// How long a round trip may take. An optional piece that ends between turns isn't sent unless it's
-// still likely to be in time at the next one. A basic piece is sent on any chance.
-fn time_limit(plan: Plan, quality: Quality) -> Int {
-  channel = plan.channels[quality.channel]
-  if quality.is_basic { return channel.deadline }
-
-  // Within a turn, the pieces end at every `step` from where the channel starts.
-  step = quality.piece_length.gcd(turn_interval)
-  longest_wait = turn_interval - step + (-channel.on_air.start).floor_mod(step)
-  channel.deadline - longest_wait
 }

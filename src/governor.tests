@@ -1,4 +1,3 @@
-import ./broadcasts { random_scenario }
 import ./messages { Report }
 import ./parse { parse }
 
@@ -165,22 +164,4 @@ test "a basic quality that has no room isn't overtaken by one that's no more imp
     quality 720p cost 200ms
     """)
   expect shortages == [:no_room([]), of_kids, none]
-}
-
-test "a quality is given up before a costlier one only to reach one at least as costly below it" (
-  seed: Int,
-) {
-  plan = random_scenario(seed).plan
-  optional = Governor(plan).ranking.filter(id => not plan.qualities[id].is_basic)
-  for at, id in optional {
-    channel = plan.qualities[id].channel
-    own_and_below =
-      optional.filter(other => other <= id and plan.qualities[other].channel == channel)
-    for kept in optional[..at] {
-      expect plan.qualities[kept].channel != channel or kept < id
-      if priority(plan, kept) == priority(plan, id) {
-        expect own_and_below.any(other => load(plan, other) >= load(plan, kept))
-      }
-    }
-  }
 }

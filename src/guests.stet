@@ -49,11 +49,13 @@ fn Governor.find_guests(
   pause_ends = Map.of(paused, id => (id, first_turn_unpaused(plan.qualities[id], now)))
   var turns = [now] + pause_ends.values().sorted()
   turns.dedup()
-  at_best = @fleet_at_best(plan)
+  at_best = Fleet.at_best(plan)
   var outlooks = turns.map(from => Outlook { from, fleet: at_best })
   for id in counted {
     if @set_aside.has(id) { continue }
-    booked = outlooks.map(outlook => outlook.fleet.admit(plan, id, outlook.reserved + @loads[id]))
+    booked = outlooks.map(
+      outlook => outlook.fleet.admit(@demands[id], outlook.reserved + @demands[id].load)
+    )
     var idle_until = pause_ends.get(id) else now
     if booked.find_where(fleet => fleet is none) is some(first) and first > 0 {
       until = turns[first]
@@ -68,7 +70,7 @@ fn Governor.find_guests(
       edit outlook = outlooks[at]
       if outlook.from < idle_until { continue }
       outlook.fleet = fleet else continue
-      outlook.reserved += @loads[id]
+      outlook.reserved += @demands[id].load
     }
   }
 
