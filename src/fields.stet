@@ -1,6 +1,6 @@
 // Reads the named values on a line of a scenario, such as `slots 2 speed 150%`.
 import time
-import ./scenario { Length, Millis, Percent, Period, SlotCount, Span, Speed }
+import ./scenario { Length, Millis, Percent, Period, SlotCount, Span, Speed, Time }
 
 pub data Mistake { message: Text }
 
@@ -85,7 +85,7 @@ pub fn Fields.span(edit self, name: Str, fallback: Span? = none) -> Span {
 // Reads `from` and `until`.
 pub fn Fields.period(edit self, fallback_start: Millis? = none) -> Period {
   start = @millis("from", fallback_start)
-  end: Millis? = if @unread.has("until") { @millis("until") } else { none }
+  end: Time? = if @unread.has("until") { @millis("until") } else { none }
   if end is some(until) and until <= start { fail mistake("`until` must be later than `from`") }
   Period { start, end }
 }

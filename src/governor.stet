@@ -7,7 +7,7 @@ import ./fleet { Fleet, trusted_capacity }
 import ./pace { turn_interval }
 import ./periods { is_in_any }
 import ./reasons { Load, Shortage, Step, only_lacked_a_slot }
-import ./scenario { Millis, Plan, Quality, QualityId, Time }
+import ./scenario { Millis, Period, Plan, Quality, QualityId, Time }
 import ./sequence { Sequence }
 import ./timetable { Timetable }
 
@@ -18,20 +18,13 @@ const probation = 8
 // A quality is kept out for a while after it was given up to make room for `victim`.
 data Ban { victim: QualityId, length: Int, ends_at: Time }
 
-// From `start` up to, but not including, `end`, no channel starts or stops counting.
-data Phase { start: Time, end: Time? }
-
-fn Phase.covers(self, time: Time) -> Bool {
-  @start <= time and not (@end is some(until) and until <= time)
-}
-
 pub type Governor {
   pub readonly timetable: Timetable,
   demands: List<Demand>,          // One for each quality.
   pub readonly ranks: List<Int>,  // One for each quality.
   ranking: List<QualityId>,       // The last is the first to be given up.
   counted: List<QualityId> = [],  // Those whose channels count, in the same order.
-  phase: Phase? = none,           // For how long that stays so.
+  phase: Period? = none,          // For how long that stays so.
   set_aside: List<QualityId> = [],
   paused: List<QualityId> = [],
   guests: Map<QualityId, Guest> = Map(),
@@ -104,7 +97,7 @@ fn Governor.update_shares(edit self, plan: Plan, sequences: [Sequence], now: Tim
   var counted = @counted
   if not (@phase is some(phase) and phase.covers(now)) {
     counted = @ranking.filter(id => @counts(plan, id, now))
-    @phase = Phase { start: now, end: @timetable.next_change(now) }
+    @phase = Period { start: now, end: @timetable.next_change(now) }
   }
 
   set_aside = counted.filter(id => sequences[id].is_set_aside())

@@ -1,8 +1,8 @@
 // Reads a scenario from its text. README.md describes the format.
 import ./fields { Fields, mistake }
 import ./scenario {
-  Channel, Fault, FaultKind, Length, Machine, Millis, Percent, Period, Plan, Quality, Scenario,
-  Span, WorkerId,
+  Channel, Fault, FaultKind, Length, Machine, Millis, Percent, Plan, Quality, Scenario, Span,
+  WorkerId,
 }
 
 const default_delay = Span { low: 10, high: 30 }
@@ -162,8 +162,7 @@ fn Draft.add_fault(edit self, name: Str, kind: FaultKind, edit fields: Fields) {
     fail mistake("`speed` must be below {name}'s own {@workers[worker].speed}%")
   }
 
-  Period { start, end } = fields.period()
-  @faults.push(Fault { worker, kind, start, end })
+  @faults.push(Fault { worker, kind, period: fields.period() })
 }
 
 fn Draft.finish(self) -> Scenario {

@@ -1,4 +1,5 @@
 import ./periods { Periods }
+import ./scenario { Period }
 
 const smallest = """
   broadcast length 1m
@@ -70,10 +71,10 @@ test "reads every kind of line" {
     loss: 2,
     repeat: 3,
     faults: [
-      Fault { worker: 0, kind: :crash, start: 10_000, end: 20_000 },
-      Fault { worker: 0, kind: :cut, start: 0, end: 1000 },
-      Fault { worker: 0, kind: :slow(30), start: 40_000, end: 50_000 },
-      Fault { worker: 0, kind: :lag(2000), start: 60_000, end: none },
+      Fault { worker: 0, kind: :crash, period: Period { start: 10_000, end: 20_000 } },
+      Fault { worker: 0, kind: :cut, period: Period { start: 0, end: 1000 } },
+      Fault { worker: 0, kind: :slow(30), period: Period { start: 40_000, end: 50_000 } },
+      Fault { worker: 0, kind: :lag(2000), period: Period { start: 60_000, end: none } },
     ],
   }
 }

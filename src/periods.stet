@@ -49,7 +49,7 @@ pub fn Periods.add(edit self, period: Period) {
 }
 
 fn outlasts(period: Period, other: Period) -> Bool {
-  other.end is some(until) and not (period.end is some(end) and end <= until)
+  other.end is some(end) and not period.is_over(end)
 }
 
 pub fn Periods.is_empty(self) -> Bool { @list.is_empty() }
@@ -70,7 +70,7 @@ pub fn Periods.cover(self, time: Time) -> Bool {
 // Of those that cover the time, the one that ends last.
 pub fn Periods.covering(self, time: Time) -> Period? {
   last = try @last_to_end.get(@count_started_by(time) - 1)
-  if last.overlaps(time, time + 1) { last } else { none }
+  if last.covers(time) { last } else { none }
 }
 
 // The first start after that time, if there is one.
@@ -83,7 +83,7 @@ pub fn Periods.next_start(self, after: Time) -> Time? {
     start > after and any period in @list { period.start == start }
   }
 
-  Int(try @list.get(@count_started_by(after))?.start)
+  @list.get(@count_started_by(after))?.start
 }
 
 // Makes questions about times near this one quicker, and changes no answer.

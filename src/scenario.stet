@@ -29,10 +29,14 @@ pub fn Span.plus(self, other: Span) -> Span {
 }
 
 // From `start` up to, but not including, `end`. With no end, it goes on for ever.
-pub data Period { start: Millis = 0, end: Millis? = none }
+pub data Period { start: Time = 0, end: Time? = none }
+
+pub fn Period.is_over(self, time: Time) -> Bool { @end is some(until) and until <= time }
+
+pub fn Period.covers(self, time: Time) -> Bool { @start <= time and not @is_over(time) }
 
 pub fn Period.overlaps(self, start: Time, end: Time) -> Bool {
-  @start < end and not (@end is some(until) and until <= start)
+  @start < end and not @is_over(start)
 }
 
 pub data Channel {
@@ -69,9 +73,7 @@ pub fn Plan.notice(self) -> Length {
 }
 
 // Each of the channel's pieces starts before this time.
-pub fn Plan.end_of(self, channel: Channel) -> Millis {
-  min(channel.on_air.end else @length, @length)
-}
+pub fn Plan.end_of(self, channel: Channel) -> Time { min(channel.on_air.end else @length, @length) }
 
 pub fn Plan.recording_end(self, quality: Quality, number: Int) -> Time {
   @channels[quality.channel].on_air.start + (number + 1) * quality.piece_length
@@ -83,9 +85,7 @@ pub type FaultKind =
   | slow(Speed)
   | lag(Length)  // Its reports take this much longer.
 
-pub data Fault { worker: WorkerId, kind: FaultKind, start: Time, end: Time? }
-
-pub fn Fault.is_over(self, time: Time) -> Bool { @end is some(until) and until <= time }
+pub data Fault { worker: WorkerId, kind: FaultKind, period: Period }
 
 pub data Scenario {
   plan: Plan,

@@ -15,8 +15,8 @@ data Suspension { shortage: Shortage, last_seen_at: Time }
 pub type Sequence {
   piece_length: Length,
   allowance: Length,  // The time from the end of a piece to its deadline.
-  channel_start: Millis,
-  channel_end: Millis,
+  channel_start: Time,
+  channel_end: Time,
   steady: Millis,
   channel_piece_lengths: List<Length>,  // Those of all the channel's qualities.
   pauses: Periods,
@@ -170,7 +170,7 @@ pub fn Sequence.is_complete(self) -> Bool {
 
 // When its first piece starts, if that's still ahead.
 pub fn Sequence.begins_after(self, now: Time) -> Time? {
-  if @pieces.is_empty() and now < @channel_start { Int(@channel_start) } else { none }
+  if @pieces.is_empty() and now < @channel_start { @channel_start } else { none }
 }
 
 // It has nothing to publish, and no more of its pieces start before that time, or at all.

@@ -85,7 +85,8 @@ test "a piece is lost only to a crash, a cut or the network" (seed: Int) {
   for turn in watch(scenario).turns {
     for Held { order, sent_at, .. } in turn.lost {
       expect scenario.faults.any(fault => {
-        is_meanwhile = fault.start <= turn.now and (fault.end else turn.now) >= sent_at
+        is_meanwhile =
+          fault.period.start <= turn.now and (fault.period.end else turn.now) >= sent_at
         fault.worker == order.worker and fault.kind is :crash | :cut and is_meanwhile
       })
     }

@@ -6,7 +6,7 @@ import ./broadcasts {
 }
 import ./messages { PieceId }
 import ./reasons { Omission, Shortage, Trouble }
-import ./scenario { ChannelId, Fault, Plan, QualityId, Scenario, Time, WorkerId }
+import ./scenario { ChannelId, Fault, Period, Plan, QualityId, Scenario, Time, WorkerId }
 import ./sequence { Sequence }
 import ./set_aside { Try, tries_of }
 import ./simulation
@@ -389,7 +389,11 @@ test "the slow model agrees on which qualities a pause lets keep others out" (se
   if each(false, true) {
     for edit channel in scenario.plan.channels { channel.deadline = 3500 }
     start = seed.floor_mod(40) * 1000
-    scenario.faults.push(Fault { worker: 0, kind: :slow(80), start, end: start + 2000 })
+    scenario.faults.push(Fault {
+      worker: 0,
+      kind: :slow(80),
+      period: Period { start, end: start + 2000 },
+    })
   }
 
   _ = check_against_model(scenario)
@@ -415,7 +419,10 @@ fn most_capacity(scenario: Scenario, worker: WorkerId, now: Time) -> Int {
   since = now - 2 * (1000 + scenario.plan.delay.high + turn_length)
   var speed: Int = machine.speed
   for fault in scenario.faults {
-    if fault.worker != worker or fault.start > since or (fault.end else now) < now { continue }
+    if fault.worker != worker or fault.period.start > since or (fault.period.end else now) < now {
+      continue
+    }
+
     if fault.kind is :crash | :cut { speed = 0 }
     if fault.kind is :slow(slowed) { speed = min(speed, slowed) }
   }
@@ -462,7 +469,7 @@ test "a shortage blames a worker only for a fault or maintenance that it really 
 
           fits
             and fault.worker == worker
-            and fault.start <= sequence.start(number + 1) + turn_length
+            and fault.period.start <= sequence.start(number + 1) + turn_length
         })
       }
     }

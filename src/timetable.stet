@@ -1,33 +1,29 @@
 // When each channel counts as load.
-import ./scenario { ChannelId, Plan, Quality, Time }
-
-// A channel that lasts as long as the broadcast never stops counting, and has no `last_deadline`.
-data Stint { start: Time, last_deadline: Time? }
+import ./scenario { ChannelId, Period, Plan, Quality, Time }
 
 pub type Timetable {
-  stints: List<Stint>,  // One for each channel.
-  starts: List<Time>,   // In order.
-  stops: List<Time>,    // The last deadlines, in order.
+  stints: List<Period>,  // When each channel counts.
+  starts: List<Time>,    // In order.
+  stops: List<Time>,     // The last deadlines, in order.
 }
 
 pub fn Timetable.new(plan: Plan) -> Timetable {
   notice = plan.notice()
-  stints = List.filled_by(plan.channels.size, id => {
-    channel = plan.channels[id]
-    Stint {
-      start: channel.on_air.start - notice,
-      last_deadline: if plan.end_of(channel) < plan.length {
-        last_deadline(plan, id)
-      } else {
-        none
-      },
-    }
-  })
-
+  stints = List.filled_by(plan.channels.size, id => stint_of(plan, id, notice))
   Timetable {
     stints,
     starts: stints.map(stint => stint.start).sorted(),
-    stops: stints.filter_map(stint => stint.last_deadline).sorted(),
+    stops: stints.filter_map(stint => stint.end.map(end => end - 1)).sorted(),
+  }
+}
+
+// A channel counts through its last deadline, or for ever if it lasts as long as the broadcast.
+fn stint_of(plan: Plan, id: ChannelId, notice: Int) -> Period {
+  channel = plan.channels[id]
+  ends_early = plan.end_of(channel) < plan.length
+  Period {
+    start: channel.on_air.start - notice,
+    end: if ends_early { last_deadline(plan, id) + 1 } else { none },
   }
 }
 
@@ -68,14 +64,10 @@ pub fn Timetable.next_change(self, now: Time) -> Time? {
     }
   }
 
-  @stints.filter_map(stint => stint.next_change(now)).min()
+  @stints.filter_map(stint => next_edge(stint, now)).min()
 }
 
-fn Stint.next_change(self, now: Time) -> Time? {
-  if now < @start { return @start }
-  if @is_over(now) { none } else { (try @last_deadline) + 1 }
+fn next_edge(stint: Period, now: Time) -> Time? {
+  if now < stint.start { return stint.start }
+  if stint.is_over(now) { none } else { stint.end }
 }
-
-fn Stint.covers(self, now: Time) -> Bool { @start <= now and not @is_over(now) }
-
-fn Stint.is_over(self, now: Time) -> Bool { @last_deadline is some(deadline) and now > deadline }
