@@ -10,6 +10,7 @@ import ./reasons { Shortage, Step }
 import ./scenario { Plan, Quality, QualityId, Span, Time, WorkerId }
 import ./schedule { Need, Request, Slot, Use }
 import ./sequence { Sequence, Status }
+import ./timetable { Timetable }
 
 pub type Change = step(Step) | delivered(WorkerId) | published(Status)
 pub data Event { at: Time, piece: PieceId, change: Change }
@@ -21,11 +22,10 @@ data Job { order: Order, ordered_at: Time, finishes_at: Span, is_late: Bool = fa
 pub type Dispatcher {
   plan: Plan,
   pub readonly sequences: List<Sequence>,  // One for each quality.
-  active: List<QualityId> = [],  // In order. The others need no attention until `next_start`.
-  next_start: Time? = 0,  // When a channel next goes on air.
+  timetable: Timetable,
+  active: List<QualityId>,  // In order. The others need no attention in the timetable's phase.
   contacts: List<Contact>,  // One for each worker.
   governor: Governor,
-  latest_stop: Time? = none,  // When a channel last stopped counting, as of the last turn.
   jobs: List<Job> = [],
   last_ticket: Ticket = 0,
   events: List<Event> = [],
@@ -36,7 +36,9 @@ pub type Dispatcher {
   }
 
   claim @governor.follows(@plan)
-  claim every id, sequence in @sequences { @active.has(id) or sequence.rests_until(@next_start) }
+  claim every id, sequence in @sequences {
+    @active.has(id) or sequence.rests_until(@timetable.phase.end)
+  }
   claim every id, sequence in @sequences { sequence.follows(@plan, id) }
   claim every id, contact in @contacts { contact.follows(@plan.workers[id]) }
 
@@ -51,7 +53,7 @@ pub type Dispatcher {
   }
 
   // A quality that's set aside stays so, until a turn finds that a channel has stopped counting.
-  claim every method except [take_turn, reset_tries] {
+  claim every method except [take_turn, begin_phase, reset_tries] {
     every id, sequence in @sequences { sequence.stays_aside((old @sequences)[id]) }
   }
 
@@ -63,11 +65,13 @@ pub fn Dispatcher.new(plan: Plan) -> Dispatcher {
   notice = plan.notice()
   contacts =
     plan.workers.map(machine => Contact(machine.speed, plan.delay, machine.maintenance, notice))
-  Dispatcher { plan, sequences, contacts, governor: Governor(plan) }
+  timetable = Timetable(plan)
+  active = active_before(sequences, timetable.phase.end)
+  Dispatcher { plan, sequences, timetable, active, contacts, governor: Governor(plan) }
 }
 
 pub fn Dispatcher.is_finished(self) -> Bool {
-  @next_start is none and @active.all(id => @sequences[id].is_complete())
+  not @timetable.has_channel_ahead() and @active.all(id => @sequences[id].is_complete())
 }
 
 pub fn Dispatcher.take_events(edit self) -> List<Event> { replace(edit @events, []) }
@@ -109,7 +113,8 @@ pub fn Dispatcher.receive(edit self, report: Report, now: Time) {
 pub fn Dispatcher.take_turn(edit self, now: Time) -> List<Order> {
   // A shortage holds an optional quality back for `steady`, and no later turn cuts that short.
   claim every id, sequence in @sequences {
-    if not @plan.qualities[id].is_basic and @governor.is_short(id, @plan, @contacts, now) {
+    if not @plan.qualities[id].is_basic
+        and @governor.is_short(id, @plan, @timetable, @contacts, now) {
       sequence.has_held_back((old @sequences)[id], now + @plan.steady)
     }
   }
@@ -117,13 +122,15 @@ pub fn Dispatcher.take_turn(edit self, now: Time) -> List<Order> {
   claim keep_holding_back(@sequences, old @sequences, now + @plan.steady)
 
   // A quality that's set aside stays so, unless a channel has stopped counting since the last turn.
-  claim @latest_stop == (old @governor).timetable.latest_stop(now)
-  claim if @latest_stop == old @latest_stop or @latest_stop is none {
+  claim (old @timetable).is_latest_stop(@timetable.latest_stop, now)
+  claim if @timetable.latest_stop == (old @timetable).latest_stop
+      or @timetable.latest_stop is none {
     every id, sequence in @sequences { sequence.stays_aside((old @sequences)[id]) }
   }
 
   // If one has, that quality still waits `steady` from then.
-  claim if @latest_stop != old @latest_stop and @latest_stop is some(at) {
+  claim if @timetable.latest_stop != (old @timetable).latest_stop
+      and @timetable.latest_stop is some(at) {
     hold_back_released(@sequences, old @sequences, at + @plan.steady)
   }
 
@@ -185,13 +192,11 @@ pub fn Dispatcher.take_turn(edit self, now: Time) -> List<Order> {
   }
 
   for edit contact in @contacts { contact.remember_health(now) }
-  stop = @governor.timetable.latest_stop(now)
-  if stop is some(at) and stop != @latest_stop { @reset_tries(at) }
-  if stop != @latest_stop or not @knows_active(now) { @find_active(now) }
-  @latest_stop = stop
-  shortages = @governor.review(@plan, @contacts, @sequences, now)
+  if not @timetable.phase.covers(now) { @begin_phase(now) }
+  shortages = @governor.review(@plan, @timetable, @contacts, @sequences, now)
   @record(shortages, now)
-  prove if stop is some(at) and stop != old @latest_stop {
+  prove if @timetable.latest_stop != (old @timetable).latest_stop
+      and @timetable.latest_stop is some(at) {
     hold_back_released(@sequences, old @sequences, at + @plan.steady)
   }
 
@@ -208,20 +213,17 @@ pub fn Dispatcher.take_turn(edit self, now: Time) -> List<Order> {
   @fill_slots(shortages, now)
 }
 
-fn Dispatcher.knows_active(self, now: Time) -> Bool {
-  not (@next_start is some(start) and start <= now)
+// A channel has started or stopped counting since the last turn.
+fn Dispatcher.begin_phase(edit self, now: Time) {
+  earlier_stop = @timetable.latest_stop
+  @timetable.move_to(now)
+  @active = active_before(@sequences, @timetable.phase.end)
+  if @timetable.latest_stop is some(at) and at != earlier_stop { @reset_tries(at) }
 }
 
-// A turn looks only at the qualities that have begun and aren't complete, or it would take longer
-// for a longer schedule.
-fn Dispatcher.find_active(edit self, now: Time) {
-  claim @knows_active(now)
-
-  @active = List.filled_by(@sequences.size, id => id).filter(id => {
-    @sequences[id].begins_after(now) is none and not @sequences[id].is_complete()
-  })
-
-  @next_start = @sequences.filter_map(sequence => sequence.begins_after(now)).min()
+// A turn looks only at these qualities, or it would take longer for a longer schedule.
+fn active_before(sequences: [Sequence], until: Time?) -> List<QualityId> {
+  List.filled_by(sequences.size, id => id).filter(id => sequences[id].is_active_before(until))
 }
 
 // A channel that stops counting leaves room, so the empty tries before that no longer tell.
@@ -235,7 +237,7 @@ fn Dispatcher.reset_tries(edit self, at: Time) {
 }
 
 fn Dispatcher.record(edit self, shortages: Map<QualityId, Shortage>, now: Time) {
-  proved require @knows_active(now)
+  proved require @timetable.phase.covers(now)
   claim every id, sequence in @sequences {
     if not @plan.qualities[id].is_basic and shortages.has(id) {
       sequence.has_held_back((old @sequences)[id], now + @plan.steady)
@@ -388,7 +390,8 @@ fn Dispatcher.fill_slots(edit self, shortages: Map<QualityId, Shortage>, now: Ti
   if requests.is_empty() { return [] }
   slots = @slots(now)
   requests.sort_by(request => @place_in_line(request, shortages, slots))
-  grants = schedule.assign(slots, requests, reserve: @governor.timetable.channel_count(now))
+  reserve = @timetable.counted.count(id => @plan.qualities[id].is_basic)
+  grants = schedule.assign(slots, requests, reserve)
   orders = @start_all(slots, grants, now)
 
   // This step makes the proof quicker and steadier.

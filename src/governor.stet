@@ -7,7 +7,7 @@ import ./fleet { Fleet, trusted_capacity }
 import ./pace { turn_interval }
 import ./periods { is_in_any }
 import ./reasons { Load, Shortage, Step, only_lacked_a_slot }
-import ./scenario { Millis, Period, Plan, Quality, QualityId, Time }
+import ./scenario { Millis, Plan, Quality, QualityId, Time }
 import ./sequence { Sequence }
 import ./timetable { Timetable }
 
@@ -19,12 +19,10 @@ const probation = 8
 data Ban { victim: QualityId, length: Int, ends_at: Time }
 
 pub type Governor {
-  pub readonly timetable: Timetable,
   demands: List<Demand>,          // One for each quality.
   pub readonly ranks: List<Int>,  // One for each quality.
-  ranking: List<QualityId>,       // The last is the first to be given up.
-  counted: List<QualityId> = [],  // Those whose channels count, in the same order.
-  phase: Period? = none,          // For how long that stays so.
+  counted: List<QualityId> = [],  // Those whose channels count, by rank.
+  counted_by_id: List<QualityId> = [],
   set_aside: List<QualityId> = [],
   paused: List<QualityId> = [],
   guests: Map<QualityId, Guest> = Map(),
@@ -35,7 +33,7 @@ pub type Governor {
   crowded_out: List<QualityId> = [],  // Those that have lacked a slot since the last review.
   latest_bans: Map<QualityId, Ban> = Map(),
 }
-  claim are_distinct(@ranking) and are_distinct(@counted)
+  claim are_distinct(@counted)
 
   // Each paused quality is idle, and none is idle without a pause.
   claim every id in @paused { @idle.has(id) }
@@ -63,53 +61,45 @@ spec fn reserved_by(
   ids.sum(id => if planned.has(id) and not idle.has(id) { demands.get(id)?.load else 0 } else { 0 })
 }
 
-// It ranks each of the plan's qualities, and knows which of them count throughout its phase.
-pub spec fn Governor.follows(self, plan: Plan) -> Bool {
-  @needs.size == plan.qualities.size
-    and every id in 0..plan.qualities.size { @ranking.has(id) }
-    and every time: Time {
-      if @phase is some(phase) and phase.covers(time) { @knows_channels(plan, time) }
-    }
-}
-
-spec fn Governor.knows_channels(self, plan: Plan, now: Time) -> Bool {
-  every id: QualityId { @counted.has(id) == @is_counted(plan, id, now) }
-}
+pub spec fn Governor.follows(self, plan: Plan) -> Bool { @needs.size == plan.qualities.size }
 
 pub fn Governor.new(plan: Plan) -> Governor {
   claim result.follows(plan)
 
-  by_id = ranks(plan)
   Governor {
-    timetable: Timetable(plan),
     demands: List.filled_by(plan.qualities.size, id => Demand(plan, id)),
-    ranks: by_id,
-    ranking: List.filled_by(plan.qualities.size, id => id).sorted_by(id => by_id[id]),
+    ranks: ranks(plan),
     needs: List.filled(plan.qualities.size, 0),
   }
 }
 
 // A quality that's set aside or paused, or whose channel doesn't count, takes no room from another.
-fn Governor.update_shares(edit self, plan: Plan, sequences: [Sequence], now: Time) {
+fn Governor.update_shares(
+  edit self,
+  plan: Plan,
+  timetable: Timetable,
+  sequences: [Sequence],
+  now: Time,
+) {
   proved require @follows(plan)
-  claim @follows(plan) and @knows_channels(plan, now) and @knows_pauses(plan, now)
+  claim @follows(plan) and @knows_pauses(plan, now)
 
   var counted = @counted
-  if not (@phase is some(phase) and phase.covers(now)) {
-    counted = @ranking.filter(id => @counts(plan, id, now))
-    @phase = Period { start: now, end: @timetable.next_change(now) }
+  if timetable.counted != @counted_by_id {
+    @counted_by_id = timetable.counted
+    counted = timetable.counted.sorted_by(id => @ranks[id])
   }
 
   set_aside = counted.filter(id => sequences[id].is_set_aside())
   paused = counted.filter(id => plan.qualities[id].pauses.cover(now))
   for id, edit guest in @guests { guest.notice_try(sequences[id]) }
   is_stale = @guests.any((id, guest) => {
-    guest.is_passing != @is_passing(plan, id, guest, sequences[id], now)
+    guest.is_passing != @is_passing(timetable, id, guest, sequences[id], now)
   })
 
   if counted != @counted or set_aside != @set_aside or paused != @paused or is_stale {
     @set_aside = set_aside
-    @guests = @find_guests(plan, counted, paused, sequences, now)
+    @guests = @find_guests(plan, timetable, counted, paused, sequences, now)
     @share_out(plan, counted, paused)
   }
 }
@@ -118,10 +108,6 @@ spec fn Governor.knows_pauses(self, plan: Plan, now: Time) -> Bool {
   every id in @counted {
     plan.qualities.get(id) is some(quality) and @paused.has(id) == is_in_any(quality.pauses, now)
   }
-}
-
-fn Governor.counts(self, plan: Plan, id: QualityId, now: Time) -> Bool {
-  @timetable.counts(plan.qualities[id].channel, now)
 }
 
 // Works out what each quality needs, and which can run when every worker is well.
@@ -164,20 +150,17 @@ pub fn Governor.note_gap(edit self, quality: QualityId, steps: [Step]) {
   if only_lacked_a_slot(steps) { @crowded_out.push(quality) }
 }
 
-pub spec fn Governor.is_counted(self, plan: Plan, id: QualityId, now: Time) -> Bool {
-  plan.qualities.get(id) is some(quality) and @timetable.counts(quality.channel, now)
-}
-
 // The quality's channel counts, and the workers that can be counted on have less capacity than it
 // needs.
 pub spec fn Governor.is_short(
   self,
   id: QualityId,
   plan: Plan,
+  timetable: Timetable,
   contacts: [Contact],
   now: Time,
 ) -> Bool {
-  @is_counted(plan, id, now)
+  timetable.counts(id, now)
     and @needs.get(id) is some(needed)
     and needed > trusted_capacity(plan, contacts, now)
 }
@@ -186,6 +169,7 @@ spec fn Governor.are_true(
   self,
   shortages: Map<QualityId, Shortage>,
   plan: Plan,
+  timetable: Timetable,
   contacts: [Contact],
   now: Time,
 ) -> Bool {
@@ -196,13 +180,13 @@ spec fn Governor.are_true(
         and available == trusted_capacity(plan, contacts, now)
         and needed > available
     } else {
-      not @is_short(id, plan, contacts, now)
+      not @is_short(id, plan, timetable, contacts, now)
     }
   }
     // A channel that doesn't count is short of nothing, and its gaps suspend no other quality.
     and every id, shortage in shortages {
-      @is_counted(plan, id, now)
-        and if shortage is :crowded_out(victim) { @is_counted(plan, victim, now) }
+      timetable.counts(id, now)
+        and if shortage is :crowded_out(victim) { timetable.counts(victim, now) }
     }
 }
 
@@ -210,6 +194,7 @@ spec fn Governor.are_true(
 pub fn Governor.review(
   edit self,
   plan: Plan,
+  timetable: Timetable,
   contacts: [Contact],
   sequences: [Sequence],
   now: Time,
@@ -217,34 +202,34 @@ pub fn Governor.review(
   proved require @follows(plan)
   claim @follows(plan)
 
-  claim @are_true(result, plan, contacts, now)
+  claim @are_true(result, plan, timetable, contacts, now)
 
   // The needs go by the pauses that are in force.
   claim @knows_pauses(plan, now)
 
-  @update_shares(plan, sequences, now)
+  @update_shares(plan, timetable, sequences, now)
   var fleet = Fleet(plan, contacts, now)
   var shortages = @shortages_on(fleet)
   for id in @left_without_room(plan, edit fleet) {
-    invariant @are_true(shortages, plan, contacts, now)
+    invariant @are_true(shortages, plan, timetable, contacts, now)
 
     if not shortages.has(id) { shortages[id] = :no_room(fleet.troubles) }
   }
 
   for id in @counted {
-    invariant @are_true(shortages, plan, contacts, now)
+    invariant @are_true(shortages, plan, timetable, contacts, now)
 
-    ban = @ban_in_force(plan, id, now) else continue
+    ban = @ban_in_force(timetable, id, now) else continue
     if not shortages.has(id) { shortages[id] = :crowded_out(ban.victim) }
   }
 
   victims = replace(edit @crowded_out, [])
-  victim =
-    victims.last_where(id => @counts(plan, id, now) and not @paused.has(id)) else return shortages
+  victim = victims.last_where(id => timetable.counts(id, now) and not @paused.has(id))
+    else return shortages
 
   // This gives up one more quality. Those that are already suspended start their wait again.
   for id in reverse @counted {
-    invariant @are_true(shortages, plan, contacts, now)
+    invariant @are_true(shortages, plan, timetable, contacts, now)
 
     if @paused.has(id) and not sequences[id].is_suspended() { continue }
     if not shortages.has(id) { shortages[id] = :crowded_out(victim) }
@@ -297,9 +282,9 @@ fn Governor.left_without_room(self, plan: Plan, edit fleet: Fleet) -> List<Quali
   )
 }
 
-fn Governor.ban_in_force(self, plan: Plan, id: QualityId, now: Time) -> Ban? {
+fn Governor.ban_in_force(self, timetable: Timetable, id: QualityId, now: Time) -> Ban? {
   ban = try @latest_bans.get(id)
-  if now <= ban.ends_at and @counts(plan, ban.victim, now) { ban } else { none }
+  if now <= ban.ends_at and timetable.counts(ban.victim, now) { ban } else { none }
 }
 
 // Each failed return costs viewers a gap, so the wait doubles with each relapse.

@@ -18,19 +18,35 @@ const news_720p = 1
 const news_1080p = 2
 const kids_720p = 4
 
-fn listed(plan: Plan, shortages: Map<QualityId, Shortage>) -> List<Shortage?> {
-  List.filled_by(plan.qualities.size, id => shortages.get(id))
+// A governor with all that it goes by. Every worker is well.
+data Bench { plan: Plan, governor: Governor, sequences: List<Sequence> }
+
+fn Bench.new(text: Str, suspended: [QualityId] = []) -> Bench {
+  plan = parse(text).plan
+  var sequences = List.filled_by(plan.qualities.size, id => Sequence(plan, id))
+  for id in suspended { sequences[id].suspend(:too_slow, 0) }
+  Bench { plan, governor: Governor(plan), sequences }
+}
+
+// Returns what each quality is short of.
+fn Bench.review(edit self, now: Time) -> List<Shortage?> {
+  var timetable = Timetable(@plan), contacts = List<Contact>()
+  timetable.move_to(now)
+  for worker, machine in @plan.workers {
+    contacts.push(Contact(machine.speed, @plan.delay))
+    report = Report { worker, sent_at: now, speed: machine.speed, running: [], finished: [] }
+    _ = contacts[worker].hear(report, now)
+  }
+
+  shortages = @governor.review(@plan, timetable, contacts, @sequences, now)
+  List.filled_by(@plan.qualities.size, id => shortages.get(id))
 }
 
 // The shortages after `victim` has missed a piece, while those qualities are suspended.
 fn after_gap(victim: QualityId, steps: [Step], suspended: [QualityId] = []) -> List<Shortage?> {
-  plan = parse(channels).plan
-  var sequences = List.filled_by(plan.qualities.size, id => Sequence(plan, id))
-  for id in suspended { sequences[id].suspend(:too_slow, 0) }
-
-  var governor = Governor(plan)
-  governor.note_gap(victim, steps)
-  listed(plan, governor.review(plan, [Contact(100, plan.delay)], sequences, 500))
+  var bench = Bench(channels, suspended)
+  bench.governor.note_gap(victim, steps)
+  bench.review(500)
 }
 
 test "a piece that's missed for want of a slot costs the lowest quality, and is named as why" {
@@ -54,17 +70,11 @@ test "qualities that are already suspended start their wait again when another i
 // Whether each review at these times finds the 1080p of news crowded out. Just before the first
 // two, `victim` has missed a piece. If that's the 720p of kids, it's already suspended.
 fn is_crowded_out(kids_times: Str, victim: QualityId, times: [Time]) -> List<Bool> {
-  plan = parse(channels.replace("priority 2", "priority 2 {kids_times}")).plan
-  var sequences = List.filled_by(plan.qualities.size, id => Sequence(plan, id))
-  if victim == kids_720p { sequences[kids_720p].suspend(:too_slow, 0) }
-
-  var governor = Governor(plan), contact = Contact(100, plan.delay), found = List<Bool>()
-  for now in times {
-    _ = contact.hear(Report { worker: 0, sent_at: now, speed: 100, running: [], finished: [] }, now)
-    if found.size < 2 { governor.note_gap(victim, [:no_slot]) }
-    found.push(
-      governor.review(plan, [contact], sequences, now).get(news_1080p) == :crowded_out(victim)
-    )
+  text = channels.replace("priority 2", "priority 2 {kids_times}")
+  var bench = Bench(text, [victim].filter(id => id == kids_720p)), found = List<Bool>()
+  for at, now in times {
+    if at < 2 { bench.governor.note_gap(victim, [:no_slot]) }
+    found.push(bench.review(now)[news_1080p] == :crowded_out(victim))
   }
 
   found
@@ -85,14 +95,10 @@ test "the gaps of a channel that has stopped counting keep no other quality out"
 
 // The shortages at 2.5s, after a gap of `victim`, while the 720p of kids is paused.
 fn after_gap_in_pause(victim: QualityId, from: Str) -> List<Shortage?> {
-  plan = parse("{channels}\npause kids quality 720p from {from}").plan
-  var sequences = List.filled_by(plan.qualities.size, id => Sequence(plan, id))
-  sequences[kids_720p].record(2500)
-
-  var governor = Governor(plan), contact = Contact(100, plan.delay)
-  _ = contact.hear(Report { worker: 0, sent_at: 2500, speed: 100, running: [], finished: [] }, 2500)
-  governor.note_gap(victim, [:no_slot])
-  listed(plan, governor.review(plan, [contact], sequences, 2500))
+  var bench = Bench("{channels}\npause kids quality 720p from {from}")
+  bench.sequences[kids_720p].record(2500)
+  bench.governor.note_gap(victim, [:no_slot])
+  bench.review(2500)
 }
 
 test "a paused quality isn't given up for crowding, and waits only once it has lost a piece" {
@@ -108,11 +114,8 @@ test "a paused quality's gap costs no quality" {
 
 // Only a is fast enough for the costly qualities, and it has room for just one of them.
 fn shortages_with_one_fast_slot(lines: Str) -> List<Shortage?> {
-  plan = parse("broadcast length 1m\n{lines}\nworker a\nworker b slots 20 speed 25%").plan
-  var governor = Governor(plan)
-  sequences = List.filled_by(plan.qualities.size, id => Sequence(plan, id))
-  contacts = plan.workers.map(machine => Contact(machine.speed, plan.delay))
-  listed(plan, governor.review(plan, contacts, sequences, 0))
+  var bench = Bench("broadcast length 1m\n{lines}\nworker a\nworker b slots 20 speed 25%")
+  bench.review(0)
 }
 
 test "a quality that finds the fast workers full doesn't keep out one that can use the slow" {
@@ -143,12 +146,10 @@ test "a paused quality books no room on the fast workers, but may be short of it
 
 // Each basic quality is a load of 105, each 720p one of 160, and the 1080p one of 215.
 test "a quality is no load for another from the start of its pause until the end, with no notice" {
-  plan = parse("{channels}\npause news quality 720p from 10s until 20s").plan
-  sequences = List.filled_by(plan.qualities.size, id => Sequence(plan, id))
-  var governor = Governor(plan)
+  var bench = Bench("{channels}\npause news quality 720p from 10s until 20s")
   needs = [9999, 10_000, 19_999, 20_000].map(now => {
-    _ = governor.review(plan, [Contact(100, plan.delay)], sequences, now)
-    (governor.needs[news_720p], governor.needs[kids_720p])
+    _ = bench.review(now)
+    (bench.governor.needs[news_720p], bench.governor.needs[kids_720p])
   })
 
   expect needs == [(370, 745), (370, 585), (370, 585), (370, 745)]

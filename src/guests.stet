@@ -18,14 +18,15 @@ fn Guest.notice_try(edit self, sequence: Sequence) {
 // One that has been on air keeps its room for as long as it fits, whatever became of its pieces.
 fn Governor.is_passing(
   self,
-  plan: Plan,
+  timetable: Timetable,
   id: QualityId,
   guest: Guest,
   sequence: Sequence,
   now: Time,
 ) -> Bool {
   if guest.was_tried { return false }
-  banned_until = @ban_in_force(plan, id, now).map(ban => ban.ends_at - ban.ends_at % turn_interval)
+  banned_until =
+    @ban_in_force(timetable, id, now).map(ban => ban.ends_at - ban.ends_at % turn_interval)
   recorded_at = sequence.next_try(banned_until) else return true
   recorded_at.round_up(turn_interval) >= guest.until
 }
@@ -37,6 +38,7 @@ data Outlook { from: Time, fleet: Fleet, reserved: Load = 0 }
 fn Governor.find_guests(
   self,
   plan: Plan,
+  timetable: Timetable,
   counted: [QualityId],
   paused: [QualityId],
   sequences: [Sequence],
@@ -61,7 +63,7 @@ fn Governor.find_guests(
       until = turns[first]
       var guest = @guests.get(id) else Guest { until, first_piece: sequences[id].pieces.size }
       guest.until = until
-      guest.is_passing = @is_passing(plan, id, guest, sequences[id], now)
+      guest.is_passing = @is_passing(timetable, id, guest, sequences[id], now)
       if guest.is_passing { idle_until = max(idle_until, until) }
       guests[id] = guest
     }

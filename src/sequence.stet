@@ -168,16 +168,18 @@ pub fn Sequence.is_complete(self) -> Bool {
   @published_count == @pieces.size and @start(@published_count) >= @channel_end
 }
 
-// When its first piece starts, if that's still ahead.
-pub fn Sequence.begins_after(self, now: Time) -> Time? {
-  if @pieces.is_empty() and now < @channel_start { @channel_start } else { none }
-}
-
 // It has nothing to publish, and no more of its pieces start before that time, or at all.
 pub spec fn Sequence.rests_until(self, until: Time?) -> Bool {
   next = @starts_at(@pieces.size)
   @published_count == @pieces.size
     and (next >= @channel_end or (until is some(time) and next >= time))
+}
+
+pub fn Sequence.is_active_before(self, until: Time?) -> Bool {
+  claim result == not @rests_until(until)
+
+  next = @start(@pieces.size)
+  @published_count < @pieces.size or next < min(until else @channel_end, @channel_end)
 }
 
 spec fn Sequence.starts_at(self, number: Int) -> Int { @channel_start + number * @piece_length }

@@ -1,20 +1,67 @@
-// When each channel counts as load.
-import ./scenario { ChannelId, Period, Plan, Quality, Time }
+// When each channel counts as load. It's the one place that follows channels as they come and go.
+import ./scenario { ChannelId, Period, Plan, Quality, QualityId, Time }
 
+// The timetable is at one phase, in which no channel starts or stops counting.
 pub type Timetable {
-  stints: List<Period>,  // When each channel counts.
-  starts: List<Time>,    // In order.
-  stops: List<Time>,     // The last deadlines, in order.
+  stints: List<Period>,  // For each quality, when its channel counts.
+  last_start: Time,      // When the last channel goes on air.
+  pub readonly phase: Period,
+  pub readonly counted: List<QualityId>,  // The qualities whose channels count.
+  pub readonly latest_stop: Time?,        // The last deadline of the channel that stopped last.
+}
+  claim are_distinct(@counted)
+
+  // What it says of its phase is true throughout.
+  claim every time: Time {
+    if @phase.covers(time) {
+      @is_latest_stop(@latest_stop, time)
+        and every id: QualityId { @counted.has(id) == @counts(id, time) }
+    }
+  }
+
+spec fn are_distinct(ids: [QualityId]) -> Bool {
+  every later in 0..ids.size {
+    every earlier in 0..later { ids[earlier] != ids[later] }
+  }
 }
 
+pub spec fn Timetable.is_latest_stop(self, stop: Time?, now: Time) -> Bool {
+  at = stop else return every stint in @stints { not stint.is_over(now) }
+  at < now
+    and any stint in @stints { stint.end is some(end) and end == at + 1 }
+    and every stint in @stints {
+      if stint.end is some(end) { end <= at + 1 or now < end }
+    }
+}
+
+// Returns the timetable as the broadcast begins.
 pub fn Timetable.new(plan: Plan) -> Timetable {
   notice = plan.notice()
   stints = List.filled_by(plan.channels.size, id => stint_of(plan, id, notice))
-  Timetable {
-    stints,
-    starts: stints.map(stint => stint.start).sorted(),
-    stops: stints.filter_map(stint => stint.end.map(end => end - 1)).sorted(),
-  }
+  last_start =
+    plan.channels.map(channel => channel.on_air.start).max() else panic("a plan has a channel")
+  timetable_at(plan.qualities.map(quality => stints[quality.channel]), last_start, 0)
+}
+
+// Begins a phase at that time.
+pub fn Timetable.move_to(edit self, now: Time) {
+  claim @phase.covers(now) and @stints == old @stints
+
+  self = timetable_at(@stints, @last_start, now)
+}
+
+fn timetable_at(take stints: List<Period>, last_start: Time, now: Time) -> Timetable {
+  claim result.phase.covers(now) and result.stints == old stints
+
+  phase = Period { start: now, end: stints.filter_map(stint => next_edge(stint, now)).min() }
+  counted = List.filled_by(stints.size, id => id).filter(id => stints[id].covers(now))
+  latest_end = stints.filter_map(stint => if stint.is_over(now) { stint.end } else { none }).max()
+  Timetable { stints, last_start, phase, counted, latest_stop: latest_end.map(end => end - 1) }
+}
+
+fn next_edge(stint: Period, now: Time) -> Time? {
+  if now < stint.start { return stint.start }
+  if stint.is_over(now) { none } else { stint.end }
 }
 
 // A channel counts through its last deadline, or for ever if it lasts as long as the broadcast.
@@ -39,35 +86,10 @@ fn last_end(plan: Plan, quality: Quality) -> Time {
   plan.recording_end(quality, count - 1)
 }
 
-pub fn Timetable.counts(self, channel: ChannelId, now: Time) -> Bool {
-  @stints.get(channel) is some(stint) and stint.covers(now)
+// Whether the quality's channel counts at that time.
+pub fn Timetable.counts(self, id: QualityId, time: Time) -> Bool {
+  @stints.get(id) is some(stint) and stint.covers(time)
 }
 
-pub fn Timetable.channel_count(self, now: Time) -> Size {
-  @starts.partition_point(start => start <= now) - @stop_count(now)
-}
-
-// When a channel last stopped counting, if one has.
-pub fn Timetable.latest_stop(self, now: Time) -> Time? {
-  claim if result is some(at) { at < now }
-
-  @stops.get(@stop_count(now) - 1)
-}
-
-fn Timetable.stop_count(self, now: Time) -> Int { @stops.partition_point(stop => stop < now) }
-
-// When a channel next starts or stops counting, if one does.
-pub fn Timetable.next_change(self, now: Time) -> Time? {
-  claim every time: Time, channel: ChannelId {
-    if now <= time and not (result is some(at) and at <= time) {
-      @counts(channel, time) == @counts(channel, now)
-    }
-  }
-
-  @stints.filter_map(stint => next_edge(stint, now)).min()
-}
-
-fn next_edge(stint: Period, now: Time) -> Time? {
-  if now < stint.start { return stint.start }
-  if stint.is_over(now) { none } else { stint.end }
-}
+// Whether a channel goes on air in a later phase.
+pub fn Timetable.has_channel_ahead(self) -> Bool { @phase.is_over(@last_start) }

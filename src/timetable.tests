@@ -7,7 +7,7 @@ import ./simulation
 
 // The last pieces of sport end at 35.5s and 39.5s.
 test "a channel counts from the longest deadline before it starts, until its own last has passed" {
-  timetable = Timetable(
+  var timetable = Timetable(
     parse("""
       broadcast length 1m
       channel news deadline 5s {each("", "until 1m", "until 2m")}
@@ -20,7 +20,10 @@ test "a channel counts from the longest deadline before it starts, until its own
   )
   expect [16_499, 16_500, 42_500, 42_501].map(now => timetable.counts(1, now))
     == [false, true, true, false]
-  expect [0, 20_000, 999_000].map(now => timetable.channel_count(now)) == [1, 2, 1]
+  (now, counted, latest_stop): (Time, List<QualityId>, Time?) =
+    each((0, [0], none), (20_000, [0, 1, 2], none), (999_000, [0], 42_500))
+  timetable.move_to(now)
+  expect timetable.counted == counted and timetable.latest_stop == latest_stop
 }
 
 fn events_before(scenario: Scenario, end: Time) -> List<Event> {
