@@ -319,11 +319,7 @@ fn Dispatcher.publish(edit self, now: Time) {
         change: :published(status),
       })
 
-      // Suspending more wouldn't help a basic quality, which can take any optional piece's slot.
-      is_optional_on_air = not @plan.qualities[quality].is_basic
-        and not sequence.is_suspended()
-        and not sequence.is_set_aside()
-      if status is :missing(steps) and is_optional_on_air { @governor.note_gap(quality, steps) }
+      if status is :missing(steps) { @governor.note_gap(quality, steps) }
     }
   }
 }

@@ -2,21 +2,15 @@
 part guests
 
 import ./contact { Contact }
+import ./crowding { Crowding }
 import ./demand { Demand, ranks }
 import ./fleet { Fleet, trusted_capacity }
 import ./pace { turn_interval }
 import ./periods { is_in_any }
-import ./reasons { Load, Shortage, Step, only_lacked_a_slot }
-import ./scenario { Millis, Plan, Quality, QualityId, Time }
+import ./reasons { Load, Shortage, Step }
+import ./scenario { Plan, Quality, QualityId, Time }
 import ./sequence { Sequence }
 import ./timetable { Timetable }
-
-// A quality that's given up for crowding again within this many steady periods has relapsed. It's
-// also the most that a relapse can add to the wait.
-const probation = 8
-
-// A quality is kept out for a while after it was given up to make room for `victim`.
-data Ban { victim: QualityId, length: Int, ends_at: Time }
 
 pub type Governor {
   demands: List<Demand>,          // One for each quality.
@@ -30,8 +24,7 @@ pub type Governor {
   // For each quality, the capacity that it takes along with those before it.
   pub readonly needs: List<Load>,
   planned: Set<QualityId> = Set(),  // Those that fit with every worker well, and aren't set aside.
-  crowded_out: List<QualityId> = [],  // Those that have lacked a slot since the last review.
-  latest_bans: Map<QualityId, Ban> = Map(),
+  crowding: Crowding = Crowding(),
 }
   claim are_distinct(@counted)
 
@@ -145,9 +138,9 @@ fn Governor.share_out(edit self, plan: Plan, counted: [QualityId], paused: [Qual
   @planned = planned
 }
 
-// Loads are only averages, so a quality may seem to fit and still miss a piece for want of a slot.
+// The next review decides whether the gap calls for giving up a quality.
 pub fn Governor.note_gap(edit self, quality: QualityId, steps: [Step]) {
-  if only_lacked_a_slot(steps) { @crowded_out.push(quality) }
+  @crowding.note_gap(quality, steps)
 }
 
 // The quality's channel counts, and the workers that can be counted on have less capacity than it
@@ -219,13 +212,11 @@ pub fn Governor.review(
   for id in @counted {
     invariant @are_true(shortages, plan, timetable, contacts, now)
 
-    ban = @ban_in_force(timetable, id, now) else continue
+    ban = @crowding.ban_in_force(id, timetable, now) else continue
     if not shortages.has(id) { shortages[id] = :crowded_out(ban.victim) }
   }
 
-  victims = replace(edit @crowded_out, [])
-  victim = victims.last_where(id => timetable.counts(id, now) and not @paused.has(id))
-    else return shortages
+  victim = @crowding.take_victim(plan, timetable, sequences, now) else return shortages
 
   // This gives up one more quality. Those that are already suspended start their wait again.
   for id in reverse @counted {
@@ -234,7 +225,7 @@ pub fn Governor.review(
     if @paused.has(id) and not sequences[id].is_suspended() { continue }
     if not shortages.has(id) { shortages[id] = :crowded_out(victim) }
     if not sequences[id].is_suspended() {
-      @ban(id, victim, plan.steady, now)
+      @crowding.ban(id, victim, plan.steady, now)
       break
     }
   }
@@ -282,24 +273,4 @@ fn Governor.left_without_room(self, plan: Plan, edit fleet: Fleet) -> List<Quali
   )
 }
 
-fn Governor.ban_in_force(self, timetable: Timetable, id: QualityId, now: Time) -> Ban? {
-  ban = try @latest_bans.get(id)
-  if now <= ban.ends_at and timetable.counts(ban.victim, now) { ban } else { none }
-}
-
-// Each failed return costs viewers a gap, so the wait doubles with each relapse.
-fn Governor.ban(edit self, id: QualityId, victim: QualityId, steady: Millis, now: Time) {
-  longest = probation * steady
-  length = if @latest_bans.get(id) is some(last) and now <= last.ends_at + longest {
-    min(2 * last.length + steady, longest)
-  } else {
-    0
-  }
-
-  @latest_bans[id] = Ban { victim, length, ends_at: now + length }
-}
-
-// A quality that's no longer set aside waits just `steady`, whatever its relapses had added.
-pub fn Governor.end_ban(edit self, id: QualityId, at: Time) {
-  if edit @latest_bans.get(id) is some(ban) { ban.ends_at = min(ban.ends_at, at) }
-}
+pub fn Governor.end_ban(edit self, id: QualityId, at: Time) { @crowding.end_ban(id, at) }

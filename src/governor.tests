@@ -14,6 +14,7 @@ const channels = """
   worker a
   """
 
+const news_360p = 0
 const news_720p = 1
 const news_1080p = 2
 const kids_720p = 4
@@ -62,16 +63,22 @@ test "a piece that also met a fault, or never lacked a slot, costs no quality" {
   expect after_gap(news_720p, steps).all(shortage => shortage is none)
 }
 
+test "the gap of a basic quality, or of one that's already suspended, costs no quality" {
+  expect after_gap(news_360p, [:no_slot]).all(shortage => shortage is none)
+  expect after_gap(kids_720p, [:no_slot], [kids_720p]).all(shortage => shortage is none)
+}
+
 test "qualities that are already suspended start their wait again when another is given up" {
   crowded = Shortage.crowded_out(news_720p)
   expect after_gap(news_720p, [:no_slot], [kids_720p]) == [none, none, crowded, none, crowded]
 }
 
 // Whether each review at these times finds the 1080p of news crowded out. Just before the first
-// two, `victim` has missed a piece. If that's the 720p of kids, it's already suspended.
+// two, `victim` has missed a piece. If that's the 720p of kids, it ranks above those of news.
 fn is_crowded_out(kids_times: Str, victim: QualityId, times: [Time]) -> List<Bool> {
-  text = channels.replace("priority 2", "priority 2 {kids_times}")
-  var bench = Bench(text, [victim].filter(id => id == kids_720p)), found = List<Bool>()
+  var text = channels.replace("priority 2", "priority 2 {kids_times}")
+  if victim == kids_720p { text = text.replace("priority 1", "priority 3") }
+  var bench = Bench(text), found = List<Bool>()
   for at, now in times {
     if at < 2 { bench.governor.note_gap(victim, [:no_slot]) }
     found.push(bench.review(now)[news_1080p] == :crowded_out(victim))

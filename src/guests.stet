@@ -26,7 +26,7 @@ fn Governor.is_passing(
 ) -> Bool {
   if guest.was_tried { return false }
   banned_until =
-    @ban_in_force(timetable, id, now).map(ban => ban.ends_at - ban.ends_at % turn_interval)
+    @crowding.ban_in_force(id, timetable, now).map(ban => ban.ends_at - ban.ends_at % turn_interval)
   recorded_at = sequence.next_try(banned_until) else return true
   recorded_at.round_up(turn_interval) >= guest.until
 }
