@@ -7,7 +7,6 @@ import ./scenario { Length, Plan, Quality, QualityId, Span }
 const headroom = 110
 
 pub data Demand {
-  id: QualityId,
   is_basic: Bool,
   priority: Int,  // That of its channel.
   cost: Span,
@@ -16,13 +15,9 @@ pub data Demand {
   time_limit: Int,  // How long a piece's round trip may take.
 }
 
-pub fn Demand.new(plan: Plan, id: QualityId) -> Demand {
-  claim result.id == id
-
-  quality = plan.qualities[id]
+pub fn Demand.new(plan: Plan, quality: Quality) -> Demand {
   Quality { is_basic, cost, piece_length, .. } = quality
   Demand {
-    id,
     is_basic,
     priority: plan.channels[quality.channel].priority,
     cost,
@@ -61,7 +56,7 @@ pub fn ranks(plan: Plan) -> List<Int> {
 // costliest.
 fn ranking(plan: Plan) -> List<QualityId> {
   List.filled_by(plan.qualities.size, id => id).sorted_by(id => {
-    demand = Demand(plan, id)
+    demand = Demand(plan, plan.qualities[id])
     (not demand.is_basic, demand.priority, ranked_load(plan, id))
   })
 }
@@ -69,9 +64,10 @@ fn ranking(plan: Plan) -> List<QualityId> {
 // A channel always loses its highest quality first, so an optional one counts as no cheaper than
 // the optional ones below it.
 fn ranked_load(plan: Plan, id: QualityId) -> Load {
-  var load = Demand(plan, id).load
-  for lower, other in plan.qualities[..id] {
-    if other.channel == plan.qualities[id].channel and not other.is_basic {
+  quality = plan.qualities[id]
+  var load = Demand(plan, quality).load
+  for lower in plan.qualities[..id] {
+    if lower.channel == quality.channel and not lower.is_basic {
       load = max(load, Demand(plan, lower).load)
     }
   }

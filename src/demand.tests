@@ -4,6 +4,7 @@ test "a quality is given up before a costlier one only to reach one at least as 
   seed: Int,
 ) {
   plan = random_scenario(seed).plan
+  demands = plan.qualities.map(quality => Demand(plan, quality))
   optional = ranking(plan).filter(id => not plan.qualities[id].is_basic)
   for at, id in optional {
     channel = plan.qualities[id].channel
@@ -11,8 +12,8 @@ test "a quality is given up before a costlier one only to reach one at least as 
       optional.filter(other => other <= id and plan.qualities[other].channel == channel)
     for kept in optional[..at] {
       expect plan.qualities[kept].channel != channel or kept < id
-      if Demand(plan, kept).priority == Demand(plan, id).priority {
-        expect own_and_below.any(other => Demand(plan, other).load >= Demand(plan, kept).load)
+      if demands[kept].priority == demands[id].priority {
+        expect own_and_below.any(other => demands[other].load >= demands[kept].load)
       }
     }
   }

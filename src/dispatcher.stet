@@ -35,7 +35,6 @@ pub type Dispatcher {
     is_known(job.order, @plan) and job.order.ticket <= @last_ticket
   }
 
-  claim @governor.follows(@plan)
   claim every id, sequence in @sequences {
     @active.has(id) or sequence.rests_until(@timetable.phase.end)
   }
@@ -300,7 +299,7 @@ fn Dispatcher.update_jobs(edit self, report: Report, now: Time) {
 
 fn Dispatcher.publish(edit self, now: Time) {
   claim @jobs == (old @jobs).filter(job => now <= job.order.deadline)
-  claim @governor.needs == (old @governor).needs
+  claim @governor.shares.list == (old @governor).shares.list
   claim every id, sequence in @sequences {
     sequence.is_published_from((old @sequences)[id]) and sequence.is_published_by(now)
   }
@@ -574,7 +573,7 @@ fn Dispatcher.rank(self, piece: PieceId, need: Need) -> Int {
   match need {
     :basic | :sure_copy => @priority(piece)
     :spare => 0
-    :optional => @governor.ranks[piece.quality]
+    :optional => @governor.shares.ranks[piece.quality]
   }
 }
 

@@ -156,7 +156,8 @@ test "a quality is no load for another from the start of its pause until the end
   var bench = Bench("{channels}\npause news quality 720p from 10s until 20s")
   needs = [9999, 10_000, 19_999, 20_000].map(now => {
     _ = bench.review(now)
-    (bench.governor.needs[news_720p], bench.governor.needs[kids_720p])
+    needed = Map.of(bench.governor.shares.list, share => (share.id, share.needed))
+    (needed.get(news_720p), needed.get(kids_720p))
   })
 
   expect needs == [(370, 745), (370, 585), (370, 585), (370, 745)]

@@ -1,9 +1,13 @@
 // How long the dispatcher expects a worker to take.
-import ./scenario { Span, Speed }
+import ./scenario { Span, Speed, Time }
 
 // The dispatcher takes a turn this often, in milliseconds. No node takes longer to notice a
 // message.
 pub const turn_interval = 50
+
+pub fn turn_at_or_before(time: Time) -> Time { time - time.floor_mod(turn_interval) }
+
+pub fn turn_at_or_after(time: Time) -> Time { time.round_up(turn_interval) }
 
 pub data Pace { speed: Speed, order_delay: Span, report_delay: Span }
 
