@@ -8,7 +8,7 @@ import ./pace { turn_interval }
 import ./periods { is_in_any }
 import ./reasons { Shortage, Step }
 import ./scenario { Plan, Quality, QualityId, Span, Time, WorkerId }
-import ./schedule { Need, Request, Slot, Use }
+import ./slots { Need, Request, Slot, Use, assign, has_a_chance, is_treated_fairly, use_after }
 import ./sequence { Sequence, Status }
 import ./timetable { Timetable }
 
@@ -386,7 +386,7 @@ fn Dispatcher.fill_slots(edit self, shortages: Map<QualityId, Shortage>, now: Ti
   slots = @slots(now)
   requests.sort_by(request => @place_in_line(request, shortages, slots))
   reserve = @timetable.counted.count(id => @plan.qualities[id].is_basic)
-  grants = schedule.assign(slots, requests, reserve)
+  grants = assign(slots, requests, reserve)
   orders = @start_all(slots, grants, now)
 
   // This step makes the proof quicker and steadier.
@@ -434,7 +434,8 @@ fn Dispatcher.note_waits(
   claim are_retold(@sequences, old @sequences)
 
   for request in requests {
-    if request.need is :sure_copy | :spare or orders.any(order => order.piece == request.piece) {
+    if request.need is :sure_copy | :duplicate
+        or orders.any(order => order.piece == request.piece) {
       continue
     }
 
@@ -503,12 +504,12 @@ fn Dispatcher.need(self, quality: Quality, jobs: [Job], now: Time) -> Need? {
 
   // A basic piece's only copy on time asks for a duplicate if nobody could make a second try.
   claim if quality.is_basic and jobs.filter(job => not job.is_late) is [only] {
-    if @has_no_second_try(only, now) { result == :spare }
+    if @has_no_second_try(only, now) { result == :duplicate }
   }
 
   match jobs.filter(job => not job.is_late) {
     [] => if quality.is_basic { :basic } else { :optional }
-    [only] if quality.is_basic and @is_risky(only, now) => :spare
+    [only] if quality.is_basic and @is_risky(only, now) => :duplicate
     else => none
   }
 }
@@ -572,7 +573,7 @@ fn Dispatcher.place_in_line(
 fn Dispatcher.rank(self, piece: PieceId, need: Need) -> Int {
   match need {
     :basic | :sure_copy => @priority(piece)
-    :spare => 0
+    :duplicate => 0
     :optional => @governor.shares.ranks[piece.quality]
   }
 }
@@ -653,7 +654,7 @@ fn Dispatcher.use(self, job: Job, now: Time) -> Use {
   copies = @jobs.filter(other => other.order.piece == piece and not other.is_late)
   protected =
     copies.min_by(other => (@is_overdue(other, now), @is_doubtful(other), other.order.ticket))
-  if protected?.order == job.order { :basic } else { :spare }
+  if protected?.order == job.order { :basic } else { :duplicate }
 }
 
 fn Dispatcher.start(edit self, request: Request, slot: Slot, now: Time) -> Order {
@@ -678,7 +679,7 @@ fn Dispatcher.start(edit self, request: Request, slot: Slot, now: Time) -> Order
   order = Order { worker, slot: index, ticket: @last_ticket, piece, deadline: now + time_left }
   finishes_at = Span.exactly(now).plus(slot.pace.time_to_finish(cost))
   @jobs.push(Job { order, ordered_at: now, finishes_at })
-  is_second = request.need is :sure_copy | :spare
+  is_second = request.need is :sure_copy | :duplicate
   @note(piece, if is_second { :duplicated(worker) } else { :sent(worker) }, now)
   order
 }

@@ -107,7 +107,7 @@ test "a basic piece is duplicated as soon as it's overdue" {
   expect dispatcher.story() == [:sent(0), :duplicated(1)]
 }
 
-test "with no time for a second try, a basic piece gets one spare and an optional one gets none" {
+test "with no time for a second try, a basic piece gets one duplicate and an optional one gets none" {
   var dispatcher = dispatcher_for("""
     channel news deadline 4s
     quality 360p cost 2s
@@ -135,7 +135,7 @@ test "a worker that was lately silent is avoided, and isn't trusted alone with a
   expect dispatcher.story() == story
 }
 
-test "waiting basic pieces take a spare's slot, but not the last copy's" {
+test "waiting basic pieces take a duplicate's slot, but not the last copy's" {
   var dispatcher = dispatcher_for("""
     channel news deadline 4s
     quality 360p cost 2s

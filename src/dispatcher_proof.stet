@@ -229,15 +229,13 @@ proof fn serves_basic_pieces(
   }
 
   require every request in requests {
-    if request.need == :basic { schedule.is_treated_fairly(request, slots, grants) }
+    if request.need == :basic { is_treated_fairly(request, slots, grants) }
   }
 
   claim after.leaves_no_slot_to_spare(before.jobs, now)
 
   prove every at, slot in slots {
-    if schedule.use_after(slot, grants[at]) == :basic {
-      after.does_basic_work(slot.worker, slot.index)
-    }
+    if use_after(slot, grants[at]) == :basic { after.does_basic_work(slot.worker, slot.index) }
   }
 
   // A piece that's waiting now was waiting before, so it asked for a slot and got none.
@@ -257,7 +255,7 @@ proof fn serves_basic_pieces(
     every slot in slots {
       if after.could_use(request.piece, slot.worker, now)
           and not is_held_by(request.piece, slot.worker, before.jobs) {
-        schedule.has_a_chance(request, slot)
+        has_a_chance(request, slot)
       }
     }
   }

@@ -1,5 +1,5 @@
 // Estimates which pieces would be in time, from average costs and what's waiting or running now.
-part of schedule
+part of slots
 
 // Looks for a piece that would be late with the line in this order, though it could be in time if
 // it went first. Returns the least important of its kind that's ahead of it, if that matters less.
@@ -10,7 +10,7 @@ fn next_to_give_way(slots: [Slot], line: [Request], grants: [Request?]) -> Reque
   var forecast = Forecast(slots, grants)
   for at, request in line[..=last] {
     // A duplicate that has to wait is seldom still wanted.
-    if request.need == :spare or forecast.book(slots, grants, request) { continue }
+    if request.need == :duplicate or forecast.book(slots, grants, request) { continue }
     if rivals[at] is some(rival) and slots.any(slot => slot.could_save(request)) {
       return line[rival]
     }

@@ -5,15 +5,16 @@ import ./messages { PieceId }
 import ./pace { Pace, turn_interval }
 import ./scenario { Span, WorkerId }
 
-// What a slot is doing, from the cheapest to interrupt. A spare is a second copy of a basic piece.
-pub type Use = free | late | optional | spare | basic
+// What a slot is doing, from the cheapest to interrupt. Of a basic piece's copies that are on time,
+// the best is `basic`, and any others are duplicates.
+pub type Use = free | late | optional | duplicate | basic
 
 // Why a piece wants a slot, from the most pressing. A basic piece whose copies are all in doubt
 // waits as if it had none, but only for a slot that's sure to be in time.
 pub table Need | use: Use {
   basic        | :basic
   sure_copy    | :basic
-  spare        | :spare
+  duplicate    | :duplicate
   optional     | :optional
 }
 
@@ -43,10 +44,10 @@ pub data Request {
 }
 
 table may_take(need: Need, use: Use) -> Bool {
-  _                              | :free              => true
-  :basic or :sure_copy or :spare | :late or :optional => true
-  :basic or :sure_copy           | :spare             => true
-  _                              | _                  => false
+  _                                  | :free              => true
+  :basic or :sure_copy or :duplicate | :late or :optional => true
+  :basic or :sure_copy               | :duplicate         => true
+  _                                  | _                  => false
 }
 
 // A basic piece is worth any chance of being in time. Most others have to be likely to make it.
@@ -58,7 +59,7 @@ pub fn Slot.suits(self, request: Request) -> Bool {
   estimate = match request.need {
     :basic => turnaround.low
     :sure_copy => turnaround.high
-    :spare | :optional => turnaround.middle()
+    :duplicate | :optional => turnaround.middle()
   }
 
   estimate <= request.time_left
@@ -91,7 +92,7 @@ pub spec fn use_after(slot: Slot, grant: Request?) -> Use {
   request = grant else return slot.use
   match request.need {
     :basic | :sure_copy => :basic
-    :spare => :spare
+    :duplicate => :duplicate
     :optional => :optional
   }
 }
@@ -148,9 +149,12 @@ fn serve_in_order(slots: [Slot], requests: [Request], reserve: Size) -> List<Req
   var grants: List<Request?> = List.filled(slots.size, none)
   for request in requests {
     // A piece may ask both for a sure copy and for a duplicate, but gets only one.
-    if request.need == :spare and grants.any(grant => grant?.piece == request.piece) { continue }
+    if request.need == :duplicate and grants.any(grant => grant?.piece == request.piece) {
+      continue
+    }
+
     var chosen = best_slot(slots, grants, request) else continue
-    if request.need.use == :basic and slots[chosen].use is :optional | :spare {
+    if request.need.use == :basic and slots[chosen].use is :optional | :duplicate {
       chosen = surplus_slot(slots, grants, request, reserve) else chosen
     }
 

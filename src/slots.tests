@@ -44,15 +44,15 @@ test "a basic piece wastes as little work as it can" {
 test "the least important channel's work is thrown out first, however far along it is" {
   news = Slot { ..slot(0, :optional, busy_for: 100), priority: 1 }
   kids = Slot { ..slot(1, :optional, busy_for: 900), priority: 2 }
-  need = each(Need.basic, :spare)
+  need = each(Need.basic, :duplicate)
   expect choice([news, kids], request(need)) == 1
   expect choice([kids, news], request(need)) == 0
 }
 
 test "each kind of piece takes only the slots that do something less pressing" {
   (need, allowed): (Need, List<Use>) = each(
-    (:basic, [:free, :late, :optional, :spare]),
-    (:spare, [:free, :late, :optional]),
+    (:basic, [:free, :late, :optional, :duplicate]),
+    (:duplicate, [:free, :late, :optional]),
     (:optional, [:free]),
   )
   expect Use.all.filter(use => choice([slot(0, use)], request(need)) == 0) == allowed
@@ -75,17 +75,17 @@ test "only a basic piece is sent on a slim chance, and none on no chance" {
 
 test "a piece that's in doubt takes what a waiting one could, but only if it's sure to be in time" {
   (time_left, allowed): (Int, List<Use>) =
-    each((1300, [:free, :late, :optional, :spare]), (1299, []))
+    each((1300, [:free, :late, :optional, :duplicate]), (1299, []))
   expect Use.all.filter(
     use => choice([slot(0, use)], request(:sure_copy, time_left: time_left)) == 0
   ) == allowed
 }
 
 test "a piece that asks for both a sure copy and a duplicate gets the better that there is" {
-  (speed, granted) = each((100, Need.sure_copy), (35, :spare))
+  (speed, granted) = each((100, Need.sure_copy), (35, :duplicate))
   grants = grants_for(
     [slot(0, :free, speed), slot(1, :free, speed)],
-    [request(:sure_copy), request(:spare)],
+    [request(:sure_copy), request(:duplicate)],
   )
   expect grants == [request(granted), none]
 }
@@ -113,12 +113,12 @@ test "a duplicate or an optional piece goes to the worker with most room, if it'
     Slot { ..slot(0, :free, speed: 200), room: 1 },
     Slot { ..slot(1, :free, speed), room: 2 },
   ]
-  expect choice(slots, request(each(Need.spare, :optional))) == chosen
+  expect choice(slots, request(each(Need.duplicate, :optional))) == chosen
 }
 
 test "a basic piece spares other work only if it leaves the fastest free slots in reserve" {
   slots = [
-    slot(0, each(Use.optional, :spare), speed: 130),
+    slot(0, each(Use.optional, :duplicate), speed: 130),
     slot(1, :free, speed: 120),
     slot(2, :free),
     slot(3, :free, speed: 110),
@@ -161,7 +161,7 @@ fn kinds_granted(slots: [Slot], requests: [Request]) -> List<(Speed, Bool)?> {
 test "a piece that's due after maintenance starts is sent only if it's sure to be back by then" {
   (stops_in, time_left, is_sent) =
     each((1300, 3000, true), (1299, 3000, false), (1200, 1200, true), (1200, 1201, false))
-  asked = request(each(Need.basic, :spare, :optional), time_left: time_left)
+  asked = request(each(Need.basic, :duplicate, :optional), time_left: time_left)
   expect (choice([Slot { ..slot(0, :free), stops_in }], asked) == 0) == is_sent
 }
 
