@@ -3,12 +3,13 @@ part dispatcher_terms, dispatcher_proof
 
 import ./contact { Contact }
 import ./governor { Governor }
+import ./line { assign, line_up }
 import ./messages { Order, PieceId, Report, Ticket }
 import ./pace { turn_interval }
 import ./periods { is_in_any }
 import ./reasons { Shortage, Step }
 import ./scenario { Plan, Quality, QualityId, Span, Time, WorkerId }
-import ./slots { Need, Request, Slot, Use, assign, has_a_chance, is_treated_fairly, use_after }
+import ./slots { Need, Request, Slot, Use, has_a_chance, is_treated_fairly, use_after }
 import ./sequence { Sequence, Status }
 import ./timetable { Timetable }
 
@@ -381,20 +382,20 @@ fn Dispatcher.fill_slots(edit self, shortages: Map<QualityId, Shortage>, now: Ti
   claim every order in result { is_safe(order, @plan, @contacts, now) }
   claim every order in result { not is_paused(order.piece, @plan) }
 
-  var requests = @requests(now)
+  requests = @requests(shortages, now)
   if requests.is_empty() { return [] }
   slots = @slots(now)
-  requests.sort_by(request => @place_in_line(request, shortages, slots))
+  line = line_up(requests, slots)
   reserve = @timetable.counted.count(id => @plan.qualities[id].is_basic)
-  grants = assign(slots, requests, reserve)
+  grants = assign(slots, line, reserve)
   orders = @start_all(slots, grants, now)
 
   // This step makes the proof quicker and steadier.
   prove every order in orders { is_safe(order, @plan, @contacts, now) }
 
-  @note_waits(requests, slots, orders, now)
+  @note_waits(line, slots, orders, now)
   proof keeps_best_copies(old self, slots, grants, @jobs, now)
-  proof serves_basic_pieces(old self, slots, requests, grants, self, now)
+  proof serves_basic_pieces(old self, slots, line, grants, self, now)
   orders
 }
 
@@ -434,17 +435,14 @@ fn Dispatcher.note_waits(
   claim are_retold(@sequences, old @sequences)
 
   for request in requests {
-    if request.need is :sure_copy | :duplicate
-        or orders.any(order => order.piece == request.piece) {
-      continue
-    }
+    if request.need.has_copy or orders.any(order => order.piece == request.piece) { continue }
 
     reason: Step = if slots.any(slot => slot.suits(request)) { :no_slot } else { :no_time }
     @note(request.piece, reason, now)
   }
 }
 
-fn Dispatcher.requests(self, now: Time) -> List<Request> {
+fn Dispatcher.requests(self, shortages: Map<QualityId, Shortage>, now: Time) -> List<Request> {
   claim every request in result { @is_faithful(request, now) }
   claim @are_complete(result, now)
 
@@ -465,29 +463,21 @@ fn Dispatcher.requests(self, now: Time) -> List<Request> {
       if not sequence.awaits(number, now) { continue }
       piece = PieceId { quality: id, number }
       jobs = @jobs.filter(job => job.order.piece == piece)
-      time_left = sequence.deadline(number) - now
-      if @lacks_sure_copy(quality, jobs, now) {
-        requests.push(@request(piece, :sure_copy, jobs, time_left))
-      }
-
-      if @need(quality, jobs, now) is some(need) {
-        requests.push(@request(piece, need, jobs, time_left))
-      }
+      need = @need(quality, jobs, now) else continue
+      requests.push(Request {
+        piece,
+        need,
+        cost: quality.cost,
+        time_left: sequence.deadline(number) - now,
+        holders: jobs.map(job => job.order.worker),
+        priority: @priority(piece),
+        quality_rank: @governor.shares.ranks[id],
+        is_short: shortages.has(id),
+      })
     }
   }
 
   requests
-}
-
-fn Dispatcher.request(self, piece: PieceId, need: Need, jobs: [Job], time_left: Int) -> Request {
-  Request {
-    piece,
-    need,
-    cost: @plan.qualities[piece.quality].cost,
-    time_left,
-    holders: jobs.map(job => job.order.worker),
-    rank: @rank(piece, need),
-  }
 }
 
 // A doubtful copy mustn't keep its piece from one that's sure to be in time.
@@ -504,12 +494,17 @@ fn Dispatcher.need(self, quality: Quality, jobs: [Job], now: Time) -> Need? {
 
   // A basic piece's only copy on time asks for a duplicate if nobody could make a second try.
   claim if quality.is_basic and jobs.filter(job => not job.is_late) is [only] {
-    if @has_no_second_try(only, now) { result == :duplicate }
+    if @has_no_second_try(only, now) { result is some(:duplicate | :sure_copy_or_duplicate) }
   }
 
   match jobs.filter(job => not job.is_late) {
     [] => if quality.is_basic { :basic } else { :optional }
-    [only] if quality.is_basic and @is_risky(only, now) => :duplicate
+    [only] if quality.is_basic and @is_risky(only, now) => if @lacks_sure_copy(quality, jobs, now) {
+      :sure_copy_or_duplicate
+    } else {
+      :duplicate
+    }
+    _ if @lacks_sure_copy(quality, jobs, now) => :sure_copy
     else => none
   }
 }
@@ -546,36 +541,6 @@ fn Dispatcher.is_doubtful(self, job: Job) -> Bool { @expected_back(job).high > j
 
 fn Dispatcher.is_shaky(self, worker: WorkerId, now: Time) -> Bool {
   @contacts[worker].was_unwell_since(now - @plan.steady)
-}
-
-// The usual order is by deadline, with two exceptions for when they can't all make it. Qualities
-// that capacity doesn't reach go last, by priority. And long shots give way, or each would delay
-// the next piece into being one too.
-fn Dispatcher.place_in_line(
-  self,
-  request: Request,
-  shortages: Map<QualityId, Shortage>,
-  slots: [Slot],
-) -> (Int, Int, Bool, Int, Int) {
-  Request { piece, need, cost, time_left, .. } = request
-  priority = @priority(piece)
-  tier = if shortages.has(piece.quality) { priority } else { 0 }
-  is_long_shot = slots.all(slot => {
-    slot.pace.turnaround(cost).middle() > time_left or slot.may_stop_during(request)
-  })
-
-  // Optional pieces differ so much in cost that the deadline for starting is the one that matters.
-  urgency = if need == :optional { time_left - cost.middle() } else { time_left }
-  (need.kind(), tier, is_long_shot, urgency, priority)
-}
-
-// How much a piece matters, for when those of its kind can't all be in time.
-fn Dispatcher.rank(self, piece: PieceId, need: Need) -> Int {
-  match need {
-    :basic | :sure_copy => @priority(piece)
-    :duplicate => 0
-    :optional => @governor.shares.ranks[piece.quality]
-  }
 }
 
 fn Dispatcher.priority(self, piece: PieceId) -> Int {
@@ -679,8 +644,7 @@ fn Dispatcher.start(edit self, request: Request, slot: Slot, now: Time) -> Order
   order = Order { worker, slot: index, ticket: @last_ticket, piece, deadline: now + time_left }
   finishes_at = Span.exactly(now).plus(slot.pace.time_to_finish(cost))
   @jobs.push(Job { order, ordered_at: now, finishes_at })
-  is_second = request.need is :sure_copy | :duplicate
-  @note(piece, if is_second { :duplicated(worker) } else { :sent(worker) }, now)
+  @note(piece, if request.need.has_copy { :duplicated(worker) } else { :sent(worker) }, now)
   order
 }
 

@@ -1,6 +1,4 @@
-// Decides which waiting piece gets which slot.
-part forecast
-
+// Decides which slot a piece gets, once it's that piece's turn in the line.
 import ./messages { PieceId }
 import ./pace { Pace, turn_interval }
 import ./scenario { Span, WorkerId }
@@ -9,17 +7,18 @@ import ./scenario { Span, WorkerId }
 // the best is `basic`, and any others are duplicates.
 pub type Use = free | late | optional | duplicate | basic
 
-// Why a piece wants a slot, from the most pressing. A basic piece whose copies are all in doubt
-// waits as if it had none, but only for a slot that's sure to be in time.
-pub table Need | use: Use {
-  basic        | :basic
-  sure_copy    | :basic
-  duplicate    | :duplicate
-  optional     | :optional
-}
+// With how much luck a piece has to be in time, for a slot to be worth sending it to.
+pub type Luck = best | average | worst
 
-// Needs that make the same use of a slot are of one kind. The kinds are served in this order.
-pub fn Need.kind(self) -> Int { -Int(@use) }
+// Why a piece wants a slot. The rounds are served in order. A basic piece whose copies are in doubt
+// waits as if it had none, but only for a slot that's sure to be in time.
+pub table Need           | use: Use   | round: Int | luck: Luck | has_copy: Bool {
+  basic                  | :basic     | 1          | :best      | false
+  sure_copy              | :basic     | 1          | :worst     | true
+  sure_copy_or_duplicate | :basic     | 1          | :worst     | true
+  duplicate              | :duplicate | 2          | :average   | true
+  optional               | :optional  | 3          | :average   | false
+}
 
 pub data Slot {
   worker: WorkerId,
@@ -40,26 +39,28 @@ pub data Request {
   cost: Span,
   time_left: Int,
   holders: List<WorkerId> = [],  // The workers that already have this piece.
-  rank: Int = 0,                 // Among those of its kind, a lower number matters more.
+  priority: Int = 0,             // That of its channel.
+  quality_rank: Int = 0,         // The quality with the highest number is the first to be given up.
+  is_short: Bool = false,        // Whether the workers can't carry its quality at present.
 }
 
-table may_take(need: Need, use: Use) -> Bool {
-  _                                  | :free              => true
-  :basic or :sure_copy or :duplicate | :late or :optional => true
-  :basic or :sure_copy               | :duplicate         => true
-  _                                  | _                  => false
+// Whether a piece that's wanted for one use may take a slot that has another.
+pub table may_take(wanted: Use, present: Use) -> Bool {
+  _                    | :free              => true
+  :basic or :duplicate | :late or :optional => true
+  :basic               | :duplicate         => true
+  _                    | _                  => false
 }
 
-// A basic piece is worth any chance of being in time. Most others have to be likely to make it.
 pub fn Slot.suits(self, request: Request) -> Bool {
   claim if request.need == :basic { result == has_a_chance(request, self) }
   claim if result { is_clear_of_maintenance(request, self) }
 
   turnaround = @pace.turnaround(request.cost)
-  estimate = match request.need {
-    :basic => turnaround.low
-    :sure_copy => turnaround.high
-    :duplicate | :optional => turnaround.middle()
+  estimate = match request.need.luck {
+    :best => turnaround.low
+    :average => turnaround.middle()
+    :worst => turnaround.high
   }
 
   estimate <= request.time_left
@@ -91,7 +92,7 @@ pub spec fn is_clear_of_maintenance(request: Request, slot: Slot) -> Bool {
 pub spec fn use_after(slot: Slot, grant: Request?) -> Use {
   request = grant else return slot.use
   match request.need {
-    :basic | :sure_copy => :basic
+    :basic | :sure_copy | :sure_copy_or_duplicate => :basic
     :duplicate => :duplicate
     :optional => :optional
   }
@@ -105,70 +106,31 @@ pub spec fn is_treated_fairly(request: Request, slots: [Slot], grants: [Request?
     })
 }
 
-pub spec fn follow_the_rules(grants: [Request?], slots: [Slot], requests: [Request]) -> Bool {
-  grants.size == slots.size
-    // No basic piece is left waiting for a slot that's idle, or that does anything less important.
-    and every request in requests {
-      if request.need == :basic { is_treated_fairly(request, slots, grants) }
-    }
-    // Nothing interrupts a basic piece that's on time, and optional work interrupts nothing at all.
-    and every at, slot in slots {
-      if grants[at] is some(request) {
-        requests.has(request)
-          and slot.use != :basic
-          and (request.need != :optional or slot.use == :free)
-          and is_clear_of_maintenance(request, slot)
-      }
-    }
-}
-
-// Returns the request that each slot is to start. They're served in the order given, except that
-// the least important go to the back of their kind while they'd make a more important one late.
+// Returns the position of the slot that the request gets, given those that are already granted.
 // `reserve` is how many basic pieces could ask for a slot at once.
-pub fn assign(slots: [Slot], requests: [Request], reserve: Size) -> List<Request?> {
-  claim follow_the_rules(result, slots, requests)
-
-  var line = copy requests, grants = serve_in_order(slots, line, reserve)
-
-  // This ends, since those at the back are in order of rank, and each round adds to them.
-  while next_to_give_way(slots, line, grants) is some(loser) {
-    line.sort_by(request => {
-      gives_way = request.need.use == loser.need.use and request.rank >= loser.rank
-      (request.need.kind(), if gives_way { request.rank } else { 0 })
-    })
-
-    grants = serve_in_order(slots, line, reserve)
+pub fn choose_slot(slots: [Slot], grants: [Request?], request: Request, reserve: Size) -> Int? {
+  require grants.size == slots.size
+  claim if result is some(at) {
+    0 <= at < slots.size
+      and may_take(request.need.use, use_after(slots[at], grants[at]))
+      and is_clear_of_maintenance(request, slots[at])
   }
 
-  grants
-}
+  claim if result is none and request.need == :basic { is_treated_fairly(request, slots, grants) }
 
-fn serve_in_order(slots: [Slot], requests: [Request], reserve: Size) -> List<Request?> {
-  claim follow_the_rules(result, slots, requests)
-
-  var grants: List<Request?> = List.filled(slots.size, none)
-  for request in requests {
-    // A piece may ask both for a sure copy and for a duplicate, but gets only one.
-    if request.need == :duplicate and grants.any(grant => grant?.piece == request.piece) {
-      continue
-    }
-
-    var chosen = best_slot(slots, grants, request) else continue
-    if request.need.use == :basic and slots[chosen].use is :optional | :duplicate {
-      chosen = surplus_slot(slots, grants, request, reserve) else chosen
-    }
-
-    grants[chosen] = request
+  best = try best_slot(slots, grants, request)
+  if request.need.use == :basic and slots[best].use is :optional | :duplicate {
+    surplus_slot(slots, grants, request, reserve) else best
+  } else {
+    best
   }
-
-  grants
 }
 
 fn best_slot(slots: [Slot], grants: [Request?], request: Request) -> Int? {
   require grants.size == slots.size
   claim if result is some(at) {
     0 <= at < slots.size
-      and may_take(request.need, use_after(slots[at], grants[at]))
+      and may_take(request.need.use, use_after(slots[at], grants[at]))
       and is_clear_of_maintenance(request, slots[at])
   }
 
@@ -179,7 +141,7 @@ fn best_slot(slots: [Slot], grants: [Request?], request: Request) -> Int? {
     invariant (best is none) == (least is none)
 
     use = if grants[at] is some(granted) { granted.need.use } else { slot.use }
-    if not may_take(request.need, use) or not slot.suits(request) { continue }
+    if not may_take(request.need.use, use) or not slot.suits(request) { continue }
     drawbacks = slot.drawbacks(request)
     if least is some(rival) and rival <= drawbacks { continue }
     best = at
@@ -214,33 +176,45 @@ fn Slot.is_gamble(self, request: Request) -> Bool {
   @pace.turnaround(request.cost).high > request.time_left
 }
 
-type Drawbacks = (Bool, Misfit, Int, Bool, Int, Int, Int, Int)
-
-// What counts against giving this slot to the request, with the weightiest first.
-fn Slot.drawbacks(self, request: Request) -> Drawbacks {
-  longest = @pace.turnaround(request.cost).high
-
-  // Work that can be thrown out is safest on the worker with the most room.
-  room = if request.need.use == :basic { 0 } else { @room }
-  (
-    @is_gamble(request),
-    @misfit(request, longest),
-    Int(@use),
-    @is_shaky,
-    -@priority,
-    @busy_for,
-    -room,
-    longest,
-  )
+// What counts against giving a slot to a request. The fields are compared in order.
+data Drawbacks {
+  is_gamble: Bool,
+  misfit: Misfit,
+  interrupts: Int,  // The position of the slot's present use.
+  is_shaky: Bool,
+  importance: Int,  // That of the channel whose piece would be thrown out.
+  wasted_work: Int,
+  crowdedness: Int,
+  longest_trip: Int,
 }
 
-type Misfit = (Bool, Bool, Int)
+Drawbacks is Ordered
+
+fn Slot.drawbacks(self, request: Request) -> Drawbacks {
+  longest_trip = @pace.turnaround(request.cost).high
+  is_basic = request.need.use == :basic
+  Drawbacks {
+    is_gamble: @is_gamble(request),
+    misfit: if is_basic { @misfit(request, longest_trip) } else { Misfit {} },
+    interrupts: Int(@use),
+    is_shaky: @is_shaky,
+    importance: -@priority,
+    wasted_work: @busy_for,
+    // Work that can be thrown out is safest on the worker with the most room.
+    crowdedness: if is_basic { 0 } else { -@room },
+    longest_trip,
+  }
+}
 
 // A basic piece picks its kind of worker before it looks at what it would interrupt, or optional
-// work could steer it to a slot that a later basic piece needs. If it has time for a second try,
-// it leaves the faster workers to pieces that don't.
-fn Slot.misfit(self, request: Request, longest: Int) -> Misfit {
-  if request.need.use != :basic { return (false, false, 0) }
-  is_tight = 2 * longest + turn_interval > request.time_left
-  (@is_shaky, is_tight, if is_tight { -@pace.speed } else { @pace.speed })
+// work could steer it to a slot that a later basic piece needs.
+data Misfit { is_shaky: Bool = false, is_tight: Bool = false, wrong_speed: Int = 0 }
+
+Misfit is Ordered
+
+// If the piece has time for a second try, it leaves the faster workers to pieces that don't.
+fn Slot.misfit(self, request: Request, longest_trip: Int) -> Misfit {
+  is_tight = 2 * longest_trip + turn_interval > request.time_left
+  wrong_speed = if is_tight { -@pace.speed } else { Int(@pace.speed) }
+  Misfit { is_shaky: @is_shaky, is_tight, wrong_speed }
 }

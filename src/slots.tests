@@ -1,37 +1,10 @@
+import ./line { assign }
+import ./sample_slots { grants_for, request, slot }
 import ./scenario { Speed }
-
-fn slot(worker: WorkerId, use: Use, speed: Speed = 100, busy_for: Int = 0) -> Slot {
-  Slot { worker, index: 0, pace: Pace(speed, Span.exactly(0), 0), use, busy_for }
-}
-
-fn request(need: Need, number: Int = 0, time_left: Int = 3000) -> Request {
-  Request {
-    piece: PieceId { quality: 0, number },
-    need,
-    cost: Span { low: 800, high: 1200 },
-    time_left,
-  }
-}
-
-// Every free slot is in reserve, so there's no surplus.
-fn grants_for(slots: [Slot], requests: [Request]) -> List<Request?> {
-  assign(slots, requests, reserve: slots.size)
-}
 
 // The position of the slot that a lone request gets.
 fn choice(slots: [Slot], lone: Request) -> Int? {
   grants_for(slots, [lone]).find_where(grant => grant is not none)
-}
-
-test "requests are served in order, and each gets one slot" {
-  (first, second) = (request(:basic, 1), request(:basic, 2))
-  expect grants_for([slot(0, :free)], [first, second]) == [first]
-  expect grants_for([slot(0, :free), slot(1, :free), slot(2, :free)], [first, second])
-    == [first, second, none]
-}
-
-test "a basic piece gets the last slot even if an optional one asks first" {
-  expect grants_for([slot(0, :free)], [request(:optional), request(:basic)]) == [request(:basic)]
 }
 
 test "a basic piece wastes as little work as it can" {
@@ -79,15 +52,6 @@ test "a piece that's in doubt takes what a waiting one could, but only if it's s
   expect Use.all.filter(
     use => choice([slot(0, use)], request(:sure_copy, time_left: time_left)) == 0
   ) == allowed
-}
-
-test "a piece that asks for both a sure copy and a duplicate gets the better that there is" {
-  (speed, granted) = each((100, Need.sure_copy), (35, :duplicate))
-  grants = grants_for(
-    [slot(0, :free, speed), slot(1, :free, speed)],
-    [request(:sure_copy), request(:duplicate)],
-  )
-  expect grants == [request(granted), none]
 }
 
 test "a piece doesn't go to a worker that already has it" {
@@ -163,38 +127,4 @@ test "a piece that's due after maintenance starts is sent only if it's sure to b
     each((1300, 3000, true), (1299, 3000, false), (1200, 1200, true), (1200, 1201, false))
   asked = request(each(Need.basic, :duplicate, :optional), time_left: time_left)
   expect (choice([Slot { ..slot(0, :free), stops_in }], asked) == 0) == is_sent
-}
-
-// Each takes 1050ms on average, with the time that it takes to notice the messages.
-fn ranked(rank: Int, time_left: Int) -> Request {
-  Request { ..request(:basic, rank, time_left), rank }
-}
-
-test "a piece gives way just when it would make a more important one late, which could be in time" {
-  (time_left, winner) = each((2100, 2), (2099, 1), (1000, 1), (999, 2))
-  expect grants_for([slot(0, :free)], [ranked(2, 1500), ranked(1, time_left)])[0]?.rank == winner
-}
-
-test "a piece needn't give way to one that a busy slot will be free for" {
-  (free_in, winner) = each((950, 2), (951, 1))
-  slots = [slot(0, :free), Slot { ..slot(1, :basic), free_in }]
-  expect grants_for(slots, [ranked(2, 1500), ranked(1, 2000)]).map(grant => grant?.rank)
-    == [winner, none]
-}
-
-test "a busy slot isn't counted on if its worker's maintenance would come too soon" {
-  (stops_in, winner) = each((1800, 2), (1799, 1))
-  slots = [slot(0, :free), Slot { ..slot(1, :basic), free_in: 500, stops_in }]
-  expect grants_for(slots, [ranked(2, 1500), ranked(1, 2000)])[0]?.rank == winner
-}
-
-test "a piece gives up the only slot that's fast enough for a more important one" {
-  slots = [slot(0, :free), slot(1, :free, speed: 200)]
-  costly = Request { ..ranked(1, 1500), cost: Span.exactly(2400) }
-  expect grants_for(slots, [ranked(2, 1400), costly]).map(grant => grant?.rank) == [2, 1]
-}
-
-test "once the least important have given way, the rest keep their order" {
-  line = [ranked(3, 1100), ranked(2, 1200), ranked(1, 2500)]
-  expect grants_for([slot(0, :free)], line)[0]?.rank == 2
 }
