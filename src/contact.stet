@@ -166,9 +166,10 @@ pub fn Contact.remember_health(edit self, now: Time) {
   if @outlook(now) != :well { @troubled_at = now }
 }
 
-pub fn Contact.was_unwell_since(self, since: Time) -> Bool {
-  @unwell_at is some(at) and at >= since
-}
+// It hasn't been well for long enough to be trusted alone with a basic piece.
+pub fn Contact.is_shaky(self, steady: Millis, now: Time) -> Bool { @was_unwell_since(now - steady) }
+
+fn Contact.was_unwell_since(self, since: Time) -> Bool { @unwell_at is some(at) and at >= since }
 
 pub fn Contact.pace(self) -> Pace {
   claim @goes_at(result)

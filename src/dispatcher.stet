@@ -3,9 +3,11 @@ part dispatcher_terms, dispatcher_proof
 
 import ./contact { Contact }
 import ./governor { Governor }
+import ./jobs {
+  Job, is_basic, is_doubtful, is_hopeless, is_overdue, is_protected, is_sure, need_of, was_stopped,
+}
 import ./line { assign, line_up }
 import ./messages { Order, PieceId, Report, Ticket }
-import ./pace { turn_interval }
 import ./periods { is_in_any }
 import ./reasons { Shortage, Step }
 import ./scenario { Plan, Quality, QualityId, Span, Time, WorkerId }
@@ -15,10 +17,6 @@ import ./timetable { Timetable }
 
 pub type Change = step(Step) | delivered(WorkerId) | published(Status)
 pub data Event { at: Time, piece: PieceId, change: Change }
-
-// An order that a worker is believed to be working on. A late job keeps its slot until a basic
-// piece needs it, since a worker that's silent or slow may still deliver.
-data Job { order: Order, ordered_at: Time, finishes_at: Span, is_late: Bool = false }
 
 pub type Dispatcher {
   plan: Plan,
@@ -141,7 +139,7 @@ pub fn Dispatcher.take_turn(edit self, now: Time) -> List<Order> {
   claim every order in result { not is_paused(order.piece, @plan) }
 
   // No piece is left with a worker that has stopped since it got it.
-  claim every job in @jobs { not is_caught(job, @contacts, now) }
+  claim every job in @jobs { not was_stopped(job, @contacts, now) }
 
   // Each piece that has been recorded is there, and each whose deadline has passed is published.
   claim every sequence in @sequences {
@@ -155,7 +153,7 @@ pub fn Dispatcher.take_turn(edit self, now: Time) -> List<Order> {
   claim every order in result {
     every job in old @jobs {
       if is_in(job.order, order.worker, order.slot) and now <= job.order.deadline {
-        is_basic(order.piece, @plan) or is_caught(job, @contacts, now)
+        is_basic(order.piece, @plan) or was_stopped(job, @contacts, now)
       }
     }
   }
@@ -165,7 +163,7 @@ pub fn Dispatcher.take_turn(edit self, now: Time) -> List<Order> {
     if is_basic(job.order.piece, @plan)
         and now <= job.order.deadline
         and not is_hopeless(job, @contacts, now)
-        and not is_caught(job, @contacts, now) {
+        and not was_stopped(job, @contacts, now) {
       is_under_way(job.order.piece, @jobs)
     }
   }
@@ -175,7 +173,7 @@ pub fn Dispatcher.take_turn(edit self, now: Time) -> List<Order> {
     if is_basic(job.order.piece, @plan)
         and is_sure(job, @contacts, now)
         and not is_hopeless(job, @contacts, now)
-        and not is_caught(job, @contacts, now) {
+        and not was_stopped(job, @contacts, now) {
       has_sure_copy(job.order.piece, @jobs, @contacts, now)
     }
   }
@@ -205,7 +203,7 @@ pub fn Dispatcher.take_turn(edit self, now: Time) -> List<Order> {
   @find_late_jobs(now)
 
   prove every job in old @jobs {
-    if now <= job.order.deadline and not is_caught(job, @contacts, now) {
+    if now <= job.order.deadline and not was_stopped(job, @contacts, now) {
       @jobs.has(Job { ..job, is_late: is_hopeless(job, @contacts, now) })
     }
   }
@@ -326,20 +324,11 @@ fn Dispatcher.publish(edit self, now: Time) {
 
 fn Dispatcher.drop_stopped_jobs(edit self, now: Time) {
   claim are_retold(@sequences, old @sequences)
-  claim @jobs == (old @jobs).filter(job => not is_caught(job, @contacts, now))
+  claim @jobs == (old @jobs).filter(job => not was_stopped(job, @contacts, now))
 
   stopped = @jobs.filter(job => job.was_stopped(@contacts, now))
   @jobs.retain(job => not job.was_stopped(@contacts, now))
   for job in stopped { @note(job.order.piece, :stopped(job.order.worker), now) }
-}
-
-// Whether maintenance has started since the order, and before its deadline. A brief one may already
-// be over.
-fn Job.was_stopped(self, contacts: [Contact], now: Time) -> Bool {
-  claim result == is_caught(self, contacts, now)
-
-  start = contacts[@order.worker].next_stop(@ordered_at) else return false
-  start <= now and start < @order.deadline
 }
 
 fn Dispatcher.find_late_jobs(edit self, now: Time) {
@@ -350,23 +339,10 @@ fn Dispatcher.find_late_jobs(edit self, now: Time) {
   }
 
   for at in 0..@jobs.size {
-    reason = @why_late(@jobs[at], now)
+    reason = @jobs[at].why_late(@contacts, now)
     if reason is some(step) and not @jobs[at].is_late { @note(@jobs[at].order.piece, step, now) }
     @jobs[at].is_late = reason is not none
   }
-}
-
-fn Dispatcher.why_late(self, job: Job, now: Time) -> Step? {
-  proved require is_known(job.order, @plan)
-  claim (result is not none) == is_hopeless(job, @contacts, now)
-
-  worker = job.order.worker
-  if @contacts[worker].health(now) == :silent { return :went_silent(worker) }
-  if @expected_back(job).low > job.order.deadline { :ran_late(worker) } else { none }
-}
-
-fn Dispatcher.expected_back(self, job: Job) -> Span {
-  job.finishes_at.plus(@contacts[job.order.worker].pace().report_delay)
 }
 
 fn Dispatcher.fill_slots(edit self, shortages: Map<QualityId, Shortage>, now: Time) -> List<Order> {
@@ -462,14 +438,14 @@ fn Dispatcher.requests(self, shortages: Map<QualityId, Shortage>, now: Time) -> 
 
       if not sequence.awaits(number, now) { continue }
       piece = PieceId { quality: id, number }
-      jobs = @jobs.filter(job => job.order.piece == piece)
-      need = @need(quality, jobs, now) else continue
+      copies = @jobs.filter(job => job.order.piece == piece)
+      need = need_of(quality, copies, @plan, @contacts, now) else continue
       requests.push(Request {
         piece,
         need,
         cost: quality.cost,
         time_left: sequence.deadline(number) - now,
-        holders: jobs.map(job => job.order.worker),
+        holders: copies.map(job => job.order.worker),
         priority: @priority(piece),
         quality_rank: @governor.shares.ranks[id],
         is_short: shortages.has(id),
@@ -478,69 +454,6 @@ fn Dispatcher.requests(self, shortages: Map<QualityId, Shortage>, now: Time) -> 
   }
 
   requests
-}
-
-// A doubtful copy mustn't keep its piece from one that's sure to be in time.
-fn Dispatcher.lacks_sure_copy(self, quality: Quality, jobs: [Job], now: Time) -> Bool {
-  quality.is_basic
-    and jobs.any(job => not job.is_late and @is_doubtful(job))
-    and jobs.all(job => job.is_late or @is_doubtful(job) or @is_overdue(job, now))
-}
-
-// Returns why a missing piece that has these jobs wants another slot, if it does.
-fn Dispatcher.need(self, quality: Quality, jobs: [Job], now: Time) -> Need? {
-  claim (result == :basic) == (quality.is_basic and every job in jobs { job.is_late })
-  claim if result is some(need) { (need == :optional) == not quality.is_basic }
-
-  // A basic piece's only copy on time asks for a duplicate if nobody could make a second try.
-  claim if quality.is_basic and jobs.filter(job => not job.is_late) is [only] {
-    if @has_no_second_try(only, now) { result is some(:duplicate | :sure_copy_or_duplicate) }
-  }
-
-  match jobs.filter(job => not job.is_late) {
-    [] => if quality.is_basic { :basic } else { :optional }
-    [only] if quality.is_basic and @is_risky(only, now) => if @lacks_sure_copy(quality, jobs, now) {
-      :sure_copy_or_duplicate
-    } else {
-      :duplicate
-    }
-    _ if @lacks_sure_copy(quality, jobs, now) => :sure_copy
-    else => none
-  }
-}
-
-fn Dispatcher.is_risky(self, job: Job, now: Time) -> Bool {
-  @is_overdue(job, now) or @is_shaky(job.order.worker, now) or @is_too_late_for_others(job, now)
-}
-
-// If the job's worker fails, it's another that has to make the second try. With no other, there's
-// nowhere for a duplicate to go.
-fn Dispatcher.is_too_late_for_others(self, job: Job, now: Time) -> Bool {
-  claim result == @has_no_second_try(job, now)
-
-  cost = @plan.qualities[job.order.piece.quality].cost
-  deadline = job.order.deadline
-  retry_at = @expected_back(job).high + turn_interval
-  var has_others = false
-  for worker, contact in @contacts {
-    if worker == job.order.worker or not contact.takes_work(now) { continue }
-    time_left = min(contact.next_stop(now) else deadline, deadline) - retry_at
-    has_time = contact.pace().turnaround(cost).high <= time_left
-    prove has_time == contact.is_sure(cost, time_left)
-    if has_time { return false }
-    has_others = true
-  }
-
-  has_others
-}
-
-fn Dispatcher.is_overdue(self, job: Job, now: Time) -> Bool { now > @expected_back(job).high }
-
-// Even if it has a chance, it would be late with bad luck.
-fn Dispatcher.is_doubtful(self, job: Job) -> Bool { @expected_back(job).high > job.order.deadline }
-
-fn Dispatcher.is_shaky(self, worker: WorkerId, now: Time) -> Bool {
-  @contacts[worker].was_unwell_since(now - @plan.steady)
 }
 
 fn Dispatcher.priority(self, piece: PieceId) -> Int {
@@ -579,7 +492,7 @@ fn Dispatcher.slots_of(self, worker: WorkerId, now: Time) -> List<Slot> {
     index: 0,
     pace,
     use: :free,
-    is_shaky: @is_shaky(worker, now),
+    is_shaky: @contacts[worker].is_shaky(@plan.steady, now),
     stops_in,
     room,
   }
@@ -591,35 +504,19 @@ fn Dispatcher.slots_of(self, worker: WorkerId, now: Time) -> List<Slot> {
       if @jobs[earlier].order.worker == worker {
         own.get(@jobs[earlier].order.slot) is some(slot)
           and slot.use != :free
-          and (slot.use == :basic) == @is_protected(@jobs[earlier], now)
+          and (slot.use == :basic) == @protects(@jobs[earlier], now)
       }
     }
 
     if job.order.worker != worker { continue }
     edit slot = own[job.order.slot]
-    slot.use = @use(job, now)
+    slot.use = job.use(@jobs, @plan, @contacts, now)
     slot.priority = @priority(job.order.piece)
     slot.busy_for = now - job.ordered_at
-    slot.free_in = max(min(@expected_back(job).middle(), job.order.deadline) - now, 0)
+    slot.free_in = job.time_to_go(@contacts, now)
   }
 
   own
-}
-
-fn Dispatcher.use(self, job: Job, now: Time) -> Use {
-  proved require @jobs.has(job)
-  claim result != :free and (result == :basic) == @is_protected(job, now)
-
-  if job.is_late { return :late }
-  piece = job.order.piece
-  if not @plan.qualities[piece.quality].is_basic { return :optional }
-
-  // Of a basic piece's copies, exactly one is protected: the oldest, unless it's overdue or
-  // doubtful.
-  copies = @jobs.filter(other => other.order.piece == piece and not other.is_late)
-  protected =
-    copies.min_by(other => (@is_overdue(other, now), @is_doubtful(other), other.order.ticket))
-  if protected?.order == job.order { :basic } else { :duplicate }
 }
 
 fn Dispatcher.start(edit self, request: Request, slot: Slot, now: Time) -> Order {

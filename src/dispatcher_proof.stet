@@ -9,33 +9,8 @@ spec fn are_distinct(slots: [Slot]) -> Bool {
   }
 }
 
-spec fn is_past_due(job: Job, contacts: [Contact], now: Time) -> Bool {
-  contact = contacts.get(job.order.worker) else return true
-  now > job.finishes_at.high + contact.slowest_report()
-}
-
-spec fn may_be_late(job: Job, contacts: [Contact]) -> Bool {
-  contact = contacts.get(job.order.worker) else return true
-  job.finishes_at.high + contact.slowest_report() > job.order.deadline
-}
-
-spec fn is_better(job: Job, other: Job, contacts: [Contact], now: Time) -> Bool {
-  if is_past_due(job, contacts, now) != is_past_due(other, contacts, now) {
-    is_past_due(other, contacts, now)
-  } else if may_be_late(job, contacts) != may_be_late(other, contacts) {
-    may_be_late(other, contacts)
-  } else {
-    job.order.ticket < other.order.ticket
-  }
-}
-
-// The best of a basic piece's copies that are on time.
-spec fn Dispatcher.is_protected(self, job: Job, now: Time) -> Bool {
-  is_basic(job.order.piece, @plan) and not job.is_late and every other in @jobs {
-    if other.order.piece == job.order.piece and not other.is_late {
-      not is_better(other, job, @contacts, now)
-    }
-  }
+spec fn Dispatcher.protects(self, job: Job, now: Time) -> Bool {
+  is_protected(job, @jobs, @plan, @contacts, now)
 }
 
 // The request says nothing false of its piece.
@@ -58,7 +33,7 @@ spec fn Dispatcher.is_true_to_jobs(self, slot: Slot, now: Time) -> Bool {
     and contact.is_next_stop(now, slot.stops_in.map(wait => now + wait))
     and every job in @jobs {
       if is_in(job.order, slot.worker, slot.index) {
-        slot.use != :free and (slot.use == :basic) == @is_protected(job, now)
+        slot.use != :free and (slot.use == :basic) == @protects(job, now)
       }
     }
     and (slot.use == :free or any job in @jobs { is_in(job.order, slot.worker, slot.index) })
@@ -163,19 +138,19 @@ proof fn has_best_copy(dispatcher: Dispatcher, job: Job, now: Time) {
     and is_basic(job.order.piece, dispatcher.plan)
     and not job.is_late
   claim any best in dispatcher.jobs {
-    best.order.piece == job.order.piece and dispatcher.is_protected(best, now)
+    best.order.piece == job.order.piece and dispatcher.protects(best, now)
   }
 
   copies =
     dispatcher.jobs.filter(other => other.order.piece == job.order.piece and not other.is_late)
   best = copies.min_by(
     other => (
-      is_past_due(other, dispatcher.contacts, now),
-      may_be_late(other, dispatcher.contacts),
+      is_overdue(other, dispatcher.contacts, now),
+      is_doubtful(other, dispatcher.contacts, now),
       other.order.ticket,
     )
   )
-  prove best is some(found) and dispatcher.jobs.has(found) and dispatcher.is_protected(found, now)
+  prove best is some(found) and dispatcher.jobs.has(found) and dispatcher.protects(found, now)
 }
 
 proof fn keeps_best_copies(
@@ -193,7 +168,7 @@ proof fn keeps_best_copies(
 
   // A protected copy's slot is never granted, and each piece that's under way has such a copy.
   prove every job in before.jobs {
-    if before.is_protected(job, now) { after.has(job) }
+    if before.protects(job, now) { after.has(job) }
   }
 
   prove every job in before.jobs {

@@ -18,10 +18,6 @@ spec fn are_apart(jobs: [Job]) -> Bool {
   }
 }
 
-spec fn is_basic(piece: PieceId, plan: Plan) -> Bool {
-  plan.qualities.get(piece.quality) is some(quality) and quality.is_basic
-}
-
 spec fn is_paused(piece: PieceId, plan: Plan) -> Bool {
   quality = plan.qualities.get(piece.quality) else return false
   channel = plan.channels.get(quality.channel) else return false
@@ -37,29 +33,10 @@ spec fn is_ready(piece: PieceId, sequences: [Sequence]) -> Bool {
   sequence.pieces.get(piece.number) is some(:ready(_, _))
 }
 
-// Its worker is silent, or by the latest news can't have it back by its deadline.
-spec fn is_hopeless(job: Job, contacts: [Contact], now: Time) -> Bool {
-  contact = contacts.get(job.order.worker) else return true
-  contact.is_silent(now) or job.finishes_at.low + contact.quickest_report() > job.order.deadline
-}
-
-// By the latest news it will be back by its deadline even with the worst of luck, and isn't
-// overdue.
-spec fn is_sure(job: Job, contacts: [Contact], now: Time) -> Bool {
-  contact = contacts.get(job.order.worker) else return false
-  now <= job.finishes_at.high + contact.slowest_report() <= job.order.deadline
-}
-
 spec fn has_sure_copy(piece: PieceId, jobs: [Job], contacts: [Contact], now: Time) -> Bool {
   any job in jobs {
     job.order.piece == piece and not job.is_late and is_sure(job, contacts, now)
   }
-}
-
-// Its worker's maintenance has started since it was ordered, and before its deadline.
-spec fn is_caught(job: Job, contacts: [Contact], now: Time) -> Bool {
-  contact = contacts.get(job.order.worker) else return false
-  contact.stops_between(job.ordered_at, min(now + 1, job.order.deadline))
 }
 
 // Its worker isn't silent or stopped, and maintenance won't find it unfinished and still wanted.
@@ -91,21 +68,6 @@ spec fn Dispatcher.could_use(self, piece: PieceId, worker: WorkerId, now: Time) 
   not contact.is_absent(now)
     and contact.has_a_chance(quality.cost, sequence.due_at(piece.number) - now)
     and contact.is_safe_for(quality.cost, now, now, sequence.due_at(piece.number))
-}
-
-// There are other workers that take work, but none of them would be sure to be in time if it
-// got the piece a turn after this job should have been back, or could be sent it then.
-spec fn Dispatcher.has_no_second_try(self, job: Job, now: Time) -> Bool {
-  own = @contacts.get(job.order.worker) else return false
-  quality = @plan.qualities.get(job.order.piece.quality) else return false
-  retry_at = job.finishes_at.high + own.slowest_report() + 50
-  any worker, contact in @contacts { worker != job.order.worker and not contact.is_absent(now) }
-    and every worker, contact in @contacts {
-      worker == job.order.worker
-        or contact.is_absent(now)
-        or not contact.is_sure(quality.cost, job.order.deadline - retry_at)
-        or not contact.is_safe_for(quality.cost, now, retry_at, job.order.deadline)
-    }
 }
 
 spec fn Dispatcher.does_basic_work(self, worker: WorkerId, index: Int) -> Bool {

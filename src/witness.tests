@@ -116,7 +116,7 @@ fn Witness.hear(edit self, report: Report, now: Time) {
       if report.running.first_where(task => task.ticket == held.order.ticket) is some(task) {
         held.finish = Span.exactly(task.finishes_at)
       } else if report.sent_at > held.sent_at + @plan.delay.high + turn_length
-          and not @is_caught(held, now) {
+          and not @was_stopped(held, now) {
         @lost.push(held)
         continue
       }
@@ -130,7 +130,7 @@ fn Witness.is_wanted(self, piece: PieceId, now: Time) -> Bool {
   now <= due_at(@plan, piece) and not @back.has(piece)
 }
 
-fn Witness.is_caught(self, held: Held, now: Time) -> Bool {
+fn Witness.was_stopped(self, held: Held, now: Time) -> Bool {
   @plan.workers[held.order.worker].maintenance.list.any(period => {
     held.sent_at <= period.start <= now and period.start < held.order.deadline
   })
@@ -140,8 +140,8 @@ fn Witness.see_turn(edit self, tick: Tick) -> Turn {
   now = tick.now
   workers = List.filled_by(@news.size, worker => @belief(worker, now))
   live = @held.filter(held => @is_wanted(held.order.piece, now))
-  stopped = live.filter(held => @is_caught(held, now))
-  before = live.filter(held => not @is_caught(held, now)).map(held => @judged(held, workers, now))
+  stopped = live.filter(held => @was_stopped(held, now))
+  before = live.filter(held => not @was_stopped(held, now)).map(held => @judged(held, workers, now))
 
   @held = before.filter(held => not tick.orders.any(order => is_same_slot(order, held.order)))
   for order in tick.orders {
