@@ -85,7 +85,10 @@ fn Dispatcher.requests(self, shortages: Map<QualityId, Shortage>, now: Time) -> 
     invariant every done in @active[..at] { @are_complete_for(done, requests, now) }
 
     sequence = @sequences[id]
+    if sequence.published_count == sequence.pieces.size { continue }
     quality = @plan.qualities[id]
+    (priority, quality_rank) = (@priority(id), @governor.shares.ranks[id])
+    is_short = shortages.has(id)
     for number in sequence.published_count..sequence.pieces.size {
       invariant every request in requests { @is_faithful(request, now) }
       invariant every done in @active[..at] { @are_complete_for(done, requests, now) }
@@ -103,9 +106,9 @@ fn Dispatcher.requests(self, shortages: Map<QualityId, Shortage>, now: Time) -> 
         cost: quality.cost,
         time_left: sequence.deadline(number) - now,
         holders: copies.map(job => job.order.worker),
-        priority: @priority(piece),
-        quality_rank: @governor.shares.ranks[id],
-        is_short: shortages.has(id),
+        priority,
+        quality_rank,
+        is_short,
       })
     }
   }
@@ -113,8 +116,8 @@ fn Dispatcher.requests(self, shortages: Map<QualityId, Shortage>, now: Time) -> 
   requests
 }
 
-fn Dispatcher.priority(self, piece: PieceId) -> Int {
-  @plan.channels[@plan.qualities[piece.quality].channel].priority
+fn Dispatcher.priority(self, id: QualityId) -> Int {
+  @plan.channels[@plan.qualities[id].channel].priority
 }
 
 // Returns the slots of every worker that isn't silent or stopped.
@@ -168,7 +171,7 @@ fn Dispatcher.slots_of(self, worker: WorkerId, now: Time) -> List<Slot> {
     if job.order.worker != worker { continue }
     edit slot = own[job.order.slot]
     slot.use = job.use(@jobs, @plan, @contacts, now)
-    slot.priority = @priority(job.order.piece)
+    slot.priority = @priority(job.order.piece.quality)
     slot.busy_for = now - job.ordered_at
     slot.free_in = job.time_to_go(@contacts, now)
   }
