@@ -13,8 +13,8 @@ test "a column hides no gap or suspension, and shows none that wasn't there" (se
   for id, sequence in sequences {
     var expected = List.filled(length.ceil_div(width), '_')
     for number, status in sequence.published() {
-      end = min(sequence.start(number + 1), length)
-      for column in sequence.start(number) / width..=(end - 1) / width {
+      end = min(sequence.timing.start(number + 1), length)
+      for column in sequence.timing.start(number) / width..=(end - 1) / width {
         if expected[column] == '_' { expected[column] = '█' }
         if status is :missing(_) { expected[column] = 'X' }
         if status is :suspended(_) and expected[column] != 'X' { expected[column] = '·' }

@@ -104,7 +104,7 @@ fn Dispatcher.requests(self, shortages: Map<QualityId, Shortage>, now: Time) -> 
         piece,
         need,
         cost: quality.cost,
-        time_left: sequence.deadline(number) - now,
+        time_left: sequence.timing.deadline(number) - now,
         holders: copies.map(job => job.order.worker),
         priority,
         quality_rank,

@@ -3,6 +3,7 @@ import unicode
 import ./messages { PieceId }
 import ./scenario { Plan, QualityId }
 import ./sequence { Sequence }
+import ./timing { Timing }
 import ./wording { clock }
 
 // Consecutive pieces that have the same explanation.
@@ -21,7 +22,7 @@ pub fn listing(plan: Plan, sequences: [Sequence]) -> Text {
     ready = pieces.count(status => status is :ready(_, _))
     role = if quality.is_basic { "basic" } else { "optional" }
     text.add("  {quality.name} ({role}): {ready} of {pieces.size} published\n")
-    rows = runs(plan, id, sequences[id]).map(run => run.cells(sequences[id]))
+    rows = runs(plan, id, sequences[id]).map(run => run.cells(sequences[id].timing))
     for line in unicode.format_table(rows, []).lines() { text.add("    {line}\n") }
   }
 
@@ -42,7 +43,7 @@ fn runs(plan: Plan, quality: QualityId, sequence: Sequence) -> List<Run> {
   found
 }
 
-fn Run.cells(self, sequence: Sequence) -> List<Text> {
+fn Run.cells(self, timing: Timing) -> List<Text> {
   numbers = if @first == @last { "#{@first}" } else { "#{@first}-{@last}" }
-  [numbers, "{clock(sequence.start(@first))}-{clock(sequence.start(@last + 1))}", @explanation]
+  [numbers, "{clock(timing.start(@first))}-{clock(timing.recording_end(@last))}", @explanation]
 }

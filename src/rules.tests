@@ -54,7 +54,7 @@ test "only optional qualities are suspended, for a reason, and until a shared bo
         expect not qualities[id].is_basic
 
         // A shortage may be over by the time that a later channel starts.
-        starts_later = number == 0 and sequence.start(0) > 0
+        starts_later = number == 0 and sequence.timing.start(0) > 0
         expect was_suspended or starts_later or omission is :short(_) | :set_aside | :paused
       } else if was_suspended {
         expect is_shared_boundary(scenario.plan, id, number)

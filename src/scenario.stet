@@ -72,13 +72,6 @@ pub fn Plan.notice(self) -> Length {
   @channels.map(channel => channel.deadline).max() else panic("a plan has a channel")
 }
 
-// Each of the channel's pieces starts before this time.
-pub fn Plan.end_of(self, channel: Channel) -> Time { min(channel.on_air.end else @length, @length) }
-
-pub fn Plan.recording_end(self, quality: Quality, number: Int) -> Time {
-  @channels[quality.channel].on_air.start + (number + 1) * quality.piece_length
-}
-
 pub type FaultKind =
   | crash  // The worker stops, and restarts with no memory.
   | cut    // It keeps working, but no message reaches it or leaves it.

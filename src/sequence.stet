@@ -2,6 +2,7 @@
 import ./periods { Periods, is_in_any }
 import ./reasons { Omission, Shortage, Step, only_lacked_a_slot }
 import ./scenario { Length, Millis, Plan, QualityId, Time, WorkerId }
+import ./timing { Timing }
 import ./tries { Outcome, Tries }
 
 pub type Status =
@@ -11,12 +12,8 @@ pub type Status =
 
 data Suspension { shortage: Shortage, last_seen_at: Time }
 
-// Piece n is recorded from n piece lengths after the channel goes on air.
 pub type Sequence {
-  piece_length: Length,
-  allowance: Length,  // The time from the end of a piece to its deadline.
-  channel_start: Time,
-  channel_end: Time,
+  pub readonly timing: Timing,
   steady: Millis,
   channel_piece_lengths: List<Length>,  // Those of all the channel's qualities.
   pauses: Periods,
@@ -48,7 +45,7 @@ pub type Sequence {
   // A suspended quality returns only where every quality of its channel starts a piece.
   claim every number in 1..@pieces.size {
     if @pieces[number - 1] is :suspended(_) and @pieces[number] is not :suspended(_) {
-      every length in @channel_piece_lengths { (number * @piece_length) % length == 0 }
+      every length in @channel_piece_lengths { (number * @timing.piece_length) % length == 0 }
     }
   }
 
@@ -84,7 +81,10 @@ spec fn waits_until_steady(before: Sequence, after: Sequence) -> Bool {
 // `previous` is the piece before that one.
 spec fn Sequence.may_offer(self, number: Int, previous: Status?) -> Bool {
   if @is_set_aside() or is_in_any(@pauses, @starts_at(number)) { return false }
-  is_shared = every length in @channel_piece_lengths { (number * @piece_length) % length == 0 }
+  is_shared = every length in @channel_piece_lengths {
+    (number * @timing.piece_length) % length == 0
+  }
+
   suspension = @suspension else return is_shared or previous is not some(:suspended(_))
   is_shared and @starts_at(number) >= suspension.last_seen_at + @steady
 }
@@ -93,12 +93,12 @@ spec fn Sequence.may_offer(self, number: Int, previous: Status?) -> Bool {
 pub spec fn Sequence.follows(self, plan: Plan, id: QualityId) -> Bool {
   quality = plan.qualities.get(id) else return false
   channel = plan.channels.get(quality.channel) else return false
-  @piece_length == quality.piece_length
-    and @channel_start == channel.on_air.start
-    and @channel_end == min(channel.on_air.end else plan.length, plan.length)
+  @timing.piece_length == quality.piece_length
+    and @timing.first_start == channel.on_air.start
+    and @timing.end == min(channel.on_air.end else plan.length, plan.length)
     and @steady == plan.steady
     and @pauses == quality.pauses
-    and @allowance == channel.deadline
+    and @timing.allowance == channel.deadline
     and every other in plan.qualities {
       if other.channel == quality.channel { @channel_piece_lengths.has(other.piece_length) }
     }
@@ -134,57 +134,47 @@ pub fn Sequence.new(plan: Plan, id: QualityId) -> Sequence {
   claim result.follows(plan, id) and result.was_never_suspended()
 
   quality = plan.qualities[id]
-  channel = plan.channels[quality.channel]
   siblings = plan.qualities.filter(other => other.channel == quality.channel)
   Sequence {
-    piece_length: quality.piece_length,
-    allowance: channel.deadline,
-    channel_start: channel.on_air.start,
-    channel_end: plan.end_of(channel),
+    timing: Timing(plan, quality),
     steady: plan.steady,
     channel_piece_lengths: siblings.map(sibling => sibling.piece_length),
     pauses: quality.pauses,
   }
 }
 
-pub fn Sequence.start(self, number: Int) -> Time { @channel_start + number * @piece_length }
-
-pub fn Sequence.deadline(self, number: Int) -> Time {
-  claim result == @due_at(number)
-
-  @start(number + 1) + @allowance
-}
-
 pub fn Sequence.published(self) -> [Status] { @pieces[..@published_count] }
 
 // The published pieces that overlap the time from `start` up to, but not including, `end`.
 pub fn Sequence.published_during(self, start: Time, end: Time) -> [Status] {
-  first = max((start - @channel_start).floor_div(@piece_length), 0)
-  until = min((end - @channel_start).ceil_div(@piece_length), @published_count)
+  first = max(@timing.number_at(start), 0)
+  until = min(@timing.first_from(end), @published_count)
   if first < until { @pieces[first..until] } else { [] }
 }
 
 pub fn Sequence.is_complete(self) -> Bool {
-  @published_count == @pieces.size and @start(@published_count) >= @channel_end
+  @published_count == @pieces.size and @timing.start(@published_count) >= @timing.end
 }
 
 // It has nothing to publish, and no more of its pieces start before that time, or at all.
 pub spec fn Sequence.rests_until(self, until: Time?) -> Bool {
   next = @starts_at(@pieces.size)
   @published_count == @pieces.size
-    and (next >= @channel_end or (until is some(time) and next >= time))
+    and (next >= @timing.end or (until is some(time) and next >= time))
 }
 
 pub fn Sequence.is_active_before(self, until: Time?) -> Bool {
   claim result == not @rests_until(until)
 
-  next = @start(@pieces.size)
-  @published_count < @pieces.size or next < min(until else @channel_end, @channel_end)
+  next = @timing.start(@pieces.size)
+  @published_count < @pieces.size or next < min(until else @timing.end, @timing.end)
 }
 
-spec fn Sequence.starts_at(self, number: Int) -> Int { @channel_start + number * @piece_length }
+spec fn Sequence.starts_at(self, number: Int) -> Int {
+  @timing.first_start + number * @timing.piece_length
+}
 
-pub spec fn Sequence.due_at(self, number: Int) -> Int { @starts_at(number + 1) + @allowance }
+pub spec fn Sequence.due_at(self, number: Int) -> Int { @starts_at(number + 1) + @timing.allowance }
 
 // The piece has been recorded, isn't back, and isn't past its deadline.
 pub spec fn Sequence.wants(self, number: Int, now: Time) -> Bool {
@@ -199,7 +189,7 @@ pub fn Sequence.awaits(self, number: Int, now: Time) -> Bool {
 
   @published_count <= number < @pieces.size
     and @pieces[number] is :missing(_)
-    and now <= @deadline(number)
+    and now <= @timing.deadline(number)
 }
 
 // A pause suspends the quality from the first piece that it leaves out.
@@ -245,7 +235,7 @@ pub fn Sequence.reset_tries(edit self, at: Time) {
 }
 
 pub spec fn Sequence.is_recorded_by(self, now: Time) -> Bool {
-  @starts_at(@pieces.size) >= @channel_end or @starts_at(@pieces.size + 1) > now
+  @starts_at(@pieces.size) >= @timing.end or @starts_at(@pieces.size + 1) > now
 }
 
 // Adds each piece whose recording has ended.
@@ -264,10 +254,10 @@ pub fn Sequence.record(edit self, now: Time) {
     if (old self).may_offer(number, @pieces.get(number - 1)) { @pieces[number] is :missing(_) }
   }
 
-  while @start(@pieces.size) < @channel_end and @start(@pieces.size + 1) <= now {
+  while @timing.start(@pieces.size) < @timing.end and @timing.recording_end(@pieces.size) <= now {
     invariant @suspension is none or @suspension == old @suspension
 
-    if @omission_at(@start(@pieces.size)) is some(omission) {
+    if @omission_at(@timing.start(@pieces.size)) is some(omission) {
       @pieces.push(:suspended(omission))
     } else {
       @suspension = none
@@ -290,14 +280,14 @@ fn Sequence.omission_at(self, start: Time) -> Omission? {
     if start < last_seen_at + @steady { return :settling }
   }
 
-  is_shared = @channel_piece_lengths.all(length => (start - @channel_start) % length == 0)
+  is_shared = @channel_piece_lengths.all(length => (start - @timing.first_start) % length == 0)
   if is_shared { none } else { :awaiting_boundary }
 }
 
 // When the recording would end of the next piece that's tried, if there's no further shortage but
 // one that's last seen at `short_until`. It's none if no piece would be.
 pub fn Sequence.next_try(self, short_until: Time? = none) -> Time? {
-  var start = @start(@pieces.size)
+  var start = @timing.start(@pieces.size)
   if (short_until else @suspension?.last_seen_at) is some(at) {
     start = try @shared_boundary_from(max(start, at + @steady))
   } else if @is_suspended() {
@@ -306,18 +296,18 @@ pub fn Sequence.next_try(self, short_until: Time? = none) -> Time? {
 
   while @pauses.covering(start) is some(pause) { start = try @shared_boundary_from(try pause.end) }
 
-  if start < @channel_end { start + @piece_length } else { none }
+  if start < @timing.end { start + @timing.piece_length } else { none }
 }
 
 // It's none if the boundaries are further apart than any broadcast is long.
 fn Sequence.shared_boundary_from(self, time: Time) -> Time? {
-  if time == @channel_start { return time }
+  if time == @timing.first_start { return time }
   var step = 1
   for length in @channel_piece_lengths {
     step = try Length.of(try step.checked_mul(length / step.gcd(length)))
   }
 
-  @channel_start + (time - @channel_start).round_up(step)
+  @timing.first_start + (time - @timing.first_start).round_up(step)
 }
 
 fn Sequence.omission_while_aside(self) -> Omission {
@@ -339,10 +329,7 @@ pub fn Sequence.deliver(edit self, number: Int, worker: WorkerId, now: Time) -> 
 }
 
 spec fn Sequence.has_settings_of(self, before: Sequence) -> Bool {
-  @piece_length == before.piece_length
-    and @allowance == before.allowance
-    and @channel_start == before.channel_start
-    and @channel_end == before.channel_end
+  @timing == before.timing
     and @steady == before.steady
     and @channel_piece_lengths == before.channel_piece_lengths
     and @pauses == before.pauses
@@ -405,7 +392,7 @@ pub fn Sequence.publish(edit self, now: Time, troubled_at: Time? = none) {
     status = @pieces[@published_count]
     if status is not :suspended(_) {
       is_crowded_out = status is :missing(steps) and only_lacked_a_slot(steps)
-      @tries.add(Outcome { start: @start(@published_count), is_crowded_out, troubled_at })
+      @tries.add(Outcome { start: @timing.start(@published_count), is_crowded_out, troubled_at })
     }
 
     @published_count += 1

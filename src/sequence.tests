@@ -122,7 +122,7 @@ fn in_third_try() -> Sequence {
   text = "broadcast length 1m steady 0s\n{channels}".replace("deadline 3s", "deadline 1s")
   var sequence = Sequence(parse(text.replace(" piece 3s", "")).plan, 1)
   for number in [0, 2, 4] {
-    recorded_at = sequence.start(number + 1)
+    recorded_at = sequence.timing.start(number + 1)
     sequence.record(recorded_at)
     _ = sequence.note(number, :no_slot)
     sequence.publish(recorded_at)

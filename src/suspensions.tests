@@ -469,7 +469,7 @@ test "a shortage blames a worker only for a fault or maintenance that it really 
 
           fits
             and fault.worker == worker
-            and fault.period.start <= sequence.start(number + 1) + turn_length
+            and fault.period.start <= sequence.timing.start(number + 1) + turn_length
         })
       }
     }

@@ -1,5 +1,6 @@
 // When each channel counts as load. It's the one place that follows channels as they come and go.
-import ./scenario { ChannelId, Period, Plan, Quality, QualityId, Time }
+import ./scenario { ChannelId, Period, Plan, QualityId, Time }
+import ./timing { Timing }
 
 // The timetable is at one phase, in which no channel starts or stops counting.
 pub type Timetable {
@@ -66,24 +67,14 @@ fn next_edge(stint: Period, now: Time) -> Time? {
 
 // A channel counts through its last deadline, or for ever if it lasts as long as the broadcast.
 fn stint_of(plan: Plan, id: ChannelId, notice: Int) -> Period {
-  channel = plan.channels[id]
-  ends_early = plan.end_of(channel) < plan.length
-  Period {
-    start: channel.on_air.start - notice,
-    end: if ends_early { last_deadline(plan, id) + 1 } else { none },
-  }
-}
+  on_air = plan.channels[id].on_air
+  start = on_air.start - notice
+  if not on_air.is_over(plan.length - 1) { return Period { start } }
 
-fn last_deadline(plan: Plan, id: ChannelId) -> Time {
   own = plan.qualities.filter(quality => quality.channel == id)
-  end = own.map(quality => last_end(plan, quality)).max() else panic("it has a basic quality")
-  end + plan.channels[id].deadline
-}
-
-fn last_end(plan: Plan, quality: Quality) -> Time {
-  channel = plan.channels[quality.channel]
-  count = (plan.end_of(channel) - channel.on_air.start).ceil_div(quality.piece_length)
-  plan.recording_end(quality, count - 1)
+  last_deadline = own.map(quality => Timing(plan, quality).last_deadline()).max()
+    else panic("it has a basic quality")
+  Period { start, end: last_deadline + 1 }
 }
 
 // Whether the quality's channel counts at that time.

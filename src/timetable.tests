@@ -2,7 +2,7 @@ import random
 import ./broadcasts { crowded_scenario, outcome, random_scenario }
 import ./dispatcher { Event }
 import ./parse { parse }
-import ./scenario { Channel, Millis, Period, Scenario, Span }
+import ./scenario { Channel, Millis, Period, Quality, Scenario, Span }
 import ./simulation
 
 // The last pieces of sport end at 35.5s and 39.5s.

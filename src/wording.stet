@@ -5,6 +5,7 @@ import ./messages { PieceId }
 import ./reasons { Load, Omission, Shortage, Step, Trouble }
 import ./scenario { Plan, QualityId, Time }
 import ./sequence { Status }
+import ./timing { Timing }
 
 // As in 1:05.200.
 fn exact_clock(time: Time) -> Text {
@@ -38,9 +39,8 @@ fn explain_gap(plan: Plan, steps: [Step]) -> Text {
 
 // Names the workers that were stopped at some time when the piece could have been encoded.
 fn maintenance_note(plan: Plan, piece: PieceId) -> Text {
-  quality = plan.qualities[piece.quality]
-  start = plan.recording_end(quality, piece.number)
-  end = start + plan.channels[quality.channel].deadline
+  timing = Timing(plan, plan.qualities[piece.quality])
+  (start, end) = (timing.recording_end(piece.number), timing.deadline(piece.number))
   notes = plan.workers
     .filter(machine => machine.maintenance.overlap(start, end))
     .map(machine => "{machine.name} {describe_health(:under_maintenance)}")
