@@ -1,4 +1,5 @@
 // The pieces of one quality of one channel, and how many of them have been published.
+import ./boundaries { Boundaries }
 import ./periods { Periods, is_in_any }
 import ./reasons { Omission, Shortage, Step, only_lacked_a_slot }
 import ./scenario { Length, Millis, Plan, QualityId, Time, WorkerId }
@@ -10,12 +11,14 @@ pub type Status =
   | missing(List<Step>)  // Once it's published, a missing piece is a gap.
   | suspended(Omission)
 
-data Suspension { shortage: Shortage, last_seen_at: Time }
+// The wait for `steady` counts from `last_seen_at`. There's no shortage if it's only the wait after
+// being set aside.
+data Suspension { shortage: Shortage?, last_seen_at: Time }
 
 pub type Sequence {
   pub readonly timing: Timing,
   steady: Millis,
-  channel_piece_lengths: List<Length>,  // Those of all the channel's qualities.
+  boundaries: Boundaries,
   pauses: Periods,
   suspension: Suspension? = none,
   tries: Tries = Tries(),
@@ -45,7 +48,7 @@ pub type Sequence {
   // A suspended quality returns only where every quality of its channel starts a piece.
   claim every number in 1..@pieces.size {
     if @pieces[number - 1] is :suspended(_) and @pieces[number] is not :suspended(_) {
-      every length in @channel_piece_lengths { (number * @timing.piece_length) % length == 0 }
+      @boundaries.have(number * @timing.piece_length)
     }
   }
 
@@ -81,9 +84,7 @@ spec fn waits_until_steady(before: Sequence, after: Sequence) -> Bool {
 // `previous` is the piece before that one.
 spec fn Sequence.may_offer(self, number: Int, previous: Status?) -> Bool {
   if @is_set_aside() or is_in_any(@pauses, @starts_at(number)) { return false }
-  is_shared = every length in @channel_piece_lengths {
-    (number * @timing.piece_length) % length == 0
-  }
+  is_shared = @boundaries.have(number * @timing.piece_length)
 
   suspension = @suspension else return is_shared or previous is not some(:suspended(_))
   is_shared and @starts_at(number) >= suspension.last_seen_at + @steady
@@ -100,7 +101,7 @@ pub spec fn Sequence.follows(self, plan: Plan, id: QualityId) -> Bool {
     and @pauses == quality.pauses
     and @timing.allowance == channel.deadline
     and every other in plan.qualities {
-      if other.channel == quality.channel { @channel_piece_lengths.has(other.piece_length) }
+      if other.channel == quality.channel { @boundaries.go_by(other.piece_length) }
     }
 }
 
@@ -138,7 +139,7 @@ pub fn Sequence.new(plan: Plan, id: QualityId) -> Sequence {
   Sequence {
     timing: Timing(plan, quality),
     steady: plan.steady,
-    channel_piece_lengths: siblings.map(sibling => sibling.piece_length),
+    boundaries: Boundaries(siblings.map(sibling => sibling.piece_length)),
     pauses: quality.pauses,
   }
 }
@@ -226,9 +227,10 @@ pub fn Sequence.reset_tries(edit self, at: Time) {
 
   if @is_set_aside() {
     // One that was set aside just after it returned may not have been suspended again yet.
-    latest = @suspension else Suspension { shortage: :no_room([]), last_seen_at: at }
-    @suspend(latest.shortage, max(latest.last_seen_at, at))
+    last_seen_at = max(@suspension?.last_seen_at else at, at)
+    @suspension = Suspension { shortage: @suspension?.shortage, last_seen_at }
     @was_aside_until = at
+    if @is_between_tries() { @tries.end() }
   }
 
   @tries.reset()
@@ -266,53 +268,43 @@ pub fn Sequence.record(edit self, now: Time) {
   }
 }
 
+// The rule for returning: a suspended quality is back at the first shared boundary that's `steady`
+// after its last shortage, if it had one. Returns that time, looking from `start` on.
+fn Sequence.return_from(self, start: Time, short_until: Time?) -> Time? {
+  earliest = if short_until is some(at) { max(start, at + @steady) } else { start }
+  @timing.first_start + try @boundaries.first_from(earliest - @timing.first_start)
+}
+
 // Returns why the piece that starts at this time is left out, if it is.
 fn Sequence.omission_at(self, start: Time) -> Omission? {
   if @pauses.cover(start) { return :paused }
-  if @is_set_aside() { return @omission_while_aside() }
-  if not @is_suspended() { return none }
+  if @is_set_aside() { return @cause(is_aside: true) }
+  short_until = @suspension?.last_seen_at
+  if not @is_suspended() or @return_from(start, short_until) == start { return none }
 
-  if @suspension is some(Suspension { shortage, last_seen_at }) {
-    if start < last_seen_at {
-      return if start < @was_aside_until { @omission_while_aside() } else { :short(shortage) }
-    }
+  // It's left out, and what's said depends on how far its wait has got.
+  at = short_until else return :awaiting_boundary
+  if start < at { return @cause(is_aside: start < @was_aside_until) }
+  if start < at + @steady { :settling } else { :awaiting_boundary }
+}
 
-    if start < last_seen_at + @steady { return :settling }
-  }
-
-  is_shared = @channel_piece_lengths.all(length => (start - @timing.first_start) % length == 0)
-  if is_shared { none } else { :awaiting_boundary }
+// Only a lack of capacity or speed is given as the reason in place of being set aside.
+fn Sequence.cause(self, is_aside: Bool) -> Omission {
+  shortage = @suspension?.shortage else return :set_aside
+  if is_aside and shortage is :no_room(_) | :crowded_out(_) { return :set_aside }
+  :short(shortage)
 }
 
 // When the recording would end of the next piece that's tried, if there's no further shortage but
 // one that's last seen at `short_until`. It's none if no piece would be.
 pub fn Sequence.next_try(self, short_until: Time? = none) -> Time? {
   var start = @timing.start(@pieces.size)
-  if (short_until else @suspension?.last_seen_at) is some(at) {
-    start = try @shared_boundary_from(max(start, at + @steady))
-  } else if @is_suspended() {
-    start = try @shared_boundary_from(start)
+  if short_until is not none or @is_suspended() {
+    start = try @return_from(start, short_until else @suspension?.last_seen_at)
   }
 
-  while @pauses.covering(start) is some(pause) { start = try @shared_boundary_from(try pause.end) }
-
+  while @pauses.covering(start) is some(pause) { start = try @return_from(try pause.end, none) }
   if start < @timing.end { start + @timing.piece_length } else { none }
-}
-
-// It's none if the boundaries are further apart than any broadcast is long.
-fn Sequence.shared_boundary_from(self, time: Time) -> Time? {
-  if time == @timing.first_start { return time }
-  var step = 1
-  for length in @channel_piece_lengths {
-    step = try Length.of(try step.checked_mul(length / step.gcd(length)))
-  }
-
-  @timing.first_start + (time - @timing.first_start).round_up(step)
-}
-
-fn Sequence.omission_while_aside(self) -> Omission {
-  shortage = @suspension?.shortage else return :set_aside
-  if shortage is :capacity(_, _, _) | :too_slow { :short(shortage) } else { :set_aside }
 }
 
 // Returns false for a piece that's late, or that another worker has already delivered.
@@ -331,7 +323,7 @@ pub fn Sequence.deliver(edit self, number: Int, worker: WorkerId, now: Time) -> 
 spec fn Sequence.has_settings_of(self, before: Sequence) -> Bool {
   @timing == before.timing
     and @steady == before.steady
-    and @channel_piece_lengths == before.channel_piece_lengths
+    and identical(@boundaries, before.boundaries)
     and @pauses == before.pauses
 }
 

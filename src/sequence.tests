@@ -163,3 +163,15 @@ test "only a lack of capacity or speed is given as the reason in place of being 
   sequence.record(12_000)
   expect sequence.pieces[5] == :suspended(if is_given { :short(shortage) } else { :set_aside })
 }
+
+// Piece #5 ends the third try, and #6 is back on air before that try's gap is published.
+test "a quality that was set aside while on air blames no shortage once its count is reset" {
+  var sequence = in_third_try()
+  sequence.suspend(:crowded_out(1), 10_050)
+  sequence.record(14_000)
+  sequence.publish(14_000)
+  expect sequence.is_set_aside() and not sequence.is_suspended()
+  sequence.reset_tries(15_000)
+  sequence.record(18_000)
+  expect sequence.pieces[7..] == [:suspended(:set_aside), offered]
+}
