@@ -160,8 +160,10 @@ pub fn Contact.next_stop(self, after: Time) -> Time? {
   @maintenance.next_start(after)
 }
 
+// Makes questions about this time quicker, and changes no answer.
+pub fn Contact.move_bookmark(edit self, now: Time) { @maintenance.move_bookmark(now) }
+
 pub fn Contact.remember_health(edit self, now: Time) {
-  @maintenance.turn_to(now)
   if @health(now) is not :well | :under_maintenance { @unwell_at = now }
   if @outlook(now) != :well { @troubled_at = now }
 }

@@ -189,7 +189,11 @@ pub fn Dispatcher.take_turn(edit self, now: Time) -> List<Order> {
     }
   }
 
-  for edit contact in @contacts { contact.remember_health(now) }
+  for edit contact in @contacts {
+    contact.move_bookmark(now)
+    contact.remember_health(now)
+  }
+
   if not @timetable.phase.covers(now) { @begin_phase(now) }
   shortages = @governor.review(@plan, @timetable, @contacts, @sequences, now)
   @record(shortages, now)

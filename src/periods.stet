@@ -87,7 +87,7 @@ pub fn Periods.next_start(self, after: Time) -> Time? {
 }
 
 // Makes questions about times near this one quicker, and changes no answer.
-pub fn Periods.turn_to(edit self, time: Time) { @bookmark = @count_started_by(time) }
+pub fn Periods.move_bookmark(edit self, time: Time) { @bookmark = @count_started_by(time) }
 
 fn Periods.count_started_by(self, time: Time) -> Int {
   claim 0 <= result <= @list.size

@@ -7,7 +7,7 @@ test "periods in any order answer as a plain list of them would" (
 ) {
   list = given.map(((start, length)) => Period { start, end: length.map(more => start + more + 1) })
   var periods = Periods(list)
-  periods.turn_to(bookmark)
+  periods.move_bookmark(bookmark)
   expect periods.cover(time)
     == list.any(period => period.start <= time < (period.end else time + 1))
   expect periods.overlap(time, time + 3) == list.any(period => period.overlaps(time, time + 3))

@@ -15,7 +15,7 @@ fn is_empty_try(plan: Plan, stretch: [Event], turns: [Turn]) -> Bool {
   start = starts_at(plan, first.quality, first.number)
   end = stretch[stretch.size - 1].at
   had_trouble = turns.any(turn => {
-    start <= turn.now <= end and turn.workers.any(belief => belief.standing() != :well)
+    start <= turn.now <= end and turn.workers.any(belief => belief.outlook() != :well)
   })
 
   not had_trouble and stretch.all(event => {

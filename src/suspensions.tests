@@ -91,7 +91,7 @@ fn Model.shortage(self, plan: Plan, workers: [Belief]) -> Shortage? {
   if not @counts { return none }
   var capacity = 0, troubles = List<Trouble>()
   for worker, belief in workers {
-    health = belief.standing()
+    health = belief.outlook()
     if health != :well { troubles.push(Trouble { worker, health }) }
     if not belief.is_capacity() { continue }
     capacity += 10 * plan.workers[worker].slots * belief.speed

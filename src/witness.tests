@@ -12,11 +12,11 @@ import ./simulation { Tick }
 pub data Belief { health: Health, speed: Int, lag: Int, is_on_notice: Bool = false }
 
 // What a suspension would say of it.
-pub fn Belief.standing(self) -> Health {
+pub fn Belief.outlook(self) -> Health {
   if @is_on_notice { :under_maintenance } else { @health }
 }
 
-pub fn Belief.is_capacity(self) -> Bool { @standing() is :well | :slowed(_) }
+pub fn Belief.is_capacity(self) -> Bool { @outlook() is :well | :slowed(_) }
 
 // An order that, for all that has been heard, still holds its slot.
 pub data Held {
