@@ -1,5 +1,7 @@
 // A channel's shared boundaries, which are the times at which all of its qualities start a piece.
 // They're counted here from when the channel goes on air.
+part boundaries_proof
+
 import ./scenario { Length, Millis }
 
 pub type Boundaries {
@@ -27,7 +29,11 @@ pub fn Boundaries.new(piece_lengths: [Length]) -> Boundaries {
   claim result.piece_lengths == piece_lengths
 
   var interval: Length? = 1
-  for length in piece_lengths {
+  for at, length in piece_lengths {
+    invariant every time: Millis {
+      are_shared(piece_lengths[..at], time) == is_multiple(time, interval)
+    }
+
     if interval is some(step) { interval = common_multiple(step, length) }
   }
 
@@ -35,7 +41,20 @@ pub fn Boundaries.new(piece_lengths: [Length]) -> Boundaries {
 }
 
 // The least one, unless that's too long.
-fn common_multiple(a: Length, b: Length) -> Length? { Length.of(try a.checked_mul(b / a.gcd(b))) }
+fn common_multiple(a: Length, b: Length) -> Length? {
+  claim every time: Millis {
+    (time % a == 0 and time % b == 0) == is_multiple(time, result)
+  }
+
+  factor = b / a.gcd(b)
+  prove every time: Millis {
+    (time % a == 0 and time % b == 0) == (time % (a * factor) == 0)
+  } by {
+    is_least_multiple(a, b, time)
+  }
+
+  Length.of(try a.checked_mul(factor))
+}
 
 // The first boundary at or after that time, if there is one.
 pub fn Boundaries.first_from(self, time: Int) -> Int? {

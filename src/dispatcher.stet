@@ -51,7 +51,7 @@ pub type Dispatcher {
   }
 
   // A quality that's set aside stays so, until a turn finds that a channel has stopped counting.
-  claim every method except [take_turn, begin_phase, reset_tries] {
+  claim every method except [take_turn, follow_timetable, reset_tries] {
     every id, sequence in @sequences { sequence.stays_aside((old @sequences)[id]) }
   }
 
@@ -121,14 +121,12 @@ pub fn Dispatcher.take_turn(edit self, now: Time) -> List<Order> {
 
   // A quality that's set aside stays so, unless a channel has stopped counting since the last turn.
   claim (old @timetable).is_latest_stop(@timetable.latest_stop, now)
-  claim if @timetable.latest_stop == (old @timetable).latest_stop
-      or @timetable.latest_stop is none {
+  claim if @timetable.stop_since(old @timetable) is none {
     every id, sequence in @sequences { sequence.stays_aside((old @sequences)[id]) }
   }
 
   // If one has, that quality still waits `steady` from then.
-  claim if @timetable.latest_stop != (old @timetable).latest_stop
-      and @timetable.latest_stop is some(at) {
+  claim if @timetable.stop_since(old @timetable) is some(at) {
     hold_back_released(@sequences, old @sequences, at + @plan.steady)
   }
 
@@ -194,11 +192,10 @@ pub fn Dispatcher.take_turn(edit self, now: Time) -> List<Order> {
     contact.remember_health(now)
   }
 
-  if not @timetable.phase.covers(now) { @begin_phase(now) }
+  @follow_timetable(now)
   shortages = @governor.review(@plan, @timetable, @contacts, @sequences, now)
   @record(shortages, now)
-  prove if @timetable.latest_stop != (old @timetable).latest_stop
-      and @timetable.latest_stop is some(at) {
+  prove if @timetable.stop_since(old @timetable) is some(at) {
     hold_back_released(@sequences, old @sequences, at + @plan.steady)
   }
 
@@ -215,8 +212,19 @@ pub fn Dispatcher.take_turn(edit self, now: Time) -> List<Order> {
   @fill_slots(shortages, now)
 }
 
-// A channel has started or stopped counting since the last turn.
-fn Dispatcher.begin_phase(edit self, now: Time) {
+// Does what's due if a channel has started or stopped counting since the last turn.
+fn Dispatcher.follow_timetable(edit self, now: Time) {
+  claim @timetable.phase.covers(now)
+  claim (old @timetable).is_latest_stop(@timetable.latest_stop, now)
+  claim every id, sequence in @sequences { sequence.pieces == (old @sequences)[id].pieces }
+  claim keep_holding_back(@sequences, old @sequences, now + @plan.steady)
+  claim if @timetable.stop_since(old @timetable) is some(at) {
+    at < now and hold_back_released(@sequences, old @sequences, at + @plan.steady)
+  } else {
+    every id, sequence in @sequences { sequence.stays_aside((old @sequences)[id]) }
+  }
+
+  if @timetable.phase.covers(now) { return }
   earlier_stop = @timetable.latest_stop
   @timetable.move_to(now)
   @active = active_before(@sequences, @timetable.phase.end)

@@ -19,6 +19,7 @@ fn Dispatcher.fill_slots(edit self, shortages: Map<QualityId, Shortage>, now: Ti
   if requests.is_empty() { return [] }
   slots = @slots(now)
   line = line_up(requests, slots)
+  prove every request in line { @is_faithful(request, now) }
   reserve = @timetable.counted.count(id => @plan.qualities[id].is_basic)
   grants = assign(slots, line, reserve)
   orders = @start_all(slots, grants, now)

@@ -100,11 +100,18 @@ fn shortages_on(take fleet: Fleet, shares: [Share]) -> Map<QualityId, Shortage> 
 
   var shortages = Map<QualityId, Shortage>()
   shortages.reserve(shares.size)
-  for share in shares {
+  for at, share in shares {
+    invariant are_true(shortages, shares[..at], fleet.capacity)
+    invariant every id, shortage in shortages {
+      shortage is not :crowded_out(_) and any done in shares[..at] { done.id == id }
+    }
+
     if fleet.shortage(share.demand, share.needed) is some(found) { shortages[share.id] = found }
   }
 
   for id in left_without_room(edit fleet, shares) {
+    invariant are_true(shortages, shares, old fleet.capacity)
+
     if not shortages.has(id) { shortages[id] = :no_room(fleet.troubles) }
   }
 

@@ -39,6 +39,11 @@ fn Situation.is_passing(self, id: QualityId, guest: Guest) -> Bool {
 // For each paused quality that counts, the first turn at which it won't be paused. A pause that
 // begins after that isn't counted on, since pauses have no notice.
 fn Situation.pause_ends(self) -> Map<QualityId, Time> {
+  claim every id, _ in result { @timetable.counted.has(id) }
+  claim every id in @timetable.counted {
+    @plan.qualities.get(id) is some(quality) and result.has(id) == is_in_any(quality.pauses, @now)
+  }
+
   paused = @timetable.counted.filter(id => @is_paused(id))
   Map.of(paused, id => (id, first_turn_unpaused(@plan.qualities[id], @now)))
 }

@@ -117,6 +117,10 @@ fn Job.has_no_second_try(self, plan: Plan, contacts: [Contact], now: Time) -> Bo
   retry_at = @expected_back(contacts).high + turn_interval
   var has_others = false
   for worker, contact in contacts {
+    invariant has_others == any other in 0..worker {
+      other != @order.worker and not contacts[other].is_absent(now)
+    }
+
     if worker == @order.worker or not contact.takes_work(now) { continue }
     time_left = min(contact.next_stop(now) else deadline, deadline) - retry_at
     has_time = contact.pace().turnaround(cost).high <= time_left

@@ -101,6 +101,8 @@ data Booking { from: Time, fleet: Fleet, reserved: Load = 0 }
 
 // Returns the booking with the quality added, if that can run.
 fn Booking.admit(self, demand: Demand) -> Booking? {
+  claim if result is some(booking) { booking.reserved == @reserved + demand.load }
+
   reserved = @reserved + demand.load
   Booking { from: @from, fleet: try @fleet.admit(demand, reserved), reserved }
 }
@@ -115,7 +117,18 @@ fn Shares.share_out(edit self, situation: Situation) {
   var present = Booking { from: situation.now, fleet: Fleet.at_best(situation.plan) }
   var future = Set.of(pause_ends.values()).keys().sorted().map(from => Booking { ..present, from })
   var list = List<Share>(), guests = Map<QualityId, Guest>()
-  for id in situation.timetable.counted.sorted_by(id => @ranks[id]) {
+  ranked = situation.timetable.counted.sorted_by(id => @ranks[id])
+  for done, id in ranked {
+    invariant list.size == done and present.reserved == reserved_by(list)
+    invariant every at, share in list {
+      share.id == ranked[at]
+        and @demands.get(share.id) == share.demand
+        and share.is_paused == pause_ends.has(share.id)
+        and (share.is_idle or not share.is_paused)
+        and (not share.is_idle or not pause_ends.is_empty())
+        and share.needed == share.demand.load + reserved_by(list[..at])
+    }
+
     demand = @demands[id]
     is_set_aside = situation.sequences[id].is_set_aside()
     is_paused = pause_ends.has(id)

@@ -2,10 +2,13 @@
 import ./scenario { ChannelId, Period, Plan, QualityId, Time }
 import ./timing { Timing }
 
+// The period in which a channel counts. It's never empty.
+type Stint = Period where not it.is_over(it.start)
+
 // The timetable is at one phase, in which no channel starts or stops counting.
 pub type Timetable {
-  stints: List<Period>,  // For each quality, when its channel counts.
-  last_start: Time,      // When the last channel goes on air.
+  stints: List<Stint>,  // For each quality, when its channel counts.
+  last_start: Time,     // When the last channel goes on air.
   pub readonly phase: Period,
   pub readonly counted: List<QualityId>,  // The qualities whose channels count.
   pub readonly latest_stop: Time?,        // The last deadline of the channel that stopped last.
@@ -35,8 +38,22 @@ pub spec fn Timetable.is_latest_stop(self, stop: Time?, now: Time) -> Bool {
     }
 }
 
+// When a channel last stopped counting, if that's news since `before`.
+pub spec fn Timetable.stop_since(self, before: Timetable) -> Time? {
+  if @latest_stop == before.latest_stop { none } else { @latest_stop }
+}
+
 // Returns the timetable as the broadcast begins.
 pub fn Timetable.new(plan: Plan) -> Timetable {
+  // Each quality counts just when the others of its channel do.
+  claim result.stints.size == plan.qualities.size and every id, quality in plan.qualities {
+    every other in 0..id {
+      if plan.qualities[other].channel == quality.channel {
+        result.stints[other] == result.stints[id]
+      }
+    }
+  }
+
   notice = plan.notice()
   stints = List.filled_by(plan.channels.size, id => stint_of(plan, id, notice))
   last_start =
@@ -51,7 +68,7 @@ pub fn Timetable.move_to(edit self, now: Time) {
   self = timetable_at(@stints, @last_start, now)
 }
 
-fn timetable_at(take stints: List<Period>, last_start: Time, now: Time) -> Timetable {
+fn timetable_at(take stints: List<Stint>, last_start: Time, now: Time) -> Timetable {
   claim result.phase.covers(now) and result.stints == old stints
 
   phase = Period { start: now, end: stints.filter_map(stint => next_edge(stint, now)).min() }
@@ -60,13 +77,13 @@ fn timetable_at(take stints: List<Period>, last_start: Time, now: Time) -> Timet
   Timetable { stints, last_start, phase, counted, latest_stop: latest_end.map(end => end - 1) }
 }
 
-fn next_edge(stint: Period, now: Time) -> Time? {
+fn next_edge(stint: Stint, now: Time) -> Time? {
   if now < stint.start { return stint.start }
   if stint.is_over(now) { none } else { stint.end }
 }
 
 // A channel counts through its last deadline, or for ever if it lasts as long as the broadcast.
-fn stint_of(plan: Plan, id: ChannelId, notice: Int) -> Period {
+fn stint_of(plan: Plan, id: ChannelId, notice: Int) -> Stint {
   on_air = plan.channels[id].on_air
   start = on_air.start - notice
   if not on_air.is_over(plan.length - 1) { return Period { start } }
