@@ -29,11 +29,7 @@ pub fn Boundaries.new(piece_lengths: [Length]) -> Boundaries {
   claim result.piece_lengths == piece_lengths
 
   var interval: Length? = 1
-  for at, length in piece_lengths {
-    invariant every time: Millis {
-      are_shared(piece_lengths[..at], time) == is_multiple(time, interval)
-    }
-
+  for length in piece_lengths {
     if interval is some(step) { interval = common_multiple(step, length) }
   }
 

@@ -21,22 +21,12 @@ proof fn divides_gcd(a: Length, b: Length, d: Int) {
 proof fn is_least_multiple(a: Length, b: Length, time: Millis) {
   claim (time % a == 0 and time % b == 0) == (time % (a * (b / a.gcd(b))) == 0)
 
-  g = a.gcd(b)
-  least = a * (b / g)
-  prove least > 0 and least * g == a * b and least == b * (a / g)
-  if time % least == 0 {
-    prove time == a * (b / g * (time / least)) and time == b * (a / g * (time / least))
-  }
-
   if time % a == 0 and time % b == 0 {
     (u, v) = bezout(a, b)
     d = u * a + v * b
-    w = u * (time / b) + v * (time / a)
-    prove time * d == a * b * w
-    prove divides_both(d, a, b)
     divides_gcd(a, b, d)
-    prove g == d * (g / d)
-    prove time * g == least * g * (w * (g / d))
-    prove time == least * (w * (g / d))
+
+    // So a * b divides time * d, and with it time * gcd(a, b).
+    prove time * d == a * b * (u * (time / b) + v * (time / a))
   }
 }

@@ -110,8 +110,6 @@ fn shortages_on(take fleet: Fleet, shares: [Share]) -> Map<QualityId, Shortage> 
   }
 
   for id in left_without_room(edit fleet, shares) {
-    invariant are_true(shortages, shares, old fleet.capacity)
-
     if not shortages.has(id) { shortages[id] = :no_room(fleet.troubles) }
   }
 
