@@ -1,4 +1,4 @@
-// Random broadcasts with every kind of fault, for the tests of whole runs.
+// Broadcasts for the tests of whole runs, most of them random, and ways to read what came of one.
 import random
 import ./messages { PieceId }
 import ./parse { parse }
@@ -7,6 +7,9 @@ import ./simulation
 
 // The time between the dispatcher's turns.
 pub const turn_length = 50
+
+// The opening of many examples.
+pub const news = "broadcast length 20s\nchannel news deadline 3s\nquality 360p cost 500ms\n"
 
 pub fn random_scenario(seed: Int) -> Scenario {
   var rng = random.new(seed)

@@ -1,5 +1,5 @@
 import random
-import ./broadcasts { crowded_scenario, outcome, random_scenario }
+import ./broadcasts { crowded_scenario, news, outcome, random_scenario }
 import ./dispatcher { Event }
 import ./parse { parse }
 import ./scenario { Channel, Millis, Period, Quality, Scenario, Span }
@@ -24,6 +24,17 @@ test "a channel counts from the longest deadline before it starts, until its own
     each((0, [0], none), (20_000, [0, 1, 2], none), (999_000, [0], 42_500))
   timetable.move_to(now)
   expect timetable.counted == counted and timetable.latest_stop == latest_stop
+}
+
+test "a quality's last piece is the last to start before its channel or the broadcast ends" {
+  (times, count) = each(
+    ("from 3s until 7s", 2),
+    ("from 3s until 7001ms", 3),
+    ("from 15s until 1h", 3),
+    ("from 19999ms", 1),
+  )
+  expect outcome("{news.replace("deadline 3s", "deadline 3s {times}")}worker a")
+    == ["#".repeat(count)]
 }
 
 fn events_before(scenario: Scenario, end: Time) -> List<Event> {
