@@ -1,5 +1,6 @@
 // Broadcasts for the tests of whole runs, most of them random, and ways to read what came of one.
 import random
+import ./dispatcher { Event }
 import ./messages { PieceId }
 import ./parse { parse }
 import ./scenario { Channel, Millis, Period, Plan, Quality, QualityId, Scenario, Span, Time }
@@ -205,6 +206,12 @@ pub fn outcome(text: Str) -> List<Text> {
 
     marks.join("")
   })
+}
+
+pub fn events_of(scenario: Scenario) -> List<Event> {
+  var events = List<Event>()
+  _ = simulation.run(scenario, event => events.push(event))
+  events
 }
 
 pub fn starts_at(plan: Plan, id: QualityId, number: Int) -> Time {

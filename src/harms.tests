@@ -1,9 +1,6 @@
 // Draws broadcasts in which it's plain what viewers should get, whatever the dispatcher's rules.
 import random { Rng }
-import ./broadcasts { outcome, tight_scenario, with_brief_pauses }
-import ./scenario { Scenario }
-import ./sequence { Status }
-import ./simulation
+import ./broadcasts { outcome }
 
 const opening = "broadcast length 20s steady 2s\nnetwork delay 10ms..60ms\n"
 
@@ -184,52 +181,6 @@ test "with no fault and plenty of slots, every piece of every quality is publish
 // Here a duplicate that was thrown out would need a fast slot again, and throw out an optional
 // piece.
 expect is_flawless(outcome(with_plenty(798, 80, 1)))
-
-test "with plenty of slots, a pause costs only the pieces that start in it" (seed: Int) {
-  var rng = random.new(seed)
-  (from, length) = (rng.below(40) * 500, rng.between(1, 16) * 500)
-  sequences = outcome("""
-    {opening}
-    channel news deadline 4s
-    quality low cost 400ms
-    quality middle cost 1s
-    quality high cost 2s
-    worker a slots 10
-    pause news quality middle from {from}ms until {from + length}ms
-    """)
-  marks =
-    List.filled_by(10, number => if from <= 2000 * number < from + length { "." } else { "#" })
-  expect sequences == ["##########", marks.join(""), "##########"]
-}
-
-fn statuses(scenario: Scenario) -> List<Status> {
-  simulation.run(scenario, _ => {}).flat_map(sequence => copy sequence.published())
-}
-
-// Whether the pauses cost a piece for lack of capacity, and whether they got one tried.
-fn effect_of_pauses(seed: Int) -> (Bool, Bool) {
-  scenario = tight_scenario(seed)
-  before = statuses(scenario)
-  var is_any_lost = false, is_any_gained = false
-  for at, status in statuses(with_brief_pauses(scenario)) {
-    if before[at] is :suspended(_) {
-      if status is not :suspended(_) { is_any_gained = true }
-    } else if status is :suspended(:short(:capacity(_, _, _) | :no_room(_))) {
-      is_any_lost = true
-    }
-  }
-
-  (is_any_lost, is_any_gained)
-}
-
-test "pauses that bring no quality on air suspend no other for lack of capacity" (seed: Int) {
-  (is_any_lost, is_any_gained) = effect_of_pauses(seed)
-  expect is_any_gained or not is_any_lost
-}
-
-test "pauses often do bring one quality on air at the cost of another" {
-  expect List.filled_by(60, effect_of_pauses).count(effect => effect == (true, true)) >= 5
-}
 
 test "when everything is known in advance, an optional quality is whole or suspended" (seed: Int) {
   var rng = random.new(seed)

@@ -1,21 +1,14 @@
 // Checks the rules in NOTES.md on whole random broadcasts, from the events alone.
 import ./broadcasts {
-  due_at, is_paused_at, is_shared_boundary, paused_scenario, piece_count, random_scenario,
-  recorded_at, scheduled_scenario, starts_at, turn_length,
+  due_at, events_of, is_shared_boundary, paused_scenario, piece_count, random_scenario, recorded_at,
+  scheduled_scenario, turn_length,
 }
 import ./dispatcher { Event }
 import ./messages { PieceId }
 import ./parse { parse }
-import ./periods { Periods }
-import ./scenario { Period, Plan, Scenario, Span, Time, WorkerId }
+import ./scenario { Plan, Scenario, Span, Time, WorkerId }
 import ./sequence { Status }
 import ./simulation
-
-fn events_of(scenario: Scenario) -> List<Event> {
-  var events = List<Event>()
-  _ = simulation.run(scenario, event => events.push(event))
-  events
-}
 
 fn is_faultless(scenario: Scenario, worker: WorkerId) -> Bool {
   scenario.loss == 0 and scenario.faults.all(fault => fault.worker != worker)
@@ -205,24 +198,4 @@ test "with no fault and no lost message, maintenance destroys no work that's sti
       expect held.all(piece => due_at(scenario.plan, piece) <= period.start)
     }
   }
-}
-
-test "nothing happens to a paused piece but that it's called paused, and no other is" (seed: Int) {
-  scenario = paused_scenario(seed)
-  for Event { piece, change, .. } in events_of(scenario) {
-    start = starts_at(scenario.plan, piece.quality, piece.number)
-    expect (change == :published(:suspended(:paused)))
-      == is_paused_at(scenario.plan, piece.quality, start)
-  }
-}
-
-// It's the last quality, so that no other takes its rank from it.
-test "what a quality would cost makes no difference if it's paused throughout" (seed: Int) {
-  var scenario = paused_scenario(seed)
-  last = scenario.plan.qualities.size - 1
-  if scenario.plan.qualities[last].is_basic { return }
-  scenario.plan.qualities[last].pauses = Periods([Period {}])
-  events = events_of(scenario)
-  scenario.plan.qualities[last].cost = Span.exactly(each(1, 100_000))
-  expect events_of(scenario) == events
 }

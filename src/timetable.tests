@@ -1,9 +1,7 @@
 import random
-import ./broadcasts { crowded_scenario, news, outcome, random_scenario }
-import ./dispatcher { Event }
+import ./broadcasts { crowded_scenario, events_of, news, outcome, random_scenario }
 import ./parse { parse }
 import ./scenario { Channel, Millis, Period, Quality, Scenario, Span }
-import ./simulation
 
 // The last pieces of sport end at 35.5s and 39.5s.
 test "a channel counts from the longest deadline before it starts, until its own last has passed" {
@@ -37,12 +35,6 @@ test "a quality's last piece is the last to start before its channel or the broa
     == ["#".repeat(count)]
 }
 
-fn events_before(scenario: Scenario, end: Time) -> List<Event> {
-  var events = List<Event>()
-  _ = simulation.run(scenario, event => events.push(event))
-  events.filter(event => event.at < end)
-}
-
 // Costs are made exact, since their luck depends on how many qualities there are.
 test "a channel changes nothing before its notice" (seed: Int) {
   var without = each(random_scenario(seed), crowded_scenario(seed)), rng = random.new(seed)
@@ -59,7 +51,8 @@ test "a channel changes nothing before its notice" (seed: Int) {
   priority = rng.between(1, 4)
   plan.channels.push(Channel { name: "late", priority, deadline: 500, on_air: Period { start } })
   end = start - plan.notice()
-  expect events_before(Scenario { ..without, plan }, end) == events_before(without, end)
+  expect events_of(Scenario { ..without, plan }).filter(event => event.at < end)
+    == events_of(without).filter(event => event.at < end)
 }
 
 // The pieces of sport would take the fast slot from film, if the idle ones were all in reserve.
