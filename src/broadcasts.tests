@@ -3,7 +3,9 @@ import random
 import ./dispatcher { Event }
 import ./messages { PieceId }
 import ./parse { parse }
-import ./scenario { Channel, Millis, Period, Plan, Quality, QualityId, Scenario, Span, Time }
+import ./scenario {
+  Channel, Millis, Period, Plan, Quality, QualityId, Scenario, Span, Time, WorkerId,
+}
 import ./simulation
 
 // The time between the dispatcher's turns.
@@ -212,6 +214,10 @@ pub fn events_of(scenario: Scenario) -> List<Event> {
   var events = List<Event>()
   _ = simulation.run(scenario, event => events.push(event))
   events
+}
+
+pub fn is_faultless(scenario: Scenario, worker: WorkerId) -> Bool {
+  scenario.loss == 0 and scenario.faults.all(fault => fault.worker != worker)
 }
 
 pub fn starts_at(plan: Plan, id: QualityId, number: Int) -> Time {

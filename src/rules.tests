@@ -1,18 +1,14 @@
 // Checks the rules in NOTES.md on whole random broadcasts, from the events alone.
 import ./broadcasts {
-  due_at, events_of, is_shared_boundary, paused_scenario, piece_count, random_scenario, recorded_at,
-  scheduled_scenario, turn_length,
+  due_at, events_of, is_faultless, is_shared_boundary, paused_scenario, piece_count,
+  random_scenario, recorded_at, scheduled_scenario, turn_length,
 }
 import ./dispatcher { Event }
 import ./messages { PieceId }
 import ./parse { parse }
-import ./scenario { Plan, Scenario, Span, Time, WorkerId }
+import ./scenario { Scenario, Span, WorkerId }
 import ./sequence { Status }
 import ./simulation
-
-fn is_faultless(scenario: Scenario, worker: WorkerId) -> Bool {
-  scenario.loss == 0 and scenario.faults.all(fault => fault.worker != worker)
-}
 
 test "every piece is published once, in order and on time, and never changes" (seed: Int) {
   scenario = each(random_scenario(seed), scheduled_scenario(seed), paused_scenario(seed))
@@ -68,58 +64,6 @@ test "every gap has a story, and none blames a worker that had no fault" (seed: 
   }
 }
 
-// The workers that have each piece that's still wanted, as far as the events tell.
-type Holdings { holders: Map<PieceId, List<WorkerId>> = Map() }
-
-fn Holdings.apply(edit self, event: Event) {
-  :step(step) = event.change else {
-    _ = @holders.swap_remove(event.piece)
-    return
-  }
-
-  edit holders = @holders.get_or_insert(event.piece, [])
-  match step {
-    :sent(worker) | :duplicated(worker) => holders.push(worker)
-    :lost(worker) | :stopped(worker) | :displaced(worker) =>
-      holders.retain(holder => holder != worker)
-    :went_silent(_) | :ran_late(_) | :no_slot | :no_time => {}
-  }
-}
-
-// Whether a basic piece that nobody has could be back in time from this worker.
-fn Holdings.is_needed(self, plan: Plan, worker: WorkerId, now: Time) -> Bool {
-  @holders.any((piece, holders) => {
-    quality = plan.qualities[piece.quality]
-    encoding = (quality.cost.low * 100).ceil_div(plan.workers[worker].speed)
-    quality.is_basic
-      and holders.is_empty()
-      and now + 2 * plan.delay.low + encoding <= due_at(plan, piece)
-  })
-}
-
-test "a worker that a waiting basic piece could use is full of basic pieces" (seed: Int) {
-  scenario = random_scenario(seed)
-  plan = scenario.plan
-  var events = Deque.of(events_of(scenario)), holdings = Holdings {}, now = 0
-  while not events.is_empty() {
-    now += turn_length
-    while events.first() is some(event) and event.at <= now {
-      holdings.apply(event)
-      events.pop_front()
-    }
-
-    for worker, machine in plan.workers {
-      held = holdings.holders.filter((_, holders) => holders.has(worker)).keys()
-      expect held.size <= machine.slots
-
-      // The events don't say what the dispatcher has heard of a faulty worker's pace.
-      if is_faultless(scenario, worker) and holdings.is_needed(plan, worker, now) {
-        expect held.count(piece => plan.qualities[piece.quality].is_basic) == machine.slots
-      }
-    }
-  }
-}
-
 fn basic_gaps(scenario: Scenario) -> List<(Int, Int)> {
   events_of(scenario).filter_map(event => {
     quality = scenario.plan.qualities[event.piece.quality]
@@ -129,8 +73,8 @@ fn basic_gaps(scenario: Scenario) -> List<(Int, Int)> {
 }
 
 // Luck is taken out of these runs, so that the optional qualities are the only difference. A very
-// long search may find one of the rare exceptions that NOTES.md allows for.
-test "offering optional qualities never costs a basic piece" (seed: Int) {
+// long search may find one of the rare exceptions that README.md's limits allow for.
+test "with exact costs and no fault, optional qualities seldom cost a basic piece" (seed: Int) {
   var plan = random_scenario(seed).plan
   plan.delay = Span.exactly(plan.delay.high)
   for edit quality in plan.qualities { quality.cost = Span.exactly(quality.cost.high) }
@@ -181,6 +125,26 @@ test "no piece is sent to a worker that's stopped for maintenance" (seed: Int) {
     for period in scenario.plan.workers[worker].maintenance.list {
       expect at < period.start or (period.end is some(end) and at > end)
     }
+  }
+}
+
+// The workers that have each piece that's still wanted, as far as the events tell. The witness
+// looks only at each turn, so it can't say what was held at the very moment that maintenance
+// started.
+type Holdings { holders: Map<PieceId, List<WorkerId>> = Map() }
+
+fn Holdings.apply(edit self, event: Event) {
+  :step(step) = event.change else {
+    _ = @holders.swap_remove(event.piece)
+    return
+  }
+
+  edit holders = @holders.get_or_insert(event.piece, [])
+  match step {
+    :sent(worker) | :duplicated(worker) => holders.push(worker)
+    :lost(worker) | :stopped(worker) | :displaced(worker) =>
+      holders.retain(holder => holder != worker)
+    :went_silent(_) | :ran_late(_) | :no_slot | :no_time => {}
   }
 }
 

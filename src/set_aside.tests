@@ -81,7 +81,7 @@ fn check_tries(scenario: Scenario) -> Int {
   count
 }
 
-test "a quality is set aside for good after three empty tries in a row, and never otherwise" (
+test "while no channel ends, a quality is set aside just from its third empty try in a row" (
   seed: Int,
 ) {
   _ = check_tries(crowded_scenario(seed))

@@ -1,10 +1,13 @@
 // Checks the slot rule against the orders that were really sent, on every worker of random
 // broadcasts, whatever the faults and however many messages are lost.
 import ./broadcasts {
-  due_at, is_basic, lagging_scenario, paused_scenario, random_scenario, scheduled_scenario,
+  due_at, is_basic, is_faultless, lagging_scenario, paused_scenario, random_scenario,
+  scheduled_scenario,
 }
 import ./messages { PieceId }
-import ./witness { Held, Turn, copies_on_time, has_sure_copy, is_in_doubt, is_same_slot, watch }
+import ./witness {
+  Belief, Held, Turn, copies_on_time, has_sure_copy, is_in_doubt, is_same_slot, watch,
+}
 
 test "a basic piece waits only while each slot that it could use has another's only copy" (
   seed: Int,
@@ -26,6 +29,19 @@ test "a basic piece waits only while each slot that it could use has another's o
         if turn.could_send(plan, piece, worker) {
           expect usable.count(held => held.order.worker == worker) == machine.slots
         }
+      }
+    }
+  }
+}
+
+// So for a worker with no fault, the rule above holds of what it can really do.
+test "no worker holds more than its slots, and one with no fault is known as it is" (seed: Int) {
+  scenario = random_scenario(seed)
+  for turn in watch(scenario).turns {
+    for worker, machine in scenario.plan.workers {
+      expect turn.after.count(held => held.order.worker == worker) <= machine.slots
+      if is_faultless(scenario, worker) {
+        expect turn.workers[worker] == Belief { health: :well, speed: machine.speed, lag: 0 }
       }
     }
   }

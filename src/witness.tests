@@ -1,5 +1,5 @@
-// Overhears the dispatcher's messages, and works out from NOTES.md what it should know at each
-// turn. It shares no logic with the dispatcher, and doesn't rely on its events.
+// Overhears the dispatcher's messages, and works out from README.md and NOTES.md what it should
+// know at each turn. It shares no logic with the dispatcher, and doesn't rely on its events.
 import ./broadcasts { due_at, piece_count, starts_at, turn_length }
 import ./contact { Health }
 import ./dispatcher { Event }
