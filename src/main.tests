@@ -13,6 +13,22 @@ fn with_tool(scene: fn()) {
   scenarios.run(main, autostart: false, files: [("outage", outage)], scene)
 }
 
+const case_files = embed "../test/cases/"
+const example_files = embed "../scenarios/"
+
+fn case_file(name: Str) -> Text {
+  (_, contents) = case_files.first_where(file => file.0 == name)
+    else example_files.first_where(file => file.0 == name)
+    else panic("there's no such case")
+  contents.utf8_lossy()
+}
+
+// The scenario NAME.txt has to print NAME.out.
+fn check_case(name: Str, options: Str = "") {
+  write_file("{name}.txt", case_file("{name}.txt"))
+  expect run_command("{name}.txt {options}") == CommandResult { stdout: case_file("{name}.out") }
+}
+
 test "prints the published sequence, and explains each gap" with scenarios {
   with_tool(() => {
     expected = """
@@ -36,42 +52,18 @@ test "prints the published sequence, and explains each gap" with scenarios {
   })
 }
 
-const crash: [u8] = embed "../scenarios/crash.txt"
-const crash_output: [u8] = embed "../test/crash.out"
+const readme: [u8] = embed "../README.md"
 
-test "explains each stage of a suspension, as README.md shows" with scenarios {
-  with_tool(() => {
-    write_file("crash", crash)
-    expect run_command("crash") == CommandResult { stdout: crash_output.utf8_lossy() }
-  })
+test "the examples run as README.md shows" with scenarios {
+  name = each("crash", "schedule")
+  with_tool(() => check_case(name))
+  for file in ["{name}.txt", "{name}.out"] {
+    indented = case_file(file).lines().map(line => if line.is_empty() { "" } else { "    {line}" })
+    expect readme.contains(indented.join("\n"))
+  }
 }
 
-const schedule: [u8] = embed "../scenarios/schedule.txt"
-const schedule_output: [u8] = embed "../test/schedule.out"
-
-test "follows a schedule, as README.md shows" with scenarios {
-  with_tool(() => {
-    write_file("schedule", schedule)
-    expect run_command("schedule") == CommandResult { stdout: schedule_output.utf8_lossy() }
-  })
-}
-
-const case_files = embed "../test/cases/"
-
-fn case_file(name: Str) -> Text {
-  (_, contents) = case_files.first_where(file => file.0 == name) else panic("there's no such case")
-  contents.utf8_lossy()
-}
-
-// The scenario NAME.txt has to print NAME.out.
-fn check_case(name: Str, options: Str = "") {
-  write_file("{name}.txt", case_file("{name}.txt"))
-  expect run_command("{name}.txt {options}") == CommandResult { stdout: case_file("{name}.out") }
-}
-
-test "the forecast doesn't count on a slot until its running piece is back" with scenarios {
-  with_tool(() => check_case("slot_still_busy"))
-}
+// Faults
 
 test "a slowdown, a lag and a cut are each named in the reasons" with scenarios {
   with_tool(() => check_case("three_faults"))
@@ -85,16 +77,28 @@ test "a piece that's due before the next turn is a gap that was never sent" with
   with_tool(() => check_case("due_before_a_turn"))
 }
 
+test "a worker that reports late keeps no basic piece from one that's well" with scenarios {
+  with_tool(() => check_case("lagging_worker"))
+}
+
+// Who goes first
+
+test "the more important channel goes first just when both can't be in time" with scenarios {
+  with_tool(() => check_case(each("only_one_in_time", "both_in_time")))
+}
+
+test "the forecast doesn't count on a slot until its running piece is back" with scenarios {
+  with_tool(() => check_case("slot_still_busy"))
+}
+
+test "a higher quality takes no piece from a lower one" with scenarios {
+  with_tool(() => check_case("lower_quality_first"))
+}
+
+// Suspensions
+
 test "workers that are too slow for a quality are no room for it" with scenarios {
   with_tool(() => check_case("too_slow_workers", "--seed 7"))
-}
-
-test "a trace comes before the chart, and follows each copy" with scenarios {
-  with_tool(() => check_case("trace", "--trace"))
-}
-
-test "a paused quality waits for a shared boundary" with scenarios {
-  with_tool(() => check_case("pause_until_boundary"))
 }
 
 test "a quality is set aside after three empty tries, and the others are let in" with scenarios {
@@ -109,12 +113,14 @@ test "a lack of capacity is still the reason given for a quality that's set asid
   with_tool(() => check_case("crash_when_set_aside"))
 }
 
-test "a channel is load only from its notice until its last deadline" with scenarios {
-  with_tool(() => check_case(each("regional_news", "channels_take_turns")))
-}
-
 test "a quality that was set aside returns when a channel stops counting" with scenarios {
   with_tool(() => check_case("back_from_aside"))
+}
+
+// The schedule
+
+test "a channel is load only from its notice until its last deadline" with scenarios {
+  with_tool(() => check_case(each("regional_news", "channels_take_turns")))
 }
 
 test "a worker is no capacity from the notice of maintenance until it's heard again"
@@ -126,24 +132,18 @@ test "a gap says whose maintenance it met" with scenarios {
   with_tool(() => check_case("gaps_in_maintenance"))
 }
 
+// Pauses
+
 test "a pause leaves out the pieces that start in it, and no other quality's" with scenarios {
   with_tool(() => check_case(each("pause", "pauses_overlap")))
 }
 
+test "a paused quality waits for a shared boundary" with scenarios {
+  with_tool(() => check_case("pause_until_boundary"))
+}
+
 test "others get a paused quality's room, and wait for steady capacity as usual" with scenarios {
   with_tool(() => check_case(each("pause_makes_room", "pause_in_maintenance")))
-}
-
-test "the more important channel goes first just when both can't be in time" with scenarios {
-  with_tool(() => check_case(each("only_one_in_time", "both_in_time")))
-}
-
-test "a higher quality takes no piece from a lower one" with scenarios {
-  with_tool(() => check_case("lower_quality_first"))
-}
-
-test "a worker that reports late keeps no basic piece from one that's well" with scenarios {
-  with_tool(() => check_case("lagging_worker"))
 }
 
 test "a pause gets another quality suspended only if it brings one on air" with scenarios {
@@ -154,13 +154,7 @@ test "a shortage during a pause still brings its wait" with scenarios {
   with_tool(() => check_case("shortage_in_pause"))
 }
 
-test "a trace says of a paused piece only that it's paused" with scenarios {
-  with_tool(() => {
-    lines = run_command("- --trace", input: case_file("pause.txt")).stdout.lines()
-    expect lines.filter(line => line.contains("720p #5 "))
-      == ["0:12.000  nyheter 720p #5  suspended: paused by the operator"]
-  })
-}
+// Options
 
 test "a trace shows each step as it happens" with scenarios {
   with_tool(() => {
@@ -172,12 +166,26 @@ test "a trace shows each step as it happens" with scenarios {
   })
 }
 
+test "a trace comes before the chart, and follows each copy" with scenarios {
+  with_tool(() => check_case("trace", "--trace"))
+}
+
+test "a trace says of a paused piece only that it's paused" with scenarios {
+  with_tool(() => {
+    lines = run_command("- --trace", input: case_file("pause.txt")).stdout.lines()
+    expect lines.filter(line => line.contains("720p #5 "))
+      == ["0:12.000  nyheter 720p #5  suspended: paused by the operator"]
+  })
+}
+
 test "a seed repeats its run, and another seed changes it" with scenarios {
   with_tool(() => {
     expect run_command("outage --trace") == run_command("outage --trace --seed 1")
     expect run_command("outage --trace") != run_command("outage --trace --seed 2")
   })
 }
+
+// Refusals
 
 fn refusal(message: Str) -> CommandResult {
   CommandResult { exit_code: 2, stderr: "livecast: {message}\n" }
