@@ -41,7 +41,13 @@ fn rank(request: Request) -> Int {
 // Puts the requests in their usual order. One that would settle for a duplicate holds a place among
 // the duplicates too, which `serve_in_order` passes over if it has had its sure copy.
 pub fn line_up(take requests: List<Request>, slots: [Slot]) -> List<Request> {
-  claim every request in old requests { result.has(request) }
+  claim every request in old requests {
+    result.has(request)
+      and if request.need == :sure_copy_or_duplicate {
+        result.has(Request { ..request, need: :duplicate })
+      }
+  }
+
   claim every entry in result {
     any request in old requests { stands_for(entry, request) }
   }
