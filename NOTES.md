@@ -35,7 +35,7 @@ README.md explains the terms that are used here.
 - A duplicate or an optional piece prefers a free slot that's sure to be in time, on a worker that has been well, and then the worker with the most free slots.
 - A basic piece is sent if it has any chance. A duplicate or an optional piece is sent only if it would be in time on average.
 - A piece is reassigned if its worker is silent, reports that it will be late, or turns out not to have it. The first copy back counts.
-- A basic piece gets one duplicate on another worker if it's overdue, if no other worker, busy or not, would have time for a second try, or if its worker was unwell within the last `steady`. A silent worker doesn't count as one that would have time.
+- A basic piece gets one duplicate on another worker if it's *overdue* (later than bad luck explains), if no other worker, busy or not, would have time for a second try, or if its worker was unwell within the last `steady`. A silent worker doesn't count as one that would have time.
 - A basic piece that has a doubtful copy, and none that's sure and isn't overdue, waits in line as if it had no copy. The sure one that it gets reads `duplicated`, and may be its third. From the next turn, the others count as duplicates.
 - A duplicate may take an optional piece's slot, and a waiting basic piece may take either's. Optional work that's thrown out starts again if there's time.
 
@@ -69,5 +69,5 @@ README.md explains the terms that are used here.
 
 **Pauses**
 - A paused quality's gaps suspend no other quality.
-- Whether a quality that fits only because of pauses could have a piece tried goes by its waits so far and its own channel's end. If a shortage then puts its return off too far, it gives the room back at once. Once it has had a piece tried, it keeps its room for as long as it fits.
+- Whether a quality that fits only because of pauses could have a piece tried goes by its waits so far and its own channel's end. If a shortage then puts its return off too far, it gives the room back at once. It's still explained as usual, so it may read as waiting for steady capacity. Once it has had a piece tried, it keeps its room for as long as it fits.
 - A pause suspends its quality only from the first piece that it leaves out. Until then, the quality starts no wait when one of higher rank is given up for crowding, and needs no shared boundary to carry on.

@@ -54,10 +54,9 @@ test "prints the published sequence, and explains each gap" with scenarios {
 
 const readme: [u8] = embed "../README.md"
 
-test "the examples run as README.md shows" with scenarios {
-  name = each("crash", "schedule")
-  with_tool(() => check_case(name))
-  for file in ["{name}.txt", "{name}.out"] {
+test "the example runs as README.md shows" with scenarios {
+  with_tool(() => check_case("crash"))
+  for file in ["crash.txt", "crash.out"] {
     indented = case_file(file).lines().map(line => if line.is_empty() { "" } else { "    {line}" })
     expect readme.contains(indented.join("\n"))
   }
@@ -118,6 +117,10 @@ test "a quality that was set aside returns when a channel stops counting" with s
 }
 
 // The schedule
+
+test "the schedule that README.md points to is followed" with scenarios {
+  with_tool(() => check_case("schedule"))
+}
 
 test "a channel is load only from its notice until its last deadline" with scenarios {
   with_tool(() => check_case(each("regional_news", "channels_take_turns")))
