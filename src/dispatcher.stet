@@ -12,7 +12,9 @@ import ./periods { is_in_any }
 import ./reasons { Shortage, Step }
 import ./scenario { Plan, Quality, QualityId, Span, Time, WorkerId }
 import ./sequence { Sequence, Status }
-import ./slots { Need, Request, Slot, Use, has_a_chance, is_treated_fairly, use_after }
+import ./slots {
+  Need, Request, Slot, Use, has_a_chance, is_clear_of_maintenance, is_treated_fairly, use_after,
+}
 import ./timetable { Timetable }
 
 pub type Change = step(Step) | delivered(WorkerId) | published(Status)

@@ -23,10 +23,7 @@ fn Dispatcher.fill_slots(edit self, shortages: Map<QualityId, Shortage>, now: Ti
   reserve = @timetable.counted.count(id => @plan.qualities[id].is_basic)
   grants = assign(slots, line, reserve)
   orders = @start_all(slots, grants, now)
-
-  // This step makes the proof quicker and steadier.
-  prove every order in orders { is_safe(order, @plan, @contacts, now) }
-
+  proof gives_safe_orders(old self, slots, grants, orders, now)
   @note_waits(line, slots, orders, now)
   proof keeps_best_copies(old self, slots, grants, @jobs, now)
   proof serves_basic_pieces(old self, slots, line, grants, self, now)

@@ -133,6 +133,28 @@ spec fn keeps_sure_copies(
   }
 }
 
+proof fn gives_safe_orders(
+  before: Dispatcher,
+  slots: [Slot],
+  grants: [Request?],
+  orders: [Order],
+  now: Time,
+) {
+  require grants.size == slots.size
+  require every at, slot in slots {
+    before.is_true_to_jobs(slot, now)
+      and if grants[at] is some(request) {
+        before.is_faithful(request, now) and is_clear_of_maintenance(request, slot)
+      }
+  }
+
+  require every order in orders {
+    any at, slot in slots { is_order_for(order, slot, grants[at], now) }
+  }
+
+  claim every order in orders { is_safe(order, before.plan, before.contacts, now) }
+}
+
 proof fn has_best_copy(dispatcher: Dispatcher, job: Job, now: Time) {
   require dispatcher.jobs.has(job)
     and is_basic(job.order.piece, dispatcher.plan)
